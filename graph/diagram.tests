@@ -1,0 +1,40 @@
+// Node 0 is above 1 and 2, which are both above 3.
+fn diamond() -> Diagram {
+  var diagram = Diagram.new()
+  diagram.add([], [])
+  diagram.add([0], [])
+  diagram.add([0], [])
+  diagram.add([1, 2], [])
+  diagram
+}
+
+// Each link as (upper, lower), after checking that both of its ends have it.
+fn Diagram.links(self) -> List<(Size, Size)> {
+  var downward = List<(Size, Size)>(), upward = List<(Size, Size)>()
+  for node in 0..@size() {
+    for lower in @neighbors(node, :down) { downward.push((node, lower)) }
+    for upper in @neighbors(node, :up) { upward.push((upper, node)) }
+  }
+
+  expect downward.sorted() == upward.sorted()
+  downward.sorted()
+}
+
+test "a new node is linked to its neighbors, and takes over as an end" {
+  diagram = diamond()
+  expect diagram.links() == [(0, 1), (0, 2), (1, 3), (2, 3)]
+  expect diagram.ends(:up).keys() == [0] and diagram.ends(:down).keys() == [3]
+}
+
+test "a new node replaces only the links that it comes between" {
+  var diagram = diamond()
+  diagram.add([0], [1])
+  expect diagram.links() == [(0, 2), (0, 4), (1, 3), (2, 3), (4, 1)]
+}
+
+test "a walk finds what's beyond its start, but not the start" {
+  diagram = diamond()
+  expect diagram.beyond([0], :down).keys().sorted() == [1, 2, 3]
+  expect diagram.beyond([1], :up).keys() == [0]
+  expect diagram.beyond([3], :down).is_empty()
+}
