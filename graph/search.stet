@@ -1,0 +1,156 @@
+// Finds where a query belongs among a diagram's nodes, with no comparison whose answer already
+// follows. Each search takes a function that says how a node relates to the query.
+
+import ./diagram { Diagram, Direction }
+import ./relation { Relation }
+
+// The node that's equal to the query, or else the closest ones on each side of it.
+pub type Place = at(Size) | gap(Gap)
+pub data Gap { above: List<Size>, below: List<Size> }
+
+// Finds the query's place, starting from the end of the diagram that has fewer nodes.
+pub fn locate(diagram: Diagram, relation_of: fn(Size) -> Relation) -> Place {
+  side = narrow_end(diagram)
+  first = sweep_from_end(diagram, side, relation_of)
+  if first.ending is :equal(node) { return :at(node) }
+
+  near = first.closest(diagram, side)
+  far = closest_opposite(diagram, side, first, near, relation_of)
+  match side {
+    :up => :gap(Gap { above: near, below: far })
+    :down => :gap(Gap { above: far, below: near })
+  }
+}
+
+// A search has to compare every node of the end that it starts from, so it starts a tree at its
+// root, whichever way up the tree is.
+fn narrow_end(diagram: Diagram) -> Direction {
+  if diagram.ends(:up).size <= diagram.ends(:down).size { :up } else { :down }
+}
+
+// What a sweep found, as it went from one side toward the query.
+data Sweep {
+  // The nodes on that side of the query. Each comes after those that are farther from the query.
+  passed: List<Size> = [],
+  incomparable: List<Size> = [],
+  ending: Ending = :exhausted,
+}
+
+// A sweep ends early at a node that's equal to the query or on its other side. All that's on the
+// sweep's side of the query is then on that side of this node too, and so has already passed.
+type Ending = exhausted | equal(Size) | crossed(Size)
+
+// Goes from `starts` toward the query, and finds the nodes on one side of it. A node can only be
+// on that side if all of its neighbors behind it are, so it isn't compared until they have passed.
+// `behind_count` says how many of those the sweep can reach.
+fn sweep(
+  diagram: Diagram,
+  side: Direction,
+  take starts: List<Size>,
+  behind_count: fn(Size) -> Size,
+  relation_of: fn(Size) -> Relation,
+) -> Sweep {
+  var found = Sweep {}, ready = starts, awaited = Map<Size, Int>()
+  while ready.pop() is some(node) {
+    relation = relation_of(node)
+    if relation is :incomparable {
+      found.incomparable.push(node)
+      continue
+    }
+
+    if relation != relation_on(side) {
+      found.ending = if relation is :equal { :equal(node) } else { :crossed(node) }
+      break
+    }
+
+    found.passed.push(node)
+    for next in diagram.neighbors(node, side.opposite()) {
+      // A node with one neighbor behind it needs no count.
+      if diagram.neighbors(next, side).size > 1 {
+        edit count = awaited.get_or_insert_by(next, () => behind_count(next))
+        count -= 1
+        if count > 0 { continue }
+      }
+
+      ready.push(next)
+    }
+  }
+
+  found
+}
+
+fn sweep_from_end(diagram: Diagram, side: Direction, relation_of: fn(Size) -> Relation) -> Sweep {
+  starts = diagram.ends(side).keys()
+  sweep(diagram, side, starts, node => diagram.neighbors(node, side).size, relation_of)
+}
+
+// How a node on one side of the query relates to it.
+table relation_on(side: Direction) -> Relation {
+  :up   => :above
+  :down => :below
+}
+
+// The nodes that passed, and have no other that passed between them and the query.
+fn Sweep.closest(self, diagram: Diagram, side: Direction) -> List<Size> {
+  match @ending {
+    :equal(node) | :crossed(node) => copy diagram.neighbors(node, side)
+    :exhausted => {
+      var farther = Set<Size>()
+      for node in @passed { farther.extend(diagram.neighbors(node, side)) }
+      @passed.filter(node => not farther.has(node))
+    }
+  }
+}
+
+// After a sweep from one side has found `near`, this finds the closest nodes on the other side.
+fn closest_opposite(
+  diagram: Diagram,
+  side: Direction,
+  first: Sweep,
+  near: [Size],
+  relation_of: fn(Size) -> Relation,
+) -> List<Size> {
+  far_side = side.opposite()
+  var known_far = Set<Size>()
+  if first.ending is :crossed(node) {
+    known_far = diagram.beyond([node], far_side)
+    known_far.add(node)
+  }
+
+  // A node on the far side of the query is on that side of every near node too.
+  candidates = beyond_all(diagram, near, far_side)
+  starts = if near.is_empty() {
+    diagram.ends(far_side).keys()
+  } else {
+    candidates.keys().filter(node => diagram.neighbors(node, far_side).is_empty())
+  }
+
+  known_incomparable = Set.of(first.incomparable)
+  second = sweep(
+    diagram,
+    far_side,
+    starts,
+    node => diagram.neighbors(node, far_side).size,
+    node => {
+      if known_far.has(node) { return relation_on(far_side) }
+      if known_incomparable.has(node) { return :incomparable }
+      if near.is_empty() or candidates.has(node) { relation_of(node) } else { :incomparable }
+    },
+  )
+
+  // The first sweep would have met such a node, if the comparison's answers agreed.
+  if second.ending is not :exhausted { panic("the map's comparison isn't a partial order") }
+  second.closest(diagram, far_side)
+}
+
+// The nodes that are beyond every one of the starts, or none of them if there are no starts.
+fn beyond_all(diagram: Diagram, starts: [Size], direction: Direction) -> Set<Size> {
+  first = starts.first() else return Set()
+  var common = diagram.beyond([first], direction)
+  for start in starts[1..] {
+    if common.is_empty() { break }
+    common.retain_all(diagram.beyond([start], direction))
+  }
+
+  common
+}
