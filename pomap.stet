@@ -1,3 +1,96 @@
 // A map for keys that are only sometimes comparable, such as formats, capabilities or filters.
+//
+// It keeps only the direct links between its keys, and uses them to skip the comparisons whose
+// answers already follow. Think of a more general key as above a more specific one.
 
 pub module
+
+import ./graph/diagram { Diagram, Direction }
+import ./graph/relation
+import ./graph/search { Bounds }
+
+// A comparison's answer: the first key is below, above, equal to or incomparable with the second.
+pub type Relation = relation.Relation
+
+// Node i of the diagram stands for items[i].
+pub type PoMap<K: Owned, V: Owned> {
+  compare: fn(K, K) -> Relation,
+  items: List<Item<K, V>>,
+  diagram: Diagram,
+}
+
+type Item<K: Owned, V: Owned> { key: K, value: V }
+
+// A stored key and its value, which are borrowed from the map.
+pub data Entry<K: Owned, V: Owned> { key: read K, value: read V }
+
+// Makes an empty map. `compare(a, b)` says how a relates to b, and has to be a partial order:
+// - A key is equal to itself, and equal keys relate to any other key in the same way.
+// - If a is below b, then b is above a.
+// - If a is below b and b is below c, then a is below c.
+// Otherwise the map may give wrong answers, and it panics if it meets the contradiction.
+pub fn PoMap.new(take compare: fn(K, K) -> Relation) -> PoMap<K, V> {
+  PoMap { compare, items: [], diagram: Diagram.new() }
+}
+
+pub fn PoMap.size(self) -> Size { @items.size }
+
+pub fn PoMap.is_empty(self) -> Bool { @items.is_empty() }
+
+// Stores a value. If an equal key is stored already, that key stays, and its old value is returned.
+pub fn PoMap.put(edit self, take key: K, take value: V) -> ignorable V? {
+  match search.locate(@diagram, node => @relation_of(node, key)) {
+    :at(node) => replace(edit @items[node].value, value)
+    :gap(gap) => {
+      @diagram.add(gap.above, gap.below)
+      @items.push(Item { key, value })
+      none
+    }
+  }
+}
+
+// Every entry, in no particular order.
+pub fn PoMap.entries(self) -> List<Entry<K, V>> { List.filled_by(@size(), node => @entry(node)) }
+
+// The most specific stored keys that are above `key`, in no particular order. `key` needn't be
+// stored. If it is, these are its neighbors, and it isn't one of them.
+pub fn PoMap.closest_above(self, key: K) -> List<Entry<K, V>> {
+  from self
+
+  @closest(key, :up, :exclusive)
+}
+
+// The most general stored keys that are below `key`, in no particular order. `key` needn't be
+// stored. If it is, these are its neighbors, and it isn't one of them.
+pub fn PoMap.closest_below(self, key: K) -> List<Entry<K, V>> {
+  from self
+
+  @closest(key, :down, :exclusive)
+}
+
+// The stored key that's equal to `key`, if there is one, and otherwise the closest ones above it.
+pub fn PoMap.closest_at_or_above(self, key: K) -> List<Entry<K, V>> {
+  from self
+
+  @closest(key, :up, :inclusive)
+}
+
+// The stored key that's equal to `key`, if there is one, and otherwise the closest ones below it.
+pub fn PoMap.closest_at_or_below(self, key: K) -> List<Entry<K, V>> {
+  from self
+
+  @closest(key, :down, :inclusive)
+}
+
+fn PoMap.closest(self, key: K, side: Direction, bounds: Bounds) -> List<Entry<K, V>> {
+  from self
+
+  nodes = search.closest(@diagram, side, bounds, node => @relation_of(node, key))
+  nodes.map(node => @entry(node))
+}
+
+fn PoMap.relation_of(self, node: Size, key: K) -> Relation { @compare(@items[node].key, key) }
+
+fn PoMap.entry(self, node: Size) -> Entry<K, V> {
+  Entry { key: @items[node].key, value: @items[node].value }
+}

@@ -22,6 +22,29 @@ pub fn locate(diagram: Diagram, relation_of: fn(Size) -> Relation) -> Place {
   }
 }
 
+// Whether a search's answer may have a node that's equal to a query.
+pub type Bounds = exclusive | inclusive
+
+// The closest nodes on one side of the query.
+pub fn closest(
+  diagram: Diagram,
+  side: Direction,
+  bounds: Bounds,
+  relation_of: fn(Size) -> Relation,
+) -> List<Size> {
+  // One sweep is enough if it starts on the side that's asked for.
+  if diagram.ends(side).size <= diagram.ends(side.opposite()).size {
+    found = sweep_from_end(diagram, side, relation_of)
+    if found.ending is :equal(node) and bounds is :inclusive { return [node] }
+    return found.closest(diagram, side)
+  }
+
+  match locate(diagram, relation_of) {
+    :at(node) => if bounds is :inclusive { [node] } else { copy diagram.neighbors(node, side) }
+    :gap(gap) => if side is :up { gap.above } else { gap.below }
+  }
+}
+
 // A search has to compare every node of the end that it starts from, so it starts a tree at its
 // root, whichever way up the tree is.
 fn narrow_end(diagram: Diagram) -> Direction {

@@ -1,0 +1,108 @@
+import ./graph/orders { compare_bits, every_order }
+import ./tests/model { Model }
+
+// A number is below its multiples.
+fn compare_divisors(a: Int, b: Int) -> Relation { Relation.of(b % a == 0, a % b == 0) }
+
+fn divisor_map(numbers: [Int]) -> PoMap<Int, Text> {
+  var map = PoMap<Int, Text>.new(compare_divisors)
+  for number in numbers { map.put(number, "#{number}") }
+  map
+}
+
+fn sorted_keys<K: Owned + Copy + Ordered, V: Owned>(entries: [Entry<K, V>]) -> List<K> {
+  entries.map(entry => copy entry.key).sorted()
+}
+
+test "an empty map has nothing near any key" {
+  map = divisor_map([])
+  expect map.is_empty() and map.entries().is_empty()
+  expect map.closest_above(6).is_empty() and map.closest_at_or_below(6).is_empty()
+}
+
+test "a closest-key query returns every incomparable candidate" {
+  map = divisor_map([1, 2, 3, 5, 12, 18, 36])
+  expect sorted_keys(map.closest_above(6)) == [12, 18]
+  expect sorted_keys(map.closest_below(6)) == [2, 3]
+  expect map.closest_above(7).is_empty()
+}
+
+test "only an inclusive query returns the key itself" {
+  map = divisor_map([2, 6, 12])
+  expect sorted_keys(map.closest_above(6)) == [12] and sorted_keys(map.closest_below(6)) == [2]
+  expect sorted_keys(map.closest_at_or_above(6)) == [6]
+  expect sorted_keys(map.closest_at_or_below(6)) == [6]
+}
+
+test "an equal key replaces the value, and the first key stays" {
+  var map = divisor_map([6])
+  expect map.put(-6, "new") == "#6"
+  expect map.entries().map(entry => "{entry.key} {entry.value}") == ["6 new"]
+}
+
+// The map and the model, which are given the same changes.
+type Pair { map: PoMap<u8, Int> = PoMap.new(compare_bits), model: Model = Model {} }
+
+fn Pair.put(edit self, key: u8, value: Int) {
+  expect @map.put(key, value) == @model.values.put(key, value)
+}
+
+fn Pair.keys_of(self, nodes: [Size]) -> List<u8> {
+  nodes.map(node => @map.items[node].key).sorted()
+}
+
+// Checks the entries, and the links and ends as they're stored.
+fn Pair.check_contents(self) {
+  expect @map.size() == @model.values.size and @map.diagram.size() == @map.size()
+  expect Map.of(@map.entries(), entry => (copy entry.key, copy entry.value)) == @model.values
+
+  for node, item in @map.items {
+    expect @keys_of(@map.diagram.neighbors(node, :up)) == @model.closest_above(item.key)
+    expect @keys_of(@map.diagram.neighbors(node, :down)) == @model.closest_below(item.key)
+  }
+
+  tops = @model.keys().filter(key => @model.closest_above(key).is_empty())
+  bottoms = @model.keys().filter(key => @model.closest_below(key).is_empty())
+  expect @keys_of(@map.diagram.ends(:up).keys()) == tops
+  expect @keys_of(@map.diagram.ends(:down).keys()) == bottoms
+}
+
+fn Pair.check_query(self, query: u8) {
+  above = @model.closest_above(query)
+  below = @model.closest_below(query)
+  expect sorted_keys(@map.closest_above(query)) == above
+  expect sorted_keys(@map.closest_below(query)) == below
+
+  is_stored = @model.values.has(query)
+  expect sorted_keys(@map.closest_at_or_above(query)) == if is_stored { [query] } else { above }
+  expect sorted_keys(@map.closest_at_or_below(query)) == if is_stored { [query] } else { below }
+}
+
+test "every order of five keys agrees with the model, however they arrive" {
+  for keys in every_order(5) {
+    var pair = Pair {}
+    for at, key in keys {
+      pair.check_query(key)
+      pair.put(key, at)
+      pair.check_contents()
+    }
+
+    for key in keys { pair.check_query(key) }
+  }
+}
+
+// With five bits, steps often name the same key or related ones.
+type SmallKey = u8 where it < 32
+type Step = put(SmallKey, Int) | query(SmallKey)
+
+test "any steps agree with the model" (steps: List<Step>) {
+  var pair = Pair {}
+  for step in steps {
+    match step {
+      :put(key, value) => pair.put(key, value)
+      :query(key) => pair.check_query(key)
+    }
+
+    pair.check_contents()
+  }
+}

@@ -1,0 +1,22 @@
+// A slow, plain map, written from the spec's words. It has no links and calls nothing of the
+// package's. A key is a set of bits, and is below its supersets.
+
+pub data Model { values: Map<u8, Int> = Map() }
+
+fn is_below(a: u8, b: u8) -> Bool { a != b and (a | b) == b }
+
+pub fn Model.keys(self) -> List<u8> { @values.keys().sorted() }
+
+pub fn Model.between(self, low: u8, high: u8) -> List<u8> {
+  @keys().filter(key => is_below(low, key) and is_below(key, high))
+}
+
+pub fn Model.closest_above(self, query: u8) -> List<u8> {
+  above = @keys().filter(key => is_below(query, key))
+  above.filter(key => not above.any(other => is_below(other, key)))
+}
+
+pub fn Model.closest_below(self, query: u8) -> List<u8> {
+  below = @keys().filter(key => is_below(key, query))
+  below.filter(key => not below.any(other => is_below(key, other)))
+}
