@@ -49,6 +49,12 @@ pub fn PoMap.put(edit self, take key: K, take value: V) -> ignorable V? {
   }
 }
 
+// The value of the stored key that's equal to `key`. To change it in place, write
+// "if edit map.get(key) is some(value)".
+pub fn PoMap.get(self, key: K) -> edit V? { @items[try @find(key)].value }
+
+pub fn PoMap.has(self, key: K) -> Bool { @find(key) is not none }
+
 // Every entry, in no particular order.
 pub fn PoMap.entries(self) -> List<Entry<K, V>> { List.filled_by(@size(), node => @entry(node)) }
 
@@ -82,15 +88,43 @@ pub fn PoMap.closest_at_or_below(self, key: K) -> List<Entry<K, V>> {
   @closest(key, :down, :inclusive)
 }
 
+// The keys that a stored key is linked to above it, or none if it isn't stored. They're the same as
+// its closest ones, but this usually takes fewer comparisons.
+pub fn PoMap.neighbors_above(self, key: K) -> List<Entry<K, V>>? {
+  from self
+
+  @entries_at(@diagram.neighbors(try @find(key), :up))
+}
+
+// The keys that a stored key is linked to below it, or none if it isn't stored.
+pub fn PoMap.neighbors_below(self, key: K) -> List<Entry<K, V>>? {
+  from self
+
+  @entries_at(@diagram.neighbors(try @find(key), :down))
+}
+
+// The keys that have no stored key above them, in no particular order.
+pub fn PoMap.most_general(self) -> List<Entry<K, V>> { @entries_at(@diagram.ends(:up).keys()) }
+
+// The keys that have no stored key below them, in no particular order.
+pub fn PoMap.most_specific(self) -> List<Entry<K, V>> { @entries_at(@diagram.ends(:down).keys()) }
+
+fn PoMap.find(self, key: K) -> Size? { search.find(@diagram, node => @relation_of(node, key)) }
+
 fn PoMap.closest(self, key: K, side: Direction, bounds: Bounds) -> List<Entry<K, V>> {
   from self
 
-  nodes = search.closest(@diagram, side, bounds, node => @relation_of(node, key))
-  nodes.map(node => @entry(node))
+  @entries_at(search.closest(@diagram, side, bounds, node => @relation_of(node, key)))
 }
 
 fn PoMap.relation_of(self, node: Size, key: K) -> Relation { @compare(@items[node].key, key) }
 
 fn PoMap.entry(self, node: Size) -> Entry<K, V> {
   Entry { key: @items[node].key, value: @items[node].value }
+}
+
+fn PoMap.entries_at(self, nodes: [Size]) -> List<Entry<K, V>> {
+  from self
+
+  nodes.map(node => @entry(node))
 }

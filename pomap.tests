@@ -40,6 +40,18 @@ test "an equal key replaces the value, and the first key stays" {
   expect map.entries().map(entry => "{entry.key} {entry.value}") == ["6 new"]
 }
 
+test "a value can be changed in place" {
+  var map = divisor_map([2, 6])
+  if edit map.get(6) is some(value) { value.add("!") }
+  expect map.get(6) == "#6!" and map.get(2) == "#2" and map.get(3) is none
+}
+
+test "only a stored key has neighbors" {
+  map = divisor_map([2, 12])
+  expect map.neighbors_above(6) is none and map.neighbors_below(6) is none
+  expect map.neighbors_above(12) is some([])
+}
+
 // The map and the model, which are given the same changes.
 type Pair { map: PoMap<u8, Int> = PoMap.new(compare_bits), model: Model = Model {} }
 
@@ -47,24 +59,21 @@ fn Pair.put(edit self, key: u8, value: Int) {
   expect @map.put(key, value) == @model.values.put(key, value)
 }
 
-fn Pair.keys_of(self, nodes: [Size]) -> List<u8> {
-  nodes.map(node => @map.items[node].key).sorted()
-}
-
 // Checks the entries, and the links and ends as they're stored.
 fn Pair.check_contents(self) {
   expect @map.size() == @model.values.size and @map.diagram.size() == @map.size()
   expect Map.of(@map.entries(), entry => (copy entry.key, copy entry.value)) == @model.values
 
-  for node, item in @map.items {
-    expect @keys_of(@map.diagram.neighbors(node, :up)) == @model.closest_above(item.key)
-    expect @keys_of(@map.diagram.neighbors(node, :down)) == @model.closest_below(item.key)
+  for key, value in @model.values {
+    expect @map.get(key) == value
+    expect @map.neighbors_above(key).map(found => sorted_keys(found)) == @model.closest_above(key)
+    expect @map.neighbors_below(key).map(found => sorted_keys(found)) == @model.closest_below(key)
   }
 
   tops = @model.keys().filter(key => @model.closest_above(key).is_empty())
   bottoms = @model.keys().filter(key => @model.closest_below(key).is_empty())
-  expect @keys_of(@map.diagram.ends(:up).keys()) == tops
-  expect @keys_of(@map.diagram.ends(:down).keys()) == bottoms
+  expect sorted_keys(@map.most_general()) == tops
+  expect sorted_keys(@map.most_specific()) == bottoms
 }
 
 fn Pair.check_query(self, query: u8) {
@@ -74,6 +83,7 @@ fn Pair.check_query(self, query: u8) {
   expect sorted_keys(@map.closest_below(query)) == below
 
   is_stored = @model.values.has(query)
+  expect @map.has(query) == is_stored and @map.get(query) == @model.values.get(query)
   expect sorted_keys(@map.closest_at_or_above(query)) == if is_stored { [query] } else { above }
   expect sorted_keys(@map.closest_at_or_below(query)) == if is_stored { [query] } else { below }
 }

@@ -22,6 +22,43 @@ pub fn locate(diagram: Diagram, relation_of: fn(Size) -> Relation) -> Place {
   }
 }
 
+// The node that's equal to the query. Any node that's on one side of the query leads to it, so this
+// follows a single path.
+pub fn find(diagram: Diagram, relation_of: fn(Size) -> Relation) -> Size? {
+  side = narrow_end(diagram)
+  starts = diagram.ends(side).keys()
+  var choices: [Size] = starts, dead_ends = Set<Size>()
+  loop {
+    (node, relation) = try first_related(diagram, side, choices, edit dead_ends, relation_of)
+    if relation is :equal { return node }
+
+    // The query is inside a link or beyond an end, where there's no node.
+    if relation != relation_on(side) { return none }
+    choices = diagram.neighbors(node, side.opposite())
+  }
+}
+
+// The first of the choices that's comparable with the query, apart from those that come just after
+// a dead end. Those that it passes over are dead ends too.
+fn first_related(
+  diagram: Diagram,
+  side: Direction,
+  choices: [Size],
+  edit dead_ends: Set<Size>,
+  relation_of: fn(Size) -> Relation,
+) -> (Size, Relation)? {
+  for node in choices {
+    if not diagram.neighbors(node, side).any(behind => dead_ends.has(behind)) {
+      relation = relation_of(node)
+      if relation is not :incomparable { return (node, relation) }
+    }
+
+    if not diagram.neighbors(node, side.opposite()).is_empty() { dead_ends.add(node) }
+  }
+
+  none
+}
+
 // Whether a search's answer may have a node that's equal to a query.
 pub type Bounds = exclusive | inclusive
 
