@@ -49,6 +49,13 @@ pub fn PoMap.put(edit self, take key: K, take value: V) -> ignorable V? {
   }
 }
 
+// Removes the stored key that's equal to `key`, reconnects its neighbors, and returns its value.
+pub fn PoMap.remove(edit self, key: K) -> ignorable V? {
+  node = try @find(key)
+  @diagram.remove(node)
+  @items.swap_remove(node).value
+}
+
 // The value of the stored key that's equal to `key`. To change it in place, write
 // "if edit map.get(key) is some(value)".
 pub fn PoMap.get(self, key: K) -> edit V? { @items[try @find(key)].value }

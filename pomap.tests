@@ -1,3 +1,4 @@
+import random
 import ./graph/orders { compare_bits, every_order }
 import ./tests/model { Model }
 
@@ -52,12 +53,22 @@ test "only a stored key has neighbors" {
   expect map.neighbors_above(12) is some([])
 }
 
+test "a removal links the neighbors that nothing else comes between" {
+  var map = divisor_map([2, 3, 4, 6, 12])
+  expect map.remove(6) == "#6" and map.remove(6) is none
+
+  // 3 is now linked to 12, but 2 still has 4 in the way.
+  expect sorted_keys(try map.neighbors_below(12)) == [3, 4]
+}
+
 // The map and the model, which are given the same changes.
 type Pair { map: PoMap<u8, Int> = PoMap.new(compare_bits), model: Model = Model {} }
 
 fn Pair.put(edit self, key: u8, value: Int) {
   expect @map.put(key, value) == @model.values.put(key, value)
 }
+
+fn Pair.remove(edit self, key: u8) { expect @map.remove(key) == @model.values.swap_remove(key) }
 
 // Checks the entries, and the links and ends as they're stored.
 fn Pair.check_contents(self) {
@@ -101,18 +112,47 @@ test "every order of five keys agrees with the model, however they arrive" {
   }
 }
 
+test "any key can be removed from any order of five" {
+  for keys in every_order(5) {
+    var full = Pair {}
+    for at, key in keys { full.put(key, at) }
+    for key in keys {
+      var pair = copy full
+      pair.remove(key)
+      pair.check_contents()
+    }
+  }
+}
+
 // With five bits, steps often name the same key or related ones.
 type SmallKey = u8 where it < 32
-type Step = put(SmallKey, Int) | query(SmallKey)
+type Step = put(SmallKey, Int) | remove(SmallKey) | query(SmallKey)
 
 test "any steps agree with the model" (steps: List<Step>) {
   var pair = Pair {}
   for step in steps {
     match step {
       :put(key, value) => pair.put(key, value)
+      :remove(key) => pair.remove(key)
       :query(key) => pair.check_query(key)
     }
 
     pair.check_contents()
+  }
+}
+
+// Generated lists of steps are short, so this grows a larger map and then empties it.
+test "a map of dozens of keys agrees with the model" (seed: u16) {
+  var pair = Pair {}, rng = random.new(seed)
+  for step in 0..120 {
+    key = u8(rng.below(128))
+    pair.check_query(key)
+    if step % 3 == 2 { pair.remove(try rng.choice(pair.model.keys())) } else { pair.put(key, step) }
+    if step % 20 == 0 { pair.check_contents() }
+  }
+
+  for key in pair.model.values.keys() {
+    pair.remove(key)
+    if pair.map.size() % 10 == 0 { pair.check_contents() }
   }
 }

@@ -35,6 +35,12 @@ pub fn Diagram.ends(self, direction: Direction) -> read Set<Size> {
   }
 }
 
+// The direction that has fewer ends, which is where a tree has its root. A search is cheaper if it
+// starts there, and a walk is cheaper if it heads there.
+pub fn Diagram.narrow_end(self) -> Direction {
+  if @tops.size <= @bottoms.size { :up } else { :down }
+}
+
 // Adds a node between the closest ones above and below it. Its number is the diagram's old size.
 pub fn Diagram.add(edit self, take above: List<Size>, take below: List<Size>) {
   added = @nodes.size
@@ -57,6 +63,68 @@ pub fn Diagram.add(edit self, take above: List<Size>, take below: List<Size>) {
   if above.is_empty() { @tops.add(added) }
   if below.is_empty() { @bottoms.add(added) }
   @nodes.push(Links { up: above, down: below })
+}
+
+// Removes a node, and links each pair of its neighbors that only it came between. The last node
+// then takes its number, as in a list's swap_remove.
+pub fn Diagram.remove(edit self, removed: Size) {
+  Links { up: above, down: below } = replace(edit @nodes[removed], Links { up: [], down: [] })
+  for upper in above { @nodes[upper].down.retain(node => node != removed) }
+  for lower in below { @nodes[lower].up.retain(node => node != removed) }
+
+  for (upper, lower) in @unconnected_pairs(above, below) {
+    @nodes[upper].down.push(lower)
+    @nodes[lower].up.push(upper)
+  }
+
+  for upper in above {
+    if @nodes[upper].down.is_empty() { @bottoms.add(upper) }
+  }
+
+  for lower in below {
+    if @nodes[lower].up.is_empty() { @tops.add(lower) }
+  }
+
+  @discard(removed)
+}
+
+// The pairs of a node from `above` and one from `below` that no path of links connects.
+fn Diagram.unconnected_pairs(self, above: [Size], below: [Size]) -> List<(Size, Size)> {
+  var pairs = List<(Size, Size)>()
+  if above.is_empty() or below.is_empty() { return pairs }
+
+  direction = @narrow_end()
+  (starts, targets) = if direction is :up { (below, above) } else { (above, below) }
+  for start in starts {
+    reached = @beyond([start], direction)
+    for target in targets {
+      if reached.has(target) { continue }
+      pairs.push(if direction is :up { (target, start) } else { (start, target) })
+    }
+  }
+
+  pairs
+}
+
+// Drops a node that has no links, and gives its number to the last node.
+fn Diagram.discard(edit self, discarded: Size) {
+  @tops.swap_remove(discarded)
+  @bottoms.swap_remove(discarded)
+  @nodes.swap_remove(discarded)
+  last = @nodes.size
+  if discarded == last { return }
+
+  moved = @nodes[discarded]
+  for upper in moved.up { renumber(edit @nodes[upper].down, last, discarded) }
+  for lower in moved.down { renumber(edit @nodes[lower].up, last, discarded) }
+  if @tops.swap_remove(last) { @tops.add(discarded) }
+  if @bottoms.swap_remove(last) { @bottoms.add(discarded) }
+}
+
+fn renumber(edit nodes: [Size], before: Size, after: Size) {
+  for edit node in nodes {
+    if node == before { node = after }
+  }
 }
 
 // The nodes that are one or more links away from any of the starts, in a direction.

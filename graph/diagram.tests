@@ -38,3 +38,15 @@ test "a walk finds what's beyond its start, but not the start" {
   expect diagram.beyond([1], :up).keys() == [0]
   expect diagram.beyond([3], :down).is_empty()
 }
+
+test "the last node takes the number of one that's removed" {
+  var diagram = diamond()
+  diagram.remove(1)
+  expect diagram.links() == [(0, 2), (2, 1)] and diagram.ends(:down).keys() == [1]
+}
+
+test "the neighbors of a removed end become ends" {
+  var diagram = diamond()
+  diagram.remove(0)
+  expect diagram.links() == [(1, 0), (2, 0)] and diagram.ends(:up).keys().sorted() == [1, 2]
+}

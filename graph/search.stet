@@ -10,7 +10,7 @@ pub data Gap { above: List<Size>, below: List<Size> }
 
 // Finds the query's place, starting from the end of the diagram that has fewer nodes.
 pub fn locate(diagram: Diagram, relation_of: fn(Size) -> Relation) -> Place {
-  side = narrow_end(diagram)
+  side = diagram.narrow_end()
   first = sweep_from_end(diagram, side, relation_of)
   if first.ending is :equal(node) { return :at(node) }
 
@@ -25,7 +25,7 @@ pub fn locate(diagram: Diagram, relation_of: fn(Size) -> Relation) -> Place {
 // The node that's equal to the query. Any node that's on one side of the query leads to it, so this
 // follows a single path.
 pub fn find(diagram: Diagram, relation_of: fn(Size) -> Relation) -> Size? {
-  side = narrow_end(diagram)
+  side = diagram.narrow_end()
   starts = diagram.ends(side).keys()
   var choices: [Size] = starts, dead_ends = Set<Size>()
   loop {
@@ -80,12 +80,6 @@ pub fn closest(
     :at(node) => if bounds is :inclusive { [node] } else { copy diagram.neighbors(node, side) }
     :gap(gap) => if side is :up { gap.above } else { gap.below }
   }
-}
-
-// A search has to compare every node of the end that it starts from, so it starts a tree at its
-// root, whichever way up the tree is.
-fn narrow_end(diagram: Diagram) -> Direction {
-  if diagram.ends(:up).size <= diagram.ends(:down).size { :up } else { :down }
 }
 
 // What a sweep found, as it went from one side toward the query.
