@@ -95,6 +95,22 @@ pub fn PoMap.closest_at_or_below(self, key: K) -> List<Entry<K, V>> {
   @closest(key, :down, :inclusive)
 }
 
+// The stored keys that are above `low` and below `high`, neither of which needs to be stored. Each
+// comes before any that are above it. There are none unless `low` is below `high`.
+pub fn PoMap.between(self, low: K, high: K) -> List<Entry<K, V>> {
+  from self
+
+  @interval(low, high, :exclusive)
+}
+
+// The same as `between`, but with any stored key that's equal to `low` or `high` too. There are
+// none unless `low` is below `high` or equal to it.
+pub fn PoMap.between_inclusive(self, low: K, high: K) -> List<Entry<K, V>> {
+  from self
+
+  @interval(low, high, :inclusive)
+}
+
 // The keys that a stored key is linked to above it, or none if it isn't stored. They're the same as
 // its closest ones, but this usually takes fewer comparisons.
 pub fn PoMap.neighbors_above(self, key: K) -> List<Entry<K, V>>? {
@@ -122,6 +138,23 @@ fn PoMap.closest(self, key: K, side: Direction, bounds: Bounds) -> List<Entry<K,
   from self
 
   @entries_at(search.closest(@diagram, side, bounds, node => @relation_of(node, key)))
+}
+
+fn PoMap.interval(self, low: K, high: K, bounds: Bounds) -> List<Entry<K, V>> {
+  from self
+
+  match @compare(low, high) {
+    :below => @entries_at(
+      search.between(
+        @diagram,
+        bounds,
+        node => @relation_of(node, low),
+        node => @relation_of(node, high),
+      )
+    )
+    :equal => if bounds is :inclusive and @find(low) is some(node) { [@entry(node)] } else { [] }
+    :above | :incomparable => []
+  }
 }
 
 fn PoMap.relation_of(self, node: Size, key: K) -> Relation { @compare(@items[node].key, key) }

@@ -1,6 +1,6 @@
 import random
 import ./graph/orders { compare_bits, every_order }
-import ./tests/model { Model }
+import ./tests/model { Model, is_below }
 
 // A number is below its multiples.
 fn compare_divisors(a: Int, b: Int) -> Relation { Relation.of(b % a == 0, a % b == 0) }
@@ -61,6 +61,19 @@ test "a removal links the neighbors that nothing else comes between" {
   expect sorted_keys(try map.neighbors_below(12)) == [3, 4]
 }
 
+test "the keys between two others come lowest first" {
+  map = divisor_map([24, 3, 8, 2, 4, 16, 1])
+  expect map.between(2, 48).map(entry => copy entry.key)[..2] == [4, 8]
+  expect sorted_keys(map.between(2, 48)) == [4, 8, 16, 24]
+  expect map.between_inclusive(2, 16).map(entry => copy entry.key) == [2, 4, 8, 16]
+}
+
+test "nothing is between keys that are reversed or incomparable" {
+  map = divisor_map([2, 3, 4, 8])
+  expect map.between_inclusive(8, 2).is_empty() and map.between_inclusive(2, 3).is_empty()
+  expect map.between(4, 4).is_empty() and sorted_keys(map.between_inclusive(4, 4)) == [4]
+}
+
 // The map and the model, which are given the same changes.
 type Pair { map: PoMap<u8, Int> = PoMap.new(compare_bits), model: Model = Model {} }
 
@@ -99,11 +112,27 @@ fn Pair.check_query(self, query: u8) {
   expect sorted_keys(@map.closest_at_or_below(query)) == if is_stored { [query] } else { below }
 }
 
+fn Pair.check_between(self, low: u8, high: u8) {
+  expect sorted_keys(@map.between(low, high)) == @model.between(low, high)
+
+  found = @map.between_inclusive(low, high)
+  expect sorted_keys(found) == @model.between_inclusive(low, high)
+  for at, entry in found {
+    expect not found[at..].any(later => is_below(later.key, entry.key))
+  }
+}
+
 test "every order of five keys agrees with the model, however they arrive" {
   for keys in every_order(5) {
     var pair = Pair {}
     for at, key in keys {
       pair.check_query(key)
+      if at >= 3 {
+        for low in keys {
+          for high in keys { pair.check_between(low, high) }
+        }
+      }
+
       pair.put(key, at)
       pair.check_contents()
     }
@@ -126,7 +155,7 @@ test "any key can be removed from any order of five" {
 
 // With five bits, steps often name the same key or related ones.
 type SmallKey = u8 where it < 32
-type Step = put(SmallKey, Int) | remove(SmallKey) | query(SmallKey)
+type Step = put(SmallKey, Int) | remove(SmallKey) | query(SmallKey) | between(SmallKey, SmallKey)
 
 test "any steps agree with the model" (steps: List<Step>) {
   var pair = Pair {}
@@ -135,6 +164,7 @@ test "any steps agree with the model" (steps: List<Step>) {
       :put(key, value) => pair.put(key, value)
       :remove(key) => pair.remove(key)
       :query(key) => pair.check_query(key)
+      :between(low, high) => pair.check_between(low, high)
     }
 
     pair.check_contents()
@@ -147,6 +177,7 @@ test "a map of dozens of keys agrees with the model" (seed: u16) {
   for step in 0..120 {
     key = u8(rng.below(128))
     pair.check_query(key)
+    pair.check_between(key & u8(rng.below(128)), key | u8(rng.below(128)))
     if step % 3 == 2 { pair.remove(try rng.choice(pair.model.keys())) } else { pair.put(key, step) }
     if step % 20 == 0 { pair.check_contents() }
   }

@@ -82,6 +82,49 @@ pub fn closest(
   }
 }
 
+// The nodes between two queries, of which the low one has to be below the high one. Each node comes
+// before any that are above it.
+pub fn between(
+  diagram: Diagram,
+  bounds: Bounds,
+  relation_to_low: fn(Size) -> Relation,
+  relation_to_high: fn(Size) -> Relation,
+) -> List<Size> {
+  match diagram.narrow_end() {
+    :up => there_and_back(diagram, :up, bounds, relation_to_low, relation_to_high)
+    :down => there_and_back(diagram, :down, bounds, relation_to_high, relation_to_low).reversed()
+  }
+}
+
+// Sweeps from one end to the far query, and then back to the near one, through the nodes that
+// passed. It returns the nodes that passed both times, in the order of the way back.
+fn there_and_back(
+  diagram: Diagram,
+  side: Direction,
+  bounds: Bounds,
+  relation_to_far: fn(Size) -> Relation,
+  relation_to_near: fn(Size) -> Relation,
+) -> List<Size> {
+  there = sweep_from_end(diagram, side, relation_to_far)
+  passed = Set.of(there.passed)
+  far_side = side.opposite()
+  back = sweep(
+    diagram,
+    far_side,
+    there.closest(diagram, side),
+    node => diagram.neighbors(node, far_side).count(behind => passed.has(behind)),
+    relation_to_near,
+  )
+
+  var nodes = take back.passed
+  if bounds is :inclusive {
+    if there.ending is :equal(node) { nodes.insert(0, node) }
+    if back.ending is :equal(node) { nodes.push(node) }
+  }
+
+  nodes
+}
+
 // What a sweep found, as it went from one side toward the query.
 data Sweep {
   // The nodes on that side of the query. Each comes after those that are farther from the query.

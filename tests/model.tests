@@ -3,12 +3,16 @@
 
 pub data Model { values: Map<u8, Int> = Map() }
 
-fn is_below(a: u8, b: u8) -> Bool { a != b and (a | b) == b }
+pub fn is_below(a: u8, b: u8) -> Bool { a != b and (a | b) == b }
 
 pub fn Model.keys(self) -> List<u8> { @values.keys().sorted() }
 
 pub fn Model.between(self, low: u8, high: u8) -> List<u8> {
   @keys().filter(key => is_below(low, key) and is_below(key, high))
+}
+
+pub fn Model.between_inclusive(self, low: u8, high: u8) -> List<u8> {
+  @keys().filter(key => (key == low or is_below(low, key)) and (key == high or is_below(key, high)))
 }
 
 pub fn Model.closest_above(self, query: u8) -> List<u8> {
