@@ -1,9 +1,22 @@
 // Partial orders for tests. Any finite partial order is the same as some family of sets, so a key
 // is a set of bits, and is below its supersets.
 
+import ./diagram { Diagram }
 import ./relation { Relation }
+import ./search { locate }
 
 pub fn compare_bits(a: u8, b: u8) -> Relation { Relation.of((a & b) == a, (a & b) == b) }
+
+// Node i stands for keys[i], and the keys all differ.
+pub fn diagram_of(keys: [u8]) -> Diagram {
+  var diagram = Diagram.new()
+  for key in keys {
+    :gap(gap) = locate(diagram, node => compare_bits(keys[node], key)) else panic("a key repeats")
+    diagram.add(gap.above, gap.below)
+  }
+
+  diagram
+}
 
 // Every partial order of `size` keys, in every order that they could arrive in. Key i has bit i,
 // and the bits of the keys below it.

@@ -1,17 +1,6 @@
 import sim
 import tasks
-import ./orders { compare_bits, every_order }
-
-// Node i stands for keys[i], and the keys all differ.
-fn diagram_of(keys: [u8]) -> Diagram {
-  var diagram = Diagram.new()
-  for key in keys {
-    :gap(gap) = locate(diagram, node => compare_bits(keys[node], key)) else panic("a key repeats")
-    diagram.add(gap.above, gap.below)
-  }
-
-  diagram
-}
+import ./orders { compare_bits, diagram_of, every_order }
 
 test "a query's place has every closest node on each side" {
   keys: [u8] = [0b0001, 0b0010, 0b0111, 0b1011, 0b1111, 0b1000]

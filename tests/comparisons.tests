@@ -1,0 +1,117 @@
+// No search asks for a comparison whose answer already follows. To judge that, these tests list
+// every way that a query could relate to the keys, and cross off those that each answer rules out.
+// A question is needless if all that are left agree on its answer.
+
+import /graph/orders { compare_bits, diagram_of, every_order }
+import /graph/relation { Relation }
+import /graph/search
+
+// How each key relates to a query.
+type Answers = List<Relation>
+
+fn is_at_least(relation: Relation) -> Bool { relation is :above | :equal }
+fn is_at_most(relation: Relation) -> Bool { relation is :below | :equal }
+
+// Whether two different keys, and a query that they relate to like this, are a partial order.
+fn is_possible(relation: Relation, first: Relation, second: Relation) -> Bool {
+  if is_at_most(first) and is_at_least(second) and relation is not :below { return false }
+  if relation is not :below { return true }
+  (not is_at_least(first) or second is :above) and (not is_at_most(second) or first is :below)
+}
+
+fn every_query(keys: [u8]) -> List<Answers> {
+  last = keys.last() else return [[]]
+  var queries = List<Answers>()
+  for earlier in every_query(keys[..keys.size - 1]) {
+    for answer in Relation.all {
+      fits = every i, other in earlier {
+        is_possible(compare_bits(keys[i], last), other, answer)
+          and is_possible(compare_bits(last, keys[i]), answer, other)
+      }
+
+      if fits { queries.push(earlier + [answer]) }
+    }
+  }
+
+  queries
+}
+
+// A query is either equal to one of four keys, or makes an order of five with them.
+expect every_order(4).sum(keys => every_query(keys).size) == 4 * 219 + 4231
+
+port Questions {
+  ask(question: Size) -> Relation
+}
+
+// Answers a search's questions from one of the cases, and keeps the cases that fit so far.
+type Examiner { actual: Answers, possible: List<Answers> }
+
+Examiner is Questions {
+  fn ask(edit self, question: Size) -> Relation {
+    answer = @actual[question]
+    expect @possible.any(case => case[question] != answer)
+    @possible.retain(case => case[question] == answer)
+    answer
+  }
+}
+
+type Search = find | locate | closest_above | closest_below
+
+test "finding a key, its place or its closest keys asks nothing that follows" {
+  kind = each(Search.all)
+  for keys in every_order(4) {
+    diagram = diagram_of(keys)
+    queries = every_query(keys)
+    for actual in queries {
+      with Questions = Examiner { actual, possible: queries } {
+        match kind {
+          :find => _ = search.find(diagram, node => Questions.ask(node))
+          :locate => _ = search.locate(diagram, node => Questions.ask(node))
+          :closest_above =>
+            _ = search.closest(diagram, :up, :exclusive, node => Questions.ask(node))
+          :closest_below =>
+            _ = search.closest(diagram, :down, :exclusive, node => Questions.ask(node))
+        }
+      }
+    }
+  }
+}
+
+// The answers for a low query and then for a high one, for every pair where it's below.
+fn every_interval(keys: [u8]) -> List<Answers> {
+  queries = every_query(keys)
+  var intervals = List<Answers>()
+  for low in queries {
+    for high in queries {
+      fits = every i in 0..keys.size { is_possible(:below, flipped(low[i]), flipped(high[i])) }
+      if fits { intervals.push(low + high) }
+    }
+  }
+
+  intervals
+}
+
+table flipped(relation: Relation) -> Relation {
+  :below        => :above
+  :above        => :below
+  :equal        => :equal
+  :incomparable => :incomparable
+}
+
+test "listing the keys between two others asks nothing that follows" {
+  set_time_limit(120s)
+  for keys in every_order(4) {
+    diagram = diagram_of(keys)
+    intervals = every_interval(keys)
+    for actual in intervals {
+      with Questions = Examiner { actual, possible: intervals } {
+        _ = search.between(
+          diagram,
+          :inclusive,
+          node => Questions.ask(node),
+          node => Questions.ask(keys.size + node),
+        )
+      }
+    }
+  }
+}
