@@ -68,15 +68,29 @@ pub fn Diagram.add(edit self, take above: List<Size>, take below: List<Size>) {
 // Removes a node, and links each pair of its neighbors that only it came between. The last node
 // then takes its number, as in a list's swap_remove.
 pub fn Diagram.remove(edit self, removed: Size) {
-  Links { up: above, down: below } = replace(edit @nodes[removed], Links { up: [], down: [] })
-  for upper in above { @nodes[upper].down.retain(node => node != removed) }
-  for lower in below { @nodes[lower].up.retain(node => node != removed) }
+  links = @detach(removed)
+  @link(@unconnected_pairs(links.up, links.down))
+  @mark_ends(links.up, links.down)
+  @discard(removed)
+}
 
-  for (upper, lower) in @unconnected_pairs(above, below) {
+// Takes away a node's links, from both of their ends.
+fn Diagram.detach(edit self, detached: Size) -> Links {
+  links = replace(edit @nodes[detached], Links { up: [], down: [] })
+  for upper in links.up { @nodes[upper].down.retain(node => node != detached) }
+  for lower in links.down { @nodes[lower].up.retain(node => node != detached) }
+  links
+}
+
+fn Diagram.link(edit self, pairs: [(Size, Size)]) {
+  for (upper, lower) in pairs {
     @nodes[upper].down.push(lower)
     @nodes[lower].up.push(upper)
   }
+}
 
+// Records which of a removed node's neighbors have been left as ends.
+fn Diagram.mark_ends(edit self, above: [Size], below: [Size]) {
   for upper in above {
     if @nodes[upper].down.is_empty() { @bottoms.add(upper) }
   }
@@ -84,8 +98,6 @@ pub fn Diagram.remove(edit self, removed: Size) {
   for lower in below {
     if @nodes[lower].up.is_empty() { @tops.add(lower) }
   }
-
-  @discard(removed)
 }
 
 // The pairs of a node from `above` and one from `below` that no path of links connects.
@@ -96,7 +108,7 @@ fn Diagram.unconnected_pairs(self, above: [Size], below: [Size]) -> List<(Size, 
   direction = @narrow_end()
   (starts, targets) = if direction is :up { (below, above) } else { (above, below) }
   for start in starts {
-    reached = @beyond([start], direction)
+    reached = @beyond(start, direction)
     for target in targets {
       if reached.has(target) { continue }
       pairs.push(if direction is :up { (target, start) } else { (start, target) })
@@ -127,9 +139,9 @@ fn renumber(edit nodes: [Size], before: Size, after: Size) {
   }
 }
 
-// The nodes that are one or more links away from any of the starts, in a direction.
-pub fn Diagram.beyond(self, starts: [Size], direction: Direction) -> Set<Size> {
-  var found = Set<Size>(), waiting = copy starts
+// The nodes that are one or more links away from the start, in a direction.
+pub fn Diagram.beyond(self, start: Size, direction: Direction) -> Set<Size> {
+  var found = Set<Size>(), waiting: List<Size> = [start]
   while waiting.pop() is some(node) {
     for next in @neighbors(node, direction) {
       if found.add(next) { waiting.push(next) }

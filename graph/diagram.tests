@@ -34,9 +34,9 @@ test "a new node replaces only the links that it comes between" {
 
 test "a walk finds what's beyond its start, but not the start" {
   diagram = diamond()
-  expect diagram.beyond([0], :down).keys().sorted() == [1, 2, 3]
-  expect diagram.beyond([1], :up).keys() == [0]
-  expect diagram.beyond([3], :down).is_empty()
+  expect diagram.beyond(0, :down).keys().sorted() == [1, 2, 3]
+  expect diagram.beyond(1, :up).keys() == [0]
+  expect diagram.beyond(3, :down).is_empty()
 }
 
 test "the last node takes the number of one that's removed" {

@@ -210,7 +210,7 @@ fn closest_opposite(
   far_side = side.opposite()
   var known_far = Set<Size>()
   if first.ending is :crossed(node) {
-    known_far = diagram.beyond([node], far_side)
+    known_far = diagram.beyond(node, far_side)
     known_far.add(node)
   }
 
@@ -243,10 +243,10 @@ fn closest_opposite(
 // The nodes that are beyond every one of the starts, or none of them if there are no starts.
 fn beyond_all(diagram: Diagram, starts: [Size], direction: Direction) -> Set<Size> {
   first = starts.first() else return Set()
-  var common = diagram.beyond([first], direction)
+  var common = diagram.beyond(first, direction)
   for start in starts[1..] {
     if common.is_empty() { break }
-    common.retain_all(diagram.beyond([start], direction))
+    common.retain_all(diagram.beyond(start, direction))
   }
 
   common
