@@ -1,6 +1,10 @@
 // The direct links of a partial order, which are known as its Hasse diagram. A node is a number
 // from 0 up to the diagram's size. Nothing here knows about keys, or can compare them.
 
+part diagram_proofs
+
+import ./order { Point, is_below, is_direct }
+
 pub type Direction = up | down
 
 pub table Direction.opposite(self) -> Direction {
@@ -15,7 +19,11 @@ type Links { up: List<Size>, down: List<Size> }
 // downward.
 pub type Diagram { nodes: List<Links>, tops: Set<Size>, bottoms: Set<Size> }
 
-pub fn Diagram.new() -> Diagram { Diagram { nodes: [], tops: Set(), bottoms: Set() } }
+pub fn Diagram.new() -> Diagram {
+  claim result.draws([])
+
+  Diagram { nodes: [], tops: Set(), bottoms: Set() }
+}
 
 pub fn Diagram.size(self) -> Size { @nodes.size }
 
@@ -43,18 +51,36 @@ pub fn Diagram.narrow_end(self) -> Direction {
 
 // Adds a node between the closest ones above and below it. Its number is the diagram's old size.
 pub fn Diagram.add(edit self, take above: List<Size>, take below: List<Size>) {
+  // Given the last key's true neighbors, a diagram of the other keys becomes one of them all.
+  claim every keys: List<Point> {
+    if keys.size == old @nodes.size + 1
+        and (old self).draws(keys[..old @nodes.size])
+        and are_neighbors(keys, old @nodes.size, old above, old below) {
+      @draws(keys)
+    }
+  } by {
+    adding_draws(old self, self, old above, old below, keys)
+  }
+
   added = @nodes.size
+  spec before = self
+  spec is_fair = @is_tidy() and are_nodes(above, added) and are_nodes(below, added)
 
   // A link from one of those above to one of those below now has the new node in its way.
   above_set = Set.of(above)
   below_set = Set.of(below)
-  for upper in above {
+  for at, upper in above {
+    invariant if is_fair { @has_added_down(before, above[..at], below) }
+
     if not below.is_empty() { @nodes[upper].down.retain(node => not below_set.has(node)) }
     @nodes[upper].down.push(added)
     @bottoms.swap_remove(upper)
   }
 
-  for lower in below {
+  spec middle = self
+  for at, lower in below {
+    invariant if is_fair { @has_added_up(middle, above, below[..at]) }
+
     if not above.is_empty() { @nodes[lower].up.retain(node => not above_set.has(node)) }
     @nodes[lower].up.push(added)
     @tops.swap_remove(lower)
@@ -63,6 +89,7 @@ pub fn Diagram.add(edit self, take above: List<Size>, take below: List<Size>) {
   if above.is_empty() { @tops.add(added) }
   if below.is_empty() { @bottoms.add(added) }
   @nodes.push(Links { up: above, down: below })
+  prove if is_fair { @has_added(before, old above, old below) }
 }
 
 // Removes a node, and links each pair of its neighbors that only it came between. The last node
@@ -149,4 +176,60 @@ pub fn Diagram.beyond(self, start: Size, direction: Direction) -> Set<Size> {
   }
 
   found
+}
+
+// The claims are written in terms of these definitions, which are never compiled.
+
+// Node i stands for keys[i]. Two nodes are linked exactly when one's key is below the other's, with
+// no key between them.
+pub spec fn Diagram.draws(self, keys: [Point]) -> Bool {
+  @nodes.size == keys.size and @is_tidy() and every lower: Size {
+    every upper: Size { @links_up(lower, upper) == is_direct(keys, lower, upper) }
+  }
+}
+
+// Both ends of each link have it, once, and the tops and bottoms are the nodes that they should be.
+pub spec fn Diagram.is_tidy(self) -> Bool {
+  @has_tidy_links() and every node: Size { @marks_rightly(node) }
+}
+
+pub spec fn Diagram.marks_rightly(self, node: Size) -> Bool {
+  @tops.has(node) == @is_top(node) and @bottoms.has(node) == @is_bottom(node)
+}
+
+pub spec fn Diagram.is_top(self, node: Size) -> Bool {
+  node < @nodes.size and every upper: Size { not @links_up(node, upper) }
+}
+
+pub spec fn Diagram.is_bottom(self, node: Size) -> Bool {
+  node < @nodes.size and every lower: Size { not @links_up(lower, node) }
+}
+
+pub spec fn Diagram.has_tidy_links(self) -> Bool {
+  (every lower: Size {
+    every upper: Size { @links_up(lower, upper) == @links_down(lower, upper) }
+  })
+    and every node in 0..@nodes.size {
+      has_no_repeats(@nodes[node].up) and has_no_repeats(@nodes[node].down)
+    }
+}
+
+// Whether a link is recorded at its lower end.
+pub spec fn Diagram.links_up(self, lower: Size, upper: Size) -> Bool {
+  lower < @nodes.size and @nodes[lower].up.has(upper)
+}
+
+// Whether a link is recorded at its upper end.
+pub spec fn Diagram.links_down(self, lower: Size, upper: Size) -> Bool {
+  upper < @nodes.size and @nodes[upper].down.has(lower)
+}
+
+pub spec fn has_no_repeats(nodes: [Size]) -> Bool { nodes.all_distinct(node => node) }
+
+// Whether the lists have just the keys that are directly above and below keys[node], once each.
+pub spec fn are_neighbors(keys: [Point], node: Size, above: [Size], below: [Size]) -> Bool {
+  has_no_repeats(above)
+    and has_no_repeats(below)
+    and (every other: Size { above.has(other) == is_direct(keys, node, other) })
+    and every other: Size { below.has(other) == is_direct(keys, other, node) }
 }
