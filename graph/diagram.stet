@@ -95,22 +95,62 @@ pub fn Diagram.add(edit self, take above: List<Size>, take below: List<Size>) {
 // Removes a node, and links each pair of its neighbors that only it came between. The last node
 // then takes its number, as in a list's swap_remove.
 pub fn Diagram.remove(edit self, removed: Size) {
+  // A diagram of some keys becomes a diagram of the rest.
+  claim every keys: List<Point> {
+    if (old self).draws(keys) and removed < keys.size { @draws(swap_removed(keys, removed)) }
+  }
+
   links = @detach(removed)
-  @link(@unconnected_pairs(links.up, links.down))
+  spec detached = self
+  pairs = @unconnected_pairs(links.up, links.down)
+  @link(pairs)
+  spec linked = self
   @mark_ends(links.up, links.down)
+  spec marked = self
   @discard(removed)
+
+  prove every keys: List<Point> {
+    if (old self).draws(keys) and removed < keys.size { @draws(swap_removed(keys, removed)) }
+  } by {
+    removing_draws(old self, detached, linked, marked, self, pairs, keys, removed)
+  }
 }
 
 // Takes away a node's links, from both of their ends.
 fn Diagram.detach(edit self, detached: Size) -> Links {
+  claim detached < old @nodes.size and result == (old @nodes)[detached]
+  claim if (old self).has_tidy_links() { @has_detached(old self, detached) }
+
+  spec before = self
   links = replace(edit @nodes[detached], Links { up: [], down: [] })
-  for upper in links.up { @nodes[upper].down.retain(node => node != detached) }
-  for lower in links.down { @nodes[lower].up.retain(node => node != detached) }
+  for at, upper in links.up {
+    invariant if before.has_tidy_links() { @is_detaching(before, detached, links.up[..at], []) }
+
+    @nodes[upper].down.retain(node => node != detached)
+  }
+
+  for at, lower in links.down {
+    invariant if before.has_tidy_links() {
+      @is_detaching(before, detached, links.up, links.down[..at])
+    }
+
+    @nodes[lower].up.retain(node => node != detached)
+  }
+
   links
 }
 
 fn Diagram.link(edit self, pairs: [(Size, Size)]) {
-  for (upper, lower) in pairs {
+  claim if (old self).can_link(pairs) { @has_linked(old self, pairs) }
+
+  spec before = self
+  for at, (upper, lower) in pairs {
+    invariant if before.can_link(pairs) { @has_linked(before, pairs[..at]) }
+
+    prove if before.can_link(pairs) {
+      not @links_up(lower, upper) and not @links_down(lower, upper)
+    }
+
     @nodes[upper].down.push(lower)
     @nodes[lower].up.push(upper)
   }
@@ -118,25 +158,98 @@ fn Diagram.link(edit self, pairs: [(Size, Size)]) {
 
 // Records which of a removed node's neighbors have been left as ends.
 fn Diagram.mark_ends(edit self, above: [Size], below: [Size]) {
-  for upper in above {
+  claim @has_marked(old self, above, below)
+
+  spec before = self
+  for at, upper in above {
+    invariant @has_marked(before, above[..at], [])
+
     if @nodes[upper].down.is_empty() { @bottoms.add(upper) }
   }
 
-  for lower in below {
+  for at, lower in below {
+    invariant @has_marked(before, above, below[..at])
+
     if @nodes[lower].up.is_empty() { @tops.add(lower) }
   }
 }
 
 // The pairs of a node from `above` and one from `below` that no path of links connects.
 fn Diagram.unconnected_pairs(self, above: [Size], below: [Size]) -> List<(Size, Size)> {
+  claim if has_no_repeats(above) and has_no_repeats(below) { result.all_distinct(pair => pair) }
+  claim every keys: List<Point> {
+    every removed: Size {
+      if @is_missing(keys, removed, above, below) {
+        are_new_links(keys, removed, above, below, result)
+      }
+    }
+  }
+
   var pairs = List<(Size, Size)>()
   if above.is_empty() or below.is_empty() { return pairs }
 
   direction = @narrow_end()
   (starts, targets) = if direction is :up { (below, above) } else { (above, below) }
-  for start in starts {
+  spec is_fair = has_no_repeats(above) and has_no_repeats(below)
+  for at, start in starts {
+    invariant if is_fair { pairs.all_distinct(pair => pair) }
+    invariant every upper: Size {
+      every lower: Size {
+        if pairs.has((upper, lower)) {
+          starts[..at].has(if direction is :up { lower } else { upper })
+        }
+      }
+    }
+
+    invariant every keys: List<Point> {
+      every removed: Size {
+        if @is_missing(keys, removed, above, below) {
+          are_new_links(
+            keys,
+            removed,
+            if direction is :up { above } else { above[..at] },
+            if direction is :up { below[..at] } else { below },
+            pairs,
+          )
+        }
+      }
+    }
+
     reached = @beyond(start, direction)
-    for target in targets {
+    prove every keys: List<Point> {
+      every removed: Size {
+        every target in targets {
+          if @is_missing(keys, removed, above, below) {
+            reached.has(target)
+              == if direction is :up {
+                has_another_between(keys, removed, start, target)
+              } else {
+                has_another_between(keys, removed, target, start)
+              }
+          }
+        }
+      }
+    } by {
+      path_means_another_between(
+        self, keys, removed, above, below, direction, start, target, reached,
+      )
+    }
+
+    spec earlier = pairs
+    for done, target in targets {
+      invariant if is_fair { pairs.all_distinct(pair => pair) }
+      invariant every upper: Size {
+        every lower: Size {
+          pairs.has((upper, lower))
+            == (earlier.has((upper, lower))
+              or if direction is :up {
+                lower == start and targets[..done].has(upper) and not reached.has(upper)
+              } else {
+                upper == start and targets[..done].has(lower) and not reached.has(lower)
+              })
+        }
+      }
+
       if reached.has(target) { continue }
       pairs.push(if direction is :up { (target, start) } else { (start, target) })
     }
@@ -147,20 +260,45 @@ fn Diagram.unconnected_pairs(self, above: [Size], below: [Size]) -> List<(Size, 
 
 // Drops a node that has no links, and gives its number to the last node.
 fn Diagram.discard(edit self, discarded: Size) {
+  claim if (old self).can_discard(discarded) { @has_discarded(old self, discarded) }
+
+  spec before = self
   @tops.swap_remove(discarded)
   @bottoms.swap_remove(discarded)
   @nodes.swap_remove(discarded)
   last = @nodes.size
   if discarded == last { return }
 
+  spec start = self
   moved = @nodes[discarded]
-  for upper in moved.up { renumber(edit @nodes[upper].down, last, discarded) }
-  for lower in moved.down { renumber(edit @nodes[lower].up, last, discarded) }
+  for at, upper in moved.up {
+    invariant if before.can_discard(discarded) {
+      @is_renumbering(start, discarded, moved.up[..at], [])
+    }
+
+    renumber(edit @nodes[upper].down, last, discarded)
+  }
+
+  for at, lower in moved.down {
+    invariant if before.can_discard(discarded) {
+      @is_renumbering(start, discarded, moved.up, moved.down[..at])
+    }
+
+    renumber(edit @nodes[lower].up, last, discarded)
+  }
+
+  prove if before.can_discard(discarded) { @has_renumbered_links(before, discarded) } by {
+    renumbering_is_complete(before, start, self, discarded)
+  }
+
+  spec renumbered = self
   if @tops.swap_remove(last) { @tops.add(discarded) }
   if @bottoms.swap_remove(last) { @bottoms.add(discarded) }
 }
 
 fn renumber(edit nodes: [Size], before: Size, after: Size) {
+  claim is_renumbered(old nodes, nodes, before, after)
+
   for edit node in nodes {
     if node == before { node = after }
   }
@@ -168,9 +306,42 @@ fn renumber(edit nodes: [Size], before: Size, after: Size) {
 
 // The nodes that are one or more links away from the start, in a direction.
 pub fn Diagram.beyond(self, start: Size, direction: Direction) -> Set<Size> {
+  claim @is_closed(start, direction, result)
+  claim @is_supported(start, direction, result)
+  claim every keys: List<Point> {
+    if @follows(keys) { are_past(keys, start, direction, result) }
+  }
+
   var found = Set<Size>(), waiting: List<Size> = [start]
   while waiting.pop() is some(node) {
-    for next in @neighbors(node, direction) {
+    invariant every each in waiting { each == start or found.has(each) }
+    invariant every each: Size {
+      if (each == start or found.has(each)) and not waiting.has(each) {
+        @leads_into(each, direction, found)
+      }
+    }
+
+    invariant @is_supported(start, direction, found)
+    invariant every keys: List<Point> {
+      if @follows(keys) { are_past(keys, start, direction, found) }
+    }
+
+    for at, next in @neighbors(node, direction) {
+      invariant node == start or found.has(node)
+      invariant every each in waiting { each == start or found.has(each) }
+      invariant every each: Size {
+        if (each == start or found.has(each)) and each != node and not waiting.has(each) {
+          @leads_into(each, direction, found)
+        }
+      }
+
+      invariant every each in @neighbors(node, direction)[..at] { found.has(each) }
+      invariant @is_supported(start, direction, found)
+      invariant every keys: List<Point> {
+        if @follows(keys) { are_past(keys, start, direction, found) }
+      }
+
+      prove @leads(node, direction, next)
       if found.add(next) { waiting.push(next) }
     }
   }
@@ -232,4 +403,10 @@ pub spec fn are_neighbors(keys: [Point], node: Size, above: [Size], below: [Size
     and has_no_repeats(below)
     and (every other: Size { above.has(other) == is_direct(keys, node, other) })
     and every other: Size { below.has(other) == is_direct(keys, other, node) }
+}
+
+// What's left of a list after a swap_remove.
+pub spec fn swap_removed(keys: [Point], removed: Size) -> [Point] {
+  if removed >= keys.size { return keys }
+  keys.with_item_at(removed, keys[keys.size - 1])[..keys.size - 1]
 }

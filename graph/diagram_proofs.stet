@@ -150,3 +150,539 @@ proof fn adding_draws(
     direct_after_adding(keys, added, above, below, lower, upper)
   }
 }
+
+// Walking
+
+pub spec fn Diagram.leads(self, node: Size, direction: Direction, next: Size) -> Bool {
+  if direction is :up { @links_up(node, next) } else { @links_down(next, node) }
+}
+
+pub spec fn Diagram.leads_into(self, node: Size, direction: Direction, nodes: Set<Size>) -> Bool {
+  every next: Size {
+    if @leads(node, direction, next) { nodes.has(next) }
+  }
+}
+
+// No link leads out of these nodes, or from the start to any other.
+pub spec fn Diagram.is_closed(self, start: Size, direction: Direction, nodes: Set<Size>) -> Bool {
+  every node: Size {
+    if node == start or nodes.has(node) { @leads_into(node, direction, nodes) }
+  }
+}
+
+// A link leads to each of these nodes, from the start or from another of them.
+pub spec fn Diagram.is_supported(
+  self,
+  start: Size,
+  direction: Direction,
+  nodes: Set<Size>,
+) -> Bool {
+  every node: Size {
+    if nodes.has(node) {
+      any earlier: Size {
+        (earlier == start or nodes.has(earlier)) and @leads(earlier, direction, node)
+      }
+    }
+  }
+}
+
+// Whether `other` is on that side of `node`.
+pub spec fn is_past(keys: [Point], node: Size, direction: Direction, other: Size) -> Bool {
+  node < keys.size
+    and other < keys.size
+    and if direction is :up {
+      is_below(keys[node], keys[other])
+    } else {
+      is_below(keys[other], keys[node])
+    }
+}
+
+pub spec fn are_past(keys: [Point], node: Size, direction: Direction, others: Set<Size>) -> Bool {
+  every other: Size {
+    if others.has(other) { is_past(keys, node, direction, other) }
+  }
+}
+
+// Every link goes the right way.
+pub spec fn Diagram.follows(self, keys: [Point]) -> Bool {
+  every lower: Size {
+    every upper: Size {
+      if @links_up(lower, upper) or @links_down(lower, upper) { is_past(keys, lower, :up, upper) }
+    }
+  }
+}
+
+// The diagram has the direct links of all the keys, apart from those that touch `skipped`.
+spec fn Diagram.draws_around(self, keys: [Point], skipped: Size) -> Bool {
+  every lower: Size {
+    every upper: Size {
+      @links_up(lower, upper)
+          == (is_direct(keys, lower, upper) and lower != skipped and upper != skipped)
+        and @links_down(lower, upper) == @links_up(lower, upper)
+    }
+  }
+}
+
+// If one key is past another, a path of direct links leads there.
+proof fn walk_reaches(
+  diagram: Diagram,
+  keys: [Point],
+  skipped: Size,
+  start: Size,
+  direction: Direction,
+  reached: Set<Size>,
+  node: Size,
+  other: Size,
+) {
+  require diagram.draws_around(keys, skipped), diagram.is_closed(start, direction, reached)
+  require node == start or reached.has(node), is_past(keys, node, direction, other)
+  require node != skipped, other != skipped
+  require not (is_past(keys, node, direction, skipped) and is_past(keys, skipped, direction, other))
+  decreases (keys[node].size - keys[other].size).abs()
+  claim reached.has(other)
+
+  if range_list(0, keys.size).first_where(
+    i => 0 <= i < keys.size
+      and is_past(keys, Size(i), direction, other)
+      and is_past(keys, node, direction, Size(i))
+  ) is some(middle) {
+    walk_reaches(diagram, keys, skipped, start, direction, reached, node, Size(middle))
+    walk_reaches(diagram, keys, skipped, start, direction, reached, Size(middle), other)
+  } else {
+    prove every i in 0..keys.size { range_list(0, keys.size)[i] == i }
+    prove diagram.leads(node, direction, other)
+  }
+}
+
+// Removing
+
+spec fn Diagram.has_same_ends(self, other: Diagram) -> Bool {
+  @nodes.size == other.nodes.size
+    and identical(@tops, other.tops)
+    and identical(@bottoms, other.bottoms)
+}
+
+spec fn Diagram.has_no_repeated_link(self) -> Bool {
+  every node in 0..@nodes.size {
+    has_no_repeats(@nodes[node].up) and has_no_repeats(@nodes[node].down)
+  }
+}
+
+spec fn Diagram.is_detaching(
+  self,
+  before: Diagram,
+  detached: Size,
+  above: [Size],
+  below: [Size],
+) -> Bool {
+  @has_same_ends(before)
+    and @has_no_repeated_link()
+    and (every lower: Size {
+      every upper: Size {
+        @links_up(lower, upper)
+          == (before.links_up(lower, upper)
+            and lower != detached
+            and not (upper == detached and below.has(lower)))
+      }
+    })
+    and every lower: Size {
+      every upper: Size {
+        @links_down(lower, upper)
+          == (before.links_down(lower, upper)
+            and upper != detached
+            and not (lower == detached and above.has(upper)))
+      }
+    }
+}
+
+spec fn Diagram.has_detached(self, before: Diagram, detached: Size) -> Bool {
+  @has_same_ends(before) and @has_tidy_links() and every lower: Size {
+    every upper: Size {
+      @links_up(lower, upper)
+        == (before.links_up(lower, upper) and lower != detached and upper != detached)
+    }
+  }
+}
+
+// The diagram lacks only the links of the removed node, whose neighbors these were.
+spec fn Diagram.is_missing(
+  self,
+  keys: [Point],
+  removed: Size,
+  above: [Size],
+  below: [Size],
+) -> Bool {
+  @draws_around(keys, removed) and are_neighbors(keys, removed, above, below)
+}
+
+spec fn has_another_between(keys: [Point], removed: Size, lower: Size, upper: Size) -> Bool {
+  any other: Size {
+    other != removed and is_past(keys, lower, :up, other) and is_past(keys, other, :up, upper)
+  }
+}
+
+spec fn are_new_links(
+  keys: [Point],
+  removed: Size,
+  above: [Size],
+  below: [Size],
+  pairs: [(Size, Size)],
+) -> Bool {
+  every upper: Size {
+    every lower: Size {
+      pairs.has((upper, lower))
+        == (above.has(upper)
+          and below.has(lower)
+          and not has_another_between(keys, removed, lower, upper))
+    }
+  }
+}
+
+proof fn path_means_another_between(
+  diagram: Diagram,
+  keys: [Point],
+  removed: Size,
+  above: [Size],
+  below: [Size],
+  direction: Direction,
+  start: Size,
+  target: Size,
+  reached: Set<Size>,
+) {
+  spec lower = if direction is :up { start } else { target }
+  spec upper = if direction is :up { target } else { start }
+
+  require diagram.is_missing(keys, removed, above, below), above.has(upper), below.has(lower)
+  require diagram.is_closed(start, direction, reached),
+    diagram.is_supported(start, direction, reached)
+  require if diagram.follows(keys) { are_past(keys, start, direction, reached) }
+
+  claim reached.has(target) == has_another_between(keys, removed, lower, upper)
+
+  prove diagram.follows(keys)
+  prove is_direct(keys, lower, removed) and is_direct(keys, removed, upper)
+  prove every other: Size {
+    if other != removed and is_past(keys, lower, :up, other) and is_past(keys, other, :up, upper) {
+      reached.has(target)
+    }
+  } by {
+    walk_reaches(diagram, keys, removed, start, direction, reached, start, other)
+    walk_reaches(diagram, keys, removed, start, direction, reached, other, target)
+  }
+
+  prove every earlier: Size {
+    if (earlier == start or reached.has(earlier)) and diagram.leads(earlier, direction, target) {
+      earlier != removed
+        and is_past(keys, lower, :up, earlier)
+        and is_past(keys, earlier, :up, upper)
+    }
+  }
+}
+
+spec fn Diagram.can_link(self, pairs: [(Size, Size)]) -> Bool {
+  @has_tidy_links()
+    and pairs.all_distinct(pair => pair)
+    and every pair in pairs { not @links_up(pair.1, pair.0) }
+}
+
+spec fn Diagram.has_linked(self, before: Diagram, pairs: [(Size, Size)]) -> Bool {
+  @has_same_ends(before) and @has_tidy_links() and every lower: Size {
+    every upper: Size {
+      @links_up(lower, upper) == (before.links_up(lower, upper) or pairs.has((upper, lower)))
+    }
+  }
+}
+
+spec fn Diagram.has_marked(self, before: Diagram, above: [Size], below: [Size]) -> Bool {
+  @nodes == before.nodes
+    and (every node: Size {
+      @tops.has(node)
+        == (before.tops.has(node)
+          or (below.has(node) and node < @nodes.size and @nodes[node].up.is_empty()))
+    })
+    and every node: Size {
+      @bottoms.has(node)
+        == (before.bottoms.has(node)
+          or (above.has(node) and node < @nodes.size and @nodes[node].down.is_empty()))
+    }
+}
+
+spec fn Diagram.can_discard(self, discarded: Size) -> Bool {
+  discarded < @nodes.size
+    and @has_tidy_links()
+    and (every other: Size {
+      not @links_up(discarded, other)
+        and not @links_up(other, discarded)
+        and not @links_up(other, other)
+    })
+}
+
+spec fn is_renumbered(was: [Size], now: [Size], before: Size, after: Size) -> Bool {
+  now.size == was.size and every i in 0..now.size {
+    now[i] == if was[i] == before { after } else { was[i] }
+  }
+}
+
+spec fn Diagram.is_renumbering(
+  self,
+  start: Diagram,
+  discarded: Size,
+  above: [Size],
+  below: [Size],
+) -> Bool {
+  @has_same_ends(start) and every node: Size {
+    if node < @nodes.size {
+      (if above.has(node) {
+        is_renumbered(start.nodes[node].down, @nodes[node].down, @nodes.size, discarded)
+      } else {
+        @nodes[node].down == start.nodes[node].down
+      })
+        and if below.has(node) {
+          is_renumbered(start.nodes[node].up, @nodes[node].up, @nodes.size, discarded)
+        } else {
+          @nodes[node].up == start.nodes[node].up
+        }
+    }
+  }
+}
+
+// The number that a node had before the last one took the place of another.
+spec fn former(node: Size, discarded: Size, last: Size) -> Size {
+  if node == discarded { last } else { node }
+}
+
+spec fn Diagram.has_renumbered_links(self, before: Diagram, discarded: Size) -> Bool {
+  last = @nodes.size
+  before.nodes.size == last + 1 and @has_tidy_links() and every lower: Size {
+    every upper: Size {
+      @links_up(lower, upper)
+        == (lower < last
+          and upper < last
+          and before.links_up(former(lower, discarded, last), former(upper, discarded, last)))
+    }
+  }
+}
+
+spec fn Diagram.has_discarded(self, before: Diagram, discarded: Size) -> Bool {
+  last = @nodes.size
+  @has_renumbered_links(before, discarded)
+    and (every node: Size {
+      if node != last {
+        @tops.has(node) == before.tops.has(former(node, discarded, last))
+      } else {
+        not @tops.has(node)
+      }
+    })
+    and every node: Size {
+      if node != last {
+        @bottoms.has(node) == before.bottoms.has(former(node, discarded, last))
+      } else {
+        not @bottoms.has(node)
+      }
+    }
+}
+
+proof fn renumbered_members(was: [Size], now: [Size], before: Size, after: Size) {
+  require is_renumbered(was, now, before, after),
+    has_no_repeats(was),
+    not was.has(after),
+    before != after
+  claim has_no_repeats(now)
+  claim every node: Size {
+    now.has(node) == (node != before and was.has(former(node, after, before)))
+  }
+}
+
+proof fn renumbering_is_complete(before: Diagram, start: Diagram, after: Diagram, discarded: Size) {
+  spec last = start.nodes.size
+
+  require before.can_discard(discarded), before.nodes.size == last + 1, discarded < last
+  require every node: Size {
+    if node < last {
+      start.nodes[node] == before.nodes[former(node, discarded, last)]
+    }
+  }
+
+  require after.is_renumbering(start, discarded, before.nodes[last].up, before.nodes[last].down)
+
+  claim after.has_renumbered_links(before, discarded)
+
+  prove every node: Size {
+    if node < last {
+      has_no_repeats(after.nodes[node].up) and every upper: Size {
+        after.links_up(node, upper)
+          == (upper != last
+            and before.links_up(former(node, discarded, last), former(upper, discarded, last)))
+      }
+    }
+  } by {
+    prove before.links_up(former(node, discarded, last), last)
+      == before.links_down(former(node, discarded, last), last)
+    prove not before.links_up(former(node, discarded, last), discarded)
+      and not before.links_up(last, last)
+      and not before.links_down(discarded, last)
+    renumbered_members(start.nodes[node].up, after.nodes[node].up, last, discarded)
+  }
+
+  prove every node: Size {
+    if node < last {
+      has_no_repeats(after.nodes[node].down) and every lower: Size {
+        after.links_down(lower, node)
+          == (lower != last
+            and before.links_down(former(lower, discarded, last), former(node, discarded, last)))
+      }
+    }
+  } by {
+    prove before.links_up(last, former(node, discarded, last))
+      == before.links_down(last, former(node, discarded, last))
+    prove not before.links_down(discarded, former(node, discarded, last))
+      and not before.links_down(last, last)
+      and not before.links_up(last, discarded)
+    renumbered_members(start.nodes[node].down, after.nodes[node].down, last, discarded)
+  }
+}
+
+// Two of the remaining keys are linked if they were before, or if only the removed key came
+// between them.
+proof fn direct_after_removing(keys: [Point], removed: Size, lower: Size, upper: Size) {
+  require removed < keys.size, lower < keys.size - 1, upper < keys.size - 1
+
+  spec last = Size(keys.size - 1)
+  spec low = former(lower, removed, last)
+  spec high = former(upper, removed, last)
+  spec rest = swap_removed(keys, removed)
+
+  claim is_direct(rest, lower, upper)
+    == (is_direct(keys, low, high)
+      or (is_direct(keys, low, removed)
+        and is_direct(keys, removed, high)
+        and not has_another_between(keys, removed, low, high)))
+
+  prove rest.size == last and every node: Size {
+    if node < last { identical(rest[node], keys[former(node, removed, last)]) }
+  }
+
+  prove every other: Size {
+    if other != removed and other < keys.size {
+      identical(keys[other], rest[if other == last { removed } else { other }])
+    }
+  }
+
+  prove if is_direct(rest, lower, upper) { not has_another_between(keys, removed, low, high) }
+  prove every node: Size {
+    if is_past(rest, lower, :up, node) and is_past(rest, node, :up, upper) {
+      is_past(keys, low, :up, former(node, removed, last))
+        and is_past(keys, former(node, removed, last), :up, high)
+    }
+  }
+
+  prove is_direct(rest, lower, upper)
+    == (is_past(keys, low, :up, high) and not has_another_between(keys, removed, low, high))
+  prove every other: Size {
+    if other != removed and is_past(keys, low, :up, other) and is_past(keys, other, :up, high) {
+      has_another_between(keys, removed, low, high)
+    }
+  }
+}
+
+proof fn removing_draws(
+  before: Diagram,
+  detached: Diagram,
+  linked: Diagram,
+  marked: Diagram,
+  after: Diagram,
+  pairs: [(Size, Size)],
+  keys: [Point],
+  removed: Size,
+) {
+  require before.draws(keys), removed < keys.size
+
+  spec above = before.nodes[removed].up
+  spec below = before.nodes[removed].down
+  spec last = Size(keys.size - 1)
+
+  require detached.has_detached(before, removed), pairs.all_distinct(pair => pair)
+  require if detached.is_missing(keys, removed, above, below) {
+    are_new_links(keys, removed, above, below, pairs)
+  }
+
+  require if detached.can_link(pairs) { linked.has_linked(detached, pairs) }
+  require marked.has_marked(linked, above, below)
+  require if marked.can_discard(removed) { after.has_discarded(marked, removed) }
+
+  claim after.draws(swap_removed(keys, removed))
+
+  prove every other: Size {
+    above.has(other) == before.links_up(removed, other)
+      and below.has(other) == before.links_down(other, removed)
+  }
+
+  prove detached.is_missing(keys, removed, above, below)
+  prove every pair in pairs { pairs.has((pair.0, pair.1)) }
+  prove detached.can_link(pairs)
+  prove every lower: Size {
+    every upper: Size {
+      marked.links_up(lower, upper) == linked.links_up(lower, upper)
+        and marked.links_down(lower, upper) == linked.links_down(lower, upper)
+    }
+  }
+
+  prove marked.can_discard(removed)
+  prove every node: Size {
+    if node != removed { marked.marks_rightly(node) }
+  } by {
+    prove before.marks_rightly(node)
+    ends_have_no_neighbors(marked, node)
+  }
+
+  prove every node: Size { after.marks_rightly(node) } by {
+    discarding_keeps_marks(marked, after, removed, node)
+  }
+
+  prove every lower: Size {
+    every upper: Size {
+      if lower < last and upper < last {
+        after.links_up(lower, upper) == is_direct(swap_removed(keys, removed), lower, upper)
+      }
+    }
+  } by {
+    direct_after_removing(keys, removed, lower, upper)
+  }
+}
+
+proof fn ends_have_no_neighbors(diagram: Diagram, node: Size) {
+  require diagram.has_tidy_links()
+  claim diagram.is_top(node) == (node < diagram.nodes.size and diagram.nodes[node].up.is_empty())
+  claim diagram.is_bottom(node)
+    == (node < diagram.nodes.size and diagram.nodes[node].down.is_empty())
+
+  if node < diagram.nodes.size {
+    spec links = diagram.nodes[node]
+    prove links.up.is_empty() or diagram.links_up(node, links.up[0])
+    prove links.down.is_empty() or diagram.links_down(links.down[0], node)
+  }
+}
+
+proof fn discarding_keeps_marks(before: Diagram, after: Diagram, discarded: Size, node: Size) {
+  require before.can_discard(discarded), after.has_discarded(before, discarded)
+  require every other: Size {
+    if other != discarded { before.marks_rightly(other) }
+  }
+
+  claim after.marks_rightly(node)
+
+  spec last = after.nodes.size
+  spec was = former(node, discarded, last)
+  prove if node != last { before.marks_rightly(was) }
+  prove every other: Size {
+    if node < last and before.links_up(was, other) {
+      after.links_up(node, if other == last { discarded } else { other })
+    }
+  }
+
+  prove every other: Size {
+    if node < last and before.links_up(other, was) {
+      after.links_up(if other == last { discarded } else { other }, node)
+    }
+  }
+}
