@@ -167,9 +167,7 @@ fn Diagram.mark_ends(edit self, above: [Size], below: [Size]) {
     if @nodes[upper].down.is_empty() { @bottoms.add(upper) }
   }
 
-  for at, lower in below {
-    invariant @has_marked(before, above, below[..at])
-
+  for lower in below {
     if @nodes[lower].up.is_empty() { @tops.add(lower) }
   }
 }
@@ -192,63 +190,15 @@ fn Diagram.unconnected_pairs(self, above: [Size], below: [Size]) -> List<(Size, 
   (starts, targets) = if direction is :up { (below, above) } else { (above, below) }
   spec is_fair = has_no_repeats(above) and has_no_repeats(below)
   for at, start in starts {
-    invariant if is_fair { pairs.all_distinct(pair => pair) }
-    invariant every upper: Size {
-      every lower: Size {
-        if pairs.has((upper, lower)) {
-          starts[..at].has(if direction is :up { lower } else { upper })
-        }
-      }
-    }
-
-    invariant every keys: List<Point> {
-      every removed: Size {
-        if @is_missing(keys, removed, above, below) {
-          are_new_links(
-            keys,
-            removed,
-            if direction is :up { above } else { above[..at] },
-            if direction is :up { below[..at] } else { below },
-            pairs,
-          )
-        }
-      }
-    }
+    invariant all_start_from(pairs, starts[..at], direction)
+    invariant @has_new_links_from(starts[..at], direction, above, below, pairs)
 
     reached = @beyond(start, direction)
-    prove every keys: List<Point> {
-      every removed: Size {
-        every target in targets {
-          if @is_missing(keys, removed, above, below) {
-            reached.has(target)
-              == if direction is :up {
-                has_another_between(keys, removed, start, target)
-              } else {
-                has_another_between(keys, removed, target, start)
-              }
-          }
-        }
-      }
-    } by {
-      path_means_another_between(
-        self, keys, removed, above, below, direction, start, target, reached,
-      )
-    }
-
+    proof paths_mean_others_between(self, above, below, direction, start, reached)
     spec earlier = pairs
     for done, target in targets {
       invariant if is_fair { pairs.all_distinct(pair => pair) }
-      invariant every upper: Size {
-        every lower: Size {
-          pairs.has((upper, lower))
-            == (earlier.has((upper, lower))
-              or if direction is :up {
-                lower == start and targets[..done].has(upper) and not reached.has(upper)
-              } else {
-                upper == start and targets[..done].has(lower) and not reached.has(lower)
-              })
-        }
-      }
+      invariant has_unreached(earlier, pairs, start, direction, targets[..done], reached)
 
       if reached.has(target) { continue }
       pairs.push(if direction is :up { (target, start) } else { (start, target) })
@@ -291,7 +241,6 @@ fn Diagram.discard(edit self, discarded: Size) {
     renumbering_is_complete(before, start, self, discarded)
   }
 
-  spec renumbered = self
   if @tops.swap_remove(last) { @tops.add(discarded) }
   if @bottoms.swap_remove(last) { @bottoms.add(discarded) }
 }
@@ -322,9 +271,6 @@ pub fn Diagram.beyond(self, start: Size, direction: Direction) -> Set<Size> {
     }
 
     invariant @is_supported(start, direction, found)
-    invariant every keys: List<Point> {
-      if @follows(keys) { are_past(keys, start, direction, found) }
-    }
 
     for at, next in @neighbors(node, direction) {
       invariant node == start or found.has(node)

@@ -99,26 +99,6 @@ spec fn Diagram.has_added(self, before: Diagram, above: [Size], below: [Size]) -
     }
 }
 
-// A new key only comes between two linked keys if they're both its neighbors.
-proof fn direct_after_adding(
-  keys: [Point],
-  added: Size,
-  above: [Size],
-  below: [Size],
-  lower: Size,
-  upper: Size,
-) {
-  require keys.size == added + 1, are_neighbors(keys, added, above, below)
-  claim is_direct(keys, lower, upper) == is_linked_after_adding(
-    is_direct(keys[..added], lower, upper),
-    added,
-    above,
-    below,
-    lower,
-    upper,
-  )
-}
-
 proof fn adding_draws(
   before: Diagram,
   after: Diagram,
@@ -137,18 +117,7 @@ proof fn adding_draws(
 
   prove above.is_empty() or above.has(above[0])
   prove below.is_empty() or below.has(below[0])
-  prove every node: Size { after.marks_rightly(node) } by {
-    prove before.marks_rightly(node)
-    cases node == added
-  }
-
-  prove every lower: Size {
-    every upper: Size {
-      after.links_up(lower, upper) == is_direct(keys, lower, upper)
-    }
-  } by {
-    direct_after_adding(keys, added, above, below, lower, upper)
-  }
+  prove every node: Size { after.marks_rightly(node) }
 }
 
 // Walking
@@ -369,12 +338,92 @@ proof fn path_means_another_between(
     walk_reaches(diagram, keys, removed, start, direction, reached, start, other)
     walk_reaches(diagram, keys, removed, start, direction, reached, other, target)
   }
+}
 
-  prove every earlier: Size {
-    if (earlier == start or reached.has(earlier)) and diagram.leads(earlier, direction, target) {
-      earlier != removed
-        and is_past(keys, lower, :up, earlier)
-        and is_past(keys, earlier, :up, upper)
+proof fn paths_mean_others_between(
+  diagram: Diagram,
+  above: [Size],
+  below: [Size],
+  direction: Direction,
+  start: Size,
+  reached: Set<Size>,
+) {
+  spec targets = if direction is :up { above } else { below }
+
+  require if direction is :up { below.has(start) } else { above.has(start) }
+  require diagram.is_closed(start, direction, reached),
+    diagram.is_supported(start, direction, reached)
+  require every keys: List<Point> {
+    if diagram.follows(keys) { are_past(keys, start, direction, reached) }
+  }
+
+  claim every keys: List<Point> {
+    every removed: Size {
+      every target in targets {
+        if diagram.is_missing(keys, removed, above, below) {
+          reached.has(target)
+            == if direction is :up {
+              has_another_between(keys, removed, start, target)
+            } else {
+              has_another_between(keys, removed, target, start)
+            }
+        }
+      }
+    }
+  } by {
+    path_means_another_between(
+      diagram, keys, removed, above, below, direction, start, target, reached,
+    )
+  }
+}
+
+spec fn all_start_from(pairs: [(Size, Size)], starts: [Size], direction: Direction) -> Bool {
+  every upper: Size {
+    every lower: Size {
+      if pairs.has((upper, lower)) {
+        starts.has(if direction is :up { lower } else { upper })
+      }
+    }
+  }
+}
+
+// The pairs are the new links of the starts that have been walked from.
+spec fn Diagram.has_new_links_from(
+  self,
+  starts: [Size],
+  direction: Direction,
+  above: [Size],
+  below: [Size],
+  pairs: [(Size, Size)],
+) -> Bool {
+  (uppers, lowers) = if direction is :up { (above, starts) } else { (starts, below) }
+  every keys: List<Point> {
+    every removed: Size {
+      if @is_missing(keys, removed, above, below) {
+        are_new_links(keys, removed, uppers, lowers, pairs)
+      }
+    }
+  }
+}
+
+// The pairs are the earlier ones, and the start with each target that it didn't reach.
+spec fn has_unreached(
+  earlier: [(Size, Size)],
+  pairs: [(Size, Size)],
+  start: Size,
+  direction: Direction,
+  targets: [Size],
+  reached: Set<Size>,
+) -> Bool {
+  every upper: Size {
+    every lower: Size {
+      pairs.has((upper, lower))
+        == (earlier.has((upper, lower))
+          or if direction is :up {
+            lower == start and targets.has(upper) and not reached.has(upper)
+          } else {
+            upper == start and targets.has(lower) and not reached.has(lower)
+          })
     }
   }
 }
@@ -515,13 +564,6 @@ proof fn renumbering_is_complete(before: Diagram, start: Diagram, after: Diagram
             and before.links_up(former(node, discarded, last), former(upper, discarded, last)))
       }
     }
-  } by {
-    prove before.links_up(former(node, discarded, last), last)
-      == before.links_down(former(node, discarded, last), last)
-    prove not before.links_up(former(node, discarded, last), discarded)
-      and not before.links_up(last, last)
-      and not before.links_down(discarded, last)
-    renumbered_members(start.nodes[node].up, after.nodes[node].up, last, discarded)
   }
 
   prove every node: Size {
@@ -533,11 +575,6 @@ proof fn renumbering_is_complete(before: Diagram, start: Diagram, after: Diagram
       }
     }
   } by {
-    prove before.links_up(last, former(node, discarded, last))
-      == before.links_down(last, former(node, discarded, last))
-    prove not before.links_down(discarded, former(node, discarded, last))
-      and not before.links_down(last, last)
-      and not before.links_up(last, discarded)
     renumbered_members(start.nodes[node].down, after.nodes[node].down, last, discarded)
   }
 }
@@ -557,32 +594,6 @@ proof fn direct_after_removing(keys: [Point], removed: Size, lower: Size, upper:
       or (is_direct(keys, low, removed)
         and is_direct(keys, removed, high)
         and not has_another_between(keys, removed, low, high)))
-
-  prove rest.size == last and every node: Size {
-    if node < last { identical(rest[node], keys[former(node, removed, last)]) }
-  }
-
-  prove every other: Size {
-    if other != removed and other < keys.size {
-      identical(keys[other], rest[if other == last { removed } else { other }])
-    }
-  }
-
-  prove if is_direct(rest, lower, upper) { not has_another_between(keys, removed, low, high) }
-  prove every node: Size {
-    if is_past(rest, lower, :up, node) and is_past(rest, node, :up, upper) {
-      is_past(keys, low, :up, former(node, removed, last))
-        and is_past(keys, former(node, removed, last), :up, high)
-    }
-  }
-
-  prove is_direct(rest, lower, upper)
-    == (is_past(keys, low, :up, high) and not has_another_between(keys, removed, low, high))
-  prove every other: Size {
-    if other != removed and is_past(keys, low, :up, other) and is_past(keys, other, :up, high) {
-      has_another_between(keys, removed, low, high)
-    }
-  }
 }
 
 proof fn removing_draws(
@@ -658,7 +669,6 @@ proof fn ends_have_no_neighbors(diagram: Diagram, node: Size) {
 
   if node < diagram.nodes.size {
     spec links = diagram.nodes[node]
-    prove links.up.is_empty() or diagram.links_up(node, links.up[0])
     prove links.down.is_empty() or diagram.links_down(links.down[0], node)
   }
 }
@@ -677,12 +687,6 @@ proof fn discarding_keeps_marks(before: Diagram, after: Diagram, discarded: Size
   prove every other: Size {
     if node < last and before.links_up(was, other) {
       after.links_up(node, if other == last { discarded } else { other })
-    }
-  }
-
-  prove every other: Size {
-    if node < last and before.links_up(other, was) {
-      after.links_up(if other == last { discarded } else { other }, node)
     }
   }
 }
