@@ -5,9 +5,10 @@
 
 pub module
 
-import ./graph/diagram { Diagram, Direction }
+import ./graph/diagram { Diagram, Direction, swap_removed }
+import ./graph/order { Point, true_relation }
 import ./graph/relation
-import ./graph/search { Bounds }
+import ./graph/search { Bounds, is_equal, is_match }
 
 // A comparison's answer: the first key is below, above, equal to or incomparable with the second.
 pub type Relation = relation.Relation
@@ -51,6 +52,24 @@ pub fn PoMap.put(edit self, take key: K, take value: V) -> ignorable V? {
 
 // Removes the stored key that's equal to `key`, reconnects its neighbors, and returns its value.
 pub fn PoMap.remove(edit self, key: K) -> ignorable V? {
+  // Only the equal key's entry goes, and exactly the direct links of the other keys are left.
+  claim every points: List<Point> {
+    every query: Point {
+      if (old self).is_lawful(points, key, query) {
+        if result is some(value) {
+          any node: Size {
+            is_equal(points, query, node)
+              and identical(value, (old @items)[node].value)
+              and identical(@items, swap_removed(old @items, node))
+              and @diagram.draws(swap_removed(points, node))
+          }
+        } else {
+          is_match(points, query, none) and identical(self, old self)
+        }
+      }
+    }
+  }
+
   node = try @find(key)
   @diagram.remove(node)
   @items.swap_remove(node).value
@@ -60,7 +79,15 @@ pub fn PoMap.remove(edit self, key: K) -> ignorable V? {
 // "if edit map.get(key) is some(value)".
 pub fn PoMap.get(self, key: K) -> edit V? { @items[try @find(key)].value }
 
-pub fn PoMap.has(self, key: K) -> Bool { @find(key) is not none }
+pub fn PoMap.has(self, key: K) -> Bool {
+  claim every points: List<Point> {
+    every query: Point {
+      if @is_lawful(points, key, query) { result == not is_match(points, query, none) }
+    }
+  }
+
+  @find(key) is not none
+}
 
 // Every entry, in no particular order.
 pub fn PoMap.entries(self) -> List<Entry<K, V>> { List.filled_by(@size(), node => @entry(node)) }
@@ -132,7 +159,15 @@ pub fn PoMap.most_general(self) -> List<Entry<K, V>> { @entries_at(@diagram.ends
 // The keys that have no stored key below them, in no particular order.
 pub fn PoMap.most_specific(self) -> List<Entry<K, V>> { @entries_at(@diagram.ends(:down).keys()) }
 
-fn PoMap.find(self, key: K) -> Size? { search.find(@diagram, node => @relation_of(node, key)) }
+fn PoMap.find(self, key: K) -> Size? {
+  claim every points: List<Point> {
+    every query: Point {
+      if @is_lawful(points, key, query) { is_match(points, query, result) }
+    }
+  }
+
+  search.find(@diagram, node => @relation_of(node, key))
+}
 
 fn PoMap.closest(self, key: K, side: Direction, bounds: Bounds) -> List<Entry<K, V>> {
   from self
@@ -167,4 +202,14 @@ fn PoMap.entries_at(self, nodes: [Size]) -> List<Entry<K, V>> {
   from self
 
   nodes.map(node => @entry(node))
+}
+
+// The stored keys are linked as the points are, and the comparison relates them to `key` as the
+// points relate to `query`.
+spec fn PoMap.is_lawful(self, points: [Point], key: K, query: Point) -> Bool {
+  @items.size == points.size and @diagram.draws(points) and every node: Size {
+    if node < points.size {
+      @compare(@items[node].key, key) == true_relation(points[node], query)
+    }
+  }
 }

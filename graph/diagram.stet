@@ -352,7 +352,7 @@ pub spec fn are_neighbors(keys: [Point], node: Size, above: [Size], below: [Size
 }
 
 // What's left of a list after a swap_remove.
-pub spec fn swap_removed(keys: [Point], removed: Size) -> [Point] {
-  if removed >= keys.size { return keys }
-  keys.with_item_at(removed, keys[keys.size - 1])[..keys.size - 1]
+pub spec fn swap_removed<T: Exact>(items: [T], removed: Size) -> [T] {
+  if removed >= items.size { return items }
+  items.with_item_at(removed, items[items.size - 1])[..items.size - 1]
 }

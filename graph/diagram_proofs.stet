@@ -223,6 +223,40 @@ proof fn walk_reaches(
   }
 }
 
+// If one key is past another, the first link of a path leads at least that far.
+pub proof fn first_step(
+  diagram: Diagram,
+  keys: [Point],
+  node: Size,
+  direction: Direction,
+  goal: Size,
+) {
+  require diagram.draws(keys), is_past(keys, node, direction, goal)
+  decreases (keys[node].size - keys[goal].size).abs()
+  claim any next: Size {
+    diagram.leads(node, direction, next) and (next == goal or is_past(keys, next, direction, goal))
+  }
+
+  if range_list(0, keys.size).first_where(
+    i => 0 <= i < keys.size
+      and is_past(keys, Size(i), direction, goal)
+      and is_past(keys, node, direction, Size(i))
+  ) is some(middle) {
+    first_step(diagram, keys, node, direction, Size(middle))
+  } else {
+    prove every i in 0..keys.size { range_list(0, keys.size)[i] == i }
+    prove diagram.leads(node, direction, goal)
+  }
+}
+
+// This gets smaller with each step in a direction, so a path can't go on forever.
+pub spec fn room_past(keys: [Point], node: Size, direction: Direction) -> Int {
+  claim result >= 0
+
+  if node >= keys.size { return 0 }
+  if direction is :up { keys.sum(key => key.size) - keys[node].size } else { keys[node].size }
+}
+
 // Removing
 
 spec fn Diagram.has_same_ends(self, other: Diagram) -> Bool {

@@ -1,5 +1,7 @@
 // The partial order that the claims are about. None of this is compiled.
 
+import ./relation { Relation }
+
 // Any finite partial order is the same as some family of sets, each below its supersets. So what's
 // proved for every list of Points holds for the keys of any map.
 pub type Point = Set<Int>
@@ -25,4 +27,16 @@ pub spec fn is_direct(keys: [Point], lower: Size, upper: Size) -> Bool {
     and every i in 0..keys.size {
       not (is_below(keys[lower], keys[i]) and is_below(keys[i], keys[upper]))
     }
+}
+
+// What a lawful comparison says of two keys.
+pub spec fn true_relation(first: Point, second: Point) -> Relation {
+  if identical(first, second) { return :equal }
+  if is_below(first, second) {
+    :below
+  } else if is_below(second, first) {
+    :above
+  } else {
+    :incomparable
+  }
 }

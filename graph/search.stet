@@ -1,7 +1,10 @@
 // Finds where a query belongs among a diagram's nodes, with no comparison whose answer already
 // follows. Each search takes a function that says how a node relates to the query.
 
-import ./diagram { Diagram, Direction }
+part search_proofs
+
+import ./diagram { Diagram, Direction, first_step, has_no_repeats, is_past, room_past }
+import ./order { Point, is_below, is_direct, true_relation }
 import ./relation { Relation }
 
 // The node that's equal to the query, or else the closest ones on each side of it.
@@ -25,16 +28,34 @@ pub fn locate(diagram: Diagram, relation_of: fn(Size) -> Relation) -> Place {
 // The node that's equal to the query. Any node that's on one side of the query leads to it, so this
 // follows a single path.
 pub fn find(diagram: Diagram, relation_of: fn(Size) -> Relation) -> Size? {
+  claim every keys: List<Point> {
+    every query: Point {
+      if diagram.draws(keys) and is_truthful(relation_of, keys, query) {
+        is_match(keys, query, result)
+      }
+    }
+  }
+
   side = diagram.narrow_end()
   starts = diagram.ends(side).keys()
   var choices: [Size] = starts, dead_ends = Set<Size>()
+  proof ends_cover_all(diagram, side, starts)
   loop {
+    invariant every keys: List<Point> {
+      every query: Point {
+        if diagram.draws(keys) and is_truthful(relation_of, keys, query) {
+          are_on_course(keys, query, side, choices) and are_dead_ends(keys, query, side, dead_ends)
+        }
+      }
+    }
+
     (node, relation) = try first_related(diagram, side, choices, edit dead_ends, relation_of)
     if relation is :equal { return node }
 
     // The query is inside a link or beyond an end, where there's no node.
     if relation != relation_on(side) { return none }
     choices = diagram.neighbors(node, side.opposite())
+    proof neighbors_cover_rest(diagram, side, node, choices)
   }
 }
 
@@ -47,7 +68,34 @@ fn first_related(
   edit dead_ends: Set<Size>,
   relation_of: fn(Size) -> Relation,
 ) -> (Size, Relation)? {
-  for node in choices {
+  claim if result is some((node, relation)) {
+    choices.has(node) and relation == relation_of(node) and relation is not :incomparable
+  }
+
+  claim every keys: List<Point> {
+    every query: Point {
+      if diagram.draws(keys)
+          and is_truthful(relation_of, keys, query)
+          and are_dead_ends(keys, query, side, old dead_ends) {
+        are_dead_ends(keys, query, side, dead_ends)
+          and (result is not none
+            or every node in choices { not leads_to(keys, query, side, node) })
+      }
+    }
+  }
+
+  for at, node in choices {
+    invariant every keys: List<Point> {
+      every query: Point {
+        if diagram.draws(keys)
+            and is_truthful(relation_of, keys, query)
+            and are_dead_ends(keys, query, side, old dead_ends) {
+          are_dead_ends(keys, query, side, dead_ends)
+            and every done in choices[..at] { not leads_to(keys, query, side, done) }
+        }
+      }
+    }
+
     if not diagram.neighbors(node, side).any(behind => dead_ends.has(behind)) {
       relation = relation_of(node)
       if relation is not :incomparable { return (node, relation) }
@@ -250,4 +298,31 @@ fn beyond_all(diagram: Diagram, starts: [Size], direction: Direction) -> Set<Siz
   }
 
   common
+}
+
+// The claims are written in terms of these definitions, which are never compiled.
+
+// Whether a search is told how each key really relates to the query.
+pub spec fn is_truthful(relation_of: fn(Size) -> Relation, keys: [Point], query: Point) -> Bool {
+  every node: Size {
+    if node < keys.size { relation_of(node) == true_relation(keys[node], query) }
+  }
+}
+
+pub spec fn is_equal(keys: [Point], query: Point, node: Size) -> Bool {
+  node < keys.size and identical(keys[node], query)
+}
+
+pub spec fn is_on_side(keys: [Point], query: Point, side: Direction, node: Size) -> Bool {
+  node < keys.size
+    and if side is :up { is_below(query, keys[node]) } else { is_below(keys[node], query) }
+}
+
+// Whether this is a node that's equal to the query, or none if there isn't one.
+pub spec fn is_match(keys: [Point], query: Point, found: Size?) -> Bool {
+  if found is some(node) {
+    is_equal(keys, query, node)
+  } else {
+    every node: Size { not is_equal(keys, query, node) }
+  }
 }
