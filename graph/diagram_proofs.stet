@@ -172,6 +172,11 @@ pub spec fn are_past(keys: [Point], node: Size, direction: Direction, others: Se
   }
 }
 
+pub spec fn Diagram.next_to(self, node: Size, direction: Direction) -> [Size] {
+  if node >= @nodes.size { return [] }
+  if direction is :up { @nodes[node].up } else { @nodes[node].down }
+}
+
 // Every link goes the right way.
 pub spec fn Diagram.follows(self, keys: [Point]) -> Bool {
   every lower: Size {

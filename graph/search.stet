@@ -156,13 +156,7 @@ fn there_and_back(
   there = sweep_from_end(diagram, side, relation_to_far)
   passed = Set.of(there.passed)
   far_side = side.opposite()
-  back = sweep(
-    diagram,
-    far_side,
-    there.closest(diagram, side),
-    node => diagram.neighbors(node, far_side).count(behind => passed.has(behind)),
-    relation_to_near,
-  )
+  back = sweep(diagram, far_side, there.closest(diagram, side), passed, relation_to_near)
 
   var nodes = take back.passed
   if bounds is :inclusive {
@@ -187,16 +181,36 @@ type Ending = exhausted | equal(Size) | crossed(Size)
 
 // Goes from `starts` toward the query, and finds the nodes on one side of it. A node can only be
 // on that side if all of its neighbors behind it are, so it isn't compared until they have passed.
-// `behind_count` says how many of those the sweep can reach.
+// If `region` is given, the sweep starts inside it, and the nodes outside it are left out.
 fn sweep(
   diagram: Diagram,
   side: Direction,
   take starts: List<Size>,
-  behind_count: fn(Size) -> Size,
+  region: read Set<Size>?,
   relation_of: fn(Size) -> Relation,
 ) -> Sweep {
+  claim result.agrees_with(relation_of, side)
+  claim if can_sweep(diagram, side, old starts, region) {
+    result.has_covered(diagram, side, old starts, region)
+  }
+
+  spec is_fair = can_sweep(diagram, side, starts, region)
   var found = Sweep {}, ready = starts, awaited = Map<Size, Int>()
+  proof nothing_has_passed(diagram, side, region)
   while ready.pop() is some(node) {
+    invariant found.ending is :exhausted and found.agrees_with(relation_of, side)
+    invariant if is_fair {
+      found.is_queued(diagram, side, old starts, region, ready, [])
+    }
+
+    invariant if is_fair { are_counts(awaited, diagram, side, region, found.passed, []) }
+
+    prove if is_fair {
+      not ready.has(node)
+        and not found.passed.has(node)
+        and is_cleared(diagram, side, region, found.passed, node)
+    }
+
     relation = relation_of(node)
     if relation is :incomparable {
       found.incomparable.push(node)
@@ -208,15 +222,46 @@ fn sweep(
       break
     }
 
+    spec earlier = found.passed
     found.passed.push(node)
-    for next in diagram.neighbors(node, side.opposite()) {
+    ahead = diagram.neighbors(node, side.opposite())
+    prove if is_fair {
+      are_counts(awaited, diagram, side, region, found.passed, ahead)
+    } by {
+      passing_counts(awaited, diagram, side, region, earlier, node, ahead)
+    }
+
+    for at, next in ahead {
+      invariant if is_fair {
+        found.is_queued(diagram, side, old starts, region, ready, ahead[at..])
+      }
+
+      invariant if is_fair {
+        are_counts(awaited, diagram, side, region, found.passed, ahead[at..])
+      }
+
+      prove if is_fair {
+        diagram.leads(next, side, node)
+          and is_inside(diagram, region, next)
+          and ahead[at..].has(next)
+          and not ahead[at + 1..].has(next)
+      }
+
+      prove every other: Size {
+        other == next or ahead[at..].has(other) == ahead[at + 1..].has(other)
+      }
+
+      proof count_shows_cleared(diagram, side, region, found.passed, next)
+
       // A node with one neighbor behind it needs no count.
-      if diagram.neighbors(next, side).size > 1 {
-        edit count = awaited.get_or_insert_by(next, () => behind_count(next))
+      behind = diagram.neighbors(next, side)
+      if behind.size > 1 {
+        edit count = awaited.get_or_insert_by(next, () => count_inside(behind, region))
         count -= 1
         if count > 0 { continue }
       }
 
+      prove if is_fair { is_cleared(diagram, side, region, found.passed, next) }
       ready.push(next)
     }
   }
@@ -224,9 +269,14 @@ fn sweep(
   found
 }
 
+fn count_inside(nodes: [Size], region: read Set<Size>?) -> Size {
+  claim result == inside_count(nodes, region)
+
+  if region is some(inside) { nodes.count(node => inside.has(node)) } else { nodes.size }
+}
+
 fn sweep_from_end(diagram: Diagram, side: Direction, relation_of: fn(Size) -> Relation) -> Sweep {
-  starts = diagram.ends(side).keys()
-  sweep(diagram, side, starts, node => diagram.neighbors(node, side).size, relation_of)
+  sweep(diagram, side, diagram.ends(side).keys(), none, relation_of)
 }
 
 // How a node on one side of the query relates to it.
@@ -271,17 +321,11 @@ fn closest_opposite(
   }
 
   known_incomparable = Set.of(first.incomparable)
-  second = sweep(
-    diagram,
-    far_side,
-    starts,
-    node => diagram.neighbors(node, far_side).size,
-    node => {
-      if known_far.has(node) { return relation_on(far_side) }
-      if known_incomparable.has(node) { return :incomparable }
-      if near.is_empty() or candidates.has(node) { relation_of(node) } else { :incomparable }
-    },
-  )
+  second = sweep(diagram, far_side, starts, none, node => {
+    if known_far.has(node) { return relation_on(far_side) }
+    if known_incomparable.has(node) { return :incomparable }
+    if near.is_empty() or candidates.has(node) { relation_of(node) } else { :incomparable }
+  })
 
   // The first sweep would have met such a node, if the comparison's answers agreed.
   if second.ending is not :exhausted { panic("the map's comparison isn't a partial order") }
