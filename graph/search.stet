@@ -276,6 +276,17 @@ fn count_inside(nodes: [Size], region: read Set<Size>?) -> Size {
 }
 
 fn sweep_from_end(diagram: Diagram, side: Direction, relation_of: fn(Size) -> Relation) -> Sweep {
+  claim result.agrees_with(relation_of, side)
+  claim every keys: List<Point> {
+    every query: Point {
+      if diagram.draws(keys) and is_truthful(relation_of, keys, query) {
+        result.is_exact(diagram, keys, query, side, none)
+      }
+    }
+  } by {
+    sweep_from_end_is_exact(diagram, keys, query, side, diagram.ends(side).keys(), result)
+  }
+
   sweep(diagram, side, diagram.ends(side).keys(), none, relation_of)
 }
 
@@ -287,11 +298,28 @@ table relation_on(side: Direction) -> Relation {
 
 // The nodes that passed, and have no other that passed between them and the query.
 fn Sweep.closest(self, diagram: Diagram, side: Direction) -> List<Size> {
+  claim every keys: List<Point> {
+    every query: Point {
+      if diagram.draws(keys) and @is_exact(diagram, keys, query, side, none) {
+        are_closest(keys, query, side, result)
+      }
+    }
+  } by {
+    closest_of_sweep(diagram, keys, query, side, self, result)
+  }
+
   match @ending {
     :equal(node) | :crossed(node) => copy diagram.neighbors(node, side)
     :exhausted => {
       var farther = Set<Size>()
-      for node in @passed { farther.extend(diagram.neighbors(node, side)) }
+      for at, node in @passed {
+        invariant every other: Size {
+          farther.has(other) == is_behind_any(diagram, side, @passed[..at], other)
+        }
+
+        farther.extend(diagram.neighbors(node, side))
+      }
+
       @passed.filter(node => not farther.has(node))
     }
   }
@@ -369,4 +397,17 @@ pub spec fn is_match(keys: [Point], query: Point, found: Size?) -> Bool {
   } else {
     every node: Size { not is_equal(keys, query, node) }
   }
+}
+
+// Whether a key is on one side of the query, with no other key between them.
+pub spec fn is_closest(keys: [Point], query: Point, side: Direction, node: Size) -> Bool {
+  is_on_side(keys, query, side, node) and every other: Size {
+    not (is_on_side(keys, query, side, other) and is_past(keys, other, side, node))
+  }
+}
+
+// Whether these are all of the closest keys on that side, once each, and no others.
+pub spec fn are_closest(keys: [Point], query: Point, side: Direction, nodes: [Size]) -> Bool {
+  has_no_repeats(nodes)
+    and every node: Size { nodes.has(node) == is_closest(keys, query, side, node) }
 }

@@ -339,3 +339,298 @@ proof fn passing_counts(
     passing_count(diagram, side, region, passed, node, next)
   }
 }
+
+// Sweeping, in terms of the keys
+
+spec fn Sweep.is_sound(self, keys: [Point], query: Point, side: Direction) -> Bool {
+  (every node: Size {
+    if @passed.has(node) and node < keys.size { is_on_side(keys, query, side, node) }
+  })
+    and (every node: Size {
+      if @incomparable.has(node) { not leads_to(keys, query, side, node) }
+    })
+    and match @ending {
+      :exhausted => true
+      :equal(node) => node >= keys.size or is_equal(keys, query, node)
+      :crossed(node) => node >= keys.size or is_on_side(keys, query, side.opposite(), node)
+    }
+}
+
+// The sweep passed all of its region that's on its side of the query, and met an equal node if the
+// region has one.
+spec fn Sweep.is_exact(
+  self,
+  diagram: Diagram,
+  keys: [Point],
+  query: Point,
+  side: Direction,
+  region: read Set<Size>?,
+) -> Bool {
+  has_no_repeats(@passed)
+    and (every node: Size {
+      @passed.has(node)
+        == (is_inside(diagram, region, node) and is_on_side(keys, query, side, node))
+    })
+    and match @ending {
+      :exhausted => every node: Size {
+        not (is_inside(diagram, region, node) and is_equal(keys, query, node))
+      }
+      :equal(node) => is_equal(keys, query, node)
+      :crossed(node) => is_on_side(keys, query, side.opposite(), node) and every other: Size {
+        if is_inside(diagram, region, other) and is_past(keys, node, side, other) {
+          is_on_side(keys, query, side, other)
+        }
+      }
+    }
+}
+
+// Whatever is ahead of a node in the region is in it too.
+spec fn is_open_ahead(
+  diagram: Diagram,
+  keys: [Point],
+  side: Direction,
+  region: read Set<Size>?,
+) -> Bool {
+  every node: Size {
+    every behind: Size {
+      if is_past(keys, node, side, behind) and is_inside(diagram, region, behind) {
+        is_inside(diagram, region, node)
+      }
+    }
+  }
+}
+
+// Every node that matters and has nothing to wait for is a start.
+spec fn has_every_start(
+  diagram: Diagram,
+  keys: [Point],
+  query: Point,
+  side: Direction,
+  starts: [Size],
+  region: read Set<Size>?,
+) -> Bool {
+  every node: Size {
+    if leads_to(keys, query, side, node) and is_cleared(diagram, side, region, [], node) {
+      starts.has(node)
+    }
+  }
+}
+
+proof fn all_behind_have_passed(
+  diagram: Diagram,
+  keys: [Point],
+  side: Direction,
+  region: read Set<Size>?,
+  passed: [Size],
+  node: Size,
+  goal: Size,
+) {
+  require diagram.draws(keys), is_open_ahead(diagram, keys, side, region)
+  require every each: Size {
+    if passed.has(each) { is_cleared(diagram, side, region, passed, each) }
+  }
+
+  require is_cleared(diagram, side, region, passed, node),
+    is_past(keys, node, side, goal),
+    is_inside(diagram, region, goal)
+  decreases room_past(keys, node, side)
+  claim passed.has(goal)
+
+  first_step(diagram, keys, node, side, goal)
+  prove every next: Size {
+    if diagram.leads(node, side, next) and is_past(keys, next, side, goal) { passed.has(goal) }
+  } by {
+    all_behind_have_passed(diagram, keys, side, region, passed, next, goal)
+  }
+}
+
+proof fn exhausted_misses_nothing(
+  diagram: Diagram,
+  keys: [Point],
+  query: Point,
+  side: Direction,
+  starts: [Size],
+  region: read Set<Size>?,
+  found: Sweep,
+  node: Size,
+) {
+  require diagram.draws(keys), has_every_start(diagram, keys, query, side, starts, region)
+  require found.ending is :exhausted,
+    found.has_covered(diagram, side, starts, region),
+    found.is_sound(keys, query, side)
+  require is_inside(diagram, region, node), leads_to(keys, query, side, node)
+  decreases room_past(keys, node, side)
+  claim found.passed.has(node)
+
+  prove every behind: Size {
+    if diagram.leads(node, side, behind) and is_inside(diagram, region, behind) {
+      found.passed.has(behind)
+    }
+  } by {
+    prove is_past(keys, node, side, behind)
+    exhausted_misses_nothing(diagram, keys, query, side, starts, region, found, behind)
+  }
+
+  prove is_cleared(diagram, side, region, found.passed, node)
+  prove is_reached(diagram, side, starts, found.passed, node) by {
+    cases is_cleared(diagram, side, region, [], node)
+  }
+}
+
+proof fn sweep_is_exact(
+  diagram: Diagram,
+  keys: [Point],
+  query: Point,
+  side: Direction,
+  starts: [Size],
+  region: read Set<Size>?,
+  found: Sweep,
+) {
+  require diagram.draws(keys),
+    is_open_ahead(diagram, keys, side, region),
+    has_every_start(diagram, keys, query, side, starts, region)
+  require found.has_covered(diagram, side, starts, region), found.is_sound(keys, query, side)
+  claim found.is_exact(diagram, keys, query, side, region)
+
+  match found.ending {
+    :exhausted => {
+      prove every node: Size {
+        if is_inside(diagram, region, node) and leads_to(keys, query, side, node) {
+          found.passed.has(node)
+        }
+      } by {
+        exhausted_misses_nothing(diagram, keys, query, side, starts, region, found, node)
+      }
+    }
+    :equal(last) | :crossed(last) => {
+      prove every node: Size {
+        if is_inside(diagram, region, node) and is_past(keys, last, side, node) {
+          found.passed.has(node)
+        }
+      } by {
+        all_behind_have_passed(diagram, keys, side, region, found.passed, last, node)
+      }
+
+      prove every node: Size {
+        if is_on_side(keys, query, side, node) { is_past(keys, last, side, node) }
+      }
+    }
+  }
+}
+
+proof fn ends_are_cleared(diagram: Diagram, keys: [Point], side: Direction, node: Size) {
+  require diagram.draws(keys)
+  claim diagram.ends(side).has(node) == is_cleared(diagram, side, none, [], node)
+  claim diagram.ends(side).has(node)
+    == (node < keys.size and diagram.next_to(node, side).is_empty())
+
+  prove diagram.marks_rightly(node)
+  prove diagram.next_to(node, side).is_empty()
+    or diagram.leads(node, side, diagram.next_to(node, side)[0])
+}
+
+proof fn sweep_from_end_is_exact(
+  diagram: Diagram,
+  keys: [Point],
+  query: Point,
+  side: Direction,
+  starts: [Size],
+  found: Sweep,
+) {
+  require diagram.draws(keys), found.is_sound(keys, query, side)
+  require has_no_repeats(starts),
+    every node: Size { starts.has(node) == diagram.ends(side).has(node) }
+  require if can_sweep(diagram, side, starts, none) {
+    found.has_covered(diagram, side, starts, none)
+  }
+
+  claim found.is_exact(diagram, keys, query, side, none)
+
+  prove every node: Size {
+    starts.has(node) == is_cleared(diagram, side, none, [], node)
+  } by {
+    ends_are_cleared(diagram, keys, side, node)
+  }
+
+  sweep_is_exact(diagram, keys, query, side, starts, none, found)
+}
+
+spec fn is_behind_any(diagram: Diagram, side: Direction, nodes: [Size], other: Size) -> Bool {
+  any node in nodes { diagram.leads(node, side, other) }
+}
+
+// The closest keys to a query are the neighbors of a node that has just the same keys past it.
+proof fn neighbors_are_closest(
+  diagram: Diagram,
+  keys: [Point],
+  query: Point,
+  side: Direction,
+  node: Size,
+) {
+  require diagram.draws(keys), node < keys.size
+  require every other: Size {
+    is_past(keys, node, side, other) == is_on_side(keys, query, side, other)
+  }
+
+  claim are_closest(keys, query, side, diagram.next_to(node, side))
+
+  prove every other: Size {
+    diagram.next_to(node, side).has(other) == is_closest(keys, query, side, other)
+  } by {
+    prove diagram.next_to(node, side).has(other) == diagram.leads(node, side, other)
+    prove every i in 0..keys.size {
+      is_past(keys, node, side, Size(i)) == is_on_side(keys, query, side, Size(i))
+    }
+
+    cases side
+  }
+}
+
+proof fn closest_of_sweep(
+  diagram: Diagram,
+  keys: [Point],
+  query: Point,
+  side: Direction,
+  found: Sweep,
+  nodes: [Size],
+) {
+  require diagram.draws(keys), found.is_exact(diagram, keys, query, side, none)
+  require match found.ending {
+    :equal(node) | :crossed(node) => nodes == diagram.next_to(node, side)
+    :exhausted => has_no_repeats(nodes) and every node: Size {
+      nodes.has(node)
+        == (found.passed.has(node) and not is_behind_any(diagram, side, found.passed, node))
+    }
+  }
+
+  claim are_closest(keys, query, side, nodes)
+
+  match found.ending {
+    :equal(node) | :crossed(node) => neighbors_are_closest(diagram, keys, query, side, node)
+    :exhausted => {
+      prove every node: Size {
+        every other: Size {
+          if is_on_side(keys, query, side, other) and is_past(keys, other, side, node) {
+            is_behind_any(diagram, side, found.passed, node)
+          }
+        }
+      } by {
+        first_step(diagram, keys, node, side.opposite(), other)
+        prove every next: Size {
+          if diagram.leads(node, side.opposite(), next)
+              and (next == other or is_past(keys, next, side.opposite(), other)) {
+            found.passed.has(next) and diagram.leads(next, side, node)
+          }
+        }
+      }
+
+      prove every node: Size {
+        every other in found.passed {
+          if diagram.leads(other, side, node) {
+            is_on_side(keys, query, side, other) and is_past(keys, other, side, node)
+          }
+        }
+      }
+    }
+  }
+}
