@@ -5,7 +5,7 @@
 
 pub module
 
-import ./graph/diagram { Diagram, Direction, swap_removed }
+import ./graph/diagram { Diagram, Direction, are_neighbors, swap_removed }
 import ./graph/order { Point, true_relation }
 import ./graph/relation
 import ./graph/search { Bounds, is_equal, is_match }
@@ -40,9 +40,43 @@ pub fn PoMap.is_empty(self) -> Bool { @items.is_empty() }
 
 // Stores a value. If an equal key is stored already, that key stays, and its old value is returned.
 pub fn PoMap.put(edit self, take key: K, take value: V) -> ignorable V? {
+  // Only an equal key's value is replaced. Any other key is added, and then exactly the direct
+  // links of all the keys are kept.
+  claim every points: List<Point> {
+    every query: Point {
+      if (old self).is_lawful(points, old key, query) {
+        if result is some(replaced) {
+          @diagram.draws(points) and any node: Size {
+            is_equal(points, query, node)
+              and identical(replaced, (old @items)[node].value)
+              and identical(@items, (old @items).with_item_at(node, Item {
+                key: (old @items)[node].key,
+                value: old value,
+              }))
+          }
+        } else {
+          is_match(points, query, none)
+            and @diagram.draws(points + [query])
+            and identical(@items, old @items + [Item { key: old key, value: old value }])
+        }
+      }
+    }
+  }
+
   match search.locate(@diagram, node => @relation_of(node, key)) {
     :at(node) => replace(edit @items[node].value, value)
     :gap(gap) => {
+      prove every points: List<Point> {
+        every query: Point {
+          if @is_lawful(points, key, query) {
+            are_neighbors(points + [query], points.size, gap.above, gap.below)
+              and identical((points + [query])[..points.size], points)
+          }
+        }
+      } by {
+        search.closest_become_neighbors(points, query, gap)
+      }
+
       @diagram.add(gap.above, gap.below)
       @items.push(Item { key, value })
       none

@@ -261,6 +261,17 @@ pub fn Diagram.beyond(self, start: Size, direction: Direction) -> Set<Size> {
     if @follows(keys) { are_past(keys, start, direction, result) }
   }
 
+  claim every keys: List<Point> {
+    every node: Size {
+      if @draws(keys) { result.has(node) == is_past(keys, start, direction, node) }
+    }
+  } by {
+    prove @follows(keys)
+    if is_past(keys, start, direction, node) {
+      walk_reaches(self, keys, keys.size, start, direction, result, start, node)
+    }
+  }
+
   var found = Set<Size>(), waiting: List<Size> = [start]
   while waiting.pop() is some(node) {
     invariant every each in waiting { each == start or found.has(each) }

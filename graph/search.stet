@@ -3,7 +3,9 @@
 
 part search_proofs
 
-import ./diagram { Diagram, Direction, first_step, has_no_repeats, is_past, room_past }
+import ./diagram {
+  Diagram, Direction, are_neighbors, first_step, has_no_repeats, is_past, room_past,
+}
 import ./order { Point, is_below, is_direct, true_relation }
 import ./relation { Relation }
 
@@ -13,6 +15,14 @@ pub data Gap { above: List<Size>, below: List<Size> }
 
 // Finds the query's place, starting from the end of the diagram that has fewer nodes.
 pub fn locate(diagram: Diagram, relation_of: fn(Size) -> Relation) -> Place {
+  claim every keys: List<Point> {
+    every query: Point {
+      if diagram.draws(keys) and is_truthful(relation_of, keys, query) {
+        is_place(keys, query, result)
+      }
+    }
+  }
+
   side = diagram.narrow_end()
   first = sweep_from_end(diagram, side, relation_of)
   if first.ending is :equal(node) { return :at(node) }
@@ -117,6 +127,14 @@ pub fn closest(
   bounds: Bounds,
   relation_of: fn(Size) -> Relation,
 ) -> List<Size> {
+  claim every keys: List<Point> {
+    every query: Point {
+      if diagram.draws(keys) and is_truthful(relation_of, keys, query) {
+        is_answer(keys, query, side, bounds, result)
+      }
+    }
+  }
+
   // One sweep is enough if it starts on the side that's asked for.
   if diagram.ends(side).size <= diagram.ends(side.opposite()).size {
     found = sweep_from_end(diagram, side, relation_of)
@@ -125,7 +143,10 @@ pub fn closest(
   }
 
   match locate(diagram, relation_of) {
-    :at(node) => if bounds is :inclusive { [node] } else { copy diagram.neighbors(node, side) }
+    :at(node) => {
+      proof equal_has_closest_neighbors(diagram, side, node)
+      if bounds is :inclusive { [node] } else { copy diagram.neighbors(node, side) }
+    }
     :gap(gap) => if side is :up { gap.above } else { gap.below }
   }
 }
@@ -333,6 +354,16 @@ fn closest_opposite(
   near: [Size],
   relation_of: fn(Size) -> Relation,
 ) -> List<Size> {
+  claim every keys: List<Point> {
+    every query: Point {
+      if is_truthful(relation_of, keys, query)
+          and first.agrees_with(relation_of, side)
+          and is_halfway(diagram, keys, query, side, first, near) {
+        are_closest(keys, query, side.opposite(), result)
+      }
+    }
+  }
+
   far_side = side.opposite()
   var known_far = Set<Size>()
   if first.ending is :crossed(node) {
@@ -348,6 +379,17 @@ fn closest_opposite(
     candidates.keys().filter(node => diagram.neighbors(node, far_side).is_empty())
   }
 
+  spec far_starts = starts
+  prove every keys: List<Point> {
+    every query: Point {
+      if is_halfway(diagram, keys, query, side, first, near) {
+        is_ready_for_far_side(diagram, keys, query, far_side, near, known_far, candidates, starts)
+      }
+    }
+  } by {
+    far_side_is_narrowed(diagram, keys, query, side, first, near, known_far, candidates, starts)
+  }
+
   known_incomparable = Set.of(first.incomparable)
   second = sweep(diagram, far_side, starts, none, node => {
     if known_far.has(node) { return relation_on(far_side) }
@@ -357,14 +399,38 @@ fn closest_opposite(
 
   // The first sweep would have met such a node, if the comparison's answers agreed.
   if second.ending is not :exhausted { panic("the map's comparison isn't a partial order") }
+
+  prove every keys: List<Point> {
+    every query: Point {
+      if is_truthful(relation_of, keys, query)
+          and first.agrees_with(relation_of, side)
+          and is_halfway(diagram, keys, query, side, first, near) {
+        second.is_exact(diagram, keys, query, far_side, none)
+      }
+    }
+  } by {
+    prove second.is_sound(keys, query, far_side)
+    sweep_is_exact(diagram, keys, query, far_side, far_starts, none, second)
+  }
+
   second.closest(diagram, far_side)
 }
 
 // The nodes that are beyond every one of the starts, or none of them if there are no starts.
 fn beyond_all(diagram: Diagram, starts: [Size], direction: Direction) -> Set<Size> {
+  claim every keys: List<Point> {
+    if diagram.draws(keys) and not starts.is_empty() {
+      are_past_all(keys, starts, direction, result)
+    }
+  }
+
   first = starts.first() else return Set()
   var common = diagram.beyond(first, direction)
-  for start in starts[1..] {
+  for at, start in starts[1..] {
+    invariant every keys: List<Point> {
+      if diagram.draws(keys) { are_past_all(keys, starts[..at + 1], direction, common) }
+    }
+
     if common.is_empty() { break }
     common.retain_all(diagram.beyond(start, direction))
   }
@@ -410,4 +476,28 @@ pub spec fn is_closest(keys: [Point], query: Point, side: Direction, node: Size)
 pub spec fn are_closest(keys: [Point], query: Point, side: Direction, nodes: [Size]) -> Bool {
   has_no_repeats(nodes)
     and every node: Size { nodes.has(node) == is_closest(keys, query, side, node) }
+}
+
+pub spec fn is_place(keys: [Point], query: Point, place: Place) -> Bool {
+  match place {
+    :at(node) => is_equal(keys, query, node)
+    :gap(gap) => is_match(keys, query, none)
+      and are_closest(keys, query, :up, gap.above)
+      and are_closest(keys, query, :down, gap.below)
+  }
+}
+
+// The right answer to a closest-key query.
+pub spec fn is_answer(
+  keys: [Point],
+  query: Point,
+  side: Direction,
+  bounds: Bounds,
+  nodes: [Size],
+) -> Bool {
+  if bounds is :exclusive or is_match(keys, query, none) {
+    return are_closest(keys, query, side, nodes)
+  }
+
+  nodes.size == 1 and is_equal(keys, query, nodes[0])
 }

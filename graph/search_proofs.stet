@@ -634,3 +634,145 @@ proof fn closest_of_sweep(
     }
   }
 }
+
+proof fn equal_has_closest_neighbors(diagram: Diagram, side: Direction, node: Size) {
+  claim every keys: List<Point> {
+    every query: Point {
+      if diagram.draws(keys) and is_equal(keys, query, node) {
+        are_closest(keys, query, side, diagram.next_to(node, side))
+      }
+    }
+  } by {
+    neighbors_are_closest(diagram, keys, query, side, node)
+  }
+}
+
+// Searching the far side
+
+spec fn are_past_all(
+  keys: [Point],
+  starts: [Size],
+  direction: Direction,
+  nodes: Set<Size>,
+) -> Bool {
+  every node: Size {
+    nodes.has(node) == every start in starts { is_past(keys, start, direction, node) }
+  }
+}
+
+// A sweep has found the closest keys on one side, and no key is equal to the query.
+spec fn is_halfway(
+  diagram: Diagram,
+  keys: [Point],
+  query: Point,
+  side: Direction,
+  first: Sweep,
+  near: [Size],
+) -> Bool {
+  diagram.draws(keys)
+    and first.is_exact(diagram, keys, query, side, none)
+    and first.ending is not :equal(_)
+    and are_closest(keys, query, side, near)
+}
+
+// What the second sweep takes for granted is true.
+spec fn is_ready_for_far_side(
+  diagram: Diagram,
+  keys: [Point],
+  query: Point,
+  far_side: Direction,
+  near: [Size],
+  known_far: Set<Size>,
+  candidates: Set<Size>,
+  starts: [Size],
+) -> Bool {
+  is_match(keys, query, none)
+    and can_sweep(diagram, far_side, starts, none)
+    and has_every_start(diagram, keys, query, far_side, starts, none)
+    and (every node: Size {
+      if known_far.has(node) { is_on_side(keys, query, far_side, node) }
+    })
+    and every node: Size {
+      if is_on_side(keys, query, far_side, node) { near.is_empty() or candidates.has(node) }
+    }
+}
+
+proof fn far_side_is_narrowed(
+  diagram: Diagram,
+  keys: [Point],
+  query: Point,
+  side: Direction,
+  first: Sweep,
+  near: [Size],
+  known_far: Set<Size>,
+  candidates: Set<Size>,
+  starts: [Size],
+) {
+  spec far_side = side.opposite()
+
+  require is_halfway(diagram, keys, query, side, first, near), has_no_repeats(starts)
+  require every node: Size {
+    if known_far.has(node) {
+      first.ending is :crossed(last) and (node == last or is_past(keys, last, far_side, node))
+    }
+  }
+
+  require near.is_empty() or are_past_all(keys, near, far_side, candidates)
+  require every node: Size {
+    starts.has(node)
+      == if near.is_empty() {
+        diagram.ends(far_side).has(node)
+      } else {
+        candidates.has(node) and diagram.next_to(node, far_side).is_empty()
+      }
+  }
+
+  claim is_ready_for_far_side(diagram, keys, query, far_side, near, known_far, candidates, starts)
+
+  prove is_match(keys, query, none)
+  prove every node: Size {
+    if is_on_side(keys, query, far_side, node) { near.is_empty() or candidates.has(node) }
+  } by {
+    prove every each in near { near.has(each) and is_past(keys, each, far_side, node) }
+  }
+
+  prove every node: Size {
+    starts.has(node)
+      == (is_cleared(diagram, far_side, none, [], node)
+        and (near.is_empty() or candidates.has(node)))
+  } by {
+    ends_are_cleared(diagram, keys, far_side, node)
+    prove if not near.is_empty() and candidates.has(node) { is_past(keys, near[0], far_side, node) }
+  }
+}
+
+// A query's closest keys are its neighbors, once it's added.
+pub proof fn closest_become_neighbors(keys: [Point], query: Point, gap: Gap) {
+  require are_closest(keys, query, :up, gap.above),
+    are_closest(keys, query, :down, gap.below),
+    keys.size < 1 << 48
+  claim are_neighbors(keys + [query], Size(keys.size), gap.above, gap.below)
+
+  spec all = keys + [query]
+  spec added = Size(keys.size)
+  prove every other: Size {
+    is_past(all, added, :up, other) == is_on_side(keys, query, :up, other)
+      and is_past(all, added, :down, other) == is_on_side(keys, query, :down, other)
+  }
+
+  prove every other: Size {
+    is_direct(all, added, other) == is_closest(keys, query, :up, other)
+  } by {
+    prove every i in 0..all.size {
+      is_past(all, added, :up, Size(i)) == is_on_side(keys, query, :up, Size(i))
+    }
+  }
+
+  prove every other: Size {
+    is_direct(all, other, added) == is_closest(keys, query, :down, other)
+  } by {
+    prove every i in 0..all.size {
+      is_past(all, added, :down, Size(i)) == is_on_side(keys, query, :down, Size(i))
+    }
+  }
+}
