@@ -8,7 +8,7 @@ pub module
 import ./graph/diagram { Diagram, Direction, are_neighbors, swap_removed }
 import ./graph/order { Point, true_relation }
 import ./graph/relation
-import ./graph/search { Bounds, is_equal, is_match }
+import ./graph/search { Bounds, is_answer, is_equal, is_match }
 
 // A comparison's answer: the first key is below, above, equal to or incomparable with the second.
 pub type Relation = relation.Relation
@@ -31,6 +31,8 @@ pub data Entry<K: Owned, V: Owned> { key: read K, value: read V }
 // - If a is below b and b is below c, then a is below c.
 // Otherwise the map may give wrong answers, and it panics if it meets the contradiction.
 pub fn PoMap.new(take compare: fn(K, K) -> Relation) -> PoMap<K, V> {
+  claim result.items.is_empty() and result.diagram.draws([])
+
   PoMap { compare, items: [], diagram: Diagram.new() }
 }
 
@@ -130,6 +132,7 @@ pub fn PoMap.entries(self) -> List<Entry<K, V>> { List.filled_by(@size(), node =
 // stored. If it is, these are its neighbors, and it isn't one of them.
 pub fn PoMap.closest_above(self, key: K) -> List<Entry<K, V>> {
   from self
+  claim @are_closest(result, key, :up, :exclusive)
 
   @closest(key, :up, :exclusive)
 }
@@ -138,6 +141,7 @@ pub fn PoMap.closest_above(self, key: K) -> List<Entry<K, V>> {
 // stored. If it is, these are its neighbors, and it isn't one of them.
 pub fn PoMap.closest_below(self, key: K) -> List<Entry<K, V>> {
   from self
+  claim @are_closest(result, key, :down, :exclusive)
 
   @closest(key, :down, :exclusive)
 }
@@ -145,6 +149,7 @@ pub fn PoMap.closest_below(self, key: K) -> List<Entry<K, V>> {
 // The stored key that's equal to `key`, if there is one, and otherwise the closest ones above it.
 pub fn PoMap.closest_at_or_above(self, key: K) -> List<Entry<K, V>> {
   from self
+  claim @are_closest(result, key, :up, :inclusive)
 
   @closest(key, :up, :inclusive)
 }
@@ -152,6 +157,7 @@ pub fn PoMap.closest_at_or_above(self, key: K) -> List<Entry<K, V>> {
 // The stored key that's equal to `key`, if there is one, and otherwise the closest ones below it.
 pub fn PoMap.closest_at_or_below(self, key: K) -> List<Entry<K, V>> {
   from self
+  claim @are_closest(result, key, :down, :inclusive)
 
   @closest(key, :down, :inclusive)
 }
@@ -205,8 +211,10 @@ fn PoMap.find(self, key: K) -> Size? {
 
 fn PoMap.closest(self, key: K, side: Direction, bounds: Bounds) -> List<Entry<K, V>> {
   from self
+  claim @are_closest(result, key, side, bounds)
 
-  @entries_at(search.closest(@diagram, side, bounds, node => @relation_of(node, key)))
+  nodes = search.closest(@diagram, side, bounds, node => @relation_of(node, key))
+  @entries_at(nodes)
 }
 
 fn PoMap.interval(self, low: K, high: K, bounds: Bounds) -> List<Entry<K, V>> {
@@ -234,6 +242,7 @@ fn PoMap.entry(self, node: Size) -> Entry<K, V> {
 
 fn PoMap.entries_at(self, nodes: [Size]) -> List<Entry<K, V>> {
   from self
+  claim @are_entries_at(result, nodes)
 
   nodes.map(node => @entry(node))
 }
@@ -244,6 +253,33 @@ spec fn PoMap.is_lawful(self, points: [Point], key: K, query: Point) -> Bool {
   @items.size == points.size and @diagram.draws(points) and every node: Size {
     if node < points.size {
       @compare(@items[node].key, key) == true_relation(points[node], query)
+    }
+  }
+}
+
+spec fn PoMap.are_entries_at(self, entries: [Entry<K, V>], nodes: [Size]) -> Bool {
+  entries.size == nodes.size and every i, node in nodes {
+    node < @items.size
+      and identical(entries[i].key, @items[node].key)
+      and identical(entries[i].value, @items[node].value)
+  }
+}
+
+// The entries are those of every closest key, once each, and no others.
+spec fn PoMap.are_closest(
+  self,
+  entries: [Entry<K, V>],
+  key: K,
+  side: Direction,
+  bounds: Bounds,
+) -> Bool {
+  every points: List<Point> {
+    every query: Point {
+      if @is_lawful(points, key, query) {
+        any nodes: List<Size> {
+          @are_entries_at(entries, nodes) and is_answer(points, query, side, bounds, nodes)
+        }
+      }
     }
   }
 }
