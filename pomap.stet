@@ -166,16 +166,18 @@ pub fn PoMap.closest_at_or_below(self, key: K) -> List<Entry<K, V>> {
 // comes before any that are above it. There are none unless `low` is below `high`.
 pub fn PoMap.between(self, low: K, high: K) -> List<Entry<K, V>> {
   from self
+  claim @are_between(result, low, high, :exclusive)
 
-  @interval(low, high, :exclusive)
+  @entries_at(@nodes_between(low, high, :exclusive))
 }
 
 // The same as `between`, but with any stored key that's equal to `low` or `high` too. There are
 // none unless `low` is below `high` or equal to it.
 pub fn PoMap.between_inclusive(self, low: K, high: K) -> List<Entry<K, V>> {
   from self
+  claim @are_between(result, low, high, :inclusive)
 
-  @interval(low, high, :inclusive)
+  @entries_at(@nodes_between(low, high, :inclusive))
 }
 
 // The keys that a stored key is linked to above it, or none if it isn't stored. They're the same as
@@ -217,19 +219,25 @@ fn PoMap.closest(self, key: K, side: Direction, bounds: Bounds) -> List<Entry<K,
   @entries_at(nodes)
 }
 
-fn PoMap.interval(self, low: K, high: K, bounds: Bounds) -> List<Entry<K, V>> {
-  from self
+fn PoMap.nodes_between(self, low: K, high: K, bounds: Bounds) -> List<Size> {
+  claim every points: List<Point> {
+    every low_point: Point {
+      every high_point: Point {
+        if @is_lawful_between(points, low, low_point, high, high_point) {
+          search.are_between(points, low_point, high_point, bounds, result)
+        }
+      }
+    }
+  }
 
   match @compare(low, high) {
-    :below => @entries_at(
-      search.between(
-        @diagram,
-        bounds,
-        node => @relation_of(node, low),
-        node => @relation_of(node, high),
-      )
+    :below => search.between(
+      @diagram,
+      bounds,
+      node => @relation_of(node, low),
+      node => @relation_of(node, high),
     )
-    :equal => if bounds is :inclusive and @find(low) is some(node) { [@entry(node)] } else { [] }
+    :equal => if bounds is :inclusive and @find(low) is some(node) { [node] } else { [] }
     :above | :incomparable => []
   }
 }
@@ -278,6 +286,36 @@ spec fn PoMap.are_closest(
       if @is_lawful(points, key, query) {
         any nodes: List<Size> {
           @are_entries_at(entries, nodes) and is_answer(points, query, side, bounds, nodes)
+        }
+      }
+    }
+  }
+}
+
+spec fn PoMap.is_lawful_between(
+  self,
+  points: [Point],
+  low: K,
+  low_point: Point,
+  high: K,
+  high_point: Point,
+) -> Bool {
+  @is_lawful(points, low, low_point)
+    and @is_lawful(points, high, high_point)
+    and search.all_differ(points)
+    and @compare(low, high) == true_relation(low_point, high_point)
+}
+
+// The entries are those of every key between the two, once each, and no others.
+spec fn PoMap.are_between(self, entries: [Entry<K, V>], low: K, high: K, bounds: Bounds) -> Bool {
+  every points: List<Point> {
+    every low_point: Point {
+      every high_point: Point {
+        if @is_lawful_between(points, low, low_point, high, high_point) {
+          any nodes: List<Size> {
+            @are_entries_at(entries, nodes)
+              and search.are_between(points, low_point, high_point, bounds, nodes)
+          }
         }
       }
     }

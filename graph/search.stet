@@ -159,6 +159,20 @@ pub fn between(
   relation_to_low: fn(Size) -> Relation,
   relation_to_high: fn(Size) -> Relation,
 ) -> List<Size> {
+  claim every keys: List<Point> {
+    every low: Point {
+      every high: Point {
+        if diagram.draws(keys)
+            and all_differ(keys)
+            and is_below(low, high)
+            and is_truthful(relation_to_low, keys, low)
+            and is_truthful(relation_to_high, keys, high) {
+          are_between(keys, low, high, bounds, result)
+        }
+      }
+    }
+  }
+
   match diagram.narrow_end() {
     :up => there_and_back(diagram, :up, bounds, relation_to_low, relation_to_high)
     :down => there_and_back(diagram, :down, bounds, relation_to_high, relation_to_low).reversed()
@@ -174,15 +188,43 @@ fn there_and_back(
   relation_to_far: fn(Size) -> Relation,
   relation_to_near: fn(Size) -> Relation,
 ) -> List<Size> {
+  claim every keys: List<Point> {
+    every far: Point {
+      every near: Point {
+        if is_round_trip(diagram, keys, side, far, near)
+            and is_truthful(relation_to_far, keys, far)
+            and is_truthful(relation_to_near, keys, near) {
+          are_on_the_way(keys, side, far, near, bounds, result)
+        }
+      }
+    }
+  }
+
   there = sweep_from_end(diagram, side, relation_to_far)
   passed = Set.of(there.passed)
-  far_side = side.opposite()
-  back = sweep(diagram, far_side, there.closest(diagram, side), passed, relation_to_near)
+  starts = there.closest(diagram, side)
+  spec back_starts = starts
+  back = sweep(diagram, side.opposite(), starts, passed, relation_to_near)
+  spec way_back = back
+  nodes = if bounds is :inclusive {
+    there.equal_nodes() + back.passed + back.equal_nodes()
+  } else {
+    back.passed
+  }
 
-  var nodes = take back.passed
-  if bounds is :inclusive {
-    if there.ending is :equal(node) { nodes.insert(0, node) }
-    if back.ending is :equal(node) { nodes.push(node) }
+  prove every keys: List<Point> {
+    every far: Point {
+      every near: Point {
+        if is_round_trip(diagram, keys, side, far, near)
+            and is_truthful(relation_to_far, keys, far)
+            and is_truthful(relation_to_near, keys, near) {
+          are_on_the_way(keys, side, far, near, bounds, nodes)
+        }
+      }
+    }
+  } by {
+    way_back_is_exact(diagram, keys, side, far, near, there, passed, back_starts, way_back)
+    trip_is_exact(diagram, keys, side, far, near, there, passed, way_back, bounds, nodes)
   }
 
   nodes
@@ -199,6 +241,10 @@ data Sweep {
 // A sweep ends early at a node that's equal to the query or on its other side. All that's on the
 // sweep's side of the query is then on that side of this node too, and so has already passed.
 type Ending = exhausted | equal(Size) | crossed(Size)
+
+fn Sweep.equal_nodes(self) -> List<Size> {
+  if @ending is :equal(node) { [node] } else { [] }
+}
 
 // Goes from `starts` toward the query, and finds the nodes on one side of it. A node can only be
 // on that side if all of its neighbors behind it are, so it isn't compared until they have passed.
@@ -500,4 +546,35 @@ pub spec fn is_answer(
   }
 
   nodes.size == 1 and is_equal(keys, query, nodes[0])
+}
+
+pub spec fn all_differ(keys: [Point]) -> Bool {
+  every i in 0..keys.size {
+    every j in 0..keys.size { i == j or not identical(keys[i], keys[j]) }
+  }
+}
+
+// Whether a key is on one side of the query, or is equal to it and the bounds allow that.
+pub spec fn is_within(
+  keys: [Point],
+  query: Point,
+  side: Direction,
+  bounds: Bounds,
+  node: Size,
+) -> Bool {
+  is_on_side(keys, query, side, node) or (bounds is :inclusive and is_equal(keys, query, node))
+}
+
+// Whether these are all of the keys between two queries, once each, and no others.
+pub spec fn are_between(
+  keys: [Point],
+  low: Point,
+  high: Point,
+  bounds: Bounds,
+  nodes: [Size],
+) -> Bool {
+  has_no_repeats(nodes) and every node: Size {
+    nodes.has(node)
+      == (is_within(keys, low, :up, bounds, node) and is_within(keys, high, :down, bounds, node))
+  }
 }

@@ -776,3 +776,129 @@ pub proof fn closest_become_neighbors(keys: [Point], query: Point, gap: Gap) {
     }
   }
 }
+
+// Searching between two queries
+
+spec fn is_round_trip(
+  diagram: Diagram,
+  keys: [Point],
+  side: Direction,
+  far: Point,
+  near: Point,
+) -> Bool {
+  diagram.draws(keys)
+    and all_differ(keys)
+    and if side is :up { is_below(far, near) } else { is_below(near, far) }
+}
+
+spec fn are_on_the_way(
+  keys: [Point],
+  side: Direction,
+  far: Point,
+  near: Point,
+  bounds: Bounds,
+  nodes: [Size],
+) -> Bool {
+  has_no_repeats(nodes) and every node: Size {
+    nodes.has(node)
+      == (is_within(keys, far, side, bounds, node)
+        and is_within(keys, near, side.opposite(), bounds, node))
+  }
+}
+
+proof fn closest_are_cleared(
+  diagram: Diagram,
+  keys: [Point],
+  query: Point,
+  side: Direction,
+  region: Set<Size>,
+  node: Size,
+) {
+  require diagram.draws(keys),
+    every each: Size { region.has(each) == is_on_side(keys, query, side, each) }
+  claim is_closest(keys, query, side, node)
+    == is_cleared(diagram, side.opposite(), region, [], node)
+
+  prove every other: Size {
+    if diagram.leads(node, side.opposite(), other) { is_past(keys, other, side, node) }
+  }
+
+  prove every other: Size {
+    if is_on_side(keys, query, side, other) and is_past(keys, other, side, node) {
+      not is_cleared(diagram, side.opposite(), region, [], node)
+    }
+  } by {
+    first_step(diagram, keys, node, side.opposite(), other)
+  }
+}
+
+proof fn way_back_is_exact(
+  diagram: Diagram,
+  keys: [Point],
+  side: Direction,
+  far: Point,
+  near: Point,
+  there: Sweep,
+  region: Set<Size>,
+  starts: [Size],
+  back: Sweep,
+) {
+  spec far_side = side.opposite()
+
+  require diagram.draws(keys),
+    there.is_exact(diagram, keys, far, side, none),
+    are_closest(keys, far, side, starts)
+  require every node: Size { region.has(node) == there.passed.has(node) }
+  require back.is_sound(keys, near, far_side)
+  require if can_sweep(diagram, far_side, starts, region) {
+    back.has_covered(diagram, far_side, starts, region)
+  }
+
+  claim back.is_exact(diagram, keys, near, far_side, region)
+
+  prove every node: Size {
+    starts.has(node) == is_cleared(diagram, far_side, region, [], node)
+  } by {
+    closest_are_cleared(diagram, keys, far, side, region, node)
+  }
+
+  prove is_open_ahead(diagram, keys, far_side, region)
+  prove can_sweep(diagram, far_side, starts, region)
+  sweep_is_exact(diagram, keys, near, far_side, starts, region, back)
+}
+
+proof fn trip_is_exact(
+  diagram: Diagram,
+  keys: [Point],
+  side: Direction,
+  far: Point,
+  near: Point,
+  there: Sweep,
+  region: Set<Size>,
+  back: Sweep,
+  bounds: Bounds,
+  nodes: [Size],
+) {
+  require is_round_trip(diagram, keys, side, far, near),
+    there.is_exact(diagram, keys, far, side, none)
+  require every node: Size { region.has(node) == there.passed.has(node) }
+  require back.is_exact(diagram, keys, near, side.opposite(), region)
+  require nodes
+    == if bounds is :inclusive {
+      there.equal_nodes() + back.passed + back.equal_nodes()
+    } else {
+      back.passed
+    }
+
+  claim are_on_the_way(keys, side, far, near, bounds, nodes)
+
+  prove every node: Size { there.equal_nodes().has(node) == is_equal(keys, far, node) }
+  prove every node: Size { back.equal_nodes().has(node) == is_equal(keys, near, node) }
+  prove every node: Size {
+    back.passed.has(node)
+      == (is_on_side(keys, far, side, node) and is_on_side(keys, near, side.opposite(), node))
+  }
+
+  prove has_no_repeats(there.equal_nodes() + back.passed)
+  prove has_no_repeats(nodes)
+}
