@@ -68,17 +68,6 @@ pub fn PoMap.put(edit self, take key: K, take value: V) -> ignorable V? {
   match search.locate(@diagram, node => @relation_of(node, key)) {
     :at(node) => replace(edit @items[node].value, value)
     :gap(gap) => {
-      prove every points: List<Point> {
-        every query: Point {
-          if @is_lawful(points, key, query) {
-            are_neighbors(points + [query], points.size, gap.above, gap.below)
-              and identical((points + [query])[..points.size], points)
-          }
-        }
-      } by {
-        search.closest_become_neighbors(points, query, gap)
-      }
-
       @diagram.add(gap.above, gap.below)
       @items.push(Item { key, value })
       none

@@ -266,7 +266,6 @@ pub fn Diagram.beyond(self, start: Size, direction: Direction) -> Set<Size> {
       if @draws(keys) { result.has(node) == is_past(keys, start, direction, node) }
     }
   } by {
-    prove @follows(keys)
     if is_past(keys, start, direction, node) {
       walk_reaches(self, keys, keys.size, start, direction, result, start, node)
     }

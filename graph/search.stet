@@ -144,7 +144,6 @@ pub fn closest(
 
   match locate(diagram, relation_of) {
     :at(node) => {
-      proof equal_has_closest_neighbors(diagram, side, node)
       if bounds is :inclusive { [node] } else { copy diagram.neighbors(node, side) }
     }
     :gap(gap) => if side is :up { gap.above } else { gap.below }
@@ -269,8 +268,6 @@ fn sweep(
     invariant if is_fair {
       found.is_queued(diagram, side, old starts, region, ready, [])
     }
-
-    invariant if is_fair { are_counts(awaited, diagram, side, region, found.passed, []) }
 
     prove if is_fair {
       not ready.has(node)

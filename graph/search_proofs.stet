@@ -34,7 +34,6 @@ proof fn end_is_past(diagram: Diagram, keys: [Point], side: Direction, node: Siz
     diagram.ends(side).has(end) and (end == node or is_past(keys, node, side, end))
   }
 
-  prove diagram.marks_rightly(node)
   prove every next: Size {
     if diagram.leads(node, side, next) {
       any end: Size {
@@ -50,7 +49,6 @@ proof fn nothing_is_past_an_end(diagram: Diagram, keys: [Point], side: Direction
   require diagram.draws(keys), diagram.ends(side).has(end)
   claim end < keys.size and every other: Size { not is_past(keys, end, side, other) }
 
-  prove diagram.marks_rightly(end)
   prove every other: Size {
     if is_past(keys, end, side, other) { false }
   } by {
@@ -275,46 +273,6 @@ proof fn count_shows_cleared(
     (awaited_count(diagram, side, region, passed, node) == 0)
       == is_cleared(diagram, side, region, passed, node)
   }
-
-  prove every behind: Size {
-    diagram.next_to(node, side).has(behind) == diagram.leads(node, side, behind)
-  }
-
-  count_range(
-    diagram.next_to(node, side),
-    behind => is_inside(diagram, region, behind) and not passed.has(behind),
-  )
-}
-
-proof fn passing_count(
-  diagram: Diagram,
-  side: Direction,
-  region: read Set<Size>?,
-  passed: [Size],
-  node: Size,
-  next: Size,
-) {
-  require diagram.has_tidy_links(), is_inside(diagram, region, node), not passed.has(node)
-  claim awaited_count(diagram, side, region, passed, next)
-    == awaited_count(diagram, side, region, passed + [node], next)
-      + Int(diagram.leads(next, side, node))
-
-  spec behind = diagram.next_to(next, side)
-  prove has_no_repeats(behind)
-  if behind.find(node) is some(at) {
-    count_differs_at(
-      behind,
-      at,
-      each => is_inside(diagram, region, each) and not passed.has(each),
-      each => is_inside(diagram, region, each) and not (passed + [node]).has(each),
-    )
-  } else {
-    count_same(
-      behind,
-      each => is_inside(diagram, region, each) and not passed.has(each),
-      each => is_inside(diagram, region, each) and not (passed + [node]).has(each),
-    )
-  }
 }
 
 proof fn passing_counts(
@@ -336,7 +294,6 @@ proof fn passing_counts(
       == awaited_count(diagram, side, region, passed + [node], next) + Int(ahead.has(next))
   } by {
     prove ahead.has(next) == diagram.leads(node, side.opposite(), next)
-    passing_count(diagram, side, region, passed, node, next)
   }
 }
 
@@ -467,13 +424,7 @@ proof fn exhausted_misses_nothing(
       found.passed.has(behind)
     }
   } by {
-    prove is_past(keys, node, side, behind)
     exhausted_misses_nothing(diagram, keys, query, side, starts, region, found, behind)
-  }
-
-  prove is_cleared(diagram, side, region, found.passed, node)
-  prove is_reached(diagram, side, starts, found.passed, node) by {
-    cases is_cleared(diagram, side, region, [], node)
   }
 }
 
@@ -510,10 +461,6 @@ proof fn sweep_is_exact(
       } by {
         all_behind_have_passed(diagram, keys, side, region, found.passed, last, node)
       }
-
-      prove every node: Size {
-        if is_on_side(keys, query, side, node) { is_past(keys, last, side, node) }
-      }
     }
   }
 }
@@ -524,7 +471,6 @@ proof fn ends_are_cleared(diagram: Diagram, keys: [Point], side: Direction, node
   claim diagram.ends(side).has(node)
     == (node < keys.size and diagram.next_to(node, side).is_empty())
 
-  prove diagram.marks_rightly(node)
   prove diagram.next_to(node, side).is_empty()
     or diagram.leads(node, side, diagram.next_to(node, side)[0])
 }
@@ -573,17 +519,6 @@ proof fn neighbors_are_closest(
   }
 
   claim are_closest(keys, query, side, diagram.next_to(node, side))
-
-  prove every other: Size {
-    diagram.next_to(node, side).has(other) == is_closest(keys, query, side, other)
-  } by {
-    prove diagram.next_to(node, side).has(other) == diagram.leads(node, side, other)
-    prove every i in 0..keys.size {
-      is_past(keys, node, side, Size(i)) == is_on_side(keys, query, side, Size(i))
-    }
-
-    cases side
-  }
 }
 
 proof fn closest_of_sweep(
@@ -623,27 +558,7 @@ proof fn closest_of_sweep(
           }
         }
       }
-
-      prove every node: Size {
-        every other in found.passed {
-          if diagram.leads(other, side, node) {
-            is_on_side(keys, query, side, other) and is_past(keys, other, side, node)
-          }
-        }
-      }
     }
-  }
-}
-
-proof fn equal_has_closest_neighbors(diagram: Diagram, side: Direction, node: Size) {
-  claim every keys: List<Point> {
-    every query: Point {
-      if diagram.draws(keys) and is_equal(keys, query, node) {
-        are_closest(keys, query, side, diagram.next_to(node, side))
-      }
-    }
-  } by {
-    neighbors_are_closest(diagram, keys, query, side, node)
   }
 }
 
@@ -729,11 +644,8 @@ proof fn far_side_is_narrowed(
 
   claim is_ready_for_far_side(diagram, keys, query, far_side, near, known_far, candidates, starts)
 
-  prove is_match(keys, query, none)
   prove every node: Size {
     if is_on_side(keys, query, far_side, node) { near.is_empty() or candidates.has(node) }
-  } by {
-    prove every each in near { near.has(each) and is_past(keys, each, far_side, node) }
   }
 
   prove every node: Size {
@@ -742,7 +654,6 @@ proof fn far_side_is_narrowed(
         and (near.is_empty() or candidates.has(node)))
   } by {
     ends_are_cleared(diagram, keys, far_side, node)
-    prove if not near.is_empty() and candidates.has(node) { is_past(keys, near[0], far_side, node) }
   }
 }
 
@@ -752,29 +663,6 @@ pub proof fn closest_become_neighbors(keys: [Point], query: Point, gap: Gap) {
     are_closest(keys, query, :down, gap.below),
     keys.size < 1 << 48
   claim are_neighbors(keys + [query], Size(keys.size), gap.above, gap.below)
-
-  spec all = keys + [query]
-  spec added = Size(keys.size)
-  prove every other: Size {
-    is_past(all, added, :up, other) == is_on_side(keys, query, :up, other)
-      and is_past(all, added, :down, other) == is_on_side(keys, query, :down, other)
-  }
-
-  prove every other: Size {
-    is_direct(all, added, other) == is_closest(keys, query, :up, other)
-  } by {
-    prove every i in 0..all.size {
-      is_past(all, added, :up, Size(i)) == is_on_side(keys, query, :up, Size(i))
-    }
-  }
-
-  prove every other: Size {
-    is_direct(all, other, added) == is_closest(keys, query, :down, other)
-  } by {
-    prove every i in 0..all.size {
-      is_past(all, added, :down, Size(i)) == is_on_side(keys, query, :down, Size(i))
-    }
-  }
 }
 
 // Searching between two queries
@@ -820,10 +708,6 @@ proof fn closest_are_cleared(
     == is_cleared(diagram, side.opposite(), region, [], node)
 
   prove every other: Size {
-    if diagram.leads(node, side.opposite(), other) { is_past(keys, other, side, node) }
-  }
-
-  prove every other: Size {
     if is_on_side(keys, query, side, other) and is_past(keys, other, side, node) {
       not is_cleared(diagram, side.opposite(), region, [], node)
     }
@@ -862,8 +746,6 @@ proof fn way_back_is_exact(
     closest_are_cleared(diagram, keys, far, side, region, node)
   }
 
-  prove is_open_ahead(diagram, keys, far_side, region)
-  prove can_sweep(diagram, far_side, starts, region)
   sweep_is_exact(diagram, keys, near, far_side, starts, region, back)
 }
 
@@ -891,14 +773,4 @@ proof fn trip_is_exact(
     }
 
   claim are_on_the_way(keys, side, far, near, bounds, nodes)
-
-  prove every node: Size { there.equal_nodes().has(node) == is_equal(keys, far, node) }
-  prove every node: Size { back.equal_nodes().has(node) == is_equal(keys, near, node) }
-  prove every node: Size {
-    back.passed.has(node)
-      == (is_on_side(keys, far, side, node) and is_on_side(keys, near, side.opposite(), node))
-  }
-
-  prove has_no_repeats(there.equal_nodes() + back.passed)
-  prove has_no_repeats(nodes)
 }
