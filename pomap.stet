@@ -31,6 +31,7 @@ pub data Entry<K: Owned, V: Owned> { key: read K, value: read V }
 // - If a is below b and b is below c, then a is below c.
 // Otherwise the map may give wrong answers, and it panics if it meets the contradiction.
 pub fn PoMap.new(take compare: fn(K, K) -> Relation) -> PoMap<K, V> {
+  claim identical(result.compare, old compare)
   claim result.items.is_empty() and result.diagram.draws([])
 
   PoMap { compare, items: [], diagram: Diagram.new() }
@@ -42,6 +43,8 @@ pub fn PoMap.is_empty(self) -> Bool { @items.is_empty() }
 
 // Stores a value. If an equal key is stored already, that key stays, and its old value is returned.
 pub fn PoMap.put(edit self, take key: K, take value: V) -> ignorable V? {
+  claim identical(@compare, old @compare)
+
   // Only an equal key's value is replaced. Any other key is added, and then exactly the direct
   // links of all the keys are kept.
   claim every points: List<Point> {
@@ -77,6 +80,8 @@ pub fn PoMap.put(edit self, take key: K, take value: V) -> ignorable V? {
 
 // Removes the stored key that's equal to `key`, reconnects its neighbors, and returns its value.
 pub fn PoMap.remove(edit self, key: K) -> ignorable V? {
+  claim identical(@compare, old @compare)
+
   // Only the equal key's entry goes, and exactly the direct links of the other keys are left.
   claim every points: List<Point> {
     every query: Point {
