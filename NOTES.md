@@ -13,3 +13,8 @@
 4. A value stays under its key until I replace it or remove it.
 5. My comparison is never asked something that follows from the links and from what it has already
    answered in that call.
+
+## Other rules
+- Nothing is between two keys that are incomparable or given in reverse, and that isn't an error.
+- The order of a list of results depends only on the calls made so far, but a put or a removal may
+  change it.

@@ -249,6 +249,8 @@ fn PoMap.entries_at(self, nodes: [Size]) -> List<Entry<K, V>> {
   nodes.map(node => @entry(node))
 }
 
+// The claims are written in terms of these definitions, which are never compiled.
+
 // The stored keys are linked as the points are, and the comparison relates them to `key` as the
 // points relate to `query`.
 spec fn PoMap.is_lawful(self, points: [Point], key: K, query: Point) -> Bool {

@@ -143,9 +143,7 @@ pub fn closest(
   }
 
   match locate(diagram, relation_of) {
-    :at(node) => {
-      if bounds is :inclusive { [node] } else { copy diagram.neighbors(node, side) }
-    }
+    :at(node) => if bounds is :inclusive { [node] } else { copy diagram.neighbors(node, side) }
     :gap(gap) => if side is :up { gap.above } else { gap.below }
   }
 }
