@@ -23,22 +23,23 @@ pub fn diagram_of(keys: [u8]) -> Diagram {
 pub fn every_order(size: Size) -> List<List<u8>> {
   if size == 0 { return [[]] }
 
-  bit = u8(1 << (size - 1))
-  var orders = List<List<u8>>()
-  for smaller in every_order(size - 1) {
-    for below in 0..bit {
-      for above in 0..bit {
-        if (above & below) != 0 { continue }
-        keys = List.filled_by(size, i => {
-          if i == size - 1 {
-            bit | below
-          } else {
-            smaller[i] | if has_bit(above, i) { bit } else { 0 }
-          }
-        })
+  every_order(size - 1)
+    .flat_map(smaller => every_extension(smaller))
+    .filter(keys => Set.of(keys).size == size)
+}
 
-        if is_transitive(keys) { orders.push(keys) }
-      }
+// Every way to add one more key to such an order, including as the equal of one that's there.
+pub fn every_extension(smaller: [u8]) -> List<List<u8>> {
+  bit = u8(1 << smaller.size)
+  var orders = List<List<u8>>()
+  for at_most in 0..bit {
+    for at_least in 0..bit {
+      var keys = List.filled_by(smaller.size, i => {
+        smaller[i] | if has_bit(at_least, i) { bit } else { 0 }
+      })
+
+      keys.push(bit | at_most)
+      if is_transitive(keys) { orders.push(keys) }
     }
   }
 
@@ -57,3 +58,6 @@ fn is_transitive(keys: [u8]) -> Bool {
 
 // These are the known counts of partial orders on labeled elements (OEIS A001035).
 expect [1, 2, 3, 4, 5].map(size => every_order(size).size) == [1, 3, 19, 219, 4231]
+
+// A fifth key is either equal to one of four, or makes an order of five with them.
+expect every_order(4).sum(keys => every_extension(keys).size) == 4 * 219 + 4231

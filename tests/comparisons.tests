@@ -4,7 +4,7 @@
 
 import /graph/orders { compare_bits, diagram_of, every_order }
 import /graph/relation { Relation }
-import /graph/search
+import /graph/search { Bounds }
 
 // How each key relates to a query.
 type Answers = List<Relation>
@@ -100,6 +100,7 @@ table flipped(relation: Relation) -> Relation {
 
 test "listing the keys between two others asks nothing that follows" {
   set_time_limit(120s)
+  bounds = each(Bounds.all)
   for keys in every_order(4) {
     diagram = diagram_of(keys)
     intervals = every_interval(keys)
@@ -107,7 +108,7 @@ test "listing the keys between two others asks nothing that follows" {
       with Questions = Examiner { actual, possible: intervals } {
         _ = search.between(
           diagram,
-          :inclusive,
+          bounds,
           node => Questions.ask(node),
           node => Questions.ask(keys.size + node),
         )
