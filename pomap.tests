@@ -68,6 +68,13 @@ test "the keys between two others come lowest first" {
   expect map.between_inclusive(2, 16).map(entry => copy entry.key) == [2, 4, 8, 16]
 }
 
+// A search starts from whichever end has fewer keys. 3 is a second top, and 5 and 7 more bottoms.
+test "the order is the same from either end of the map" {
+  map = divisor_map(each([16, 2, 8, 4, 1, 3][..], [16, 2, 8, 4, 560, 5, 7][..]))
+  expect map.between(2, 16).map(entry => copy entry.key) == [4, 8]
+  expect map.between_inclusive(2, 16).map(entry => copy entry.key) == [2, 4, 8, 16]
+}
+
 test "nothing is between keys that are reversed or incomparable" {
   map = divisor_map([2, 3, 4, 8])
   expect map.between_inclusive(8, 2).is_empty() and map.between_inclusive(2, 3).is_empty()
@@ -113,10 +120,13 @@ fn Pair.check_query(self, query: u8) {
 }
 
 fn Pair.check_between(self, low: u8, high: u8) {
-  expect sorted_keys(@map.between(low, high)) == @model.between(low, high)
+  check_rising(@map.between(low, high), @model.between(low, high))
+  check_rising(@map.between_inclusive(low, high), @model.between_inclusive(low, high))
+}
 
-  found = @map.between_inclusive(low, high)
-  expect sorted_keys(found) == @model.between_inclusive(low, high)
+// Checks that these are the expected keys, and that each comes before any that are above it.
+fn check_rising(found: [Entry<u8, Int>], expected: [u8]) {
+  expect sorted_keys(found) == expected
   for at, entry in found {
     expect not found[at..].any(later => is_below(later.key, entry.key))
   }
