@@ -197,3 +197,6 @@ test "a map of dozens of keys agrees with the model" (seed: u16) {
     if pair.map.size() % 10 == 0 { pair.check_contents() }
   }
 }
+
+// For tests that can't read the links through a comparison.
+pub fn diagram_in<K: Owned, V: Owned>(map: PoMap<K, V>) -> read Diagram { map.diagram }

@@ -1,0 +1,139 @@
+// A comparison that isn't a partial order may get wrong answers, but it can't damage the map.
+//
+// A map can't be looked at after a panic. So these tests show that a put only panics where a search
+// that can't change the map does, and that no other change ever panics.
+
+import random
+import runtime
+import sim
+import tasks
+import /graph/diagram { Diagram, Direction }
+import /graph/orders { compare_bits, every_order }
+import /graph/search
+import /pomap { Entry, PoMap, Relation, diagram_in }
+
+// A key that has `lies` gets those answers, by the number of the key that it's compared with.
+data Key { number: Size, bits: u8 = 0, lies: List<Relation> = [] }
+type KeyMap = PoMap<Key, Size>
+
+fn compare_keys(first: Key, second: Key) -> Relation {
+  second.lies.get(first.number) else compare_bits(first.bits, second.bits)
+}
+
+fn every_list_of_answers(size: Size) -> List<List<Relation>> {
+  if size == 0 { return [[]] }
+  every_list_of_answers(size - 1).flat_map(start => Relation.all.map(last => start + [last]))
+}
+
+// The call's result, or none if it met a contradiction. No other panic is allowed.
+fn unless_contradicted<R: Copy + Owned>(call: concurrent fn() -> R) -> R? {
+  tasks.isolated(() => call()) catch tasks.StopReport(_) {
+    expect runtime.last_stop() is some(stop)
+      and stop.message.contains("the map's comparison isn't a partial order")
+    return none
+  }
+}
+
+fn contents(map: KeyMap) -> Map<Size, Size> {
+  Map.of(map.entries(), entry => (entry.key.number, copy entry.value))
+}
+
+// The links are still the direct ones of some partial order.
+fn check_links(map: KeyMap) {
+  diagram = diagram_in(map)
+  expect diagram.size() == map.size()
+  for node in 0..diagram.size() {
+    for direction in Direction.all {
+      neighbors = diagram.neighbors(node, direction)
+      expect Set.of(neighbors).size == neighbors.size
+      expect diagram.ends(direction).has(node) == neighbors.is_empty()
+      for next in neighbors {
+        expect diagram.neighbors(next, direction.opposite()).has(node)
+        expect not diagram.beyond(next, direction).any(far => far == node or neighbors.has(far))
+      }
+    }
+  }
+}
+
+// Puts a key whose number is new. It either is added or replaces one value, or else it panics.
+fn check_put(edit map: KeyMap, key: Key) -> Bool {
+  stored = map.entries().map(entry => copy entry.key)
+  place = unless_contradicted(() => {
+    search.locate(diagram_in(map), node => compare_keys(stored[node], key))
+  })
+
+  outcome = unless_contradicted(() => {
+    var changed = copy map
+    replaced = changed.put(key, key.number)
+    (changed, replaced)
+  })
+
+  expect (outcome is none) == (place is none)
+  (changed, replaced) = outcome else return false
+
+  var expected = contents(map)
+  number = if place is some(:at(node)) { stored[node].number } else { key.number }
+  expect replaced == expected.put(number, key.number) and contents(changed) == expected
+  map = changed
+  check_links(map)
+  true
+}
+
+fn check_remove(edit map: KeyMap, key: Key) {
+  var expected = contents(map)
+  if map.remove(key) is some(removed) { expected.retain((_, value) => value != removed) }
+  expect contents(map) == expected
+  check_links(map)
+}
+
+// Each query ends, and only the closest-key ones may panic.
+fn check_queries(map: KeyMap, key: Key, high: Key) {
+  expect map.has(key) == (map.neighbors_above(key) is not none)
+  expect map.has(key) == (map.neighbors_below(key) is not none)
+  expect map.between(key, high).size <= map.size()
+  _ = map.between_inclusive(key, high)
+  _ = unless_contradicted(() => map.closest_above(key).size + map.closest_at_or_above(key).size)
+  _ = unless_contradicted(() => map.closest_below(key).size + map.closest_at_or_below(key).size)
+}
+
+fn map_of(bits: [u8]) -> KeyMap {
+  var map = KeyMap.new(compare_keys)
+  for number, each in bits { map.put(Key { number, bits: each }, number) }
+  map
+}
+
+test "a put panics at a contradiction" {
+  sim.allow_panics(2)
+
+  // The top key is said to be unrelated to the new one, though the key below it is above that.
+  var map = map_of([0b11, 0b01])
+  expect not check_put(edit map, Key { number: 2, lies: [:incomparable, :above] })
+}
+
+test "no answers at all can damage a map of four keys" {
+  sim.allow_panics(1000)
+  map = map_of(each(every_order(4)))
+  for lies in every_list_of_answers(4) {
+    key = Key { number: 4, lies }
+    var grown = copy map, shrunk = copy map
+    _ = check_put(edit grown, key)
+    check_remove(edit shrunk, key)
+  }
+}
+
+// Most answers are true, so that the map grows deep, and later calls meet what a lie left in it.
+test "a map survives many calls that are sometimes lied to" (seed: u16) {
+  sim.allow_panics(1000)
+  var map = KeyMap.new(compare_keys), rng = random.new(seed), keys = List<Key>()
+  for number in 0..60 {
+    bits = u8(rng.below(64))
+    lies = keys.map(earlier => {
+      if rng.below(8) > 0 { compare_bits(earlier.bits, bits) } else { Relation.all[rng.below(4)] }
+    })
+
+    key = Key { number, bits, lies }
+    keys.push(key)
+    check_queries(map, try rng.choice(keys), key)
+    if number % 4 == 3 { check_remove(edit map, key) } else { _ = check_put(edit map, key) }
+  }
+}
