@@ -212,7 +212,7 @@ proof fn walk_reaches(
   require node == start or reached.has(node), is_past(keys, node, direction, other)
   require node != skipped, other != skipped
   require not (is_past(keys, node, direction, skipped) and is_past(keys, skipped, direction, other))
-  decreases (keys[node].size - keys[other].size).abs()
+  decreases (keys[node].size() - keys[other].size()).abs()
   claim reached.has(other)
 
   if range_list(0, keys.size).first_where(
@@ -237,7 +237,7 @@ pub proof fn first_step(
   goal: Size,
 ) {
   require diagram.draws(keys), is_past(keys, node, direction, goal)
-  decreases (keys[node].size - keys[goal].size).abs()
+  decreases (keys[node].size() - keys[goal].size()).abs()
   claim any next: Size {
     diagram.leads(node, direction, next) and (next == goal or is_past(keys, next, direction, goal))
   }
@@ -259,7 +259,7 @@ pub spec fn room_past(keys: [Point], node: Size, direction: Direction) -> Int {
   claim result >= 0
 
   if node >= keys.size { return 0 }
-  if direction is :up { keys.sum(key => key.size) - keys[node].size } else { keys[node].size }
+  if direction is :up { keys.sum(key => key.size()) - keys[node].size() } else { keys[node].size() }
 }
 
 // Removing
