@@ -120,7 +120,13 @@ pub fn PoMap.has(self, key: K) -> Bool {
 }
 
 // Every entry, in no particular order.
-pub fn PoMap.entries(self) -> List<Entry<K, V>> { List.filled_by(@size(), node => @entry(node)) }
+pub fn PoMap.entries(self) -> List<Entry<K, V>> {
+  claim result.size == @items.size and every i, item in @items {
+    identical(result[i].key, item.key) and identical(result[i].value, item.value)
+  }
+
+  List.filled_by(@size(), node => @entry(node))
+}
 
 // The most specific stored keys that are above `key`, in no particular order. `key` needn't be
 // stored. If it is, these are its neighbors, and it isn't one of them.
@@ -178,22 +184,32 @@ pub fn PoMap.between_inclusive(self, low: K, high: K) -> List<Entry<K, V>> {
 // its closest ones, but this usually takes fewer comparisons.
 pub fn PoMap.neighbors_above(self, key: K) -> List<Entry<K, V>>? {
   from self
+  claim @are_linked_to(result, key, :up)
 
-  @entries_at(@diagram.neighbors(try @find(key), :up))
+  @linked_to(key, :up)
 }
 
 // The keys that a stored key is linked to below it, or none if it isn't stored.
 pub fn PoMap.neighbors_below(self, key: K) -> List<Entry<K, V>>? {
   from self
+  claim @are_linked_to(result, key, :down)
 
-  @entries_at(@diagram.neighbors(try @find(key), :down))
+  @linked_to(key, :down)
 }
 
 // The keys that have no stored key above them, in no particular order.
-pub fn PoMap.most_general(self) -> List<Entry<K, V>> { @entries_at(@diagram.ends(:up).keys()) }
+pub fn PoMap.most_general(self) -> List<Entry<K, V>> {
+  claim @are_ends(result, :up)
+
+  @ends(:up)
+}
 
 // The keys that have no stored key below them, in no particular order.
-pub fn PoMap.most_specific(self) -> List<Entry<K, V>> { @entries_at(@diagram.ends(:down).keys()) }
+pub fn PoMap.most_specific(self) -> List<Entry<K, V>> {
+  claim @are_ends(result, :down)
+
+  @ends(:down)
+}
 
 fn PoMap.find(self, key: K) -> Size? {
   claim every points: List<Point> {
@@ -210,6 +226,23 @@ fn PoMap.closest(self, key: K, side: Direction, bounds: Bounds) -> List<Entry<K,
   claim @are_closest(result, key, side, bounds)
 
   nodes = search.closest(@diagram, side, bounds, node => @relation_of(node, key))
+  @entries_at(nodes)
+}
+
+fn PoMap.linked_to(self, key: K, side: Direction) -> List<Entry<K, V>>? {
+  from self
+  claim @are_linked_to(result, key, side)
+
+  node = try @find(key)
+  proof search.links_are_closest(@diagram, side, node)
+  @entries_at(@diagram.neighbors(node, side))
+}
+
+fn PoMap.ends(self, side: Direction) -> List<Entry<K, V>> {
+  claim @are_ends(result, side)
+
+  nodes = @diagram.ends(side).keys()
+  proof search.ends_are_exact(@diagram, side, nodes)
   @entries_at(nodes)
 }
 
@@ -283,6 +316,27 @@ spec fn PoMap.are_closest(
         any nodes: List<Size> {
           @are_entries_at(entries, nodes) and is_answer(points, query, side, bounds, nodes)
         }
+      }
+    }
+  }
+}
+
+// The entries are those of the closest keys if `key` is stored, and otherwise they're none.
+spec fn PoMap.are_linked_to(self, entries: List<Entry<K, V>>?, key: K, side: Direction) -> Bool {
+  if entries is some(found) and not @are_closest(found, key, side, :exclusive) { return false }
+  every points: List<Point> {
+    every query: Point {
+      if @is_lawful(points, key, query) { (entries is none) == is_match(points, query, none) }
+    }
+  }
+}
+
+// The entries are those of every key that has no other on that side, once each, and no others.
+spec fn PoMap.are_ends(self, entries: [Entry<K, V>], side: Direction) -> Bool {
+  every points: List<Point> {
+    if @diagram.draws(points) {
+      any nodes: List<Size> {
+        @are_entries_at(entries, nodes) and search.are_ends(points, side, nodes)
       }
     }
   }

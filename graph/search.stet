@@ -519,6 +519,14 @@ pub spec fn are_closest(keys: [Point], query: Point, side: Direction, nodes: [Si
     and every node: Size { nodes.has(node) == is_closest(keys, query, side, node) }
 }
 
+// Whether these are all of the keys that have no other on that side, once each, and no others.
+pub spec fn are_ends(keys: [Point], side: Direction, nodes: [Size]) -> Bool {
+  has_no_repeats(nodes) and every node: Size {
+    nodes.has(node)
+      == (node < keys.size and every other: Size { not is_past(keys, node, side, other) })
+  }
+}
+
 pub spec fn is_place(keys: [Point], query: Point, place: Place) -> Bool {
   match place {
     :at(node) => is_equal(keys, query, node)

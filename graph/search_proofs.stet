@@ -56,6 +56,30 @@ proof fn nothing_is_past_an_end(diagram: Diagram, keys: [Point], side: Direction
   }
 }
 
+pub proof fn ends_are_exact(diagram: Diagram, side: Direction, ends: [Size]) {
+  require has_no_repeats(ends)
+  require every node: Size { ends.has(node) == diagram.ends(side).has(node) }
+  claim every keys: List<Point> {
+    if diagram.draws(keys) { are_ends(keys, side, ends) }
+  } by {
+    prove every end: Size {
+      if ends.has(end) {
+        end < keys.size and every other: Size { not is_past(keys, end, side, other) }
+      }
+    } by {
+      nothing_is_past_an_end(diagram, keys, side, end)
+    }
+
+    prove every node: Size {
+      if node < keys.size {
+        ends.has(node) or any end: Size { is_past(keys, node, side, end) }
+      }
+    } by {
+      end_is_past(diagram, keys, side, node)
+    }
+  }
+}
+
 proof fn ends_cover_all(diagram: Diagram, side: Direction, ends: [Size]) {
   require every node: Size { ends.has(node) == diagram.ends(side).has(node) }
   claim every keys: List<Point> {
@@ -519,6 +543,18 @@ proof fn neighbors_are_closest(
   }
 
   claim are_closest(keys, query, side, diagram.next_to(node, side))
+}
+
+pub proof fn links_are_closest(diagram: Diagram, side: Direction, node: Size) {
+  claim every keys: List<Point> {
+    every query: Point {
+      if diagram.draws(keys) and is_equal(keys, query, node) {
+        is_answer(keys, query, side, :exclusive, diagram.next_to(node, side))
+      }
+    }
+  } by {
+    neighbors_are_closest(diagram, keys, query, side, node)
+  }
 }
 
 proof fn closest_of_sweep(
