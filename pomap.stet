@@ -356,7 +356,7 @@ spec fn PoMap.is_lawful_between(
     and @compare(low, high) == true_relation(low_point, high_point)
 }
 
-// The entries are those of every key between the two, once each, and no others.
+// The entries are those of every key between the two, once each and lowest first, and no others.
 spec fn PoMap.are_between(self, entries: [Entry<K, V>], low: K, high: K, bounds: Bounds) -> Bool {
   every points: List<Point> {
     every low_point: Point {

@@ -256,6 +256,7 @@ fn sweep(
   claim result.agrees_with(relation_of, side)
   claim if can_sweep(diagram, side, old starts, region) {
     result.has_covered(diagram, side, old starts, region)
+      and follows_links(diagram, side, result.passed)
   }
 
   spec is_fair = can_sweep(diagram, side, starts, region)
@@ -266,6 +267,8 @@ fn sweep(
     invariant if is_fair {
       found.is_queued(diagram, side, old starts, region, ready, [])
     }
+
+    invariant if is_fair { follows_links(diagram, side, found.passed) }
 
     prove if is_fair {
       not ready.has(node)
@@ -286,6 +289,10 @@ fn sweep(
 
     spec earlier = found.passed
     found.passed.push(node)
+    prove if is_fair { follows_links(diagram, side, found.passed) } by {
+      passing_follows_links(diagram, side, region, earlier, node)
+    }
+
     ahead = diagram.neighbors(node, side.opposite())
     prove if is_fair {
       are_counts(awaited, diagram, side, region, found.passed, ahead)
@@ -568,7 +575,14 @@ pub spec fn is_within(
   is_on_side(keys, query, side, node) or (bounds is :inclusive and is_equal(keys, query, node))
 }
 
-// Whether these are all of the keys between two queries, once each, and no others.
+// Whether each key comes before any that are on that side of it.
+pub spec fn is_in_order(keys: [Point], side: Direction, nodes: [Size]) -> Bool {
+  every later in 0..nodes.size {
+    every earlier in 0..later { not is_past(keys, nodes[later], side, nodes[earlier]) }
+  }
+}
+
+// Whether these are all of the keys between two queries, once each and lowest first, and no others.
 pub spec fn are_between(
   keys: [Point],
   low: Point,
@@ -576,7 +590,7 @@ pub spec fn are_between(
   bounds: Bounds,
   nodes: [Size],
 ) -> Bool {
-  has_no_repeats(nodes) and every node: Size {
+  has_no_repeats(nodes) and is_in_order(keys, :up, nodes) and every node: Size {
     nodes.has(node)
       == (is_within(keys, low, :up, bounds, node) and is_within(keys, high, :down, bounds, node))
   }

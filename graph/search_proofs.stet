@@ -237,6 +237,34 @@ spec fn Sweep.has_covered(
     }
 }
 
+// No node passed before a neighbor that's behind it.
+spec fn follows_links(diagram: Diagram, side: Direction, passed: [Size]) -> Bool {
+  opaque
+
+  every later in 0..passed.size {
+    every earlier in 0..later { not diagram.leads(passed[earlier], side, passed[later]) }
+  }
+}
+
+proof fn passing_follows_links(
+  diagram: Diagram,
+  side: Direction,
+  region: read Set<Size>?,
+  passed: [Size],
+  node: Size,
+) {
+  require follows_links(diagram, side, passed),
+    is_inside(diagram, region, node),
+    not passed.has(node)
+  require every each: Size {
+    if passed.has(each) { is_cleared(diagram, side, region, passed, each) }
+  }
+
+  claim follows_links(diagram, side, passed + [node])
+
+  prove every i in 0..passed.size { is_cleared(diagram, side, region, passed, passed[i]) }
+}
+
 spec fn inside_count(nodes: [Size], region: read Set<Size>?) -> Int {
   if region is some(inside) { nodes.count(node => inside.has(node)) } else { nodes.size }
 }
@@ -422,6 +450,71 @@ proof fn all_behind_have_passed(
     if diagram.leads(node, side, next) and is_past(keys, next, side, goal) { passed.has(goal) }
   } by {
     all_behind_have_passed(diagram, keys, side, region, passed, next, goal)
+  }
+}
+
+// Whatever is behind a node in the region has passed before it.
+proof fn behind_came_earlier(
+  diagram: Diagram,
+  keys: [Point],
+  side: Direction,
+  region: read Set<Size>?,
+  passed: [Size],
+  at: Int,
+  other: Int,
+) {
+  require diagram.draws(keys), is_open_ahead(diagram, keys, side, region)
+  require follows_links(diagram, side, passed),
+    every each: Size {
+      if passed.has(each) { is_cleared(diagram, side, region, passed, each) }
+    }
+
+  require 0 <= at < passed.size,
+    0 <= other < passed.size,
+    is_past(keys, passed[at], side, passed[other])
+  decreases room_past(keys, passed[at], side)
+  claim other < at
+
+  first_step(diagram, keys, passed[at], side, passed[other])
+  prove is_cleared(diagram, side, region, passed, passed[at])
+  prove is_cleared(diagram, side, region, passed, passed[other])
+  prove every next in 0..passed.size {
+    if diagram.leads(passed[at], side, passed[next])
+        and is_past(keys, passed[next], side, passed[other]) {
+      other < next and next < at
+    }
+  } by {
+    behind_came_earlier(diagram, keys, side, region, passed, next, other)
+  }
+
+  prove every next: Size {
+    if diagram.leads(passed[at], side, next) and is_past(keys, next, side, passed[other]) {
+      passed.has(next) and other < at
+    }
+  }
+}
+
+proof fn passed_is_in_order(
+  diagram: Diagram,
+  keys: [Point],
+  side: Direction,
+  region: read Set<Size>?,
+  passed: [Size],
+) {
+  require diagram.draws(keys), is_open_ahead(diagram, keys, side, region)
+  require follows_links(diagram, side, passed),
+    every each: Size {
+      if passed.has(each) { is_cleared(diagram, side, region, passed, each) }
+    }
+
+  claim is_in_order(keys, side.opposite(), passed)
+
+  prove every later in 0..passed.size {
+    every earlier in 0..later {
+      if is_past(keys, passed[earlier], side, passed[later]) { false }
+    }
+  } by {
+    behind_came_earlier(diagram, keys, side, region, passed, earlier, later)
   }
 }
 
@@ -723,7 +816,7 @@ spec fn are_on_the_way(
   bounds: Bounds,
   nodes: [Size],
 ) -> Bool {
-  has_no_repeats(nodes) and every node: Size {
+  has_no_repeats(nodes) and is_in_order(keys, side, nodes) and every node: Size {
     nodes.has(node)
       == (is_within(keys, far, side, bounds, node)
         and is_within(keys, near, side.opposite(), bounds, node))
@@ -772,9 +865,11 @@ proof fn way_back_is_exact(
   require back.is_sound(keys, near, far_side)
   require if can_sweep(diagram, far_side, starts, region) {
     back.has_covered(diagram, far_side, starts, region)
+      and follows_links(diagram, far_side, back.passed)
   }
 
   claim back.is_exact(diagram, keys, near, far_side, region)
+  claim is_in_order(keys, side, back.passed)
 
   prove every node: Size {
     starts.has(node) == is_cleared(diagram, far_side, region, [], node)
@@ -783,6 +878,7 @@ proof fn way_back_is_exact(
   }
 
   sweep_is_exact(diagram, keys, near, far_side, starts, region, back)
+  passed_is_in_order(diagram, keys, far_side, region, back.passed)
 }
 
 proof fn trip_is_exact(
@@ -800,7 +896,8 @@ proof fn trip_is_exact(
   require is_round_trip(diagram, keys, side, far, near),
     there.is_exact(diagram, keys, far, side, none)
   require every node: Size { region.has(node) == there.passed.has(node) }
-  require back.is_exact(diagram, keys, near, side.opposite(), region)
+  require back.is_exact(diagram, keys, near, side.opposite(), region),
+    is_in_order(keys, side, back.passed)
   require nodes
     == if bounds is :inclusive {
       there.equal_nodes() + back.passed + back.equal_nodes()
