@@ -13,21 +13,21 @@ import ./graph/search { Bounds, is_answer, is_equal, is_match }
 // A comparison's answer: the first key is below, above, equal to or incomparable with the second.
 pub type Relation = relation.Relation
 
-// Node i of the diagram stands for items[i].
+// Node i of the diagram stands for items[i]. proved.stet reads the fields.
 pub type PoMap<K: Owned, V: Owned> {
-  compare: fn(K, K) -> Relation,
-  items: List<Item<K, V>>,
-  diagram: Diagram,
+  internal readonly compare: fn(K, K) -> Relation,
+  internal readonly items: List<Item<K, V>>,
+  internal readonly diagram: Diagram,
 }
 
-type Item<K: Owned, V: Owned> { key: K, value: V }
+internal data Item<K: Owned, V: Owned> { key: K, value: V }
 
 // A stored key and its value, which are borrowed from the map.
 pub data Entry<K: Owned, V: Owned> { key: read K, value: read V }
 
 // Makes an empty map. `compare(a, b)` says how a relates to b, and has to be a partial order:
 // - A key is equal to itself, and equal keys relate to any other key in the same way.
-// - If a is below b, then b is above a.
+// - a is below b exactly when b is above a.
 // - If a is below b and b is below c, then a is below c.
 // Otherwise the map may give wrong answers, and it panics if it meets the contradiction.
 pub fn PoMap.new(take compare: fn(K, K) -> Relation) -> PoMap<K, V> {
@@ -342,7 +342,7 @@ spec fn PoMap.are_ends(self, entries: [Entry<K, V>], side: Direction) -> Bool {
   }
 }
 
-spec fn PoMap.is_lawful_between(
+internal spec fn PoMap.is_lawful_between(
   self,
   points: [Point],
   low: K,
