@@ -294,7 +294,7 @@ spec fn PoMap.is_lawful(self, points: [Point], key: K, query: Point) -> Bool {
   }
 }
 
-spec fn PoMap.are_entries_at(self, entries: [Entry<K, V>], nodes: [Size]) -> Bool {
+internal spec fn PoMap.are_entries_at(self, entries: [Entry<K, V>], nodes: [Size]) -> Bool {
   entries.size == nodes.size and every i, node in nodes {
     node < @items.size
       and identical(entries[i].key, @items[node].key)
@@ -303,7 +303,7 @@ spec fn PoMap.are_entries_at(self, entries: [Entry<K, V>], nodes: [Size]) -> Boo
 }
 
 // The entries are those of every closest key, once each, and no others.
-spec fn PoMap.are_closest(
+internal spec fn PoMap.are_closest(
   self,
   entries: [Entry<K, V>],
   key: K,
@@ -322,7 +322,12 @@ spec fn PoMap.are_closest(
 }
 
 // The entries are those of the closest keys if `key` is stored, and otherwise they're none.
-spec fn PoMap.are_linked_to(self, entries: List<Entry<K, V>>?, key: K, side: Direction) -> Bool {
+internal spec fn PoMap.are_linked_to(
+  self,
+  entries: List<Entry<K, V>>?,
+  key: K,
+  side: Direction,
+) -> Bool {
   if entries is some(found) and not @are_closest(found, key, side, :exclusive) { return false }
   every points: List<Point> {
     every query: Point {
@@ -332,7 +337,7 @@ spec fn PoMap.are_linked_to(self, entries: List<Entry<K, V>>?, key: K, side: Dir
 }
 
 // The entries are those of every key that has no other on that side, once each, and no others.
-spec fn PoMap.are_ends(self, entries: [Entry<K, V>], side: Direction) -> Bool {
+internal spec fn PoMap.are_ends(self, entries: [Entry<K, V>], side: Direction) -> Bool {
   every points: List<Point> {
     if @diagram.draws(points) {
       any nodes: List<Size> {
@@ -357,7 +362,13 @@ internal spec fn PoMap.is_lawful_between(
 }
 
 // The entries are those of every key between the two, once each and lowest first, and no others.
-spec fn PoMap.are_between(self, entries: [Entry<K, V>], low: K, high: K, bounds: Bounds) -> Bool {
+internal spec fn PoMap.are_between(
+  self,
+  entries: [Entry<K, V>],
+  low: K,
+  high: K,
+  bounds: Bounds,
+) -> Bool {
   every points: List<Point> {
     every low_point: Point {
       every high_point: Point {

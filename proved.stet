@@ -7,15 +7,16 @@
 
 part proved_lemmas
 
-import ./graph/diagram { swap_removed }
+import ./graph/diagram { Direction, has_no_repeats, swap_removed }
 import ./graph/order {
   Point, is_direct, is_partial_order, point_of, points_stand_for_keys, true_relation,
 }
-import ./graph/search
-import ./pomap { PoMap, Relation }
+import ./graph/search { Bounds }
+import ./pomap { Entry, PoMap, Relation }
 
 pub type Table = Map<(Int, Int), Relation>
 pub type IntMap = PoMap<Int, Int>
+pub type IntEntry = Entry<Int, Int>
 
 // A key that's left out is equal only to itself, or no table would be a partial order of all Ints.
 fn look_up(first: Int, second: Int, table: Table) -> Relation {
@@ -69,6 +70,56 @@ fn apply(edit map: IntMap, change: Change) {
   }
 }
 
+// The closest-key queries give every closest key, and no other.
+pub fn closest(map: IntMap, key: Int, side: Direction, bounds: Bounds) -> List<IntEntry> {
+  claim if is_valid(map) { lists_closest(map, result, key, side, bounds) } by {
+    closest_are_listed(map, result, key, side, bounds)
+  }
+
+  match (side, bounds) {
+    (:up, :exclusive) => map.closest_above(key)
+    (:down, :exclusive) => map.closest_below(key)
+    (:up, :inclusive) => map.closest_at_or_above(key)
+    (:down, :inclusive) => map.closest_at_or_below(key)
+  }
+}
+
+// A stored key's neighbors are its closest keys, and any other key has none.
+pub fn neighbors(map: IntMap, key: Int, side: Direction) -> List<IntEntry>? {
+  claim if is_valid(map) { lists_neighbors(map, result, key, side) } by {
+    neighbors_are_listed(map, result, key, side)
+  }
+
+  if side is :up { map.neighbors_above(key) } else { map.neighbors_below(key) }
+}
+
+// The queries between two keys give every key that's between them and no other, lowest first.
+pub fn between(map: IntMap, low: Int, high: Int, bounds: Bounds) -> List<IntEntry> {
+  claim if is_valid(map) { lists_between(map, result, low, high, bounds) } by {
+    between_are_listed(map, result, low, high, bounds)
+  }
+
+  if bounds is :inclusive { map.between_inclusive(low, high) } else { map.between(low, high) }
+}
+
+// The ends are the keys that have no other beyond them.
+pub fn ends(map: IntMap, side: Direction) -> List<IntEntry> {
+  claim if is_valid(map) { lists(map, result, stored => is_end(map, stored, side)) } by {
+    ends_are_listed(map, result, side)
+  }
+
+  if side is :up { map.most_general() } else { map.most_specific() }
+}
+
+pub proof fn entries_are_exact(map: IntMap) {
+  require is_valid(map)
+
+  claim lists(map, map.entries(), _ => true)
+  claim map.size() == map.entries().size and map.is_empty() == map.entries().is_empty()
+
+  keys_differ(map)
+}
+
 // The claims are written in terms of these definitions, which are never compiled.
 
 spec fn is_ordered_by(map: IntMap, table: Table) -> Bool {
@@ -101,5 +152,79 @@ spec fn is_valid(map: IntMap) -> Bool {
 spec fn is_just_below(map: IntMap, lower: Int, upper: Int) -> Bool {
   map.compare(lower, upper) is :below and every item in map.items {
     not (map.compare(lower, item.key) is :below and map.compare(item.key, upper) is :below)
+  }
+}
+
+spec fn is_same(map: IntMap, stored: Int, key: Int) -> Bool { map.compare(stored, key) is :equal }
+
+spec fn stores(map: IntMap, key: Int) -> Bool {
+  any item in map.items { is_same(map, item.key, key) }
+}
+
+// The entries are the stored keys that are wanted, once each and with their values, and no others.
+spec fn lists(map: IntMap, entries: [IntEntry], is_wanted: fn(Int) -> Bool) -> Bool {
+  opaque
+
+  (every later in 0..entries.size {
+    every earlier in 0..later { entries[earlier].key != entries[later].key }
+  })
+    and (every entry in entries {
+      is_wanted(entry.key)
+        and any item in map.items { item.key == entry.key and item.value == entry.value }
+    })
+    and every item in map.items {
+      not is_wanted(item.key) or any entry in entries { entry.key == item.key }
+    }
+}
+
+spec fn lists_closest(
+  map: IntMap,
+  entries: [IntEntry],
+  key: Int,
+  side: Direction,
+  bounds: Bounds,
+) -> Bool {
+  lists(map, entries, stored => is_closest(map, stored, key, side, bounds))
+}
+
+spec fn is_closest(map: IntMap, stored: Int, key: Int, side: Direction, bounds: Bounds) -> Bool {
+  if bounds is :inclusive and stores(map, key) { return is_same(map, stored, key) }
+  if side is :up { is_just_below(map, key, stored) } else { is_just_below(map, stored, key) }
+}
+
+spec fn lists_neighbors(map: IntMap, entries: List<IntEntry>?, key: Int, side: Direction) -> Bool {
+  match entries {
+    some(found) => stores(map, key) and lists_closest(map, found, key, side, :exclusive)
+    none => not stores(map, key)
+  }
+}
+
+// No key comes after one that's above it.
+spec fn lists_between(
+  map: IntMap,
+  entries: [IntEntry],
+  low: Int,
+  high: Int,
+  bounds: Bounds,
+) -> Bool {
+  lists(map, entries, stored => is_between(map, stored, low, high, bounds))
+    and every later in 0..entries.size {
+      every earlier in 0..later {
+        map.compare(entries[later].key, entries[earlier].key) is not :below
+      }
+    }
+}
+
+spec fn is_between(map: IntMap, stored: Int, low: Int, high: Int, bounds: Bounds) -> Bool {
+  (from_low, to_high) = (map.compare(low, stored), map.compare(stored, high))
+  match bounds {
+    :exclusive => from_low is :below and to_high is :below
+    :inclusive => from_low is :below | :equal and to_high is :below | :equal
+  }
+}
+
+spec fn is_end(map: IntMap, stored: Int, side: Direction) -> Bool {
+  every item in map.items {
+    map.compare(item.key, stored) != if side is :up { Relation.above } else { :below }
   }
 }

@@ -146,3 +146,122 @@ proof fn removing_is_valid(before: IntMap, after: IntMap, key: Int) {
     valid_by_points(after, stored)
   }
 }
+
+proof fn keys_differ(map: IntMap) {
+  require is_valid(map)
+  claim every i in 0..map.items.size {
+    every j in 0..map.items.size { i == j or map.items[i].key != map.items[j].key }
+  }
+
+  has_points(map, 0, 0)
+}
+
+proof fn nodes_are_listed(
+  map: IntMap,
+  entries: [IntEntry],
+  nodes: [Size],
+  is_wanted: fn(Int) -> Bool,
+) {
+  require is_valid(map), map.are_entries_at(entries, nodes), has_no_repeats(nodes)
+  require every node: Size {
+    nodes.has(node) == (node < map.items.size and is_wanted(map.items[node].key))
+  }
+
+  claim lists(map, entries, is_wanted)
+
+  keys_differ(map)
+  prove every i in 0..entries.size {
+    nodes.has(nodes[i]) and entries[i].key == map.items[nodes[i]].key
+  }
+
+  prove every node: Size {
+    if node < map.items.size and is_wanted(map.items[node].key) {
+      any i in 0..nodes.size { nodes[i] == node and entries[i].key == map.items[node].key }
+    }
+  }
+}
+
+proof fn stored_is_matched(map: IntMap, key: Int) {
+  spec stored = points(map, key, key)
+  spec query = point(map, key, key, key)
+
+  require is_valid(map)
+
+  claim stores(map, key) == not search.is_match(stored, query, none)
+  claim every node: Size {
+    search.is_equal(stored, query, node)
+      == (node < map.items.size and is_same(map, map.items[node].key, key))
+  }
+
+  has_points(map, key, key)
+}
+
+proof fn closest_are_listed(
+  map: IntMap,
+  entries: [IntEntry],
+  key: Int,
+  side: Direction,
+  bounds: Bounds,
+) {
+  require is_valid(map), map.are_closest(entries, key, side, bounds)
+  claim lists_closest(map, entries, key, side, bounds)
+
+  spec stored = points(map, key, key)
+  spec query = point(map, key, key, key)
+  has_points(map, key, key)
+  stored_is_matched(map, key)
+  prove every node: Size {
+    search.is_closest(stored, query, side, node)
+      == (node < stored.size and is_closest(map, map.items[node].key, key, side, :exclusive))
+  }
+
+  prove every nodes: List<Size> {
+    if map.are_entries_at(entries, nodes) and search.is_answer(stored, query, side, bounds, nodes) {
+      lists_closest(map, entries, key, side, bounds)
+    }
+  } by {
+    nodes_are_listed(map, entries, nodes, other => is_closest(map, other, key, side, bounds))
+  }
+}
+
+proof fn neighbors_are_listed(map: IntMap, entries: List<IntEntry>?, key: Int, side: Direction) {
+  require is_valid(map), map.are_linked_to(entries, key, side)
+  claim lists_neighbors(map, entries, key, side)
+
+  has_points(map, key, key)
+  stored_is_matched(map, key)
+  if entries is some(found) { closest_are_listed(map, found, key, side, :exclusive) }
+}
+
+proof fn between_are_listed(map: IntMap, entries: [IntEntry], low: Int, high: Int, bounds: Bounds) {
+  require is_valid(map), map.are_between(entries, low, high, bounds)
+  claim lists_between(map, entries, low, high, bounds)
+
+  spec stored = points(map, low, high)
+  spec low_point = point(map, low, high, low)
+  spec high_point = point(map, low, high, high)
+  has_points(map, low, high)
+  prove every nodes: List<Size> {
+    if map.are_entries_at(entries, nodes)
+        and search.are_between(stored, low_point, high_point, bounds, nodes) {
+      lists_between(map, entries, low, high, bounds)
+    }
+  } by {
+    nodes_are_listed(map, entries, nodes, other => is_between(map, other, low, high, bounds))
+  }
+}
+
+proof fn ends_are_listed(map: IntMap, entries: [IntEntry], side: Direction) {
+  require is_valid(map), map.are_ends(entries, side)
+  claim lists(map, entries, other => is_end(map, other, side))
+
+  spec stored = points(map, 0, 0)
+  has_points(map, 0, 0)
+  prove every nodes: List<Size> {
+    if map.are_entries_at(entries, nodes) and search.are_ends(stored, side, nodes) {
+      lists(map, entries, other => is_end(map, other, side))
+    }
+  } by {
+    nodes_are_listed(map, entries, nodes, other => is_end(map, other, side))
+  }
+}
