@@ -12,7 +12,7 @@ import ./graph/order {
   Point, is_direct, is_partial_order, point_of, points_stand_for_keys, true_relation,
 }
 import ./graph/search { Bounds }
-import ./pomap { Entry, PoMap, Relation }
+import ./pomap { Entry, Item, PoMap, Relation }
 
 pub type Table = Map<(Int, Int), Relation>
 pub type IntMap = PoMap<Int, Int>
@@ -23,49 +23,90 @@ fn look_up(first: Int, second: Int, table: Table) -> Relation {
   table.get((first, second)) else if first == second { :equal } else { :incomparable }
 }
 
-// These are all the ways to change a map. Each has a key, and all but a removal have a value.
-pub type Change = put(Int, Int) | remove(Int) | edit_in_place(Int, Int)
+// These are all the ways to change a map.
+pub data Change { key: Int, action: Action }
+pub type Action = put(Int) | remove | edit_in_place(Int)
 
+// Any map that a user can build is valid, so the claims on the queries below apply to it.
 pub fn build(table: Table, changes: [Change]) -> IntMap {
   claim is_ordered_by(result, table)
-  claim if is_partial_order(result.compare) { is_valid(result) }
+  claim if is_partial_order(result.compare) {
+    is_valid(result) and every key: Int { holds(result, key, value_after(table, changes, key)) }
+  }
 
   var map = IntMap.new(look_up(_, _, table))
   proof empty_is_valid(map)
-  for change in changes {
+  for at, change in changes {
     invariant is_ordered_by(map, table)
-    invariant if is_partial_order(map.compare) { is_valid(map) }
+    invariant if is_partial_order(map.compare) {
+      is_valid(map) and every key: Int { holds(map, key, value_after(table, changes[..at], key)) }
+    }
 
-    apply(edit map, change)
+    spec before = map
+    _ = apply(edit map, change)
+    proof values_follow_changes(table, changes[..at + 1], before, map)
   }
 
   map
 }
 
-fn apply(edit map: IntMap, change: Change) {
+// A value stays under its key until it's replaced or removed, whatever happens to the other keys.
+pub fn get_after(table: Table, changes: [Change], key: Int) -> Int? {
+  claim if is_partial_order((first: Int, second: Int) => look_up(first, second, table)) {
+    result == value_after(table, changes, key)
+  }
+
+  map = build(table, changes)
+  proof one_value(map, key)
+  proof has_points(map, key, key)
+  proof stored_is_matched(map, key)
+  map.get(key)
+}
+
+pub fn has(map: IntMap, key: Int) -> Bool {
+  claim if is_valid(map) { result == stores(map, key) } by {
+    has_points(map, key, key)
+    stored_is_matched(map, key)
+  }
+
+  map.has(key)
+}
+
+// Makes a change, and returns the value that its key had.
+fn apply(edit map: IntMap, change: Change) -> Int? {
   claim identical(map.compare, old map.compare)
-  claim if is_valid(old map) { is_valid(map) }
+  claim if is_valid(old map) {
+    is_valid(map) and holds(old map, change.key, result) and has_changed(old map, map, change)
+  }
 
   spec before = map
-  match change {
-    :put(key, value) => {
-      proof has_points(map, key, key)
-      if map.put(key, value) is none {
-        proof adding_is_valid(before, map, key)
-      } else {
-        proof same_keys_are_valid(before, map, key)
-      }
-    }
-    :remove(key) => {
-      proof has_points(map, key, key)
-      if map.remove(key) is not none {
-        proof removing_is_valid(before, map, key)
-      }
-    }
-    :edit_in_place(key, value) => {
-      proof has_points(map, key, key)
-      if edit map.get(key) is some(stored) { stored = value }
+  key = change.key
+  proof has_points(map, key, key)
+  proof stored_is_matched(map, key)
+  match change.action {
+    :put(value) => {
+      replaced = map.put(key, value)
+      proof adding_is_valid(before, map, key)
       proof same_keys_are_valid(before, map, key)
+      proof changes_one_value(before, map, change)
+      replaced
+    }
+    :remove => {
+      removed = map.remove(key)
+      proof removing_is_valid(before, map, key)
+      proof changes_one_value(before, map, change)
+      removed
+    }
+    :edit_in_place(value) => {
+      replaced = if edit map.get(key) is some(stored) {
+        some(replace(edit stored, value))
+      } else {
+        none
+      }
+
+      proof same_keys_are_valid(before, map, key)
+      proof changes_one_value(before, map, change)
+      replaced
     }
   }
 }
@@ -159,6 +200,43 @@ spec fn is_same(map: IntMap, stored: Int, key: Int) -> Bool { map.compare(stored
 
 spec fn stores(map: IntMap, key: Int) -> Bool {
   any item in map.items { is_same(map, item.key, key) }
+}
+
+// Whether this is the value of the stored key that's equal to `key`, or none if there isn't one.
+spec fn holds(map: IntMap, key: Int, value: Int?) -> Bool {
+  if value is none { return not stores(map, key) }
+  any item in map.items { is_same(map, item.key, key) and item.value == value }
+}
+
+spec fn Action.applied_to(self, value: Int?) -> Int? {
+  match self {
+    :put(new_value) => new_value
+    :remove => none
+    :edit_in_place(new_value) => if value is none { none } else { new_value }
+  }
+}
+
+// What the changes to keys that are equal to `key` have left under it.
+spec fn value_after(table: Table, changes: [Change], key: Int) -> Int? {
+  last = changes.last() else return none
+  earlier = value_after(table, changes[..changes.size - 1], key)
+  if look_up(last.key, key, table) is :equal { last.action.applied_to(earlier) } else { earlier }
+}
+
+spec fn has_changed(before: IntMap, after: IntMap, change: Change) -> Bool {
+  opaque
+
+  every key: Int {
+    every value: Int? {
+      if holds(before, key, value) {
+        holds(
+          after,
+          key,
+          if is_same(before, change.key, key) { change.action.applied_to(value) } else { value },
+        )
+      }
+    }
+  }
 }
 
 // The entries are the stored keys that are wanted, once each and with their values, and no others.

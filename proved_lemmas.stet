@@ -185,12 +185,11 @@ proof fn stored_is_matched(map: IntMap, key: Int) {
   spec stored = points(map, key, key)
   spec query = point(map, key, key, key)
 
-  require is_valid(map)
-
-  claim stores(map, key) == not search.is_match(stored, query, none)
-  claim every node: Size {
-    search.is_equal(stored, query, node)
-      == (node < map.items.size and is_same(map, map.items[node].key, key))
+  claim if is_valid(map) {
+    stores(map, key) == not search.is_match(stored, query, none) and every node: Size {
+      search.is_equal(stored, query, node)
+        == (node < map.items.size and is_same(map, map.items[node].key, key))
+    }
   }
 
   has_points(map, key, key)
@@ -263,5 +262,104 @@ proof fn ends_are_listed(map: IntMap, entries: [IntEntry], side: Direction) {
     }
   } by {
     nodes_are_listed(map, entries, nodes, other => is_end(map, other, side))
+  }
+}
+
+// At most one stored key is equal to any key.
+proof fn one_value(map: IntMap, key: Int) {
+  claim if is_valid(map) {
+    every i in 0..map.items.size {
+      every j in 0..map.items.size {
+        if is_same(map, map.items[i].key, key) and is_same(map, map.items[j].key, key) { i == j }
+      }
+    }
+  }
+
+  has_points(map, key, key)
+}
+
+// The items are as the change should leave them.
+spec fn has_changed_items(before: IntMap, after: IntMap, change: Change) -> Bool {
+  if not stores(before, change.key) {
+    return if change.action is :put(value) {
+      identical(after.items, before.items + [Item { key: change.key, value }])
+    } else {
+      identical(after.items, before.items)
+    }
+  }
+
+  any node: Size { has_changed_item(before, after, change, node) }
+}
+
+spec fn has_changed_item(before: IntMap, after: IntMap, change: Change, node: Size) -> Bool {
+  node < before.items.size
+    and is_same(before, before.items[node].key, change.key)
+    and match change.action {
+      :put(value) | :edit_in_place(value) => identical(
+        after.items,
+        before.items.with_item_at(node, Item { key: before.items[node].key, value }),
+      )
+      :remove => identical(after.items, swap_removed(before.items, node))
+    }
+}
+
+proof fn changes_one_value(before: IntMap, after: IntMap, change: Change) {
+  require identical(after.compare, before.compare)
+  require if is_valid(before) { has_changed_items(before, after, change) }
+  claim if is_valid(before) { has_changed(before, after, change) } by {
+    prove every key: Int {
+      every value: Int? {
+        if holds(before, key, value) {
+          holds(
+            after,
+            key,
+            if is_same(before, change.key, key) { change.action.applied_to(value) } else { value },
+          )
+        }
+      }
+    } by {
+      changes_value_of(before, after, change, key, value)
+    }
+  }
+}
+
+proof fn changes_value_of(before: IntMap, after: IntMap, change: Change, key: Int, value: Int?) {
+  require is_valid(before), identical(after.compare, before.compare)
+  require has_changed_items(before, after, change), holds(before, key, value)
+
+  spec is_changed = is_same(before, change.key, key)
+  spec expected = if is_changed { change.action.applied_to(value) } else { value }
+
+  claim holds(after, key, expected)
+
+  has_points(before, change.key, key)
+  one_value(before, key)
+  prove every item in before.items {
+    if is_same(before, item.key, change.key) { is_same(before, item.key, key) == is_changed }
+  }
+
+  prove every item in before.items {
+    if is_same(before, item.key, key) { is_same(before, item.key, change.key) == is_changed }
+  }
+
+  prove every node: Size {
+    if has_changed_item(before, after, change, node) { holds(after, key, expected) }
+  } by {
+    prove every i in 0..before.items.size {
+      if i != node {
+        identical(before.items[i], after.items[if i == after.items.size { node } else { i }])
+      }
+    }
+  }
+}
+
+proof fn values_follow_changes(table: Table, changes: [Change], before: IntMap, after: IntMap) {
+  require not changes.is_empty(), is_ordered_by(before, table)
+
+  spec earlier = changes[..changes.size - 1]
+
+  claim if has_changed(before, after, changes[changes.size - 1])
+      and (every key: Int { holds(before, key, value_after(table, earlier, key)) }) {
+    every key: Int { holds(after, key, value_after(table, changes, key)) }
   }
 }
