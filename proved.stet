@@ -29,6 +29,7 @@ pub type Action = put(Int) | remove | edit_in_place(Int)
 
 // Any map that a user can build is valid, so the claims on the queries below apply to it.
 pub fn build(table: Table, changes: [Change]) -> IntMap {
+  claim terminates
   claim is_ordered_by(result, table)
   claim if is_partial_order(result.compare) {
     is_valid(result) and every key: Int { holds(result, key, value_after(table, changes, key)) }
@@ -52,6 +53,7 @@ pub fn build(table: Table, changes: [Change]) -> IntMap {
 
 // A value stays under its key until it's replaced or removed, whatever happens to the other keys.
 pub fn get_after(table: Table, changes: [Change], key: Int) -> Int? {
+  claim terminates
   claim if is_partial_order((first: Int, second: Int) => look_up(first, second, table)) {
     result == value_after(table, changes, key)
   }
@@ -64,6 +66,7 @@ pub fn get_after(table: Table, changes: [Change], key: Int) -> Int? {
 }
 
 pub fn has(map: IntMap, key: Int) -> Bool {
+  claim terminates
   claim if is_valid(map) { result == stores(map, key) } by {
     has_points(map, key, key)
     stored_is_matched(map, key)
@@ -113,6 +116,7 @@ fn apply(edit map: IntMap, change: Change) -> Int? {
 
 // The closest-key queries give every closest key, and no other.
 pub fn closest(map: IntMap, key: Int, side: Direction, bounds: Bounds) -> List<IntEntry> {
+  claim terminates
   claim if is_valid(map) { lists_closest(map, result, key, side, bounds) } by {
     closest_are_listed(map, result, key, side, bounds)
   }
@@ -127,6 +131,7 @@ pub fn closest(map: IntMap, key: Int, side: Direction, bounds: Bounds) -> List<I
 
 // A stored key's neighbors are its closest keys, and any other key has none.
 pub fn neighbors(map: IntMap, key: Int, side: Direction) -> List<IntEntry>? {
+  claim terminates
   claim if is_valid(map) { lists_neighbors(map, result, key, side) } by {
     neighbors_are_listed(map, result, key, side)
   }
@@ -136,6 +141,7 @@ pub fn neighbors(map: IntMap, key: Int, side: Direction) -> List<IntEntry>? {
 
 // The queries between two keys give every key that's between them and no other, lowest first.
 pub fn between(map: IntMap, low: Int, high: Int, bounds: Bounds) -> List<IntEntry> {
+  claim terminates
   claim if is_valid(map) { lists_between(map, result, low, high, bounds) } by {
     between_are_listed(map, result, low, high, bounds)
   }
@@ -145,6 +151,7 @@ pub fn between(map: IntMap, low: Int, high: Int, bounds: Bounds) -> List<IntEntr
 
 // The ends are the keys that have no other beyond them.
 pub fn ends(map: IntMap, side: Direction) -> List<IntEntry> {
+  claim terminates
   claim if is_valid(map) { lists(map, result, stored => is_end(map, stored, side)) } by {
     ends_are_listed(map, result, side)
   }

@@ -273,6 +273,8 @@ pub fn Diagram.beyond(self, start: Size, direction: Direction) -> Set<Size> {
 
   var found = Set<Size>(), waiting: List<Size> = [start]
   while waiting.pop() is some(node) {
+    // A node is only queued when it's first found, and there are only so many numbers.
+    decreases ((1 << 56) - found.size, waiting.size)
     invariant every each in waiting { each == start or found.has(each) }
     invariant every each: Size {
       if (each == start or found.has(each)) and not waiting.has(each) {
@@ -282,7 +284,10 @@ pub fn Diagram.beyond(self, start: Size, direction: Direction) -> Set<Size> {
 
     invariant @is_supported(start, direction, found)
 
+    spec (found_count, waiting_count) = (found.size, waiting.size)
     for at, next in @neighbors(node, direction) {
+      invariant found.size > found_count
+        or (found.size == found_count and waiting.size == waiting_count)
       invariant node == start or found.has(node)
       invariant every each in waiting { each == start or found.has(each) }
       invariant every each: Size {

@@ -50,7 +50,9 @@ pub fn find(diagram: Diagram, relation_of: fn(Size) -> Relation) -> Size? {
   starts = diagram.ends(side).keys()
   var choices: [Size] = starts, dead_ends = Set<Size>()
   proof ends_cover_all(diagram, side, starts)
-  loop {
+
+  // No path has more nodes than the diagram.
+  for _ in 0..=diagram.size() {
     invariant every keys: List<Point> {
       every query: Point {
         if diagram.draws(keys) and is_truthful(relation_of, keys, query) {
@@ -67,6 +69,8 @@ pub fn find(diagram: Diagram, relation_of: fn(Size) -> Relation) -> Size? {
     choices = diagram.neighbors(node, side.opposite())
     proof neighbors_cover_rest(diagram, side, node, choices)
   }
+
+  went_in_a_circle()
 }
 
 // The first of the choices that's comparable with the query, apart from those that come just after
@@ -263,6 +267,7 @@ fn sweep(
   var found = Sweep {}, ready = starts, awaited = Map<Size, Int>()
   proof nothing_has_passed(diagram, side, region)
   while ready.pop() is some(node) {
+    decreases (diagram.size() - found.passed.size, ready.size)
     invariant found.ending is :exhausted and found.agrees_with(relation_of, side)
     invariant if is_fair {
       found.is_queued(diagram, side, old starts, region, ready, [])
@@ -287,6 +292,8 @@ fn sweep(
       break
     }
 
+    // No node passes twice.
+    if found.passed.size >= diagram.size() { went_in_a_circle() }
     spec earlier = found.passed
     found.passed.push(node)
     prove if is_fair { follows_links(diagram, side, found.passed) } by {
@@ -446,7 +453,7 @@ fn closest_opposite(
   })
 
   // The first sweep would have met such a node, if the comparison's answers agreed.
-  if second.ending is not :exhausted { panic("the map's comparison isn't a partial order") }
+  if second.ending is not :exhausted { contradiction() }
 
   prove every keys: List<Point> {
     every query: Point {
@@ -485,6 +492,11 @@ fn beyond_all(diagram: Diagram, starts: [Size], direction: Direction) -> Set<Siz
 
   common
 }
+
+fn contradiction() -> never { panic("the map's comparison isn't a partial order") }
+
+// Only a bug could lead here. Testing for it means that a search ends whatever it's given.
+fn went_in_a_circle() -> never { panic("a search came back to a node that it had passed") }
 
 // The claims are written in terms of these definitions, which are never compiled.
 

@@ -28,3 +28,15 @@ test "a comparison that contradicts itself panics" {
     locate(diagram, node => if node == 0 { :incomparable } else { :above })
   }) fails tasks.StopReport { reason: :panic, .. }
 }
+
+test "a search that would go round forever panics" {
+  // Nodes 1 and 2 are each below the other, and both are below node 0.
+  var diagram = diagram_of([0b11, 0b01])
+  diagram.add([1], [1])
+  diagram.add([2], [])
+  sim.allow_panics(1)
+  expect tasks.isolated(() => find(diagram, _ => :above)) fails tasks.StopReport {
+    reason: :panic,
+    ..,
+  }
+}
