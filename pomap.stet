@@ -68,7 +68,11 @@ pub fn PoMap.put(edit self, take key: K, take value: V) -> ignorable V? {
     }
   }
 
-  match search.locate(@diagram, node => @relation_of(node, key)) {
+  place = search.locate(@diagram, node => @relation_of(node, key))
+
+  // The search panics if it meets a contradiction, so nothing may change before it has ended.
+  prove identical(self, old self)
+  match place {
     :at(node) => replace(edit @items[node].value, value)
     :gap(gap) => {
       @diagram.add(gap.above, gap.below)

@@ -30,8 +30,10 @@ pub type Action = put(Int) | remove | edit_in_place(Int)
 // Any map that a user can build is valid, so the claims on the queries below apply to it.
 pub fn build(table: Table, changes: [Change]) -> IntMap {
   claim terminates
+  claim before search.contradiction() { not is_order(table) }
+  claim before search.went_in_a_circle() { not is_order(table) }
   claim is_ordered_by(result, table)
-  claim if is_partial_order(result.compare) {
+  claim if is_order(table) {
     is_valid(result) and every key: Int { holds(result, key, value_after(table, changes, key)) }
   }
 
@@ -39,7 +41,7 @@ pub fn build(table: Table, changes: [Change]) -> IntMap {
   proof empty_is_valid(map)
   for at, change in changes {
     invariant is_ordered_by(map, table)
-    invariant if is_partial_order(map.compare) {
+    invariant if is_order(table) {
       is_valid(map) and every key: Int { holds(map, key, value_after(table, changes[..at], key)) }
     }
 
@@ -54,9 +56,8 @@ pub fn build(table: Table, changes: [Change]) -> IntMap {
 // A value stays under its key until it's replaced or removed, whatever happens to the other keys.
 pub fn get_after(table: Table, changes: [Change], key: Int) -> Int? {
   claim terminates
-  claim if is_partial_order((first: Int, second: Int) => look_up(first, second, table)) {
-    result == value_after(table, changes, key)
-  }
+  claim before search.went_in_a_circle() { not is_order(table) }
+  claim if is_order(table) { result == value_after(table, changes, key) }
 
   map = build(table, changes)
   proof one_value(map, key)
@@ -67,16 +68,20 @@ pub fn get_after(table: Table, changes: [Change], key: Int) -> Int? {
 
 pub fn has(map: IntMap, key: Int) -> Bool {
   claim terminates
+  claim before search.went_in_a_circle() { not is_valid(map) }
   claim if is_valid(map) { result == stores(map, key) } by {
     has_points(map, key, key)
     stored_is_matched(map, key)
   }
 
+  proof has_points(map, key, key)
   map.has(key)
 }
 
 // Makes a change, and returns the value that its key had.
 fn apply(edit map: IntMap, change: Change) -> Int? {
+  claim before search.contradiction() { not is_valid(old map) }
+  claim before search.went_in_a_circle() { not is_valid(old map) }
   claim identical(map.compare, old map.compare)
   claim if is_valid(old map) {
     is_valid(map) and holds(old map, change.key, result) and has_changed(old map, map, change)
@@ -117,10 +122,13 @@ fn apply(edit map: IntMap, change: Change) -> Int? {
 // The closest-key queries give every closest key, and no other.
 pub fn closest(map: IntMap, key: Int, side: Direction, bounds: Bounds) -> List<IntEntry> {
   claim terminates
+  claim before search.contradiction() { not is_valid(map) }
+  claim before search.went_in_a_circle() { not is_valid(map) }
   claim if is_valid(map) { lists_closest(map, result, key, side, bounds) } by {
     closest_are_listed(map, result, key, side, bounds)
   }
 
+  proof has_points(map, key, key)
   match (side, bounds) {
     (:up, :exclusive) => map.closest_above(key)
     (:down, :exclusive) => map.closest_below(key)
@@ -132,20 +140,24 @@ pub fn closest(map: IntMap, key: Int, side: Direction, bounds: Bounds) -> List<I
 // A stored key's neighbors are its closest keys, and any other key has none.
 pub fn neighbors(map: IntMap, key: Int, side: Direction) -> List<IntEntry>? {
   claim terminates
+  claim before search.went_in_a_circle() { not is_valid(map) }
   claim if is_valid(map) { lists_neighbors(map, result, key, side) } by {
     neighbors_are_listed(map, result, key, side)
   }
 
+  proof has_points(map, key, key)
   if side is :up { map.neighbors_above(key) } else { map.neighbors_below(key) }
 }
 
 // The queries between two keys give every key that's between them and no other, lowest first.
 pub fn between(map: IntMap, low: Int, high: Int, bounds: Bounds) -> List<IntEntry> {
   claim terminates
+  claim before search.went_in_a_circle() { not is_valid(map) }
   claim if is_valid(map) { lists_between(map, result, low, high, bounds) } by {
     between_are_listed(map, result, low, high, bounds)
   }
 
+  proof has_points(map, low, high)
   if bounds is :inclusive { map.between_inclusive(low, high) } else { map.between(low, high) }
 }
 
@@ -168,7 +180,18 @@ pub proof fn entries_are_exact(map: IntMap) {
   keys_differ(map)
 }
 
+// The conditions above can be met. In this table, 1 is below 2.
+pub proof fn a_table_can_be_an_order(table: Table) {
+  require table.get((1, 2)) is some(:below), table.get((2, 1)) is some(:above)
+  require every pair, _ in table { pair == (1, 2) or pair == (2, 1) }
+  claim is_order(table)
+}
+
 // The claims are written in terms of these definitions, which are never compiled.
+
+spec fn is_order(table: Table) -> Bool {
+  is_partial_order((first: Int, second: Int) => look_up(first, second, table))
+}
 
 spec fn is_ordered_by(map: IntMap, table: Table) -> Bool {
   every first: Int {

@@ -23,6 +23,9 @@ pub fn locate(diagram: Diagram, relation_of: fn(Size) -> Relation) -> Place {
     }
   }
 
+  claim before contradiction() { not is_lawful(diagram, relation_of) }
+  claim before went_in_a_circle() { not is_lawful(diagram, relation_of) }
+
   side = diagram.narrow_end()
   first = sweep_from_end(diagram, side, relation_of)
   if first.ending is :equal(node) { return :at(node) }
@@ -46,13 +49,21 @@ pub fn find(diagram: Diagram, relation_of: fn(Size) -> Relation) -> Size? {
     }
   }
 
+  claim before went_in_a_circle() { not is_lawful(diagram, relation_of) }
+
   side = diagram.narrow_end()
   starts = diagram.ends(side).keys()
   var choices: [Size] = starts, dead_ends = Set<Size>()
   proof ends_cover_all(diagram, side, starts)
+  spec var path = List<Size>()
 
   // No path has more nodes than the diagram.
-  for _ in 0..=diagram.size() {
+  for depth in 0..diagram.size() + 1 {
+    invariant path.size == depth
+    invariant every keys: List<Point> {
+      if diagram.draws(keys) { is_path_to(keys, side, path, choices) }
+    }
+
     invariant every keys: List<Point> {
       every query: Point {
         if diagram.draws(keys) and is_truthful(relation_of, keys, query) {
@@ -66,6 +77,8 @@ pub fn find(diagram: Diagram, relation_of: fn(Size) -> Relation) -> Size? {
 
     // The query is inside a link or beyond an end, where there's no node.
     if relation != relation_on(side) { return none }
+    proof path_grows(diagram, side, path, choices, node)
+    spec path = path + [node]
     choices = diagram.neighbors(node, side.opposite())
     proof neighbors_cover_rest(diagram, side, node, choices)
   }
@@ -139,6 +152,9 @@ pub fn closest(
     }
   }
 
+  claim before contradiction() { not is_lawful(diagram, relation_of) }
+  claim before went_in_a_circle() { not is_lawful(diagram, relation_of) }
+
   // One sweep is enough if it starts on the side that's asked for.
   if diagram.ends(side).size <= diagram.ends(side.opposite()).size {
     found = sweep_from_end(diagram, side, relation_of)
@@ -201,10 +217,22 @@ fn there_and_back(
     }
   }
 
+  claim before went_in_a_circle() { not is_lawful(diagram, relation_to_far) }
+
   there = sweep_from_end(diagram, side, relation_to_far)
   passed = Set.of(there.passed)
   starts = there.closest(diagram, side)
   spec back_starts = starts
+  prove every keys: List<Point> {
+    every far: Point {
+      if diagram.draws(keys) and is_truthful(relation_to_far, keys, far) {
+        can_sweep(diagram, side.opposite(), starts, passed)
+      }
+    }
+  } by {
+    can_sweep_back(diagram, keys, far, side, passed, starts)
+  }
+
   back = sweep(diagram, side.opposite(), starts, passed, relation_to_near)
   spec way_back = back
   nodes = if bounds is :inclusive {
@@ -263,6 +291,8 @@ fn sweep(
       and follows_links(diagram, side, result.passed)
   }
 
+  claim before went_in_a_circle() { not can_sweep(diagram, side, old starts, region) }
+
   spec is_fair = can_sweep(diagram, side, starts, region)
   var found = Sweep {}, ready = starts, awaited = Map<Size, Int>()
   proof nothing_has_passed(diagram, side, region)
@@ -290,6 +320,10 @@ fn sweep(
     if relation != relation_on(side) {
       found.ending = if relation is :equal { :equal(node) } else { :crossed(node) }
       break
+    }
+
+    prove if is_fair { found.passed.size < diagram.size() } by {
+      pigeonhole_in_range(found.passed + [node], each => each, 0, diagram.size())
     }
 
     // No node passes twice.
@@ -363,7 +397,11 @@ fn sweep_from_end(diagram: Diagram, side: Direction, relation_of: fn(Size) -> Re
     sweep_from_end_is_exact(diagram, keys, query, side, diagram.ends(side).keys(), result)
   }
 
-  sweep(diagram, side, diagram.ends(side).keys(), none, relation_of)
+  claim before went_in_a_circle() { not is_lawful(diagram, relation_of) }
+
+  starts = diagram.ends(side).keys()
+  proof can_sweep_from_end(diagram, side, starts)
+  sweep(diagram, side, starts, none, relation_of)
 }
 
 // How a node on one side of the query relates to it.
@@ -419,6 +457,9 @@ fn closest_opposite(
     }
   }
 
+  claim before contradiction() { not can_go_on(diagram, side, first, near, relation_of) }
+  claim before went_in_a_circle() { not can_go_on(diagram, side, first, near, relation_of) }
+
   far_side = side.opposite()
   var known_far = Set<Size>()
   if first.ending is :crossed(node) {
@@ -452,15 +493,12 @@ fn closest_opposite(
     if near.is_empty() or candidates.has(node) { relation_of(node) } else { :incomparable }
   })
 
-  // The first sweep would have met such a node, if the comparison's answers agreed.
-  if second.ending is not :exhausted { contradiction() }
-
   prove every keys: List<Point> {
     every query: Point {
       if is_truthful(relation_of, keys, query)
           and first.agrees_with(relation_of, side)
           and is_halfway(diagram, keys, query, side, first, near) {
-        second.is_exact(diagram, keys, query, far_side, none)
+        second.ending is :exhausted and second.is_exact(diagram, keys, query, far_side, none)
       }
     }
   } by {
@@ -468,6 +506,8 @@ fn closest_opposite(
     sweep_is_exact(diagram, keys, query, far_side, far_starts, none, second)
   }
 
+  // The first sweep would have met such a node, if the comparison's answers agreed.
+  if second.ending is not :exhausted { contradiction() }
   second.closest(diagram, far_side)
 }
 
@@ -504,6 +544,15 @@ fn went_in_a_circle() -> never { panic("a search came back to a node that it had
 pub spec fn is_truthful(relation_of: fn(Size) -> Relation, keys: [Point], query: Point) -> Bool {
   every node: Size {
     if node < keys.size { relation_of(node) == true_relation(keys[node], query) }
+  }
+}
+
+// Whether the diagram is of some keys, and the answers are true of some query.
+spec fn is_lawful(diagram: Diagram, relation_of: fn(Size) -> Relation) -> Bool {
+  any keys: List<Point> {
+    any query: Point {
+      diagram.draws(keys) and is_truthful(relation_of, keys, query)
+    }
   }
 }
 

@@ -126,6 +126,33 @@ proof fn neighbors_cover_rest(diagram: Diagram, side: Direction, node: Size, nei
   }
 }
 
+// The path has no node twice, and the choices are further on than all of it. So it can't get longer
+// than the diagram.
+spec fn is_path_to(keys: [Point], side: Direction, path: [Size], choices: [Size]) -> Bool {
+  has_no_repeats(path)
+    and path.size <= keys.size
+    and (every node in path { node < keys.size })
+    and every choice in choices {
+      choice < keys.size and every node in path { is_past(keys, choice, side, node) }
+    }
+}
+
+proof fn path_grows(diagram: Diagram, side: Direction, path: [Size], choices: [Size], node: Size) {
+  require choices.has(node)
+
+  spec ahead = diagram.next_to(node, side.opposite())
+
+  claim every keys: List<Point> {
+    if diagram.draws(keys) and is_path_to(keys, side, path, choices) {
+      is_path_to(keys, side, path + [node], ahead)
+    }
+  } by {
+    prove has_no_repeats(path + [node])
+    pigeonhole_in_range(path + [node], each => each, 0, keys.size)
+    prove every next in ahead { diagram.leads(node, side.opposite(), next) }
+  }
+}
+
 // Sweeping, in terms of the links alone
 
 spec fn is_inside(diagram: Diagram, region: read Set<Size>?, node: Size) -> Bool {
@@ -592,6 +619,20 @@ proof fn ends_are_cleared(diagram: Diagram, keys: [Point], side: Direction, node
     or diagram.leads(node, side, diagram.next_to(node, side)[0])
 }
 
+proof fn can_sweep_from_end(diagram: Diagram, side: Direction, starts: [Size]) {
+  require has_no_repeats(starts),
+    every node: Size { starts.has(node) == diagram.ends(side).has(node) }
+  claim every keys: List<Point> {
+    if diagram.draws(keys) { can_sweep(diagram, side, starts, none) }
+  } by {
+    prove every node: Size {
+      starts.has(node) == is_cleared(diagram, side, none, [], node)
+    } by {
+      ends_are_cleared(diagram, keys, side, node)
+    }
+  }
+}
+
 proof fn sweep_from_end_is_exact(
   diagram: Diagram,
   keys: [Point],
@@ -719,6 +760,20 @@ spec fn is_halfway(
     and are_closest(keys, query, side, near)
 }
 
+spec fn can_go_on(
+  diagram: Diagram,
+  side: Direction,
+  first: Sweep,
+  near: [Size],
+  relation_of: fn(Size) -> Relation,
+) -> Bool {
+  first.agrees_with(relation_of, side) and any keys: List<Point> {
+    any query: Point {
+      is_truthful(relation_of, keys, query) and is_halfway(diagram, keys, query, side, first, near)
+    }
+  }
+}
+
 // What the second sweep takes for granted is true.
 spec fn is_ready_for_far_side(
   diagram: Diagram,
@@ -842,6 +897,25 @@ proof fn closest_are_cleared(
     }
   } by {
     first_step(diagram, keys, node, side.opposite(), other)
+  }
+}
+
+proof fn can_sweep_back(
+  diagram: Diagram,
+  keys: [Point],
+  far: Point,
+  side: Direction,
+  region: Set<Size>,
+  starts: [Size],
+) {
+  require diagram.draws(keys), are_closest(keys, far, side, starts)
+  require every node: Size { region.has(node) == is_on_side(keys, far, side, node) }
+  claim can_sweep(diagram, side.opposite(), starts, region)
+
+  prove every node: Size {
+    starts.has(node) == is_cleared(diagram, side.opposite(), region, [], node)
+  } by {
+    closest_are_cleared(diagram, keys, far, side, region, node)
   }
 }
 
