@@ -9,10 +9,13 @@
    every put and every removal.
 2. A closest-key query gives me every closest key, once, and no other, whatever order the keys
    arrived in.
-3. A query between two keys gives me every stored key that's between them, once, and no other.
+3. A query between two keys gives me every stored key that's between them, once, and no other. Each
+   comes before any that are above it.
 4. A value stays under its key until I replace it or remove it.
 5. My comparison is never asked something that follows from the links and from what it has already
    answered in that call.
+6. Every call ends. If my comparison is a partial order, none panics. If it isn't, a call can only
+   panic before it has changed the map.
 
 ## Other rules
 - Nothing is between two keys that are incomparable or given in reverse, and that isn't an error.

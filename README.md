@@ -40,10 +40,10 @@ A query's keys needn't be stored. It returns a list of entries, which borrow the
 ## The comparison
 `compare(a, b)` is a named function that says how a relates to b. It's all that the map knows of your keys, so they need no `==` or hash. To give it more to work with, pass `compare(_, _, hierarchy)`. It has to be a partial order:
 - A key is equal to itself, and equal keys relate to any other key in the same way.
-- If a is below b, then b is above a.
+- a is below b exactly when b is above a.
 - If a is below b and b is below c, then a is below c.
 
-The map can't check that, since it skips the comparisons that would show it. With one that breaks these rules it may give wrong answers, or panic before it changes anything.
+The map can't check that, since it skips the comparisons that would show it. With one that breaks these rules it may give wrong answers, and a put or a `closest` call may panic, before it changes anything.
 
 ## Speed
 The cost depends on the order's shape. A search compares the keys on its way from the most general or the most specific ones, whichever are fewer. So it's quick on a branching order, and takes linear time on one long chain or on keys that are all unrelated. A put also has to rule out the keys on its far side, and a put or a removal may walk the links once for each of the key's neighbors.
@@ -59,15 +59,26 @@ These are rough microseconds per call, from test/large.stet, with cheap comparis
 | 5 layers of 100, each wholly below the next | 3,000 | 20 | 170 | 3,000 |
 
 ## What's proved
-These hold for any comparison that's a partial order, on every call that returns.
-- After each put and removal, two keys are linked exactly when one is below the other with no stored key between them.
-- The four `closest` calls return every closest key, once, with its value, and no other key.
-- The two `between` calls return every key that's between, once, with its value, and no other key.
-- A put or a removal changes only the entry of the equal key, and returns its old value. `has` says whether there's such a key.
+These hold for every map that can be built by puts, removals and edits through `get`, if its comparison is a partial order. They're stated in proved.stet.
+- Two keys are linked exactly when one is below the other with no stored key between them, and no two stored keys are equal.
+- `get` returns the last value that was given to an equal key, unless that key has since been removed, and `has` says whether there is one. A put or a removal returns the old value, and changes no other entry.
+- The four `closest` calls return every closest key, once, with its value, and no other key. `neighbors_above` and `neighbors_below` do the same for a stored key, and return none for any other.
+- The two `between` calls return every key that's between, once, with its value, and no other key. Each comes before any that are above it.
+- `most_general`, `most_specific` and `entries` return just the keys that they should, once each, with their values. `size` and `is_empty` agree with `entries`.
+- No call reaches either of the package's two `panic` lines. One is for a comparison that contradicts itself, and the other for a search that goes round in a circle.
+
+Changes, lookups and searches also end, whatever the comparison answers, as long as it does answer. For the searches that rests on a check at run time, which panics if one passes more keys than the map has.
+
+### Where the proofs stop
+- The answers are proved for calls that return. It isn't proved that every index is in range, or that one counter can't overflow. Those are checked at run time, and would panic.
+- They're proved for Int keys and values, compared by any table of answers. That stands for your types and your comparison, since the map knows nothing else of a key, but that step isn't itself proved.
+- The searches are proved for sets, each below its supersets. That such sets can stand for the keys of any partial order is proved too, in graph/order.stet.
+- A comparison that isn't a partial order gets no proof of its answers.
 
 ## What's only tested
-- No comparison is made whose answer follows from the links and the call's earlier answers. That's tried for every query on every order of four keys.
-- Calls end, and don't panic, if the comparison is a partial order.
-- The order of `between`'s results, `Relation.of`, and the calls that aren't named above, such as `get` and `neighbors_above`.
+- No comparison is made whose answer follows from the links and the call's earlier answers. Each call that takes one key is tried with every query on every order of up to four keys. The `between` calls are tried with every two bounds on up to three keys, and the search inside them on four.
+- With a partial order, no check of an index or a counter fails.
+- A comparison that breaks the rules leaves the links those of some partial order, and no change touches more than one entry. It can only make a call panic in a search, which can't change the map. Puts and removals are tried with every set of answers on every order of four keys, and all the searches on larger random maps.
+- `Relation.of`.
 
-The tests compare the map with a plain model, on every order of five keys in every order of arrival, and on larger random ones.
+The tests also compare the map with a plain model, on every order of five keys in every order of arrival, and on larger random ones.

@@ -15,6 +15,13 @@ fn sorted_keys<K: Owned + Copy + Ordered, V: Owned>(entries: [Entry<K, V>]) -> L
   entries.map(entry => copy entry.key).sorted()
 }
 
+test Relation.of {
+  true, true   => :equal
+  true, false  => :below
+  false, true  => :above
+  false, false => :incomparable
+}
+
 test "an empty map has nothing near any key" {
   map = divisor_map([])
   expect map.is_empty() and map.entries().is_empty()
