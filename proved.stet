@@ -69,10 +69,7 @@ pub fn get_after(table: Table, changes: [Change], key: Int) -> Int? {
 pub fn has(map: IntMap, key: Int) -> Bool {
   claim terminates
   claim before search.went_in_a_circle() { not is_valid(map) }
-  claim if is_valid(map) { result == stores(map, key) } by {
-    has_points(map, key, key)
-    stored_is_matched(map, key)
-  }
+  claim if is_valid(map) { result == stores(map, key) } by { has_points(map, key, key) }
 
   proof has_points(map, key, key)
   map.has(key)
@@ -112,7 +109,6 @@ fn apply(edit map: IntMap, change: Change) -> Int? {
         none
       }
 
-      proof same_keys_are_valid(before, map, key)
       proof changes_one_value(before, map, change)
       replaced
     }
@@ -176,8 +172,6 @@ pub proof fn entries_are_exact(map: IntMap) {
 
   claim lists(map, map.entries(), _ => true)
   claim map.size() == map.entries().size and map.is_empty() == map.entries().is_empty()
-
-  keys_differ(map)
 }
 
 // The conditions above can be met. In this table, 1 is below 2.

@@ -50,9 +50,7 @@ proof fn valid_by_points(map: IntMap, stored: [Point]) {
     }
   }
 
-  prove if is_valid(map) { search.all_differ(stored) }
   prove if is_valid(map) { map.diagram.draws(stored) }
-  prove if map.diagram.draws(stored) and search.all_differ(stored) { is_valid(map) }
 }
 
 // A valid map meets the conditions of the claims in pomap.stet, whatever a call's keys are.
@@ -70,7 +68,6 @@ proof fn has_points(map: IntMap, low: Int, high: Int) {
   } by {
     spec keys = map.items.map(item => item.key) + [low, high]
     spec size = map.items.size
-    prove is_partial_order(map.compare)
     prove every i in 0..keys.size {
       every j in 0..keys.size {
         map.compare(keys[i], keys[j])
@@ -81,10 +78,6 @@ proof fn has_points(map: IntMap, low: Int, high: Int) {
     }
 
     prove keys[size] == low and keys[size + 1] == high
-    prove every i in 0..size { keys[i] == map.items[i].key }
-    prove are_points_of(map, stored)
-    prove is_point_of(map, stored, low, low_point)
-    prove is_point_of(map, stored, high, high_point)
     valid_by_points(map, stored)
   }
 }
@@ -123,8 +116,6 @@ proof fn adding_is_valid(before: IntMap, after: IntMap, key: Int) {
     is_valid(after)
   } by {
     has_points(before, key, key)
-    prove are_points_of(after, stored)
-    prove search.all_differ(stored)
     valid_by_points(after, stored)
   }
 }
@@ -141,19 +132,9 @@ proof fn removing_is_valid(before: IntMap, after: IntMap, key: Int) {
   } by {
     spec stored = swap_removed(points(before, key, key), node)
     has_points(before, key, key)
-    prove are_points_of(after, stored)
     prove search.all_differ(stored)
     valid_by_points(after, stored)
   }
-}
-
-proof fn keys_differ(map: IntMap) {
-  require is_valid(map)
-  claim every i in 0..map.items.size {
-    every j in 0..map.items.size { i == j or map.items[i].key != map.items[j].key }
-  }
-
-  has_points(map, 0, 0)
 }
 
 proof fn nodes_are_listed(
@@ -168,17 +149,6 @@ proof fn nodes_are_listed(
   }
 
   claim lists(map, entries, is_wanted)
-
-  keys_differ(map)
-  prove every i in 0..entries.size {
-    nodes.has(nodes[i]) and entries[i].key == map.items[nodes[i]].key
-  }
-
-  prove every node: Size {
-    if node < map.items.size and is_wanted(map.items[node].key) {
-      any i in 0..nodes.size { nodes[i] == node and entries[i].key == map.items[node].key }
-    }
-  }
 }
 
 proof fn stored_is_matched(map: IntMap, key: Int) {
@@ -228,7 +198,6 @@ proof fn neighbors_are_listed(map: IntMap, entries: List<IntEntry>?, key: Int, s
   claim lists_neighbors(map, entries, key, side)
 
   has_points(map, key, key)
-  stored_is_matched(map, key)
   if entries is some(found) { closest_are_listed(map, found, key, side, :exclusive) }
 }
 
@@ -306,51 +275,7 @@ spec fn has_changed_item(before: IntMap, after: IntMap, change: Change, node: Si
 proof fn changes_one_value(before: IntMap, after: IntMap, change: Change) {
   require identical(after.compare, before.compare)
   require if is_valid(before) { has_changed_items(before, after, change) }
-  claim if is_valid(before) { has_changed(before, after, change) } by {
-    prove every key: Int {
-      every value: Int? {
-        if holds(before, key, value) {
-          holds(
-            after,
-            key,
-            if is_same(before, change.key, key) { change.action.applied_to(value) } else { value },
-          )
-        }
-      }
-    } by {
-      changes_value_of(before, after, change, key, value)
-    }
-  }
-}
-
-proof fn changes_value_of(before: IntMap, after: IntMap, change: Change, key: Int, value: Int?) {
-  require is_valid(before), identical(after.compare, before.compare)
-  require has_changed_items(before, after, change), holds(before, key, value)
-
-  spec is_changed = is_same(before, change.key, key)
-  spec expected = if is_changed { change.action.applied_to(value) } else { value }
-
-  claim holds(after, key, expected)
-
-  has_points(before, change.key, key)
-  one_value(before, key)
-  prove every item in before.items {
-    if is_same(before, item.key, change.key) { is_same(before, item.key, key) == is_changed }
-  }
-
-  prove every item in before.items {
-    if is_same(before, item.key, key) { is_same(before, item.key, change.key) == is_changed }
-  }
-
-  prove every node: Size {
-    if has_changed_item(before, after, change, node) { holds(after, key, expected) }
-  } by {
-    prove every i in 0..before.items.size {
-      if i != node {
-        identical(before.items[i], after.items[if i == after.items.size { node } else { i }])
-      }
-    }
-  }
+  claim if is_valid(before) { has_changed(before, after, change) }
 }
 
 proof fn values_follow_changes(table: Table, changes: [Change], before: IntMap, after: IntMap) {

@@ -95,6 +95,7 @@ pub proof fn points_stand_for_keys<K: Owned>(
 
   claim compare(keys[i], keys[j]) == true_relation(first, second)
 
+  // Each answer follows from whether the first key is at most the second, and the other way round.
   at_most_is_within(compare, keys, i, j)
   at_most_is_within(compare, keys, j, i)
   subset_is_smaller(first, second)
@@ -108,13 +109,6 @@ proof fn at_most_is_within<K: Owned>(compare: fn(K, K) -> Relation, keys: [K], i
   spec second = point_of(compare, keys, keys[j])
 
   claim first.is_within(second) == (compare(keys[i], keys[j]) is :below | :equal)
-
-  prove first.members.size == keys.size and second.members.size == keys.size
-  prove first.members[i]
-  prove every k in 0..keys.size {
-    keeps_order(compare, keys[k], keys[i], keys[j])
-      and keeps_order(compare, keys[i], keys[j], keys[k])
-  }
 }
 
 proof fn subset_is_smaller(lower: Point, upper: Point) {

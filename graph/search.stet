@@ -399,9 +399,7 @@ fn sweep_from_end(diagram: Diagram, side: Direction, relation_of: fn(Size) -> Re
 
   claim before went_in_a_circle() { not is_lawful(diagram, relation_of) }
 
-  starts = diagram.ends(side).keys()
-  proof can_sweep_from_end(diagram, side, starts)
-  sweep(diagram, side, starts, none, relation_of)
+  sweep(diagram, side, diagram.ends(side).keys(), none, relation_of)
 }
 
 // How a node on one side of the query relates to it.

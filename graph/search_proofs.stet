@@ -69,14 +69,6 @@ pub proof fn ends_are_exact(diagram: Diagram, side: Direction, ends: [Size]) {
     } by {
       nothing_is_past_an_end(diagram, keys, side, end)
     }
-
-    prove every node: Size {
-      if node < keys.size {
-        ends.has(node) or any end: Size { is_past(keys, node, side, end) }
-      }
-    } by {
-      end_is_past(diagram, keys, side, node)
-    }
   }
 }
 
@@ -147,7 +139,6 @@ proof fn path_grows(diagram: Diagram, side: Direction, path: [Size], choices: [S
       is_path_to(keys, side, path + [node], ahead)
     }
   } by {
-    prove has_no_repeats(path + [node])
     pigeonhole_in_range(path + [node], each => each, 0, keys.size)
     prove every next in ahead { diagram.leads(node, side.opposite(), next) }
   }
@@ -288,8 +279,6 @@ proof fn passing_follows_links(
   }
 
   claim follows_links(diagram, side, passed + [node])
-
-  prove every i in 0..passed.size { is_cleared(diagram, side, region, passed, passed[i]) }
 }
 
 spec fn inside_count(nodes: [Size], region: read Set<Size>?) -> Int {
@@ -503,7 +492,6 @@ proof fn behind_came_earlier(
   claim other < at
 
   first_step(diagram, keys, passed[at], side, passed[other])
-  prove is_cleared(diagram, side, region, passed, passed[at])
   prove is_cleared(diagram, side, region, passed, passed[other])
   prove every next in 0..passed.size {
     if diagram.leads(passed[at], side, passed[next])
@@ -512,12 +500,6 @@ proof fn behind_came_earlier(
     }
   } by {
     behind_came_earlier(diagram, keys, side, region, passed, next, other)
-  }
-
-  prove every next: Size {
-    if diagram.leads(passed[at], side, next) and is_past(keys, next, side, passed[other]) {
-      passed.has(next) and other < at
-    }
   }
 }
 
@@ -619,20 +601,6 @@ proof fn ends_are_cleared(diagram: Diagram, keys: [Point], side: Direction, node
     or diagram.leads(node, side, diagram.next_to(node, side)[0])
 }
 
-proof fn can_sweep_from_end(diagram: Diagram, side: Direction, starts: [Size]) {
-  require has_no_repeats(starts),
-    every node: Size { starts.has(node) == diagram.ends(side).has(node) }
-  claim every keys: List<Point> {
-    if diagram.draws(keys) { can_sweep(diagram, side, starts, none) }
-  } by {
-    prove every node: Size {
-      starts.has(node) == is_cleared(diagram, side, none, [], node)
-    } by {
-      ends_are_cleared(diagram, keys, side, node)
-    }
-  }
-}
-
 proof fn sweep_from_end_is_exact(
   diagram: Diagram,
   keys: [Point],
@@ -686,8 +654,6 @@ pub proof fn links_are_closest(diagram: Diagram, side: Direction, node: Size) {
         is_answer(keys, query, side, :exclusive, diagram.next_to(node, side))
       }
     }
-  } by {
-    neighbors_are_closest(diagram, keys, query, side, node)
   }
 }
 
@@ -721,12 +687,6 @@ proof fn closest_of_sweep(
         }
       } by {
         first_step(diagram, keys, node, side.opposite(), other)
-        prove every next: Size {
-          if diagram.leads(node, side.opposite(), next)
-              and (next == other or is_past(keys, next, side.opposite(), other)) {
-            found.passed.has(next) and diagram.leads(next, side, node)
-          }
-        }
       }
     }
   }
@@ -911,12 +871,6 @@ proof fn can_sweep_back(
   require diagram.draws(keys), are_closest(keys, far, side, starts)
   require every node: Size { region.has(node) == is_on_side(keys, far, side, node) }
   claim can_sweep(diagram, side.opposite(), starts, region)
-
-  prove every node: Size {
-    starts.has(node) == is_cleared(diagram, side.opposite(), region, [], node)
-  } by {
-    closest_are_cleared(diagram, keys, far, side, region, node)
-  }
 }
 
 proof fn way_back_is_exact(
