@@ -56,6 +56,7 @@ pub fn build(table: Table, changes: [Change]) -> IntMap {
 // A value stays under its key until it's replaced or removed, whatever happens to the other keys.
 pub fn get_after(table: Table, changes: [Change], key: Int) -> Int? {
   claim terminates
+  claim never uses search.contradiction except [build]
   claim before search.went_in_a_circle() { not is_order(table) }
   claim if is_order(table) { result == value_after(table, changes, key) }
 
@@ -68,6 +69,7 @@ pub fn get_after(table: Table, changes: [Change], key: Int) -> Int? {
 
 pub fn has(map: IntMap, key: Int) -> Bool {
   claim terminates
+  claim never uses search.contradiction
   claim before search.went_in_a_circle() { not is_valid(map) }
   claim if is_valid(map) { result == stores(map, key) } by { has_points(map, key, key) }
 
@@ -136,6 +138,7 @@ pub fn closest(map: IntMap, key: Int, side: Direction, bounds: Bounds) -> List<I
 // A stored key's neighbors are its closest keys, and any other key has none.
 pub fn neighbors(map: IntMap, key: Int, side: Direction) -> List<IntEntry>? {
   claim terminates
+  claim never uses search.contradiction
   claim before search.went_in_a_circle() { not is_valid(map) }
   claim if is_valid(map) { lists_neighbors(map, result, key, side) } by {
     neighbors_are_listed(map, result, key, side)
@@ -148,6 +151,7 @@ pub fn neighbors(map: IntMap, key: Int, side: Direction) -> List<IntEntry>? {
 // The queries between two keys give every key that's between them and no other, lowest first.
 pub fn between(map: IntMap, low: Int, high: Int, bounds: Bounds) -> List<IntEntry> {
   claim terminates
+  claim never uses search.contradiction
   claim before search.went_in_a_circle() { not is_valid(map) }
   claim if is_valid(map) { lists_between(map, result, low, high, bounds) } by {
     between_are_listed(map, result, low, high, bounds)
@@ -160,6 +164,8 @@ pub fn between(map: IntMap, low: Int, high: Int, bounds: Bounds) -> List<IntEntr
 // The ends are the keys that have no other beyond them.
 pub fn ends(map: IntMap, side: Direction) -> List<IntEntry> {
   claim terminates
+  claim never uses search.contradiction
+  claim never uses search.went_in_a_circle
   claim if is_valid(map) { lists(map, result, stored => is_end(map, stored, side)) } by {
     ends_are_listed(map, result, side)
   }
