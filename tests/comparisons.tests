@@ -2,6 +2,8 @@
 // every way that a query could relate to the keys, and cross off those that each answer rules out.
 // A question is needless if all that are left agree on its answer.
 
+import random
+import /graph/diagram { Diagram }
 import /graph/orders { compare_bits, diagram_of, every_order }
 import /graph/relation { Relation }
 import /graph/search { Bounds }
@@ -57,22 +59,32 @@ Examiner is Questions {
 
 type Search = find | locate | closest_above | closest_below
 
+fn run(kind: Search, diagram: Diagram) {
+  match kind {
+    :find => _ = search.find(diagram, node => Questions.ask(node))
+    :locate => _ = search.locate(diagram, node => Questions.ask(node))
+    :closest_above => _ = search.closest(diagram, :up, :exclusive, node => Questions.ask(node))
+    :closest_below => _ = search.closest(diagram, :down, :exclusive, node => Questions.ask(node))
+  }
+}
+
+// The questions about the high bound are numbered after those about the low one.
+fn run_between(diagram: Diagram, bounds: Bounds) {
+  _ = search.between(
+    diagram,
+    bounds,
+    node => Questions.ask(node),
+    node => Questions.ask(diagram.size() + node),
+  )
+}
+
 test "finding a key, its place or its closest keys asks nothing that follows" {
   kind = each(Search.all)
   for keys in every_order(4) {
     diagram = diagram_of(keys)
     queries = every_query(keys)
     for actual in queries {
-      with Questions = Examiner { actual, possible: queries } {
-        match kind {
-          :find => _ = search.find(diagram, node => Questions.ask(node))
-          :locate => _ = search.locate(diagram, node => Questions.ask(node))
-          :closest_above =>
-            _ = search.closest(diagram, :up, :exclusive, node => Questions.ask(node))
-          :closest_below =>
-            _ = search.closest(diagram, :down, :exclusive, node => Questions.ask(node))
-        }
-      }
+      with Questions = Examiner { actual, possible: queries } { run(kind, diagram) }
     }
   }
 }
@@ -105,14 +117,76 @@ test "listing the keys between two others asks nothing that follows" {
     diagram = diagram_of(keys)
     intervals = every_interval(keys)
     for actual in intervals {
-      with Questions = Examiner { actual, possible: intervals } {
-        _ = search.between(
-          diagram,
-          bounds,
-          node => Questions.ask(node),
-          node => Questions.ask(keys.size + node),
-        )
-      }
+      with Questions = Examiner { actual, possible: intervals } { run_between(diagram, bounds) }
     }
+  }
+}
+
+// Larger orders have too many cases to list. So a question is put to a judge, who looks for another
+// answer that fits the keys' order and all that's been said. The queries are numbered after the
+// keys.
+type Judge { keys: List<u8>, queries: List<u8>, said: List<Statement> }
+data Statement { first: Size, second: Size, relation: Relation }
+
+// Whether the least order that puts keys where the statements do also bears all of them out.
+fn Judge.is_consistent(self, statements: [Statement]) -> Bool {
+  // Bit j of at_most[i] says that i is at most j.
+  var at_most = List.filled_by(@keys.size + @queries.size, i => u64(1) << i)
+  for i, lower in @keys {
+    for j, upper in @keys {
+      if is_at_most(compare_bits(lower, upper)) { at_most[i] |= 1 << j }
+    }
+  }
+
+  stored = copy at_most[..@keys.size]
+  for Statement { first, second, relation } in statements {
+    if is_at_most(relation) { at_most[first] |= 1 << second }
+    if is_at_least(relation) { at_most[second] |= 1 << first }
+  }
+
+  for middle in 0..at_most.size {
+    for i in 0..at_most.size {
+      if has_bit(at_most[i], middle) { at_most[i] |= at_most[middle] }
+    }
+  }
+
+  stored == at_most[..@keys.size].map(bits => bits % (1 << @keys.size)) and statements.all(said => {
+    said.relation == Relation.of(
+      has_bit(at_most[said.first], said.second),
+      has_bit(at_most[said.second], said.first),
+    )
+  })
+}
+
+fn has_bit(bits: u64, i: Size) -> Bool { ((bits >> i) & 1) == 1 }
+
+Judge is Questions {
+  fn ask(edit self, question: Size) -> Relation {
+    (query, node) = (question / @keys.size, question % @keys.size)
+    relation = compare_bits(@keys[node], @queries[query])
+    truth = Statement { first: node, second: @keys.size + query, relation }
+    expect Relation.all.any(other => {
+      other != relation and @is_consistent(@said + [Statement { ..truth, relation: other }])
+    })
+
+    @said.push(truth)
+    relation
+  }
+}
+
+test "no search of a larger order asks what follows" (seed: u16) {
+  var rng = random.new(seed)
+  keys = Set.of(List.filled_by(5 + rng.below(30), _ => u8(rng.below(64)))).keys()
+  diagram = diagram_of(keys)
+  query = u8(rng.below(64))
+  for kind in Search.all {
+    with Questions = Judge { keys, queries: [query], said: [] } { run(kind, diagram) }
+  }
+
+  low = query & u8(rng.below(64))
+  if low == query { return }
+  bounds = Statement { first: keys.size, second: keys.size + 1, relation: :below }
+  with Questions = Judge { keys, queries: [low, query], said: [bounds] } {
+    run_between(diagram, :inclusive)
   }
 }
