@@ -46,7 +46,7 @@ A query's keys needn't be stored. It returns a list of entries, which borrow the
 The map can't check that, since it skips the comparisons that would show it. With one that breaks these rules it may give wrong answers, and a put or a `closest` call may panic, before it changes anything.
 
 ## Speed
-The cost depends on the order's shape. A search compares the keys on its way from the most general or the most specific ones, whichever are fewer. So it's quick on a branching order, and takes linear time on one long chain or on keys that are all unrelated. A put also has to rule out the keys on its far side, and a put or a removal may walk the links once for each of the key's neighbors.
+The cost depends on the order's shape. A search compares the keys on its way from the most general or the most specific ones, whichever way it has fewer to choose among. So it's quick on a branching order, even with a catch-all key beyond the leaves, and takes linear time on one long chain or on keys that are all unrelated. A put also has to rule out the keys on its far side, and a put or a removal may walk the links once for each of the key's neighbors.
 
 These are rough microseconds per call, from test/large.stet, with cheap comparisons.
 

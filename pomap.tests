@@ -75,9 +75,13 @@ test "the keys between two others come lowest first" {
   expect map.between_inclusive(2, 16).map(entry => copy entry.key) == [2, 4, 8, 16]
 }
 
-// A search starts from whichever end has fewer keys. 3 is a second top, and 5 and 7 more bottoms.
+// A search starts from the narrow end. 3 is a second top, and 5 and 7 more bottoms.
 test "the order is the same from either end of the map" {
-  map = divisor_map(each([16, 2, 8, 4, 1, 3][..], [16, 2, 8, 4, 560, 5, 7][..]))
+  end = each(Direction.all)
+  map = divisor_map(
+    if end is :down { [16, 2, 8, 4, 1, 3][..] } else { [16, 2, 8, 4, 560, 5, 7][..] }
+  )
+  expect map.diagram.narrow_end() == end
   expect map.between(2, 16).map(entry => copy entry.key) == [4, 8]
   expect map.between_inclusive(2, 16).map(entry => copy entry.key) == [2, 4, 8, 16]
 }

@@ -15,14 +15,17 @@ pub table Direction.opposite(self) -> Direction {
 // The nodes that are linked to one node.
 type Links { up: List<Size>, down: List<Size> }
 
+// For each direction, the sum over all nodes of their number of links, squared.
+data Squares { up: Int = 0, down: Int = 0 }
+
 // Each link is kept at both of its ends. The tops have no link upward, and the bottoms have none
-// downward.
-pub type Diagram { nodes: List<Links>, tops: Set<Size>, bottoms: Set<Size> }
+// downward. `squares` only decides where a search starts, so no answer depends on it.
+pub type Diagram { nodes: List<Links>, tops: Set<Size>, bottoms: Set<Size>, squares: Squares }
 
 pub fn Diagram.new() -> Diagram {
   claim result.draws([])
 
-  Diagram { nodes: [], tops: Set(), bottoms: Set() }
+  Diagram { nodes: [], tops: Set(), bottoms: Set(), squares: Squares {} }
 }
 
 pub fn Diagram.size(self) -> Size { @nodes.size }
@@ -43,10 +46,25 @@ pub fn Diagram.ends(self, direction: Direction) -> read Set<Size> {
   }
 }
 
-// The direction that has fewer ends, which is where a tree has its root. A search is cheaper if it
-// starts there, and a walk is cheaper if it heads there.
+// How costly it is to search from one end. A search chooses among the ends, and then among the
+// neighbors of each node on its way. Each such list counts as its size squared, since a longer one
+// takes longer to go through, and is on the way to more nodes.
+pub fn Diagram.breadth(self, side: Direction) -> Int {
+  @ends(side).size.pow(2) + if side is :up { @squares.down } else { @squares.up }
+}
+
+// Where a search is cheaper to start. In a tree that's at the root, even if there's just one
+// bottom, below all of the leaves.
 pub fn Diagram.narrow_end(self) -> Direction {
-  if @tops.size <= @bottoms.size { :up } else { :down }
+  if @breadth(:up) <= @breadth(:down) { :up } else { :down }
+}
+
+// Takes some nodes out of `squares` before their links change, or puts them in afterward.
+fn Diagram.tally(edit self, nodes: [Size], sign: Int) {
+  for node in nodes {
+    @squares.up += sign * @nodes[node].up.size.pow(2)
+    @squares.down += sign * @nodes[node].down.size.pow(2)
+  }
 }
 
 // Adds a node between the closest ones above and below it. Its number is the diagram's old size.
@@ -63,6 +81,8 @@ pub fn Diagram.add(edit self, take above: List<Size>, take below: List<Size>) {
   }
 
   added = @nodes.size
+  touched = above + below
+  @tally(touched, -1)
   spec before = self
   spec is_fair = @is_tidy() and are_nodes(above, added) and are_nodes(below, added)
 
@@ -89,6 +109,7 @@ pub fn Diagram.add(edit self, take above: List<Size>, take below: List<Size>) {
   if above.is_empty() { @tops.add(added) }
   if below.is_empty() { @bottoms.add(added) }
   @nodes.push(Links { up: above, down: below })
+  @tally(touched + [added], 1)
   prove if is_fair { @has_added(before, old above, old below) }
 }
 
@@ -100,10 +121,13 @@ pub fn Diagram.remove(edit self, removed: Size) {
     if (old self).draws(keys) and removed < keys.size { @draws(swap_removed(keys, removed)) }
   }
 
+  touched = @nodes[removed].up + @nodes[removed].down
+  @tally(touched + [removed], -1)
   links = @detach(removed)
   spec detached = self
   pairs = @unconnected_pairs(links.up, links.down)
   @link(pairs)
+  @tally(touched, 1)
   spec linked = self
   @mark_ends(links.up, links.down)
   spec marked = self

@@ -1,3 +1,5 @@
+import ./orders { diagram_of, every_order }
+
 // Node 0 is above 1 and 2, which are both above 3.
 fn diamond() -> Diagram {
   var diagram = Diagram.new()
@@ -49,4 +51,21 @@ test "the neighbors of a removed end become ends" {
   var diagram = diamond()
   diagram.remove(0)
   expect diagram.links() == [(1, 0), (2, 0)] and diagram.ends(:up).keys().sorted() == [1, 2]
+}
+
+fn Diagram.check_squares(self) {
+  expect @squares.up == @nodes.sum(links => links.up.size * links.up.size)
+  expect @squares.down == @nodes.sum(links => links.down.size * links.down.size)
+}
+
+test "the sums of squares keep up with every addition and removal" {
+  for keys in every_order(5) {
+    full = diagram_of(keys)
+    full.check_squares()
+    for node in 0..full.size() {
+      var rest = copy full
+      rest.remove(node)
+      rest.check_squares()
+    }
+  }
 }

@@ -13,7 +13,7 @@ import ./relation { Relation }
 pub type Place = at(Size) | gap(Gap)
 pub data Gap { above: List<Size>, below: List<Size> }
 
-// Finds the query's place, starting from the end of the diagram that has fewer nodes.
+// Finds the query's place, starting from the diagram's narrow end.
 pub fn locate(diagram: Diagram, relation_of: fn(Size) -> Relation) -> Place {
   claim every keys: List<Point> {
     every query: Point {
@@ -155,8 +155,9 @@ pub fn closest(
   claim before contradiction() { not is_lawful(diagram, relation_of) }
   claim before went_in_a_circle() { not is_lawful(diagram, relation_of) }
 
-  // One sweep is enough if it starts on the side that's asked for.
-  if diagram.ends(side).size <= diagram.ends(side.opposite()).size {
+  // One sweep is enough if it starts on the side that's asked for. `locate` may take two, so it's
+  // only worth it if the other side is much narrower.
+  if diagram.breadth(side) <= 2 * diagram.breadth(side.opposite()) {
     found = sweep_from_end(diagram, side, relation_of)
     if found.ending is :equal(node) and bounds is :inclusive { return [node] }
     return found.closest(diagram, side)
