@@ -4,55 +4,87 @@
 
 import pomap { PoMap, Relation }
 
-// A positive key is within those that its hexadecimal digits start with. The negative ones are
-// catch-alls, and are within every greater key.
+// There are two trees, with roots 1 and 2. A key is within those that its hexadecimal digits start
+// with. The catch-all -1 is within all of the first tree, -2 all of the second, and -3 everything.
 fn is_within(inner: Int, outer: Int) -> Bool {
-  if inner < 0 or outer < 0 { return inner <= outer }
-
-  var rest = inner
-  while rest > outer { rest >>= 4 }
-  rest == outer
+  if inner == -3 { return true }
+  if outer < 0 { return inner == outer }
+  if inner < 0 { starts_with(outer, -inner) } else { starts_with(inner, outer) }
 }
 
-fn compare(a: Int, b: Int) -> Relation { Relation.of(is_within(a, b), is_within(b, a)) }
+fn starts_with(path: Int, prefix: Int) -> Bool {
+  var rest = path
+  while rest > prefix { rest >>= 4 }
+  rest == prefix
+}
 
-const root = 1
+fn compare(a: Int, b: Int, is_upside_down: Bool) -> Relation {
+  (lower, upper) = if is_upside_down { (b, a) } else { (a, b) }
+  Relation.of(is_within(lower, upper), is_within(upper, lower))
+}
+
 const depth = 4
-const leaves: List<Int> = List.filled_by(50, i => (root << (4 * depth)) + 1301 * i)
+const leaves: List<Int> = List.filled_by(20, i => (1 << (4 * depth)) + 3001 * i)
+const choices_of_catch_alls: List<List<Int>> = [[-1], [-3], [-1, -2], [-1, -2, -3]]
 
 // How many times quicker than a walk of the whole map a call has to be.
 const least_gain = 20
 
-data TooSlow { call: Text }
+data TooSlow { catch_alls: List<Int>, is_upside_down: Bool, call: Call }
 
-// The shortest of several times, which is the one that other programs disturbed least.
-fn best_time(call: fn()) -> Duration {
-  var best = 1h
+type Call = has | closest_above | closest_below | between | put | remove
+
+fn make_call(edit map: PoMap<Int, Int>, call: Call, key: Int) {
+  match call {
+    :has => _ = map.has(key)
+    :closest_above => _ = map.closest_above(key)
+    :closest_below => _ = map.closest_below(key)
+    :between => _ = map.between(key, 1).size + map.between(1, key).size
+    :put => map.put(key, key)
+    :remove => map.remove(key)
+  }
+}
+
+fn time_of(call: fn()) -> Duration {
+  start = Clock.monotonic()
+  call()
+  Clock.monotonic() - start
+}
+
+fn check(take map: PoMap<Int, Int>, catch_alls: [Int], is_upside_down: Bool) {
+  for key in catch_alls { map.put(key, key) }
+  (low, high) = if is_upside_down { (1, catch_alls[0]) } else { (catch_alls[0], 1) }
+
+  // The shortest of several times is the one that other programs disturbed least.
+  var walk = 1h, times = List.filled(Call.all.size, 1h)
   for _ in 0..7 {
-    start = Clock.monotonic()
-    call()
-    best = min(best, Clock.monotonic() - start)
+    walk = min(walk, time_of(() => _ = map.between(low, high)))
+
+    // Each call is about a new key under a leaf, which `put` adds and `remove` takes out again.
+    for at, call in Call.all {
+      total = time_of(() => {
+        for leaf in leaves { make_call(edit map, call, leaf << 4) }
+      })
+
+      times[at] = min(times[at], total / leaves.size)
+    }
   }
 
-  best
+  Console.print("{catch_alls}: a walk takes {walk}, and {Call.all} take {times}")
+  for at, call in Call.all {
+    if times[at] * least_gain > walk { fail TooSlow { catch_alls, is_upside_down, call } }
+  }
 }
 
 fn main() {
-  var map = PoMap<Int, Int>.new(compare)
-  for level in 0..=depth {
-    first = root << (4 * level)
-    for key in first..2 * first { map.put(key, key) }
-  }
-
-  map.put(-1, -1)
-  walk = best_time(() => _ = map.between(-1, root))
-  change = best_time(() => {
-    for leaf in leaves {
-      map.remove(leaf)
-      map.put(leaf, leaf)
+  for is_upside_down in [false, true] {
+    var trees = PoMap<Int, Int>.new(compare(_, _, is_upside_down))
+    for root in 1..=2 {
+      for level in 0..=depth {
+        for key in (root << (4 * level))..((root + 1) << (4 * level)) { trees.put(key, key) }
+      }
     }
-  }) / (2 * leaves.size)
 
-  Console.print("a walk takes {walk}, and a change {change}")
-  if change * least_gain > walk { fail TooSlow { call: "a change" } }
+    for catch_alls in choices_of_catch_alls { check(copy trees, catch_alls, is_upside_down) }
+  }
 }
