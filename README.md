@@ -46,13 +46,14 @@ A query's keys needn't be stored. It returns a list of entries, which borrow the
 The map can't check that, since it skips the comparisons that would show it. With one that breaks these rules it may give wrong answers, and a put or a `closest` call may panic, before it changes anything.
 
 ## Speed
-The cost depends on the order's shape. A search compares the keys on its way from the most general or the most specific ones, whichever way it has fewer to choose among. So it's quick on a branching order, even with a catch-all key beyond the leaves, and takes linear time on one long chain or on keys that are all unrelated. A put also has to rule out the keys on its far side, and a put or a removal may walk the links once for each of the key's neighbors.
+The cost depends on the order's shape. A search compares the keys on its way from the most general or the most specific ones, whichever way it has fewer to choose among. So it's quick on a branching order, even with a catch-all key beyond the leaves, and takes linear time on one long chain or on keys that are all unrelated. A put also has to rule out the keys on its far side, and a put or a removal may walk the links once for each of the key's neighbors. A change also goes through each neighbor's list of links, so it takes longer beside a catch-all key that has many.
 
 These are rough microseconds per call, from test/large.stet, with cheap comparisons.
 
 | Keys | put | get | closest | remove |
 |-|-:|-:|-:|-:|
 | A tree of 70,000, added from the root | 2 | 1 | 0.5 | 20 |
+| The same, with one more key below every leaf | 50 | 1 | 0.5 | 35 |
 | All 8,192 subsets of 13 things | 200 | 1 | 70 | 70 |
 | A chain of 5,000 | 170 | 50 | 50 | 25 |
 | 5,000 that are unrelated | 55 | 10 | 10 | 5 |
@@ -70,14 +71,15 @@ These hold for every map that can be built by puts, removals and edits through `
 Changes, lookups and searches also end, whatever the comparison answers, as long as it does answer. For the searches that rests on a check at run time, which panics if one passes more keys than the map has.
 
 ### Where the proofs stop
-- The answers are proved for calls that return. It isn't proved that every index is in range, or that one counter can't overflow. Those are checked at run time, and would panic.
+- The answers are proved for calls that return. It isn't proved that every index is in range, or that no count of links overflows. Those are checked at run time, and would panic.
 - They're proved for Int keys and values, compared by any table of answers. That stands for your types and your comparison, since the map knows nothing else of a key, but that step isn't itself proved.
 - The searches are proved for sets, each below its supersets. That such sets can stand for the keys of any partial order is proved too, in graph/order.stet.
 - A comparison that isn't a partial order gets no proof of its answers.
 
 ## What's only tested
-- No comparison is made whose answer follows from the links and the call's earlier answers. Each call that takes one key is tried with every query on every order of up to four keys. The `between` calls are tried with every two bounds on up to three keys, and the search inside them on four.
-- With a partial order, no check of an index or a counter fails.
+- No comparison is made whose answer follows from the links and the call's earlier answers. Each call that takes one key is tried with every query on every order of up to four keys. The `between` calls are tried with every two bounds on up to three keys, and the search inside them on four. The searches are also tried on random orders of up to 34 keys.
+- With a partial order, no check of an index or a count fails.
+- A call at a leaf of a hierarchy compares only the keys on its way and their siblings, and doesn't walk the whole map.
 - A comparison that breaks the rules leaves the links those of some partial order, and no change touches more than one entry. It can only make a call panic in a search, which can't change the map. Puts and removals are tried with every set of answers on every order of four keys, and all the searches on larger random maps.
 - `Relation.of`.
 

@@ -38,6 +38,36 @@ pub fn Diagram.neighbors(self, node: Size, direction: Direction) -> [Size] {
   }
 }
 
+// Those of a node's neighbors that are in a region.
+pub fn Diagram.neighbors_in(
+  self,
+  node: Size,
+  direction: Direction,
+  region: Set<Size>,
+) -> List<Size> {
+  claim if @has_tidy_links() {
+    has_no_repeats(result) and every other: Size {
+      result.has(other) == (@leads(node, direction, other) and region.has(other))
+    }
+  }
+
+  // A catch-all node may have far more links than the whole region, so look from the other side.
+  neighbors = @neighbors(node, direction)
+  if region.size < neighbors.size {
+    back = direction.opposite()
+    inside = region.keys()
+    if @link_count(inside, back) < neighbors.size {
+      return inside.filter(other => @neighbors(other, back).has(node))
+    }
+  }
+
+  neighbors.filter(other => region.has(other))
+}
+
+fn Diagram.link_count(self, nodes: [Size], direction: Direction) -> Int {
+  nodes.sum(node => @neighbors(node, direction).size)
+}
+
 // The nodes that have no neighbor in a direction.
 pub fn Diagram.ends(self, direction: Direction) -> read Set<Size> {
   match direction {
@@ -210,7 +240,9 @@ fn Diagram.unconnected_pairs(self, above: [Size], below: [Size]) -> List<(Size, 
   var pairs = List<(Size, Size)>()
   if above.is_empty() or below.is_empty() { return pairs }
 
-  direction = @narrow_end()
+  // Either way would do. A walk that starts at a catch-all node would cover the whole diagram.
+  is_upward = @link_count(below, :up) <= @link_count(above, :down)
+  direction: Direction = if is_upward { :up } else { :down }
   (starts, targets) = if direction is :up { (below, above) } else { (above, below) }
   spec is_fair = has_no_repeats(above) and has_no_repeats(below)
   for at, start in starts {

@@ -123,7 +123,7 @@ fn first_related(
       }
     }
 
-    if not diagram.neighbors(node, side).any(behind => dead_ends.has(behind)) {
+    if diagram.neighbors_in(node, side, dead_ends).is_empty() {
       relation = relation_of(node)
       if relation is not :incomparable { return (node, relation) }
     }
@@ -278,7 +278,7 @@ fn Sweep.equal_nodes(self) -> List<Size> {
 
 // Goes from `starts` toward the query, and finds the nodes on one side of it. A node can only be
 // on that side if all of its neighbors behind it are, so it isn't compared until they have passed.
-// If `region` is given, the sweep starts inside it, and the nodes outside it are left out.
+// If `region` is given, the sweep starts inside it, and never looks at a node outside it.
 fn sweep(
   diagram: Diagram,
   side: Direction,
@@ -335,7 +335,12 @@ fn sweep(
       passing_follows_links(diagram, side, region, earlier, node)
     }
 
-    ahead = diagram.neighbors(node, side.opposite())
+    ahead: [Size] = match region {
+      some(inside) => diagram.neighbors_in(node, side.opposite(), inside)
+      none => diagram.neighbors(node, side.opposite())
+    }
+
+    prove if is_fair { are_ahead(diagram, side, region, node, ahead) }
     prove if is_fair {
       are_counts(awaited, diagram, side, region, found.passed, ahead)
     } by {
@@ -468,6 +473,7 @@ fn closest_opposite(
 
   // A node on the far side of the query is on that side of every near node too.
   candidates = beyond_all(diagram, near, far_side)
+  region: read Set<Size>? = if near.is_empty() { none } else { candidates }
   starts = if near.is_empty() {
     diagram.ends(far_side).keys()
   } else {
@@ -478,18 +484,19 @@ fn closest_opposite(
   prove every keys: List<Point> {
     every query: Point {
       if is_halfway(diagram, keys, query, side, first, near) {
-        is_ready_for_far_side(diagram, keys, query, far_side, near, known_far, candidates, starts)
+        is_ready_for_far_side(diagram, keys, query, far_side, known_far, region, starts)
       }
     }
   } by {
-    far_side_is_narrowed(diagram, keys, query, side, first, near, known_far, candidates, starts)
+    far_side_is_narrowed(
+      diagram, keys, query, side, first, near, known_far, candidates, region, starts,
+    )
   }
 
   known_incomparable = Set.of(first.incomparable)
-  second = sweep(diagram, far_side, starts, none, node => {
+  second = sweep(diagram, far_side, starts, region, node => {
     if known_far.has(node) { return relation_on(far_side) }
-    if known_incomparable.has(node) { return :incomparable }
-    if near.is_empty() or candidates.has(node) { relation_of(node) } else { :incomparable }
+    if known_incomparable.has(node) { :incomparable } else { relation_of(node) }
   })
 
   prove every keys: List<Point> {
@@ -502,7 +509,7 @@ fn closest_opposite(
     }
   } by {
     prove second.is_sound(keys, query, far_side)
-    sweep_is_exact(diagram, keys, query, far_side, far_starts, none, second)
+    far_sweep_is_exact(diagram, keys, query, far_side, known_far, region, far_starts, second)
   }
 
   // The first sweep would have met such a node, if the comparison's answers agreed.

@@ -173,14 +173,7 @@ spec fn can_sweep(
 ) -> Bool {
   diagram.has_tidy_links()
     and has_no_repeats(starts)
-    and (every start in starts { is_cleared(diagram, side, region, [], start) })
-    and every node: Size {
-      every behind: Size {
-        if diagram.leads(node, side, behind) and is_inside(diagram, region, behind) {
-          is_inside(diagram, region, node)
-        }
-      }
-    }
+    and every start in starts { is_cleared(diagram, side, region, [], start) }
 }
 
 // Each node is recorded under the answer that it got.
@@ -307,7 +300,7 @@ spec fn are_counts(
   pending: [Size],
 ) -> Bool {
   every node: Size {
-    if diagram.next_to(node, side).size > 1 {
+    if is_inside(diagram, region, node) and diagram.next_to(node, side).size > 1 {
       (awaited.get(node) else inside_count(diagram.next_to(node, side), region))
         == awaited_count(diagram, side, region, passed, node) + Int(pending.has(node))
     }
@@ -343,6 +336,19 @@ proof fn count_shows_cleared(
   }
 }
 
+// Whether these are the nodes in the region that are one step on from `node`, once each.
+spec fn are_ahead(
+  diagram: Diagram,
+  side: Direction,
+  region: read Set<Size>?,
+  node: Size,
+  ahead: [Size],
+) -> Bool {
+  has_no_repeats(ahead) and every next: Size {
+    ahead.has(next) == (diagram.leads(next, side, node) and is_inside(diagram, region, next))
+  }
+}
+
 proof fn passing_counts(
   awaited: Map<Size, Int>,
   diagram: Diagram,
@@ -353,13 +359,15 @@ proof fn passing_counts(
   ahead: [Size],
 ) {
   require diagram.has_tidy_links(), is_inside(diagram, region, node), not passed.has(node)
-  require ahead == diagram.next_to(node, side.opposite()),
+  require are_ahead(diagram, side, region, node, ahead),
     are_counts(awaited, diagram, side, region, passed, [])
   claim are_counts(awaited, diagram, side, region, passed + [node], ahead)
 
   prove every next: Size {
-    awaited_count(diagram, side, region, passed, next)
-      == awaited_count(diagram, side, region, passed + [node], next) + Int(ahead.has(next))
+    if is_inside(diagram, region, next) {
+      awaited_count(diagram, side, region, passed, next)
+        == awaited_count(diagram, side, region, passed + [node], next) + Int(ahead.has(next))
+    }
   } by {
     prove ahead.has(next) == diagram.leads(node, side.opposite(), next)
   }
@@ -409,17 +417,22 @@ spec fn Sweep.is_exact(
     }
 }
 
-// Whatever is ahead of a node in the region is in it too.
-spec fn is_open_ahead(
+// Whatever is between two nodes in the region is in it too.
+spec fn has_no_holes(
   diagram: Diagram,
   keys: [Point],
   side: Direction,
   region: read Set<Size>?,
 ) -> Bool {
   every node: Size {
-    every behind: Size {
-      if is_past(keys, node, side, behind) and is_inside(diagram, region, behind) {
-        is_inside(diagram, region, node)
+    every middle: Size {
+      every behind: Size {
+        if is_inside(diagram, region, node)
+            and is_inside(diagram, region, behind)
+            and is_past(keys, node, side, middle)
+            and is_past(keys, middle, side, behind) {
+          is_inside(diagram, region, middle)
+        }
       }
     }
   }
@@ -450,7 +463,7 @@ proof fn all_behind_have_passed(
   node: Size,
   goal: Size,
 ) {
-  require diagram.draws(keys), is_open_ahead(diagram, keys, side, region)
+  require diagram.draws(keys), has_no_holes(diagram, keys, side, region)
   require every each: Size {
     if passed.has(each) { is_cleared(diagram, side, region, passed, each) }
   }
@@ -479,7 +492,7 @@ proof fn behind_came_earlier(
   at: Int,
   other: Int,
 ) {
-  require diagram.draws(keys), is_open_ahead(diagram, keys, side, region)
+  require diagram.draws(keys), has_no_holes(diagram, keys, side, region)
   require follows_links(diagram, side, passed),
     every each: Size {
       if passed.has(each) { is_cleared(diagram, side, region, passed, each) }
@@ -510,7 +523,7 @@ proof fn passed_is_in_order(
   region: read Set<Size>?,
   passed: [Size],
 ) {
-  require diagram.draws(keys), is_open_ahead(diagram, keys, side, region)
+  require diagram.draws(keys), has_no_holes(diagram, keys, side, region)
   require follows_links(diagram, side, passed),
     every each: Size {
       if passed.has(each) { is_cleared(diagram, side, region, passed, each) }
@@ -564,7 +577,7 @@ proof fn sweep_is_exact(
   found: Sweep,
 ) {
   require diagram.draws(keys),
-    is_open_ahead(diagram, keys, side, region),
+    has_no_holes(diagram, keys, side, region),
     has_every_start(diagram, keys, query, side, starts, region)
   require found.has_covered(diagram, side, starts, region), found.is_sound(keys, query, side)
   claim found.is_exact(diagram, keys, query, side, region)
@@ -740,19 +753,28 @@ spec fn is_ready_for_far_side(
   keys: [Point],
   query: Point,
   far_side: Direction,
-  near: [Size],
   known_far: Set<Size>,
-  candidates: Set<Size>,
+  region: read Set<Size>?,
   starts: [Size],
 ) -> Bool {
   is_match(keys, query, none)
-    and can_sweep(diagram, far_side, starts, none)
-    and has_every_start(diagram, keys, query, far_side, starts, none)
+    and can_sweep(diagram, far_side, starts, region)
+    and (every node: Size {
+      every other: Size {
+        if is_inside(diagram, region, node) and is_past(keys, node, far_side, other) {
+          is_inside(diagram, region, other)
+        }
+      }
+    })
+    and (every node: Size {
+      not (is_inside(diagram, region, node) and is_closest(keys, query, far_side.opposite(), node))
+    })
+    and has_every_start(diagram, keys, query, far_side, starts, region)
     and (every node: Size {
       if known_far.has(node) { is_on_side(keys, query, far_side, node) }
     })
     and every node: Size {
-      if is_on_side(keys, query, far_side, node) { near.is_empty() or candidates.has(node) }
+      if is_on_side(keys, query, far_side, node) { is_inside(diagram, region, node) }
     }
 }
 
@@ -765,6 +787,7 @@ proof fn far_side_is_narrowed(
   near: [Size],
   known_far: Set<Size>,
   candidates: Set<Size>,
+  region: read Set<Size>?,
   starts: [Size],
 ) {
   spec far_side = side.opposite()
@@ -777,6 +800,12 @@ proof fn far_side_is_narrowed(
   }
 
   require near.is_empty() or are_past_all(keys, near, far_side, candidates)
+  require if region is some(inside) {
+    not near.is_empty() and identical(inside, candidates)
+  } else {
+    near.is_empty()
+  }
+
   require every node: Size {
     starts.has(node)
       == if near.is_empty() {
@@ -786,18 +815,48 @@ proof fn far_side_is_narrowed(
       }
   }
 
-  claim is_ready_for_far_side(diagram, keys, query, far_side, near, known_far, candidates, starts)
+  claim is_ready_for_far_side(diagram, keys, query, far_side, known_far, region, starts)
 
   prove every node: Size {
     if is_on_side(keys, query, far_side, node) { near.is_empty() or candidates.has(node) }
   }
 
   prove every node: Size {
-    starts.has(node)
-      == (is_cleared(diagram, far_side, none, [], node)
-        and (near.is_empty() or candidates.has(node)))
+    every other: Size {
+      if is_inside(diagram, region, node) and is_past(keys, node, far_side, other) {
+        is_inside(diagram, region, other)
+      }
+    }
+  }
+
+  prove every node: Size {
+    starts.has(node) == is_cleared(diagram, far_side, region, [], node)
   } by {
     ends_are_cleared(diagram, keys, far_side, node)
+  }
+}
+
+// The second sweep can't end early, and nothing that it left out was on the far side.
+proof fn far_sweep_is_exact(
+  diagram: Diagram,
+  keys: [Point],
+  query: Point,
+  far_side: Direction,
+  known_far: Set<Size>,
+  region: read Set<Size>?,
+  starts: [Size],
+  second: Sweep,
+) {
+  require diagram.draws(keys),
+    is_ready_for_far_side(diagram, keys, query, far_side, known_far, region, starts)
+  require second.has_covered(diagram, far_side, starts, region),
+    second.is_sound(keys, query, far_side)
+  claim second.ending is :exhausted and second.is_exact(diagram, keys, query, far_side, none)
+
+  sweep_is_exact(diagram, keys, query, far_side, starts, region, second)
+  if second.ending is :crossed(node) {
+    prove is_inside(diagram, region, node)
+    prove is_closest(keys, query, far_side.opposite(), node)
   }
 }
 

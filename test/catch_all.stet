@@ -27,12 +27,16 @@ const depth = 4
 const leaves: List<Int> = List.filled_by(20, i => (1 << (4 * depth)) + 3001 * i)
 const choices_of_catch_alls: List<List<Int>> = [[-1], [-3], [-1, -2], [-1, -2, -3]]
 
-// How many times quicker than a walk of the whole map a call has to be.
-const least_gain = 20
-
 data TooSlow { catch_alls: List<Int>, is_upside_down: Bool, call: Call }
 
 type Call = has | closest_above | closest_below | between | put | remove
+
+// How many times quicker than a walk a call has to be. A change still goes through the catch-all's
+// list of links once, which a query never does.
+table least_gain(call: Call) -> Int {
+  :put or :remove => 12
+  else            => 100
+}
 
 fn make_call(edit map: PoMap<Int, Int>, call: Call, key: Int) {
   match call {
@@ -72,7 +76,7 @@ fn check(take map: PoMap<Int, Int>, catch_alls: [Int], is_upside_down: Bool) {
 
   Console.print("{catch_alls}: a walk takes {walk}, and {Call.all} take {times}")
   for at, call in Call.all {
-    if times[at] * least_gain > walk { fail TooSlow { catch_alls, is_upside_down, call } }
+    if times[at] * least_gain(call) > walk { fail TooSlow { catch_alls, is_upside_down, call } }
   }
 }
 

@@ -12,6 +12,11 @@ fn compare_paths(a: Int, b: Int) -> Relation { Relation.of(starts_with(a, b), st
 
 fn compare_paths_upside_down(a: Int, b: Int) -> Relation { compare_paths(b, a) }
 
+// The same, but -1 is below every path.
+fn compare_paths_or_none(a: Int, b: Int) -> Relation {
+  if a < 0 or b < 0 { compare_numbers(a, b) } else { compare_paths(a, b) }
+}
+
 fn starts_with(path: Int, prefix: Int) -> Bool {
   var rest = path
   while rest > prefix { rest >>= 4 }
@@ -83,6 +88,7 @@ fn main() {
   tree = paths(4)
   measure("tree", compare_paths, tree, tree.size - 1)
   measure("upside-down tree", compare_paths_upside_down, tree, tree.size - 1)
+  measure("tree and a catch-all", compare_paths_or_none, [-1] + tree, tree.size - 1 + (1 << 16))
   small = paths(3)
   measure("shuffled tree", compare_paths, shuffled(small), small.size - 1)
   measure("subsets", compare_sets, shuffled(numbers(0, 1 << 13)), 13 << 12)
