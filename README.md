@@ -6,7 +6,7 @@ Add it to your project with `stet add DIR local/pomap`, where DIR is this folder
 ```stet
 import local/pomap { PoMap, Relation }
 
-// A number is below its multiples.
+// A number is below its multiples. This is only for numbers other than 0.
 fn compare(a: Int, b: Int) -> Relation { Relation.of(is_at_most: b % a == 0, is_at_least: a % b == 0) }
 
 fn main() {
@@ -43,12 +43,14 @@ A query's keys needn't be stored. It returns a list of entries, which borrow the
 - a is below b exactly when b is above a.
 - If a is below b and b is below c, then a is below c.
 
-The map can't check that, since it skips the comparisons that would show it. With one that breaks these rules it may give wrong answers, and a put or a `closest` call may panic, before it changes anything.
+The map can't check that, since it skips the comparisons that would show it. With one that breaks these rules it may give wrong answers, and a put or a `closest` call may panic, before it changes anything. Take care with floats: NaN isn't equal to itself, so each put of such a key adds an entry that can't be found or removed.
 
 ## Speed
-The cost depends on the order's shape. A search compares the keys on its way from the most general or the most specific ones, whichever way it has fewer to choose among. So it's quick on a branching order, even with a catch-all key beyond the leaves, and takes linear time on one long chain or on keys that are all unrelated. A put also has to rule out the keys on its far side, and a put or a removal may walk the links once for each of the key's neighbors. A change also goes through each neighbor's list of links, so it takes longer beside a catch-all key that has many.
+The cost depends on the order's shape. A search compares the keys on its way from the most general or the most specific ones, whichever way it has fewer to choose among. So it's quick on a branching order, even with a catch-all key beyond the leaves, and takes linear time on one long chain or on keys that are all unrelated.
 
-These are rough microseconds per call, from test/large.stet, with cheap comparisons.
+A put also has to rule out the keys on its far side, and so may a `closest` call for a key that isn't stored. In a tree, those are all the leaves under the key's parent. Those calls and a removal may walk the links once for each of the key's neighbors, which is slow where many keys are all below many others. A change also goes through each neighbor's list of links, so it takes longer beside a catch-all key that has many.
+
+These are rough microseconds per call, from test/large.stet, with cheap comparisons. The queries are for stored keys.
 
 | Keys | put | get | closest | remove |
 |-|-:|-:|-:|-:|
