@@ -822,14 +822,6 @@ proof fn far_side_is_narrowed(
   }
 
   prove every node: Size {
-    every other: Size {
-      if is_inside(diagram, region, node) and is_past(keys, node, far_side, other) {
-        is_inside(diagram, region, other)
-      }
-    }
-  }
-
-  prove every node: Size {
     starts.has(node) == is_cleared(diagram, far_side, region, [], node)
   } by {
     ends_are_cleared(diagram, keys, far_side, node)
@@ -855,8 +847,8 @@ proof fn far_sweep_is_exact(
 
   sweep_is_exact(diagram, keys, query, far_side, starts, region, second)
   if second.ending is :crossed(node) {
-    prove is_inside(diagram, region, node)
-    prove is_closest(keys, query, far_side.opposite(), node)
+    // Such a node would be one of the closest on the near side, and none of those is a candidate.
+    prove is_inside(diagram, region, node) and is_closest(keys, query, far_side.opposite(), node)
   }
 }
 
