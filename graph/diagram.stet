@@ -311,8 +311,8 @@ fn renumber(edit nodes: [Size], before: Size, after: Size) {
 
 // The nodes that are one or more links away from the start, in a direction.
 pub fn Diagram.beyond(self, start: Size, direction: Direction) -> Set<Size> {
-  claim @is_closed(start, direction, result)
-  claim @is_supported(start, direction, result)
+  claim @is_closed([start], direction, result)
+  claim @is_supported([start], direction, result)
   claim every keys: List<Point> {
     if @follows(keys) { are_past(keys, start, direction, result) }
   }
@@ -321,41 +321,62 @@ pub fn Diagram.beyond(self, start: Size, direction: Direction) -> Set<Size> {
     every node: Size {
       if @draws(keys) { result.has(node) == is_past(keys, start, direction, node) }
     }
+  }
+
+  @beyond_any([start], direction)
+}
+
+// The nodes that are one or more links away from any of the starts, in a direction.
+pub fn Diagram.beyond_any(self, starts: [Size], direction: Direction) -> Set<Size> {
+  claim @is_closed(starts, direction, result)
+  claim @is_supported(starts, direction, result)
+  claim every keys: List<Point> {
+    if @follows(keys) { are_past_any(keys, starts, direction, result) }
+  }
+
+  claim every keys: List<Point> {
+    every node: Size {
+      if @draws(keys) {
+        result.has(node) == is_past_any(keys, starts, direction, node)
+      }
+    }
   } by {
-    if is_past(keys, start, direction, node) {
-      walk_reaches(self, keys, keys.size, start, direction, result, start, node)
+    prove every start in starts {
+      if is_past(keys, start, direction, node) { result.has(node) }
+    } by {
+      walk_reaches(self, keys, keys.size, starts, direction, result, start, node)
     }
   }
 
-  var found = Set<Size>(), waiting: List<Size> = [start]
+  var found = Set<Size>(), waiting = copy starts
   while waiting.pop() is some(node) {
     // A node is only queued when it's first found, and there are only so many numbers.
     decreases ((1 << 56) - found.size, waiting.size)
-    invariant every each in waiting { each == start or found.has(each) }
+    invariant every each in waiting { starts.has(each) or found.has(each) }
     invariant every each: Size {
-      if (each == start or found.has(each)) and not waiting.has(each) {
+      if (starts.has(each) or found.has(each)) and not waiting.has(each) {
         @leads_into(each, direction, found)
       }
     }
 
-    invariant @is_supported(start, direction, found)
+    invariant @is_supported(starts, direction, found)
 
     spec (found_count, waiting_count) = (found.size, waiting.size)
     for at, next in @neighbors(node, direction) {
       invariant found.size > found_count
         or (found.size == found_count and waiting.size == waiting_count)
-      invariant node == start or found.has(node)
-      invariant every each in waiting { each == start or found.has(each) }
+      invariant starts.has(node) or found.has(node)
+      invariant every each in waiting { starts.has(each) or found.has(each) }
       invariant every each: Size {
-        if (each == start or found.has(each)) and each != node and not waiting.has(each) {
+        if (starts.has(each) or found.has(each)) and each != node and not waiting.has(each) {
           @leads_into(each, direction, found)
         }
       }
 
       invariant every each in @neighbors(node, direction)[..at] { found.has(each) }
-      invariant @is_supported(start, direction, found)
+      invariant @is_supported(starts, direction, found)
       invariant every keys: List<Point> {
-        if @follows(keys) { are_past(keys, start, direction, found) }
+        if @follows(keys) { are_past_any(keys, starts, direction, found) }
       }
 
       prove @leads(node, direction, next)

@@ -41,6 +41,13 @@ test "a walk finds what's beyond its start, but not the start" {
   expect diagram.beyond(3, :down).is_empty()
 }
 
+test "a walk from several starts only finds one that's beyond another" {
+  diagram = diamond()
+  expect diagram.beyond_any([1, 2], :up).keys() == [0]
+  expect diagram.beyond_any([3, 1, 1], :up).keys().sorted() == [0, 1, 2]
+  expect diagram.beyond_any([], :down).is_empty()
+}
+
 test "the last node takes the number of one that's removed" {
   var diagram = diamond()
   diagram.remove(1)

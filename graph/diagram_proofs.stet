@@ -132,24 +132,29 @@ pub spec fn Diagram.leads_into(self, node: Size, direction: Direction, nodes: Se
   }
 }
 
-// No link leads out of these nodes, or from the start to any other.
-pub spec fn Diagram.is_closed(self, start: Size, direction: Direction, nodes: Set<Size>) -> Bool {
+// No link leads out of these nodes, or from a start to any other.
+pub spec fn Diagram.is_closed(
+  self,
+  starts: [Size],
+  direction: Direction,
+  nodes: Set<Size>,
+) -> Bool {
   every node: Size {
-    if node == start or nodes.has(node) { @leads_into(node, direction, nodes) }
+    if starts.has(node) or nodes.has(node) { @leads_into(node, direction, nodes) }
   }
 }
 
-// A link leads to each of these nodes, from the start or from another of them.
+// A link leads to each of these nodes, from a start or from another of them.
 pub spec fn Diagram.is_supported(
   self,
-  start: Size,
+  starts: [Size],
   direction: Direction,
   nodes: Set<Size>,
 ) -> Bool {
   every node: Size {
     if nodes.has(node) {
       any earlier: Size {
-        (earlier == start or nodes.has(earlier)) and @leads(earlier, direction, node)
+        (starts.has(earlier) or nodes.has(earlier)) and @leads(earlier, direction, node)
       }
     }
   }
@@ -169,6 +174,21 @@ pub spec fn is_past(keys: [Point], node: Size, direction: Direction, other: Size
 pub spec fn are_past(keys: [Point], node: Size, direction: Direction, others: Set<Size>) -> Bool {
   every other: Size {
     if others.has(other) { is_past(keys, node, direction, other) }
+  }
+}
+
+pub spec fn is_past_any(keys: [Point], nodes: [Size], direction: Direction, other: Size) -> Bool {
+  any node in nodes { is_past(keys, node, direction, other) }
+}
+
+pub spec fn are_past_any(
+  keys: [Point],
+  nodes: [Size],
+  direction: Direction,
+  others: Set<Size>,
+) -> Bool {
+  every other: Size {
+    if others.has(other) { is_past_any(keys, nodes, direction, other) }
   }
 }
 
@@ -202,14 +222,14 @@ proof fn walk_reaches(
   diagram: Diagram,
   keys: [Point],
   skipped: Size,
-  start: Size,
+  starts: [Size],
   direction: Direction,
   reached: Set<Size>,
   node: Size,
   other: Size,
 ) {
-  require diagram.draws_around(keys, skipped), diagram.is_closed(start, direction, reached)
-  require node == start or reached.has(node), is_past(keys, node, direction, other)
+  require diagram.draws_around(keys, skipped), diagram.is_closed(starts, direction, reached)
+  require starts.has(node) or reached.has(node), is_past(keys, node, direction, other)
   require node != skipped, other != skipped
   require not (is_past(keys, node, direction, skipped) and is_past(keys, skipped, direction, other))
   decreases (keys[node].size() - keys[other].size()).abs()
@@ -220,8 +240,8 @@ proof fn walk_reaches(
       and is_past(keys, Size(i), direction, other)
       and is_past(keys, node, direction, Size(i))
   ) is some(middle) {
-    walk_reaches(diagram, keys, skipped, start, direction, reached, node, Size(middle))
-    walk_reaches(diagram, keys, skipped, start, direction, reached, Size(middle), other)
+    walk_reaches(diagram, keys, skipped, starts, direction, reached, node, Size(middle))
+    walk_reaches(diagram, keys, skipped, starts, direction, reached, Size(middle), other)
   } else {
     prove every i in 0..keys.size { range_list(0, keys.size)[i] == i }
     prove diagram.leads(node, direction, other)
@@ -361,8 +381,8 @@ proof fn path_means_another_between(
   spec upper = if direction is :up { target } else { start }
 
   require diagram.is_missing(keys, removed, above, below), above.has(upper), below.has(lower)
-  require diagram.is_closed(start, direction, reached),
-    diagram.is_supported(start, direction, reached)
+  require diagram.is_closed([start], direction, reached),
+    diagram.is_supported([start], direction, reached)
   require if diagram.follows(keys) { are_past(keys, start, direction, reached) }
 
   claim reached.has(target) == has_another_between(keys, removed, lower, upper)
@@ -374,8 +394,8 @@ proof fn path_means_another_between(
       reached.has(target)
     }
   } by {
-    walk_reaches(diagram, keys, removed, start, direction, reached, start, other)
-    walk_reaches(diagram, keys, removed, start, direction, reached, other, target)
+    walk_reaches(diagram, keys, removed, [start], direction, reached, start, other)
+    walk_reaches(diagram, keys, removed, [start], direction, reached, other, target)
   }
 }
 
@@ -390,8 +410,8 @@ proof fn paths_mean_others_between(
   spec targets = if direction is :up { above } else { below }
 
   require if direction is :up { below.has(start) } else { above.has(start) }
-  require diagram.is_closed(start, direction, reached),
-    diagram.is_supported(start, direction, reached)
+  require diagram.is_closed([start], direction, reached),
+    diagram.is_supported([start], direction, reached)
   require every keys: List<Point> {
     if diagram.follows(keys) { are_past(keys, start, direction, reached) }
   }
