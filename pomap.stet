@@ -8,7 +8,7 @@ pub module
 import ./graph/diagram { Diagram, Direction, are_neighbors, swap_removed }
 import ./graph/order { Point, true_relation }
 import ./graph/relation
-import ./graph/search { Bounds, is_answer, is_equal, is_match }
+import ./graph/search { Bounds, Quantifier, Rule, is_answer, is_equal, is_match }
 
 // A comparison's answer: the first key is below, above, equal to or incomparable with the second.
 pub type Relation = relation.Relation
@@ -24,6 +24,46 @@ internal data Item<K: Owned, V: Owned> { key: K, value: V }
 
 // A stored key and its value, which are borrowed from the map.
 pub data Entry<K: Owned, V: Owned> { key: read K, value: read V }
+
+// Describes the stored keys that are on one side of some given keys, which it borrows. Those
+// needn't be stored, and their order and repeats don't matter. Being equal to one doesn't count,
+// unless you add `or_equal()`.
+pub type Selection<K: Owned> { internal readonly keys: List<read K>, internal readonly rule: Rule }
+
+pub fn Selection.above(key: K) -> Selection<K> { Selection.of([key], :up, :any_one) }
+
+pub fn Selection.below(key: K) -> Selection<K> { Selection.of([key], :down, :any_one) }
+
+// The stored keys that are above at least one of `keys`. With no keys, there are none.
+pub fn Selection.above_any(keys: [K]) -> Selection<K> {
+  Selection.of(borrowed(keys), :up, :any_one)
+}
+
+// The stored keys that are below at least one of `keys`. With no keys, there are none.
+pub fn Selection.below_any(keys: [K]) -> Selection<K> {
+  Selection.of(borrowed(keys), :down, :any_one)
+}
+
+// The stored keys that are above all of `keys`. With no keys, that's the whole map.
+pub fn Selection.above_every(keys: [K]) -> Selection<K> {
+  Selection.of(borrowed(keys), :up, :every_one)
+}
+
+// The stored keys that are below all of `keys`. With no keys, that's the whole map.
+pub fn Selection.below_every(keys: [K]) -> Selection<K> {
+  Selection.of(borrowed(keys), :down, :every_one)
+}
+
+// The same selection, but being equal to a given key counts as being on that side of it.
+pub fn Selection.or_equal(take self) -> Selection<K> {
+  Selection { ..self, rule: Rule { ..@rule, bounds: :inclusive } }
+}
+
+fn Selection.of(take keys: List<read K>, side: Direction, quantifier: Quantifier) -> Selection<K> {
+  Selection { keys, rule: Rule { side, quantifier, bounds: :exclusive } }
+}
+
+fn borrowed<K: Owned>(keys: [K]) -> List<read K> { List.filled_by(keys.size, at => keys[at]) }
 
 // Makes an empty map. `compare(a, b)` says how a relates to b, and has to be a partial order:
 // - A key is equal to itself, and equal keys relate to any other key in the same way.
@@ -184,6 +224,14 @@ pub fn PoMap.between_inclusive(self, low: K, high: K) -> List<Entry<K, V>> {
   @entries_at(@nodes_between(low, high, :inclusive))
 }
 
+// The selected entries, nearest first. If they're above the given keys, each comes before any that
+// are above it, and if they're below, before any that are below it.
+pub fn PoMap.select(self, selection: Selection<K>) -> List<Entry<K, V>> {
+  from self
+
+  @entries_at(@selected_nodes(selection))
+}
+
 // The keys that a stored key is linked to above it, or none if it isn't stored. They're the same as
 // its closest ones, but this usually takes fewer comparisons.
 pub fn PoMap.neighbors_above(self, key: K) -> List<Entry<K, V>>? {
@@ -271,6 +319,12 @@ fn PoMap.nodes_between(self, low: K, high: K, bounds: Bounds) -> List<Size> {
     :equal => if bounds is :inclusive and @find(low) is some(node) { [node] } else { [] }
     :above | :incomparable => []
   }
+}
+
+fn PoMap.selected_nodes(self, selection: Selection<K>) -> List<Size> {
+  search.select(@diagram, selection.rule, selection.keys.size, (node, query) => {
+    @relation_of(node, selection.keys[query])
+  })
 }
 
 fn PoMap.relation_of(self, node: Size, key: K) -> Relation { @compare(@items[node].key, key) }

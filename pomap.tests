@@ -1,6 +1,6 @@
 import random
-import ./graph/orders { compare_bits, every_order }
-import ./tests/model { Model, is_below }
+import ./graph/orders { compare_bits, every_extension, every_order }
+import ./tests/model { Model, Wanted, every_wanted, is_below }
 
 // A number is below its multiples.
 fn compare_divisors(a: Int, b: Int) -> Relation { Relation.of(b % a == 0, a % b == 0) }
@@ -143,6 +143,27 @@ fn check_rising(found: [Entry<u8, Int>], expected: [u8]) {
   }
 }
 
+// The package's way to say what the model calls `wanted`, for given keys of any type.
+pub fn selection_of<K: Owned>(wanted: Wanted, keys: [K]) -> Selection<K> {
+  from keys
+
+  selection = match (wanted.is_above, wanted.needs_every) {
+    (true, false) => if keys is [key] { Selection.above(key) } else { Selection.above_any(keys) }
+    (false, false) => if keys is [key] { Selection.below(key) } else { Selection.below_any(keys) }
+    (true, true) => Selection.above_every(keys)
+    (false, true) => Selection.below_every(keys)
+  }
+
+  if wanted.counts_equal { selection.or_equal() } else { selection }
+}
+
+fn Pair.check_selection(self, wanted: Wanted) {
+  selection = selection_of(wanted, wanted.keys)
+  listed = @map.select(selection)
+  expect listed.all(entry => @model.values.get(entry.key) == entry.value)
+  check_rising(if wanted.is_above { listed } else { listed.reversed() }, @model.select(wanted))
+}
+
 test "every order of five keys agrees with the model, however they arrive" {
   for keys in every_order(5) {
     var pair = Pair {}
@@ -174,9 +195,28 @@ test "any key can be removed from any order of five" {
   }
 }
 
+// The given keys may be stored, equal to each other, or anywhere else in the order.
+test "every selection of up to two keys from every order of three agrees with the model" {
+  for stored in every_order(3) {
+    for keys in every_extension(stored).flat_map(four => every_extension(four)) {
+      var pair = Pair {}
+      for at, key in keys[..3] { pair.put(key, at) }
+      for end in 3..=5 {
+        for wanted in every_wanted(keys[3..end]) { pair.check_selection(wanted) }
+      }
+    }
+  }
+}
+
 // With five bits, steps often name the same key or related ones.
 type SmallKey = u8 where it < 32
-type Step = put(SmallKey, Int) | remove(SmallKey) | query(SmallKey) | between(SmallKey, SmallKey)
+
+type Step =
+  | put(SmallKey, Int)
+  | remove(SmallKey)
+  | query(SmallKey)
+  | between(SmallKey, SmallKey)
+  | select(List<SmallKey>)
 
 test "any steps agree with the model" (steps: List<Step>) {
   var pair = Pair {}
@@ -186,6 +226,9 @@ test "any steps agree with the model" (steps: List<Step>) {
       :remove(key) => pair.remove(key)
       :query(key) => pair.check_query(key)
       :between(low, high) => pair.check_between(low, high)
+      :select(keys) => {
+        for wanted in every_wanted(keys.map(key => u8(key))) { pair.check_selection(wanted) }
+      }
     }
 
     pair.check_contents()
@@ -206,6 +249,15 @@ test "a map of dozens of keys agrees with the model" (seed: u16) {
   for key in pair.model.values.keys() {
     pair.remove(key)
     if pair.map.size() % 10 == 0 { pair.check_contents() }
+  }
+}
+
+test "selections from a map of dozens of keys agree with the model" (seed: u16) {
+  var pair = Pair {}, rng = random.new(seed)
+  for round in 0..8 {
+    for step in 0..20 { pair.put(u8(rng.below(128)), 20 * round + step) }
+    choices = every_wanted(List.filled_by(rng.below(5), _ => u8(rng.below(128))))
+    for wanted in choices { pair.check_selection(wanted) }
   }
 }
 

@@ -1,7 +1,7 @@
 // Finds where a query belongs among a diagram's nodes, with no comparison whose answer already
 // follows. Each search takes a function that says how a node relates to the query.
 
-part search_proofs
+part selections, search_proofs
 
 import ./diagram {
   Diagram, Direction, are_neighbors, first_step, has_no_repeats, is_past, room_past,

@@ -24,3 +24,30 @@ pub fn Model.closest_below(self, query: u8) -> List<u8> {
   below = @keys().filter(key => is_below(key, query))
   below.filter(key => not below.any(other => is_below(key, other)))
 }
+
+// A selection, in the ticket's words.
+pub data Wanted { is_above: Bool, keys: List<u8>, needs_every: Bool, counts_equal: Bool }
+
+// Whether `key` is on the wanted side of `other`.
+pub fn Wanted.is_past(self, key: u8, other: u8) -> Bool {
+  if @is_above { is_below(other, key) } else { is_below(key, other) }
+}
+
+pub fn Model.select(self, wanted: Wanted) -> List<u8> {
+  @keys().filter(key => {
+    count = wanted.keys.count(
+      given => wanted.is_past(key, given) or (wanted.counts_equal and key == given)
+    )
+    if wanted.needs_every { count == wanted.keys.size } else { count > 0 }
+  })
+}
+
+// Every selection that has these given keys.
+pub fn every_wanted(keys: [u8]) -> List<Wanted> {
+  List.filled_by(8, bits => Wanted {
+    is_above: (bits & 1) != 0,
+    keys: copy keys,
+    needs_every: (bits & 2) != 0,
+    counts_equal: (bits & 4) != 0,
+  })
+}

@@ -1,0 +1,58 @@
+// The cases of the ticket that asked for selections. A number is below its multiples.
+
+import pomap { Entry, PoMap, Relation, Selection }
+import random
+
+type Numbers = PoMap<Int, Int>
+
+fn compare_divisors(a: Int, b: Int) -> Relation { Relation.of(b % a == 0, a % b == 0) }
+
+// The seed decides the order of arrival.
+fn nine_numbers(seed: u16) -> Numbers {
+  var map = Numbers.new(compare_divisors), rng = random.new(seed)
+  var keys: List<Int> = [2, 3, 4, 5, 6, 12, 18, 36, 60]
+  rng.shuffle(edit keys)
+  for key in keys { map.put(key, 10 * key) }
+  map
+}
+
+fn keys_of(entries: [Entry<Int, Int>]) -> List<Int> {
+  expect entries.all(entry => entry.value == 10 * entry.key)
+  entries.map(entry => copy entry.key)
+}
+
+// Whether these are the expected keys, and each comes before its multiples.
+fn is_rising(keys: [Int], expected: [Int]) -> Bool {
+  keys.sorted() == expected
+    and every at, key in keys { keys[at + 1..].all(later => key % later != 0) }
+}
+
+fn is_falling(keys: [Int], expected: [Int]) -> Bool { is_rising(keys.reversed(), expected) }
+
+test "all that's above or below one key is listed nearest first" (seed: u16) {
+  map = nine_numbers(seed)
+  expect is_rising(keys_of(map.select(Selection.above(4))), [12, 36, 60])
+  expect is_rising(keys_of(map.select(Selection.above(4).or_equal())), [4, 12, 36, 60])
+  expect is_falling(keys_of(map.select(Selection.below(24))), [2, 3, 4, 6, 12])
+  expect map.select(Selection.above(7)).is_empty()
+}
+
+test "given keys may be repeated or comparable" (seed: u16) {
+  map = nine_numbers(seed)
+  selection = Selection.above_every([4, 12, 4])
+  expect is_rising(keys_of(map.select(selection)), [36, 60])
+  expect is_rising(keys_of(map.select(selection.or_equal())), [12, 36, 60])
+}
+
+test "a key that's above several of the given ones is listed once" (seed: u16) {
+  map = nine_numbers(seed)
+  expect is_rising(keys_of(map.select(Selection.above_any([4, 9]))), [12, 18, 36, 60])
+  expect is_rising(keys_of(map.select(Selection.above_any([2, 4]))), [4, 6, 12, 18, 36, 60])
+}
+
+test "with no given keys, any selects nothing and every selects the whole map" (seed: u16) {
+  map = nine_numbers(seed)
+  all = [2, 3, 4, 5, 6, 12, 18, 36, 60]
+  expect map.select(Selection.above_any([])).is_empty()
+  expect is_rising(keys_of(map.select(Selection.above_every([]))), all)
+}
