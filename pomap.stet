@@ -232,6 +232,18 @@ pub fn PoMap.select(self, selection: Selection<K>) -> List<Entry<K, V>> {
   @entries_at(@selected_nodes(selection))
 }
 
+// The selected entries that are closest to the given keys, in no particular order. If they're above
+// those, they're the ones with no selected key below them, and the reverse if they're below.
+pub fn PoMap.select_closest(self, selection: Selection<K>) -> List<Entry<K, V>> {
+  from self
+
+  nodes = search.select_closest(@diagram, selection.rule, selection.keys.size, (node, query) => {
+    @relation_of(node, selection.keys[query])
+  })
+
+  @entries_at(nodes)
+}
+
 // The keys that a stored key is linked to above it, or none if it isn't stored. They're the same as
 // its closest ones, but this usually takes fewer comparisons.
 pub fn PoMap.neighbors_above(self, key: K) -> List<Entry<K, V>>? {

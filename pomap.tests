@@ -162,6 +162,10 @@ fn Pair.check_selection(self, wanted: Wanted) {
   listed = @map.select(selection)
   expect listed.all(entry => @model.values.get(entry.key) == entry.value)
   check_rising(if wanted.is_above { listed } else { listed.reversed() }, @model.select(wanted))
+
+  closest = @map.select_closest(selection)
+  expect closest.all(entry => @model.values.get(entry.key) == entry.value)
+  expect sorted_keys(closest) == @model.select_closest(wanted)
 }
 
 test "every order of five keys agrees with the model, however they arrive" {

@@ -19,6 +19,21 @@ pub fn select(
   nearest_first(diagram, rule.side, fitting(diagram, rule, query_count, relation_of))
 }
 
+// The nodes that fit the rule, and aren't beyond another that does.
+pub fn select_closest(
+  diagram: Diagram,
+  rule: Rule,
+  query_count: Size,
+  relation_of: fn(Size, Size) -> Relation,
+) -> List<Size> {
+  // The search gives just these, so there's no need to walk the rest.
+  if query_count == 1 { return closest_to(diagram, rule, 0, relation_of) }
+
+  nodes = fitting(diagram, rule, query_count, relation_of).keys()
+  farther = diagram.beyond_any(nodes, rule.side)
+  nodes.filter(node => not farther.has(node))
+}
+
 // The nodes that fit the rule. Whatever the comparison answers, all that's beyond one of them is
 // one of them too.
 fn fitting(

@@ -42,6 +42,11 @@ pub fn Model.select(self, wanted: Wanted) -> List<u8> {
   })
 }
 
+pub fn Model.select_closest(self, wanted: Wanted) -> List<u8> {
+  selected = @select(wanted)
+  selected.filter(key => not selected.any(other => wanted.is_past(key, other)))
+}
+
 // Every selection that has these given keys.
 pub fn every_wanted(keys: [u8]) -> List<Wanted> {
   List.filled_by(8, bits => Wanted {

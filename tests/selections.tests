@@ -21,6 +21,10 @@ fn keys_of(entries: [Entry<Int, Int>]) -> List<Int> {
   entries.map(entry => copy entry.key)
 }
 
+fn closest(map: Numbers, selection: Selection<Int>) -> List<Int> {
+  keys_of(map.select_closest(selection)).sorted()
+}
+
 // Whether these are the expected keys, and each comes before its multiples.
 fn is_rising(keys: [Int], expected: [Int]) -> Bool {
   keys.sorted() == expected
@@ -37,17 +41,31 @@ test "all that's above or below one key is listed nearest first" (seed: u16) {
   expect map.select(Selection.above(7)).is_empty()
 }
 
+test "the closest keys that several others share" (seed: u16) {
+  var map = nine_numbers(seed)
+  expect closest(map, Selection.above_every([4, 9])) == [36]
+  expect closest(map, Selection.above_every([5, 9])).is_empty()
+  expect closest(map, Selection.below_every([36, 60])) == [12]
+  expect closest(map, Selection.above_every([2, 3])) == [6]
+  map.remove(6)
+  expect closest(map, Selection.above_every([2, 3])) == [12, 18]
+}
+
 test "given keys may be repeated or comparable" (seed: u16) {
   map = nine_numbers(seed)
   selection = Selection.above_every([4, 12, 4])
   expect is_rising(keys_of(map.select(selection)), [36, 60])
+  expect closest(map, selection) == [36, 60]
   expect is_rising(keys_of(map.select(selection.or_equal())), [12, 36, 60])
+  expect closest(map, selection.or_equal()) == [12]
 }
 
 test "a key that's above several of the given ones is listed once" (seed: u16) {
   map = nine_numbers(seed)
   expect is_rising(keys_of(map.select(Selection.above_any([4, 9]))), [12, 18, 36, 60])
+  expect closest(map, Selection.above_any([4, 9])) == [12, 18]
   expect is_rising(keys_of(map.select(Selection.above_any([2, 4]))), [4, 6, 12, 18, 36, 60])
+  expect closest(map, Selection.above_any([2, 4])) == [4, 6]
 }
 
 test "with no given keys, any selects nothing and every selects the whole map" (seed: u16) {
@@ -55,4 +73,5 @@ test "with no given keys, any selects nothing and every selects the whole map" (
   all = [2, 3, 4, 5, 6, 12, 18, 36, 60]
   expect map.select(Selection.above_any([])).is_empty()
   expect is_rising(keys_of(map.select(Selection.above_every([]))), all)
+  expect closest(map, Selection.above_every([])) == [2, 3, 5]
 }
