@@ -20,7 +20,8 @@ pub type PoMap<K: Owned, V: Owned> {
   internal readonly diagram: Diagram,
 }
 
-internal data Item<K: Owned, V: Owned> { key: K, value: V }
+// A key and its value, which a removal hands over.
+pub data Item<K: Owned, V: Owned> { key: K, value: V }
 
 // A stored key and its value, which are borrowed from the map.
 pub data Entry<K: Owned, V: Owned> { key: read K, value: read V }
@@ -147,6 +148,20 @@ pub fn PoMap.remove(edit self, key: K) -> ignorable V? {
   node = try @find(key)
   @diagram.remove(node)
   @items.swap_remove(node).value
+}
+
+// Removes the entries that `select` would list, and returns them in that order, with their keys as
+// they were stored. Take care: `above_every` or `below_every` with no keys empties the map.
+pub fn PoMap.remove_selected(edit self, selection: Selection<K>) -> ignorable List<Item<K, V>> {
+  nodes = @selected_nodes(selection)
+
+  // The search panics if it meets a contradiction, so nothing may change before it has ended.
+  prove identical(self, old self)
+  order = @diagram.remove_all(nodes, selection.rule.side)
+  var taken = Map<Size, Item<K, V>>()
+  taken.reserve(nodes.size)
+  for node in order { taken[node] = @items.swap_remove(node) }
+  nodes.map(node => taken.swap_remove(node) else panic("a node was selected twice"))
 }
 
 // The value of the stored key that's equal to `key`. To change it in place, write

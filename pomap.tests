@@ -101,6 +101,15 @@ fn Pair.put(edit self, key: u8, value: Int) {
 
 fn Pair.remove(edit self, key: u8) { expect @map.remove(key) == @model.values.swap_remove(key) }
 
+fn Pair.remove_selected(edit self, wanted: Wanted) {
+  selection = selection_of(wanted, wanted.keys)
+  listed = @map.select(selection).map(entry => (copy entry.key, copy entry.value))
+  removed = @map.remove_selected(selection)
+  expect removed.map(item => (item.key, item.value)) == listed
+  expect removed.map(item => item.key).sorted() == @model.select(wanted)
+  for item in removed { expect @model.values.swap_remove(item.key) == item.value }
+}
+
 // Checks the entries, and the links and ends as they're stored.
 fn Pair.check_contents(self) {
   expect @map.size() == @model.values.size and @map.diagram.size() == @map.size()
@@ -212,6 +221,25 @@ test "every selection of up to two keys from every order of three agrees with th
   }
 }
 
+// Whatever can be selected is at or past any of some stored keys.
+test "any selection can be removed from any order of five" {
+  is_above = each(false, true)
+  for keys in every_order(5) {
+    var full = Pair {}
+    for at, key in keys { full.put(key, at) }
+    for bits in 0..32 {
+      chosen = List.filled_by(5, at => at).filter(at => ((bits >> at) & 1) == 1).map(at => keys[at])
+      wanted = Wanted { is_above, keys: chosen, needs_every: false, counts_equal: true }
+
+      // Each set of keys is removed just once.
+      if full.model.select(wanted).size > chosen.size { continue }
+      var pair = copy full
+      pair.remove_selected(wanted)
+      pair.check_contents()
+    }
+  }
+}
+
 // With five bits, steps often name the same key or related ones.
 type SmallKey = u8 where it < 32
 
@@ -221,6 +249,9 @@ type Step =
   | query(SmallKey)
   | between(SmallKey, SmallKey)
   | select(List<SmallKey>)
+  | remove_selected(List<SmallKey>, Choice)
+
+type Choice = Size where it < 8
 
 test "any steps agree with the model" (steps: List<Step>) {
   var pair = Pair {}
@@ -232,6 +263,9 @@ test "any steps agree with the model" (steps: List<Step>) {
       :between(low, high) => pair.check_between(low, high)
       :select(keys) => {
         for wanted in every_wanted(keys.map(key => u8(key))) { pair.check_selection(wanted) }
+      }
+      :remove_selected(keys, choice) => {
+        pair.remove_selected(every_wanted(keys.map(key => u8(key)))[choice])
       }
     }
 
@@ -262,6 +296,8 @@ test "selections from a map of dozens of keys agree with the model" (seed: u16) 
     for step in 0..20 { pair.put(u8(rng.below(128)), 20 * round + step) }
     choices = every_wanted(List.filled_by(rng.below(5), _ => u8(rng.below(128))))
     for wanted in choices { pair.check_selection(wanted) }
+    pair.remove_selected(try rng.choice(choices))
+    pair.check_contents()
   }
 }
 

@@ -15,6 +15,10 @@ pub table Direction.opposite(self) -> Direction {
 // The nodes that are linked to one node.
 type Links { up: List<Size>, down: List<Size> }
 
+fn Links.toward(self, direction: Direction) -> edit List<Size> {
+  if direction is :up { @up } else { @down }
+}
+
 // For each direction, the sum over all nodes of their number of links, squared.
 data Squares { up: Int = 0, down: Int = 0 }
 
@@ -168,6 +172,56 @@ pub fn Diagram.remove(edit self, removed: Size) {
   } by {
     removing_draws(old self, detached, linked, marked, self, pairs, keys, removed)
   }
+}
+
+// Removes some nodes, which have to include all that's on one side of any of them. So they never
+// come between two that stay, and no new link is needed. The others are renumbered as in a list's
+// swap_remove of each, in the order that's returned.
+pub fn Diagram.remove_all(edit self, removed: [Size], side: Direction) -> List<Size> {
+  @tally(removed, -1)
+  @cut_off(removed, side)
+  order = discarding_order(removed, @size())
+  for node in order { @discard(node) }
+  order
+}
+
+// Takes away all the links of such nodes. Those among them go first, a whole list at a time, since
+// taking them one by one would go through a catch-all node's list for each.
+fn Diagram.cut_off(edit self, removed: [Size], side: Direction) {
+  for node in removed { @nodes[node].toward(side).clear() }
+  for node in removed {
+    behind = @nodes[node].toward(side.opposite()).take()
+    for other in behind { @unlink(other, side, node) }
+  }
+}
+
+// Takes a removed node out of another's list, unless that has been cleared.
+fn Diagram.unlink(edit self, node: Size, side: Direction, removed: Size) {
+  if @neighbors(node, side).is_empty() { return }
+  @tally([node], -1)
+  @nodes[node].toward(side).retain(next => next != removed)
+  @tally([node], 1)
+  if @neighbors(node, side).is_empty() {
+    if side is :up { @tops.add(node) } else { @bottoms.add(node) }
+  }
+}
+
+// An order in which none of these nodes is renumbered before its turn, and no other node more than
+// once. The last node goes if it's one of them, and otherwise it moves to the lowest one's place.
+fn discarding_order(nodes: [Size], size: Size) -> List<Size> {
+  var rising = copy nodes, order = List<Size>(), low = 0, high = nodes.size
+  rising.sort_by_int(node => node)
+  while low < high {
+    if rising[high - 1] == size - 1 - order.size {
+      high -= 1
+      order.push(rising[high])
+    } else {
+      order.push(rising[low])
+      low += 1
+    }
+  }
+
+  order
 }
 
 // Takes away a node's links, from both of their ends.

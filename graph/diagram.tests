@@ -76,3 +76,27 @@ test "the sums of squares keep up with every addition and removal" {
     }
   }
 }
+
+test "the sums of squares keep up when all that's on one side of a node is removed" {
+  side = each(Direction.all)
+  for keys in every_order(5) {
+    full = diagram_of(keys)
+    for node in 0..full.size() {
+      var rest = copy full
+      _ = rest.remove_all(full.beyond(node, side).keys() + [node], side)
+      rest.check_squares()
+    }
+  }
+}
+
+test "removing several nodes renumbers none of them, and no other node twice" {
+  bits = each(0..256)
+  var numbers = List.filled_by(8, node => Size(node)), moved = Set<Size>()
+  nodes = numbers.filter(node => ((bits >> node) & 1) == 1).reversed()
+  order = discarding_order(nodes, numbers.size)
+  expect order.sorted() == nodes.sorted()
+  for node in order {
+    expect numbers.swap_remove(node) == node
+    if node < numbers.size { expect moved.add(numbers[node]) }
+  }
+}

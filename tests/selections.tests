@@ -1,6 +1,6 @@
 // The cases of the ticket that asked for selections. A number is below its multiples.
 
-import pomap { Entry, PoMap, Relation, Selection }
+import pomap { Entry, Item, PoMap, Relation, Selection }
 import random
 
 type Numbers = PoMap<Int, Int>
@@ -19,6 +19,11 @@ fn nine_numbers(seed: u16) -> Numbers {
 fn keys_of(entries: [Entry<Int, Int>]) -> List<Int> {
   expect entries.all(entry => entry.value == 10 * entry.key)
   entries.map(entry => copy entry.key)
+}
+
+fn removed_keys(items: [Item<Int, Int>]) -> List<Int> {
+  expect items.all(item => item.value == 10 * item.key)
+  items.map(item => item.key)
 }
 
 fn closest(map: Numbers, selection: Selection<Int>) -> List<Int> {
@@ -69,9 +74,51 @@ test "a key that's above several of the given ones is listed once" (seed: u16) {
 }
 
 test "with no given keys, any selects nothing and every selects the whole map" (seed: u16) {
-  map = nine_numbers(seed)
+  var map = nine_numbers(seed)
   all = [2, 3, 4, 5, 6, 12, 18, 36, 60]
   expect map.select(Selection.above_any([])).is_empty()
+  before = keys_of(map.entries())
+  expect map.remove_selected(Selection.above_any([])).is_empty()
+  expect keys_of(map.entries()) == before
+
   expect is_rising(keys_of(map.select(Selection.above_every([]))), all)
   expect closest(map, Selection.above_every([])) == [2, 3, 5]
+  expect is_rising(removed_keys(map.remove_selected(Selection.above_every([]))), all)
+  expect map.is_empty() and map.most_general().is_empty() and map.most_specific().is_empty()
+
+  for key in [14, 7] { map.put(key, 10 * key) }
+  expect keys_of(map.closest_above(7)) == [14] and keys_of(map.most_specific()) == [7]
+}
+
+test "removing what's above any of two keys leaves new most general keys" (seed: u16) {
+  var map = nine_numbers(seed)
+  selection = Selection.above_any([12, 9]).or_equal()
+  expect is_rising(removed_keys(map.remove_selected(selection)), [12, 18, 36, 60])
+  expect map.size() == 5 and keys_of(map.most_general()).sorted() == [4, 5, 6]
+  expect map.remove_selected(selection).is_empty()
+
+  map.put(36, 360)
+  expect keys_of(try map.neighbors_below(36)).sorted() == [4, 6]
+}
+
+test "removing what's below both of two keys leaves new most specific keys" (seed: u16) {
+  var map = nine_numbers(seed)
+  expect is_falling(removed_keys(map.remove_selected(Selection.below_every([12, 18]))), [2, 3, 6])
+  expect keys_of(map.most_specific()).sorted() == [4, 5, 18]
+  expect keys_of(try map.neighbors_below(12)) == [4] and map.get(12) == 120
+}
+
+unique type Badge { number: Int }
+
+fn compare_badges(a: Badge, b: Badge) -> Relation { compare_divisors(a.number, b.number) }
+
+test "a removal hands over the keys as they were stored, even if they can't be copied" {
+  var map = PoMap<Badge, Badge>.new(compare_badges)
+  _ = map.put(Badge { number: -6 }, Badge { number: 1 })
+  given = Badge { number: 6 }
+  removed = map.remove_selected(Selection.below(given).or_equal())
+
+  // The removed entry outlives later changes, and the given key was only borrowed.
+  _ = map.put(given, Badge { number: 2 })
+  expect removed.map(item => (item.key.number, item.value.number)) == [(-6, 1)]
 }
