@@ -2,7 +2,7 @@
 // to every leaf. Each is timed against a query that does walk it, so the machine's speed is no
 // matter.
 
-import pomap { PoMap, Relation }
+import pomap { PoMap, Relation, Selection }
 
 // There are two trees, with roots 1 and 2. A key is within those that its hexadecimal digits start
 // with. The catch-all -1 is within all of the first tree, -2 all of the second, and -3 everything.
@@ -29,7 +29,16 @@ const choices_of_catch_alls: List<List<Int>> = [[-1], [-3], [-1, -2], [-1, -2, -
 
 data TooSlow { catch_alls: List<Int>, is_upside_down: Bool, call: Call }
 
-type Call = has | closest_above | closest_below | between | put | remove
+type Call =
+  | has
+  | closest_above
+  | closest_below
+  | between
+  | select
+  | select_siblings
+  | select_closest
+  | put
+  | remove
 
 // How many times quicker than a walk a call has to be. A change still goes through the catch-all's
 // list of links once, which a query never does.
@@ -44,6 +53,14 @@ fn make_call(edit map: PoMap<Int, Int>, call: Call, key: Int) {
     :closest_above => _ = map.closest_above(key)
     :closest_below => _ = map.closest_below(key)
     :between => _ = map.between(key, 1).size + map.between(1, key).size
+    :select => _ = map.select(Selection.above(key)).size + map.select(Selection.below(key)).size
+    :select_siblings => {
+      _ = map.select(Selection.above(key >> 8)).size + map.select(Selection.below(key >> 8)).size
+    }
+    :select_closest => {
+      _ = map.select_closest(Selection.above(key)).size
+        + map.select_closest(Selection.below(key)).size
+    }
     :put => map.put(key, key)
     :remove => map.remove(key)
   }

@@ -1,0 +1,126 @@
+// Removes selections from large maps of several shapes, and checks what's left. Each removal is
+// timed against removing the same keys one at a time, so the machine's speed is no matter.
+
+import pomap { PoMap, Relation, Selection }
+
+type Numbers = PoMap<Int, Int>
+
+// A number is below those that its hexadecimal digits start with, and -1 is below them all.
+fn compare_paths(a: Int, b: Int) -> Relation {
+  if a < 0 or b < 0 { return compare_numbers(a, b) }
+  Relation.of(starts_with(a, b), starts_with(b, a))
+}
+
+fn starts_with(path: Int, prefix: Int) -> Bool {
+  var rest = path
+  while rest > prefix { rest >>= 4 }
+  rest == prefix
+}
+
+fn compare_numbers(a: Int, b: Int) -> Relation { Relation.of(a <= b, a >= b) }
+
+fn compare_sets(a: Int, b: Int) -> Relation { Relation.of((a & b) == a, (a & b) == b) }
+
+fn numbers(start: Int, count: Size) -> List<Int> { List.filled_by(count, i => start + i) }
+
+fn map_of(take compare: fn(Int, Int) -> Relation, keys: [Int]) -> Numbers {
+  var map = Numbers.new(compare)
+  for key in keys { map.put(key, key) }
+  map
+}
+
+data Wrong { what: Text }
+data TooSlow { what: Text }
+
+type Way = only_list | together | nearest_first | farthest_first
+
+fn Way.run(self, edit map: Numbers, selection: Selection<Int>, keys: [Int]) {
+  match self {
+    :only_list => _ = map.select(selection)
+    :together => map.remove_selected(selection)
+    :nearest_first => {
+      for key in keys { map.remove(key) }
+    }
+    :farthest_first => {
+      for _, key in reverse keys { map.remove(key) }
+    }
+  }
+}
+
+fn links_of(map: Numbers) -> List<(Int, Int)> {
+  map.entries()
+    .flat_map(lower => map.closest_above(lower.key).map(upper => (copy lower.key, copy upper.key)))
+    .sorted()
+}
+
+// Returns the removal's time.
+fn measure(what: Str, map: Numbers, selection: Selection<Int>, count: Size) -> Duration {
+  keys = map.select(selection).map(entry => copy entry.key)
+  if keys.size != count { fail Wrong { what } }
+
+  // The shortest of several times is the one that other programs disturbed least.
+  var times = [1h; 4], links = List<List<(Int, Int)>>()
+  for round in 0..7 {
+    for at, way in Way.all {
+      var changed = copy map
+      start = Clock.monotonic()
+      way.run(edit changed, selection, keys)
+      times[at] = min(times[at], Clock.monotonic() - start)
+      if round == 0 and way is not :only_list { links.push(links_of(changed)) }
+    }
+  }
+
+  [listing, together, nearest_first, farthest_first] = times
+  singly = min(nearest_first, farthest_first)
+  Console.print("{what}, {count} keys: list {listing}, remove {together}, one at a time {singly}")
+  if links.any(left => left != links[0]) { fail Wrong { what } }
+
+  // The margin is for noise, since the two can be close. Beside a catch-all key, the wrong order of
+  // single removals takes 50 times as long as the right one.
+  if together - listing > singly * 2 + 200us { fail TooSlow { what } }
+  together
+}
+
+// The ticket's case of a large tree.
+fn check_branch(take tree: Numbers) {
+  ancestors = tree.select(Selection.above(0x13579)).map(entry => copy entry.key)
+  if ancestors != [0x1357, 0x135, 0x13, 0x1] { fail Wrong { what: "a leaf's ancestors" } }
+
+  removed = tree.remove_selected(Selection.below(0x13))
+  if removed.size != 4368 or tree.size() != 65_537 { fail Wrong { what: "the sizes" } }
+  if not tree.most_specific().any(entry => entry.key == 0x13) { fail Wrong { what: "the ends" } }
+  if not (tree.neighbors_above(0x13) is some([root]) and root.key == 0x1) {
+    fail Wrong { what: "the branch's link" }
+  }
+}
+
+fn main() {
+  paths = numbers(0, 5).flat_map(level => numbers(1 << (4 * level), 1 << (4 * level)))
+  var tree = map_of(compare_paths, paths)
+  check_branch(copy tree)
+  _ = measure("a branch", tree, Selection.below(0x13), 4368)
+  few = measure("a leaf's ancestors", tree, Selection.above(0x13579), 4)
+  all = measure("a whole tree", tree, Selection.above_every([]), 69_905)
+  if few * 50 > all { fail TooSlow { what: "a few keys of a tree" } }
+
+  // The catch-all is the newest key, so it's the one that a removal renumbers.
+  tree.put(-1, -1)
+  newest_leaves = numbers(0x1ff00, 256)
+  _ = measure(
+    "the keys beside a catch-all",
+    tree,
+    Selection.above_any(newest_leaves).or_equal(),
+    275,
+  )
+  _ = measure("a catch-all", tree, Selection.below(0x13579), 1)
+  _ = measure("a branch and a catch-all", tree, Selection.below(0x13), 4369)
+  _ = measure("a whole tree and a catch-all", tree, Selection.above_every([]), 69_906)
+
+  _ = measure(
+    "half a chain",
+    map_of(compare_numbers, numbers(0, 5000)),
+    Selection.above(2499),
+    2500,
+  )
+  _ = measure("subsets", map_of(compare_sets, numbers(0, 1 << 11)), Selection.above(0b11), 511)
+}
