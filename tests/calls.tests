@@ -3,7 +3,8 @@
 //
 // A stored function can't use a port or keep a log, so it takes a tested claim to watch its calls.
 
-import pomap { PoMap, Relation }
+import ./model { every_wanted }
+import /pomap { PoMap, Relation, selection_of }
 import /graph/orders { compare_bits, every_extension, every_order }
 
 // A case lists the bits of the stored keys and then of the queries. A key's number is its position.
@@ -49,19 +50,29 @@ type Call =
   | closest_at_or_below
   | between
   | between_inclusive
+  | select
+  | select_closest
+  | remove_selected
 
 const calls_with_bounds: List<Call> = [:between, :between_inclusive]
+const calls_with_selections: List<Call> = [:select, :select_closest, :remove_selected]
+
+// Which of the selections of some given keys a call makes.
+type Choice = Size where it < 8
 
 // Makes one call in one case. Stet also calls this with generated arguments, so it takes positions,
 // which are easy to check. The map has to be made in here, or the claim won't see its comparisons.
-fn examine(family: Size, actual: Size, call: Call) {
+fn examine(family: Size, actual: Size, call: Call, choice: Choice) {
   require family < families.size, actual < families[family].cases.size
 
-  // Some case fits all the answers so far, and has another answer to this question.
+  // Some case fits all the answers so far, and has another answer to this question. For a
+  // selection, only the answers about the same given key count.
   tested claim before ask(first, second) {
     not start_watching called or any case in families[family].cases {
       answer_in(case, first, second) != compare_bits(first.bits, second.bits)
-        and every ask(a, b) returned answer { answer_in(case, a, b) == answer }
+        and every ask(a, b) returned answer {
+          answer_in(case, a, b) == answer or (calls_with_selections.has(call) and b != second)
+        }
     }
   }
 
@@ -74,13 +85,15 @@ fn examine(family: Size, actual: Size, call: Call) {
   var map = PoMap<Key, Size>.new(ask)
   for key in keys[..stored_count] { map.put(key, key.number) }
   start_watching()
-  make_call(edit map, call, keys[stored_count], keys[keys.size - 1])
+  make_call(edit map, call, keys[stored_count..], choice)
 }
 
 // This marks where the call begins, since the claim can't see that `make_call` is under way.
 fn start_watching() {}
 
-fn make_call(edit map: PoMap<Key, Size>, call: Call, key: Key, high: Key) {
+fn make_call(edit map: PoMap<Key, Size>, call: Call, given: [Key], choice: Choice) {
+  (key, high) = (given[0], given[given.size - 1])
+  selection = selection_of(every_wanted([])[choice], given)
   match call {
     :put => map.put(key, 0)
     :remove => map.remove(key)
@@ -94,17 +107,20 @@ fn make_call(edit map: PoMap<Key, Size>, call: Call, key: Key, high: Key) {
     :closest_at_or_below => _ = map.closest_at_or_below(key)
     :between => _ = map.between(key, high)
     :between_inclusive => _ = map.between_inclusive(key, high)
+    :select => _ = map.select(selection)
+    :select_closest => _ = map.select_closest(selection)
+    :remove_selected => map.remove_selected(selection)
   }
 }
 
-fn examine_family(family: Size, calls: [Call]) {
+fn examine_family(family: Size, calls: [Call], choice: Choice = 0) {
   case_count = families[family].cases.size
 
   // Stet is only sure to check a claim on a run's first 1,024 calls, so each family has its own
   // run.
   expect case_count * calls.size <= 1024
   for call in calls {
-    for actual in 0..case_count { examine(family, actual, call) }
+    for actual in 0..case_count { examine(family, actual, call, choice) }
   }
 }
 
@@ -116,4 +132,8 @@ test "a call with one key asks nothing that follows" {
 // The bounds may be in order, reversed, equal or incomparable.
 test "a call with two bounds asks nothing that follows" {
   examine_family(each(with_one_key.size..families.size), [each(calls_with_bounds)])
+}
+
+test "a selection asks nothing that follows from its answers about the same given key" {
+  examine_family(each(0..families.size), [each(calls_with_selections)], each(0..8))
 }

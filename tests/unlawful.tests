@@ -1,7 +1,8 @@
 // A comparison that isn't a partial order may get wrong answers, but it can't damage the map.
 //
-// A map can't be looked at after a panic. So these tests show that a put only panics where a search
-// that can't change the map does, and that no other change ever panics.
+// A map can't be looked at after a panic. So these tests show that a put, or the removal of a
+// selection, only panics where a search that can't change the map does, and that no other change
+// ever panics.
 
 import random
 import runtime
@@ -10,7 +11,8 @@ import tasks
 import /graph/diagram { Diagram, Direction }
 import /graph/orders { compare_bits, every_order }
 import /graph/search
-import /pomap { Entry, PoMap, Relation, diagram_in }
+import /pomap { Entry, PoMap, Relation, diagram_in, selection_of }
+import ./model { Wanted, every_wanted }
 
 // A key that has `lies` gets those answers, by the number of the key that it's compared with.
 data Key { number: Size, bits: u8 = 0, lies: List<Relation> = [] }
@@ -86,6 +88,30 @@ fn check_remove(edit map: KeyMap, key: Key) {
   check_links(map)
 }
 
+// It takes out just what listing gives, or else both of them panic.
+fn check_remove_selected(edit map: KeyMap, wanted: Wanted, given: [Key]) -> Bool {
+  _ = unless_contradicted(() => map.select_closest(selection_of(wanted, given)).size)
+  listed = unless_contradicted(() => {
+    map.select(selection_of(wanted, given)).map(entry => (entry.key.number, copy entry.value))
+  })
+
+  outcome = unless_contradicted(() => {
+    var changed = copy map
+    removed = changed.remove_selected(selection_of(wanted, given))
+    (changed, removed.map(item => (item.key.number, item.value)))
+  })
+
+  expect (outcome is none) == (listed is none)
+  (changed, removed) = outcome else return false
+
+  var expected = contents(map)
+  for (number, value) in removed { expect expected.swap_remove(number) == value }
+  expect listed == removed and contents(changed) == expected
+  map = changed
+  check_links(map)
+  true
+}
+
 // Each query ends, and only the closest-key ones may panic.
 fn check_queries(map: KeyMap, key: Key, high: Key) {
   expect map.has(key) == (map.neighbors_above(key) is not none)
@@ -110,6 +136,33 @@ test "a put panics at a contradiction" {
   expect not check_put(edit map, Key { number: 2, lies: [:incomparable, :above] })
 }
 
+// A root, four branches and eight leaves. The leaves are so many that a search for what's below a
+// key starts from the root, and so can meet a contradiction.
+const tree: List<u8> = [0xff, 0x03, 0x0c, 0x30, 0xc0, 1, 2, 4, 8, 16, 32, 64, 128]
+
+test "removing a selection panics at a contradiction, even for its second key" {
+  sim.allow_panics(3)
+
+  // The root is said to be unrelated to the second key, though the keys below it are above that.
+  var map = map_of(tree)
+  liar = Key { number: 14, lies: [Relation.incomparable] + List.filled(12, Relation.above) }
+  wanted = Wanted { is_above: false, keys: [], needs_every: false, counts_equal: true }
+  expect not check_remove_selected(edit map, wanted, [Key { number: 13, bits: 0x03 }, liar])
+}
+
+test "random answers can't make a selection's removal damage a tree" (seed: u16) {
+  sim.allow_panics(24)
+  var rng = random.new(seed)
+  for wanted in every_wanted([]) {
+    var map = map_of(tree)
+    given = List.filled_by(1 + rng.below(3), at => {
+      Key { number: 13 + at, lies: tree.map(_ => Relation.all[rng.below(4)]) }
+    })
+
+    _ = check_remove_selected(edit map, wanted, given)
+  }
+}
+
 test "no answers at all can damage a map of four keys" {
   sim.allow_panics(1000)
   map = map_of(each(every_order(4)))
@@ -118,6 +171,16 @@ test "no answers at all can damage a map of four keys" {
     var grown = copy map, shrunk = copy map
     _ = check_put(edit grown, key)
     check_remove(edit shrunk, key)
+  }
+}
+
+test "no answers at all can make a selection's removal damage a map of four keys" {
+  map = map_of(each(every_order(4)))
+  is_above = each(false, true)
+  for lies in every_list_of_answers(4) {
+    var shrunk = copy map
+    wanted = Wanted { is_above, keys: [], needs_every: false, counts_equal: true }
+    _ = check_remove_selected(edit shrunk, wanted, [Key { number: 4, lies }])
   }
 }
 
@@ -134,6 +197,9 @@ test "a map survives many calls that are sometimes lied to" (seed: u16) {
     key = Key { number, bits, lies }
     keys.push(key)
     check_queries(map, try rng.choice(keys), key)
+    given = [try rng.choice(keys), key].first_items(rng.below(3))
+    var shrunk = copy map
+    _ = check_remove_selected(edit shrunk, try rng.choice(every_wanted([])), given)
     if number % 4 == 3 { check_remove(edit map, key) } else { _ = check_put(edit map, key) }
   }
 }
