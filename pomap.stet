@@ -243,6 +243,7 @@ pub fn PoMap.between_inclusive(self, low: K, high: K) -> List<Entry<K, V>> {
 // are above it, and if they're below, before any that are below it.
 pub fn PoMap.select(self, selection: Selection<K>) -> List<Entry<K, V>> {
   from self
+  claim @are_selected(result, selection)
 
   @entries_at(@selected_nodes(selection))
 }
@@ -251,11 +252,20 @@ pub fn PoMap.select(self, selection: Selection<K>) -> List<Entry<K, V>> {
 // those, they're the ones with no selected key below them, and the reverse if they're below.
 pub fn PoMap.select_closest(self, selection: Selection<K>) -> List<Entry<K, V>> {
   from self
+  claim @are_closest_selected(result, selection)
 
-  nodes = search.select_closest(@diagram, selection.rule, selection.keys.size, (node, query) => {
-    @relation_of(node, selection.keys[query])
-  })
+  rule = selection.rule
 
+  // The search gives just these, so there's no need to walk the rest.
+  if selection.keys is [key] {
+    found = @closest_nodes(key, rule.side, rule.bounds)
+    proof search.answer_is_closest_selected(rule, found)
+    return @entries_at(found)
+  }
+
+  selected = @fitting(selection).keys()
+  nodes = search.nearest(@diagram, rule.side, selected)
+  proof search.nearest_are_closest_selected(rule, selected, nodes)
   @entries_at(nodes)
 }
 
@@ -304,8 +314,17 @@ fn PoMap.closest(self, key: K, side: Direction, bounds: Bounds) -> List<Entry<K,
   from self
   claim @are_closest(result, key, side, bounds)
 
-  nodes = search.closest(@diagram, side, bounds, node => @relation_of(node, key))
-  @entries_at(nodes)
+  @entries_at(@closest_nodes(key, side, bounds))
+}
+
+fn PoMap.closest_nodes(self, key: K, side: Direction, bounds: Bounds) -> List<Size> {
+  claim every points: List<Point> {
+    every query: Point {
+      if @is_lawful(points, key, query) { is_answer(points, query, side, bounds, result) }
+    }
+  }
+
+  search.closest(@diagram, side, bounds, node => @relation_of(node, key))
 }
 
 fn PoMap.linked_to(self, key: K, side: Direction) -> List<Entry<K, V>>? {
@@ -349,9 +368,70 @@ fn PoMap.nodes_between(self, low: K, high: K, bounds: Bounds) -> List<Size> {
 }
 
 fn PoMap.selected_nodes(self, selection: Selection<K>) -> List<Size> {
-  search.select(@diagram, selection.rule, selection.keys.size, (node, query) => {
-    @relation_of(node, selection.keys[query])
-  })
+  claim every points: List<Point> {
+    every queries: List<Point> {
+      if @is_lawful_for(points, selection, queries) {
+        search.are_selected(points, queries, selection.rule, result)
+      }
+    }
+  }
+
+  region = @fitting(selection)
+  proof search.selection_includes_all_past(selection.rule, region.keys())
+  search.nearest_first(@diagram, selection.rule.side, region)
+}
+
+// The selected nodes. Only the search for each given key's closest nodes makes comparisons, and
+// whatever those answer, all that's beyond a selected node is selected too.
+fn PoMap.fitting(self, selection: Selection<K>) -> Set<Size> {
+  claim @are_fitting(result, selection, selection.keys.size)
+
+  match selection.rule.quantifier {
+    :any_one => @fitting_any(selection)
+    :every_one => @fitting_every(selection)
+  }
+}
+
+fn PoMap.fitting_any(self, selection: Selection<K>) -> Set<Size> {
+  claim if selection.rule.quantifier is :any_one {
+    @are_fitting(result, selection, selection.keys.size)
+  }
+
+  rule = selection.rule
+  var starts = Set<Size>()
+  for at, key in selection.keys {
+    invariant if rule.quantifier is :any_one { @lead_to_fitting(starts.keys(), selection, at) }
+
+    spec earlier = starts.keys()
+    found = @closest_nodes(key, rule.side, rule.bounds)
+    starts.extend(found)
+    proof search.closest_lead_to_all(rule, found)
+    proof search.starts_add_up(earlier, found, starts.keys(), rule.side)
+    proof search.one_more_query(rule, at)
+  }
+
+  search.at_or_beyond(@diagram, starts.keys(), rule.side)
+}
+
+fn PoMap.fitting_every(self, selection: Selection<K>) -> Set<Size> {
+  claim if selection.rule.quantifier is :every_one {
+    @are_fitting(result, selection, selection.keys.size)
+  }
+
+  if selection.keys.is_empty() { return Set.of(List.filled_by(@size(), node => Size(node))) }
+  rule = selection.rule
+  var common = Set<Size>()
+  for at, key in selection.keys {
+    invariant if rule.quantifier is :every_one and at > 0 { @are_fitting(common, selection, at) }
+
+    found = @closest_nodes(key, rule.side, rule.bounds)
+    proof search.closest_lead_to_all(rule, found)
+    reached = search.at_or_beyond(@diagram, found, rule.side)
+    if at == 0 { common = reached } else { common.retain_all(reached) }
+    if common.is_empty() { break }
+  }
+
+  common
 }
 
 fn PoMap.relation_of(self, node: Size, key: K) -> Relation { @compare(@items[node].key, key) }
@@ -462,6 +542,79 @@ internal spec fn PoMap.are_between(
             @are_entries_at(entries, nodes)
               and search.are_between(points, low_point, high_point, bounds, nodes)
           }
+        }
+      }
+    }
+  }
+}
+
+// The same as `is_lawful`, for each of a selection's given keys.
+internal spec fn PoMap.is_lawful_for(
+  self,
+  points: [Point],
+  selection: Selection<K>,
+  queries: [Point],
+) -> Bool {
+  @items.size == points.size
+    and @diagram.draws(points)
+    and search.all_differ(points)
+    and selection.keys.size == queries.size
+    and every i in 0..queries.size { @is_lawful(points, selection.keys[i], queries[i]) }
+}
+
+// These are the nodes that the first `count` of the given keys select.
+spec fn PoMap.are_fitting(self, nodes: Set<Size>, selection: Selection<K>, count: Size) -> Bool {
+  every points: List<Point> {
+    every queries: List<Point> {
+      if @is_lawful_for(points, selection, queries) and count <= queries.size {
+        every node: Size {
+          nodes.has(node) == search.is_selected(points, queries[..count], selection.rule, node)
+        }
+      }
+    }
+  }
+}
+
+// Those nodes are the starts, and all that's past them.
+spec fn PoMap.lead_to_fitting(self, starts: [Size], selection: Selection<K>, count: Size) -> Bool {
+  every points: List<Point> {
+    every queries: List<Point> {
+      if @is_lawful_for(points, selection, queries) and count <= queries.size {
+        every node: Size {
+          search.is_at_or_past(points, starts, selection.rule.side, node)
+            == search.is_selected(points, queries[..count], selection.rule, node)
+        }
+      }
+    }
+  }
+}
+
+// The entries are those of every selected key, once each and nearest first, and no others.
+internal spec fn PoMap.are_selected(self, entries: [Entry<K, V>], selection: Selection<K>) -> Bool {
+  every points: List<Point> {
+    every queries: List<Point> {
+      if @is_lawful_for(points, selection, queries) {
+        any nodes: List<Size> {
+          @are_entries_at(entries, nodes)
+            and search.are_selected(points, queries, selection.rule, nodes)
+        }
+      }
+    }
+  }
+}
+
+// The entries are those of every closest selected key, once each, and no others.
+internal spec fn PoMap.are_closest_selected(
+  self,
+  entries: [Entry<K, V>],
+  selection: Selection<K>,
+) -> Bool {
+  every points: List<Point> {
+    every queries: List<Point> {
+      if @is_lawful_for(points, selection, queries) {
+        any nodes: List<Size> {
+          @are_entries_at(entries, nodes)
+            and search.are_closest_selected(points, queries, selection.rule, nodes)
         }
       }
     }

@@ -11,8 +11,8 @@ import ./graph/diagram { Direction, has_no_repeats, swap_removed }
 import ./graph/order {
   Point, is_direct, is_partial_order, point_of, points_stand_for_keys, true_relation,
 }
-import ./graph/search { Bounds }
-import ./pomap { Entry, Item, PoMap, Relation }
+import ./graph/search { Bounds, Quantifier, Rule }
+import ./pomap { Entry, Item, PoMap, Relation, Selection }
 
 pub type Table = Map<(Int, Int), Relation>
 pub type IntMap = PoMap<Int, Int>
@@ -159,6 +159,62 @@ pub fn between(map: IntMap, low: Int, high: Int, bounds: Bounds) -> List<IntEntr
 
   proof has_points(map, low, high)
   if bounds is :inclusive { map.between_inclusive(low, high) } else { map.between(low, high) }
+}
+
+// These are all the ways to describe a selection.
+pub data Wanted { side: Direction, keys: List<Int>, quantifier: Quantifier, bounds: Bounds }
+
+fn Wanted.selection(self) -> Selection<Int> {
+  claim describes(result, self)
+
+  exclusive = match (@side, @quantifier) {
+    (:up, :any_one) => if @keys is [key] {
+      Selection.above(key)
+    } else {
+      Selection.above_any(@keys)
+    }
+    (:down, :any_one) => if @keys is [key] {
+      Selection.below(key)
+    } else {
+      Selection.below_any(@keys)
+    }
+    (:up, :every_one) => Selection.above_every(@keys)
+    (:down, :every_one) => Selection.below_every(@keys)
+  }
+
+  if @bounds is :inclusive { exclusive.or_equal() } else { exclusive }
+}
+
+// A selection gives every key that fits and no other, nearest first.
+pub fn select(map: IntMap, wanted: Wanted) -> List<IntEntry> {
+  from map
+  claim terminates
+  claim before search.contradiction() { not is_valid(map) }
+  claim before search.went_in_a_circle() { not is_valid(map) }
+  claim if is_valid(map) { lists_selected(map, result, wanted) } by {
+    selected_are_listed(map, result, wanted.selection(), wanted)
+  }
+
+  selection = wanted.selection()
+  proof selection_has_points(map, selection, wanted)
+  map.select(selection)
+}
+
+// Its closest entries are all of those that have no other on their near side.
+pub fn select_closest(map: IntMap, wanted: Wanted) -> List<IntEntry> {
+  from map
+  claim terminates
+  claim before search.contradiction() { not is_valid(map) }
+  claim before search.went_in_a_circle() { not is_valid(map) }
+  claim if is_valid(map) {
+    lists(map, result, stored => is_closest_selected(map, stored, wanted))
+  } by {
+    closest_selected_are_listed(map, result, wanted.selection(), wanted)
+  }
+
+  selection = wanted.selection()
+  proof selection_has_points(map, selection, wanted)
+  map.select_closest(selection)
 }
 
 // The ends are the keys that have no other beyond them.
@@ -334,5 +390,38 @@ spec fn is_between(map: IntMap, stored: Int, low: Int, high: Int, bounds: Bounds
 spec fn is_end(map: IntMap, stored: Int, side: Direction) -> Bool {
   every item in map.items {
     map.compare(item.key, stored) != if side is :up { Relation.above } else { :below }
+  }
+}
+
+// What the comparison says of a key that's on the wanted side of another.
+spec fn Wanted.relation(self) -> Relation {
+  if @side is :up { :above } else { :below }
+}
+
+spec fn Wanted.accepts(self, relation: Relation) -> Bool {
+  relation == @relation() or (@bounds is :inclusive and relation is :equal)
+}
+
+spec fn is_selected(compare: fn(Int, Int) -> Relation, key: Int, wanted: Wanted) -> Bool {
+  match wanted.quantifier {
+    :every_one => every given in wanted.keys { wanted.accepts(compare(key, given)) }
+    :any_one => any given in wanted.keys { wanted.accepts(compare(key, given)) }
+  }
+}
+
+// No key comes after one that's on the wanted side of it.
+spec fn lists_selected(map: IntMap, entries: [IntEntry], wanted: Wanted) -> Bool {
+  lists(map, entries, stored => is_selected(map.compare, stored, wanted))
+    and every later in 0..entries.size {
+      every earlier in 0..later {
+        map.compare(entries[earlier].key, entries[later].key) != wanted.relation()
+      }
+    }
+}
+
+spec fn is_closest_selected(map: IntMap, stored: Int, wanted: Wanted) -> Bool {
+  is_selected(map.compare, stored, wanted) and every item in map.items {
+    not (is_selected(map.compare, item.key, wanted)
+      and map.compare(stored, item.key) == wanted.relation())
   }
 }

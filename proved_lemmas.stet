@@ -2,22 +2,29 @@
 
 part of proved
 
-// The point of a stored key, or of one of a call's two queries.
-spec fn point(map: IntMap, low: Int, high: Int, key: Int) -> Point {
+// The point of a stored key, or of one that a call is given.
+spec fn point(map: IntMap, given: [Int], key: Int) -> Point {
   opaque
 
-  point_of(map.compare, map.items.map(item => item.key) + [low, high], key)
+  point_of(map.compare, map.items.map(item => item.key) + given, key)
 }
 
-spec fn points(map: IntMap, low: Int, high: Int) -> [Point] {
+spec fn points(map: IntMap, given: [Int]) -> [Point] {
   opaque
 
   claim result.size == map.items.size
-  claim every i in 0..result.size {
-    identical(result[i], point(map, low, high, map.items[i].key))
-  }
+  claim every i in 0..result.size { identical(result[i], point(map, given, map.items[i].key)) }
 
-  map.items.map(item => point(map, low, high, item.key))
+  map.items.map(item => point(map, given, item.key))
+}
+
+spec fn queries(map: IntMap, given: [Int]) -> [Point] {
+  opaque
+
+  claim result.size == given.size
+  claim every i in 0..result.size { identical(result[i], point(map, given, given[i])) }
+
+  given.map(key => point(map, given, key))
 }
 
 // The stored keys are related to each other just as the points are.
@@ -53,11 +60,45 @@ proof fn valid_by_points(map: IntMap, stored: [Point]) {
   prove if is_valid(map) { map.diagram.draws(stored) }
 }
 
+// A valid map's keys, and any that a call is given, are related just as their points are.
+proof fn has_points_for(map: IntMap, given: [Int]) {
+  spec stored = points(map, given)
+
+  claim if is_valid(map) {
+    is_partial_order(map.compare)
+      and are_points_of(map, stored)
+      and map.diagram.draws(stored)
+      and search.all_differ(stored)
+      and every i in 0..given.size {
+        is_point_of(map, stored, given[i], point(map, given, given[i]))
+          and every j in 0..given.size {
+            map.compare(given[i], given[j])
+              == true_relation(point(map, given, given[i]), point(map, given, given[j]))
+          }
+      }
+  } by {
+    spec keys = map.items.map(item => item.key) + given
+    spec size = map.items.size
+    prove every i in 0..keys.size {
+      every j in 0..keys.size {
+        map.compare(keys[i], keys[j])
+          == true_relation(point(map, given, keys[i]), point(map, given, keys[j]))
+      }
+    } by {
+      points_stand_for_keys(map.compare, keys, i, j)
+    }
+
+    prove every i in 0..size { keys[i] == map.items[i].key }
+    prove every i in 0..given.size { keys[size + i] == given[i] }
+    valid_by_points(map, stored)
+  }
+}
+
 // A valid map meets the conditions of the claims in pomap.stet, whatever a call's keys are.
 proof fn has_points(map: IntMap, low: Int, high: Int) {
-  spec stored = points(map, low, high)
-  spec low_point = point(map, low, high, low)
-  spec high_point = point(map, low, high, high)
+  spec stored = points(map, [low, high])
+  spec low_point = point(map, [low, high], low)
+  spec high_point = point(map, [low, high], high)
 
   claim if is_valid(map) {
     is_partial_order(map.compare)
@@ -66,19 +107,9 @@ proof fn has_points(map: IntMap, low: Int, high: Int) {
       and is_point_of(map, stored, high, high_point)
       and map.is_lawful_between(stored, low, low_point, high, high_point)
   } by {
-    spec keys = map.items.map(item => item.key) + [low, high]
-    spec size = map.items.size
-    prove every i in 0..keys.size {
-      every j in 0..keys.size {
-        map.compare(keys[i], keys[j])
-          == true_relation(point(map, low, high, keys[i]), point(map, low, high, keys[j]))
-      }
-    } by {
-      points_stand_for_keys(map.compare, keys, i, j)
-    }
-
-    prove keys[size] == low and keys[size + 1] == high
-    valid_by_points(map, stored)
+    spec given = [low, high]
+    has_points_for(map, given)
+    prove given[0] == low and given[1] == high
   }
 }
 
@@ -88,7 +119,7 @@ proof fn empty_is_valid(map: IntMap) {
 }
 
 proof fn same_keys_are_valid(before: IntMap, after: IntMap, key: Int) {
-  spec stored = points(before, key, key)
+  spec stored = points(before, [key, key])
 
   claim if is_valid(before)
       and identical(after.compare, before.compare)
@@ -103,12 +134,12 @@ proof fn same_keys_are_valid(before: IntMap, after: IntMap, key: Int) {
 }
 
 proof fn adding_is_valid(before: IntMap, after: IntMap, key: Int) {
-  spec query = point(before, key, key, key)
-  spec stored = points(before, key, key) + [query]
+  spec query = point(before, [key, key], key)
+  spec stored = points(before, [key, key]) + [query]
 
   claim if is_valid(before)
       and identical(after.compare, before.compare)
-      and search.is_match(points(before, key, key), query, none)
+      and search.is_match(points(before, [key, key]), query, none)
       and after.diagram.draws(stored)
       and after.items.size == before.items.size + 1
       and identical(after.items[..before.items.size], before.items)
@@ -126,11 +157,11 @@ proof fn removing_is_valid(before: IntMap, after: IntMap, key: Int) {
         and identical(after.compare, before.compare)
         and node < before.items.size
         and identical(after.items, swap_removed(before.items, node))
-        and after.diagram.draws(swap_removed(points(before, key, key), node)) {
+        and after.diagram.draws(swap_removed(points(before, [key, key]), node)) {
       is_valid(after)
     }
   } by {
-    spec stored = swap_removed(points(before, key, key), node)
+    spec stored = swap_removed(points(before, [key, key]), node)
     has_points(before, key, key)
     prove search.all_differ(stored)
     valid_by_points(after, stored)
@@ -152,8 +183,8 @@ proof fn nodes_are_listed(
 }
 
 proof fn stored_is_matched(map: IntMap, key: Int) {
-  spec stored = points(map, key, key)
-  spec query = point(map, key, key, key)
+  spec stored = points(map, [key, key])
+  spec query = point(map, [key, key], key)
 
   claim if is_valid(map) {
     stores(map, key) == not search.is_match(stored, query, none) and every node: Size {
@@ -175,8 +206,8 @@ proof fn closest_are_listed(
   require is_valid(map), map.are_closest(entries, key, side, bounds)
   claim lists_closest(map, entries, key, side, bounds)
 
-  spec stored = points(map, key, key)
-  spec query = point(map, key, key, key)
+  spec stored = points(map, [key, key])
+  spec query = point(map, [key, key], key)
   has_points(map, key, key)
   stored_is_matched(map, key)
   prove every node: Size {
@@ -205,9 +236,9 @@ proof fn between_are_listed(map: IntMap, entries: [IntEntry], low: Int, high: In
   require is_valid(map), map.are_between(entries, low, high, bounds)
   claim lists_between(map, entries, low, high, bounds)
 
-  spec stored = points(map, low, high)
-  spec low_point = point(map, low, high, low)
-  spec high_point = point(map, low, high, high)
+  spec stored = points(map, [low, high])
+  spec low_point = point(map, [low, high], low)
+  spec high_point = point(map, [low, high], high)
   has_points(map, low, high)
   prove every nodes: List<Size> {
     if map.are_entries_at(entries, nodes)
@@ -223,7 +254,7 @@ proof fn ends_are_listed(map: IntMap, entries: [IntEntry], side: Direction) {
   require is_valid(map), map.are_ends(entries, side)
   claim lists(map, entries, other => is_end(map, other, side))
 
-  spec stored = points(map, 0, 0)
+  spec stored = points(map, [0, 0])
   has_points(map, 0, 0)
   prove every nodes: List<Size> {
     if map.are_entries_at(entries, nodes) and search.are_ends(stored, side, nodes) {
@@ -231,6 +262,86 @@ proof fn ends_are_listed(map: IntMap, entries: [IntEntry], side: Direction) {
     }
   } by {
     nodes_are_listed(map, entries, nodes, other => is_end(map, other, side))
+  }
+}
+
+// The selection is the one that's wanted.
+spec fn describes(selection: Selection<Int>, wanted: Wanted) -> Bool {
+  selection.rule == Rule { side: wanted.side, quantifier: wanted.quantifier, bounds: wanted.bounds }
+    and selection.keys.size == wanted.keys.size
+    and every i in 0..wanted.keys.size { selection.keys[i] == wanted.keys[i] }
+}
+
+proof fn selection_has_points(map: IntMap, selection: Selection<Int>, wanted: Wanted) {
+  require describes(selection, wanted)
+
+  spec stored = points(map, wanted.keys)
+  spec given = queries(map, wanted.keys)
+
+  claim if is_valid(map) {
+    are_points_of(map, stored)
+      and map.is_lawful_for(stored, selection, given)
+      and every node: Size {
+        search.is_selected(stored, given, selection.rule, node)
+          == (node < map.items.size and is_selected(map.compare, map.items[node].key, wanted))
+      }
+  } by {
+    has_points_for(map, wanted.keys)
+    prove every node: Size {
+      every i in 0..given.size {
+        search.is_within(stored, given[i], wanted.side, wanted.bounds, node)
+          == (node < map.items.size
+            and wanted.accepts(map.compare(map.items[node].key, wanted.keys[i])))
+      }
+    }
+  }
+}
+
+proof fn selected_are_listed(
+  map: IntMap,
+  entries: [IntEntry],
+  selection: Selection<Int>,
+  wanted: Wanted,
+) {
+  require is_valid(map), describes(selection, wanted), map.are_selected(entries, selection)
+  claim lists_selected(map, entries, wanted)
+
+  spec stored = points(map, wanted.keys)
+  selection_has_points(map, selection, wanted)
+  prove every nodes: List<Size> {
+    if map.are_entries_at(entries, nodes)
+        and search.are_selected(stored, queries(map, wanted.keys), selection.rule, nodes) {
+      lists_selected(map, entries, wanted)
+    }
+  } by {
+    nodes_are_listed(map, entries, nodes, other => is_selected(map.compare, other, wanted))
+  }
+}
+
+proof fn closest_selected_are_listed(
+  map: IntMap,
+  entries: [IntEntry],
+  selection: Selection<Int>,
+  wanted: Wanted,
+) {
+  require is_valid(map), describes(selection, wanted), map.are_closest_selected(entries, selection)
+  claim lists(map, entries, other => is_closest_selected(map, other, wanted))
+
+  spec stored = points(map, wanted.keys)
+  spec given = queries(map, wanted.keys)
+  selection_has_points(map, selection, wanted)
+  prove every node: Size {
+    search.is_closest_selected(stored, given, selection.rule, node)
+      == (node < stored.size and is_closest_selected(map, map.items[node].key, wanted))
+  }
+
+  prove every nodes: List<Size> {
+    if map.are_entries_at(entries, nodes)
+        and search.are_closest_selected(stored, given, selection.rule, nodes) {
+      lists(map, entries, other => is_closest_selected(map, other, wanted))
+    }
+  } by {
+    nodes_are_listed(map, entries, nodes, other => is_closest_selected(map, other, wanted))
   }
 }
 

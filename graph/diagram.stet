@@ -497,6 +497,17 @@ pub spec fn are_neighbors(keys: [Point], node: Size, above: [Size], below: [Size
     and every other: Size { below.has(other) == is_direct(keys, other, node) }
 }
 
+// Whether these are keys' nodes, and all that's on one side of any of them is among them too.
+pub spec fn includes_all_past(keys: [Point], side: Direction, nodes: [Size]) -> Bool {
+  every node: Size {
+    if nodes.has(node) {
+      node < keys.size and every other: Size {
+        if is_past(keys, node, side, other) { nodes.has(other) }
+      }
+    }
+  }
+}
+
 // What's left of a list after a swap_remove.
 pub spec fn swap_removed<T: Exact>(items: [T], removed: Size) -> [T] {
   if removed >= items.size { return items }

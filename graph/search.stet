@@ -1,10 +1,11 @@
 // Finds where a query belongs among a diagram's nodes, with no comparison whose answer already
 // follows. Each search takes a function that says how a node relates to the query.
 
-part selections, search_proofs
+part selections, search_proofs, selection_proofs
 
 import ./diagram {
-  Diagram, Direction, are_neighbors, first_step, has_no_repeats, is_past, room_past,
+  Diagram, Direction, are_neighbors, first_step, has_no_repeats, is_past, is_past_any, room_past,
+  includes_all_past,
 }
 import ./order { Point, is_below, is_direct, true_relation }
 import ./relation { Relation }

@@ -1,5 +1,5 @@
-// Finds all of the nodes on one side of some queries, which are numbered from 0. Only the search
-// for each query's closest nodes makes comparisons, since the links lead from those to the rest.
+// Follows the links from a query's closest nodes to the rest on that side. Nothing here makes a
+// comparison.
 
 part of search
 
@@ -9,80 +9,88 @@ pub type Quantifier = every_one | any_one
 // Which nodes a selection wants, given its queries.
 pub data Rule { side: Direction, quantifier: Quantifier, bounds: Bounds }
 
-// The nodes that fit the rule, nearest first. `relation_of` takes a node and a query.
-pub fn select(
-  diagram: Diagram,
-  rule: Rule,
-  query_count: Size,
-  relation_of: fn(Size, Size) -> Relation,
-) -> List<Size> {
-  nearest_first(diagram, rule.side, fitting(diagram, rule, query_count, relation_of))
-}
-
-// The nodes that fit the rule, and aren't beyond another that does.
-pub fn select_closest(
-  diagram: Diagram,
-  rule: Rule,
-  query_count: Size,
-  relation_of: fn(Size, Size) -> Relation,
-) -> List<Size> {
-  // The search gives just these, so there's no need to walk the rest.
-  if query_count == 1 { return closest_to(diagram, rule, 0, relation_of) }
-
-  nodes = fitting(diagram, rule, query_count, relation_of).keys()
-  farther = diagram.beyond_any(nodes, rule.side)
-  nodes.filter(node => not farther.has(node))
-}
-
-// The nodes that fit the rule. Whatever the comparison answers, all that's beyond one of them is
-// one of them too.
-fn fitting(
-  diagram: Diagram,
-  rule: Rule,
-  query_count: Size,
-  relation_of: fn(Size, Size) -> Relation,
-) -> Set<Size> {
-  match rule.quantifier {
-    :any_one => {
-      var starts = Set<Size>()
-      for query in 0..query_count { starts.extend(closest_to(diagram, rule, query, relation_of)) }
-      at_or_beyond(diagram, starts.keys(), rule.side)
-    }
-    :every_one => {
-      if query_count == 0 {
-        return Set.of(List.filled_by(diagram.size(), node => Size(node)))
-      }
-
-      var common = at_or_beyond(diagram, closest_to(diagram, rule, 0, relation_of), rule.side)
-      for query in 1..query_count {
-        if common.is_empty() { break }
-        starts = closest_to(diagram, rule, query, relation_of)
-        common.retain_all(at_or_beyond(diagram, starts, rule.side))
-      }
-
-      common
+// The starts, and all that's on one side of any of them.
+pub fn at_or_beyond(diagram: Diagram, starts: [Size], side: Direction) -> Set<Size> {
+  claim every keys: List<Point> {
+    every node: Size {
+      if diagram.draws(keys) { result.has(node) == is_at_or_past(keys, starts, side, node) }
     }
   }
-}
 
-fn closest_to(
-  diagram: Diagram,
-  rule: Rule,
-  query: Size,
-  relation_of: fn(Size, Size) -> Relation,
-) -> List<Size> {
-  closest(diagram, rule.side, rule.bounds, node => relation_of(node, query))
-}
-
-fn at_or_beyond(diagram: Diagram, starts: [Size], side: Direction) -> Set<Size> {
   var nodes = diagram.beyond_any(starts, side)
   nodes.extend(starts)
   nodes
 }
 
 // Puts each node before any that are on that side of it. The region has to have all of those.
-fn nearest_first(diagram: Diagram, side: Direction, region: Set<Size>) -> List<Size> {
+pub fn nearest_first(diagram: Diagram, side: Direction, region: Set<Size>) -> List<Size> {
+  claim every keys: List<Point> {
+    if diagram.draws(keys) and includes_all_past(keys, side, region.keys()) {
+      has_no_repeats(result)
+        and is_in_order(keys, side, result)
+        and every node: Size { result.has(node) == region.has(node) }
+    }
+  }
+
+  claim before went_in_a_circle() {
+    not any keys: List<Point> {
+      diagram.draws(keys) and includes_all_past(keys, side, region.keys())
+    }
+  }
+
   // From the near side, a sweep would count a catch-all node's links to the rest of the diagram.
   ends = region.keys().filter(node => diagram.neighbors(node, side).is_empty())
-  sweep(diagram, side, ends, region, _ => relation_on(side)).passed.reversed()
+  spec starts = ends
+  proof can_sweep_region(diagram, side, region, starts)
+  found = sweep(diagram, side, ends, region, _ => relation_on(side))
+  proof whole_region_passes(diagram, side, region, starts, found)
+  found.passed.reversed()
+}
+
+// Those of the nodes that aren't on that side of another.
+pub fn nearest(diagram: Diagram, side: Direction, nodes: [Size]) -> List<Size> {
+  claim every keys: List<Point> {
+    if diagram.draws(keys) and has_no_repeats(nodes) {
+      has_no_repeats(result) and every node: Size {
+        result.has(node) == (nodes.has(node) and not is_past_any(keys, nodes, side, node))
+      }
+    }
+  }
+
+  farther = diagram.beyond_any(nodes, side)
+  nodes.filter(node => not farther.has(node))
+}
+
+// The claims are written in terms of these definitions, which are never compiled.
+
+pub spec fn is_selected(keys: [Point], queries: [Point], rule: Rule, node: Size) -> Bool {
+  node < keys.size and match rule.quantifier {
+    :every_one => every query in queries { is_within(keys, query, rule.side, rule.bounds, node) }
+    :any_one => any query in queries { is_within(keys, query, rule.side, rule.bounds, node) }
+  }
+}
+
+// Whether these are all of the selected keys, once each and nearest first, and no others.
+pub spec fn are_selected(keys: [Point], queries: [Point], rule: Rule, nodes: [Size]) -> Bool {
+  has_no_repeats(nodes)
+    and is_in_order(keys, rule.side, nodes)
+    and every node: Size { nodes.has(node) == is_selected(keys, queries, rule, node) }
+}
+
+pub spec fn is_closest_selected(keys: [Point], queries: [Point], rule: Rule, node: Size) -> Bool {
+  is_selected(keys, queries, rule, node) and every other: Size {
+    not (is_selected(keys, queries, rule, other) and is_past(keys, other, rule.side, node))
+  }
+}
+
+// Whether these are all of the closest selected keys, once each, and no others.
+pub spec fn are_closest_selected(
+  keys: [Point],
+  queries: [Point],
+  rule: Rule,
+  nodes: [Size],
+) -> Bool {
+  has_no_repeats(nodes) and every node: Size {
+    nodes.has(node) == is_closest_selected(keys, queries, rule, node)
+  }
 }

@@ -3,10 +3,10 @@
 // A question is needless if all that are left agree on its answer.
 
 import random
-import /graph/diagram { Diagram, Direction }
+import /graph/diagram { Diagram }
 import /graph/orders { compare_bits, diagram_of, every_order }
 import /graph/relation { Relation }
-import /graph/search { Bounds, Quantifier, Rule }
+import /graph/search { Bounds }
 
 // How each key relates to a query.
 type Answers = List<Relation>
@@ -188,64 +188,5 @@ test "no search of a larger order asks what follows" (seed: u16) {
   bounds = Statement { first: keys.size, second: keys.size + 1, relation: :below }
   with Questions = Judge { keys, queries: [low, query], said: [bounds] } {
     run_between(diagram, :inclusive)
-  }
-}
-
-// Answers as the keys do. The questions are noted in `ask.calls`, and numbered as for a Judge.
-type Witness { keys: List<u8>, queries: List<u8> }
-
-Witness is Questions {
-  fn ask(self, question: Size) -> Relation {
-    compare_bits(@keys[question % @keys.size], @queries[question / @keys.size])
-  }
-}
-
-fn questions_in(call: fn()) -> List<Size> {
-  earlier = Questions.ask.calls.size
-  call()
-  Questions.ask.calls[earlier..].map(each => each.args.question)
-}
-
-// So it asks no more than those searches, and what's shown of them above holds for each given key.
-test "a selection asks only what the closest query would, for each key in turn" (seed: u16) {
-  var rng = random.new(seed)
-  keys = Set.of(List.filled_by(5 + rng.below(30), _ => u8(rng.below(64)))).keys()
-  queries = List.filled_by(rng.below(5), _ => u8(rng.below(64)))
-  diagram = diagram_of(keys)
-  rule = Rule {
-    side: each(Direction.all),
-    quantifier: each(Quantifier.all),
-    bounds: each(Bounds.all),
-  }
-
-  with Questions = Witness { keys, queries } {
-    allowed = questions_in(() => {
-      for query in 0..queries.size {
-        _ = search.closest(
-          diagram,
-          rule.side,
-          rule.bounds,
-          node => Questions.ask(query * keys.size + node),
-        )
-      }
-    })
-
-    expect allowed.starts_with(questions_in(() => {
-      _ = search.select(
-        diagram,
-        rule,
-        queries.size,
-        (node, query) => Questions.ask(query * keys.size + node),
-      )
-    }))
-
-    expect allowed.starts_with(questions_in(() => {
-      _ = search.select_closest(
-        diagram,
-        rule,
-        queries.size,
-        (node, query) => Questions.ask(query * keys.size + node),
-      )
-    }))
   }
 }
