@@ -1,7 +1,7 @@
 // The direct links of a partial order, which are known as its Hasse diagram. A node is a number
 // from 0 up to the diagram's size. Nothing here knows about keys, or can compare them.
 
-part diagram_proofs
+part diagram_proofs, removal_proofs
 
 import ./order { Point, is_below, is_direct }
 
@@ -178,25 +178,123 @@ pub fn Diagram.remove(edit self, removed: Size) {
 // come between two that stay, and no new link is needed. The others are renumbered as in a list's
 // swap_remove of each, in the order that's returned.
 pub fn Diagram.remove_all(edit self, removed: [Size], side: Direction) -> List<Size> {
+  claim if are_nodes(removed, old @nodes.size) {
+    is_discarding_order(result, removed, old @nodes.size)
+  }
+
+  // A diagram of some keys becomes a diagram of the rest.
+  claim every keys: List<Point> {
+    every rest: List<Point> {
+      if (old self).can_remove_all(keys, removed, side)
+          and are_picked(keys, survivors(old @nodes.size, result), rest) {
+        @draws(rest)
+      }
+    }
+  }
+
+  size = @size()
+  spec before = self
+  spec is_fair = @can_cut_off(removed, side)
+    and are_nodes(removed, size)
+    and every node: Size { not @links_up(node, node) }
   @tally(removed, -1)
+  spec tallied = self
+  proof same_links(before, tallied, removed, side)
   @cut_off(removed, side)
-  order = discarding_order(removed, @size())
-  for node in order { @discard(node) }
+  spec cut = self
+  prove if is_fair { cut.has_cut_off(before, removed) }
+  order = discarding_order(removed, size)
+  for at, node in order {
+    invariant if is_fair { @has_kept(cut, survivors(size, order[..at])) }
+
+    spec earlier = self
+    @discard(node)
+    prove if is_fair { @has_kept(cut, survivors(size, order[..at + 1])) } by {
+      discarding_keeps(before, cut, earlier, self, removed, order, at)
+    }
+  }
+
+  prove every keys: List<Point> {
+    every rest: List<Point> {
+      if before.can_remove_all(keys, removed, side)
+          and are_picked(keys, survivors(size, order), rest) {
+        @draws(rest)
+      }
+    }
+  } by {
+    prove is_fair
+    survivors_are_rest(size, order, removed)
+    removing_all_draws(before, cut, self, removed, side, survivors(size, order), keys, rest)
+  }
+
   order
 }
 
 // Takes away all the links of such nodes. Those among them go first, a whole list at a time, since
 // taking them one by one would go through a catch-all node's list for each.
 fn Diagram.cut_off(edit self, removed: [Size], side: Direction) {
-  for node in removed { @nodes[node].toward(side).clear() }
-  for node in removed {
+  claim @nodes.size == old @nodes.size
+  claim if (old self).can_cut_off(removed, side) { @has_cut_off(old self, removed) }
+
+  spec before = self
+  spec is_fair = @can_cut_off(removed, side)
+  for at, node in removed {
+    invariant @has_same_ends(before) and @has_cleared(before, side, removed[..at])
+
+    @nodes[node].toward(side).clear()
+  }
+
+  prove if is_fair { @is_cutting_off(before, removed, side, [], 0, []) } by {
+    clearing_starts_cutting(before, self, removed, side)
+  }
+
+  for at, node in removed {
+    invariant @nodes.size == before.nodes.size
+    invariant if is_fair { @is_cutting_off(before, removed, side, removed[..at], 0, []) }
+
+    spec untouched = self
     behind = @nodes[node].toward(side.opposite()).take()
-    for other in behind { @unlink(other, side, node) }
+    prove if is_fair {
+      @is_cutting_off(before, removed, side, removed[..at + 1], node, behind)
+    } by {
+      taking_goes_on_cutting(before, untouched, self, removed, side, at, behind)
+    }
+
+    for done, other in behind {
+      invariant @nodes.size == before.nodes.size
+      invariant if is_fair {
+        @is_cutting_off(before, removed, side, removed[..at + 1], node, behind[done..])
+      }
+
+      spec linked = self
+      @unlink(other, side, node)
+      prove if is_fair {
+        @is_cutting_off(before, removed, side, removed[..at + 1], node, behind[done + 1..])
+      } by {
+        unlinking_goes_on_cutting(
+          before,
+          linked,
+          self,
+          removed,
+          side,
+          removed[..at + 1],
+          node,
+          behind[done..],
+        )
+      }
+    }
+  }
+
+  prove if is_fair { @has_cut_off(before, removed) } by {
+    cutting_is_complete(before, self, removed, side)
   }
 }
 
 // Takes a removed node out of another's list, unless that has been cleared.
 fn Diagram.unlink(edit self, node: Size, side: Direction, removed: Size) {
+  claim @nodes.size == old @nodes.size
+  claim if (old self).has_no_repeated_link() { @has_unlinked(old self, node, side, removed) }
+
   if @neighbors(node, side).is_empty() { return }
   @tally([node], -1)
   @nodes[node].toward(side).retain(next => next != removed)
@@ -209,9 +307,17 @@ fn Diagram.unlink(edit self, node: Size, side: Direction, removed: Size) {
 // An order in which none of these nodes is renumbered before its turn, and no other node more than
 // once. The last node goes if it's one of them, and otherwise it moves to the lowest one's place.
 fn discarding_order(nodes: [Size], size: Size) -> List<Size> {
+  claim if are_nodes(nodes, size) { is_discarding_order(result, nodes, size) }
+
   var rising = copy nodes, order = List<Size>(), low = 0, high = nodes.size
   rising.sort_by_int(node => node)
+  prove every node: Size { rising.has(node) == nodes.has(node) }
+  prove if are_nodes(nodes, size) { are_nodes(rising, size) and is_rising(rising) }
   while low < high {
+    decreases high - low
+    invariant 0 <= low <= high <= rising.size
+    invariant if are_nodes(nodes, size) { is_ordering(rising, low, high, order, size) }
+
     if rising[high - 1] == size - 1 - order.size {
       high -= 1
       order.push(rising[high])
@@ -505,6 +611,44 @@ pub spec fn includes_all_past(keys: [Point], side: Direction, nodes: [Size]) -> 
         if is_past(keys, node, side, other) { nodes.has(other) }
       }
     }
+  }
+}
+
+pub spec fn Diagram.can_remove_all(self, keys: [Point], removed: [Size], side: Direction) -> Bool {
+  @draws(keys) and has_no_repeats(removed) and includes_all_past(keys, side, removed)
+}
+
+// It has the same nodes, and a swap_remove of each in turn never moves one that's still to come.
+pub spec fn is_discarding_order(order: [Size], nodes: [Size], size: Size) -> Bool {
+  stays_in_place(order, size) and every node: Size { order.has(node) == nodes.has(node) }
+}
+
+pub spec fn stays_in_place(order: [Size], size: Size) -> Bool {
+  has_no_repeats(order) and every at in 0..order.size { order[at] + at < size }
+}
+
+// The former number of each node that's left after a swap_remove of each of these in turn.
+pub spec fn survivors(size: Size, order: [Size]) -> [Size] {
+  last = order.last() else return numbers_below(size)
+  swap_removed(survivors(size, order[..order.size - 1]), last)
+}
+
+spec fn numbers_below(size: Size) -> [Size] {
+  claim result.size == size and every i in 0..size { result[i] == i }
+
+  if size == 0 { [] } else { numbers_below(size - 1) + [Size(size - 1)] }
+}
+
+// Whether `kept` has every node but the removed ones, once each.
+pub spec fn are_rest(kept: [Size], removed: [Size], size: Size) -> Bool {
+  has_no_repeats(kept)
+    and every node: Size { kept.has(node) == (node < size and not removed.has(node)) }
+}
+
+// Whether `picked` has the items at these positions.
+pub spec fn are_picked<T: Exact>(items: [T], positions: [Size], picked: [T]) -> Bool {
+  picked.size == positions.size and every i in 0..picked.size {
+    positions[i] < items.size and identical(picked[i], items[positions[i]])
   }
 }
 

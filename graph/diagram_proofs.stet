@@ -2,7 +2,7 @@
 
 part of diagram
 
-spec fn are_nodes(nodes: [Size], size: Int) -> Bool {
+pub spec fn are_nodes(nodes: [Size], size: Int) -> Bool {
   has_no_repeats(nodes) and every node in nodes { node < size }
 }
 

@@ -1,0 +1,400 @@
+// The lemmas behind the claims on removing several nodes at once.
+
+part of diagram
+
+// Cutting the nodes off
+
+// No link leads out of the removed nodes on that side.
+spec fn Diagram.can_cut_off(self, removed: [Size], side: Direction) -> Bool {
+  @is_tidy() and every node: Size {
+    every next: Size {
+      if removed.has(node) and @leads(node, side, next) { removed.has(next) }
+    }
+  }
+}
+
+spec fn Diagram.has_cut_off(self, before: Diagram, removed: [Size]) -> Bool {
+  @nodes.size == before.nodes.size
+    and @has_tidy_links()
+    and (every lower: Size {
+      every upper: Size {
+        @links_up(lower, upper)
+          == (before.links_up(lower, upper) and not removed.has(lower) and not removed.has(upper))
+      }
+    })
+    and every node: Size { removed.has(node) or @marks_rightly(node) }
+}
+
+proof fn same_links(first: Diagram, second: Diagram, removed: [Size], side: Direction) {
+  require first.nodes == second.nodes, first.has_same_ends(second)
+  claim if first.can_cut_off(removed, side) { second.can_cut_off(removed, side) }
+  claim every lower: Size {
+    every upper: Size {
+      first.links_up(lower, upper) == second.links_up(lower, upper)
+    }
+  }
+}
+
+spec fn Diagram.has_cleared(self, before: Diagram, side: Direction, done: [Size]) -> Bool {
+  every node: Size {
+    @next_to(node, side.opposite()) == before.next_to(node, side.opposite())
+      and if done.has(node) {
+        @next_to(node, side).is_empty()
+      } else {
+        @next_to(node, side) == before.next_to(node, side)
+      }
+  }
+}
+
+// The nodes in `done` have no links left, except that those in `pending` still lead to `current`.
+spec fn Diagram.is_cutting_off(
+  self,
+  before: Diagram,
+  removed: [Size],
+  side: Direction,
+  done: [Size],
+  current: Size,
+  pending: [Size],
+) -> Bool {
+  opaque
+
+  @nodes.size == before.nodes.size
+    and @has_no_repeated_link()
+    and has_no_repeats(pending)
+    and (every node in pending { before.leads(node, side, current) })
+    and (every node: Size {
+      every next: Size {
+        @leads(node, side.opposite(), next)
+          == (before.leads(node, side.opposite(), next) and not done.has(node))
+      }
+    })
+    and (every node: Size {
+      every next: Size {
+        @leads(node, side, next)
+          == (before.leads(node, side, next)
+            and not removed.has(node)
+            and (not done.has(next) or (next == current and pending.has(node))))
+      }
+    })
+    and (every node: Size {
+      @ends(side.opposite()).has(node) == before.ends(side.opposite()).has(node)
+    })
+    and every node: Size {
+      removed.has(node)
+        or @ends(side).has(node) == (node < @nodes.size and @next_to(node, side).is_empty())
+    }
+}
+
+spec fn Diagram.has_unlinked(
+  self,
+  before: Diagram,
+  unlinked: Size,
+  side: Direction,
+  removed: Size,
+) -> Bool {
+  @nodes.size == before.nodes.size
+    and @has_no_repeated_link()
+    and (every node: Size {
+      @next_to(node, side.opposite()) == before.next_to(node, side.opposite())
+        and (node == unlinked or @next_to(node, side) == before.next_to(node, side))
+    })
+    and (every next: Size {
+      @leads(unlinked, side, next) == (before.leads(unlinked, side, next) and next != removed)
+    })
+    and (every node: Size {
+      @ends(side.opposite()).has(node) == before.ends(side.opposite()).has(node)
+    })
+    and every node: Size {
+      @ends(side).has(node)
+        == (before.ends(side).has(node)
+          or (node == unlinked
+            and @next_to(node, side).is_empty()
+            and not before.next_to(node, side).is_empty()))
+    }
+}
+
+proof fn clearing_starts_cutting(
+  before: Diagram,
+  after: Diagram,
+  removed: [Size],
+  side: Direction,
+) {
+  require before.can_cut_off(removed, side),
+    after.has_same_ends(before),
+    after.has_cleared(before, side, removed)
+  claim after.is_cutting_off(before, removed, side, [], 0, [])
+
+  prove every node: Size {
+    before.ends(side).has(node)
+      == (node < before.nodes.size and before.next_to(node, side).is_empty())
+  } by {
+    ends_have_no_neighbors(before, node)
+  }
+}
+
+proof fn taking_goes_on_cutting(
+  before: Diagram,
+  earlier: Diagram,
+  after: Diagram,
+  removed: [Size],
+  side: Direction,
+  at: Int,
+  behind: [Size],
+) {
+  require 0 <= at < removed.size
+
+  spec taken = removed[at]
+
+  require before.has_tidy_links(),
+    earlier.is_cutting_off(before, removed, side, removed[..at], 0, [])
+  require after.has_same_ends(earlier), after.has_cleared(earlier, side.opposite(), [taken])
+  require behind == earlier.next_to(taken, side.opposite())
+
+  claim after.is_cutting_off(before, removed, side, removed[..at + 1], taken, behind)
+
+  prove every node: Size {
+    behind.has(node) == earlier.leads(taken, side.opposite(), node)
+  }
+
+  prove every node: Size {
+    removed[..at + 1].has(node) == (node == taken or removed[..at].has(node))
+  }
+}
+
+proof fn unlinking_goes_on_cutting(
+  before: Diagram,
+  earlier: Diagram,
+  after: Diagram,
+  removed: [Size],
+  side: Direction,
+  done: [Size],
+  current: Size,
+  pending: [Size],
+) {
+  require not pending.is_empty(), done.has(current)
+  require earlier.is_cutting_off(before, removed, side, done, current, pending)
+  require if earlier.has_no_repeated_link() {
+    after.has_unlinked(earlier, pending[0], side, current)
+  }
+
+  claim after.is_cutting_off(before, removed, side, done, current, pending[1..])
+
+  prove every node: Size {
+    pending[1..].has(node) == (pending.has(node) and node != pending[0])
+  }
+
+  prove removed.has(pending[0]) or earlier.leads(pending[0], side, current)
+}
+
+proof fn cutting_is_complete(before: Diagram, after: Diagram, removed: [Size], side: Direction) {
+  require before.can_cut_off(removed, side),
+    after.is_cutting_off(before, removed, side, removed, 0, [])
+  claim after.has_cut_off(before, removed)
+
+  prove every node: Size {
+    every next: Size {
+      after.leads(node, side, next)
+          == (before.leads(node, side, next) and not removed.has(node) and not removed.has(next))
+        and after.leads(next, side.opposite(), node) == after.leads(node, side, next)
+    }
+  }
+
+  prove every lower: Size {
+    every upper: Size {
+      after.leads(lower, :up, upper)
+          == (before.leads(lower, :up, upper) and not removed.has(lower) and not removed.has(upper))
+        and after.leads(upper, :down, lower) == after.leads(lower, :up, upper)
+    }
+  }
+
+  prove after.has_tidy_links()
+  prove every node: Size {
+    if not removed.has(node) { after.marks_rightly(node) }
+  } by {
+    prove before.marks_rightly(node)
+    ends_have_no_neighbors(after, node)
+  }
+}
+
+// Discarding them
+
+spec fn is_rising(nodes: [Size]) -> Bool {
+  every later in 0..nodes.size {
+    every earlier in 0..later { nodes[earlier] < nodes[later] }
+  }
+}
+
+// The order has the nodes outside low..high so far, and those inside are still in their places.
+spec fn is_ordering(rising: [Size], low: Int, high: Int, order: [Size], size: Size) -> Bool {
+  0 <= low <= high <= rising.size
+    and stays_in_place(order, size)
+    and (every node in order { rising.has(node) })
+    and (every i in 0..rising.size { order.has(rising[i]) == (i < low or i >= high) })
+    and every i in low..high { rising[i] + order.size < size }
+}
+
+// The survivors are the other nodes, and one that's low enough is still in its place.
+pub proof fn survivors_stay(size: Size, order: [Size]) {
+  require stays_in_place(order, size)
+
+  spec kept = survivors(size, order)
+
+  decreases order.size
+
+  claim kept.size == size - order.size and are_rest(kept, order, size)
+  claim every node: Size {
+    if node < kept.size and not order.has(node) { kept[node] == node }
+  }
+
+  if order.last() is some(last) {
+    spec earlier = order[..order.size - 1]
+    survivors_stay(size, earlier)
+    prove every node: Size { order.has(node) == (node == last or earlier.has(node)) }
+    prove survivors(size, earlier)[last] == last
+    swap_removed_members(survivors(size, earlier), last)
+  } else {
+    prove every node: Size {
+      if node < size { kept[node] == node and kept.has(node) }
+    }
+  }
+}
+
+proof fn swap_removed_members(nodes: [Size], at: Size) {
+  require at < nodes.size, has_no_repeats(nodes)
+
+  spec rest = swap_removed(nodes, at)
+
+  claim has_no_repeats(rest)
+    and every node: Size { rest.has(node) == (nodes.has(node) and node != nodes[at]) }
+
+  prove every i in 0..nodes.size {
+    if i != at {
+      rest[if i == rest.size { at } else { i }] == nodes[i]
+    }
+  }
+}
+
+pub proof fn survivors_are_rest(size: Size, order: [Size], removed: [Size]) {
+  require is_discarding_order(order, removed, size)
+  claim are_rest(survivors(size, order), removed, size)
+
+  survivors_stay(size, order)
+}
+
+// The next node to go is still in its place.
+pub proof fn next_survivors(size: Size, order: [Size], at: Int) {
+  require stays_in_place(order, size), 0 <= at < order.size
+
+  spec kept = survivors(size, order[..at])
+
+  claim order[at] < kept.size and kept[order[at]] == order[at]
+  claim survivors(size, order[..at + 1]) == swap_removed(kept, order[at])
+
+  survivors_stay(size, order[..at])
+  prove order[..at + 1][..at] == order[..at]
+}
+
+// Node i is what kept[i] was before.
+spec fn Diagram.has_kept(self, before: Diagram, kept: [Size]) -> Bool {
+  size = kept.size
+  @nodes.size == size
+    and @has_tidy_links()
+    and (every lower: Size {
+      every upper: Size {
+        @links_up(lower, upper)
+          == (lower < size and upper < size and before.links_up(kept[lower], kept[upper]))
+      }
+    })
+    and every node: Size {
+      @tops.has(node) == (node < size and before.tops.has(kept[node]))
+        and @bottoms.has(node) == (node < size and before.bottoms.has(kept[node]))
+    }
+}
+
+proof fn discarding_keeps(
+  before: Diagram,
+  cut: Diagram,
+  earlier: Diagram,
+  after: Diagram,
+  removed: [Size],
+  order: [Size],
+  at: Int,
+) {
+  spec size = before.nodes.size
+
+  require cut.has_cut_off(before, removed), every node: Size { not before.links_up(node, node) }
+  require is_discarding_order(order, removed, size), 0 <= at < order.size
+  require earlier.has_kept(cut, survivors(size, order[..at]))
+  require if earlier.can_discard(order[at]) { after.has_discarded(earlier, order[at]) }
+
+  claim after.has_kept(cut, survivors(size, order[..at + 1]))
+
+  next_survivors(size, order, at)
+  prove removed.has(order[at])
+  prove earlier.can_discard(order[at])
+}
+
+// No removed key was between two that are left.
+proof fn direct_after_removing_all(
+  keys: [Point],
+  removed: [Size],
+  side: Direction,
+  kept: [Size],
+  rest: [Point],
+  lower: Size,
+  upper: Size,
+) {
+  require includes_all_past(keys, side, removed),
+    keys.size <= 1 << 56,
+    are_rest(kept, removed, Size(keys.size))
+  require are_picked(keys, kept, rest), lower < rest.size, upper < rest.size
+  claim is_direct(rest, lower, upper) == is_direct(keys, kept[lower], kept[upper])
+
+  prove kept.has(kept[lower]) and kept.has(kept[upper])
+  prove every middle: Size {
+    if is_past(keys, kept[lower], :up, middle) and is_past(keys, middle, :up, kept[upper]) {
+      kept.has(middle) and not is_direct(rest, lower, upper)
+    }
+  }
+}
+
+proof fn removing_all_draws(
+  before: Diagram,
+  cut: Diagram,
+  after: Diagram,
+  removed: [Size],
+  side: Direction,
+  kept: [Size],
+  keys: [Point],
+  rest: [Point],
+) {
+  require before.can_remove_all(keys, removed, side), cut.has_cut_off(before, removed)
+  require after.has_kept(cut, kept),
+    are_rest(kept, removed, before.nodes.size),
+    are_picked(keys, kept, rest)
+  claim after.draws(rest)
+
+  prove every i in 0..kept.size { kept.has(kept[i]) }
+  prove every lower: Size {
+    every upper: Size {
+      if lower < rest.size and upper < rest.size {
+        after.links_up(lower, upper) == is_direct(rest, lower, upper)
+      }
+    }
+  } by {
+    direct_after_removing_all(keys, removed, side, kept, rest, lower, upper)
+  }
+
+  prove every node: Size { after.marks_rightly(node) } by {
+    if node < kept.size {
+      prove cut.marks_rightly(kept[node])
+      prove every other: Size {
+        if cut.links_up(kept[node], other) { kept.has(other) and not after.is_top(node) }
+      }
+
+      prove every other: Size {
+        if cut.links_up(other, kept[node]) { kept.has(other) and not after.is_bottom(node) }
+      }
+    }
+  }
+}
