@@ -5,7 +5,10 @@
 
 pub module
 
-import ./graph/diagram { Diagram, Direction, are_neighbors, swap_removed }
+import ./graph/diagram {
+  Diagram, Direction, are_neighbors, are_picked, are_rest, has_no_repeats, is_discarding_order,
+  next_survivors, survivors, survivors_are_rest, swap_removed,
+}
 import ./graph/order { Point, true_relation }
 import ./graph/relation
 import ./graph/search { Bounds, Quantifier, Rule, is_answer, is_equal, is_match }
@@ -153,15 +156,36 @@ pub fn PoMap.remove(edit self, key: K) -> ignorable V? {
 // Removes the entries that `select` would list, and returns them in that order, with their keys as
 // they were stored. Take care: `above_every` or `below_every` with no keys empties the map.
 pub fn PoMap.remove_selected(edit self, selection: Selection<K>) -> ignorable List<Item<K, V>> {
+  claim identical(@compare, old @compare)
+  claim @has_removed(old self, selection, result)
+
+  spec before = self
   nodes = @selected_nodes(selection)
 
   // The search panics if it meets a contradiction, so nothing may change before it has ended.
   prove identical(self, old self)
   order = @diagram.remove_all(nodes, selection.rule.side)
-  var taken = Map<Size, Item<K, V>>()
-  taken.reserve(nodes.size)
-  for node in order { taken[node] = @items.swap_remove(node) }
-  nodes.map(node => taken.swap_remove(node) else panic("a node was selected twice"))
+  removed = take_all(edit @items, nodes, order)
+  prove every points: List<Point> {
+    every queries: List<Point> {
+      if before.is_lawful_for(points, selection, queries) {
+        search.are_selected(points, queries, selection.rule, nodes)
+          and @has_removed_nodes(
+            before,
+            points,
+            nodes,
+            survivors(before.items.size, order),
+            removed,
+          )
+      }
+    }
+  } by {
+    search.selection_includes_all_past(selection.rule, nodes)
+    prove before.diagram.can_remove_all(points, nodes, selection.rule.side)
+    survivors_are_rest(before.items.size, order, nodes)
+  }
+
+  removed
 }
 
 // The value of the stored key that's equal to `key`. To change it in place, write
@@ -447,6 +471,53 @@ fn PoMap.entries_at(self, nodes: [Size]) -> List<Entry<K, V>> {
   nodes.map(node => @entry(node))
 }
 
+// Takes out the items at some positions, with a swap_remove of each in the given order, and returns
+// them in the order of `positions`.
+fn take_all<T: Owned>(edit items: List<T>, positions: [Size], order: [Size]) -> List<T> {
+  spec size = old items.size
+  spec is_fair = has_no_repeats(positions) and is_discarding_order(order, positions, size)
+
+  claim if is_fair {
+    are_picked(old items, positions, result)
+      and are_picked(old items, survivors(size, order), items)
+  }
+
+  claim before taken_twice() { not is_fair }
+
+  var taken = Map<Size, T>(), found = List<T>()
+  taken.reserve(positions.size)
+  for at, position in order {
+    invariant if is_fair { are_picked(old items, survivors(size, order[..at]), items) }
+    invariant if is_fair { are_held(old items, order[..at], taken) }
+
+    prove if is_fair {
+      position < items.size
+        and identical(items[position], (old items)[position])
+        and survivors(size, order[..at + 1]) == swap_removed(survivors(size, order[..at]), position)
+    } by {
+      next_survivors(size, order, at)
+    }
+
+    taken[position] = items.swap_remove(position)
+  }
+
+  for at, position in positions {
+    invariant if is_fair { are_picked(old items, positions[..at], found) }
+    invariant if is_fair { are_held(old items, positions[at..], taken) }
+
+    prove if is_fair {
+      positions[at..].has(position) and not positions[at + 1..].has(position)
+    }
+
+    found.push(taken.swap_remove(position) else taken_twice())
+  }
+
+  found
+}
+
+// Only a bug could lead here.
+fn taken_twice() -> never { panic("a removal named the same entry twice") }
+
 // The claims are written in terms of these definitions, which are never compiled.
 
 // The stored keys are linked as the points are, and the comparison relates them to `key` as the
@@ -617,6 +688,55 @@ internal spec fn PoMap.are_closest_selected(
             and search.are_closest_selected(points, queries, selection.rule, nodes)
         }
       }
+    }
+  }
+}
+
+// The selected entries have gone and are returned, nearest first. The others are all still there,
+// with exactly their direct links.
+internal spec fn PoMap.has_removed(
+  self,
+  before: PoMap<K, V>,
+  selection: Selection<K>,
+  removed: [Item<K, V>],
+) -> Bool {
+  every points: List<Point> {
+    every queries: List<Point> {
+      if before.is_lawful_for(points, selection, queries) {
+        any nodes: List<Size> {
+          any kept: List<Size> {
+            search.are_selected(points, queries, selection.rule, nodes)
+              and @has_removed_nodes(before, points, nodes, kept, removed)
+          }
+        }
+      }
+    }
+  }
+}
+
+internal spec fn PoMap.has_removed_nodes(
+  self,
+  before: PoMap<K, V>,
+  points: [Point],
+  nodes: [Size],
+  kept: [Size],
+  removed: [Item<K, V>],
+) -> Bool {
+  are_rest(kept, nodes, before.items.size)
+    and are_picked(before.items, nodes, removed)
+    and are_picked(before.items, kept, @items)
+    and every rest: List<Point> {
+      if are_picked(points, kept, rest) { @diagram.draws(rest) }
+    }
+}
+
+// Whether `taken` has the item at each of these positions.
+spec fn are_held<T: Owned>(items: [T], positions: [Size], taken: Map<Size, T>) -> Bool {
+  every position: Size {
+    if positions.has(position) {
+      position < items.size
+        and taken.get(position) is some(item)
+        and identical(item, items[position])
     }
   }
 }

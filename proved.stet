@@ -7,7 +7,7 @@
 
 part proved_lemmas
 
-import ./graph/diagram { Direction, has_no_repeats, swap_removed }
+import ./graph/diagram { Direction, are_picked, has_no_repeats, swap_removed }
 import ./graph/order {
   Point, is_direct, is_partial_order, point_of, points_stand_for_keys, true_relation,
 }
@@ -24,43 +24,49 @@ fn look_up(first: Int, second: Int, table: Table) -> Relation {
 }
 
 // These are all the ways to change a map.
+pub type Step = change(Change) | remove_selected(Wanted)
 pub data Change { key: Int, action: Action }
 pub type Action = put(Int) | remove | edit_in_place(Int)
 
 // Any map that a user can build is valid, so the claims on the queries below apply to it.
-pub fn build(table: Table, changes: [Change]) -> IntMap {
+pub fn build(table: Table, steps: [Step]) -> IntMap {
   claim terminates
+  claim before pomap.taken_twice() { not is_order(table) }
   claim before search.contradiction() { not is_order(table) }
   claim before search.went_in_a_circle() { not is_order(table) }
   claim is_ordered_by(result, table)
   claim if is_order(table) {
-    is_valid(result) and every key: Int { holds(result, key, value_after(table, changes, key)) }
+    is_valid(result) and every key: Int { holds(result, key, value_after(table, steps, key)) }
   }
 
   var map = IntMap.new(look_up(_, _, table))
   proof empty_is_valid(map)
-  for at, change in changes {
+  for at, step in steps {
     invariant is_ordered_by(map, table)
     invariant if is_order(table) {
-      is_valid(map) and every key: Int { holds(map, key, value_after(table, changes[..at], key)) }
+      is_valid(map) and every key: Int { holds(map, key, value_after(table, steps[..at], key)) }
     }
 
     spec before = map
-    _ = apply(edit map, change)
-    proof values_follow_changes(table, changes[..at + 1], before, map)
+    match step {
+      :change(change) => _ = apply(edit map, change)
+      :remove_selected(wanted) => _ = remove_selected(edit map, wanted)
+    }
+
+    proof values_follow_steps(table, steps[..at + 1], before, map)
   }
 
   map
 }
 
 // A value stays under its key until it's replaced or removed, whatever happens to the other keys.
-pub fn get_after(table: Table, changes: [Change], key: Int) -> Int? {
+pub fn get_after(table: Table, steps: [Step], key: Int) -> Int? {
   claim terminates
   claim never uses search.contradiction except [build]
   claim before search.went_in_a_circle() { not is_order(table) }
-  claim if is_order(table) { result == value_after(table, changes, key) }
+  claim if is_order(table) { result == value_after(table, steps, key) }
 
-  map = build(table, changes)
+  map = build(table, steps)
   proof one_value(map, key)
   proof has_points(map, key, key)
   proof stored_is_matched(map, key)
@@ -217,6 +223,34 @@ pub fn select_closest(map: IntMap, wanted: Wanted) -> List<IntEntry> {
   map.select_closest(selection)
 }
 
+// A removal returns what `select` would list, and takes out just that.
+pub fn remove_selected(edit map: IntMap, wanted: Wanted) -> List<Item<Int, Int>> {
+  claim terminates
+  claim before search.contradiction() { not is_valid(old map) }
+  claim before search.went_in_a_circle() { not is_valid(old map) }
+  claim before pomap.taken_twice() { not is_valid(old map) }
+  claim identical(map.compare, old map.compare)
+  claim if is_valid(old map) {
+    is_valid(map)
+      and has_lost(old map, map, wanted)
+      and lists_selected(old map, as_entries(result), wanted)
+  }
+
+  spec before = map
+  selection = wanted.selection()
+  proof selection_has_points(map, selection, wanted)
+  removed = map.remove_selected(selection)
+  prove if is_valid(before) {
+    is_valid(map)
+      and has_lost(before, map, wanted)
+      and lists_selected(before, as_entries(removed), wanted)
+  } by {
+    removal_is_exact(before, map, selection, wanted, removed)
+  }
+
+  removed
+}
+
 // The ends are the keys that have no other beyond them.
 pub fn ends(map: IntMap, side: Direction) -> List<IntEntry> {
   claim terminates
@@ -302,11 +336,39 @@ spec fn Action.applied_to(self, value: Int?) -> Int? {
   }
 }
 
-// What the changes to keys that are equal to `key` have left under it.
-spec fn value_after(table: Table, changes: [Change], key: Int) -> Int? {
-  last = changes.last() else return none
-  earlier = value_after(table, changes[..changes.size - 1], key)
-  if look_up(last.key, key, table) is :equal { last.action.applied_to(earlier) } else { earlier }
+// What the steps that name a key equal to `key`, or select it, have left under it.
+spec fn value_after(table: Table, steps: [Step], key: Int) -> Int? {
+  last = steps.last() else return none
+  earlier = value_after(table, steps[..steps.size - 1], key)
+  match last {
+    :change(change) => if look_up(change.key, key, table) is :equal {
+      change.action.applied_to(earlier)
+    } else {
+      earlier
+    }
+    :remove_selected(wanted) => if is_selected(
+      (first, second) => look_up(first, second, table),
+      key,
+      wanted,
+    ) {
+      none
+    } else {
+      earlier
+    }
+  }
+}
+
+// The selected keys have lost their values, and no other value has changed.
+spec fn has_lost(before: IntMap, after: IntMap, wanted: Wanted) -> Bool {
+  opaque
+
+  every key: Int {
+    every value: Int? {
+      if holds(before, key, value) {
+        holds(after, key, if is_selected(before.compare, key, wanted) { none } else { value })
+      }
+    }
+  }
 }
 
 spec fn has_changed(before: IntMap, after: IntMap, change: Change) -> Bool {
@@ -424,4 +486,8 @@ spec fn is_closest_selected(map: IntMap, stored: Int, wanted: Wanted) -> Bool {
     not (is_selected(map.compare, item.key, wanted)
       and map.compare(stored, item.key) == wanted.relation())
   }
+}
+
+spec fn as_entries(items: [Item<Int, Int>]) -> [IntEntry] {
+  items.map(item => Entry { key: item.key, value: item.value })
 }

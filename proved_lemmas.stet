@@ -389,13 +389,130 @@ proof fn changes_one_value(before: IntMap, after: IntMap, change: Change) {
   claim if is_valid(before) { has_changed(before, after, change) }
 }
 
-proof fn values_follow_changes(table: Table, changes: [Change], before: IntMap, after: IntMap) {
-  require not changes.is_empty(), is_ordered_by(before, table)
+// Equal keys are selected alike.
+proof fn equals_are_selected(map: IntMap, wanted: Wanted, stored: Int, key: Int) {
+  require is_partial_order(map.compare), is_same(map, stored, key)
+  claim is_selected(map.compare, stored, wanted) == is_selected(map.compare, key, wanted)
 
-  spec earlier = changes[..changes.size - 1]
+  prove every given in wanted.keys { map.compare(stored, given) == map.compare(key, given) }
+}
 
-  claim if has_changed(before, after, changes[changes.size - 1])
+// The items that are left are those that weren't selected.
+spec fn has_unselected(before: IntMap, after: IntMap, wanted: Wanted) -> Bool {
+  (every item in after.items {
+    before.items.has(item) and not is_selected(before.compare, item.key, wanted)
+  })
+    and every item in before.items {
+      is_selected(before.compare, item.key, wanted) or after.items.has(item)
+    }
+}
+
+proof fn rest_are_unselected(before: IntMap, after: IntMap, wanted: Wanted, kept: [Size]) {
+  require are_picked(before.items, kept, after.items)
+  require every node: Size {
+    kept.has(node)
+      == (node < before.items.size
+        and not is_selected(before.compare, before.items[node].key, wanted))
+  }
+
+  claim has_unselected(before, after, wanted)
+
+  prove every i in 0..kept.size { kept.has(kept[i]) }
+  prove every node: Size {
+    if kept.has(node) { after.items.has(before.items[node]) }
+  }
+
+  prove every i in 0..before.items.size {
+    is_selected(before.compare, before.items[i].key, wanted) or kept.has(Size(i))
+  }
+}
+
+proof fn loses_selected_values(before: IntMap, after: IntMap, wanted: Wanted) {
+  require is_partial_order(before.compare),
+    identical(after.compare, before.compare),
+    has_unselected(before, after, wanted)
+  claim has_lost(before, after, wanted)
+
+  prove every stored: Int {
+    every key: Int {
+      if is_same(before, stored, key) {
+        is_selected(before.compare, stored, wanted) == is_selected(before.compare, key, wanted)
+      }
+    }
+  } by {
+    equals_are_selected(before, wanted, stored, key)
+  }
+}
+
+proof fn rest_are_valid(before: IntMap, after: IntMap, given: [Int], kept: [Size]) {
+  require is_valid(before),
+    identical(after.compare, before.compare),
+    has_no_repeats(kept),
+    are_picked(before.items, kept, after.items)
+  require every rest: List<Point> {
+    if are_picked(points(before, given), kept, rest) { after.diagram.draws(rest) }
+  }
+
+  claim is_valid(after)
+
+  spec stored = after.items.map(item => point(before, given, item.key))
+  has_points_for(before, given)
+  prove are_picked(points(before, given), kept, stored)
+  prove search.all_differ(stored)
+  valid_by_points(after, stored)
+}
+
+proof fn removal_is_exact(
+  before: IntMap,
+  after: IntMap,
+  selection: Selection<Int>,
+  wanted: Wanted,
+  removed: [Item<Int, Int>],
+) {
+  require is_valid(before), identical(after.compare, before.compare), describes(selection, wanted)
+  require after.has_removed(before, selection, removed)
+
+  spec entries = as_entries(removed)
+
+  claim is_valid(after)
+    and has_lost(before, after, wanted)
+    and lists_selected(before, entries, wanted)
+
+  spec stored = points(before, wanted.keys)
+  selection_has_points(before, selection, wanted)
+  has_points_for(before, wanted.keys)
+  prove every nodes: List<Size> {
+    every kept: List<Size> {
+      if search.are_selected(stored, queries(before, wanted.keys), selection.rule, nodes)
+          and after.has_removed_nodes(before, stored, nodes, kept, removed) {
+        is_valid(after)
+          and has_lost(before, after, wanted)
+          and lists_selected(before, entries, wanted)
+      }
+    }
+  } by {
+    rest_are_valid(before, after, wanted.keys, kept)
+    rest_are_unselected(before, after, wanted, kept)
+    loses_selected_values(before, after, wanted)
+    prove before.are_entries_at(entries, nodes)
+    nodes_are_listed(before, entries, nodes, other => is_selected(before.compare, other, wanted))
+  }
+}
+
+spec fn has_taken_step(before: IntMap, after: IntMap, step: Step) -> Bool {
+  match step {
+    :change(change) => has_changed(before, after, change)
+    :remove_selected(wanted) => has_lost(before, after, wanted)
+  }
+}
+
+proof fn values_follow_steps(table: Table, steps: [Step], before: IntMap, after: IntMap) {
+  require not steps.is_empty(), is_ordered_by(before, table)
+
+  spec earlier = steps[..steps.size - 1]
+
+  claim if has_taken_step(before, after, steps[steps.size - 1])
       and (every key: Int { holds(before, key, value_after(table, earlier, key)) }) {
-    every key: Int { holds(after, key, value_after(table, changes, key)) }
+    every key: Int { holds(after, key, value_after(table, steps, key)) }
   }
 }
