@@ -31,11 +31,81 @@ demo/main.stet is a longer program, which reuses the results of broader searches
 | `closest_above(key)`, `closest_below(key)` | The most specific keys above it, or the most general below it. |
 | `closest_at_or_above(key)`, `closest_at_or_below(key)` | Just the equal key if it's stored, and otherwise the same as those. |
 | `between(low, high)`, `between_inclusive(low, high)` | The keys between the two, each before any that are above it. |
+| `select(selection)` | Everything above or below some keys, nearest first. See Selections, below. |
+| `select_closest(selection)` | Just the closest of those. |
+| `remove_selected(selection)` | Takes them all out, and gives you their keys and values, nearest first. |
 | `neighbors_above(key)`, `neighbors_below(key)` | A stored key's links, or none if it isn't stored. |
 | `most_general()`, `most_specific()` | The keys with nothing above them, or nothing below. |
 | `entries()`, `size()`, `is_empty()` | What the map holds. |
 
-A query's keys needn't be stored. It returns a list of entries, which borrow their `key` and `value` from the map. Apart from the two `between` calls, the list is in no particular order.
+A query's keys needn't be stored. It returns a list of entries, which borrow their `key` and `value` from the map. Apart from `select` and the two `between` calls, the list is in no particular order. "Above", "below" and "between" leave out a key that's equal to yours, and each query has a form that includes it.
+
+## Selections
+A `Selection` describes the stored keys on one side of some given keys. Those needn't be stored, and their order and repeats don't matter.
+
+| Selection | A stored key has to be |
+|-|-|
+| `Selection.above(key)`, `Selection.below(key)` | On that side of the key. |
+| `Selection.above_any(keys)`, `Selection.below_any(keys)` | On that side of at least one of them. With no keys, nothing is selected. |
+| `Selection.above_every(keys)`, `Selection.below_every(keys)` | On that side of all of them. With no keys, the whole map is selected. |
+| `selection.or_equal()` | The same, but being equal to a given key counts too. |
+
+**Removing an `every` selection with no keys empties the map.** If your list of keys might be empty, check it first.
+
+Nearest first means that for above, each entry comes before any that are above it, and for below, before any that are below it. The closest entries above are those with no selected key below them, and the reverse for below. A removal returns `Item`s, which own their `key`, as it was stored, and their `value`. A selection only borrows its keys, so to remove around one of the map's own, pass `copy entry.key`.
+
+This drops every cached search that matches a changed record:
+
+```stet
+import local/pomap { PoMap, Relation, Selection }
+
+// A filter is the tags that a record must have. With fewer tags it's more general, so it's above.
+type Tags = List<Text>
+
+fn compare(a: Tags, b: Tags) -> Relation {
+  Relation.of(is_at_most: b.all(tag => a.has(tag)), is_at_least: a.all(tag => b.has(tag)))
+}
+
+fn main() {
+  var cache = PoMap<Tags, Int>.new(compare)
+  cache.put(["vegan"], 800)
+  cache.put(["vegan", "soup"], 40)
+  cache.put(["quick", "soup"], 90)
+
+  // A filter matches a record if it's above the record's tags, or has just the same ones.
+  changed: List<Tags> = [["soup", "vegan"], ["cake", "quick"]]
+  stale = cache.remove_selected(Selection.above_any(changed).or_equal())
+
+  // Prints "vegan soup" and then "vegan". Only "quick soup" is still cached.
+  for item in stale { Console.print(item.key.join(" ")) }
+}
+```
+
+This finds the best format that several clients can all read:
+
+```stet
+import local/pomap { PoMap, Relation, Selection }
+
+// A client that can read a format can also read those below it.
+data Format { version: Int, color_bits: Int }
+
+fn is_within(a: Format, b: Format) -> Bool { a.version <= b.version and a.color_bits <= b.color_bits }
+
+fn compare(a: Format, b: Format) -> Relation { Relation.of(is_within(a, b), is_within(b, a)) }
+
+fn main() {
+  var formats = PoMap<Format, Text>.new(compare)
+  formats.put(Format { version: 1, color_bits: 8 }, "legacy")
+  formats.put(Format { version: 2, color_bits: 8 }, "standard")
+  formats.put(Format { version: 3, color_bits: 10 }, "deep color")
+
+  // Prints "standard". There may be several that are incomparable, or none.
+  clients = [Format { version: 3, color_bits: 8 }, Format { version: 2, color_bits: 12 }]
+  for entry in formats.select_closest(Selection.below_every(clients).or_equal()) {
+    Console.print(entry.value)
+  }
+}
+```
 
 ## The comparison
 `compare(a, b)` is a named function that says how a relates to b. It's all that the map knows of your keys, so they need no `==` or hash. To give it more to work with, pass `compare(_, _, hierarchy)`. It has to be a partial order:
@@ -43,12 +113,14 @@ A query's keys needn't be stored. It returns a list of entries, which borrow the
 - a is below b exactly when b is above a.
 - If a is below b and b is below c, then a is below c.
 
-The map can't check that, since it skips the comparisons that would show it. With one that breaks these rules it may give wrong answers, and a put or a `closest` call may panic, before it changes anything. Take care with floats: NaN isn't equal to itself, so each put of such a key adds an entry that can't be found or removed.
+The map can't check that, since it skips the comparisons that would show it. With one that breaks these rules it may give wrong answers, and a put, a `closest` call or a call on a selection may panic, before it changes anything. Take care with floats: NaN isn't equal to itself, so each put of such a key adds an entry that can't be found or removed.
 
 ## Speed
 The cost depends on the order's shape. A search compares the keys on its way from the most general or the most specific ones, whichever way it has fewer to choose among. So it's quick on a branching order, even with a catch-all key beyond the leaves, and takes linear time on one long chain or on keys that are all unrelated.
 
 A put also has to rule out the keys on its far side, and so may a `closest` call for a key that isn't stored. In a tree, those are all the leaves under the key's parent. Those calls and a removal may walk the links once for each of the key's neighbors, which is slow where many keys are all below many others. A change also goes through each neighbor's list of links, so it takes longer beside a catch-all key that has many.
+
+A call on a selection makes at most the comparisons of one `closest` call for each given key, and then follows the links through what each of those selects. With one given key, `select_closest` is just that call. Once a selection is found, removing it is no slower than removing its keys one at a time, and needs no new links. In a tree of 70,000 keys, listing a leaf's ancestors takes about a microsecond. Listing a branch of 4,368 takes 0.3 ms, and removing it 1.3 ms (test/removals.stet).
 
 These are rough microseconds per call, from test/large.stet, with cheap comparisons. The queries are for stored keys.
 
@@ -62,13 +134,15 @@ These are rough microseconds per call, from test/large.stet, with cheap comparis
 | 5 layers of 100, each wholly below the next | 3,000 | 20 | 170 | 3,000 |
 
 ## What's proved
-These hold for every map that can be built by puts, removals and edits through `get`, if its comparison is a partial order. They're stated in proved.stet.
+These hold for every map that can be built by puts, removals of keys or of selections, and edits through `get`, if its comparison is a partial order. They're stated in proved.stet.
 - Two keys are linked exactly when one is below the other with no stored key between them, and no two stored keys are equal.
-- `get` returns the last value that was given to an equal key, unless that key has since been removed, and `has` says whether there is one. A put or a removal returns the old value, and changes no other entry.
+- `get` returns the last value that was given to an equal key, unless that key has since been removed, alone or in a selection, and `has` says whether there is one. `put` or `remove` returns the old value, and changes no other entry.
 - The four `closest` calls return every closest key, once, with its value, and no other key. `neighbors_above` and `neighbors_below` do the same for a stored key, and return none for any other.
 - The two `between` calls return every key that's between, once, with its value, and no other key. Each comes before any that are above it.
+- `select` returns every key that fits the selection, once, with its value, and no other key, nearest first. `select_closest` returns every closest one of those, once, with its value, and no other.
+- `remove_selected` returns the same entries as `select` would, nearest first, and takes out just those. Every other key keeps its value.
 - `most_general`, `most_specific` and `entries` return just the keys that they should, once each, with their values. `size` and `is_empty` agree with `entries`.
-- No call reaches either of the package's two `panic` lines. One is for a comparison that contradicts itself, and the other for a search that goes round in a circle.
+- No call reaches any of the package's three `panic` lines. They're for a comparison that contradicts itself, a search that goes round in a circle, and a removal that names an entry twice.
 
 Changes, lookups and searches also end, whatever the comparison answers, as long as it does answer. For the searches that rests on a check at run time, which panics if one passes more keys than the map has.
 
@@ -79,10 +153,12 @@ Changes, lookups and searches also end, whatever the comparison answers, as long
 - A comparison that isn't a partial order gets no proof of its answers.
 
 ## What's only tested
-- No comparison is made whose answer follows from the links and the call's earlier answers. Each call that takes one key is tried with every query on every order of up to four keys. The `between` calls are tried with every two bounds on up to three keys, and the search inside them on four. The searches are also tried on random orders of up to 34 keys.
+- No comparison is made whose answer follows from the links and the call's earlier answers. Each call that takes one key is tried with every query on every order of up to four keys. The `between` calls are tried with every two bounds on up to three keys, and the search inside them on four. The searches are also tried on random orders of up to 34 keys. For a selection, the rule is for each given key by itself, and it's tried with one given key on up to four stored ones, and two on up to three.
+- A call on a selection only asks what the `closest` call for each given key would, and nothing twice. That's tried on random orders of up to 24 keys.
 - With a partial order, no check of an index or a count fails.
-- A call at a leaf of a hierarchy compares only the keys on its way and their siblings, and doesn't walk the whole map.
-- A comparison that breaks the rules leaves the links those of some partial order, and no change touches more than one entry. It can only make a call panic in a search, which can't change the map. Puts and removals are tried with every set of answers on every order of four keys, and all the searches on larger random maps.
+- A call at a leaf of a hierarchy compares only the keys on its way and their siblings, and doesn't walk the whole map. Nor does a selection of a few keys near it.
+- Removing a selection keeps up with removing its keys one at a time, nearest or farthest first. The test allows twice the time, for noise.
+- A comparison that breaks the rules leaves the links those of some partial order, and no change touches more than one entry, or than those that `select` would list. It can only make a call panic in a search, which can't change the map. Puts and both kinds of removal are tried with every set of answers on every order of four keys, and all the searches on larger random maps.
 - `Relation.of`.
 
 The tests also compare the map with a plain model, on every order of five keys in every order of arrival, and on larger random ones.
