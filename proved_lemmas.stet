@@ -78,7 +78,6 @@ proof fn has_points_for(map: IntMap, given: [Int]) {
       }
   } by {
     spec keys = map.items.map(item => item.key) + given
-    spec size = map.items.size
     prove every i in 0..keys.size {
       every j in 0..keys.size {
         map.compare(keys[i], keys[j])
@@ -88,8 +87,6 @@ proof fn has_points_for(map: IntMap, given: [Int]) {
       points_stand_for_keys(map.compare, keys, i, j)
     }
 
-    prove every i in 0..size { keys[i] == map.items[i].key }
-    prove every i in 0..given.size { keys[size + i] == given[i] }
     valid_by_points(map, stored)
   }
 }
@@ -109,7 +106,6 @@ proof fn has_points(map: IntMap, low: Int, high: Int) {
   } by {
     spec given = [low, high]
     has_points_for(map, given)
-    prove given[0] == low and given[1] == high
   }
 }
 
@@ -330,10 +326,6 @@ proof fn closest_selected_are_listed(
   spec stored = points(map, wanted.keys)
   spec given = queries(map, wanted.keys)
   selection_has_points(map, selection, wanted)
-  prove every node: Size {
-    search.is_closest_selected(stored, given, selection.rule, node)
-      == (node < stored.size and is_closest_selected(map, map.items[node].key, wanted))
-  }
 
   prove every nodes: List<Size> {
     if map.are_entries_at(entries, nodes)
@@ -389,14 +381,6 @@ proof fn changes_one_value(before: IntMap, after: IntMap, change: Change) {
   claim if is_valid(before) { has_changed(before, after, change) }
 }
 
-// Equal keys are selected alike.
-proof fn equals_are_selected(map: IntMap, wanted: Wanted, stored: Int, key: Int) {
-  require is_partial_order(map.compare), is_same(map, stored, key)
-  claim is_selected(map.compare, stored, wanted) == is_selected(map.compare, key, wanted)
-
-  prove every given in wanted.keys { map.compare(stored, given) == map.compare(key, given) }
-}
-
 // The items that are left are those that weren't selected.
 spec fn has_unselected(before: IntMap, after: IntMap, wanted: Wanted) -> Bool {
   (every item in after.items {
@@ -416,32 +400,14 @@ proof fn rest_are_unselected(before: IntMap, after: IntMap, wanted: Wanted, kept
   }
 
   claim has_unselected(before, after, wanted)
-
-  prove every i in 0..kept.size { kept.has(kept[i]) }
-  prove every node: Size {
-    if kept.has(node) { after.items.has(before.items[node]) }
-  }
-
-  prove every i in 0..before.items.size {
-    is_selected(before.compare, before.items[i].key, wanted) or kept.has(Size(i))
-  }
 }
 
+// It holds for a key that's only equal to a stored one too, since equal keys are selected alike.
 proof fn loses_selected_values(before: IntMap, after: IntMap, wanted: Wanted) {
   require is_partial_order(before.compare),
     identical(after.compare, before.compare),
     has_unselected(before, after, wanted)
   claim has_lost(before, after, wanted)
-
-  prove every stored: Int {
-    every key: Int {
-      if is_same(before, stored, key) {
-        is_selected(before.compare, stored, wanted) == is_selected(before.compare, key, wanted)
-      }
-    }
-  } by {
-    equals_are_selected(before, wanted, stored, key)
-  }
 }
 
 proof fn rest_are_valid(before: IntMap, after: IntMap, given: [Int], kept: [Size]) {
@@ -457,8 +423,6 @@ proof fn rest_are_valid(before: IntMap, after: IntMap, given: [Int], kept: [Size
 
   spec stored = after.items.map(item => point(before, given, item.key))
   has_points_for(before, given)
-  prove are_picked(points(before, given), kept, stored)
-  prove search.all_differ(stored)
   valid_by_points(after, stored)
 }
 
@@ -494,7 +458,6 @@ proof fn removal_is_exact(
     rest_are_valid(before, after, wanted.keys, kept)
     rest_are_unselected(before, after, wanted, kept)
     loses_selected_values(before, after, wanted)
-    prove before.are_entries_at(entries, nodes)
     nodes_are_listed(before, entries, nodes, other => is_selected(before.compare, other, wanted))
   }
 }

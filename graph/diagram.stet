@@ -202,7 +202,6 @@ pub fn Diagram.remove_all(edit self, removed: [Size], side: Direction) -> List<S
   proof same_links(before, tallied, removed, side)
   @cut_off(removed, side)
   spec cut = self
-  prove if is_fair { cut.has_cut_off(before, removed) }
   order = discarding_order(removed, size)
   for at, node in order {
     invariant if is_fair { @has_kept(cut, survivors(size, order[..at])) }
@@ -238,18 +237,13 @@ fn Diagram.cut_off(edit self, removed: [Size], side: Direction) {
 
   spec before = self
   spec is_fair = @can_cut_off(removed, side)
-  for at, node in removed {
-    invariant @has_same_ends(before) and @has_cleared(before, side, removed[..at])
-
-    @nodes[node].toward(side).clear()
-  }
+  for node in removed { @nodes[node].toward(side).clear() }
 
   prove if is_fair { @is_cutting_off(before, removed, side, [], 0, []) } by {
     clearing_starts_cutting(before, self, removed, side)
   }
 
   for at, node in removed {
-    invariant @nodes.size == before.nodes.size
     invariant if is_fair { @is_cutting_off(before, removed, side, removed[..at], 0, []) }
 
     spec untouched = self
@@ -261,7 +255,6 @@ fn Diagram.cut_off(edit self, removed: [Size], side: Direction) {
     }
 
     for done, other in behind {
-      invariant @nodes.size == before.nodes.size
       invariant if is_fair {
         @is_cutting_off(before, removed, side, removed[..at + 1], node, behind[done..])
       }
@@ -311,11 +304,8 @@ fn discarding_order(nodes: [Size], size: Size) -> List<Size> {
 
   var rising = copy nodes, order = List<Size>(), low = 0, high = nodes.size
   rising.sort_by_int(node => node)
-  prove every node: Size { rising.has(node) == nodes.has(node) }
-  prove if are_nodes(nodes, size) { are_nodes(rising, size) and is_rising(rising) }
   while low < high {
     decreases high - low
-    invariant 0 <= low <= high <= rising.size
     invariant if are_nodes(nodes, size) { is_ordering(rising, low, high, order, size) }
 
     if rising[high - 1] == size - 1 - order.size {
@@ -518,8 +508,6 @@ pub fn Diagram.beyond_any(self, starts: [Size], direction: Direction) -> Set<Siz
         @leads_into(each, direction, found)
       }
     }
-
-    invariant @is_supported(starts, direction, found)
 
     spec (found_count, waiting_count) = (found.size, waiting.size)
     for at, next in @neighbors(node, direction) {

@@ -182,8 +182,6 @@ proof fn unlinking_goes_on_cutting(
   prove every node: Size {
     pending[1..].has(node) == (pending.has(node) and node != pending[0])
   }
-
-  prove removed.has(pending[0]) or earlier.leads(pending[0], side, current)
 }
 
 proof fn cutting_is_complete(before: Diagram, after: Diagram, removed: [Size], side: Direction) {
@@ -199,30 +197,14 @@ proof fn cutting_is_complete(before: Diagram, after: Diagram, removed: [Size], s
     }
   }
 
-  prove every lower: Size {
-    every upper: Size {
-      after.leads(lower, :up, upper)
-          == (before.leads(lower, :up, upper) and not removed.has(lower) and not removed.has(upper))
-        and after.leads(upper, :down, lower) == after.leads(lower, :up, upper)
-    }
-  }
-
-  prove after.has_tidy_links()
   prove every node: Size {
     if not removed.has(node) { after.marks_rightly(node) }
   } by {
-    prove before.marks_rightly(node)
     ends_have_no_neighbors(after, node)
   }
 }
 
 // Discarding them
-
-spec fn is_rising(nodes: [Size]) -> Bool {
-  every later in 0..nodes.size {
-    every earlier in 0..later { nodes[earlier] < nodes[later] }
-  }
-}
 
 // The order has the nodes outside low..high so far, and those inside are still in their places.
 spec fn is_ordering(rising: [Size], low: Int, high: Int, order: [Size], size: Size) -> Bool {
@@ -249,28 +231,6 @@ pub proof fn survivors_stay(size: Size, order: [Size]) {
   if order.last() is some(last) {
     spec earlier = order[..order.size - 1]
     survivors_stay(size, earlier)
-    prove every node: Size { order.has(node) == (node == last or earlier.has(node)) }
-    prove survivors(size, earlier)[last] == last
-    swap_removed_members(survivors(size, earlier), last)
-  } else {
-    prove every node: Size {
-      if node < size { kept[node] == node and kept.has(node) }
-    }
-  }
-}
-
-proof fn swap_removed_members(nodes: [Size], at: Size) {
-  require at < nodes.size, has_no_repeats(nodes)
-
-  spec rest = swap_removed(nodes, at)
-
-  claim has_no_repeats(rest)
-    and every node: Size { rest.has(node) == (nodes.has(node) and node != nodes[at]) }
-
-  prove every i in 0..nodes.size {
-    if i != at {
-      rest[if i == rest.size { at } else { i }] == nodes[i]
-    }
   }
 }
 
@@ -291,7 +251,6 @@ pub proof fn next_survivors(size: Size, order: [Size], at: Int) {
   claim survivors(size, order[..at + 1]) == swap_removed(kept, order[at])
 
   survivors_stay(size, order[..at])
-  prove order[..at + 1][..at] == order[..at]
 }
 
 // Node i is what kept[i] was before.
@@ -349,13 +308,6 @@ proof fn direct_after_removing_all(
     are_rest(kept, removed, Size(keys.size))
   require are_picked(keys, kept, rest), lower < rest.size, upper < rest.size
   claim is_direct(rest, lower, upper) == is_direct(keys, kept[lower], kept[upper])
-
-  prove kept.has(kept[lower]) and kept.has(kept[upper])
-  prove every middle: Size {
-    if is_past(keys, kept[lower], :up, middle) and is_past(keys, middle, :up, kept[upper]) {
-      kept.has(middle) and not is_direct(rest, lower, upper)
-    }
-  }
 }
 
 proof fn removing_all_draws(

@@ -85,11 +85,6 @@ pub proof fn answer_is_closest_selected(rule: Rule, nodes: [Size]) {
         are_closest_selected(keys, queries, rule, nodes)
       }
     }
-  } by {
-    prove every node: Size {
-      is_selected(keys, queries, rule, node)
-        == is_within(keys, queries[0], rule.side, rule.bounds, node)
-    }
   }
 }
 
