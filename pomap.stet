@@ -278,19 +278,7 @@ pub fn PoMap.select_closest(self, selection: Selection<K>) -> List<Entry<K, V>> 
   from self
   claim @are_closest_selected(result, selection)
 
-  rule = selection.rule
-
-  // The search gives just these, so there's no need to walk the rest.
-  if selection.keys is [key] {
-    found = @closest_nodes(key, rule.side, rule.bounds)
-    proof search.answer_is_closest_selected(rule, found)
-    return @entries_at(found)
-  }
-
-  selected = @fitting(selection).keys()
-  nodes = search.nearest(@diagram, rule.side, selected)
-  proof search.nearest_are_closest_selected(rule, selected, nodes)
-  @entries_at(nodes)
+  @entries_at(@closest_selected_nodes(selection))
 }
 
 // The keys that a stored key is linked to above it, or none if it isn't stored. They're the same as
@@ -403,6 +391,30 @@ fn PoMap.selected_nodes(self, selection: Selection<K>) -> List<Size> {
   region = @fitting(selection)
   proof search.selection_includes_all_past(selection.rule, region.keys())
   search.nearest_first(@diagram, selection.rule.side, region)
+}
+
+fn PoMap.closest_selected_nodes(self, selection: Selection<K>) -> List<Size> {
+  claim every points: List<Point> {
+    every queries: List<Point> {
+      if @is_lawful_for(points, selection, queries) {
+        search.are_closest_selected(points, queries, selection.rule, result)
+      }
+    }
+  }
+
+  rule = selection.rule
+
+  // The search gives just these, so there's no need to walk the rest.
+  if selection.keys is [key] {
+    found = @closest_nodes(key, rule.side, rule.bounds)
+    proof search.answer_is_closest_selected(rule, found)
+    return found
+  }
+
+  selected = @fitting(selection).keys()
+  nodes = search.nearest(@diagram, rule.side, selected)
+  proof search.nearest_are_closest_selected(rule, selected, nodes)
+  nodes
 }
 
 // The selected nodes. Only the search for each given key's closest nodes makes comparisons, and
