@@ -62,6 +62,8 @@ fn measure(what: Str, map: Numbers, selection: Selection<Int>, count: Size) -> D
   var times = [1h; 4], links = List<List<(Int, Int)>>()
   for round in 0..7 {
     for at, way in Way.all {
+      // A way that's far slower than the selection's removal needn't be timed again.
+      if round > 0 and times[at] > times[Int(Way.together)] * 10 { continue }
       var changed = copy map
       start = Clock.monotonic()
       way.run(edit changed, selection, keys)
