@@ -1,16 +1,18 @@
 # Notes
 
 ## Open questions
-None.
+- What should a move do if the new key is equal to another stored key? The ticket doesn't say.
+  Replacing that entry would lose its value (rule 4) and leave one entry fewer (rule 12). So nothing
+  is moved, and I'm told that the new key is taken. To replace the entry, I remove it first.
 
 ## Rules that must always hold
 1. Two keys are linked exactly when one is below the other with no stored key between them, after
-   every put and every removal, whether of one key or of a selection.
+   every put, every move and every removal, whether of one key or of a selection.
 2. A closest-key query gives me every closest key, once, and no other, whatever order the keys
    arrived in.
 3. A query between two keys gives me every stored key that's between them, once, and no other. Each
    comes before any that are above it.
-4. A value stays under its key until I replace it or remove it.
+4. A value stays under its key until I replace it, remove it or move it.
 5. My comparison is never asked something that follows from the links and from what it has already
    answered in that call. For a selection that holds for each given key by itself: what follows only
    from combining answers about two given keys may still be asked.
@@ -26,14 +28,21 @@ None.
     entries nearest first, each with its key as it was stored. Every other key keeps its value.
 11. Listing a selection, finding its closest entries or removing it makes no more comparisons than
     the closest-key query on that side would make for each given key in turn.
+12. When I'm told that an entry was moved, the new key gives me exactly the value that the old key
+    gave. It's stored just as I gave it, and the map has as many entries as before. The old key is
+    no longer stored, unless it's equal to the new one.
+13. When I'm told that an entry wasn't moved, the map is as it was.
+14. A move makes no more comparisons than looking up the old key and putting the new one would.
 
 ## Other rules
 - Nothing is between two keys that are incomparable or given in reverse, and that isn't an error.
-- The order of a list of results depends only on the calls made so far, but a put or a removal may
-  change it.
+- The order of a list of results depends only on the calls made so far, but a put, a move or a
+  removal may change it.
 - With no given keys, "any" selects nothing and "every" selects the whole map.
 - With one given key, a call that selects a few keys of a large hierarchy doesn't walk the whole
   map, unless the closest-key query would.
 - Once a selection is found, removing it is no slower than removing its keys one at a time.
+- Moving a leaf of a large hierarchy doesn't walk the whole map, unless a removal or a put there
+  would.
 - The speed that README.md gives for densely linked orders, and beside a catch-all key, is enough.
 - Index and overflow checks may stay tested only, as long as README.md says so.
