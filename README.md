@@ -28,6 +28,7 @@ demo/main.stet is a longer program, which reuses the results of broader searches
 | `put(key, value)` | Stores a value. If an equal key is stored, that key stays, and you get its old value. |
 | `get(key)`, `has(key)` | The value, which you can change in place, or whether there is one. |
 | `remove(key)` | Takes the value out, and reconnects the key's neighbors. |
+| `move(old_key, new_key)` | Stores the old key's value under the new key instead, and tells you whether it did. See Moves, below. |
 | `closest_above(key)`, `closest_below(key)` | The most specific keys above it, or the most general below it. |
 | `closest_at_or_above(key)`, `closest_at_or_below(key)` | Just the equal key if it's stored, and otherwise the same as those. |
 | `between(low, high)`, `between_inclusive(low, high)` | The keys between the two, each before any that are above it. |
@@ -39,6 +40,17 @@ demo/main.stet is a longer program, which reuses the results of broader searches
 | `entries()`, `size()`, `is_empty()` | What the map holds. |
 
 A query's keys needn't be stored. It returns a list of entries, which borrow their `key` and `value` from the map. Apart from `select` and the two `between` calls, the list is in no particular order. "Above", "below" and "between" leave out a key that's equal to yours, and each query has a form that includes it.
+
+## Moves
+`move(old_key, new_key)` finds an entry as `get` would, and stores it under the new key, just as you gave it. That may be anywhere in the order. It may also be equal to the old key, which is how you respell one.
+
+| Its `MoveOutcome` | What happened |
+|-|-|
+| `:moved` | The new key has the entry's value. The old key is no longer stored, unless the two are equal. |
+| `:old_key_missing` | Nothing changed, since the old key isn't stored. |
+| `:new_key_taken` | Nothing changed, since another entry's key is equal to the new one. To replace that entry, remove it first. |
+
+A move only borrows the old key. Like a put, it takes the new one, and drops it if it isn't needed.
 
 ## Selections
 A `Selection` describes the stored keys on one side of some given keys. Those needn't be stored, and their order and repeats don't matter.

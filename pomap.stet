@@ -29,6 +29,9 @@ pub data Item<K: Owned, V: Owned> { key: K, value: V }
 // A stored key and its value, which are borrowed from the map.
 pub data Entry<K: Owned, V: Owned> { key: read K, value: read V }
 
+// Whether an entry was moved, and if not, why not.
+pub type MoveOutcome = moved | old_key_missing | new_key_taken
+
 // Describes the stored keys that are on one side of some given keys, which it borrows. Those
 // needn't be stored, and their order and repeats don't matter. Being equal to one doesn't count,
 // unless you add `or_equal()`.
@@ -151,6 +154,24 @@ pub fn PoMap.remove(edit self, key: K) -> ignorable V? {
   node = try @find(key)
   @diagram.remove(node)
   @items.swap_remove(node).value
+}
+
+// Moves the entry whose key is equal to `old_key`, so that it's stored under `new_key`, just as
+// given. The two may be equal. Nothing changes if there's no such entry, or if another entry's key
+// is equal to `new_key`.
+pub fn PoMap.move(edit self, old_key: K, take new_key: K) -> MoveOutcome {
+  node = @find(old_key) else return :old_key_missing
+  place = search.locate(@diagram, other => @relation_of(other, new_key))
+
+  // The search panics if it meets a contradiction, so nothing may change before it has ended.
+  prove identical(self, old self)
+  match place {
+    :at(holder) => if holder != node { return :new_key_taken }
+    :gap(gap) => @diagram.move(node, gap.above, gap.below)
+  }
+
+  @items[node].key = new_key
+  :moved
 }
 
 // Removes the entries that `select` would list, and returns them in that order, with their keys as

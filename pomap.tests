@@ -101,6 +101,12 @@ fn Pair.put(edit self, key: u8, value: Int) {
 
 fn Pair.remove(edit self, key: u8) { expect @map.remove(key) == @model.values.swap_remove(key) }
 
+fn Pair.move(edit self, old_key: u8, new_key: u8) {
+  outcome = @map.move(old_key, new_key)
+  expect (outcome is :old_key_missing) == not @model.values.has(old_key)
+  expect (outcome is :moved) == @model.move(old_key, new_key)
+}
+
 fn Pair.remove_selected(edit self, wanted: Wanted) {
   selection = selection_of(wanted, wanted.keys)
   listed = @map.select(selection).map(entry => (copy entry.key, copy entry.value))
@@ -208,6 +214,19 @@ test "any key can be removed from any order of five" {
   }
 }
 
+// The new key may be equal to the old one or to another, or anywhere else in the order.
+test "any key of any order of four can be moved anywhere" {
+  for keys in every_extension(each(every_order(4))) {
+    var full = Pair {}
+    for at, key in keys[..4] { full.put(key, at) }
+    for old_key in keys {
+      var pair = copy full
+      pair.move(old_key, keys[4])
+      pair.check_contents()
+    }
+  }
+}
+
 // The given keys may be stored, equal to each other, or anywhere else in the order.
 test "every selection of up to two keys from every order of three agrees with the model" {
   for stored in every_order(3) {
@@ -246,6 +265,7 @@ type SmallKey = u8 where it < 32
 type Step =
   | put(SmallKey, Int)
   | remove(SmallKey)
+  | move(SmallKey, SmallKey)
   | query(SmallKey)
   | between(SmallKey, SmallKey)
   | select(List<SmallKey>)
@@ -259,6 +279,7 @@ test "any steps agree with the model" (steps: List<Step>) {
     match step {
       :put(key, value) => pair.put(key, value)
       :remove(key) => pair.remove(key)
+      :move(old_key, new_key) => pair.move(old_key, new_key)
       :query(key) => pair.check_query(key)
       :between(low, high) => pair.check_between(low, high)
       :select(keys) => {
@@ -298,6 +319,15 @@ test "selections from a map of dozens of keys agree with the model" (seed: u16) 
     for wanted in choices { pair.check_selection(wanted) }
     pair.remove_selected(try rng.choice(choices))
     pair.check_contents()
+  }
+}
+
+test "moves in a map of dozens of keys agree with the model" (seed: u16) {
+  var pair = Pair {}, rng = random.new(seed)
+  for step in 0..30 { pair.put(u8(rng.below(128)), step) }
+  for step in 1..=40 {
+    pair.move(try rng.choice(pair.model.keys()), u8(rng.below(128)))
+    if step % 5 == 0 { pair.check_contents() }
   }
 }
 

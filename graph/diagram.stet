@@ -174,6 +174,14 @@ pub fn Diagram.remove(edit self, removed: Size) {
   }
 }
 
+// Gives a node a new place, between the closest ones above and below that place. The node itself
+// may be one of those. No node's number changes.
+pub fn Diagram.move(edit self, moved: Size, take above: List<Size>, take below: List<Size>) {
+  // The added node is the last one, so it takes the removed one's number.
+  @add(above, below)
+  @remove(moved)
+}
+
 // Removes some nodes, which have to include all that's on one side of any of them. So they never
 // come between two that stay, and no new link is needed. The others are renumbered as in a list's
 // swap_remove of each, in the order that's returned.

@@ -60,6 +60,14 @@ test "the neighbors of a removed end become ends" {
   expect diagram.links() == [(1, 0), (2, 0)] and diagram.ends(:up).keys().sorted() == [1, 2]
 }
 
+test "a moved node keeps its number, even if its new place is next to its old one" {
+  var diagram = diamond()
+  diagram.move(0, [], [1])
+  expect diagram.links() == [(0, 1), (1, 3), (2, 3)]
+  diagram.move(1, [1, 2], [3])
+  expect diagram.links() == [(0, 1), (1, 3), (2, 1)]
+}
+
 fn Diagram.check_squares(self) {
   expect @squares.up == @nodes.sum(links => links.up.size * links.up.size)
   expect @squares.down == @nodes.sum(links => links.down.size * links.down.size)

@@ -25,6 +25,14 @@ pub fn Model.closest_below(self, query: u8) -> List<u8> {
   below.filter(key => not below.any(other => is_below(key, other)))
 }
 
+// Returns whether the entry was moved. Another entry's value is never lost.
+pub fn Model.move(edit self, old_key: u8, new_key: u8) -> Bool {
+  if new_key != old_key and @values.has(new_key) { return false }
+  value = @values.swap_remove(old_key) else return false
+  @values[new_key] = value
+  true
+}
+
 // A selection, in the ticket's words.
 pub data Wanted { is_above: Bool, keys: List<u8>, needs_every: Bool, counts_equal: Bool }
 

@@ -1,0 +1,111 @@
+// The cases of the ticket that asked for moves. A number is below its multiples.
+
+import pomap { Entry, PoMap, Relation }
+import random
+
+type Numbers = PoMap<Int, Int>
+
+fn compare_divisors(a: Int, b: Int) -> Relation { Relation.of(b % a == 0, a % b == 0) }
+
+// The seed decides the order of arrival.
+fn nine_numbers(seed: u16) -> Numbers {
+  var map = Numbers.new(compare_divisors), rng = random.new(seed)
+  var keys: List<Int> = [2, 3, 4, 5, 6, 12, 18, 36, 60]
+  rng.shuffle(edit keys)
+  for key in keys { map.put(key, 10 * key) }
+  map
+}
+
+fn keys_of(entries: [Entry<Int, Int>]) -> List<Int> {
+  entries.map(entry => copy entry.key).sorted()
+}
+
+fn above(map: Numbers, key: Int) -> List<Int> {
+  keys_of(map.neighbors_above(key) else panic("the key is stored"))
+}
+
+fn below(map: Numbers, key: Int) -> List<Int> {
+  keys_of(map.neighbors_below(key) else panic("the key is stored"))
+}
+
+// Each key's value and neighbors.
+fn contents(map: Numbers) -> Map<Int, (Int, List<Int>, List<Int>)> {
+  Map.of(map.entries(), entry => {
+    (copy entry.key, (copy entry.value, above(map, entry.key), below(map, entry.key)))
+  })
+}
+
+test "an entry moves to a key below its own" (seed: u16) {
+  var map = nine_numbers(seed)
+  expect map.move(18, 9) == :moved
+  expect map.get(9) == 180 and not map.has(18) and map.size() == 9
+  expect below(map, 9) == [3] and above(map, 9) == [36]
+}
+
+test "an entry moves to a key above its own" (seed: u16) {
+  var map = nine_numbers(seed)
+  expect map.move(12, 24) == :moved and map.get(24) == 120
+  expect below(map, 24) == [4, 6] and above(map, 24).is_empty()
+  expect above(map, 4) == [24, 36, 60]
+}
+
+test "an entry moves to an unrelated key, and back" (seed: u16) {
+  var map = nine_numbers(seed)
+  expect map.move(6, 7) == :moved and map.get(7) == 60
+  expect above(map, 7).is_empty() and below(map, 7).is_empty()
+  expect above(map, 3) == [12, 18]
+  expect map.move(7, 6) == :moved and contents(map) == contents(nine_numbers(seed))
+}
+
+test "an entry moves from the top to the bottom" (seed: u16) {
+  var map = nine_numbers(seed)
+  expect map.move(36, 1) == :moved and map.get(1) == 360
+  expect keys_of(map.most_specific()) == [1] and above(map, 1) == [2, 3, 5]
+  expect keys_of(map.most_general()) == [18, 60]
+}
+
+test "nothing moves if the old key isn't stored" (seed: u16) {
+  var map = nine_numbers(seed)
+  expect map.move(7, 14) == :old_key_missing and not map.has(7) and not map.has(14)
+  expect map.move(7, 7) == :old_key_missing and map.move(7, 12) == :old_key_missing
+  expect contents(map) == contents(nine_numbers(seed))
+
+  var empty = Numbers.new(compare_divisors)
+  expect empty.move(7, 14) == :old_key_missing and empty.is_empty()
+}
+
+// The ticket leaves this open. See NOTES.md.
+test "nothing moves if another entry has the new key, however it's spelled" (seed: u16) {
+  var map = nine_numbers(seed)
+  expect map.move(6, each(2, 5, 12, -12)) == :new_key_taken
+  expect contents(map) == contents(nine_numbers(seed))
+}
+
+type Tags = List<Text>
+
+fn compare_tags(a: Tags, b: Tags) -> Relation {
+  Relation.of(b.all(tag => a.has(tag)), a.all(tag => b.has(tag)))
+}
+
+test "a move to an equal key changes its spelling" {
+  var map = PoMap<Tags, Int>.new(compare_tags)
+  map.put(["vegan", "soup"], 40)
+  expect map.move(["soup", "vegan"], ["soup", "vegan"]) == :moved
+  expect map.entries().map(entry => (entry.key.join(", "), copy entry.value))
+    == [("soup, vegan", 40)]
+}
+
+unique type Badge { number: Int }
+
+fn compare_badges(a: Badge, b: Badge) -> Relation { compare_divisors(a.number, b.number) }
+
+test "an entry moves even if its key and value can't be copied" {
+  var map = PoMap<Badge, Badge>.new(compare_badges)
+  _ = map.put(Badge { number: 6 }, Badge { number: 1 })
+  old_key = Badge { number: -6 }
+  expect map.move(old_key, Badge { number: -12 }) == :moved
+
+  // The old key was only borrowed.
+  expect not map.has(old_key)
+  expect map.entries().map(entry => (entry.key.number, entry.value.number)) == [(-12, 1)]
+}
