@@ -15,8 +15,8 @@ data Key { number: Size, bits: u8 }
 data Family { stored_count: Size, cases: List<Case> }
 
 const with_one_key: List<Family> = families_up_to(4, query_count: 1)
-const with_two_bounds: List<Family> = families_up_to(3, query_count: 2)
-const families: List<Family> = with_one_key + with_two_bounds
+const with_two_keys: List<Family> = families_up_to(3, query_count: 2)
+const families: List<Family> = with_one_key + with_two_keys
 
 fn families_up_to(most_stored: Size, query_count: Size) -> List<Family> {
   var found = List<Family>()
@@ -40,6 +40,7 @@ fn answer_in(case: Case, first: Key, second: Key) -> Relation {
 type Call =
   | put
   | remove
+  | move
   | get
   | has
   | neighbors_above
@@ -55,6 +56,7 @@ type Call =
   | remove_selected
 
 const calls_with_bounds: List<Call> = [:between, :between_inclusive]
+const calls_with_two_keys: List<Call> = calls_with_bounds + [Call.move]
 const calls_with_selections: List<Call> = [:select, :select_closest, :remove_selected]
 
 // Which of the selections of some given keys a call makes.
@@ -92,11 +94,12 @@ fn examine(family: Size, actual: Size, call: Call, choice: Choice) {
 fn start_watching() {}
 
 fn make_call(edit map: PoMap<Key, Size>, call: Call, given: [Key], choice: Choice) {
-  (key, high) = (given[0], given[given.size - 1])
+  (key, last) = (given[0], given[given.size - 1])
   selection = selection_of(every_wanted([])[choice], given)
   match call {
     :put => map.put(key, 0)
     :remove => map.remove(key)
+    :move => _ = map.move(key, last)
     :get => _ = map.get(key)
     :has => _ = map.has(key)
     :neighbors_above => _ = map.neighbors_above(key)
@@ -105,8 +108,8 @@ fn make_call(edit map: PoMap<Key, Size>, call: Call, given: [Key], choice: Choic
     :closest_below => _ = map.closest_below(key)
     :closest_at_or_above => _ = map.closest_at_or_above(key)
     :closest_at_or_below => _ = map.closest_at_or_below(key)
-    :between => _ = map.between(key, high)
-    :between_inclusive => _ = map.between_inclusive(key, high)
+    :between => _ = map.between(key, last)
+    :between_inclusive => _ = map.between_inclusive(key, last)
     :select => _ = map.select(selection)
     :select_closest => _ = map.select_closest(selection)
     :remove_selected => map.remove_selected(selection)
@@ -125,13 +128,18 @@ fn examine_family(family: Size, calls: [Call], choice: Choice = 0) {
 }
 
 test "a call with one key asks nothing that follows" {
-  calls = Call.all.filter(call => not calls_with_bounds.has(call))
+  calls = Call.all.filter(call => not calls_with_two_keys.has(call))
   examine_family(each(0..with_one_key.size), calls)
 }
 
 // The bounds may be in order, reversed, equal or incomparable.
 test "a call with two bounds asks nothing that follows" {
   examine_family(each(with_one_key.size..families.size), [each(calls_with_bounds)])
+}
+
+// Either key may be stored or not, and they may relate to each other in any way.
+test "a move asks nothing that follows" {
+  examine_family(each(with_one_key.size..families.size), [:move])
 }
 
 test "a selection asks nothing that follows from its answers about the same given key" {

@@ -1,7 +1,7 @@
 // A comparison that isn't a partial order may get wrong answers, but it can't damage the map.
 //
-// A map can't be looked at after a panic. So these tests show that a put, or the removal of a
-// selection, only panics where a search that can't change the map does, and that no other change
+// A map can't be looked at after a panic. So these tests show that a put, a move or the removal of
+// a selection only panics where a search that can't change the map does, and that no other change
 // ever panics.
 
 import random
@@ -88,6 +88,35 @@ fn check_remove(edit map: KeyMap, key: Key) {
   check_links(map)
 }
 
+// Moves to a key whose number is new. Just one value moves, or nothing changes, or else it panics.
+fn check_move(edit map: KeyMap, old_key: Key, new_key: Key) -> Bool {
+  stored = map.entries().map(entry => copy entry.key)
+  found = search.find(diagram_in(map), node => compare_keys(stored[node], old_key))
+  place = unless_contradicted(() => {
+    search.locate(diagram_in(map), node => compare_keys(stored[node], new_key))
+  })
+
+  ending = unless_contradicted(() => {
+    var changed = copy map
+    outcome = changed.move(old_key, new_key)
+    (changed, outcome)
+  })
+
+  expect (ending is none) == (found is not none and place is none)
+  (changed, outcome) = ending else return false
+
+  var expected = contents(map)
+  if outcome is :moved {
+    node = found else panic("the old key was found")
+    expected[new_key.number] = expected.swap_remove(stored[node].number) else panic("it's stored")
+  }
+
+  expect contents(changed) == expected
+  map = changed
+  check_links(map)
+  true
+}
+
 // It takes out just what listing gives, or else both of them panic.
 fn check_remove_selected(edit map: KeyMap, wanted: Wanted, given: [Key]) -> Bool {
   _ = unless_contradicted(() => map.select_closest(selection_of(wanted, given)).size)
@@ -136,6 +165,13 @@ test "a put panics at a contradiction" {
   expect not check_put(edit map, Key { number: 2, lies: [:incomparable, :above] })
 }
 
+test "a move panics at a contradiction" {
+  sim.allow_panics(2)
+  var map = map_of([0b11, 0b01])
+  liar = Key { number: 3, lies: [:incomparable, :above] }
+  expect not check_move(edit map, Key { number: 2, bits: each(0b11, 0b01) }, liar)
+}
+
 // A root, four branches and eight leaves. The leaves are so many that a search for what's below a
 // key starts from the root, and so can meet a contradiction.
 const tree: List<u8> = [0xff, 0x03, 0x0c, 0x30, 0xc0, 1, 2, 4, 8, 16, 32, 64, 128]
@@ -174,6 +210,18 @@ test "no answers at all can damage a map of four keys" {
   }
 }
 
+// Whatever is said of the old key, the lookup finds one of the stored keys or none.
+test "no answers at all about a move's new key can damage a map of four keys" {
+  sim.allow_panics(1000)
+  keys = each(every_order(4))
+  map = map_of(keys)
+  old_key = Key { number: 4, bits: each(keys) }
+  for lies in every_list_of_answers(4) {
+    var moved = copy map
+    _ = check_move(edit moved, old_key, Key { number: 5, lies })
+  }
+}
+
 test "no answers at all can make a selection's removal damage a map of four keys" {
   map = map_of(each(every_order(4)))
   is_above = each(false, true)
@@ -200,6 +248,8 @@ test "a map survives many calls that are sometimes lied to" (seed: u16) {
     given = [try rng.choice(keys), key].first_items(rng.below(3))
     var shrunk = copy map
     _ = check_remove_selected(edit shrunk, try rng.choice(every_wanted([])), given)
+    var moved = copy map
+    _ = check_move(edit moved, try rng.choice(keys), key)
     if number % 4 == 3 { check_remove(edit map, key) } else { _ = check_put(edit map, key) }
   }
 }
