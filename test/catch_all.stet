@@ -38,13 +38,14 @@ type Call =
   | select_siblings
   | select_closest
   | put
+  | move
   | remove
 
 // How many times quicker than a walk a call has to be. A change still goes through the catch-all's
-// list of links once, which a query never does.
+// list of links, which a query never does.
 table least_gain(call: Call) -> Int {
-  :put or :remove => 12
-  else            => 100
+  :put or :move or :remove => 12
+  else                     => 100
 }
 
 fn make_call(edit map: PoMap<Int, Int>, call: Call, key: Int) {
@@ -62,7 +63,8 @@ fn make_call(edit map: PoMap<Int, Int>, call: Call, key: Int) {
         + map.select_closest(Selection.below(key)).size
     }
     :put => map.put(key, key)
-    :remove => map.remove(key)
+    :move => _ = map.move(key, key + 1)
+    :remove => map.remove(key + 1)
   }
 }
 
@@ -81,7 +83,8 @@ fn check(take map: PoMap<Int, Int>, catch_alls: [Int], is_upside_down: Bool) {
   for _ in 0..7 {
     walk = min(walk, time_of(() => _ = map.between(low, high)))
 
-    // Each call is about a new key under a leaf, which `put` adds and `remove` takes out again.
+    // Each call is about a new key under a leaf, which `put` adds, `move` changes to the next
+    // number, and `remove` takes out again.
     for at, call in Call.all {
       total = time_of(() => {
         for leaf in leaves { make_call(edit map, call, leaf << 4) }
