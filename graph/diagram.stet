@@ -155,11 +155,28 @@ pub fn Diagram.remove(edit self, removed: Size) {
     if (old self).draws(keys) and removed < keys.size { @draws(swap_removed(keys, removed)) }
   }
 
+  @remove_walking(removed, @cheaper_walk(removed))
+}
+
+// Which way to look for other paths between a node's neighbors, once it's gone. Either way would
+// do, but a walk that starts at a catch-all node would cover the whole diagram.
+fn Diagram.cheaper_walk(self, node: Size) -> Direction {
+  (above, below) = (@neighbors(node, :up), @neighbors(node, :down))
+  upward = @link_count(below, :up) - below.size
+  downward = @link_count(above, :down) - above.size
+  if upward <= downward { :up } else { :down }
+}
+
+fn Diagram.remove_walking(edit self, removed: Size, direction: Direction) {
+  claim every keys: List<Point> {
+    if (old self).draws(keys) and removed < keys.size { @draws(swap_removed(keys, removed)) }
+  }
+
   touched = @nodes[removed].up + @nodes[removed].down
   @tally(touched + [removed], -1)
   links = @detach(removed)
   spec detached = self
-  pairs = @unconnected_pairs(links.up, links.down)
+  pairs = @unconnected_pairs(links.up, links.down, direction)
   @link(pairs)
   @tally(touched, 1)
   spec linked = self
@@ -177,9 +194,13 @@ pub fn Diagram.remove(edit self, removed: Size) {
 // Gives a node a new place, between the closest ones above and below that place. The node itself
 // may be one of those. No node's number changes.
 pub fn Diagram.move(edit self, moved: Size, take above: List<Size>, take below: List<Size>) {
+  // The new links could tip the choice toward a far longer walk than a removal would make. Going a
+  // removal's way only adds what's above or below the new place.
+  direction = @cheaper_walk(moved)
+
   // The added node is the last one, so it takes the removed one's number.
   @add(above, below)
-  @remove(moved)
+  @remove_walking(moved, direction)
 }
 
 // Removes some nodes, which have to include all that's on one side of any of them. So they never
@@ -384,8 +405,14 @@ fn Diagram.mark_ends(edit self, above: [Size], below: [Size]) {
   }
 }
 
-// The pairs of a node from `above` and one from `below` that no path of links connects.
-fn Diagram.unconnected_pairs(self, above: [Size], below: [Size]) -> List<(Size, Size)> {
+// The pairs of a node from `above` and one from `below` that no path of links connects. The
+// direction only affects how long that takes, and the order of the pairs.
+fn Diagram.unconnected_pairs(
+  self,
+  above: [Size],
+  below: [Size],
+  direction: Direction,
+) -> List<(Size, Size)> {
   claim if has_no_repeats(above) and has_no_repeats(below) { result.all_distinct(pair => pair) }
   claim every keys: List<Point> {
     every removed: Size {
@@ -398,9 +425,6 @@ fn Diagram.unconnected_pairs(self, above: [Size], below: [Size]) -> List<(Size, 
   var pairs = List<(Size, Size)>()
   if above.is_empty() or below.is_empty() { return pairs }
 
-  // Either way would do. A walk that starts at a catch-all node would cover the whole diagram.
-  is_upward = @link_count(below, :up) <= @link_count(above, :down)
-  direction: Direction = if is_upward { :up } else { :down }
   (starts, targets) = if direction is :up { (below, above) } else { (above, below) }
   spec is_fair = has_no_repeats(above) and has_no_repeats(below)
   for at, start in starts {

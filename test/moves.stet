@@ -74,19 +74,16 @@ fn check_moving_under_a_leaf(take map: Tree) {
   if map.size() != 69_905 { fail Wrong { what: "the size" } }
 }
 
-// The shortest of several times is the one that other programs disturbed least.
 fn time_of<E>(call: fn() fails E) -> Duration fails E {
-  var least = 1h
-  for _ in 0..7 {
-    start = Clock.monotonic()
-    call()
-    least = min(least, Clock.monotonic() - start)
-  }
-
-  least
+  start = Clock.monotonic()
+  call()
+  Clock.monotonic() - start
 }
 
 data Trip { what: Str, old_key: Paths, new_key: Paths }
+
+// One more leaf, which is a child of the root. A walk from its parent covers the whole map.
+const high_leaf = root * base + 16
 
 fn trips() -> List<Trip> {
   leaf = leaves[0]
@@ -94,21 +91,30 @@ fn trips() -> List<Trip> {
     Trip { what: "under another leaf", old_key: [leaf], new_key: [leaves[40_000] * base] },
     Trip { what: "under itself", old_key: [leaf], new_key: [leaf * base] },
     Trip { what: "to an equal key", old_key: [leaf], new_key: [leaf, root] },
+    Trip {
+      what: "under itself and more leaves than it has siblings",
+      old_key: [high_leaf],
+      new_key: [high_leaf] + leaves[..17],
+    },
   ]
 }
 
 fn check_speed(take map: Tree) {
-  walk = time_of(() => {
-    _ = map.select(Selection.below([root])).size + map.select(Selection.above([root])).size
-  })
-
+  map.put([high_leaf], high_leaf)
   for Trip { what, old_key, new_key } in trips() {
-    time = time_of(() => {
-      move(edit map, old_key, new_key)
-      move(edit map, new_key, old_key)
-    })
+    // The shortest of several times is the one that other programs disturbed least.
+    var walk = 1h, time = 1h
+    for _ in 0..7 {
+      walk = min(walk, time_of(() => {
+        _ = map.select(Selection.below([root])).size + map.select(Selection.above([root])).size
+      }))
 
-    Console.print("a walk takes {walk}, and moving a leaf {what} and back {time}")
+      // The way back isn't timed, since a put just under the root does walk the whole map.
+      time = min(time, time_of(() => move(edit map, old_key, new_key)))
+      move(edit map, new_key, old_key)
+    }
+
+    Console.print("a walk takes {walk}, and moving a leaf {what} {time}")
     if time * 20 > walk { fail TooSlow { what } }
   }
 }
