@@ -160,6 +160,40 @@ pub fn PoMap.remove(edit self, key: K) -> ignorable V? {
 // given. The two may be equal. Nothing changes if there's no such entry, or if another entry's key
 // is equal to `new_key`.
 pub fn PoMap.move(edit self, old_key: K, take new_key: K) -> MoveOutcome {
+  claim identical(@compare, old @compare)
+
+  // Whatever the comparison answers, a move changes one key and no value, or else nothing at all.
+  claim if result is :moved {
+    any node: Size { @has_new_key(old self, node, old new_key) }
+  } else {
+    identical(self, old self)
+  }
+
+  // It's the old key's entry that moves, and then exactly the direct links of all the keys are
+  // kept.
+  claim every points: List<Point> {
+    every old_point: Point {
+      every new_point: Point {
+        if (old self).is_lawful(points, old_key, old_point)
+            and (old self).is_lawful(points, old new_key, new_point)
+            and search.all_differ(points) {
+          match result {
+            :old_key_missing => is_match(points, old_point, none)
+            :new_key_taken => not is_match(points, old_point, none)
+              and not is_match(points, new_point, none)
+              and not identical(old_point, new_point)
+            :moved => any node: Size {
+              is_equal(points, old_point, node)
+                and (is_equal(points, new_point, node) or is_match(points, new_point, none))
+                and @has_new_key(old self, node, old new_key)
+                and @diagram.draws(points.with_item_at(node, new_point))
+            }
+          }
+        }
+      }
+    }
+  }
+
   node = @find(old_key) else return :old_key_missing
   place = search.locate(@diagram, other => @relation_of(other, new_key))
 
@@ -167,7 +201,19 @@ pub fn PoMap.move(edit self, old_key: K, take new_key: K) -> MoveOutcome {
   prove identical(self, old self)
   match place {
     :at(holder) => if holder != node { return :new_key_taken }
-    :gap(gap) => @diagram.move(node, gap.above, gap.below)
+    :gap(gap) => {
+      prove every points: List<Point> {
+        every query: Point {
+          if @is_lawful(points, new_key, query) {
+            are_neighbors(points + [query], @items.size, gap.above, gap.below)
+          }
+        }
+      } by {
+        search.closest_become_neighbors(points, query, gap)
+      }
+
+      @diagram.move(node, gap.above, gap.below)
+    }
   }
 
   @items[node].key = new_key
@@ -561,6 +607,14 @@ spec fn PoMap.is_lawful(self, points: [Point], key: K, query: Point) -> Bool {
       @compare(@items[node].key, key) == true_relation(points[node], query)
     }
   }
+}
+
+// One entry has this key in place of its own, and the entries are otherwise as they were.
+internal spec fn PoMap.has_new_key(self, before: PoMap<K, V>, node: Size, key: K) -> Bool {
+  node < before.items.size and identical(@items, before.items.with_item_at(node, Item {
+    key,
+    value: before.items[node].value,
+  }))
 }
 
 internal spec fn PoMap.are_entries_at(self, entries: [Entry<K, V>], nodes: [Size]) -> Bool {

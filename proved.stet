@@ -12,7 +12,7 @@ import ./graph/order {
   Point, is_direct, is_partial_order, point_of, points_stand_for_keys, true_relation,
 }
 import ./graph/search { Bounds, Quantifier, Rule }
-import ./pomap { Entry, Item, PoMap, Relation, Selection }
+import ./pomap { Entry, Item, MoveOutcome, PoMap, Relation, Selection }
 
 pub type Table = Map<(Int, Int), Relation>
 pub type IntMap = PoMap<Int, Int>
@@ -24,9 +24,10 @@ fn look_up(first: Int, second: Int, table: Table) -> Relation {
 }
 
 // These are all the ways to change a map.
-pub type Step = change(Change) | remove_selected(Wanted)
+pub type Step = change(Change) | move(Move) | remove_selected(Wanted)
 pub data Change { key: Int, action: Action }
 pub type Action = put(Int) | remove | edit_in_place(Int)
+pub data Move { old_key: Int, new_key: Int }
 
 // Any map that a user can build is valid, so the claims on the queries below apply to it.
 pub fn build(table: Table, steps: [Step]) -> IntMap {
@@ -50,6 +51,7 @@ pub fn build(table: Table, steps: [Step]) -> IntMap {
     spec before = map
     match step {
       :change(change) => _ = apply(edit map, change)
+      :move(keys) => _ = move(edit map, keys)
       :remove_selected(wanted) => _ = remove_selected(edit map, wanted)
     }
 
@@ -59,7 +61,8 @@ pub fn build(table: Table, steps: [Step]) -> IntMap {
   map
 }
 
-// A value stays under its key until it's replaced or removed, whatever happens to the other keys.
+// A value stays under its key until it's replaced, removed or moved, whatever happens to the other
+// keys.
 pub fn get_after(table: Table, steps: [Step], key: Int) -> Int? {
   claim terminates
   claim never uses search.contradiction except [build]
@@ -121,6 +124,34 @@ fn apply(edit map: IntMap, change: Change) -> Int? {
       replaced
     }
   }
+}
+
+// An entry is moved if its key is stored, unless another entry has the new one. Otherwise the map
+// is as it was.
+pub fn move(edit map: IntMap, keys: Move) -> MoveOutcome {
+  claim terminates
+  claim before search.contradiction() { not is_valid(old map) }
+  claim before search.went_in_a_circle() { not is_valid(old map) }
+  claim identical(map.compare, old map.compare)
+  claim result is :moved or identical(map, old map)
+  claim if is_valid(old map) {
+    is_valid(map) and result == outcome_of(old map, keys) and has_moved(old map, map, keys)
+  }
+
+  // The same entry has the new key, just as it was given, and no entry is lost.
+  claim if is_valid(old map) and result is :moved {
+    any node: Size { has_moved_item(old map, map, keys, node) }
+  }
+
+  claim map.size() == (old map).size()
+
+  spec before = map
+  proof has_points(map, keys.old_key, keys.new_key)
+  outcome = map.move(keys.old_key, keys.new_key)
+  proof moving_is_valid(before, map, keys)
+  prove if is_valid(before) { outcome == outcome_of(before, keys) }
+  proof moves_one_value(before, map, keys)
+  outcome
 }
 
 // The closest-key queries give every closest key, and no other.
@@ -339,12 +370,21 @@ spec fn Action.applied_to(self, value: Int?) -> Int? {
 // What the steps that name a key equal to `key`, or select it, have left under it.
 spec fn value_after(table: Table, steps: [Step], key: Int) -> Int? {
   last = steps.last() else return none
-  earlier = value_after(table, steps[..steps.size - 1], key)
+  rest = steps[..steps.size - 1]
+  earlier = value_after(table, rest, key)
   match last {
     :change(change) => if look_up(change.key, key, table) is :equal {
       change.action.applied_to(earlier)
     } else {
       earlier
+    }
+    :move(keys) => {
+      moving = value_after(table, rest, keys.old_key)
+      is_taken = value_after(table, rest, keys.new_key) is not none
+        and look_up(keys.old_key, keys.new_key, table) is not :equal
+      if moving is none or is_taken { return earlier }
+      if look_up(keys.new_key, key, table) is :equal { return moving }
+      if look_up(keys.old_key, key, table) is :equal { none } else { earlier }
     }
     :remove_selected(wanted) => if is_selected(
       (first, second) => look_up(first, second, table),
@@ -366,6 +406,36 @@ spec fn has_lost(before: IntMap, after: IntMap, wanted: Wanted) -> Bool {
     every value: Int? {
       if holds(before, key, value) {
         holds(after, key, if is_selected(before.compare, key, wanted) { none } else { value })
+      }
+    }
+  }
+}
+
+spec fn outcome_of(map: IntMap, keys: Move) -> MoveOutcome {
+  if not stores(map, keys.old_key) { return :old_key_missing }
+  is_taken = stores(map, keys.new_key) and not is_same(map, keys.old_key, keys.new_key)
+  if is_taken { :new_key_taken } else { :moved }
+}
+
+spec fn has_moved_item(before: IntMap, after: IntMap, keys: Move, node: Size) -> Bool {
+  after.has_new_key(before, node, keys.new_key)
+    and is_same(before, before.items[node].key, keys.old_key)
+}
+
+// If the entry moves, the new key has the old key's value, and the old key has none unless it's
+// equal to the new one. No other value changes.
+spec fn has_moved(before: IntMap, after: IntMap, keys: Move) -> Bool {
+  opaque
+
+  is_moved = outcome_of(before, keys) is :moved
+  every key: Int {
+    every value: Int? {
+      if is_moved and is_same(before, keys.new_key, key) {
+        not holds(before, keys.old_key, value) or holds(after, key, value)
+      } else if is_moved and is_same(before, keys.old_key, key) {
+        holds(after, key, none)
+      } else {
+        not holds(before, key, value) or holds(after, key, value)
       }
     }
   }

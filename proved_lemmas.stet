@@ -164,6 +164,25 @@ proof fn removing_is_valid(before: IntMap, after: IntMap, key: Int) {
   }
 }
 
+proof fn moving_is_valid(before: IntMap, after: IntMap, keys: Move) {
+  spec given = [keys.old_key, keys.new_key]
+  spec stored = points(before, given)
+  spec query = point(before, given, keys.new_key)
+
+  claim every node: Size {
+    if is_valid(before)
+        and identical(after.compare, before.compare)
+        and (search.is_equal(stored, query, node) or search.is_match(stored, query, none))
+        and after.has_new_key(before, node, keys.new_key)
+        and after.diagram.draws(stored.with_item_at(node, query)) {
+      is_valid(after)
+    }
+  } by {
+    has_points(before, keys.old_key, keys.new_key)
+    valid_by_points(after, stored.with_item_at(node, query))
+  }
+}
+
 proof fn nodes_are_listed(
   map: IntMap,
   entries: [IntEntry],
@@ -381,6 +400,19 @@ proof fn changes_one_value(before: IntMap, after: IntMap, change: Change) {
   claim if is_valid(before) { has_changed(before, after, change) }
 }
 
+proof fn moves_one_value(before: IntMap, after: IntMap, keys: Move) {
+  require identical(after.compare, before.compare)
+  require if is_valid(before) {
+    if outcome_of(before, keys) is :moved {
+      any node: Size { has_moved_item(before, after, keys, node) }
+    } else {
+      identical(after, before)
+    }
+  }
+
+  claim if is_valid(before) { has_moved(before, after, keys) }
+}
+
 // The items that are left are those that weren't selected.
 spec fn has_unselected(before: IntMap, after: IntMap, wanted: Wanted) -> Bool {
   (every item in after.items {
@@ -465,6 +497,7 @@ proof fn removal_is_exact(
 spec fn has_taken_step(before: IntMap, after: IntMap, step: Step) -> Bool {
   match step {
     :change(change) => has_changed(before, after, change)
+    :move(keys) => has_moved(before, after, keys)
     :remove_selected(wanted) => has_lost(before, after, wanted)
   }
 }
