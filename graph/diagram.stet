@@ -549,6 +549,8 @@ pub fn Diagram.beyond_any(self, starts: [Size], direction: Direction) -> Set<Siz
     // A node is only queued when it's first found, and there are only so many numbers.
     decreases ((1 << 56) - found.size, waiting.size)
     invariant every each in waiting { starts.has(each) or found.has(each) }
+
+    // Once a node has stopped waiting, all of its links have been followed.
     invariant every each: Size {
       if (starts.has(each) or found.has(each)) and not waiting.has(each) {
         @leads_into(each, direction, found)
@@ -557,9 +559,12 @@ pub fn Diagram.beyond_any(self, starts: [Size], direction: Direction) -> Set<Siz
 
     spec (found_count, waiting_count) = (found.size, waiting.size)
     for at, next in @neighbors(node, direction) {
+      // The queue only grows when a node is found, which is why the walk ends.
       invariant found.size > found_count
         or (found.size == found_count and waiting.size == waiting_count)
       invariant starts.has(node) or found.has(node)
+
+      // The outer loop's facts still hold, apart from the links of the node at hand.
       invariant every each in waiting { starts.has(each) or found.has(each) }
       invariant every each: Size {
         if (starts.has(each) or found.has(each)) and each != node and not waiting.has(each) {

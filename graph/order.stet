@@ -97,7 +97,7 @@ pub proof fn points_stand_for_keys<K: Owned>(
 
   // Each answer follows from whether the first key is at most the second, and the other way round.
   at_most_is_within(compare, keys, i, j)
-  at_most_is_within(compare, keys, j, i)
+  at_most_is_within(compare, keys, j, i)  // This is the other way round.
   subset_is_smaller(first, second)
   subset_is_smaller(second, first)
 }
