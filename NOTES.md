@@ -4,6 +4,9 @@
 - What should a move do if the new key is equal to another stored key? The ticket doesn't say.
   Replacing that entry would lose its value (rule 4) and leave one entry fewer (rule 12). So nothing
   is moved, and I'm told that the new key is taken. To replace the entry, I remove it first.
+- Does rule 5 cover a move whose old and new keys are the very same? The map only knows that by
+  asking, which could cost one more comparison than rule 14 allows whenever they differ. So it
+  doesn't count as known, and each key gets its own search.
 
 ## Rules that must always hold
 1. Two keys are linked exactly when one is below the other with no stored key between them, after

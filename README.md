@@ -125,12 +125,14 @@ fn main() {
 - a is below b exactly when b is above a.
 - If a is below b and b is below c, then a is below c.
 
-The map can't check that, since it skips the comparisons that would show it. With one that breaks these rules it may give wrong answers, and a put, a `closest` call or a call on a selection may panic, before it changes anything. Take care with floats: NaN isn't equal to itself, so each put of such a key adds an entry that can't be found or removed.
+The map can't check that, since it skips the comparisons that would show it. With one that breaks these rules it may give wrong answers, and a put, a move, a `closest` call or a call on a selection may panic, before it changes anything. Take care with floats: NaN isn't equal to itself, so each put of such a key adds an entry that can't be found or removed.
 
 ## Speed
 The cost depends on the order's shape. A search compares the keys on its way from the most general or the most specific ones, whichever way it has fewer to choose among. So it's quick on a branching order, even with a catch-all key beyond the leaves, and takes linear time on one long chain or on keys that are all unrelated.
 
 A put also has to rule out the keys on its far side, and so may a `closest` call for a key that isn't stored. In a tree, those are all the leaves under the key's parent. Those calls and a removal may walk the links once for each of the key's neighbors, which is slow where many keys are all below many others. A change also goes through each neighbor's list of links, so it takes longer beside a catch-all key that has many.
+
+A move makes at most the comparisons of a `get` of the old key and a `put` of the new one, and then changes the links as that put and a removal would. It searches for each key separately, since it can't know that they're equal without asking. In a tree of 70,000 keys, moving a leaf under another takes about 10 microseconds (test/moves.stet).
 
 A call on a selection makes at most the comparisons of one `closest` call for each given key, and then follows the links through what each of those selects. With one given key, `select_closest` is just that call. Once a selection is found, removing it is no slower than removing its keys one at a time, and needs no new links. In a tree of 70,000 keys, listing a leaf's ancestors takes about a microsecond. Listing a branch of 4,368 takes 0.3 ms, and removing it 1.3 ms (test/removals.stet).
 
@@ -146,9 +148,10 @@ These are rough microseconds per call, from test/large.stet, with cheap comparis
 | 5 layers of 100, each wholly below the next | 3,000 | 20 | 170 | 3,000 |
 
 ## What's proved
-These hold for every map that can be built by puts, removals of keys or of selections, and edits through `get`, if its comparison is a partial order. They're stated in proved.stet.
+These hold for every map that can be built by puts, moves, removals of keys or of selections, and edits through `get`, if its comparison is a partial order. They're stated in proved.stet.
 - Two keys are linked exactly when one is below the other with no stored key between them, and no two stored keys are equal.
-- `get` returns the last value that was given to an equal key, unless that key has since been removed, alone or in a selection, and `has` says whether there is one. `put` or `remove` returns the old value, and changes no other entry.
+- `get` returns the last value that was given or moved to an equal key, unless that has since been moved away or removed, alone or in a selection, and `has` says whether there is one. `put` or `remove` returns the old value, and changes no other entry.
+- `move` says `:moved` exactly when the old key is stored and no other entry's key is equal to the new one. That entry then has the new key, just as it was given, and the value that it had, and no other entry changes. Otherwise it gives the right reason, and the map is as it was.
 - The four `closest` calls return every closest key, once, with its value, and no other key. `neighbors_above` and `neighbors_below` do the same for a stored key, and return none for any other.
 - The two `between` calls return every key that's between, once, with its value, and no other key. Each comes before any that are above it.
 - `select` returns every key that fits the selection, once, with its value, and no other key, nearest first. `select_closest` returns every closest one of those, once, with its value, and no other.
@@ -165,12 +168,13 @@ Changes, lookups and searches also end, whatever the comparison answers, as long
 - A comparison that isn't a partial order gets no proof of its answers.
 
 ## What's only tested
-- No comparison is made whose answer follows from the links and the call's earlier answers. Each call that takes one key is tried with every query on every order of up to four keys. The `between` calls are tried with every two bounds on up to three keys, and the search inside them on four. The searches are also tried on random orders of up to 34 keys. For a selection, the rule is for each given key by itself, and it's tried with one given key on up to four stored ones, and two on up to three.
+- No comparison is made whose answer follows from the links and the call's earlier answers. Each call that takes one key is tried with every query on every order of up to four keys. `move` and the `between` calls are tried with every two keys on up to three stored ones, and the searches inside them on four. The searches are also tried on random orders of up to 34 keys. For a selection, the rule is for each given key by itself, and it's tried with one given key on up to four stored ones, and two on up to three.
 - A call on a selection only asks what the `closest` call for each given key would, and nothing twice. That's tried on random orders of up to 24 keys.
+- A move only asks what a `get` of the old key and a `put` of the new one would, and nothing twice about either. That's tried on random orders of up to 24 keys.
 - With a partial order, no check of an index or a count fails.
-- A call at a leaf of a hierarchy compares only the keys on its way and their siblings, and doesn't walk the whole map. Nor does a selection of a few keys near it.
+- A call at a leaf of a hierarchy compares only the keys on its way and their siblings, and doesn't walk the whole map. Nor does a selection of a few keys near it, or moving it, unless a put at its new key would.
 - Removing a selection keeps up with removing its keys one at a time, nearest or farthest first. The test allows twice the time, for noise.
-- A comparison that breaks the rules leaves the links those of some partial order, and no change touches more than one entry, or than those that `select` would list. It can only make a call panic in a search, which can't change the map. Puts and both kinds of removal are tried with every set of answers on every order of four keys, and all the searches on larger random maps.
+- A comparison that breaks the rules leaves the links those of some partial order, and no change touches more than one entry, or than those that `select` would list. It can only make a call panic in a search, which can't change the map. Puts, a move's new key and both kinds of removal are tried with every set of answers on every order of four keys, and all the searches on larger random maps.
 - `Relation.of`.
 
-The tests also compare the map with a plain model, on every order of five keys in every order of arrival, and on larger random ones.
+The tests also compare the map with a plain model, on every order of five keys in every order of arrival, on every move in an order of four, and on larger random ones.
