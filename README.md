@@ -150,9 +150,10 @@ These are rough microseconds per call, from test/large.stet, with cheap comparis
 ## What's proved
 These hold for every map that can be built by puts, moves, removals of keys or of selections, and edits through `get`, if its comparison is a partial order. They're stated in proved.stet.
 - Two keys are linked exactly when one is below the other with no stored key between them, and no two stored keys are equal.
-- `get` returns the last value that was given or moved to an equal key, unless that has since been moved away or removed, alone or in a selection, and `has` says whether there is one. `put` or `remove` returns the old value, and changes no other entry.
+- A value stays under its key until you change, move or remove it. `get` returns it for any equal key, and `has` says whether there is one.
+- `put` and `remove` return the key's old value, and change no other entry.
 - `move` says `:moved` exactly when the old key is stored and no other entry's key is equal to the new one. That entry then has the new key, just as it was given, and the value that it had, and no other entry changes. Otherwise it gives the right reason, and the map is as it was.
-- The four `closest` calls return every closest key, once, with its value, and no other key. `neighbors_above` and `neighbors_below` do the same for a stored key, and return none for any other.
+- The four `closest` calls return every closest key, once, with its value, and no other key. `neighbors_above` and `neighbors_below` do the same for a stored key, and return `none` for a key that isn't stored.
 - The two `between` calls return every key that's between, once, with its value, and no other key. Each comes before any that are above it.
 - `select` returns every key that fits the selection, once, with its value, and no other key, nearest first. `select_closest` returns every closest one of those, once, with its value, and no other.
 - `remove_selected` returns the same entries as `select` would, nearest first, and takes out just those. Every other key keeps its value.
@@ -163,9 +164,9 @@ Changes, lookups and searches also end, whatever the comparison answers, as long
 
 ### Where the proofs stop
 - The answers are proved for calls that return. It isn't proved that every index is in range, or that no count of links overflows. Those are checked at run time, and would panic.
-- They're proved for Int keys and values, compared by any table of answers. That stands for your types and your comparison, since the map knows nothing else of a key, but that step isn't itself proved.
-- The searches are proved for sets, each below its supersets. That such sets can stand for the keys of any partial order is proved too, in graph/order.stet.
-- A comparison that isn't a partial order gets no proof of its answers.
+- The proofs use Int keys and values, in any partial order that can be written as a table. They should carry over to your own types, since the map only knows a key through your comparison, but that step isn't proved.
+- It's up to you to make your comparison a partial order. If it isn't one, the answers may be wrong.
+- Nothing is proved about how long a call takes, or how many comparisons it makes.
 
 ## What's only tested
 - No comparison is made whose answer follows from the links and the call's earlier answers. Each call that takes one key is tried with every query on every order of up to four keys. `move` and the `between` calls are tried with every two keys on up to three stored ones, and the searches inside them on four. The searches are also tried on random orders of up to 34 keys. For a selection, the rule is for each given key by itself, and it's tried with one given key on up to four stored ones, and two on up to three.
