@@ -1,0 +1,67 @@
+// Large trees of paths, for the scripts that time them. A path is within those that it starts with.
+
+import pomap { PoMap, Relation, Selection }
+
+pub type Paths = PoMap<Text, Int>
+
+// A key that ends with a star is a catch-all. It's within the folder that it names, and within
+// every other key in that folder.
+pub const catch_all = "/*"
+
+fn is_within(inner: Str, outer: Str) -> Bool {
+  inner.starts_with(outer)
+    or (inner.strip_suffix("*") is some(folder) and outer.starts_with(folder))
+}
+
+fn compare(a: Text, b: Text, is_upside_down: Bool) -> Relation {
+  if is_upside_down {
+    Relation.of(is_within(b, a), is_within(a, b))
+  } else {
+    Relation.of(is_within(a, b), is_within(b, a))
+  }
+}
+
+// A folder and the levels under it, with parents first.
+pub fn tree(folder: Str, child_count: Size, depth: Size) -> List<Text> {
+  var level: List<Text> = [folder], paths = copy level
+  for _ in 0..depth {
+    level = level.flat_map(parent => List.filled_by(child_count, i => "{parent}{i}/"))
+    paths.extend(level)
+  }
+
+  paths
+}
+
+// Each value is its key's position in the list.
+pub fn map_of(paths: [Text], is_upside_down: Bool) -> Paths {
+  var map = Paths.new(compare(_, _, is_upside_down))
+  for at, path in paths { map.put(path, at) }
+  map
+}
+
+// Toward the root or away from it, whichever way up the order is.
+pub type Side = outward | inward
+
+pub fn Side.of_any(self, keys: [Text], is_upside_down: Bool) -> Selection<Text> {
+  from keys
+
+  if (self is :outward) != is_upside_down {
+    Selection.above_any(keys)
+  } else {
+    Selection.below_any(keys)
+  }
+}
+
+// The shortest of several times is the one that other programs disturbed least. Each call gets its
+// own copy of the map.
+pub fn time_of(map: Paths, call: fn(edit Paths)) -> Duration {
+  var shortest = 1h
+  for _ in 0..3 {
+    var changed = copy map
+    start = Clock.monotonic()
+    call(edit changed)
+    shortest = min(shortest, Clock.monotonic() - start)
+  }
+
+  shortest
+}
