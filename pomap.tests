@@ -322,6 +322,22 @@ test "selections from a map of dozens of keys agree with the model" (seed: u16) 
   }
 }
 
+// A long list of links is mended in other ways than a short one. The 70 keys with four of the eight
+// bits are all linked to the key with none, and to the key with all.
+test "removing few or many keys of a wide map agrees with the model" (seed: u16) {
+  var pair = Pair {}, rng = random.new(seed)
+  middle = List.filled_by(256, key => u8(key)).filter(key => key.count_ones() == 4)
+  var keys = middle + [0, 0xff]
+  rng.shuffle(edit keys)
+  for at, key in keys { pair.put(key, at) }
+
+  share = rng.below(10)
+  chosen = middle.filter(_ => rng.below(10) <= share)
+  is_above = rng.below(2) == 0
+  pair.remove_selected(Wanted { is_above, keys: chosen, needs_every: false, counts_equal: true })
+  pair.check_contents()
+}
+
 test "moves in a map of dozens of keys agree with the model" (seed: u16) {
   var pair = Pair {}, rng = random.new(seed)
   for step in 0..30 { pair.put(u8(rng.below(128)), step) }

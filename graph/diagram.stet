@@ -272,8 +272,16 @@ pub fn Diagram.remove_all(edit self, removed: [Size], side: Direction) -> List<S
   order
 }
 
-// Takes away all the links of such nodes. Those among them go first, a whole list at a time, since
-// taking them one by one would go through a catch-all node's list for each.
+// Going through a list this many times, to look for one node each time, takes about as long as
+// looking up each of its nodes in a set.
+const few = 32
+
+// For some nodes that stay, the removed ones that they're still linked to.
+type Losses = Map<Size, List<Size>>
+
+// Takes away all the links of such nodes. Going through a catch-all node's list for each of its
+// links would take quadratic time. So those among the removed nodes go a whole list at a time, and
+// a long list that stays is mended last, when all that it loses is known.
 fn Diagram.cut_off(edit self, removed: [Size], side: Direction) {
   claim @nodes.size == old @nodes.size
   claim if (old self).can_cut_off(removed, side) { @has_cut_off(old self, removed) }
@@ -282,61 +290,118 @@ fn Diagram.cut_off(edit self, removed: [Size], side: Direction) {
   spec is_fair = @can_cut_off(removed, side)
   for node in removed { @nodes[node].toward(side).clear() }
 
-  prove if is_fair { @is_cutting_off(before, removed, side, [], 0, []) } by {
-    clearing_starts_cutting(before, self, removed, side)
+  var losses = Losses()
+  prove if is_fair { @is_cutting_off(before, removed, side, [], losses) } by {
+    clearing_starts_cutting(before, self, removed, side, losses)
   }
 
   for at, node in removed {
-    invariant if is_fair { @is_cutting_off(before, removed, side, removed[..at], 0, []) }
-
-    spec untouched = self
-    behind = @nodes[node].toward(side.opposite()).take()
-    prove if is_fair {
-      @is_cutting_off(before, removed, side, removed[..at + 1], node, behind)
-    } by {
-      taking_goes_on_cutting(before, untouched, self, removed, side, at, behind)
+    invariant if is_fair {
+      @is_cutting_off(before, removed, side, removed[..at], losses)
     }
 
-    for done, other in behind {
-      invariant if is_fair {
-        @is_cutting_off(before, removed, side, removed[..at + 1], node, behind[done..])
-      }
-
-      spec linked = self
-      @unlink(other, side, node)
-      prove if is_fair {
-        @is_cutting_off(before, removed, side, removed[..at + 1], node, behind[done + 1..])
-      } by {
-        unlinking_goes_on_cutting(
-          before,
-          linked,
-          self,
-          removed,
-          side,
-          removed[..at + 1],
-          node,
-          behind[done..],
-        )
-      }
+    spec (earlier, earlier_losses) = (self, losses)
+    behind = @nodes[node].toward(side.opposite()).take()
+    spec taken = self
+    @unlink_or_note(behind, side, node, edit losses)
+    prove if is_fair {
+      @is_cutting_off(before, removed, side, removed[..at + 1], losses)
+    } by {
+      taking_goes_on_cutting(
+        before, earlier, taken, self, removed, side, at, behind, earlier_losses, losses,
+      )
     }
   }
 
+  spec noted = self
+  @unlink_noted(losses, side)
   prove if is_fair { @has_cut_off(before, removed) } by {
-    cutting_is_complete(before, self, removed, side)
+    cutting_is_complete(before, noted, self, removed, side, losses)
   }
 }
 
-// Takes a removed node out of another's list, unless that has been cleared.
-fn Diagram.unlink(edit self, node: Size, side: Direction, removed: Size) {
+// Takes a removed node out of these nodes' lists, or notes the loss if a list is long.
+fn Diagram.unlink_or_note(
+  edit self,
+  nodes: [Size],
+  side: Direction,
+  removed: Size,
+  edit losses: Losses,
+) {
+  claim @nodes.size == old @nodes.size
+  claim if (old self).has_no_repeated_link() {
+    @has_unlinked_or_noted(old self, nodes, side, removed, old losses, losses)
+  }
+
+  spec before = self
+  for at, node in nodes {
+    invariant @nodes.size == before.nodes.size
+    invariant if before.has_no_repeated_link() {
+      @has_unlinked_or_noted(before, nodes[..at], side, removed, old losses, losses)
+    }
+
+    if @neighbors(node, side).size > few {
+      losses.get_or_insert(node, []).push(removed)
+    } else {
+      @unlink(node, side, [removed])
+    }
+  }
+}
+
+fn Diagram.unlink_noted(edit self, losses: Losses, side: Direction) {
+  claim @nodes.size == old @nodes.size
+  claim if (old self).has_no_repeated_link() { @has_unlinked_noted(old self, side, losses) }
+
+  spec before = self
+  for node, lost in losses {
+    invariant @nodes.size == before.nodes.size
+    invariant if before.has_no_repeated_link() {
+      @has_only_unlinked(before, side) and every each: Size {
+        every next: Size {
+          @leads(each, side, next)
+            == (before.leads(each, side, next)
+              and (_rest.has(each) or not is_noted(losses, each, next)))
+        }
+      }
+    }
+
+    @unlink(node, side, lost)
+  }
+}
+
+// Takes some removed nodes out of another's list, unless that has been cleared.
+fn Diagram.unlink(edit self, node: Size, side: Direction, removed: [Size]) {
   claim @nodes.size == old @nodes.size
   claim if (old self).has_no_repeated_link() { @has_unlinked(old self, node, side, removed) }
 
   if @neighbors(node, side).is_empty() { return }
   @tally([node], -1)
-  @nodes[node].toward(side).retain(next => next != removed)
+  drop_all(edit @nodes[node].toward(side), removed)
   @tally([node], 1)
   if @neighbors(node, side).is_empty() {
     if side is :up { @tops.add(node) } else { @bottoms.add(node) }
+  }
+}
+
+fn drop_all(edit nodes: List<Size>, dropped: [Size]) {
+  claim if has_no_repeats(old nodes) { has_no_repeats(nodes) }
+  claim every node: Size {
+    nodes.has(node) == ((old nodes).has(node) and not dropped.has(node))
+  }
+
+  if dropped.size > few {
+    dropped_set = Set.of(dropped)
+    nodes.retain(node => not dropped_set.has(node))
+    return
+  }
+
+  for at, gone in dropped {
+    invariant if has_no_repeats(old nodes) { has_no_repeats(nodes) }
+    invariant every node: Size {
+      nodes.has(node) == ((old nodes).has(node) and not dropped[..at].has(node))
+    }
+
+    nodes.retain(node => node != gone)
   }
 }
 

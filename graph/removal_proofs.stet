@@ -46,22 +46,23 @@ spec fn Diagram.has_cleared(self, before: Diagram, side: Direction, done: [Size]
   }
 }
 
-// The nodes in `done` have no links left, except that those in `pending` still lead to `current`.
+spec fn is_noted(losses: Losses, node: Size, removed: Size) -> Bool {
+  losses.get(node) is some(lost) and lost.has(removed)
+}
+
+// The nodes in `done` have no links left, except for those that are noted.
 spec fn Diagram.is_cutting_off(
   self,
   before: Diagram,
   removed: [Size],
   side: Direction,
   done: [Size],
-  current: Size,
-  pending: [Size],
+  losses: Losses,
 ) -> Bool {
   opaque
 
   @nodes.size == before.nodes.size
     and @has_no_repeated_link()
-    and has_no_repeats(pending)
-    and (every node in pending { before.leads(node, side, current) })
     and (every node: Size {
       every next: Size {
         @leads(node, side.opposite(), next)
@@ -70,10 +71,13 @@ spec fn Diagram.is_cutting_off(
     })
     and (every node: Size {
       every next: Size {
-        @leads(node, side, next)
-          == (before.leads(node, side, next)
-            and not removed.has(node)
-            and (not done.has(next) or (next == current and pending.has(node))))
+        if @leads(node, side, next) { before.leads(node, side, next) and not removed.has(node) }
+      }
+    })
+    and (every node: Size {
+      every next: Size {
+        (@leads(node, side, next) and not is_noted(losses, node, next))
+          == (before.leads(node, side, next) and not removed.has(node) and not done.has(next))
       }
     })
     and (every node: Size {
@@ -85,21 +89,15 @@ spec fn Diagram.is_cutting_off(
     }
 }
 
-spec fn Diagram.has_unlinked(
-  self,
-  before: Diagram,
-  unlinked: Size,
-  side: Direction,
-  removed: Size,
-) -> Bool {
+// Some links on one side have gone, and a node that lost its last one has become an end.
+spec fn Diagram.has_only_unlinked(self, before: Diagram, side: Direction) -> Bool {
   @nodes.size == before.nodes.size
     and @has_no_repeated_link()
     and (every node: Size {
       @next_to(node, side.opposite()) == before.next_to(node, side.opposite())
-        and (node == unlinked or @next_to(node, side) == before.next_to(node, side))
     })
-    and (every next: Size {
-      @leads(unlinked, side, next) == (before.leads(unlinked, side, next) and next != removed)
+    and (every node: Size {
+      if before.next_to(node, side).is_empty() { @next_to(node, side).is_empty() }
     })
     and (every node: Size {
       @ends(side.opposite()).has(node) == before.ends(side.opposite()).has(node)
@@ -107,10 +105,57 @@ spec fn Diagram.has_unlinked(
     and every node: Size {
       @ends(side).has(node)
         == (before.ends(side).has(node)
-          or (node == unlinked
-            and @next_to(node, side).is_empty()
-            and not before.next_to(node, side).is_empty()))
+          or (@next_to(node, side).is_empty() and not before.next_to(node, side).is_empty()))
     }
+}
+
+spec fn Diagram.has_unlinked(
+  self,
+  before: Diagram,
+  unlinked: Size,
+  side: Direction,
+  removed: [Size],
+) -> Bool {
+  @has_only_unlinked(before, side) and every node: Size {
+    every next: Size {
+      @leads(node, side, next)
+        == (before.leads(node, side, next) and not (node == unlinked and removed.has(next)))
+    }
+  }
+}
+
+spec fn Diagram.has_unlinked_or_noted(
+  self,
+  before: Diagram,
+  nodes: [Size],
+  side: Direction,
+  removed: Size,
+  earlier_losses: Losses,
+  losses: Losses,
+) -> Bool {
+  @has_only_unlinked(before, side)
+    and (every node: Size {
+      every next: Size {
+        if @leads(node, side, next) { before.leads(node, side, next) }
+      }
+    })
+    and every node: Size {
+      every next: Size {
+        (@leads(node, side, next) and not is_noted(losses, node, next))
+          == (before.leads(node, side, next)
+            and not is_noted(earlier_losses, node, next)
+            and not (next == removed and nodes.has(node)))
+      }
+    }
+}
+
+spec fn Diagram.has_unlinked_noted(self, before: Diagram, side: Direction, losses: Losses) -> Bool {
+  @has_only_unlinked(before, side) and every node: Size {
+    every next: Size {
+      @leads(node, side, next)
+        == (before.leads(node, side, next) and not is_noted(losses, node, next))
+    }
+  }
 }
 
 proof fn clearing_starts_cutting(
@@ -118,11 +163,13 @@ proof fn clearing_starts_cutting(
   after: Diagram,
   removed: [Size],
   side: Direction,
+  losses: Losses,
 ) {
   require before.can_cut_off(removed, side),
     after.has_same_ends(before),
-    after.has_cleared(before, side, removed)
-  claim after.is_cutting_off(before, removed, side, [], 0, [])
+    after.has_cleared(before, side, removed),
+    losses.is_empty()
+  claim after.is_cutting_off(before, removed, side, [], losses)
 
   prove every node: Size {
     before.ends(side).has(node)
@@ -135,58 +182,50 @@ proof fn clearing_starts_cutting(
 proof fn taking_goes_on_cutting(
   before: Diagram,
   earlier: Diagram,
+  taken: Diagram,
   after: Diagram,
   removed: [Size],
   side: Direction,
   at: Int,
   behind: [Size],
+  earlier_losses: Losses,
+  losses: Losses,
 ) {
   require 0 <= at < removed.size
 
-  spec taken = removed[at]
+  spec current = removed[at]
 
   require before.has_tidy_links(),
-    earlier.is_cutting_off(before, removed, side, removed[..at], 0, [])
-  require after.has_same_ends(earlier), after.has_cleared(earlier, side.opposite(), [taken])
-  require behind == earlier.next_to(taken, side.opposite())
+    earlier.is_cutting_off(before, removed, side, removed[..at], earlier_losses)
+  require taken.has_same_ends(earlier), taken.has_cleared(earlier, side.opposite(), [current])
+  require behind == earlier.next_to(current, side.opposite())
+  require if taken.has_no_repeated_link() {
+    after.has_unlinked_or_noted(taken, behind, side, current, earlier_losses, losses)
+  }
 
-  claim after.is_cutting_off(before, removed, side, removed[..at + 1], taken, behind)
+  claim after.is_cutting_off(before, removed, side, removed[..at + 1], losses)
 
+  prove taken.has_no_repeated_link()
   prove every node: Size {
-    behind.has(node) == earlier.leads(taken, side.opposite(), node)
+    behind.has(node) == earlier.leads(current, side.opposite(), node)
   }
 
   prove every node: Size {
-    removed[..at + 1].has(node) == (node == taken or removed[..at].has(node))
+    removed[..at + 1].has(node) == (node == current or removed[..at].has(node))
   }
 }
 
-proof fn unlinking_goes_on_cutting(
+proof fn cutting_is_complete(
   before: Diagram,
-  earlier: Diagram,
+  noted: Diagram,
   after: Diagram,
   removed: [Size],
   side: Direction,
-  done: [Size],
-  current: Size,
-  pending: [Size],
+  losses: Losses,
 ) {
-  require not pending.is_empty(), done.has(current)
-  require earlier.is_cutting_off(before, removed, side, done, current, pending)
-  require if earlier.has_no_repeated_link() {
-    after.has_unlinked(earlier, pending[0], side, current)
-  }
-
-  claim after.is_cutting_off(before, removed, side, done, current, pending[1..])
-
-  prove every node: Size {
-    pending[1..].has(node) == (pending.has(node) and node != pending[0])
-  }
-}
-
-proof fn cutting_is_complete(before: Diagram, after: Diagram, removed: [Size], side: Direction) {
   require before.can_cut_off(removed, side),
-    after.is_cutting_off(before, removed, side, removed, 0, [])
+    noted.is_cutting_off(before, removed, side, removed, losses)
+  require if noted.has_no_repeated_link() { after.has_unlinked_noted(noted, side, losses) }
   claim after.has_cut_off(before, removed)
 
   prove every node: Size {
