@@ -237,24 +237,14 @@ pub fn Diagram.remove_all(edit self, removed: [Size], side: Direction) -> List<S
 
   size = @size()
   spec before = self
-  spec is_fair = @can_cut_off(removed, side)
-    and are_nodes(removed, size)
-    and every node: Size { not @links_up(node, node) }
+  spec is_fair = @can_cut_off(removed, side) and are_nodes(removed, size)
   @tally(removed, -1)
   spec tallied = self
   proof same_links(before, tallied, removed, side)
   @cut_off(removed, side)
   spec cut = self
   order = discarding_order(removed, size)
-  for at, node in order {
-    invariant if is_fair { @has_kept(cut, survivors(size, order[..at])) }
-
-    spec earlier = self
-    @discard(node)
-    prove if is_fair { @has_kept(cut, survivors(size, order[..at + 1])) } by {
-      discarding_keeps(before, cut, earlier, self, removed, order, at)
-    }
-  }
+  @discard_all(order)
 
   prove every keys: List<Point> {
     every rest: List<Point> {
@@ -265,6 +255,7 @@ pub fn Diagram.remove_all(edit self, removed: [Size], side: Direction) -> List<S
     }
   } by {
     prove is_fair
+    prove cut.can_discard_all(order)
     survivors_are_rest(size, order, removed)
     removing_all_draws(before, cut, self, removed, side, survivors(size, order), keys, rest)
   }
@@ -420,12 +411,97 @@ fn discarding_order(nodes: [Size], size: Size) -> List<Size> {
       high -= 1
       order.push(rising[high])
     } else {
+      prove if are_nodes(nodes, size) { rising[low] + nodes.size < size } by {
+        rises_by_steps(rising, low, high - 1)
+      }
+
       order.push(rising[low])
       low += 1
     }
   }
 
   order
+}
+
+// Drops some nodes that have no links, as `discard` would each in turn. The last nodes may all have
+// one neighbor, whose long list is then renumbered just once.
+fn Diagram.discard_all(edit self, order: [Size]) {
+  spec size = old @nodes.size
+
+  claim if (old self).can_discard_all(order) { @has_kept(old self, survivors(size, order)) }
+
+  spec before = self
+  spec is_fair = @can_discard_all(order)
+  lowers = @neighbors_of_last(order.size, :down)
+  uppers = @neighbors_of_last(order.size, :up)
+  @renumber_all(lowers, :up, order)
+  spec halfway = self
+  @renumber_all(uppers, :down, order)
+  spec renumbered = self
+  for at, node in order {
+    invariant if is_fair { @has_picked(renumbered, survivors(size, order[..at])) }
+
+    spec earlier = self
+    @swap_remove(node)
+    prove if is_fair { @has_picked(renumbered, survivors(size, order[..at + 1])) } by {
+      next_survivors(size, order, at)
+    }
+  }
+
+  prove if is_fair { @has_kept(before, survivors(size, order)) } by {
+    renumbering_reaches_all(before, before, halfway, lowers, :up, order)
+    renumbering_reaches_all(before, halfway, renumbered, uppers, :down, order)
+    discarding_keeps(before, renumbered, self, order)
+  }
+}
+
+// The neighbors of the last `count` nodes. One may be repeated if its own list is short.
+fn Diagram.neighbors_of_last(self, count: Size, direction: Direction) -> List<Size> {
+  claim @has_neighbors_of(result, @nodes.size - count, @nodes.size, direction)
+
+  var found = List<Size>(), seen = Set<Size>()
+  for node in @size() - count..@size() {
+    invariant @has_neighbors_of(found, @nodes.size - count, node, direction)
+    invariant every each: Size {
+      if seen.has(each) { found.has(each) }
+    }
+
+    for at, next in @neighbors(node, direction) {
+      invariant @has_neighbors_of(found, @nodes.size - count, node, direction)
+      invariant every each: Size {
+        if seen.has(each) { found.has(each) }
+      }
+
+      invariant every each in @neighbors(node, direction)[..at] { found.has(each) }
+
+      if @neighbors(next, direction.opposite()).size <= few or seen.add(next) { found.push(next) }
+    }
+  }
+
+  found
+}
+
+// In these nodes' lists, gives each node the number that it will have once `order` is discarded.
+fn Diagram.renumber_all(edit self, nodes: [Size], direction: Direction, order: [Size]) {
+  claim @has_same_ends(old self)
+  claim if moves_once(order, @nodes.size) { @has_new_numbers(old self, nodes, direction, order) }
+
+  spec before = self
+  size = @size()
+  for at, node in nodes {
+    invariant @has_same_ends(before)
+    invariant if moves_once(order, size) { @has_new_numbers(before, nodes[..at], direction, order) }
+
+    give_new_numbers(edit @nodes[node].toward(direction), order, size)
+  }
+}
+
+fn give_new_numbers(edit nodes: [Size], order: [Size], size: Size) {
+  claim are_new_numbers(old nodes, nodes, order, size)
+
+  for edit node in nodes {
+    if node >= size - order.size { node = order[size - 1 - node] }
+  }
 }
 
 // Takes away a node's links, from both of their ends.
@@ -530,9 +606,7 @@ fn Diagram.discard(edit self, discarded: Size) {
   claim if (old self).can_discard(discarded) { @has_discarded(old self, discarded) }
 
   spec before = self
-  @tops.swap_remove(discarded)
-  @bottoms.swap_remove(discarded)
-  @nodes.swap_remove(discarded)
+  @swap_remove(discarded)
   last = @nodes.size
   if discarded == last { return }
 
@@ -557,7 +631,14 @@ fn Diagram.discard(edit self, discarded: Size) {
   prove if before.can_discard(discarded) { @has_renumbered_links(before, discarded) } by {
     renumbering_is_complete(before, start, self, discarded)
   }
+}
 
+// Puts the last node in another's place, but leaves its old number in its neighbors' lists.
+fn Diagram.swap_remove(edit self, discarded: Size) {
+  @tops.swap_remove(discarded)
+  @bottoms.swap_remove(discarded)
+  @nodes.swap_remove(discarded)
+  last = @nodes.size
   if @tops.swap_remove(last) { @tops.add(discarded) }
   if @bottoms.swap_remove(last) { @bottoms.add(discarded) }
 }
@@ -724,7 +805,15 @@ pub spec fn Diagram.can_remove_all(self, keys: [Point], removed: [Size], side: D
 
 // It has the same nodes, and a swap_remove of each in turn never moves one that's still to come.
 pub spec fn is_discarding_order(order: [Size], nodes: [Size], size: Size) -> Bool {
-  stays_in_place(order, size) and every node: Size { order.has(node) == nodes.has(node) }
+  stays_in_place(order, size)
+    and moves_once(order, size)
+    and every node: Size { order.has(node) == nodes.has(node) }
+}
+
+// Each is either the last node when its turn comes, or in a place that will still be there at the
+// end.
+pub spec fn moves_once(order: [Size], size: Size) -> Bool {
+  every at in 0..order.size { order[at] + at + 1 == size or order[at] + order.size < size }
 }
 
 pub spec fn stays_in_place(order: [Size], size: Size) -> Bool {

@@ -248,10 +248,20 @@ proof fn cutting_is_complete(
 // The order has the nodes outside low..high so far, and those inside are still in their places.
 spec fn is_ordering(rising: [Size], low: Int, high: Int, order: [Size], size: Size) -> Bool {
   0 <= low <= high <= rising.size
+    and order.size == low + rising.size - high
     and stays_in_place(order, size)
+    and (every at in 0..order.size { order[at] + at + 1 == size or order[at] + rising.size < size })
     and (every node in order { rising.has(node) })
     and (every i in 0..rising.size { order.has(rising[i]) == (i < low or i >= high) })
     and every i in low..high { rising[i] + order.size < size }
+}
+
+proof fn rises_by_steps(rising: [Size], low: Int, high: Int) {
+  require 0 <= low <= high < rising.size, every i in 1..rising.size { rising[i - 1] < rising[i] }
+  decreases high - low
+  claim rising[low] + high - low <= rising[high]
+
+  if low < high { rises_by_steps(rising, low, high - 1) }
 }
 
 // The survivors are the other nodes, and one that's low enough is still in its place.
@@ -309,27 +319,220 @@ spec fn Diagram.has_kept(self, before: Diagram, kept: [Size]) -> Bool {
     }
 }
 
-proof fn discarding_keeps(
+// The nodes in `order` have no links.
+spec fn Diagram.can_discard_all(self, order: [Size]) -> Bool {
+  @has_tidy_links()
+    and stays_in_place(order, @nodes.size)
+    and moves_once(order, @nodes.size)
+    and (every node: Size {
+      if @tops.has(node) or @bottoms.has(node) { node < @nodes.size }
+    })
+    and every lower: Size {
+      every upper: Size {
+        if @links_up(lower, upper) { not order.has(lower) and not order.has(upper) }
+      }
+    }
+}
+
+// A node's number once those in `order` have gone. One of the last takes the place of the node
+// whose turn it is.
+spec fn new_number(node: Size, order: [Size], size: Size) -> Size {
+  if size - order.size <= node < size { order[size - 1 - node] } else { node }
+}
+
+proof fn last_nodes_move(size: Size, order: [Size], done: Int) {
+  require stays_in_place(order, size), moves_once(order, size), 0 <= done <= order.size
+
+  spec kept = survivors(size, order[..done])
+
+  decreases done
+
+  claim kept.size == size - done and every at in 0..done {
+    if order[at] + order.size < size { kept[order[at]] == size - 1 - at }
+  }
+
+  survivors_stay(size, order[..done])
+  if done > 0 {
+    last_nodes_move(size, order, done - 1)
+    survivors_stay(size, order[..done - 1])
+    next_survivors(size, order, done - 1)
+    prove not order[..done - 1].has(Size(size - done))
+  }
+}
+
+proof fn new_numbers_are_places(size: Size, order: [Size]) {
+  require stays_in_place(order, size), moves_once(order, size)
+
+  spec kept = survivors(size, order)
+
+  claim every node: Size {
+    if node < size and not order.has(node) {
+      new_number(node, order, size) < kept.size and kept[new_number(node, order, size)] == node
+    }
+  }
+
+  survivors_stay(size, order)
+  last_nodes_move(size, order, order.size)
+}
+
+spec fn are_new_numbers(was: [Size], now: [Size], order: [Size], size: Size) -> Bool {
+  now.size == was.size and every i in 0..now.size { now[i] == new_number(was[i], order, size) }
+}
+
+// Whether `found` has every neighbor of the nodes in low..high.
+spec fn Diagram.has_neighbors_of(
+  self,
+  found: [Size],
+  low: Int,
+  high: Int,
+  direction: Direction,
+) -> Bool {
+  every node: Size {
+    every next: Size {
+      if low <= node < high and @leads(node, direction, next) { found.has(next) }
+    }
+  }
+}
+
+// Only the lists on one side of the nodes in `done` have been renumbered.
+spec fn Diagram.has_new_numbers(
+  self,
   before: Diagram,
-  cut: Diagram,
+  done: [Size],
+  direction: Direction,
+  order: [Size],
+) -> Bool {
+  every node: Size {
+    @next_to(node, direction.opposite()) == before.next_to(node, direction.opposite())
+      and if done.has(node) {
+        @is_up_to_date(before, node, direction, order)
+      } else {
+        @next_to(node, direction) == before.next_to(node, direction)
+      }
+  }
+}
+
+spec fn Diagram.is_up_to_date(
+  self,
+  before: Diagram,
+  node: Size,
+  direction: Direction,
+  order: [Size],
+) -> Bool {
+  are_new_numbers(before.next_to(node, direction), @next_to(node, direction), order, @nodes.size)
+}
+
+// A list that wasn't renumbered had none of the last nodes in it.
+proof fn renumbering_reaches_all(
+  before: Diagram,
   earlier: Diagram,
   after: Diagram,
-  removed: [Size],
+  nodes: [Size],
+  direction: Direction,
   order: [Size],
-  at: Int,
 ) {
   spec size = before.nodes.size
 
-  require cut.has_cut_off(before, removed), every node: Size { not before.links_up(node, node) }
-  require is_discarding_order(order, removed, size), 0 <= at < order.size
-  require earlier.has_kept(cut, survivors(size, order[..at]))
-  require if earlier.can_discard(order[at]) { after.has_discarded(earlier, order[at]) }
+  require before.has_tidy_links(), after.nodes.size == size
+  require before.has_neighbors_of(nodes, size - order.size, size, direction.opposite())
+  require every node: Size {
+    earlier.next_to(node, direction) == before.next_to(node, direction)
+  }
 
-  claim after.has_kept(cut, survivors(size, order[..at + 1]))
+  require after.has_new_numbers(earlier, nodes, direction, order)
 
-  next_survivors(size, order, at)
-  prove removed.has(order[at])
-  prove earlier.can_discard(order[at])
+  claim every node: Size { after.is_up_to_date(before, node, direction, order) } by {
+    prove every next in before.next_to(node, direction) {
+      before.leads(node, direction, next) and before.leads(next, direction.opposite(), node)
+    }
+  }
+}
+
+// Node i has the lists that kept[i] had before, and is an end if that was.
+spec fn Diagram.has_picked(self, before: Diagram, kept: [Size]) -> Bool {
+  are_picked(before.nodes, kept, @nodes) and every node: Size {
+    @tops.has(node) == (node < kept.size and before.tops.has(kept[node]))
+      and @bottoms.has(node) == (node < kept.size and before.bottoms.has(kept[node]))
+  }
+}
+
+proof fn new_numbers_keep_members(was: [Size], now: [Size], order: [Size], size: Size) {
+  require stays_in_place(order, size), moves_once(order, size)
+  require are_new_numbers(was, now, order, size), are_nodes(was, size)
+  require every node in was { not order.has(node) }
+
+  spec kept = survivors(size, order)
+
+  claim has_no_repeats(now)
+  claim every node: Size { now.has(node) == (node < kept.size and was.has(kept[node])) }
+
+  survivors_stay(size, order)
+  new_numbers_are_places(size, order)
+  prove every i in 0..now.size { now[i] < kept.size and kept[now[i]] == was[i] }
+}
+
+spec fn Diagram.has_kept_list(
+  self,
+  before: Diagram,
+  kept: [Size],
+  node: Size,
+  direction: Direction,
+) -> Bool {
+  node < kept.size and has_no_repeats(@next_to(node, direction)) and every next: Size {
+    @leads(node, direction, next)
+      == (next < kept.size and before.leads(kept[node], direction, kept[next]))
+  }
+}
+
+proof fn list_is_kept(
+  before: Diagram,
+  after: Diagram,
+  order: [Size],
+  node: Size,
+  direction: Direction,
+) {
+  spec size = before.nodes.size
+  spec kept = survivors(size, order)
+
+  require before.can_discard_all(order), node < kept.size
+
+  spec was = before.next_to(kept[node], direction)
+
+  require are_new_numbers(was, after.next_to(node, direction), order, size)
+
+  claim after.has_kept_list(before, kept, node, direction)
+
+  prove every next in was {
+    before.leads(kept[node], direction, next)
+      and before.leads(next, direction.opposite(), kept[node])
+  }
+
+  new_numbers_keep_members(was, after.next_to(node, direction), order, size)
+}
+
+proof fn discarding_keeps(before: Diagram, renumbered: Diagram, after: Diagram, order: [Size]) {
+  spec size = before.nodes.size
+  spec kept = survivors(size, order)
+
+  require before.can_discard_all(order), renumbered.has_same_ends(before)
+  require every node: Size {
+    renumbered.is_up_to_date(before, node, :up, order)
+      and renumbered.is_up_to_date(before, node, :down, order)
+  }
+
+  require after.has_picked(renumbered, kept)
+
+  claim after.has_kept(before, kept)
+
+  prove every node: Size {
+    if node < kept.size {
+      after.has_kept_list(before, kept, node, :up)
+        and after.has_kept_list(before, kept, node, :down)
+    }
+  } by {
+    list_is_kept(before, after, order, node, :up)
+    list_is_kept(before, after, order, node, :down)
+  }
 }
 
 // No removed key was between two that are left.
