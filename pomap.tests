@@ -349,3 +349,13 @@ test "moves in a map of dozens of keys agree with the model" (seed: u16) {
 
 // For tests that can't read the links through a comparison.
 pub fn diagram_in<K: Owned, V: Owned>(map: PoMap<K, V>) -> read Diagram { map.diagram }
+
+// For tests of maps that would take too long to fill. The links have to be those of the keys.
+pub fn map_with_links<K: Owned + Copy>(
+  take compare: fn(K, K) -> Relation,
+  keys: [K],
+  take diagram: Diagram,
+) -> PoMap<K, Size> {
+  items = List.filled_by(keys.size, node => Item { key: keys[node], value: Size(node) })
+  PoMap { compare, items, diagram }
+}

@@ -1,0 +1,58 @@
+// The cases of the ticket about calls that compared most of a large tree.
+
+import /graph/diagram { Direction }
+import /pomap { Entry, Selection }
+import ./trees { Tree }
+
+fn keys_of(entries: [Entry<Text, Size>]) -> List<Text> { entries.map(entry => copy entry.key) }
+
+fn children(parent: Str, count: Size) -> List<Text> {
+  List.filled_by(count, i => "{parent}{i}/").sorted()
+}
+
+fn sources_and_photos(rootward: Direction) -> Tree {
+  var tree = Tree.new(rootward)
+  tree.add_levels(tree.add_child(0, "src"), 8, 4)
+  tree.add_levels(tree.add_child(0, "photos"), 12_000, 1)
+  expect tree.keys.size == 16_683
+  tree
+}
+
+test "a large folder doesn't slow the queries in another" {
+  tree = sources_and_photos(each(Direction.all))
+  map = tree.map()
+  (leaf, parent) = (Text("/src/5/5/5/5/"), Text("/src/5/5/5/"))
+  if tree.rootward is :up {
+    expect map.closest_below(leaf).is_empty() and map.select(Selection.below(leaf)).is_empty()
+    expect keys_of(map.closest_at_or_below(leaf)) == [leaf]
+    expect keys_of(map.closest_below(parent)).sorted() == children(parent, 8)
+  } else {
+    expect map.closest_above(leaf).is_empty() and map.select(Selection.above(leaf)).is_empty()
+    expect keys_of(map.closest_at_or_above(leaf)) == [leaf]
+    expect keys_of(map.closest_above(parent)).sorted() == children(parent, 8)
+  }
+
+  leafward = tree.rootward.opposite()
+  expect tree.cost_of_closest(leaf, leafward, :exclusive) <= 100
+  expect tree.cost_of_closest(leaf, leafward, :inclusive) <= 100
+  expect tree.cost_of_closest(parent, leafward, :exclusive) <= 100
+}
+
+test "a large folder doesn't slow the removal of another's leaves" {
+  tree = sources_and_photos(each(Direction.all))
+  leaves = tree.keys.filter(key => key.count("/") == 6)
+  expect leaves.size == 4096
+  for leaf in leaves {
+    expect tree.cost_of_closest(leaf, tree.rootward.opposite(), :inclusive) <= 100
+  }
+
+  var map = tree.map()
+  beyond = if tree.rootward is :up {
+    Selection.below_any(leaves)
+  } else {
+    Selection.above_any(leaves)
+  }
+
+  expect map.remove_selected(beyond.or_equal()).map(item => item.key).sorted() == leaves.sorted()
+  expect map.size() == 12_587
+}
