@@ -1,0 +1,62 @@
+// However unevenly a tree branches, a query keeps to the keys on its way and their siblings.
+
+import random
+import /graph/diagram { Direction }
+import /graph/search { Bounds }
+import ./trees { Tree, catch_all }
+
+// Most folders have a few children, and now and then one has more than all the rest together. The
+// root and its first child both branch, since with only one fork a search may start at either end.
+fn draw_tree(edit rng: random.Rng, rootward: Direction, has_catch_all: Bool) -> Tree {
+  var tree = Tree.new(rootward)
+  tree.add_levels(tree.add_child(0, "a"), 2, 1)
+  _ = tree.add_child(0, "b")
+  for folder in 0..rng.below(12) {
+    top = tree.add_child(rng.below(tree.keys.size), "folder{folder}")
+    if rng.below(6) == 0 {
+      tree.add_levels(top, rng.below(150), 1)
+    } else {
+      tree.add_levels(top, 1 + rng.below(3), rng.below(4))
+    }
+  }
+
+  if has_catch_all { tree.add_catch_all() }
+  tree
+}
+
+// The keys on the way from the root to a key, their siblings, and any catch-all.
+fn way_size(tree: Tree, goal: Str) -> Int {
+  tree.keys.count(key => {
+    (parent, _) = key.trim_suffix("/").cut_last('/')
+    key == "/" or key == catch_all or (goal != "{parent}/" and goal.starts_with("{parent}/"))
+  })
+}
+
+fn draw_leaf(edit rng: random.Rng, tree: Tree) -> Text {
+  var key = tree.keys[rng.below(tree.keys.size)]
+  if key == catch_all { key = "/" }
+  while tree.keys.first_where(other => other != key and other.starts_with(key)) is some(child) {
+    key = child
+  }
+
+  key
+}
+
+test "a closest query at a leaf of any tree keeps to its way" (
+  seed: u16,
+  rootward: Direction,
+  has_catch_all: Bool,
+) {
+  var rng = random.new(seed)
+  tree = draw_tree(edit rng, rootward, has_catch_all)
+  for _ in 0..10 {
+    // The query is a leaf, or a new key under one.
+    leaf = draw_leaf(edit rng, tree)
+    for query in [leaf, "{leaf}new/"] {
+      limit = way_size(tree, query)
+      for side in Direction.all {
+        for bounds in Bounds.all { expect tree.cost_of_closest(query, side, bounds) <= limit }
+      }
+    }
+  }
+}
