@@ -46,6 +46,8 @@
   map, unless the closest-key query would.
 - Once a selection is found, removing it is no slower than removing its keys one at a time.
 - Removing all that's beyond one key costs about as much as removing that key along with it.
+- In a tree, a closest query or a selection at a leaf compares only the keys on its way and their
+  siblings, however large the other folders are.
 - Moving a leaf of a large hierarchy doesn't walk the whole map, unless a removal or a put there
   would.
 - The speed that README.md gives for densely linked orders, and beside a catch-all key, is enough.

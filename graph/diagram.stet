@@ -19,17 +19,24 @@ fn Links.toward(self, direction: Direction) -> edit List<Size> {
   if direction is :up { @up } else { @down }
 }
 
-// For each direction, the sum over all nodes of their number of links, squared.
-data Squares { up: Int = 0, down: Int = 0 }
+// For each direction, a sum over all nodes' lists of links.
+data Totals { up: Int = 0, down: Int = 0 }
 
 // Each link is kept at both of its ends. The tops have no link upward, and the bottoms have none
-// downward. `squares` only decides where a search starts, so no answer depends on it.
-pub type Diagram { nodes: List<Links>, tops: Set<Size>, bottoms: Set<Size>, squares: Squares }
+// downward. `squares` adds up the lists' sizes, squared, and `forks` counts those that have several
+// links. They only decide where a search starts, so no answer depends on them.
+pub type Diagram {
+  nodes: List<Links>,
+  tops: Set<Size>,
+  bottoms: Set<Size>,
+  squares: Totals,
+  forks: Totals,
+}
 
 pub fn Diagram.new() -> Diagram {
   claim result.draws([])
 
-  Diagram { nodes: [], tops: Set(), bottoms: Set(), squares: Squares {} }
+  Diagram { nodes: [], tops: Set(), bottoms: Set(), squares: Totals {}, forks: Totals {} }
 }
 
 pub fn Diagram.size(self) -> Size { @nodes.size }
@@ -83,7 +90,7 @@ pub fn Diagram.ends(self, direction: Direction) -> read Set<Size> {
 // How costly it is to search from one end. A search chooses among the ends, and then among the
 // neighbors of each node on its way. Each such list counts as its size squared, since a longer one
 // takes longer to go through, and is on the way to more nodes.
-pub fn Diagram.breadth(self, side: Direction) -> Int {
+fn Diagram.breadth(self, side: Direction) -> Int {
   @ends(side).size.pow(2) + if side is :up { @squares.down } else { @squares.up }
 }
 
@@ -93,11 +100,27 @@ pub fn Diagram.narrow_end(self) -> Direction {
   if @breadth(:up) <= @breadth(:down) { :up } else { :down }
 }
 
-// Takes some nodes out of `squares` before their links change, or puts them in afterward.
+// How many of the lists that `breadth` counts have several nodes to choose among.
+fn Diagram.fork_count(self, side: Direction) -> Int {
+  Int(@ends(side).size > 1) + if side is :up { @forks.down } else { @forks.up }
+}
+
+// Whether searches from this end cost much more than from the other. One large folder can make a
+// tree nearly as broad from its root as from its leaves. But the leaves are a single fork, which
+// every search from there goes through, while from the root most searches miss most forks.
+pub fn Diagram.is_much_wider(self, side: Direction) -> Bool {
+  (own, other) = (@breadth(side), @breadth(side.opposite()))
+  own > 2 * other or (own > other and 2 * @fork_count(side) <= @fork_count(side.opposite()))
+}
+
+// Takes some nodes out of the totals before their links change, or puts them in afterward.
 fn Diagram.tally(edit self, nodes: [Size], sign: Int) {
   for node in nodes {
-    @squares.up += sign * @nodes[node].up.size.pow(2)
-    @squares.down += sign * @nodes[node].down.size.pow(2)
+    (up, down) = (@nodes[node].up.size, @nodes[node].down.size)
+    @squares.up += sign * up.pow(2)
+    @squares.down += sign * down.pow(2)
+    if up > 1 { @forks.up += sign }
+    if down > 1 { @forks.down += sign }
   }
 }
 

@@ -68,33 +68,43 @@ test "a moved node keeps its number, even if its new place is next to its old on
   expect diagram.links() == [(0, 1), (1, 3), (2, 1)]
 }
 
-fn Diagram.check_squares(self) {
+fn Diagram.check_totals(self) {
   expect @squares.up == @nodes.sum(links => links.up.size * links.up.size)
   expect @squares.down == @nodes.sum(links => links.down.size * links.down.size)
+  expect @forks.up == @nodes.count(links => links.up.size > 1)
+  expect @forks.down == @nodes.count(links => links.down.size > 1)
 }
 
-test "the sums of squares keep up with every addition and removal" {
+test "the totals keep up with every addition and removal" {
   for keys in every_order(5) {
     full = diagram_of(keys)
-    full.check_squares()
+    full.check_totals()
     for node in 0..full.size() {
       var rest = copy full
       rest.remove(node)
-      rest.check_squares()
+      rest.check_totals()
     }
   }
 }
 
-test "the sums of squares keep up when all that's on one side of a node is removed" {
+test "the totals keep up when all that's on one side of a node is removed" {
   side = each(Direction.all)
   for keys in every_order(5) {
     full = diagram_of(keys)
     for node in 0..full.size() {
       var rest = copy full
       _ = rest.remove_all(full.beyond(node, side).keys() + [node], side)
-      rest.check_squares()
+      rest.check_totals()
     }
   }
+}
+
+test "the totals keep up when a long list loses many links at once" {
+  var diagram = Diagram.new()
+  diagram.add([], [])
+  for _ in 0..100 { diagram.add([0], []) }
+  _ = diagram.remove_all(List.filled_by(each(1, 60, 99, 100), at => Size(at + 1)), :down)
+  diagram.check_totals()
 }
 
 test "removing several nodes renumbers none of them, and no other node twice" {

@@ -158,7 +158,7 @@ pub fn closest(
 
   // One sweep is enough if it starts on the side that's asked for. `locate` may take two, so it's
   // only worth it if the other side is much narrower.
-  if diagram.breadth(side) <= 2 * diagram.breadth(side.opposite()) {
+  if not diagram.is_much_wider(side) {
     found = sweep_from_end(diagram, side, relation_of)
     if found.ending is :equal(node) and bounds is :inclusive { return [node] }
     return found.closest(diagram, side)

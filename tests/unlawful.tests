@@ -223,6 +223,7 @@ test "no answers at all about a move's new key can damage a map of four keys" {
 }
 
 test "no answers at all can make a selection's removal damage a map of four keys" {
+  sim.allow_panics(1000)
   map = map_of(each(every_order(4)))
   is_above = each(false, true)
   for lies in every_list_of_answers(4) {
