@@ -1,8 +1,9 @@
 // The cases of the ticket about calls that compared most of a large tree.
 
 import /graph/diagram { Direction }
+import /graph/search { Bounds }
 import /pomap { Entry, Selection }
-import ./trees { Tree }
+import ./trees { Tree, catch_all }
 
 fn keys_of(entries: [Entry<Text, Size>]) -> List<Text> { entries.map(entry => copy entry.key) }
 
@@ -55,4 +56,39 @@ test "a large folder doesn't slow the removal of another's leaves" {
 
   expect map.remove_selected(beyond.or_equal()).map(item => item.key).sorted() == leaves.sorted()
   expect map.size() == 12_587
+}
+
+fn even_tree(rootward: Direction) -> Tree {
+  var tree = Tree.new(rootward)
+  tree.add_levels(0, 16, 4)
+  tree.add_catch_all()
+  expect tree.keys.size == 69_906
+  tree
+}
+
+// The keys between two, starting from the inner one. Finding them takes at most 200 comparisons.
+fn cheap_between(tree: Tree, inner: Text, outer: Text, bounds: Bounds) -> List<Text> {
+  expect tree.cost_of_between(inner, outer, bounds) <= 200
+
+  map = tree.map()
+  (low, high) = if tree.rootward is :up { (inner, outer) } else { (outer, inner) }
+  rising = keys_of(
+    if bounds is :inclusive { map.between_inclusive(low, high) } else { map.between(low, high) }
+  )
+  if tree.rootward is :up { rising } else { rising.reversed() }
+}
+
+test "a query between the catch-all and a key near it doesn't compare the whole map" {
+  tree = even_tree(each(Direction.all))
+  expect cheap_between(tree, catch_all, "/5/5/5/5/", :exclusive).is_empty()
+  expect cheap_between(tree, catch_all, "/5/5/5/", :exclusive).sorted() == children("/5/5/5/", 16)
+
+  keys = cheap_between(tree, catch_all, "/5/5/5/", :inclusive)
+  expect keys.size == 18 and keys[0] == catch_all and keys[17] == "/5/5/5/"
+  expect keys[1..17].sorted() == children("/5/5/5/", 16)
+}
+
+test "nor does a query between a leaf and the root" {
+  tree = even_tree(each(Direction.all))
+  expect cheap_between(tree, "/5/5/5/5/", "/", :exclusive) == ["/5/5/5/", "/5/5/", "/5/"]
 }

@@ -69,3 +69,24 @@ pub fn Tree.cost_of_closest(self, query: Text, side: Direction, bounds: Bounds) 
 
   count
 }
+
+// The comparisons that a `between` call makes, counting the one of its two keys. `outer` is the one
+// that's nearer to the root.
+pub fn Tree.cost_of_between(self, inner: Text, outer: Text, bounds: Bounds) -> Int {
+  (low, high) = if @rootward is :up { (inner, outer) } else { (outer, inner) }
+  var for_low = 0, for_high = 0
+  _ = search.between(
+    @diagram,
+    bounds,
+    node => {
+      for_low += 1
+      compare(@keys[node], low, @rootward)
+    },
+    node => {
+      for_high += 1
+      compare(@keys[node], high, @rootward)
+    },
+  )
+
+  1 + for_low + for_high
+}
