@@ -3,7 +3,7 @@
 import random
 import /graph/diagram { Direction }
 import /graph/search { Bounds }
-import ./trees { Tree, catch_all }
+import ./trees { Tree, catch_all, is_within }
 
 // Most folders have a few children, and now and then one has more than all the rest together. The
 // root and its first child both branch, since with only one fork a search may start at either end.
@@ -57,6 +57,25 @@ test "a closest query at a leaf of any tree keeps to its way" (
       for side in Direction.all {
         for bounds in Bounds.all { expect tree.cost_of_closest(query, side, bounds) <= limit }
       }
+    }
+  }
+}
+
+test "a query between any two keys of any tree keeps to their way and what's between them" (
+  seed: u16,
+  rootward: Direction,
+  has_catch_all: Bool,
+  bounds: Bounds,
+) {
+  var rng = random.new(seed)
+  tree = draw_tree(edit rng, rootward, has_catch_all)
+  for _ in 0..10 {
+    outer = tree.keys[rng.below(tree.keys.size)]
+    for inner in tree.keys.filter(key => key != outer and is_within(key, outer)) {
+      // There's one more comparison for each key that's found, and two about the given keys.
+      found_count = tree.keys.count(key => is_within(inner, key) and is_within(key, outer))
+      way = way_size(tree, if inner == catch_all { outer } else { inner })
+      expect tree.cost_of_between(inner, outer, bounds) <= way + found_count + 2
     }
   }
 }

@@ -8,7 +8,7 @@ import /pomap { PoMap, Relation, map_with_links }
 pub const catch_all = "*"
 
 // A path is within those that it starts with, and the catch-all is within them all.
-fn is_within(inner: Str, outer: Str) -> Bool { inner == catch_all or inner.starts_with(outer) }
+pub fn is_within(inner: Str, outer: Str) -> Bool { inner == catch_all or inner.starts_with(outer) }
 
 fn compare(a: Text, b: Text, rootward: Direction) -> Relation {
   if rootward is :up {
