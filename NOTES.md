@@ -48,6 +48,8 @@
 - Removing all that's beyond one key costs about as much as removing that key along with it.
 - In a tree, a closest query or a selection at a leaf compares only the keys on its way and their
   siblings, however large the other folders are.
+- In a tree, a query between the catch-all and a stored key keeps to that key's way, the siblings
+  there, and what's under it.
 - Moving a leaf of a large hierarchy doesn't walk the whole map, unless a removal or a put there
   would.
 - The speed that README.md gives for densely linked orders, and beside a catch-all key, is enough.

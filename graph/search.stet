@@ -193,9 +193,124 @@ pub fn between(
   }
 
   match diagram.narrow_end() {
-    :up => there_and_back(diagram, :up, bounds, relation_to_low, relation_to_high)
-    :down => there_and_back(diagram, :down, bounds, relation_to_high, relation_to_low).reversed()
+    :up => between_from(diagram, :up, bounds, relation_to_low, relation_to_high)
+    :down => between_from(diagram, :down, bounds, relation_to_high, relation_to_low).reversed()
   }
+}
+
+// The same, starting from one side, and listing the nodes that are farthest from it first. A sweep
+// to a catch-all would pass the whole diagram, so if the far end is a single node, this asks about
+// that one first. If the far query is at it or beyond it, only the near one needs a search.
+fn between_from(
+  diagram: Diagram,
+  side: Direction,
+  bounds: Bounds,
+  relation_to_far: fn(Size) -> Relation,
+  relation_to_near: fn(Size) -> Relation,
+) -> List<Size> {
+  claim every keys: List<Point> {
+    every far: Point {
+      every near: Point {
+        if is_round_trip(diagram, keys, side, far, near)
+            and is_truthful(relation_to_far, keys, far)
+            and is_truthful(relation_to_near, keys, near) {
+          are_on_the_way(keys, side, far, near, bounds, result)
+        }
+      }
+    }
+  }
+
+  far_side = side.opposite()
+  far_ends = diagram.ends(far_side)
+  if far_ends.size != 1 {
+    return there_and_back(diagram, side, bounds, relation_to_far, relation_to_near)
+  }
+
+  catch_all = far_ends.keys()[0]
+  proof all_are_past_a_sole_end(diagram, far_side, catch_all)
+  relation = relation_to_far(catch_all)
+  if relation == relation_on(side) {
+    return all_on_side(diagram, far_side, bounds, relation_to_near)
+  }
+
+  if relation is :equal {
+    nodes = all_on_side(diagram, far_side, bounds, node => {
+      if node == catch_all { relation_on(far_side) } else { relation_to_near(node) }
+    })
+
+    return if bounds is :inclusive { nodes } else { nodes.filter(node => node != catch_all) }
+  }
+
+  there_and_back(
+    diagram,
+    side,
+    bounds,
+    node => if node == catch_all { relation } else { relation_to_far(node) },
+    relation_to_near,
+  )
+}
+
+// The nodes on one side of the query, farthest first. It starts where `closest` would, but doesn't
+// look for a contradiction.
+fn all_on_side(
+  diagram: Diagram,
+  side: Direction,
+  bounds: Bounds,
+  relation_of: fn(Size) -> Relation,
+) -> List<Size> {
+  claim every keys: List<Point> {
+    every query: Point {
+      if diagram.draws(keys) and all_differ(keys) and is_truthful(relation_of, keys, query) {
+        are_all_within(keys, query, side, bounds, result)
+      }
+    }
+  }
+
+  claim before went_in_a_circle() { not is_lawful(diagram, relation_of) }
+
+  start = if diagram.is_much_wider(side) { side.opposite() } else { side }
+  first = sweep_from_end(diagram, start, relation_of)
+  nodes = if start == side {
+    first.passed
+  } else {
+    all_opposite(diagram, start, first, relation_of)
+  }
+
+  proof equal_node_comes_last(diagram, start, first, side, nodes)
+  if bounds is :inclusive { nodes + first.equal_nodes() } else { nodes }
+}
+
+// After a sweep from one side, this finds all the nodes on the other side, farthest first.
+fn all_opposite(
+  diagram: Diagram,
+  side: Direction,
+  first: Sweep,
+  relation_of: fn(Size) -> Relation,
+) -> List<Size> {
+  claim every keys: List<Point> {
+    every query: Point {
+      if is_truthful(relation_of, keys, query)
+          and first.agrees_with(relation_of, side)
+          and diagram.draws(keys)
+          and first.is_exact(diagram, keys, query, side, none) {
+        are_all_within(keys, query, side.opposite(), :exclusive, result)
+      }
+    }
+  }
+
+  far_side = side.opposite()
+  if first.ending is :equal(node) {
+    region = diagram.beyond(node, far_side)
+    prove every keys: List<Point> {
+      if diagram.draws(keys) { includes_all_past(keys, far_side, region.keys()) }
+    }
+
+    nodes = nearest_first(diagram, far_side, region)
+    proof reversing_turns_order(far_side, nodes, nodes.reversed())
+    return nodes.reversed()
+  }
+
+  sweep_opposite(diagram, side, first, first.closest(diagram, side), relation_of).passed
 }
 
 // Sweeps from one end to the far query, and then back to the near one, through the nodes that
@@ -398,6 +513,7 @@ fn sweep_from_end(diagram: Diagram, side: Direction, relation_of: fn(Size) -> Re
     every query: Point {
       if diagram.draws(keys) and is_truthful(relation_of, keys, query) {
         result.is_exact(diagram, keys, query, side, none)
+          and is_in_order(keys, side.opposite(), result.passed)
       }
     }
   } by {
@@ -465,6 +581,35 @@ fn closest_opposite(
   claim before contradiction() { not can_go_on(diagram, side, first, near, relation_of) }
   claim before went_in_a_circle() { not can_go_on(diagram, side, first, near, relation_of) }
 
+  second = sweep_opposite(diagram, side, first, near, relation_of)
+
+  // The first sweep would have met such a node, if the comparison's answers agreed.
+  if second.ending is not :exhausted { contradiction() }
+  second.closest(diagram, side.opposite())
+}
+
+// The sweep from that other side, which only asks what the first one left open.
+fn sweep_opposite(
+  diagram: Diagram,
+  side: Direction,
+  first: Sweep,
+  near: [Size],
+  relation_of: fn(Size) -> Relation,
+) -> Sweep {
+  claim every keys: List<Point> {
+    every query: Point {
+      if is_truthful(relation_of, keys, query)
+          and first.agrees_with(relation_of, side)
+          and is_halfway(diagram, keys, query, side, first, near) {
+        result.ending is :exhausted
+          and result.is_exact(diagram, keys, query, side.opposite(), none)
+          and is_in_order(keys, side, result.passed)
+      }
+    }
+  }
+
+  claim before went_in_a_circle() { not can_go_on(diagram, side, first, near, relation_of) }
+
   far_side = side.opposite()
   var known_far = Set<Size>()
   if first.ending is :crossed(node) {
@@ -505,7 +650,9 @@ fn closest_opposite(
       if is_truthful(relation_of, keys, query)
           and first.agrees_with(relation_of, side)
           and is_halfway(diagram, keys, query, side, first, near) {
-        second.ending is :exhausted and second.is_exact(diagram, keys, query, far_side, none)
+        second.ending is :exhausted
+          and second.is_exact(diagram, keys, query, far_side, none)
+          and is_in_order(keys, side, second.passed)
       }
     }
   } by {
@@ -513,9 +660,7 @@ fn closest_opposite(
     far_sweep_is_exact(diagram, keys, query, far_side, known_far, region, far_starts, second)
   }
 
-  // The first sweep would have met such a node, if the comparison's answers agreed.
-  if second.ending is not :exhausted { contradiction() }
-  second.closest(diagram, far_side)
+  second
 }
 
 // The nodes that are beyond every one of the starts, or none of them if there are no starts.

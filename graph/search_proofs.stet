@@ -626,10 +626,11 @@ proof fn sweep_from_end_is_exact(
   require has_no_repeats(starts),
     every node: Size { starts.has(node) == diagram.ends(side).has(node) }
   require if can_sweep(diagram, side, starts, none) {
-    found.has_covered(diagram, side, starts, none)
+    found.has_covered(diagram, side, starts, none) and follows_links(diagram, side, found.passed)
   }
 
   claim found.is_exact(diagram, keys, query, side, none)
+  claim is_in_order(keys, side.opposite(), found.passed)
 
   prove every node: Size {
     starts.has(node) == is_cleared(diagram, side, none, [], node)
@@ -638,6 +639,7 @@ proof fn sweep_from_end_is_exact(
   }
 
   sweep_is_exact(diagram, keys, query, side, starts, none, found)
+  passed_is_in_order(diagram, keys, side, none, found.passed)
 }
 
 spec fn is_behind_any(diagram: Diagram, side: Direction, nodes: [Size], other: Size) -> Bool {
@@ -842,10 +844,13 @@ proof fn far_sweep_is_exact(
   require diagram.draws(keys),
     is_ready_for_far_side(diagram, keys, query, far_side, known_far, region, starts)
   require second.has_covered(diagram, far_side, starts, region),
+    follows_links(diagram, far_side, second.passed),
     second.is_sound(keys, query, far_side)
   claim second.ending is :exhausted and second.is_exact(diagram, keys, query, far_side, none)
+  claim is_in_order(keys, far_side.opposite(), second.passed)
 
   sweep_is_exact(diagram, keys, query, far_side, starts, region, second)
+  passed_is_in_order(diagram, keys, far_side, region, second.passed)
   if second.ending is :crossed(node) {
     // Such a node would be one of the closest on the near side, and none of those is a candidate.
     prove is_inside(diagram, region, node) and is_closest(keys, query, far_side.opposite(), node)
@@ -886,6 +891,61 @@ spec fn are_on_the_way(
     nodes.has(node)
       == (is_within(keys, far, side, bounds, node)
         and is_within(keys, near, side.opposite(), bounds, node))
+  }
+}
+
+// Whether these are all of the keys on one side of the query, once each and farthest first.
+spec fn are_all_within(
+  keys: [Point],
+  query: Point,
+  side: Direction,
+  bounds: Bounds,
+  nodes: [Size],
+) -> Bool {
+  has_no_repeats(nodes) and is_in_order(keys, side.opposite(), nodes) and every node: Size {
+    nodes.has(node) == is_within(keys, query, side, bounds, node)
+  }
+}
+
+proof fn reversing_turns_order(side: Direction, nodes: [Size], reversed: [Size]) {
+  require reversed.size == nodes.size,
+    every i in 0..nodes.size { reversed[i] == nodes[nodes.size - 1 - i] }
+  claim has_no_repeats(reversed) == has_no_repeats(nodes)
+  claim every node: Size { reversed.has(node) == nodes.has(node) }
+  claim every keys: List<Point> {
+    if is_in_order(keys, side, nodes) { is_in_order(keys, side.opposite(), reversed) }
+  }
+}
+
+proof fn equal_node_comes_last(
+  diagram: Diagram,
+  start: Direction,
+  first: Sweep,
+  side: Direction,
+  nodes: [Size],
+) {
+  spec all = nodes + first.equal_nodes()
+
+  claim every keys: List<Point> {
+    every query: Point {
+      if diagram.draws(keys)
+          and all_differ(keys)
+          and first.is_exact(diagram, keys, query, start, none)
+          and are_all_within(keys, query, side, :exclusive, nodes) {
+        are_all_within(keys, query, side, :inclusive, all)
+      }
+    }
+  }
+}
+
+proof fn all_are_past_a_sole_end(diagram: Diagram, side: Direction, end: Size) {
+  require every node: Size { diagram.ends(side).has(node) == (node == end) }
+  claim every keys: List<Point> {
+    every node: Size {
+      if diagram.draws(keys) and node < keys.size { node == end or is_past(keys, node, side, end) }
+    }
+  } by {
+    end_is_past(diagram, keys, side, node)
   }
 }
 

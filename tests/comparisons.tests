@@ -190,3 +190,18 @@ test "no search of a larger order asks what follows" (seed: u16) {
     run_between(diagram, :inclusive)
   }
 }
+
+// A root, three branches, seven leaves, and the catch-all 0x80. It's much wider from that end.
+const tree: List<u8> = [0xff, 0x83, 0x8c, 0xf0, 0x81, 0x82, 0x84, 0x88, 0x90, 0xa0, 0xc0, 0x80]
+
+test "nor does a query from a tree's catch-all, or from beyond it" {
+  (inner, flip) = (each(u8(0x80), 0), each(u8(0), 0xff))
+  keys = tree.map(key => key ^ flip)
+  diagram = diagram_of(keys)
+  bounds = Statement { first: keys.size, second: keys.size + 1, relation: :below }
+  for outer in u8(0)..=0xff {
+    if outer == inner or (outer & inner) != inner { continue }
+    queries: List<u8> = if flip == 0 { [inner, outer] } else { [~outer, ~inner] }
+    with Questions = Judge { keys, queries, said: [bounds] } { run_between(diagram, :inclusive) }
+  }
+}

@@ -199,6 +199,14 @@ test "random answers can't make a selection's removal damage a tree" (seed: u16)
   }
 }
 
+test "random answers can't make a query from a tree's catch-all panic" (seed: u16) {
+  var rng = random.new(seed)
+  map = map_of(tree + [0])
+  low = Key { number: 14 }
+  high = Key { number: 15, bits: 0xff, lies: tree.map(_ => Relation.all[rng.below(4)]) }
+  expect map.between(low, high).size <= map.size()
+}
+
 test "no answers at all can damage a map of four keys" {
   sim.allow_panics(1000)
   map = map_of(each(every_order(4)))
