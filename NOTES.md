@@ -50,6 +50,7 @@
   siblings, however large the other folders are.
 - In a tree, a query between the catch-all and a stored key keeps to that key's way, the siblings
   there, and what's under it.
+- A move takes about as long as a removal and a put, in the slower of their two orders.
 - Moving a leaf of a large hierarchy doesn't walk the whole map, unless a removal or a put there
   would.
 - The speed that README.md gives for densely linked orders, and beside a catch-all key, is enough.

@@ -178,7 +178,7 @@ pub fn Diagram.remove(edit self, removed: Size) {
     if (old self).draws(keys) and removed < keys.size { @draws(swap_removed(keys, removed)) }
   }
 
-  @remove_walking(removed, @cheaper_walk(removed))
+  @remove_walking(removed, @cheaper_walk(removed), hub: none)
 }
 
 // Which way to look for other paths between a node's neighbors, once it's gone. Either way would
@@ -190,7 +190,7 @@ fn Diagram.cheaper_walk(self, node: Size) -> Direction {
   if upward <= downward { :up } else { :down }
 }
 
-fn Diagram.remove_walking(edit self, removed: Size, direction: Direction) {
+fn Diagram.remove_walking(edit self, removed: Size, direction: Direction, hub: Size?) {
   claim every keys: List<Point> {
     if (old self).draws(keys) and removed < keys.size { @draws(swap_removed(keys, removed)) }
   }
@@ -199,7 +199,7 @@ fn Diagram.remove_walking(edit self, removed: Size, direction: Direction) {
   @tally(touched + [removed], -1)
   links = @detach(removed)
   spec detached = self
-  pairs = @unconnected_pairs(links.up, links.down, direction)
+  pairs = @unconnected_pairs(links.up, links.down, direction, hub)
   @link(pairs)
   @tally(touched, 1)
   spec linked = self
@@ -232,12 +232,13 @@ pub fn Diagram.move(edit self, moved: Size, take above: List<Size>, take below: 
   }
 
   // The new links could tip the choice toward a far longer walk than a removal would make. Going a
-  // removal's way only adds what's above or below the new place.
+  // removal's way only adds what's above or below the new place, which is walked just once.
   direction = @cheaper_walk(moved)
+  added = @size()
 
   // The added node is the last one, so it takes the removed one's number.
   @add(above, below)
-  @remove_walking(moved, direction)
+  @remove_walking(moved, direction, hub: added)
 }
 
 // Removes some nodes, which have to include all that's on one side of any of them. So they never
@@ -583,13 +584,15 @@ fn Diagram.mark_ends(edit self, above: [Size], below: [Size]) {
   }
 }
 
-// The pairs of a node from `above` and one from `below` that no path of links connects. The
-// direction only affects how long that takes, and the order of the pairs.
+// The pairs of a node from `above` and one from `below` that no path of links connects. It walks
+// from each node on one side, and those that come to `hub` share one walk from there. The hub and
+// the direction only affect how long that takes, and the order of the pairs.
 fn Diagram.unconnected_pairs(
   self,
   above: [Size],
   below: [Size],
   direction: Direction,
+  hub: Size?,
 ) -> List<(Size, Size)> {
   claim if has_no_repeats(above) and has_no_repeats(below) { result.all_distinct(pair => pair) }
   claim every keys: List<Point> {
@@ -605,18 +608,22 @@ fn Diagram.unconnected_pairs(
 
   (starts, targets) = if direction is :up { (below, above) } else { (above, below) }
   spec is_fair = has_no_repeats(above) and has_no_repeats(below)
+  past_hub = if hub is some(node) { @beyond(node, direction) } else { Set() }
   for at, start in starts {
     invariant all_start_from(pairs, starts[..at], direction)
     invariant @has_new_links_from(starts[..at], direction, above, below, pairs)
 
-    reached = @beyond(start, direction)
+    walked = @walk([start], direction, stop: hub)
+    came_to_hub = hub is some(node) and walked.has(node)
+    spec reached = if came_to_hub { walked.keys() + past_hub.keys() } else { walked.keys() }
+    proof walks_join(self, start, direction, hub, walked, past_hub, reached)
     proof paths_mean_others_between(self, above, below, direction, start, reached)
     spec earlier = pairs
     for done, target in targets {
       invariant if is_fair { pairs.all_distinct(pair => pair) }
       invariant has_unreached(earlier, pairs, start, direction, targets[..done], reached)
 
-      if reached.has(target) { continue }
+      if walked.has(target) or (came_to_hub and past_hub.has(target)) { continue }
       pairs.push(if direction is :up { (target, start) } else { (start, target) })
     }
   }
@@ -709,8 +716,19 @@ pub fn Diagram.beyond_any(self, starts: [Size], direction: Direction) -> Set<Siz
     prove every start in starts {
       if is_past(keys, start, direction, node) { result.has(node) }
     } by {
-      walk_reaches(self, keys, keys.size, starts, direction, result, start, node)
+      walk_reaches(self, keys, keys.size, starts, direction, result.keys(), start, node)
     }
+  }
+
+  @walk(starts, direction, stop: none)
+}
+
+// The same, but it doesn't go on from `stop` if it comes to it.
+fn Diagram.walk(self, starts: [Size], direction: Direction, stop: Size?) -> Set<Size> {
+  claim @is_closed_up_to(starts, direction, stop, result)
+  claim @is_supported(starts, direction, result)
+  claim every keys: List<Point> {
+    if @follows(keys) { are_past_any(keys, starts, direction, result) }
   }
 
   var found = Set<Size>(), waiting = copy starts
@@ -721,7 +739,7 @@ pub fn Diagram.beyond_any(self, starts: [Size], direction: Direction) -> Set<Siz
 
     // Once a node has stopped waiting, all of its links have been followed.
     invariant every each: Size {
-      if (starts.has(each) or found.has(each)) and not waiting.has(each) {
+      if (starts.has(each) or (found.has(each) and each != stop)) and not waiting.has(each) {
         @leads_into(each, direction, found)
       }
     }
@@ -736,7 +754,9 @@ pub fn Diagram.beyond_any(self, starts: [Size], direction: Direction) -> Set<Siz
       // The outer loop's facts still hold, apart from the links of the node at hand.
       invariant every each in waiting { starts.has(each) or found.has(each) }
       invariant every each: Size {
-        if (starts.has(each) or found.has(each)) and each != node and not waiting.has(each) {
+        if (starts.has(each) or (found.has(each) and each != stop))
+            and each != node
+            and not waiting.has(each) {
           @leads_into(each, direction, found)
         }
       }
@@ -748,7 +768,7 @@ pub fn Diagram.beyond_any(self, starts: [Size], direction: Direction) -> Set<Siz
       }
 
       prove @leads(node, direction, next)
-      if found.add(next) { waiting.push(next) }
+      if found.add(next) and next != stop { waiting.push(next) }
     }
   }
 

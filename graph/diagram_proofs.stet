@@ -144,6 +144,21 @@ pub spec fn Diagram.is_closed(
   }
 }
 
+// The same, except that links may lead out of `stop`.
+spec fn Diagram.is_closed_up_to(
+  self,
+  starts: [Size],
+  direction: Direction,
+  stop: Size?,
+  nodes: Set<Size>,
+) -> Bool {
+  every node: Size {
+    if starts.has(node) or (nodes.has(node) and node != stop) {
+      @leads_into(node, direction, nodes)
+    }
+  }
+}
+
 // A link leads to each of these nodes, from a start or from another of them.
 pub spec fn Diagram.is_supported(
   self,
@@ -217,6 +232,15 @@ spec fn Diagram.draws_around(self, keys: [Point], skipped: Size) -> Bool {
   }
 }
 
+// The same as `is_closed`, for a list. A proof can join two lists of any size, but not two sets.
+spec fn Diagram.has_all_next(self, starts: [Size], direction: Direction, nodes: [Size]) -> Bool {
+  every node: Size {
+    every next: Size {
+      if (starts.has(node) or nodes.has(node)) and @leads(node, direction, next) { nodes.has(next) }
+    }
+  }
+}
+
 // If one key is past another, a path of direct links leads there.
 proof fn walk_reaches(
   diagram: Diagram,
@@ -224,11 +248,11 @@ proof fn walk_reaches(
   skipped: Size,
   starts: [Size],
   direction: Direction,
-  reached: Set<Size>,
+  reached: [Size],
   node: Size,
   other: Size,
 ) {
-  require diagram.draws_around(keys, skipped), diagram.is_closed(starts, direction, reached)
+  require diagram.draws_around(keys, skipped), diagram.has_all_next(starts, direction, reached)
   require starts.has(node) or reached.has(node), is_past(keys, node, direction, other)
   require node != skipped, other != skipped
   require not (is_past(keys, node, direction, skipped) and is_past(keys, skipped, direction, other))
@@ -366,6 +390,23 @@ spec fn are_new_links(
   }
 }
 
+// Whether these are just the nodes that links lead to from the start.
+spec fn Diagram.are_reached(self, start: Size, direction: Direction, nodes: [Size]) -> Bool {
+  @has_all_next([start], direction, nodes)
+    and (every node: Size {
+      if nodes.has(node) {
+        any earlier: Size {
+          (earlier == start or nodes.has(earlier)) and @leads(earlier, direction, node)
+        }
+      }
+    })
+    and every keys: List<Point> {
+      every node: Size {
+        if @follows(keys) and nodes.has(node) { is_past(keys, start, direction, node) }
+      }
+    }
+}
+
 proof fn path_means_another_between(
   diagram: Diagram,
   keys: [Point],
@@ -375,15 +416,13 @@ proof fn path_means_another_between(
   direction: Direction,
   start: Size,
   target: Size,
-  reached: Set<Size>,
+  reached: [Size],
 ) {
   spec lower = if direction is :up { start } else { target }
   spec upper = if direction is :up { target } else { start }
 
   require diagram.is_missing(keys, removed, above, below), above.has(upper), below.has(lower)
-  require diagram.is_closed([start], direction, reached),
-    diagram.is_supported([start], direction, reached)
-  require if diagram.follows(keys) { are_past(keys, start, direction, reached) }
+  require diagram.are_reached(start, direction, reached)
 
   claim reached.has(target) == has_another_between(keys, removed, lower, upper)
 
@@ -399,22 +438,54 @@ proof fn path_means_another_between(
   }
 }
 
+// These are the nodes beyond the start, apart from any that only `stop` leads to.
+spec fn Diagram.has_walked(
+  self,
+  start: Size,
+  direction: Direction,
+  stop: Size?,
+  nodes: Set<Size>,
+) -> Bool {
+  @is_closed_up_to([start], direction, stop, nodes)
+    and @is_supported([start], direction, nodes)
+    and every keys: List<Point> {
+      if @follows(keys) { are_past(keys, start, direction, nodes) }
+    }
+}
+
+// A walk up to the hub and one from there are as good as a walk that goes through it.
+proof fn walks_join(
+  diagram: Diagram,
+  start: Size,
+  direction: Direction,
+  hub: Size?,
+  walked: Set<Size>,
+  past_hub: Set<Size>,
+  reached: [Size],
+) {
+  spec came_to_hub = hub is some(node) and walked.has(node)
+
+  require diagram.has_walked(start, direction, hub, walked)
+  require if hub is some(node) { diagram.has_walked(node, direction, none, past_hub) }
+  require every node: Size {
+    reached.has(node) == (walked.has(node) or (came_to_hub and past_hub.has(node)))
+  }
+
+  claim diagram.are_reached(start, direction, reached)
+}
+
 proof fn paths_mean_others_between(
   diagram: Diagram,
   above: [Size],
   below: [Size],
   direction: Direction,
   start: Size,
-  reached: Set<Size>,
+  reached: [Size],
 ) {
   spec targets = if direction is :up { above } else { below }
 
   require if direction is :up { below.has(start) } else { above.has(start) }
-  require diagram.is_closed([start], direction, reached),
-    diagram.is_supported([start], direction, reached)
-  require every keys: List<Point> {
-    if diagram.follows(keys) { are_past(keys, start, direction, reached) }
-  }
+  require diagram.are_reached(start, direction, reached)
 
   claim every keys: List<Point> {
     every removed: Size {
@@ -472,7 +543,7 @@ spec fn has_unreached(
   start: Size,
   direction: Direction,
   targets: [Size],
-  reached: Set<Size>,
+  reached: [Size],
 ) -> Bool {
   every upper: Size {
     every lower: Size {
