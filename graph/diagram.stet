@@ -241,6 +241,10 @@ pub fn Diagram.move(edit self, moved: Size, take above: List<Size>, take below: 
   @remove_walking(moved, direction, hub: added)
 }
 
+// Looking through a list for one node is so quick that up to this many are handled one at a time.
+// More are handled together, which takes longer for each link but only goes through a list once.
+const few = 32
+
 // Removes some nodes, which have to include all that's on one side of any of them. So they never
 // come between two that stay, and no new link is needed. The others are renumbered as in a list's
 // swap_remove of each, in the order that's returned.
@@ -261,14 +265,29 @@ pub fn Diagram.remove_all(edit self, removed: [Size], side: Direction) -> List<S
 
   size = @size()
   spec before = self
-  spec is_fair = @can_cut_off(removed, side) and are_nodes(removed, size)
+  spec is_fair = @can_cut_off(removed, side)
+    and are_nodes(removed, size)
+    and every node: Size { not @links_up(node, node) }
   @tally(removed, -1)
   spec tallied = self
   proof same_links(before, tallied, removed, side)
   @cut_off(removed, side)
   spec cut = self
   order = discarding_order(removed, size)
-  @discard_all(order)
+  if order.size > few {
+    prove if is_fair { @can_discard_all(order) }
+    @discard_all(order)
+  } else {
+    for at, node in order {
+      invariant if is_fair { @has_kept(cut, survivors(size, order[..at])) }
+
+      spec earlier = self
+      @discard(node)
+      prove if is_fair { @has_kept(cut, survivors(size, order[..at + 1])) } by {
+        discarding_keeps(before, cut, earlier, self, removed, order, at)
+      }
+    }
+  }
 
   prove every keys: List<Point> {
     every rest: List<Point> {
@@ -279,17 +298,12 @@ pub fn Diagram.remove_all(edit self, removed: [Size], side: Direction) -> List<S
     }
   } by {
     prove is_fair
-    prove cut.can_discard_all(order)
     survivors_are_rest(size, order, removed)
     removing_all_draws(before, cut, self, removed, side, survivors(size, order), keys, rest)
   }
 
   order
 }
-
-// Going through a list this many times, to look for one node each time, takes about as long as
-// looking up each of its nodes in a set.
-const few = 32
 
 // For some nodes that stay, the removed ones that they're still linked to.
 type Losses = Map<Size, List<Size>>
@@ -475,7 +489,7 @@ fn Diagram.discard_all(edit self, order: [Size]) {
   prove if is_fair { @has_kept(before, survivors(size, order)) } by {
     renumbering_reaches_all(before, before, halfway, lowers, :up, order)
     renumbering_reaches_all(before, halfway, renumbered, uppers, :down, order)
-    discarding_keeps(before, renumbered, self, order)
+    discarding_all_keeps(before, renumbered, self, order)
   }
 }
 

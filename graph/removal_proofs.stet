@@ -319,6 +319,29 @@ spec fn Diagram.has_kept(self, before: Diagram, kept: [Size]) -> Bool {
     }
 }
 
+proof fn discarding_keeps(
+  before: Diagram,
+  cut: Diagram,
+  earlier: Diagram,
+  after: Diagram,
+  removed: [Size],
+  order: [Size],
+  at: Int,
+) {
+  spec size = before.nodes.size
+
+  require cut.has_cut_off(before, removed), every node: Size { not before.links_up(node, node) }
+  require is_discarding_order(order, removed, size), 0 <= at < order.size
+  require earlier.has_kept(cut, survivors(size, order[..at]))
+  require if earlier.can_discard(order[at]) { after.has_discarded(earlier, order[at]) }
+
+  claim after.has_kept(cut, survivors(size, order[..at + 1]))
+
+  next_survivors(size, order, at)
+  prove removed.has(order[at])
+  prove earlier.can_discard(order[at])
+}
+
 // The nodes in `order` have no links.
 spec fn Diagram.can_discard_all(self, order: [Size]) -> Bool {
   @has_tidy_links()
@@ -510,7 +533,7 @@ proof fn list_is_kept(
   new_numbers_keep_members(was, after.next_to(node, direction), order, size)
 }
 
-proof fn discarding_keeps(before: Diagram, renumbered: Diagram, after: Diagram, order: [Size]) {
+proof fn discarding_all_keeps(before: Diagram, renumbered: Diagram, after: Diagram, order: [Size]) {
   spec size = before.nodes.size
   spec kept = survivors(size, order)
 
