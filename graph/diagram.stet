@@ -110,7 +110,8 @@ fn Diagram.fork_count(self, side: Direction) -> Int {
 // every search from there goes through, while from the root most searches miss most forks.
 pub fn Diagram.is_much_wider(self, side: Direction) -> Bool {
   (own, other) = (@breadth(side), @breadth(side.opposite()))
-  own > 2 * other or (own > other and 2 * @fork_count(side) <= @fork_count(side.opposite()))
+  has_few_forks = @fork_count(side) <= @fork_count(side.opposite()).ceil_div(2)
+  own > 2 * other or (own > other and has_few_forks)
 }
 
 // Takes some nodes out of the totals before their links change, or puts them in afterward.

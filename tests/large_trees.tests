@@ -34,9 +34,9 @@ test "a large folder doesn't slow the queries in another" {
   }
 
   leafward = tree.rootward.opposite()
-  expect tree.cost_of_closest(leaf, leafward, :exclusive) <= 100
-  expect tree.cost_of_closest(leaf, leafward, :inclusive) <= 100
-  expect tree.cost_of_closest(parent, leafward, :exclusive) <= 100
+  expect tree.compared_by_closest(leaf, leafward, :exclusive).size <= 100
+  expect tree.compared_by_closest(leaf, leafward, :inclusive).size <= 100
+  expect tree.compared_by_closest(parent, leafward, :exclusive).size <= 100
 }
 
 test "a large folder doesn't slow the removal of another's leaves" {
@@ -44,7 +44,7 @@ test "a large folder doesn't slow the removal of another's leaves" {
   leaves = tree.keys.filter(key => key.count("/") == 6)
   expect leaves.size == 4096
   for leaf in leaves {
-    expect tree.cost_of_closest(leaf, tree.rootward.opposite(), :inclusive) <= 100
+    expect tree.compared_by_closest(leaf, tree.rootward.opposite(), :inclusive).size <= 100
   }
 
   var map = tree.map()

@@ -5,12 +5,15 @@ import /graph/diagram { Direction }
 import /graph/search { Bounds }
 import ./trees { Tree, catch_all, is_within }
 
-// Most folders have a few children, and now and then one has more than all the rest together. The
-// root and its first child both branch, since with only one fork a search may start at either end.
+// Most folders have a few children, and now and then one has more than all the rest together.
 fn draw_tree(edit rng: random.Rng, rootward: Direction, has_catch_all: Bool) -> Tree {
   var tree = Tree.new(rootward)
+
+  // Either end of a chain could be its root, and so could either end of a tree that has one fork
+  // and a catch-all. So there's at least one fork more than that.
   tree.add_levels(tree.add_child(0, "a"), 2, 1)
-  _ = tree.add_child(0, "b")
+  if has_catch_all { _ = tree.add_child(0, "b") }
+
   for folder in 0..rng.below(12) {
     top = tree.add_child(rng.below(tree.keys.size), "folder{folder}")
     if rng.below(6) == 0 {
@@ -25,8 +28,8 @@ fn draw_tree(edit rng: random.Rng, rootward: Direction, has_catch_all: Bool) -> 
 }
 
 // The keys on the way from the root to a key, their siblings, and any catch-all.
-fn way_size(tree: Tree, goal: Str) -> Int {
-  tree.keys.count(key => {
+fn way_to(tree: Tree, goal: Str) -> List<Text> {
+  tree.keys.filter(key => {
     (parent, _) = key.trim_suffix("/").cut_last('/')
     key == "/" or key == catch_all or (goal != "{parent}/" and goal.starts_with("{parent}/"))
   })
@@ -53,9 +56,12 @@ test "a closest query at a leaf of any tree keeps to its way" (
     // The query is a leaf, or a new key under one.
     leaf = draw_leaf(edit rng, tree)
     for query in [leaf, "{leaf}new/"] {
-      limit = way_size(tree, query)
+      way = way_to(tree, query)
       for side in Direction.all {
-        for bounds in Bounds.all { expect tree.cost_of_closest(query, side, bounds) <= limit }
+        for bounds in Bounds.all {
+          compared = tree.compared_by_closest(query, side, bounds)
+          expect compared.size <= way.size and compared.all(key => way.has(key))
+        }
       }
     }
   }
@@ -74,8 +80,8 @@ test "a query between any two keys of any tree keeps to their way and what's bet
     for inner in tree.keys.filter(key => key != outer and is_within(key, outer)) {
       // There's one more comparison for each key that's found, and two about the given keys.
       found_count = tree.keys.count(key => is_within(inner, key) and is_within(key, outer))
-      way = way_size(tree, if inner == catch_all { outer } else { inner })
-      expect tree.cost_of_between(inner, outer, bounds) <= way + found_count + 2
+      way = way_to(tree, if inner == catch_all { outer } else { inner })
+      expect tree.cost_of_between(inner, outer, bounds) <= way.size + found_count + 2
     }
   }
 }

@@ -59,15 +59,16 @@ pub fn Tree.map(self) -> PoMap<Text, Size> {
   map_with_links(compare(_, _, @rootward), @keys, @diagram)
 }
 
-// The comparisons that a `closest` call makes. costs.tests shows that a selection makes no more.
-pub fn Tree.cost_of_closest(self, query: Text, side: Direction, bounds: Bounds) -> Int {
-  var count = 0
+// The key in each comparison that a `closest` call makes. costs.tests shows that a selection makes
+// no others.
+pub fn Tree.compared_by_closest(self, query: Text, side: Direction, bounds: Bounds) -> List<Text> {
+  var compared = List<Text>()
   _ = search.closest(@diagram, side, bounds, node => {
-    count += 1
+    compared.push(@keys[node])
     compare(@keys[node], query, @rootward)
   })
 
-  count
+  compared
 }
 
 // The comparisons that a `between` call makes, counting the one of its two keys. `outer` is the one
