@@ -1,12 +1,7 @@
 # Notes
 
 ## Open questions
-- What should a move do if the new key is equal to another stored key? The ticket doesn't say.
-  Replacing that entry would lose its value (rule 4) and leave one entry fewer (rule 12). So nothing
-  is moved, and I'm told that the new key is taken. To replace the entry, I remove it first.
-- Does rule 5 cover a move whose old and new keys are the very same? The map only knows that by
-  asking, which could cost one more comparison than rule 14 allows whenever they differ. So it
-  doesn't count as known, and each key gets its own search.
+None.
 
 ## Rules that must always hold
 1. Two keys are linked exactly when one is below the other with no stored key between them, after
@@ -18,7 +13,8 @@
 4. A value stays under its key until I replace it, remove it or move it.
 5. My comparison is never asked something that follows from the links and from what it has already
    answered in that call. For a selection that holds for each given key by itself: what follows only
-   from combining answers about two given keys may still be asked.
+   from combining answers about two given keys may still be asked. A move's two keys each get their
+   own search, even if they're the same.
 6. Every call ends. If my comparison is a partial order, none panics. If it isn't, a call can only
    panic before it has changed the map.
 7. "Above", "below" and "between" leave out a stored key that's equal to the one I give. Each query
@@ -36,6 +32,7 @@
     no longer stored, unless it's equal to the new one.
 13. When I'm told that an entry wasn't moved, the map is as it was.
 14. A move makes no more comparisons than looking up the old key and putting the new one would.
+15. A move onto another entry's key is refused, and changes nothing.
 
 ## Other rules
 - Nothing is between two keys that are incomparable or given in reverse, and that isn't an error.
@@ -54,4 +51,6 @@
 - Moving a leaf of a large hierarchy doesn't walk the whole map, unless a removal or a put there
   would.
 - The speed that README.md gives for densely linked orders, and beside a catch-all key, is enough.
+  So is all that it lists as slow. Where the quickest way can only be guessed, the map keeps to a
+  simple rule, and README.md gives its limit.
 - Index and overflow checks may stay tested only, as long as README.md says so.

@@ -120,21 +120,36 @@ fn main() {
 ```
 
 ## The comparison
-`compare(a, b)` is a named function that says how a relates to b. It's all that the map knows of your keys, so they need no `==` or hash. To give it more to work with, pass `compare(_, _, hierarchy)`. It has to be a partial order:
+`compare(a, b)` is a named function that says how a relates to b. It's all that the map knows of your keys, so they need no `==` or hash. To give it more to work with, pass `compare(_, _, hierarchy)`, but see the warning below. The comparison has to be a partial order:
 - A key is equal to itself, and equal keys relate to any other key in the same way.
 - a is below b exactly when b is above a.
 - If a is below b and b is below c, then a is below c.
 
-The map can't check that, since it skips the comparisons that would show it. With one that breaks these rules it may give wrong answers, and a put, a move, a `closest` call or a call on a selection may panic, before it changes anything. Take care with floats: NaN isn't equal to itself, so each put of such a key adds an entry that can't be found or removed.
+The map can't check that, since it skips the comparisons that would show it. With one that breaks these rules it may give wrong answers, and a put, a move, a `closest` call or a call on a selection may panic, before it changes anything.
+
+Take care with a key that isn't equal to itself, such as a float's NaN. Each put of one adds an entry that no lookup finds and `remove` can't take out. Moving an entry to such a key succeeds too, and no lookup then finds it.
+
+**The map keeps its own copy of `hierarchy`,** as it was when you made the map, and never sees your later changes. If you add "viewer" under "admin" in yours and then put "viewer", nothing is above it. So when your hierarchy changes, make a new map with it, and put the entries in that:
+
+```stet fragment
+// This takes every entry out, with the most general first.
+items = map.remove_selected(Selection.below_every([]))
+map = PoMap.new(compare(_, _, hierarchy))
+for item in take items { map.put(item.key, item.value) }
+```
+
+If the change makes two keys equal, the later one's value replaces the earlier one's, as in any put.
 
 ## Speed
-The cost depends on the order's shape. A search compares the keys on its way from the most general or the most specific ones, whichever way it has fewer to choose among. So it's quick on a branching order, even with a catch-all key beyond the leaves, and takes linear time on one long chain or on keys that are all unrelated.
+The cost depends on the order's shape. A search compares the keys on its way from the most general or the most specific ones, whichever way it has fewer to choose among. So it's quick on a branching order, and takes linear time on one long chain or on keys that are all unrelated.
+
+In a tree, either way up, a query at a stored leaf compares only the keys on its way from the root and their siblings, however large the other folders are. The tree may also have a catch-all, which is one key beyond all the leaves. A `between` query from the catch-all to a stored key keeps to that key's way, the siblings there, and what's under it.
 
 A put also has to rule out the keys on its far side, and so may a `closest` call for a key that isn't stored. In a tree, those are all the leaves under the key's parent. Those calls and a removal may walk the links once for each of the key's neighbors, which is slow where many keys are all below many others. A change also goes through each neighbor's list of links, so it takes longer beside a catch-all key that has many.
 
-A move makes at most the comparisons of a `get` of the old key and a `put` of the new one, and then changes the links as that put and a removal would. It searches for each key separately, since it can't know that they're equal without asking. In a tree of 70,000 keys, moving a leaf under another takes about 10 microseconds (test/moves.stet).
+A move makes at most the comparisons of a `get` of the old key and a `put` of the new one, and takes about as long as a removal and a put, in the slower of their two orders. It searches for each key separately, since it can't know that they're equal without asking. In a tree of 70,000 keys, moving a leaf under another takes about 10 microseconds (test/moves.stet).
 
-A call on a selection makes at most the comparisons of one `closest` call for each given key, and then follows the links through what each of those selects. With one given key, `select_closest` is just that call. Once a selection is found, removing it is no slower than removing its keys one at a time, and needs no new links. In a tree of 70,000 keys, listing a leaf's ancestors takes about a microsecond. Listing a branch of 4,368 takes 0.3 ms, and removing it 1.3 ms (test/removals.stet).
+A call on a selection makes at most the comparisons of one `closest` call for each given key, and then follows the links through what each of those selects. With one given key, `select_closest` is just that call. Once a selection is found, removing it is no slower than removing its keys one at a time, and needs no new links. Emptying a folder costs about the same as removing it whole, and so does removing all that's beyond a catch-all (test/emptying.stet). In a tree of 70,000 keys, listing a leaf's ancestors takes about a microsecond. Listing a branch of 4,368 takes 0.3 ms, and removing it 1.3 ms (test/removals.stet).
 
 These are rough microseconds per call, from test/large.stet, with cheap comparisons. The queries are for stored keys.
 
@@ -146,6 +161,15 @@ These are rough microseconds per call, from test/large.stet, with cheap comparis
 | A chain of 5,000 | 170 | 50 | 50 | 25 |
 | 5,000 that are unrelated | 55 | 10 | 10 | 5 |
 | 5 layers of 100, each wholly below the next | 3,000 | 20 | 170 | 3,000 |
+
+### What's slow
+- **Filling a tree when parents don't come first.** A tree of 69,905 keys takes 0.14 s from the root, but 11 s shuffled and 33 s leaves first.
+- **Filling a parent that has very many children,** since each is compared with all the others. 60,000 take 54 s.
+- **Filling large dense layers.** Five layers of 300 keys, each wholly below the next, take 70 s in a mixed order.
+- **Putting a leaf just under the root,** or removing it beside a catch-all, may walk the whole map.
+- **A `closest` query for the catch-all itself** may walk the whole map too, and so may a selection that has it as a given key.
+- **Other shapes than a tree.** Where to start is then a guess, from the numbers of links in the whole map and not from your key. So a query may compare most of the map when the other end would have been quick. The same goes for a tree that forks only once and has a catch-all, since it looks the same from both ends.
+- **Some `between` queries.** One that starts from the top compares every key above its low key, and the reverse from the bottom. The only shortcut is for a key that's at or beyond a single stored catch-all. So a query from one of several catch-alls, or from beyond all the leaves when no catch-all is stored, may compare the whole map.
 
 ## What's proved
 These hold for every map that can be built by puts, moves, removals of keys or of selections, and edits through `get`, if its comparison is a partial order. They're stated in proved.stet.
@@ -169,11 +193,14 @@ Changes, lookups and searches also end, whatever the comparison answers, as long
 - Nothing is proved about how long a call takes, or how many comparisons it makes.
 
 ## What's only tested
-- No comparison is made whose answer follows from the links and the call's earlier answers. Each call that takes one key is tried with every query on every order of up to four keys. `move` and the `between` calls are tried with every two keys on up to three stored ones, and the searches inside them on four. The searches are also tried on random orders of up to 34 keys. For a selection, the rule is for each given key by itself, and it's tried with one given key on up to four stored ones, and two on up to three.
+- No comparison is made whose answer follows from the links and the call's earlier answers. Each call that takes one key is tried with every query on every order of up to four keys. `move` and the `between` calls are tried with every two keys on up to three stored ones, and the searches inside them on four. The searches are also tried on random orders of up to 34 keys. A move's two keys each get their own search, even if they're the same. For a selection, the rule is for each given key by itself, and it's tried with one given key on up to four stored ones, and two on up to three.
 - A call on a selection only asks what the `closest` call for each given key would, and nothing twice. That's tried on random orders of up to 24 keys.
 - A move only asks what a `get` of the old key and a `put` of the new one would, and nothing twice about either. That's tried on random orders of up to 24 keys.
 - With a partial order, no check of an index or a count fails.
-- A call at a leaf of a hierarchy compares only the keys on its way and their siblings, and doesn't walk the whole map. Nor does a selection of a few keys near it, or moving it, unless a put at its new key would.
+- A call at a leaf of a hierarchy, apart from those listed as slow, compares only the keys on its way and their siblings, and doesn't walk the whole map. Nor does a selection of a few keys near it, or moving it, unless a put at its new key would. The `closest` calls are also tried on random lopsided trees.
+- A `between` query in a tree, even from its catch-all, makes no more comparisons than for the keys on its way, their siblings and the keys that it finds. That's tried on the same trees.
+- A move takes at most three times as long as a removal and a put. That's timed on spans with up to 10,000 neighbors.
+- Emptying a folder, or all that's beyond a catch-all, takes at most three times as long as removing that key too. Random selections are also removed from wide maps, and timed against listing the whole map.
 - Removing a selection keeps up with removing its keys one at a time, nearest or farthest first. The test allows twice the time, for noise.
 - A comparison that breaks the rules leaves the links those of some partial order, and no change touches more than one entry, or than those that `select` would list. It can only make a call panic in a search, which can't change the map. Puts, a move's new key and both kinds of removal are tried with every set of answers on every order of four keys, and all the searches on larger random maps.
 - `Relation.of`.

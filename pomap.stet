@@ -77,6 +77,8 @@ fn borrowed<K: Owned>(keys: [K]) -> List<read K> { List.filled_by(keys.size, at 
 // - a is below b exactly when b is above a.
 // - If a is below b and b is below c, then a is below c.
 // Otherwise the map may give wrong answers, and it panics if it meets the contradiction.
+//
+// Given `compare(_, _, hierarchy)`, the map keeps its own copy, and never sees your later changes.
 pub fn PoMap.new(take compare: fn(K, K) -> Relation) -> PoMap<K, V> {
   claim identical(result.compare, old compare)
   claim result.items.is_empty() and result.diagram.draws([])

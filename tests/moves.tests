@@ -74,7 +74,6 @@ test "nothing moves if the old key isn't stored" (seed: u16) {
   expect empty.move(7, 14) == :old_key_missing and empty.is_empty()
 }
 
-// The ticket leaves this open. See NOTES.md.
 test "nothing moves if another entry has the new key, however it's spelled" (seed: u16) {
   var map = nine_numbers(seed)
   expect map.move(6, each(2, 5, 12, -12)) == :new_key_taken
