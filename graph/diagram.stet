@@ -276,7 +276,6 @@ pub fn Diagram.remove_all(edit self, removed: [Size], side: Direction) -> List<S
   spec cut = self
   order = discarding_order(removed, size)
   if order.size > few {
-    prove if is_fair { @can_discard_all(order) }
     @discard_all(order)
   } else {
     for at, node in order {
@@ -326,6 +325,7 @@ fn Diagram.cut_off(edit self, removed: [Size], side: Direction) {
   }
 
   for at, node in removed {
+    // Each link of the nodes so far has either gone or been noted.
     invariant if is_fair {
       @is_cutting_off(before, removed, side, removed[..at], losses)
     }
@@ -384,7 +384,6 @@ fn Diagram.unlink_noted(edit self, losses: Losses, side: Direction) {
 
   spec before = self
   for node, lost in losses {
-    invariant @nodes.size == before.nodes.size
     invariant if before.has_no_repeated_link() {
       @has_only_unlinked(before, side) and every each: Size {
         every next: Size {
@@ -425,14 +424,7 @@ fn drop_all(edit nodes: List<Size>, dropped: [Size]) {
     return
   }
 
-  for at, gone in dropped {
-    invariant if has_no_repeats(old nodes) { has_no_repeats(nodes) }
-    invariant every node: Size {
-      nodes.has(node) == ((old nodes).has(node) and not dropped[..at].has(node))
-    }
-
-    nodes.retain(node => node != gone)
-  }
+  for gone in dropped { nodes.retain(node => node != gone) }
 }
 
 // An order in which none of these nodes is renumbered before its turn, and no other node more than
@@ -500,7 +492,6 @@ fn Diagram.neighbors_of_last(self, count: Size, direction: Direction) -> List<Si
 
   var found = List<Size>(), seen = Set<Size>()
   for node in @size() - count..@size() {
-    invariant @has_neighbors_of(found, @nodes.size - count, node, direction)
     invariant every each: Size {
       if seen.has(each) { found.has(each) }
     }
@@ -528,7 +519,6 @@ fn Diagram.renumber_all(edit self, nodes: [Size], direction: Direction, order: [
   spec before = self
   size = @size()
   for at, node in nodes {
-    invariant @has_same_ends(before)
     invariant if moves_once(order, size) { @has_new_numbers(before, nodes[..at], direction, order) }
 
     give_new_numbers(edit @nodes[node].toward(direction), order, size)

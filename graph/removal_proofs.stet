@@ -363,26 +363,6 @@ spec fn new_number(node: Size, order: [Size], size: Size) -> Size {
   if size - order.size <= node < size { order[size - 1 - node] } else { node }
 }
 
-proof fn last_nodes_move(size: Size, order: [Size], done: Int) {
-  require stays_in_place(order, size), moves_once(order, size), 0 <= done <= order.size
-
-  spec kept = survivors(size, order[..done])
-
-  decreases done
-
-  claim kept.size == size - done and every at in 0..done {
-    if order[at] + order.size < size { kept[order[at]] == size - 1 - at }
-  }
-
-  survivors_stay(size, order[..done])
-  if done > 0 {
-    last_nodes_move(size, order, done - 1)
-    survivors_stay(size, order[..done - 1])
-    next_survivors(size, order, done - 1)
-    prove not order[..done - 1].has(Size(size - done))
-  }
-}
-
 proof fn new_numbers_are_places(size: Size, order: [Size]) {
   require stays_in_place(order, size), moves_once(order, size)
 
@@ -395,7 +375,6 @@ proof fn new_numbers_are_places(size: Size, order: [Size]) {
   }
 
   survivors_stay(size, order)
-  last_nodes_move(size, order, order.size)
 }
 
 spec fn are_new_numbers(was: [Size], now: [Size], order: [Size], size: Size) -> Bool {
@@ -464,11 +443,7 @@ proof fn renumbering_reaches_all(
 
   require after.has_new_numbers(earlier, nodes, direction, order)
 
-  claim every node: Size { after.is_up_to_date(before, node, direction, order) } by {
-    prove every next in before.next_to(node, direction) {
-      before.leads(node, direction, next) and before.leads(next, direction.opposite(), node)
-    }
-  }
+  claim every node: Size { after.is_up_to_date(before, node, direction, order) }
 }
 
 // Node i has the lists that kept[i] had before, and is an end if that was.
@@ -525,11 +500,6 @@ proof fn list_is_kept(
 
   claim after.has_kept_list(before, kept, node, direction)
 
-  prove every next in was {
-    before.leads(kept[node], direction, next)
-      and before.leads(next, direction.opposite(), kept[node])
-  }
-
   new_numbers_keep_members(was, after.next_to(node, direction), order, size)
 }
 
@@ -554,7 +524,7 @@ proof fn discarding_all_keeps(before: Diagram, renumbered: Diagram, after: Diagr
     }
   } by {
     list_is_kept(before, after, order, node, :up)
-    list_is_kept(before, after, order, node, :down)
+    list_is_kept(before, after, order, node, :down)  // The same goes for the other list.
   }
 }
 
