@@ -1,18 +1,14 @@
 import random
 import ./graph/orders { compare_bits, every_extension, every_order }
-import ./tests/model { Model, Wanted, every_wanted, is_below }
+import ./tests/support/entries { keys_of, sorted_keys }
+import ./tests/support/model { Model, Wanted, every_wanted, is_below }
+import ./tests/support/numbers { compare_divisors }
 
 // A number is below its multiples.
-fn compare_divisors(a: Int, b: Int) -> Relation { Relation.of(b % a == 0, a % b == 0) }
-
 fn divisor_map(numbers: [Int]) -> PoMap<Int, Text> {
   var map = PoMap<Int, Text>.new(compare_divisors)
   for number in numbers { map.put(number, "#{number}") }
   map
-}
-
-fn sorted_keys<K: Owned + Copy + Ordered, V: Owned>(entries: [Entry<K, V>]) -> List<K> {
-  entries.map(entry => copy entry.key).sorted()
 }
 
 test Relation.of {
@@ -70,9 +66,9 @@ test "a removal links the neighbors that nothing else comes between" {
 
 test "the keys between two others come lowest first" {
   map = divisor_map([24, 3, 8, 2, 4, 16, 1])
-  expect map.between(2, 48).map(entry => copy entry.key)[..2] == [4, 8]
+  expect keys_of(map.between(2, 48))[..2] == [4, 8]
   expect sorted_keys(map.between(2, 48)) == [4, 8, 16, 24]
-  expect map.between_inclusive(2, 16).map(entry => copy entry.key) == [2, 4, 8, 16]
+  expect keys_of(map.between_inclusive(2, 16)) == [2, 4, 8, 16]
 }
 
 // A search starts from the narrow end. 3 is a second top, and 5 and 7 more bottoms.
@@ -82,8 +78,8 @@ test "the order is the same from either end of the map" {
     if end is :down { [16, 2, 8, 4, 1, 3][..] } else { [16, 2, 8, 4, 560, 5, 7][..] }
   )
   expect map.diagram.narrow_end() == end
-  expect map.between(2, 16).map(entry => copy entry.key) == [4, 8]
-  expect map.between_inclusive(2, 16).map(entry => copy entry.key) == [2, 4, 8, 16]
+  expect keys_of(map.between(2, 16)) == [4, 8]
+  expect keys_of(map.between_inclusive(2, 16)) == [2, 4, 8, 16]
 }
 
 test "nothing is between keys that are reversed or incomparable" {

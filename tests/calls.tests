@@ -3,7 +3,7 @@
 //
 // A stored function can't use a port or keep a log, so it takes a tested claim to watch its calls.
 
-import ./model { every_wanted }
+import ./support/model { every_wanted }
 import /pomap { PoMap, Relation, selection_of }
 import /graph/orders { compare_bits, every_extension, every_order }
 

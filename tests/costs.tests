@@ -4,7 +4,7 @@
 import random
 import /graph/orders { compare_bits }
 import /pomap { PoMap, Relation, selection_of }
-import ./model { every_wanted }
+import ./support/model { every_wanted }
 
 // A key's number tells it from an equal one, and its use tells which call a question comes from.
 data Key { number: Size, bits: u8, use: Use }

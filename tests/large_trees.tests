@@ -1,11 +1,11 @@
-// The cases of the ticket about calls that compared most of a large tree.
+// A call about a few keys of a large tree makes few comparisons, even beside a large folder or from
+// a catch-all.
 
 import /graph/diagram { Direction }
 import /graph/search { Bounds }
-import /pomap { Entry, Selection }
-import ./trees { Tree, catch_all }
-
-fn keys_of(entries: [Entry<Text, Size>]) -> List<Text> { entries.map(entry => copy entry.key) }
+import /pomap { Selection }
+import ./support/entries { keys_of }
+import ./support/trees { Tree, catch_all }
 
 fn children(parent: Str, count: Size) -> List<Text> {
   List.filled_by(count, i => "{parent}{i}/").sorted()

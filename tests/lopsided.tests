@@ -3,7 +3,7 @@
 import random
 import /graph/diagram { Direction }
 import /graph/search { Bounds }
-import ./trees { Tree, catch_all, is_within }
+import ./support/trees { Tree, catch_all, is_within }
 
 // Most folders have a few children, and now and then one has more than all the rest together.
 fn draw_tree(edit rng: random.Rng, rootward: Direction, has_catch_all: Bool) -> Tree {

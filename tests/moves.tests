@@ -1,31 +1,15 @@
-// The cases of the ticket that asked for moves. A number is below its multiples.
+// Examples of moves. A number is below its multiples.
 
-import pomap { Entry, PoMap, Relation }
-import random
-
-type Numbers = PoMap<Int, Int>
-
-fn compare_divisors(a: Int, b: Int) -> Relation { Relation.of(b % a == 0, a % b == 0) }
-
-// The seed decides the order of arrival.
-fn nine_numbers(seed: u16) -> Numbers {
-  var map = Numbers.new(compare_divisors), rng = random.new(seed)
-  var keys: List<Int> = [2, 3, 4, 5, 6, 12, 18, 36, 60]
-  rng.shuffle(edit keys)
-  for key in keys { map.put(key, 10 * key) }
-  map
-}
-
-fn keys_of(entries: [Entry<Int, Int>]) -> List<Int> {
-  entries.map(entry => copy entry.key).sorted()
-}
+import pomap { PoMap, Relation }
+import ./support/entries { sorted_keys }
+import ./support/numbers { Badge, Numbers, compare_badges, compare_divisors, nine_numbers }
 
 fn above(map: Numbers, key: Int) -> List<Int> {
-  keys_of(map.neighbors_above(key) else panic("the key is stored"))
+  sorted_keys(map.neighbors_above(key) else panic("the key is stored"))
 }
 
 fn below(map: Numbers, key: Int) -> List<Int> {
-  keys_of(map.neighbors_below(key) else panic("the key is stored"))
+  sorted_keys(map.neighbors_below(key) else panic("the key is stored"))
 }
 
 // Each key's value and neighbors.
@@ -60,8 +44,8 @@ test "an entry moves to an unrelated key, and back" (seed: u16) {
 test "an entry moves from the top to the bottom" (seed: u16) {
   var map = nine_numbers(seed)
   expect map.move(36, 1) == :moved and map.get(1) == 360
-  expect keys_of(map.most_specific()) == [1] and above(map, 1) == [2, 3, 5]
-  expect keys_of(map.most_general()) == [18, 60]
+  expect sorted_keys(map.most_specific()) == [1] and above(map, 1) == [2, 3, 5]
+  expect sorted_keys(map.most_general()) == [18, 60]
 }
 
 test "nothing moves if the old key isn't stored" (seed: u16) {
@@ -93,10 +77,6 @@ test "a move to an equal key changes its spelling" {
   expect map.entries().map(entry => (entry.key.join(", "), copy entry.value))
     == [("soup, vegan", 40)]
 }
-
-unique type Badge { number: Int }
-
-fn compare_badges(a: Badge, b: Badge) -> Relation { compare_divisors(a.number, b.number) }
 
 test "an entry moves even if its key and value can't be copied" {
   var map = PoMap<Badge, Badge>.new(compare_badges)

@@ -1,22 +1,10 @@
-// The cases of the ticket that asked for selections. A number is below its multiples.
+// Examples of selections. A number is below its multiples.
 
-import pomap { Entry, Item, PoMap, Relation, Selection }
-import random
+import pomap { Entry, Item, PoMap, Selection }
+import ./support/numbers { Badge, Numbers, compare_badges, nine_numbers }
 
-type Numbers = PoMap<Int, Int>
-
-fn compare_divisors(a: Int, b: Int) -> Relation { Relation.of(b % a == 0, a % b == 0) }
-
-// The seed decides the order of arrival.
-fn nine_numbers(seed: u16) -> Numbers {
-  var map = Numbers.new(compare_divisors), rng = random.new(seed)
-  var keys: List<Int> = [2, 3, 4, 5, 6, 12, 18, 36, 60]
-  rng.shuffle(edit keys)
-  for key in keys { map.put(key, 10 * key) }
-  map
-}
-
-fn keys_of(entries: [Entry<Int, Int>]) -> List<Int> {
+// These two also check that each key has its own value.
+fn listed_keys(entries: [Entry<Int, Int>]) -> List<Int> {
   expect entries.all(entry => entry.value == 10 * entry.key)
   entries.map(entry => copy entry.key)
 }
@@ -27,7 +15,7 @@ fn removed_keys(items: [Item<Int, Int>]) -> List<Int> {
 }
 
 fn closest(map: Numbers, selection: Selection<Int>) -> List<Int> {
-  keys_of(map.select_closest(selection)).sorted()
+  listed_keys(map.select_closest(selection)).sorted()
 }
 
 // Whether these are the expected keys, and each comes before its multiples.
@@ -40,9 +28,9 @@ fn is_falling(keys: [Int], expected: [Int]) -> Bool { is_rising(keys.reversed(),
 
 test "all that's above or below one key is listed nearest first" (seed: u16) {
   map = nine_numbers(seed)
-  expect is_rising(keys_of(map.select(Selection.above(4))), [12, 36, 60])
-  expect is_rising(keys_of(map.select(Selection.above(4).or_equal())), [4, 12, 36, 60])
-  expect is_falling(keys_of(map.select(Selection.below(24))), [2, 3, 4, 6, 12])
+  expect is_rising(listed_keys(map.select(Selection.above(4))), [12, 36, 60])
+  expect is_rising(listed_keys(map.select(Selection.above(4).or_equal())), [4, 12, 36, 60])
+  expect is_falling(listed_keys(map.select(Selection.below(24))), [2, 3, 4, 6, 12])
   expect map.select(Selection.above(7)).is_empty()
 }
 
@@ -59,17 +47,17 @@ test "the closest keys that several others share" (seed: u16) {
 test "given keys may be repeated or comparable" (seed: u16) {
   map = nine_numbers(seed)
   selection = Selection.above_every([4, 12, 4])
-  expect is_rising(keys_of(map.select(selection)), [36, 60])
+  expect is_rising(listed_keys(map.select(selection)), [36, 60])
   expect closest(map, selection) == [36, 60]
-  expect is_rising(keys_of(map.select(selection.or_equal())), [12, 36, 60])
+  expect is_rising(listed_keys(map.select(selection.or_equal())), [12, 36, 60])
   expect closest(map, selection.or_equal()) == [12]
 }
 
 test "a key that's above several of the given ones is listed once" (seed: u16) {
   map = nine_numbers(seed)
-  expect is_rising(keys_of(map.select(Selection.above_any([4, 9]))), [12, 18, 36, 60])
+  expect is_rising(listed_keys(map.select(Selection.above_any([4, 9]))), [12, 18, 36, 60])
   expect closest(map, Selection.above_any([4, 9])) == [12, 18]
-  expect is_rising(keys_of(map.select(Selection.above_any([2, 4]))), [4, 6, 12, 18, 36, 60])
+  expect is_rising(listed_keys(map.select(Selection.above_any([2, 4]))), [4, 6, 12, 18, 36, 60])
   expect closest(map, Selection.above_any([2, 4])) == [4, 6]
 }
 
@@ -77,40 +65,36 @@ test "with no given keys, any selects nothing and every selects the whole map" (
   var map = nine_numbers(seed)
   all = [2, 3, 4, 5, 6, 12, 18, 36, 60]
   expect map.select(Selection.above_any([])).is_empty()
-  before = keys_of(map.entries())
+  before = listed_keys(map.entries())
   expect map.remove_selected(Selection.above_any([])).is_empty()
-  expect keys_of(map.entries()) == before
+  expect listed_keys(map.entries()) == before
 
-  expect is_rising(keys_of(map.select(Selection.above_every([]))), all)
+  expect is_rising(listed_keys(map.select(Selection.above_every([]))), all)
   expect closest(map, Selection.above_every([])) == [2, 3, 5]
   expect is_rising(removed_keys(map.remove_selected(Selection.above_every([]))), all)
   expect map.is_empty() and map.most_general().is_empty() and map.most_specific().is_empty()
 
   for key in [14, 7] { map.put(key, 10 * key) }
-  expect keys_of(map.closest_above(7)) == [14] and keys_of(map.most_specific()) == [7]
+  expect listed_keys(map.closest_above(7)) == [14] and listed_keys(map.most_specific()) == [7]
 }
 
 test "removing what's above any of two keys leaves new most general keys" (seed: u16) {
   var map = nine_numbers(seed)
   selection = Selection.above_any([12, 9]).or_equal()
   expect is_rising(removed_keys(map.remove_selected(selection)), [12, 18, 36, 60])
-  expect map.size() == 5 and keys_of(map.most_general()).sorted() == [4, 5, 6]
+  expect map.size() == 5 and listed_keys(map.most_general()).sorted() == [4, 5, 6]
   expect map.remove_selected(selection).is_empty()
 
   map.put(36, 360)
-  expect keys_of(try map.neighbors_below(36)).sorted() == [4, 6]
+  expect listed_keys(try map.neighbors_below(36)).sorted() == [4, 6]
 }
 
 test "removing what's below both of two keys leaves new most specific keys" (seed: u16) {
   var map = nine_numbers(seed)
   expect is_falling(removed_keys(map.remove_selected(Selection.below_every([12, 18]))), [2, 3, 6])
-  expect keys_of(map.most_specific()).sorted() == [4, 5, 18]
-  expect keys_of(try map.neighbors_below(12)) == [4] and map.get(12) == 120
+  expect listed_keys(map.most_specific()).sorted() == [4, 5, 18]
+  expect listed_keys(try map.neighbors_below(12)) == [4] and map.get(12) == 120
 }
-
-unique type Badge { number: Int }
-
-fn compare_badges(a: Badge, b: Badge) -> Relation { compare_divisors(a.number, b.number) }
 
 test "a removal hands over the keys as they were stored, even if they can't be copied" {
   var map = PoMap<Badge, Badge>.new(compare_badges)

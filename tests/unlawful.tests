@@ -12,7 +12,7 @@ import /graph/diagram { Diagram, Direction }
 import /graph/orders { compare_bits, every_order }
 import /graph/search
 import /pomap { Entry, PoMap, Relation, diagram_in, selection_of }
-import ./model { Wanted, every_wanted }
+import ./support/model { Wanted, every_wanted }
 
 // A key that has `lies` gets those answers, by the number of the key that it's compared with.
 data Key { number: Size, bits: u8 = 0, lies: List<Relation> = [] }
