@@ -71,6 +71,12 @@ test "the keys between two others come lowest first" {
   expect keys_of(map.between_inclusive(2, 16)) == [2, 4, 8, 16]
 }
 
+test "the bounds of a query between two keys needn't be stored, or be spelled as they were" {
+  map = divisor_map([2, 3, 6, 12, 18, 36])
+  expect keys_of(map.between(1, 12)) is [2, 3, 6] | [3, 2, 6]
+  expect keys_of(map.between_inclusive(-2, -12)) == [2, 6, 12]
+}
+
 // A search starts from the narrow end. 3 is a second top, and 5 and 7 more bottoms.
 test "the order is the same from either end of the map" {
   end = each(Direction.all)

@@ -1,8 +1,10 @@
 // Examples of moves. A number is below its multiples.
 
 import pomap { PoMap, Relation }
-import ./support/entries { sorted_keys }
-import ./support/numbers { Badge, Numbers, compare_badges, compare_divisors, nine_numbers }
+import ./support/entries { keys_of, sorted_keys }
+import ./support/numbers {
+  Badge, Numbers, compare_badges, compare_divisors, nine_numbers, numbers_of,
+}
 
 fn above(map: Numbers, key: Int) -> List<Int> {
   sorted_keys(map.neighbors_above(key) else panic("the key is stored"))
@@ -48,6 +50,24 @@ test "an entry moves from the top to the bottom" (seed: u16) {
   expect sorted_keys(map.most_general()) == [18, 60]
 }
 
+test "an entry that was below all the others moves above them" (seed: u16) {
+  var map = numbers_of([1, 2, 3, 6, 12], seed)
+  expect keys_of(map.between_inclusive(1, 24)) is [1, 2, 3, 6, 12] | [1, 3, 2, 6, 12]
+
+  expect map.move(1, 24) == :moved and map.get(24) == 10
+  expect keys_of(map.between_inclusive(1, 24)) is [2, 3, 6, 12, 24] | [3, 2, 6, 12, 24]
+  expect sorted_keys(map.most_specific()) == [2, 3]
+}
+
+test "a removal and a move in a copy leave the first map as it was" (seed: u16) {
+  first = numbers_of([2, 3, 6, 12], seed)
+  var second = copy first
+  second.remove(6)
+  expect second.move(3, 5) == :moved
+  expect sorted_keys(second.closest_below(12)) == [2] and second.get(5) == 30
+  expect sorted_keys(first.closest_below(6)) == [2, 3] and not first.has(5)
+}
+
 test "nothing moves if the old key isn't stored" (seed: u16) {
   var map = nine_numbers(seed)
   expect map.move(7, 14) == :old_key_missing and not map.has(7) and not map.has(14)
@@ -87,4 +107,12 @@ test "an entry moves even if its key and value can't be copied" {
   // The old key was only borrowed.
   expect not map.has(old_key)
   expect map.entries().map(entry => (entry.key.number, entry.value.number)) == [(-12, 1)]
+}
+
+test "an entry whose value is none is stored, and moves like any other" {
+  var map = PoMap<Int, Int?>.new(compare_divisors)
+  map.put(6, none)
+  expect map.has(6) and not map.has(3)
+  expect map.move(6, 12) == :moved
+  expect map.size() == 1 and map.has(12) and not map.has(6)
 }

@@ -1,7 +1,7 @@
 // Examples of selections. A number is below its multiples.
 
 import pomap { Entry, Item, PoMap, Selection }
-import ./support/numbers { Badge, Numbers, compare_badges, nine_numbers }
+import ./support/numbers { Badge, Numbers, compare_badges, nine_numbers, numbers_of }
 
 // These two also check that each key has its own value.
 fn listed_keys(entries: [Entry<Int, Int>]) -> List<Int> {
@@ -94,6 +94,20 @@ test "removing what's below both of two keys leaves new most specific keys" (see
   expect is_falling(removed_keys(map.remove_selected(Selection.below_every([12, 18]))), [2, 3, 6])
   expect listed_keys(map.most_specific()).sorted() == [4, 5, 18]
   expect listed_keys(try map.neighbors_below(12)) == [4] and map.get(12) == 120
+}
+
+const primes: List<Int> = [
+  2, 3, 5, 7, 11, 13, 17, 19, 23, 29, 31, 37, 41, 43, 47, 53, 59, 61, 67, 71, 73, 79, 83, 89, 97,
+  101, 103, 107, 109, 113, 127, 131, 137, 139, 149, 151, 157, 163, 167, 173,
+]
+
+// Up to 32 keys are removed in one way, and more in another.
+test "a key that loses most of its neighbors keeps the rest" (seed: u16) {
+  count = each(32, 33)
+  var map = numbers_of([1] + primes, seed)
+  removed = map.remove_selected(Selection.above_any(primes[..count]).or_equal())
+  expect removed_keys(removed).sorted() == primes[..count]
+  expect listed_keys(map.closest_above(1)).sorted() == primes[count..]
 }
 
 test "a removal hands over the keys as they were stored, even if they can't be copied" {
