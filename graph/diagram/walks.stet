@@ -1,0 +1,97 @@
+// Follows the links from some nodes to all that they lead to.
+
+part of diagram
+
+// The nodes that are one or more links away from the start, in a direction.
+pub fn Diagram.beyond(self, start: Size, direction: Direction) -> Set<Size> {
+  claim @is_closed([start], direction, result)
+  claim @is_supported([start], direction, result)
+  claim every keys: List<Point> {
+    if @follows(keys) { are_past(keys, start, direction, result) }
+  }
+
+  claim every keys: List<Point> {
+    every node: Size {
+      if @draws(keys) { result.has(node) == is_past(keys, start, direction, node) }
+    }
+  }
+
+  @beyond_any([start], direction)
+}
+
+// The nodes that are one or more links away from any of the starts, in a direction.
+pub fn Diagram.beyond_any(self, starts: [Size], direction: Direction) -> Set<Size> {
+  claim @is_closed(starts, direction, result)
+  claim @is_supported(starts, direction, result)
+  claim every keys: List<Point> {
+    if @follows(keys) { are_past_any(keys, starts, direction, result) }
+  }
+
+  claim every keys: List<Point> {
+    every node: Size {
+      if @draws(keys) {
+        result.has(node) == is_past_any(keys, starts, direction, node)
+      }
+    }
+  } by {
+    prove every start in starts {
+      if is_past(keys, start, direction, node) { result.has(node) }
+    } by {
+      walk_reaches(self, keys, keys.size, starts, direction, result.keys(), start, node)
+    }
+  }
+
+  @walk(starts, direction, stop: none)
+}
+
+// The same, but it doesn't go on from `stop` if it comes to it.
+fn Diagram.walk(self, starts: [Size], direction: Direction, stop: Size?) -> Set<Size> {
+  claim @is_closed_up_to(starts, direction, stop, result)
+  claim @is_supported(starts, direction, result)
+  claim every keys: List<Point> {
+    if @follows(keys) { are_past_any(keys, starts, direction, result) }
+  }
+
+  var found = Set<Size>(), waiting = copy starts
+  while waiting.pop() is some(node) {
+    // A node is only queued when it's first found, and there are only so many numbers.
+    decreases ((1 << 56) - found.size, waiting.size)
+    invariant every each in waiting { starts.has(each) or found.has(each) }
+
+    // Once a node has stopped waiting, all of its links have been followed.
+    invariant every each: Size {
+      if (starts.has(each) or (found.has(each) and each != stop)) and not waiting.has(each) {
+        @leads_into(each, direction, found)
+      }
+    }
+
+    spec (found_count, waiting_count) = (found.size, waiting.size)
+    for at, next in @neighbors(node, direction) {
+      // The queue only grows when a node is found, which is why the walk ends.
+      invariant found.size > found_count
+        or (found.size == found_count and waiting.size == waiting_count)
+      invariant starts.has(node) or found.has(node)
+
+      // The outer loop's facts still hold, apart from the links of the node at hand.
+      invariant every each in waiting { starts.has(each) or found.has(each) }
+      invariant every each: Size {
+        if (starts.has(each) or (found.has(each) and each != stop))
+            and each != node
+            and not waiting.has(each) {
+          @leads_into(each, direction, found)
+        }
+      }
+
+      invariant every each in @neighbors(node, direction)[..at] { found.has(each) }
+      invariant @is_supported(starts, direction, found)
+      invariant every keys: List<Point> {
+        if @follows(keys) { are_past_any(keys, starts, direction, found) }
+      }
+
+      prove @leads(node, direction, next)
+      if found.add(next) and next != stop { waiting.push(next) }
+    }
+  }
+
+  found
+}
