@@ -1,9 +1,13 @@
 // The direct links of a partial order, which are known as its Hasse diagram. A node is a number
 // from 0 up to the diagram's size. Nothing here knows about keys, or can compare them.
 
-part diagram/starts, diagram/walks, diagram/adding, diagram/removal, diagram/moves
-part diagram/bulk_removal, diagram/renumbering
-part diagram_proofs, removal_proofs
+part diagram/starts
+part diagram/walks, diagram/walk_proofs
+part diagram/adding, diagram/adding_proofs
+part diagram/removal, diagram/removal_proofs
+part diagram/moves, diagram/move_proofs
+part diagram/bulk_removal, diagram/bulk_removal_proofs
+part diagram/renumbering, diagram/renumbering_proofs
 
 import ./order { Point, is_below, is_direct }
 
@@ -140,4 +144,44 @@ pub spec fn are_neighbors(keys: [Point], node: Size, above: [Size], below: [Size
     and has_no_repeats(below)
     and (every other: Size { above.has(other) == is_direct(keys, node, other) })
     and every other: Size { below.has(other) == is_direct(keys, other, node) }
+}
+
+pub spec fn are_nodes(nodes: [Size], size: Int) -> Bool {
+  has_no_repeats(nodes) and every node in nodes { node < size }
+}
+
+pub spec fn Diagram.leads(self, node: Size, direction: Direction, next: Size) -> Bool {
+  if direction is :up { @links_up(node, next) } else { @links_down(next, node) }
+}
+
+pub spec fn Diagram.next_to(self, node: Size, direction: Direction) -> [Size] {
+  if node >= @nodes.size { return [] }
+  if direction is :up { @nodes[node].up } else { @nodes[node].down }
+}
+
+// Whether `other` is on that side of `node`.
+pub spec fn is_past(keys: [Point], node: Size, direction: Direction, other: Size) -> Bool {
+  node < keys.size
+    and other < keys.size
+    and if direction is :up {
+      is_below(keys[node], keys[other])
+    } else {
+      is_below(keys[other], keys[node])
+    }
+}
+
+pub spec fn is_past_any(keys: [Point], nodes: [Size], direction: Direction, other: Size) -> Bool {
+  any node in nodes { is_past(keys, node, direction, other) }
+}
+
+spec fn Diagram.has_same_ends(self, other: Diagram) -> Bool {
+  @nodes.size == other.nodes.size
+    and identical(@tops, other.tops)
+    and identical(@bottoms, other.bottoms)
+}
+
+spec fn Diagram.has_no_repeated_link(self) -> Bool {
+  every node in 0..@nodes.size {
+    has_no_repeats(@nodes[node].up) and has_no_repeats(@nodes[node].down)
+  }
 }

@@ -1,249 +1,151 @@
-// The lemmas behind the claims on removing several nodes at once.
+// The lemmas behind the claims in renumbering.stet.
 
 part of diagram
 
-// Cutting the nodes off
+// One node
 
-// No link leads out of the removed nodes on that side.
-spec fn Diagram.can_cut_off(self, removed: [Size], side: Direction) -> Bool {
-  @is_tidy() and every node: Size {
-    every next: Size {
-      if removed.has(node) and @leads(node, side, next) { removed.has(next) }
-    }
-  }
-}
-
-spec fn Diagram.has_cut_off(self, before: Diagram, removed: [Size]) -> Bool {
-  @nodes.size == before.nodes.size
+spec fn Diagram.can_discard(self, discarded: Size) -> Bool {
+  discarded < @nodes.size
     and @has_tidy_links()
-    and (every lower: Size {
-      every upper: Size {
-        @links_up(lower, upper)
-          == (before.links_up(lower, upper) and not removed.has(lower) and not removed.has(upper))
-      }
+    and (every other: Size {
+      not @links_up(discarded, other)
+        and not @links_up(other, discarded)
+        and not @links_up(other, other)
     })
-    and every node: Size { removed.has(node) or @marks_rightly(node) }
 }
 
-proof fn same_links(first: Diagram, second: Diagram, removed: [Size], side: Direction) {
-  require first.nodes == second.nodes, first.has_same_ends(second)
-  claim if first.can_cut_off(removed, side) { second.can_cut_off(removed, side) }
-  claim every lower: Size {
-    every upper: Size {
-      first.links_up(lower, upper) == second.links_up(lower, upper)
-    }
+spec fn is_renumbered(was: [Size], now: [Size], before: Size, after: Size) -> Bool {
+  now.size == was.size and every i in 0..now.size {
+    now[i] == if was[i] == before { after } else { was[i] }
   }
 }
 
-spec fn Diagram.has_cleared(self, before: Diagram, side: Direction, done: [Size]) -> Bool {
-  every node: Size {
-    @next_to(node, side.opposite()) == before.next_to(node, side.opposite())
-      and if done.has(node) {
-        @next_to(node, side).is_empty()
+spec fn Diagram.is_renumbering(
+  self,
+  start: Diagram,
+  discarded: Size,
+  above: [Size],
+  below: [Size],
+) -> Bool {
+  @has_same_ends(start) and every node: Size {
+    if node < @nodes.size {
+      (if above.has(node) {
+        is_renumbered(start.nodes[node].down, @nodes[node].down, @nodes.size, discarded)
       } else {
-        @next_to(node, side) == before.next_to(node, side)
-      }
-  }
-}
-
-spec fn is_noted(losses: Losses, node: Size, removed: Size) -> Bool {
-  losses.get(node) is some(lost) and lost.has(removed)
-}
-
-// The nodes in `done` have no links left, except for those that are noted.
-spec fn Diagram.is_cutting_off(
-  self,
-  before: Diagram,
-  removed: [Size],
-  side: Direction,
-  done: [Size],
-  losses: Losses,
-) -> Bool {
-  opaque
-
-  @nodes.size == before.nodes.size
-    and @has_no_repeated_link()
-    and (every node: Size {
-      every next: Size {
-        @leads(node, side.opposite(), next)
-          == (before.leads(node, side.opposite(), next) and not done.has(node))
-      }
-    })
-    and (every node: Size {
-      every next: Size {
-        if @leads(node, side, next) { before.leads(node, side, next) and not removed.has(node) }
-      }
-    })
-    and (every node: Size {
-      every next: Size {
-        (@leads(node, side, next) and not is_noted(losses, node, next))
-          == (before.leads(node, side, next) and not removed.has(node) and not done.has(next))
-      }
-    })
-    and (every node: Size {
-      @ends(side.opposite()).has(node) == before.ends(side.opposite()).has(node)
-    })
-    and every node: Size {
-      removed.has(node)
-        or @ends(side).has(node) == (node < @nodes.size and @next_to(node, side).is_empty())
-    }
-}
-
-// Some links on one side have gone, and a node that lost its last one has become an end.
-spec fn Diagram.has_only_unlinked(self, before: Diagram, side: Direction) -> Bool {
-  @nodes.size == before.nodes.size
-    and @has_no_repeated_link()
-    and (every node: Size {
-      @next_to(node, side.opposite()) == before.next_to(node, side.opposite())
-    })
-    and (every node: Size {
-      if before.next_to(node, side).is_empty() { @next_to(node, side).is_empty() }
-    })
-    and (every node: Size {
-      @ends(side.opposite()).has(node) == before.ends(side.opposite()).has(node)
-    })
-    and every node: Size {
-      @ends(side).has(node)
-        == (before.ends(side).has(node)
-          or (@next_to(node, side).is_empty() and not before.next_to(node, side).is_empty()))
-    }
-}
-
-spec fn Diagram.has_unlinked(
-  self,
-  before: Diagram,
-  unlinked: Size,
-  side: Direction,
-  removed: [Size],
-) -> Bool {
-  @has_only_unlinked(before, side) and every node: Size {
-    every next: Size {
-      @leads(node, side, next)
-        == (before.leads(node, side, next) and not (node == unlinked and removed.has(next)))
+        @nodes[node].down == start.nodes[node].down
+      })
+        and if below.has(node) {
+          is_renumbered(start.nodes[node].up, @nodes[node].up, @nodes.size, discarded)
+        } else {
+          @nodes[node].up == start.nodes[node].up
+        }
     }
   }
 }
 
-spec fn Diagram.has_unlinked_or_noted(
-  self,
-  before: Diagram,
-  nodes: [Size],
-  side: Direction,
-  removed: Size,
-  earlier_losses: Losses,
-  losses: Losses,
-) -> Bool {
-  @has_only_unlinked(before, side)
-    and (every node: Size {
-      every next: Size {
-        if @leads(node, side, next) { before.leads(node, side, next) }
-      }
-    })
-    and every node: Size {
-      every next: Size {
-        (@leads(node, side, next) and not is_noted(losses, node, next))
-          == (before.leads(node, side, next)
-            and not is_noted(earlier_losses, node, next)
-            and not (next == removed and nodes.has(node)))
-      }
-    }
+// The number that a node had before the last one took the place of another.
+spec fn former(node: Size, discarded: Size, last: Size) -> Size {
+  if node == discarded { last } else { node }
 }
 
-spec fn Diagram.has_unlinked_noted(self, before: Diagram, side: Direction, losses: Losses) -> Bool {
-  @has_only_unlinked(before, side) and every node: Size {
-    every next: Size {
-      @leads(node, side, next)
-        == (before.leads(node, side, next) and not is_noted(losses, node, next))
+spec fn Diagram.has_renumbered_links(self, before: Diagram, discarded: Size) -> Bool {
+  last = @nodes.size
+  before.nodes.size == last + 1 and @has_tidy_links() and every lower: Size {
+    every upper: Size {
+      @links_up(lower, upper)
+        == (lower < last
+          and upper < last
+          and before.links_up(former(lower, discarded, last), former(upper, discarded, last)))
     }
   }
 }
 
-proof fn clearing_starts_cutting(
-  before: Diagram,
-  after: Diagram,
-  removed: [Size],
-  side: Direction,
-  losses: Losses,
-) {
-  require before.can_cut_off(removed, side),
-    after.has_same_ends(before),
-    after.has_cleared(before, side, removed),
-    losses.is_empty()
-  claim after.is_cutting_off(before, removed, side, [], losses)
+spec fn Diagram.has_discarded(self, before: Diagram, discarded: Size) -> Bool {
+  last = @nodes.size
+  @has_renumbered_links(before, discarded)
+    and (every node: Size {
+      if node != last {
+        @tops.has(node) == before.tops.has(former(node, discarded, last))
+      } else {
+        not @tops.has(node)
+      }
+    })
+    and every node: Size {
+      if node != last {
+        @bottoms.has(node) == before.bottoms.has(former(node, discarded, last))
+      } else {
+        not @bottoms.has(node)
+      }
+    }
+}
+
+proof fn renumbered_members(was: [Size], now: [Size], before: Size, after: Size) {
+  require is_renumbered(was, now, before, after),
+    has_no_repeats(was),
+    not was.has(after),
+    before != after
+  claim has_no_repeats(now)
+  claim every node: Size {
+    now.has(node) == (node != before and was.has(former(node, after, before)))
+  }
+}
+
+proof fn renumbering_is_complete(before: Diagram, start: Diagram, after: Diagram, discarded: Size) {
+  spec last = start.nodes.size
+
+  require before.can_discard(discarded), before.nodes.size == last + 1, discarded < last
+  require every node: Size {
+    if node < last {
+      start.nodes[node] == before.nodes[former(node, discarded, last)]
+    }
+  }
+
+  require after.is_renumbering(start, discarded, before.nodes[last].up, before.nodes[last].down)
+
+  claim after.has_renumbered_links(before, discarded)
 
   prove every node: Size {
-    before.ends(side).has(node)
-      == (node < before.nodes.size and before.next_to(node, side).is_empty())
+    if node < last {
+      has_no_repeats(after.nodes[node].up) and every upper: Size {
+        after.links_up(node, upper)
+          == (upper != last
+            and before.links_up(former(node, discarded, last), former(upper, discarded, last)))
+      }
+    }
+  }
+
+  prove every node: Size {
+    if node < last {
+      has_no_repeats(after.nodes[node].down) and every lower: Size {
+        after.links_down(lower, node)
+          == (lower != last
+            and before.links_down(former(lower, discarded, last), former(node, discarded, last)))
+      }
+    }
   } by {
-    ends_have_no_neighbors(before, node)
+    renumbered_members(start.nodes[node].down, after.nodes[node].down, last, discarded)
   }
 }
 
-proof fn taking_goes_on_cutting(
-  before: Diagram,
-  earlier: Diagram,
-  taken: Diagram,
-  after: Diagram,
-  removed: [Size],
-  side: Direction,
-  at: Int,
-  behind: [Size],
-  earlier_losses: Losses,
-  losses: Losses,
-) {
-  require 0 <= at < removed.size
-
-  spec current = removed[at]
-
-  require before.has_tidy_links(),
-    earlier.is_cutting_off(before, removed, side, removed[..at], earlier_losses)
-  require taken.has_same_ends(earlier), taken.has_cleared(earlier, side.opposite(), [current])
-  require behind == earlier.next_to(current, side.opposite())
-  require if taken.has_no_repeated_link() {
-    after.has_unlinked_or_noted(taken, behind, side, current, earlier_losses, losses)
+proof fn discarding_keeps_marks(before: Diagram, after: Diagram, discarded: Size, node: Size) {
+  require before.can_discard(discarded), after.has_discarded(before, discarded)
+  require every other: Size {
+    if other != discarded { before.marks_rightly(other) }
   }
 
-  claim after.is_cutting_off(before, removed, side, removed[..at + 1], losses)
+  claim after.marks_rightly(node)
 
-  prove taken.has_no_repeated_link()
-  prove every node: Size {
-    behind.has(node) == earlier.leads(current, side.opposite(), node)
-  }
-
-  prove every node: Size {
-    removed[..at + 1].has(node) == (node == current or removed[..at].has(node))
-  }
-}
-
-proof fn cutting_is_complete(
-  before: Diagram,
-  noted: Diagram,
-  after: Diagram,
-  removed: [Size],
-  side: Direction,
-  losses: Losses,
-) {
-  require before.can_cut_off(removed, side),
-    noted.is_cutting_off(before, removed, side, removed, losses)
-  require if noted.has_no_repeated_link() { after.has_unlinked_noted(noted, side, losses) }
-  claim after.has_cut_off(before, removed)
-
-  prove every node: Size {
-    every next: Size {
-      after.leads(node, side, next)
-          == (before.leads(node, side, next) and not removed.has(node) and not removed.has(next))
-        and after.leads(next, side.opposite(), node) == after.leads(node, side, next)
+  spec last = after.nodes.size
+  spec was = former(node, discarded, last)
+  prove if node != last { before.marks_rightly(was) }
+  prove every other: Size {
+    if node < last and before.links_up(was, other) {
+      after.links_up(node, if other == last { discarded } else { other })
     }
   }
-
-  prove every node: Size {
-    if not removed.has(node) { after.marks_rightly(node) }
-  } by {
-    ends_have_no_neighbors(after, node)
-  }
 }
 
-// Discarding them
+// Several nodes
 
 // The order has the nodes outside low..high so far, and those inside are still in their places.
 spec fn is_ordering(rising: [Size], low: Int, high: Int, order: [Size], size: Size) -> Bool {
@@ -525,63 +427,5 @@ proof fn discarding_all_keeps(before: Diagram, renumbered: Diagram, after: Diagr
   } by {
     list_is_kept(before, after, order, node, :up)
     list_is_kept(before, after, order, node, :down)  // The same goes for the other list.
-  }
-}
-
-// No removed key was between two that are left.
-proof fn direct_after_removing_all(
-  keys: [Point],
-  removed: [Size],
-  side: Direction,
-  kept: [Size],
-  rest: [Point],
-  lower: Size,
-  upper: Size,
-) {
-  require includes_all_past(keys, side, removed),
-    keys.size <= 1 << 56,
-    are_rest(kept, removed, Size(keys.size))
-  require are_picked(keys, kept, rest), lower < rest.size, upper < rest.size
-  claim is_direct(rest, lower, upper) == is_direct(keys, kept[lower], kept[upper])
-}
-
-proof fn removing_all_draws(
-  before: Diagram,
-  cut: Diagram,
-  after: Diagram,
-  removed: [Size],
-  side: Direction,
-  kept: [Size],
-  keys: [Point],
-  rest: [Point],
-) {
-  require before.can_remove_all(keys, removed, side), cut.has_cut_off(before, removed)
-  require after.has_kept(cut, kept),
-    are_rest(kept, removed, before.nodes.size),
-    are_picked(keys, kept, rest)
-  claim after.draws(rest)
-
-  prove every i in 0..kept.size { kept.has(kept[i]) }
-  prove every lower: Size {
-    every upper: Size {
-      if lower < rest.size and upper < rest.size {
-        after.links_up(lower, upper) == is_direct(rest, lower, upper)
-      }
-    }
-  } by {
-    direct_after_removing_all(keys, removed, side, kept, rest, lower, upper)
-  }
-
-  prove every node: Size { after.marks_rightly(node) } by {
-    if node < kept.size {
-      prove cut.marks_rightly(kept[node])
-      prove every other: Size {
-        if cut.links_up(kept[node], other) { kept.has(other) and not after.is_top(node) }
-      }
-
-      prove every other: Size {
-        if cut.links_up(other, kept[node]) { kept.has(other) and not after.is_bottom(node) }
-      }
-    }
   }
 }

@@ -1,0 +1,327 @@
+// The lemmas behind the claims in removal.stet.
+
+part of diagram
+
+spec fn Diagram.is_detaching(
+  self,
+  before: Diagram,
+  detached: Size,
+  above: [Size],
+  below: [Size],
+) -> Bool {
+  @has_same_ends(before)
+    and @has_no_repeated_link()
+    and (every lower: Size {
+      every upper: Size {
+        @links_up(lower, upper)
+          == (before.links_up(lower, upper)
+            and lower != detached
+            and not (upper == detached and below.has(lower)))
+      }
+    })
+    and every lower: Size {
+      every upper: Size {
+        @links_down(lower, upper)
+          == (before.links_down(lower, upper)
+            and upper != detached
+            and not (lower == detached and above.has(upper)))
+      }
+    }
+}
+
+spec fn Diagram.has_detached(self, before: Diagram, detached: Size) -> Bool {
+  @has_same_ends(before) and @has_tidy_links() and every lower: Size {
+    every upper: Size {
+      @links_up(lower, upper)
+        == (before.links_up(lower, upper) and lower != detached and upper != detached)
+    }
+  }
+}
+
+// The diagram lacks only the links of the removed node, whose neighbors these were.
+spec fn Diagram.is_missing(
+  self,
+  keys: [Point],
+  removed: Size,
+  above: [Size],
+  below: [Size],
+) -> Bool {
+  @draws_around(keys, removed) and are_neighbors(keys, removed, above, below)
+}
+
+spec fn has_another_between(keys: [Point], removed: Size, lower: Size, upper: Size) -> Bool {
+  any other: Size {
+    other != removed and is_past(keys, lower, :up, other) and is_past(keys, other, :up, upper)
+  }
+}
+
+spec fn are_new_links(
+  keys: [Point],
+  removed: Size,
+  above: [Size],
+  below: [Size],
+  pairs: [(Size, Size)],
+) -> Bool {
+  every upper: Size {
+    every lower: Size {
+      pairs.has((upper, lower))
+        == (above.has(upper)
+          and below.has(lower)
+          and not has_another_between(keys, removed, lower, upper))
+    }
+  }
+}
+
+// Whether these are just the nodes that links lead to from the start.
+spec fn Diagram.are_reached(self, start: Size, direction: Direction, nodes: [Size]) -> Bool {
+  @has_all_next([start], direction, nodes)
+    and (every node: Size {
+      if nodes.has(node) {
+        any earlier: Size {
+          (earlier == start or nodes.has(earlier)) and @leads(earlier, direction, node)
+        }
+      }
+    })
+    and every keys: List<Point> {
+      every node: Size {
+        if @follows(keys) and nodes.has(node) { is_past(keys, start, direction, node) }
+      }
+    }
+}
+
+proof fn path_means_another_between(
+  diagram: Diagram,
+  keys: [Point],
+  removed: Size,
+  above: [Size],
+  below: [Size],
+  direction: Direction,
+  start: Size,
+  target: Size,
+  reached: [Size],
+) {
+  spec lower = if direction is :up { start } else { target }
+  spec upper = if direction is :up { target } else { start }
+
+  require diagram.is_missing(keys, removed, above, below), above.has(upper), below.has(lower)
+  require diagram.are_reached(start, direction, reached)
+
+  claim reached.has(target) == has_another_between(keys, removed, lower, upper)
+
+  prove diagram.follows(keys)
+  prove is_direct(keys, lower, removed) and is_direct(keys, removed, upper)
+  prove every other: Size {
+    if other != removed and is_past(keys, lower, :up, other) and is_past(keys, other, :up, upper) {
+      reached.has(target)
+    }
+  } by {
+    walk_reaches(diagram, keys, removed, [start], direction, reached, start, other)
+    walk_reaches(diagram, keys, removed, [start], direction, reached, other, target)
+  }
+}
+
+proof fn paths_mean_others_between(
+  diagram: Diagram,
+  above: [Size],
+  below: [Size],
+  direction: Direction,
+  start: Size,
+  reached: [Size],
+) {
+  spec targets = if direction is :up { above } else { below }
+
+  require if direction is :up { below.has(start) } else { above.has(start) }
+  require diagram.are_reached(start, direction, reached)
+
+  claim every keys: List<Point> {
+    every removed: Size {
+      every target in targets {
+        if diagram.is_missing(keys, removed, above, below) {
+          reached.has(target)
+            == if direction is :up {
+              has_another_between(keys, removed, start, target)
+            } else {
+              has_another_between(keys, removed, target, start)
+            }
+        }
+      }
+    }
+  } by {
+    path_means_another_between(
+      diagram, keys, removed, above, below, direction, start, target, reached,
+    )
+  }
+}
+
+spec fn all_start_from(pairs: [(Size, Size)], starts: [Size], direction: Direction) -> Bool {
+  every upper: Size {
+    every lower: Size {
+      if pairs.has((upper, lower)) {
+        starts.has(if direction is :up { lower } else { upper })
+      }
+    }
+  }
+}
+
+// The pairs are the new links of the starts that have been walked from.
+spec fn Diagram.has_new_links_from(
+  self,
+  starts: [Size],
+  direction: Direction,
+  above: [Size],
+  below: [Size],
+  pairs: [(Size, Size)],
+) -> Bool {
+  (uppers, lowers) = if direction is :up { (above, starts) } else { (starts, below) }
+  every keys: List<Point> {
+    every removed: Size {
+      if @is_missing(keys, removed, above, below) {
+        are_new_links(keys, removed, uppers, lowers, pairs)
+      }
+    }
+  }
+}
+
+// The pairs are the earlier ones, and the start with each target that it didn't reach.
+spec fn has_unreached(
+  earlier: [(Size, Size)],
+  pairs: [(Size, Size)],
+  start: Size,
+  direction: Direction,
+  targets: [Size],
+  reached: [Size],
+) -> Bool {
+  every upper: Size {
+    every lower: Size {
+      pairs.has((upper, lower))
+        == (earlier.has((upper, lower))
+          or if direction is :up {
+            lower == start and targets.has(upper) and not reached.has(upper)
+          } else {
+            upper == start and targets.has(lower) and not reached.has(lower)
+          })
+    }
+  }
+}
+
+spec fn Diagram.can_link(self, pairs: [(Size, Size)]) -> Bool {
+  @has_tidy_links()
+    and pairs.all_distinct(pair => pair)
+    and every pair in pairs { not @links_up(pair.1, pair.0) }
+}
+
+spec fn Diagram.has_linked(self, before: Diagram, pairs: [(Size, Size)]) -> Bool {
+  @has_same_ends(before) and @has_tidy_links() and every lower: Size {
+    every upper: Size {
+      @links_up(lower, upper) == (before.links_up(lower, upper) or pairs.has((upper, lower)))
+    }
+  }
+}
+
+spec fn Diagram.has_marked(self, before: Diagram, above: [Size], below: [Size]) -> Bool {
+  @nodes == before.nodes
+    and (every node: Size {
+      @tops.has(node)
+        == (before.tops.has(node)
+          or (below.has(node) and node < @nodes.size and @nodes[node].up.is_empty()))
+    })
+    and every node: Size {
+      @bottoms.has(node)
+        == (before.bottoms.has(node)
+          or (above.has(node) and node < @nodes.size and @nodes[node].down.is_empty()))
+    }
+}
+
+// Two of the remaining keys are linked if they were before, or if only the removed key came
+// between them.
+proof fn direct_after_removing(keys: [Point], removed: Size, lower: Size, upper: Size) {
+  require removed < keys.size, lower < keys.size - 1, upper < keys.size - 1
+
+  spec last = Size(keys.size - 1)
+  spec low = former(lower, removed, last)
+  spec high = former(upper, removed, last)
+  spec rest = swap_removed(keys, removed)
+
+  claim is_direct(rest, lower, upper)
+    == (is_direct(keys, low, high)
+      or (is_direct(keys, low, removed)
+        and is_direct(keys, removed, high)
+        and not has_another_between(keys, removed, low, high)))
+}
+
+proof fn removing_draws(
+  before: Diagram,
+  detached: Diagram,
+  linked: Diagram,
+  marked: Diagram,
+  after: Diagram,
+  pairs: [(Size, Size)],
+  keys: [Point],
+  removed: Size,
+) {
+  require before.draws(keys), removed < keys.size
+
+  spec above = before.nodes[removed].up
+  spec below = before.nodes[removed].down
+  spec last = Size(keys.size - 1)
+
+  require detached.has_detached(before, removed), pairs.all_distinct(pair => pair)
+  require if detached.is_missing(keys, removed, above, below) {
+    are_new_links(keys, removed, above, below, pairs)
+  }
+
+  require if detached.can_link(pairs) { linked.has_linked(detached, pairs) }
+  require marked.has_marked(linked, above, below)
+  require if marked.can_discard(removed) { after.has_discarded(marked, removed) }
+
+  claim after.draws(swap_removed(keys, removed))
+
+  prove every other: Size {
+    above.has(other) == before.links_up(removed, other)
+      and below.has(other) == before.links_down(other, removed)
+  }
+
+  prove detached.is_missing(keys, removed, above, below)
+  prove every pair in pairs { pairs.has((pair.0, pair.1)) }
+  prove detached.can_link(pairs)
+  prove every lower: Size {
+    every upper: Size {
+      marked.links_up(lower, upper) == linked.links_up(lower, upper)
+        and marked.links_down(lower, upper) == linked.links_down(lower, upper)
+    }
+  }
+
+  prove marked.can_discard(removed)
+  prove every node: Size {
+    if node != removed { marked.marks_rightly(node) }
+  } by {
+    prove before.marks_rightly(node)
+    ends_have_no_neighbors(marked, node)
+  }
+
+  prove every node: Size { after.marks_rightly(node) } by {
+    discarding_keeps_marks(marked, after, removed, node)
+  }
+
+  prove every lower: Size {
+    every upper: Size {
+      if lower < last and upper < last {
+        after.links_up(lower, upper) == is_direct(swap_removed(keys, removed), lower, upper)
+      }
+    }
+  } by {
+    direct_after_removing(keys, removed, lower, upper)
+  }
+}
+
+proof fn ends_have_no_neighbors(diagram: Diagram, node: Size) {
+  require diagram.has_tidy_links()
+  claim diagram.is_top(node) == (node < diagram.nodes.size and diagram.nodes[node].up.is_empty())
+  claim diagram.is_bottom(node)
+    == (node < diagram.nodes.size and diagram.nodes[node].down.is_empty())
+
+  if node < diagram.nodes.size {
+    spec links = diagram.nodes[node]
+    prove links.down.is_empty() or diagram.links_down(links.down[0], node)
+  }
+}
