@@ -6,7 +6,7 @@
 pub module
 
 import ./graph/diagram {
-  Diagram, Direction, are_neighbors, are_picked, are_rest, has_no_repeats, is_discarding_order,
+  Diagram, Direction, are_neighbors, are_picked, are_rest, has_no_repeats, is_dropping_order,
   next_survivors, survivors, survivors_are_rest, swap_removed,
 }
 import ./graph/order { Point, true_relation }
@@ -556,7 +556,7 @@ fn PoMap.entries_at(self, nodes: [Size]) -> List<Entry<K, V>> {
 // them in the order of `positions`.
 fn take_all<T: Owned>(edit items: List<T>, positions: [Size], order: [Size]) -> List<T> {
   spec size = old items.size
-  spec is_fair = has_no_repeats(positions) and is_discarding_order(order, positions, size)
+  spec is_fair = has_no_repeats(positions) and is_dropping_order(order, positions, size)
 
   claim if is_fair {
     are_picked(old items, positions, result)

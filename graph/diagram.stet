@@ -25,6 +25,10 @@ fn Links.toward(self, direction: Direction) -> edit List<Size> {
   if direction is :up { @up } else { @down }
 }
 
+// Looking through a list for one node is so quick that up to this many are handled one at a time.
+// More are handled together, which takes longer for each link but only goes through a list once.
+const few = 32
+
 // Each link is kept at both of its ends. The tops have no link upward, and the bottoms have none
 // downward. `squares` adds up the lists' sizes, squared, and `forks` counts those that have several
 // links. They only decide where a search starts, so no answer depends on them.

@@ -111,7 +111,7 @@ test "removing several nodes renumbers none of them, and no other node twice" {
   bits = each(0..256)
   var numbers = List.filled_by(8, node => Size(node)), moved = Set<Size>()
   nodes = numbers.filter(node => ((bits >> node) & 1) == 1).reversed()
-  order = discarding_order(nodes, numbers.size)
+  order = dropping_order(nodes, numbers.size)
   expect order.sorted() == nodes.sorted()
   for node in order {
     expect numbers.swap_remove(node) == node

@@ -2,16 +2,12 @@
 
 part of diagram
 
-// Looking through a list for one node is so quick that up to this many are handled one at a time.
-// More are handled together, which takes longer for each link but only goes through a list once.
-const few = 32
-
 // Removes some nodes, which have to include all that's on one side of any of them. So they never
 // come between two that stay, and no new link is needed. The others are renumbered as in a list's
 // swap_remove of each, in the order that's returned.
 pub fn Diagram.remove_all(edit self, removed: [Size], side: Direction) -> List<Size> {
   claim if are_nodes(removed, old @nodes.size) {
-    is_discarding_order(result, removed, old @nodes.size)
+    is_dropping_order(result, removed, old @nodes.size)
   }
 
   // A diagram of some keys becomes a diagram of the rest.
@@ -26,28 +22,17 @@ pub fn Diagram.remove_all(edit self, removed: [Size], side: Direction) -> List<S
 
   size = @size()
   spec before = self
-  spec is_fair = @can_cut_off(removed, side)
+  spec is_fair = @can_isolate_all(removed, side)
     and are_nodes(removed, size)
     and every node: Size { not @links_up(node, node) }
   @tally(removed, -1)
   spec tallied = self
   proof same_links(before, tallied, removed, side)
-  @cut_off(removed, side)
-  spec cut = self
-  order = discarding_order(removed, size)
-  if order.size > few {
-    @discard_all(order)
-  } else {
-    for at, node in order {
-      invariant if is_fair { @has_kept(cut, survivors(size, order[..at])) }
-
-      spec earlier = self
-      @discard(node)
-      prove if is_fair { @has_kept(cut, survivors(size, order[..at + 1])) } by {
-        discarding_keeps(before, cut, earlier, self, removed, order, at)
-      }
-    }
-  }
+  @isolate_all(removed, side)
+  spec isolated = self
+  order = dropping_order(removed, size)
+  prove if is_fair { @can_drop_all(order) }
+  @drop_all_isolated(order)
 
   prove every keys: List<Point> {
     every rest: List<Point> {
@@ -59,7 +44,7 @@ pub fn Diagram.remove_all(edit self, removed: [Size], side: Direction) -> List<S
   } by {
     prove is_fair
     survivors_are_rest(size, order, removed)
-    removing_all_draws(before, cut, self, removed, side, survivors(size, order), keys, rest)
+    removing_all_draws(before, isolated, self, removed, side, survivors(size, order), keys, rest)
   }
 
   order
@@ -71,47 +56,47 @@ type Losses = Map<Size, List<Size>>
 // Takes away all the links of such nodes. Going through a catch-all node's list for each of its
 // links would take quadratic time. So those among the removed nodes go a whole list at a time, and
 // a long list that stays is mended last, when all that it loses is known.
-fn Diagram.cut_off(edit self, removed: [Size], side: Direction) {
+fn Diagram.isolate_all(edit self, removed: [Size], side: Direction) {
   claim @nodes.size == old @nodes.size
-  claim if (old self).can_cut_off(removed, side) { @has_cut_off(old self, removed) }
+  claim if (old self).can_isolate_all(removed, side) { @has_isolated_all(old self, removed) }
 
   spec before = self
-  spec is_fair = @can_cut_off(removed, side)
+  spec is_fair = @can_isolate_all(removed, side)
   for node in removed { @nodes[node].toward(side).clear() }
 
   var losses = Losses()
-  prove if is_fair { @is_cutting_off(before, removed, side, [], losses) } by {
-    clearing_starts_cutting(before, self, removed, side, losses)
+  prove if is_fair { @is_isolating_all(before, removed, side, [], losses) } by {
+    clearing_starts_isolating(before, self, removed, side, losses)
   }
 
   for at, node in removed {
     // Each link of the nodes so far has either gone or been noted.
     invariant if is_fair {
-      @is_cutting_off(before, removed, side, removed[..at], losses)
+      @is_isolating_all(before, removed, side, removed[..at], losses)
     }
 
     spec (earlier, earlier_losses) = (self, losses)
     behind = @nodes[node].toward(side.opposite()).take()
     spec taken = self
-    @unlink_or_note(behind, side, node, edit losses)
+    @forget_or_note(behind, side, node, edit losses)
     prove if is_fair {
-      @is_cutting_off(before, removed, side, removed[..at + 1], losses)
+      @is_isolating_all(before, removed, side, removed[..at + 1], losses)
     } by {
-      taking_goes_on_cutting(
+      taking_goes_on_isolating(
         before, earlier, taken, self, removed, side, at, behind, earlier_losses, losses,
       )
     }
   }
 
   spec noted = self
-  @unlink_noted(losses, side)
-  prove if is_fair { @has_cut_off(before, removed) } by {
-    cutting_is_complete(before, noted, self, removed, side, losses)
+  @forget_noted(losses, side)
+  prove if is_fair { @has_isolated_all(before, removed) } by {
+    isolating_is_complete(before, noted, self, removed, side, losses)
   }
 }
 
 // Takes a removed node out of these nodes' lists, or notes the loss if a list is long.
-fn Diagram.unlink_or_note(
+fn Diagram.forget_or_note(
   edit self,
   nodes: [Size],
   side: Direction,
@@ -120,32 +105,32 @@ fn Diagram.unlink_or_note(
 ) {
   claim @nodes.size == old @nodes.size
   claim if (old self).has_no_repeated_link() {
-    @has_unlinked_or_noted(old self, nodes, side, removed, old losses, losses)
+    @has_forgotten_or_noted(old self, nodes, side, removed, old losses, losses)
   }
 
   spec before = self
   for at, node in nodes {
     invariant @nodes.size == before.nodes.size
     invariant if before.has_no_repeated_link() {
-      @has_unlinked_or_noted(before, nodes[..at], side, removed, old losses, losses)
+      @has_forgotten_or_noted(before, nodes[..at], side, removed, old losses, losses)
     }
 
     if @neighbors(node, side).size > few {
       losses.get_or_insert(node, []).push(removed)
     } else {
-      @unlink(node, side, [removed])
+      @forget_neighbors(node, side, [removed])
     }
   }
 }
 
-fn Diagram.unlink_noted(edit self, losses: Losses, side: Direction) {
+fn Diagram.forget_noted(edit self, losses: Losses, side: Direction) {
   claim @nodes.size == old @nodes.size
-  claim if (old self).has_no_repeated_link() { @has_unlinked_noted(old self, side, losses) }
+  claim if (old self).has_no_repeated_link() { @has_forgotten_noted(old self, side, losses) }
 
   spec before = self
   for node, lost in losses {
     invariant if before.has_no_repeated_link() {
-      @has_only_unlinked(before, side) and every each: Size {
+      @has_only_forgotten(before, side) and every each: Size {
         every next: Size {
           @leads(each, side, next)
             == (before.leads(each, side, next)
@@ -154,37 +139,38 @@ fn Diagram.unlink_noted(edit self, losses: Losses, side: Direction) {
       }
     }
 
-    @unlink(node, side, lost)
+    @forget_neighbors(node, side, lost)
   }
 }
 
-// Takes some removed nodes out of another's list, unless that has been cleared.
-fn Diagram.unlink(edit self, node: Size, side: Direction, removed: [Size]) {
+// Takes some removed nodes out of one node's list, unless that has been cleared. The other ends of
+// those links are left to the caller.
+fn Diagram.forget_neighbors(edit self, node: Size, side: Direction, removed: [Size]) {
   claim @nodes.size == old @nodes.size
-  claim if (old self).has_no_repeated_link() { @has_unlinked(old self, node, side, removed) }
+  claim if (old self).has_no_repeated_link() { @has_forgotten(old self, node, side, removed) }
 
   if @neighbors(node, side).is_empty() { return }
   @tally([node], -1)
-  drop_all(edit @nodes[node].toward(side), removed)
+  remove_from_list(edit @nodes[node].toward(side), removed)
   @tally([node], 1)
   if @neighbors(node, side).is_empty() {
     if side is :up { @tops.add(node) } else { @bottoms.add(node) }
   }
 }
 
-fn drop_all(edit nodes: List<Size>, dropped: [Size]) {
+fn remove_from_list(edit nodes: List<Size>, removed: [Size]) {
   claim if has_no_repeats(old nodes) { has_no_repeats(nodes) }
   claim every node: Size {
-    nodes.has(node) == ((old nodes).has(node) and not dropped.has(node))
+    nodes.has(node) == ((old nodes).has(node) and not removed.has(node))
   }
 
-  if dropped.size > few {
-    dropped_set = Set.of(dropped)
-    nodes.retain(node => not dropped_set.has(node))
+  if removed.size > few {
+    removed_set = Set.of(removed)
+    nodes.retain(node => not removed_set.has(node))
     return
   }
 
-  for gone in dropped { nodes.retain(node => node != gone) }
+  for gone in removed { nodes.retain(node => node != gone) }
 }
 
 // The claims are written in terms of these definitions, which are never compiled.

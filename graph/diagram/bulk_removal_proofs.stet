@@ -3,7 +3,7 @@
 part of diagram
 
 // No link leads out of the removed nodes on that side.
-spec fn Diagram.can_cut_off(self, removed: [Size], side: Direction) -> Bool {
+spec fn Diagram.can_isolate_all(self, removed: [Size], side: Direction) -> Bool {
   @is_tidy() and every node: Size {
     every next: Size {
       if removed.has(node) and @leads(node, side, next) { removed.has(next) }
@@ -11,7 +11,7 @@ spec fn Diagram.can_cut_off(self, removed: [Size], side: Direction) -> Bool {
   }
 }
 
-spec fn Diagram.has_cut_off(self, before: Diagram, removed: [Size]) -> Bool {
+spec fn Diagram.has_isolated_all(self, before: Diagram, removed: [Size]) -> Bool {
   @nodes.size == before.nodes.size
     and @has_tidy_links()
     and (every lower: Size {
@@ -25,7 +25,7 @@ spec fn Diagram.has_cut_off(self, before: Diagram, removed: [Size]) -> Bool {
 
 proof fn same_links(first: Diagram, second: Diagram, removed: [Size], side: Direction) {
   require first.nodes == second.nodes, first.has_same_ends(second)
-  claim if first.can_cut_off(removed, side) { second.can_cut_off(removed, side) }
+  claim if first.can_isolate_all(removed, side) { second.can_isolate_all(removed, side) }
   claim every lower: Size {
     every upper: Size {
       first.links_up(lower, upper) == second.links_up(lower, upper)
@@ -49,7 +49,7 @@ spec fn is_noted(losses: Losses, node: Size, removed: Size) -> Bool {
 }
 
 // The nodes in `done` have no links left, except for those that are noted.
-spec fn Diagram.is_cutting_off(
+spec fn Diagram.is_isolating_all(
   self,
   before: Diagram,
   removed: [Size],
@@ -88,7 +88,7 @@ spec fn Diagram.is_cutting_off(
 }
 
 // Some links on one side have gone, and a node that lost its last one has become an end.
-spec fn Diagram.has_only_unlinked(self, before: Diagram, side: Direction) -> Bool {
+spec fn Diagram.has_only_forgotten(self, before: Diagram, side: Direction) -> Bool {
   @nodes.size == before.nodes.size
     and @has_no_repeated_link()
     and (every node: Size {
@@ -107,22 +107,22 @@ spec fn Diagram.has_only_unlinked(self, before: Diagram, side: Direction) -> Boo
     }
 }
 
-spec fn Diagram.has_unlinked(
+spec fn Diagram.has_forgotten(
   self,
   before: Diagram,
-  unlinked: Size,
+  owner: Size,
   side: Direction,
   removed: [Size],
 ) -> Bool {
-  @has_only_unlinked(before, side) and every node: Size {
+  @has_only_forgotten(before, side) and every node: Size {
     every next: Size {
       @leads(node, side, next)
-        == (before.leads(node, side, next) and not (node == unlinked and removed.has(next)))
+        == (before.leads(node, side, next) and not (node == owner and removed.has(next)))
     }
   }
 }
 
-spec fn Diagram.has_unlinked_or_noted(
+spec fn Diagram.has_forgotten_or_noted(
   self,
   before: Diagram,
   nodes: [Size],
@@ -131,7 +131,7 @@ spec fn Diagram.has_unlinked_or_noted(
   earlier_losses: Losses,
   losses: Losses,
 ) -> Bool {
-  @has_only_unlinked(before, side)
+  @has_only_forgotten(before, side)
     and (every node: Size {
       every next: Size {
         if @leads(node, side, next) { before.leads(node, side, next) }
@@ -147,8 +147,13 @@ spec fn Diagram.has_unlinked_or_noted(
     }
 }
 
-spec fn Diagram.has_unlinked_noted(self, before: Diagram, side: Direction, losses: Losses) -> Bool {
-  @has_only_unlinked(before, side) and every node: Size {
+spec fn Diagram.has_forgotten_noted(
+  self,
+  before: Diagram,
+  side: Direction,
+  losses: Losses,
+) -> Bool {
+  @has_only_forgotten(before, side) and every node: Size {
     every next: Size {
       @leads(node, side, next)
         == (before.leads(node, side, next) and not is_noted(losses, node, next))
@@ -156,18 +161,18 @@ spec fn Diagram.has_unlinked_noted(self, before: Diagram, side: Direction, losse
   }
 }
 
-proof fn clearing_starts_cutting(
+proof fn clearing_starts_isolating(
   before: Diagram,
   after: Diagram,
   removed: [Size],
   side: Direction,
   losses: Losses,
 ) {
-  require before.can_cut_off(removed, side),
+  require before.can_isolate_all(removed, side),
     after.has_same_ends(before),
     after.has_cleared(before, side, removed),
     losses.is_empty()
-  claim after.is_cutting_off(before, removed, side, [], losses)
+  claim after.is_isolating_all(before, removed, side, [], losses)
 
   prove every node: Size {
     before.ends(side).has(node)
@@ -177,7 +182,7 @@ proof fn clearing_starts_cutting(
   }
 }
 
-proof fn taking_goes_on_cutting(
+proof fn taking_goes_on_isolating(
   before: Diagram,
   earlier: Diagram,
   taken: Diagram,
@@ -194,14 +199,14 @@ proof fn taking_goes_on_cutting(
   spec current = removed[at]
 
   require before.has_tidy_links(),
-    earlier.is_cutting_off(before, removed, side, removed[..at], earlier_losses)
+    earlier.is_isolating_all(before, removed, side, removed[..at], earlier_losses)
   require taken.has_same_ends(earlier), taken.has_cleared(earlier, side.opposite(), [current])
   require behind == earlier.next_to(current, side.opposite())
   require if taken.has_no_repeated_link() {
-    after.has_unlinked_or_noted(taken, behind, side, current, earlier_losses, losses)
+    after.has_forgotten_or_noted(taken, behind, side, current, earlier_losses, losses)
   }
 
-  claim after.is_cutting_off(before, removed, side, removed[..at + 1], losses)
+  claim after.is_isolating_all(before, removed, side, removed[..at + 1], losses)
 
   prove taken.has_no_repeated_link()
   prove every node: Size {
@@ -213,7 +218,7 @@ proof fn taking_goes_on_cutting(
   }
 }
 
-proof fn cutting_is_complete(
+proof fn isolating_is_complete(
   before: Diagram,
   noted: Diagram,
   after: Diagram,
@@ -221,10 +226,10 @@ proof fn cutting_is_complete(
   side: Direction,
   losses: Losses,
 ) {
-  require before.can_cut_off(removed, side),
-    noted.is_cutting_off(before, removed, side, removed, losses)
-  require if noted.has_no_repeated_link() { after.has_unlinked_noted(noted, side, losses) }
-  claim after.has_cut_off(before, removed)
+  require before.can_isolate_all(removed, side),
+    noted.is_isolating_all(before, removed, side, removed, losses)
+  require if noted.has_no_repeated_link() { after.has_forgotten_noted(noted, side, losses) }
+  claim after.has_isolated_all(before, removed)
 
   prove every node: Size {
     every next: Size {
@@ -260,7 +265,7 @@ proof fn direct_after_removing_all(
 
 proof fn removing_all_draws(
   before: Diagram,
-  cut: Diagram,
+  isolated: Diagram,
   after: Diagram,
   removed: [Size],
   side: Direction,
@@ -268,8 +273,8 @@ proof fn removing_all_draws(
   keys: [Point],
   rest: [Point],
 ) {
-  require before.can_remove_all(keys, removed, side), cut.has_cut_off(before, removed)
-  require after.has_kept(cut, kept),
+  require before.can_remove_all(keys, removed, side), isolated.has_isolated_all(before, removed)
+  require after.has_kept(isolated, kept),
     are_rest(kept, removed, before.nodes.size),
     are_picked(keys, kept, rest)
   claim after.draws(rest)
@@ -287,13 +292,13 @@ proof fn removing_all_draws(
 
   prove every node: Size { after.marks_rightly(node) } by {
     if node < kept.size {
-      prove cut.marks_rightly(kept[node])
+      prove isolated.marks_rightly(kept[node])
       prove every other: Size {
-        if cut.links_up(kept[node], other) { kept.has(other) and not after.is_top(node) }
+        if isolated.links_up(kept[node], other) { kept.has(other) and not after.is_top(node) }
       }
 
       prove every other: Size {
-        if cut.links_up(other, kept[node]) { kept.has(other) and not after.is_bottom(node) }
+        if isolated.links_up(other, kept[node]) { kept.has(other) and not after.is_bottom(node) }
       }
     }
   }

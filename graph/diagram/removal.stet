@@ -29,42 +29,42 @@ fn Diagram.remove_walking(edit self, removed: Size, direction: Direction, hub: S
 
   touched = @nodes[removed].up + @nodes[removed].down
   @tally(touched + [removed], -1)
-  links = @detach(removed)
-  spec detached = self
+  links = @isolate(removed)
+  spec isolated = self
   pairs = @unconnected_pairs(links.up, links.down, direction, hub)
   @link(pairs)
   @tally(touched, 1)
   spec linked = self
   @mark_ends(links.up, links.down)
   spec marked = self
-  @discard(removed)
+  @drop_isolated(removed)
 
   prove every keys: List<Point> {
     if (old self).draws(keys) and removed < keys.size { @draws(swap_removed(keys, removed)) }
   } by {
-    removing_draws(old self, detached, linked, marked, self, pairs, keys, removed)
+    removing_draws(old self, isolated, linked, marked, self, pairs, keys, removed)
   }
 }
 
 // Takes away a node's links, from both of their ends.
-fn Diagram.detach(edit self, detached: Size) -> Links {
-  claim detached < old @nodes.size and result == (old @nodes)[detached]
-  claim if (old self).has_tidy_links() { @has_detached(old self, detached) }
+fn Diagram.isolate(edit self, isolated: Size) -> Links {
+  claim isolated < old @nodes.size and result == (old @nodes)[isolated]
+  claim if (old self).has_tidy_links() { @has_isolated(old self, isolated) }
 
   spec before = self
-  links = replace(edit @nodes[detached], Links { up: [], down: [] })
+  links = replace(edit @nodes[isolated], Links { up: [], down: [] })
   for at, upper in links.up {
-    invariant if before.has_tidy_links() { @is_detaching(before, detached, links.up[..at], []) }
+    invariant if before.has_tidy_links() { @is_isolating(before, isolated, links.up[..at], []) }
 
-    @nodes[upper].down.retain(node => node != detached)
+    @nodes[upper].down.retain(node => node != isolated)
   }
 
   for at, lower in links.down {
     invariant if before.has_tidy_links() {
-      @is_detaching(before, detached, links.up, links.down[..at])
+      @is_isolating(before, isolated, links.up, links.down[..at])
     }
 
-    @nodes[lower].up.retain(node => node != detached)
+    @nodes[lower].up.retain(node => node != isolated)
   }
 
   links

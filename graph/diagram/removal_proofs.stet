@@ -2,10 +2,10 @@
 
 part of diagram
 
-spec fn Diagram.is_detaching(
+spec fn Diagram.is_isolating(
   self,
   before: Diagram,
-  detached: Size,
+  isolated: Size,
   above: [Size],
   below: [Size],
 ) -> Bool {
@@ -15,25 +15,25 @@ spec fn Diagram.is_detaching(
       every upper: Size {
         @links_up(lower, upper)
           == (before.links_up(lower, upper)
-            and lower != detached
-            and not (upper == detached and below.has(lower)))
+            and lower != isolated
+            and not (upper == isolated and below.has(lower)))
       }
     })
     and every lower: Size {
       every upper: Size {
         @links_down(lower, upper)
           == (before.links_down(lower, upper)
-            and upper != detached
-            and not (lower == detached and above.has(upper)))
+            and upper != isolated
+            and not (lower == isolated and above.has(upper)))
       }
     }
 }
 
-spec fn Diagram.has_detached(self, before: Diagram, detached: Size) -> Bool {
+spec fn Diagram.has_isolated(self, before: Diagram, isolated: Size) -> Bool {
   @has_same_ends(before) and @has_tidy_links() and every lower: Size {
     every upper: Size {
       @links_up(lower, upper)
-        == (before.links_up(lower, upper) and lower != detached and upper != detached)
+        == (before.links_up(lower, upper) and lower != isolated and upper != isolated)
     }
   }
 }
@@ -251,7 +251,7 @@ proof fn direct_after_removing(keys: [Point], removed: Size, lower: Size, upper:
 
 proof fn removing_draws(
   before: Diagram,
-  detached: Diagram,
+  isolated: Diagram,
   linked: Diagram,
   marked: Diagram,
   after: Diagram,
@@ -265,14 +265,14 @@ proof fn removing_draws(
   spec below = before.nodes[removed].down
   spec last = Size(keys.size - 1)
 
-  require detached.has_detached(before, removed), pairs.all_distinct(pair => pair)
-  require if detached.is_missing(keys, removed, above, below) {
+  require isolated.has_isolated(before, removed), pairs.all_distinct(pair => pair)
+  require if isolated.is_missing(keys, removed, above, below) {
     are_new_links(keys, removed, above, below, pairs)
   }
 
-  require if detached.can_link(pairs) { linked.has_linked(detached, pairs) }
+  require if isolated.can_link(pairs) { linked.has_linked(isolated, pairs) }
   require marked.has_marked(linked, above, below)
-  require if marked.can_discard(removed) { after.has_discarded(marked, removed) }
+  require if marked.can_drop(removed) { after.has_dropped(marked, removed) }
 
   claim after.draws(swap_removed(keys, removed))
 
@@ -281,9 +281,9 @@ proof fn removing_draws(
       and below.has(other) == before.links_down(other, removed)
   }
 
-  prove detached.is_missing(keys, removed, above, below)
+  prove isolated.is_missing(keys, removed, above, below)
   prove every pair in pairs { pairs.has((pair.0, pair.1)) }
-  prove detached.can_link(pairs)
+  prove isolated.can_link(pairs)
   prove every lower: Size {
     every upper: Size {
       marked.links_up(lower, upper) == linked.links_up(lower, upper)
@@ -291,7 +291,7 @@ proof fn removing_draws(
     }
   }
 
-  prove marked.can_discard(removed)
+  prove marked.can_drop(removed)
   prove every node: Size {
     if node != removed { marked.marks_rightly(node) }
   } by {
@@ -300,7 +300,7 @@ proof fn removing_draws(
   }
 
   prove every node: Size { after.marks_rightly(node) } by {
-    discarding_keeps_marks(marked, after, removed, node)
+    dropping_keeps_marks(marked, after, removed, node)
   }
 
   prove every lower: Size {

@@ -4,48 +4,46 @@
 part of diagram
 
 // Drops a node that has no links, and gives its number to the last node.
-fn Diagram.discard(edit self, discarded: Size) {
-  claim if (old self).can_discard(discarded) { @has_discarded(old self, discarded) }
+fn Diagram.drop_isolated(edit self, dropped: Size) {
+  claim if (old self).can_drop(dropped) { @has_dropped(old self, dropped) }
 
   spec before = self
-  @swap_remove(discarded)
+  @swap_remove(dropped)
   last = @nodes.size
-  if discarded == last { return }
+  if dropped == last { return }
 
   spec start = self
-  moved = @nodes[discarded]
+  moved = @nodes[dropped]
   for at, upper in moved.up {
-    invariant if before.can_discard(discarded) {
-      @is_renumbering(start, discarded, moved.up[..at], [])
-    }
+    invariant if before.can_drop(dropped) { @is_renumbering(start, dropped, moved.up[..at], []) }
 
-    renumber(edit @nodes[upper].down, last, discarded)
+    replace_one_number(edit @nodes[upper].down, last, dropped)
   }
 
   for at, lower in moved.down {
-    invariant if before.can_discard(discarded) {
-      @is_renumbering(start, discarded, moved.up, moved.down[..at])
+    invariant if before.can_drop(dropped) {
+      @is_renumbering(start, dropped, moved.up, moved.down[..at])
     }
 
-    renumber(edit @nodes[lower].up, last, discarded)
+    replace_one_number(edit @nodes[lower].up, last, dropped)
   }
 
-  prove if before.can_discard(discarded) { @has_renumbered_links(before, discarded) } by {
-    renumbering_is_complete(before, start, self, discarded)
+  prove if before.can_drop(dropped) { @has_renumbered_links(before, dropped) } by {
+    renumbering_is_complete(before, start, self, dropped)
   }
 }
 
 // Puts the last node in another's place, but leaves its old number in its neighbors' lists.
-fn Diagram.swap_remove(edit self, discarded: Size) {
-  @tops.swap_remove(discarded)
-  @bottoms.swap_remove(discarded)
-  @nodes.swap_remove(discarded)
+fn Diagram.swap_remove(edit self, dropped: Size) {
+  @tops.swap_remove(dropped)
+  @bottoms.swap_remove(dropped)
+  @nodes.swap_remove(dropped)
   last = @nodes.size
-  if @tops.swap_remove(last) { @tops.add(discarded) }
-  if @bottoms.swap_remove(last) { @bottoms.add(discarded) }
+  if @tops.swap_remove(last) { @tops.add(dropped) }
+  if @bottoms.swap_remove(last) { @bottoms.add(dropped) }
 }
 
-fn renumber(edit nodes: [Size], before: Size, after: Size) {
+fn replace_one_number(edit nodes: [Size], before: Size, after: Size) {
   claim is_renumbered(old nodes, nodes, before, after)
 
   for edit node in nodes {
@@ -55,8 +53,8 @@ fn renumber(edit nodes: [Size], before: Size, after: Size) {
 
 // An order in which none of these nodes is renumbered before its turn, and no other node more than
 // once. The last node goes if it's one of them, and otherwise it moves to the lowest one's place.
-fn discarding_order(nodes: [Size], size: Size) -> List<Size> {
-  claim if are_nodes(nodes, size) { is_discarding_order(result, nodes, size) }
+fn dropping_order(nodes: [Size], size: Size) -> List<Size> {
+  claim if are_nodes(nodes, size) { is_dropping_order(result, nodes, size) }
 
   var rising = copy nodes, order = List<Size>(), low = 0, high = nodes.size
   rising.sort_by_int(node => node)
@@ -80,20 +78,45 @@ fn discarding_order(nodes: [Size], size: Size) -> List<Size> {
   order
 }
 
-// Drops some nodes that have no links, as `discard` would each in turn. The last nodes may all have
-// one neighbor, whose long list is then renumbered just once.
-fn Diagram.discard_all(edit self, order: [Size]) {
+// Drops some nodes that have no links, as `drop_isolated` would each in turn.
+fn Diagram.drop_all_isolated(edit self, order: [Size]) {
   spec size = old @nodes.size
+  spec is_fair = (old self).can_drop_all(order)
+    and every node: Size { not (old self).links_up(node, node) }
 
-  claim if (old self).can_discard_all(order) { @has_kept(old self, survivors(size, order)) }
+  claim if is_fair { @has_kept(old self, survivors(size, order)) }
+
+  if order.size > few {
+    @drop_together(order)
+    return
+  }
 
   spec before = self
-  spec is_fair = @can_discard_all(order)
+  for at, node in order {
+    invariant if is_fair { @has_kept(before, survivors(size, order[..at])) }
+
+    spec earlier = self
+    @drop_isolated(node)
+    prove if is_fair { @has_kept(before, survivors(size, order[..at + 1])) } by {
+      dropping_next_keeps(before, earlier, self, order, at)
+    }
+  }
+}
+
+// The quicker way to drop many. The last nodes may all have one neighbor, whose long list is then
+// renumbered just once.
+fn Diagram.drop_together(edit self, order: [Size]) {
+  spec size = old @nodes.size
+
+  claim if (old self).can_drop_all(order) { @has_kept(old self, survivors(size, order)) }
+
+  spec before = self
+  spec is_fair = @can_drop_all(order)
   lowers = @neighbors_of_last(order.size, :down)
   uppers = @neighbors_of_last(order.size, :up)
-  @renumber_all(lowers, :up, order)
+  @renumber_lists_of(lowers, :up, order)
   spec halfway = self
-  @renumber_all(uppers, :down, order)
+  @renumber_lists_of(uppers, :down, order)
   spec renumbered = self
   for at, node in order {
     invariant if is_fair { @has_picked(renumbered, survivors(size, order[..at])) }
@@ -108,7 +131,7 @@ fn Diagram.discard_all(edit self, order: [Size]) {
   prove if is_fair { @has_kept(before, survivors(size, order)) } by {
     renumbering_reaches_all(before, before, halfway, lowers, :up, order)
     renumbering_reaches_all(before, halfway, renumbered, uppers, :down, order)
-    discarding_all_keeps(before, renumbered, self, order)
+    dropping_together_keeps(before, renumbered, self, order)
   }
 }
 
@@ -137,8 +160,8 @@ fn Diagram.neighbors_of_last(self, count: Size, direction: Direction) -> List<Si
   found
 }
 
-// In these nodes' lists, gives each node the number that it will have once `order` is discarded.
-fn Diagram.renumber_all(edit self, nodes: [Size], direction: Direction, order: [Size]) {
+// In these nodes' lists, gives each node the number that it will have once `order` is dropped.
+fn Diagram.renumber_lists_of(edit self, nodes: [Size], direction: Direction, order: [Size]) {
   claim @has_same_ends(old self)
   claim if moves_once(order, @nodes.size) { @has_new_numbers(old self, nodes, direction, order) }
 
@@ -147,11 +170,11 @@ fn Diagram.renumber_all(edit self, nodes: [Size], direction: Direction, order: [
   for at, node in nodes {
     invariant if moves_once(order, size) { @has_new_numbers(before, nodes[..at], direction, order) }
 
-    give_new_numbers(edit @nodes[node].toward(direction), order, size)
+    replace_last_numbers(edit @nodes[node].toward(direction), order, size)
   }
 }
 
-fn give_new_numbers(edit nodes: [Size], order: [Size], size: Size) {
+fn replace_last_numbers(edit nodes: [Size], order: [Size], size: Size) {
   claim are_new_numbers(old nodes, nodes, order, size)
 
   for edit node in nodes {
@@ -162,7 +185,7 @@ fn give_new_numbers(edit nodes: [Size], order: [Size], size: Size) {
 // The claims are written in terms of these definitions, which are never compiled.
 
 // It has the same nodes, and a swap_remove of each in turn never moves one that's still to come.
-pub spec fn is_discarding_order(order: [Size], nodes: [Size], size: Size) -> Bool {
+pub spec fn is_dropping_order(order: [Size], nodes: [Size], size: Size) -> Bool {
   stays_in_place(order, size)
     and moves_once(order, size)
     and every node: Size { order.has(node) == nodes.has(node) }

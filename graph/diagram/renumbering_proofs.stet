@@ -4,12 +4,12 @@ part of diagram
 
 // One node
 
-spec fn Diagram.can_discard(self, discarded: Size) -> Bool {
-  discarded < @nodes.size
+spec fn Diagram.can_drop(self, dropped: Size) -> Bool {
+  dropped < @nodes.size
     and @has_tidy_links()
     and (every other: Size {
-      not @links_up(discarded, other)
-        and not @links_up(other, discarded)
+      not @links_up(dropped, other)
+        and not @links_up(other, dropped)
         and not @links_up(other, other)
     })
 }
@@ -23,19 +23,19 @@ spec fn is_renumbered(was: [Size], now: [Size], before: Size, after: Size) -> Bo
 spec fn Diagram.is_renumbering(
   self,
   start: Diagram,
-  discarded: Size,
+  dropped: Size,
   above: [Size],
   below: [Size],
 ) -> Bool {
   @has_same_ends(start) and every node: Size {
     if node < @nodes.size {
       (if above.has(node) {
-        is_renumbered(start.nodes[node].down, @nodes[node].down, @nodes.size, discarded)
+        is_renumbered(start.nodes[node].down, @nodes[node].down, @nodes.size, dropped)
       } else {
         @nodes[node].down == start.nodes[node].down
       })
         and if below.has(node) {
-          is_renumbered(start.nodes[node].up, @nodes[node].up, @nodes.size, discarded)
+          is_renumbered(start.nodes[node].up, @nodes[node].up, @nodes.size, dropped)
         } else {
           @nodes[node].up == start.nodes[node].up
         }
@@ -44,35 +44,35 @@ spec fn Diagram.is_renumbering(
 }
 
 // The number that a node had before the last one took the place of another.
-spec fn former(node: Size, discarded: Size, last: Size) -> Size {
-  if node == discarded { last } else { node }
+spec fn former(node: Size, dropped: Size, last: Size) -> Size {
+  if node == dropped { last } else { node }
 }
 
-spec fn Diagram.has_renumbered_links(self, before: Diagram, discarded: Size) -> Bool {
+spec fn Diagram.has_renumbered_links(self, before: Diagram, dropped: Size) -> Bool {
   last = @nodes.size
   before.nodes.size == last + 1 and @has_tidy_links() and every lower: Size {
     every upper: Size {
       @links_up(lower, upper)
         == (lower < last
           and upper < last
-          and before.links_up(former(lower, discarded, last), former(upper, discarded, last)))
+          and before.links_up(former(lower, dropped, last), former(upper, dropped, last)))
     }
   }
 }
 
-spec fn Diagram.has_discarded(self, before: Diagram, discarded: Size) -> Bool {
+spec fn Diagram.has_dropped(self, before: Diagram, dropped: Size) -> Bool {
   last = @nodes.size
-  @has_renumbered_links(before, discarded)
+  @has_renumbered_links(before, dropped)
     and (every node: Size {
       if node != last {
-        @tops.has(node) == before.tops.has(former(node, discarded, last))
+        @tops.has(node) == before.tops.has(former(node, dropped, last))
       } else {
         not @tops.has(node)
       }
     })
     and every node: Size {
       if node != last {
-        @bottoms.has(node) == before.bottoms.has(former(node, discarded, last))
+        @bottoms.has(node) == before.bottoms.has(former(node, dropped, last))
       } else {
         not @bottoms.has(node)
       }
@@ -90,26 +90,26 @@ proof fn renumbered_members(was: [Size], now: [Size], before: Size, after: Size)
   }
 }
 
-proof fn renumbering_is_complete(before: Diagram, start: Diagram, after: Diagram, discarded: Size) {
+proof fn renumbering_is_complete(before: Diagram, start: Diagram, after: Diagram, dropped: Size) {
   spec last = start.nodes.size
 
-  require before.can_discard(discarded), before.nodes.size == last + 1, discarded < last
+  require before.can_drop(dropped), before.nodes.size == last + 1, dropped < last
   require every node: Size {
     if node < last {
-      start.nodes[node] == before.nodes[former(node, discarded, last)]
+      start.nodes[node] == before.nodes[former(node, dropped, last)]
     }
   }
 
-  require after.is_renumbering(start, discarded, before.nodes[last].up, before.nodes[last].down)
+  require after.is_renumbering(start, dropped, before.nodes[last].up, before.nodes[last].down)
 
-  claim after.has_renumbered_links(before, discarded)
+  claim after.has_renumbered_links(before, dropped)
 
   prove every node: Size {
     if node < last {
       has_no_repeats(after.nodes[node].up) and every upper: Size {
         after.links_up(node, upper)
           == (upper != last
-            and before.links_up(former(node, discarded, last), former(upper, discarded, last)))
+            and before.links_up(former(node, dropped, last), former(upper, dropped, last)))
       }
     }
   }
@@ -119,28 +119,28 @@ proof fn renumbering_is_complete(before: Diagram, start: Diagram, after: Diagram
       has_no_repeats(after.nodes[node].down) and every lower: Size {
         after.links_down(lower, node)
           == (lower != last
-            and before.links_down(former(lower, discarded, last), former(node, discarded, last)))
+            and before.links_down(former(lower, dropped, last), former(node, dropped, last)))
       }
     }
   } by {
-    renumbered_members(start.nodes[node].down, after.nodes[node].down, last, discarded)
+    renumbered_members(start.nodes[node].down, after.nodes[node].down, last, dropped)
   }
 }
 
-proof fn discarding_keeps_marks(before: Diagram, after: Diagram, discarded: Size, node: Size) {
-  require before.can_discard(discarded), after.has_discarded(before, discarded)
+proof fn dropping_keeps_marks(before: Diagram, after: Diagram, dropped: Size, node: Size) {
+  require before.can_drop(dropped), after.has_dropped(before, dropped)
   require every other: Size {
-    if other != discarded { before.marks_rightly(other) }
+    if other != dropped { before.marks_rightly(other) }
   }
 
   claim after.marks_rightly(node)
 
   spec last = after.nodes.size
-  spec was = former(node, discarded, last)
+  spec was = former(node, dropped, last)
   prove if node != last { before.marks_rightly(was) }
   prove every other: Size {
     if node < last and before.links_up(was, other) {
-      after.links_up(node, if other == last { discarded } else { other })
+      after.links_up(node, if other == last { dropped } else { other })
     }
   }
 }
@@ -186,7 +186,7 @@ pub proof fn survivors_stay(size: Size, order: [Size]) {
 }
 
 pub proof fn survivors_are_rest(size: Size, order: [Size], removed: [Size]) {
-  require is_discarding_order(order, removed, size)
+  require is_dropping_order(order, removed, size)
   claim are_rest(survivors(size, order), removed, size)
 
   survivors_stay(size, order)
@@ -221,31 +221,28 @@ spec fn Diagram.has_kept(self, before: Diagram, kept: [Size]) -> Bool {
     }
 }
 
-proof fn discarding_keeps(
+proof fn dropping_next_keeps(
   before: Diagram,
-  cut: Diagram,
   earlier: Diagram,
   after: Diagram,
-  removed: [Size],
   order: [Size],
   at: Int,
 ) {
   spec size = before.nodes.size
 
-  require cut.has_cut_off(before, removed), every node: Size { not before.links_up(node, node) }
-  require is_discarding_order(order, removed, size), 0 <= at < order.size
-  require earlier.has_kept(cut, survivors(size, order[..at]))
-  require if earlier.can_discard(order[at]) { after.has_discarded(earlier, order[at]) }
+  require before.can_drop_all(order), every node: Size { not before.links_up(node, node) }
+  require 0 <= at < order.size, earlier.has_kept(before, survivors(size, order[..at]))
+  require if earlier.can_drop(order[at]) { after.has_dropped(earlier, order[at]) }
 
-  claim after.has_kept(cut, survivors(size, order[..at + 1]))
+  claim after.has_kept(before, survivors(size, order[..at + 1]))
 
   next_survivors(size, order, at)
-  prove removed.has(order[at])
-  prove earlier.can_discard(order[at])
+  prove order.has(order[at])
+  prove earlier.can_drop(order[at])
 }
 
 // The nodes in `order` have no links.
-spec fn Diagram.can_discard_all(self, order: [Size]) -> Bool {
+spec fn Diagram.can_drop_all(self, order: [Size]) -> Bool {
   @has_tidy_links()
     and stays_in_place(order, @nodes.size)
     and moves_once(order, @nodes.size)
@@ -394,7 +391,7 @@ proof fn list_is_kept(
   spec size = before.nodes.size
   spec kept = survivors(size, order)
 
-  require before.can_discard_all(order), node < kept.size
+  require before.can_drop_all(order), node < kept.size
 
   spec was = before.next_to(kept[node], direction)
 
@@ -405,11 +402,16 @@ proof fn list_is_kept(
   new_numbers_keep_members(was, after.next_to(node, direction), order, size)
 }
 
-proof fn discarding_all_keeps(before: Diagram, renumbered: Diagram, after: Diagram, order: [Size]) {
+proof fn dropping_together_keeps(
+  before: Diagram,
+  renumbered: Diagram,
+  after: Diagram,
+  order: [Size],
+) {
   spec size = before.nodes.size
   spec kept = survivors(size, order)
 
-  require before.can_discard_all(order), renumbered.has_same_ends(before)
+  require before.can_drop_all(order), renumbered.has_same_ends(before)
   require every node: Size {
     renumbered.is_up_to_date(before, node, :up, order)
       and renumbered.is_up_to_date(before, node, :down, order)
