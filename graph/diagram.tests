@@ -36,16 +36,16 @@ test "a new node replaces only the links that it comes between" {
 
 test "a walk finds what's beyond its start, but not the start" {
   diagram = diamond()
-  expect diagram.beyond(0, :down).keys().sorted() == [1, 2, 3]
-  expect diagram.beyond(1, :up).keys() == [0]
-  expect diagram.beyond(3, :down).is_empty()
+  expect diagram.beyond([0], :down).keys().sorted() == [1, 2, 3]
+  expect diagram.beyond([1], :up).keys() == [0]
+  expect diagram.beyond([3], :down).is_empty()
 }
 
 test "a walk from several starts only finds one that's beyond another" {
   diagram = diamond()
-  expect diagram.beyond_any([1, 2], :up).keys() == [0]
-  expect diagram.beyond_any([3, 1, 1], :up).keys().sorted() == [0, 1, 2]
-  expect diagram.beyond_any([], :down).is_empty()
+  expect diagram.beyond([1, 2], :up).keys() == [0]
+  expect diagram.beyond([3, 1, 1], :up).keys().sorted() == [0, 1, 2]
+  expect diagram.beyond([], :down).is_empty()
 }
 
 test "the last node takes the number of one that's removed" {
@@ -93,7 +93,7 @@ test "the totals keep up when all that's on one side of a node is removed" {
     full = diagram_of(keys)
     for node in 0..full.size() {
       var rest = copy full
-      _ = rest.remove_all(full.beyond(node, side).keys() + [node], side)
+      _ = rest.remove_all(full.beyond([node], side).keys() + [node], side)
       rest.check_totals()
     }
   }

@@ -300,7 +300,7 @@ fn all_opposite(
 
   far_side = side.opposite()
   if first.ending is :equal(node) {
-    region = diagram.beyond(node, far_side)
+    region = diagram.beyond([node], far_side)
     prove every keys: List<Point> {
       if diagram.draws(keys) { includes_all_past(keys, far_side, region.keys()) }
     }
@@ -613,7 +613,7 @@ fn sweep_opposite(
   far_side = side.opposite()
   var known_far = Set<Size>()
   if first.ending is :crossed(node) {
-    known_far = diagram.beyond(node, far_side)
+    known_far = diagram.beyond([node], far_side)
     known_far.add(node)
   }
 
@@ -672,14 +672,14 @@ fn beyond_all(diagram: Diagram, starts: [Size], direction: Direction) -> Set<Siz
   }
 
   first = starts.first() else return Set()
-  var common = diagram.beyond(first, direction)
+  var common = diagram.beyond([first], direction)
   for at, start in starts[1..] {
     invariant every keys: List<Point> {
       if diagram.draws(keys) { are_past_all(keys, starts[..at + 1], direction, common) }
     }
 
     if common.is_empty() { break }
-    common.retain_all(diagram.beyond(start, direction))
+    common.retain_all(diagram.beyond([start], direction))
   }
 
   common

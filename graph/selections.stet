@@ -17,7 +17,7 @@ pub fn at_or_beyond(diagram: Diagram, starts: [Size], side: Direction) -> Set<Si
     }
   }
 
-  var nodes = diagram.beyond_any(starts, side)
+  var nodes = diagram.beyond(starts, side)
   nodes.extend(starts)
   nodes
 }
@@ -57,7 +57,7 @@ pub fn nearest(diagram: Diagram, side: Direction, nodes: [Size]) -> List<Size> {
     }
   }
 
-  farther = diagram.beyond_any(nodes, side)
+  farther = diagram.beyond(nodes, side)
   nodes.filter(node => not farther.has(node))
 }
 

@@ -51,7 +51,7 @@ fn check_links(map: KeyMap) {
       expect diagram.ends(direction).has(node) == neighbors.is_empty()
       for next in neighbors {
         expect diagram.neighbors(next, direction.opposite()).has(node)
-        expect not diagram.beyond(next, direction).any(far => far == node or neighbors.has(far))
+        expect not diagram.beyond([next], direction).any(far => far == node or neighbors.has(far))
       }
     }
   }

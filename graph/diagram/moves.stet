@@ -23,8 +23,63 @@ pub fn Diagram.move(edit self, moved: Size, take above: List<Size>, take below: 
   // removal's way only adds what's above or below the new place, which is walked just once.
   direction = @cheaper_walk(moved)
   added = @size()
+  @add(above, below)
+  spec with_both = self
+  links = @isolate(moved)
+  pairs = @unconnected_pairs_beside(added, links.up, links.down, direction)
+  proof isolating_prepares_removal(with_both, self, moved, links, pairs)
 
   // The added node is the last one, so it takes the removed one's number.
-  @add(above, below)
-  @remove_walking(moved, direction, hub: added)
+  @finish_removal(moved, links, pairs)
+}
+
+// Gives the same pairs as `unconnected_pairs`. After a short move, most of the old neighbors lead
+// to the added node. So their walks stop there, and share one walk of all that's past it.
+fn Diagram.unconnected_pairs_beside(
+  self,
+  added: Size,
+  above: [Size],
+  below: [Size],
+  direction: Direction,
+) -> List<(Size, Size)> {
+  claim @are_unconnected(above, below, result)
+
+  var pairs = List<(Size, Size)>()
+  if above.is_empty() or below.is_empty() { return pairs }
+
+  (starts, targets) = if direction is :up { (below, above) } else { (above, below) }
+  past_added = @walk([added], direction, _ => true)
+  for at, start in starts {
+    invariant @are_unconnected_from(starts[..at], direction, above, below, pairs)
+
+    walked = @walk([start], direction, node => node != added)
+    came_to_added = walked.has(added)
+    spec reached = if came_to_added { walked.keys() + past_added.keys() } else { walked.keys() }
+    proof walks_join(self, start, direction, added, walked, past_added, reached)
+    proof paths_mean_others_between(self, above, below, direction, start, reached)
+    pair_with_unreached(edit pairs, start, direction, targets, target => {
+      walked.has(target) or (came_to_added and past_added.has(target))
+    })
+  }
+
+  pairs
+}
+
+// A walk up to the added node and one from there are as good as a walk that goes through it.
+proof fn walks_join(
+  diagram: Diagram,
+  start: Size,
+  direction: Direction,
+  added: Size,
+  walked: Set<Size>,
+  past_added: Set<Size>,
+  reached: [Size],
+) {
+  require diagram.has_walked([start], direction, node => node != added, walked)
+  require diagram.has_walked([added], direction, _ => true, past_added)
+  require every node: Size {
+    reached.has(node) == (walked.has(node) or (walked.has(added) and past_added.has(node)))
+  }
+
+  claim diagram.are_reached(start, direction, reached)
 }

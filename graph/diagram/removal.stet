@@ -10,7 +10,11 @@ pub fn Diagram.remove(edit self, removed: Size) {
     if (old self).draws(keys) and removed < keys.size { @draws(swap_removed(keys, removed)) }
   }
 
-  @remove_walking(removed, @cheaper_walk(removed), hub: none)
+  direction = @cheaper_walk(removed)
+  links = @isolate(removed)
+  pairs = @unconnected_pairs(links.up, links.down, direction)
+  proof isolating_prepares_removal(old self, self, removed, links, pairs)
+  @finish_removal(removed, links, pairs)
 }
 
 // Which way to look for other paths between a node's neighbors, once it's gone. Either way would
@@ -22,36 +26,14 @@ fn Diagram.cheaper_walk(self, node: Size) -> Direction {
   if upward <= downward { :up } else { :down }
 }
 
-fn Diagram.remove_walking(edit self, removed: Size, direction: Direction, hub: Size?) {
-  claim every keys: List<Point> {
-    if (old self).draws(keys) and removed < keys.size { @draws(swap_removed(keys, removed)) }
-  }
-
-  touched = @nodes[removed].up + @nodes[removed].down
-  @tally(touched + [removed], -1)
-  links = @isolate(removed)
-  spec isolated = self
-  pairs = @unconnected_pairs(links.up, links.down, direction, hub)
-  @link(pairs)
-  @tally(touched, 1)
-  spec linked = self
-  @mark_ends(links.up, links.down)
-  spec marked = self
-  @drop_isolated(removed)
-
-  prove every keys: List<Point> {
-    if (old self).draws(keys) and removed < keys.size { @draws(swap_removed(keys, removed)) }
-  } by {
-    removing_draws(old self, isolated, linked, marked, self, pairs, keys, removed)
-  }
-}
-
-// Takes away a node's links, from both of their ends.
+// Takes away a node's links, from both of their ends, and returns them. Its neighbors are left out
+// of the totals until `finish_removal`.
 fn Diagram.isolate(edit self, isolated: Size) -> Links {
   claim isolated < old @nodes.size and result == (old @nodes)[isolated]
   claim if (old self).has_tidy_links() { @has_isolated(old self, isolated) }
 
   spec before = self
+  @tally(@nodes[isolated].up + @nodes[isolated].down + [isolated], -1)
   links = replace(edit @nodes[isolated], Links { up: [], down: [] })
   for at, upper in links.up {
     invariant if before.has_tidy_links() { @is_isolating(before, isolated, links.up[..at], []) }
@@ -70,51 +52,72 @@ fn Diagram.isolate(edit self, isolated: Size) -> Links {
   links
 }
 
-// The pairs of a node from `above` and one from `below` that no path of links connects. It walks
-// from each node on one side, and those that come to `hub` share one walk from there. The hub and
-// the direction only affect how long that takes, and the order of the pairs.
+// The pairs of a node from `above` and one from `below` that no path of links connects. The
+// direction of the walks only affects how long they take, and the order of the pairs.
 fn Diagram.unconnected_pairs(
   self,
   above: [Size],
   below: [Size],
   direction: Direction,
-  hub: Size?,
 ) -> List<(Size, Size)> {
-  claim if has_no_repeats(above) and has_no_repeats(below) { result.all_distinct(pair => pair) }
-  claim every keys: List<Point> {
-    every removed: Size {
-      if @is_missing(keys, removed, above, below) {
-        are_new_links(keys, removed, above, below, result)
-      }
-    }
-  }
+  claim @are_unconnected(above, below, result)
 
   var pairs = List<(Size, Size)>()
   if above.is_empty() or below.is_empty() { return pairs }
 
   (starts, targets) = if direction is :up { (below, above) } else { (above, below) }
-  spec is_fair = has_no_repeats(above) and has_no_repeats(below)
-  past_hub = if hub is some(node) { @beyond(node, direction) } else { Set() }
   for at, start in starts {
-    invariant all_start_from(pairs, starts[..at], direction)
-    invariant @has_new_links_from(starts[..at], direction, above, below, pairs)
+    invariant @are_unconnected_from(starts[..at], direction, above, below, pairs)
 
-    walked = @walk([start], direction, stop: hub)
-    came_to_hub = hub is some(node) and walked.has(node)
-    spec reached = if came_to_hub { walked.keys() + past_hub.keys() } else { walked.keys() }
-    proof walks_join(self, start, direction, hub, walked, past_hub, reached)
-    proof paths_mean_others_between(self, above, below, direction, start, reached)
-    spec earlier = pairs
-    for done, target in targets {
-      invariant if is_fair { pairs.all_distinct(pair => pair) }
-      invariant has_unreached(earlier, pairs, start, direction, targets[..done], reached)
-
-      if walked.has(target) or (came_to_hub and past_hub.has(target)) { continue }
-      pairs.push(if direction is :up { (target, start) } else { (start, target) })
-    }
+    reached = @walk([start], direction, _ => true)
+    proof paths_mean_others_between(self, above, below, direction, start, reached.keys())
+    pair_with_unreached(edit pairs, start, direction, targets, target => reached.has(target))
   }
 
   pairs
+}
+
+// Adds a pair for the start and each target that it doesn't reach, with the upper node first.
+fn pair_with_unreached(
+  edit pairs: List<(Size, Size)>,
+  start: Size,
+  direction: Direction,
+  targets: [Size],
+  is_reached: fn(Size) -> Bool,
+) {
+  claim has_paired(old pairs, pairs, start, direction, targets, is_reached)
+
+  for at, target in targets {
+    invariant has_paired(old pairs, pairs, start, direction, targets[..at], is_reached)
+
+    if is_reached(target) { continue }
+    pairs.push(if direction is :up { (target, start) } else { (start, target) })
+  }
+}
+
+// Links the pairs of neighbors that only an isolated node came between, and then drops that node.
+fn Diagram.finish_removal(edit self, removed: Size, links: Links, pairs: [(Size, Size)]) {
+  claim every keys: List<Point> {
+    if (old self).can_finish_removal(keys, removed, links, pairs) {
+      @draws(swap_removed(keys, removed))
+    }
+  }
+
+  @link(pairs)
+  @tally(links.up, 1)
+  @tally(links.down, 1)
+  spec linked = self
+  @mark_ends(links.up, links.down)
+  spec marked = self
+  @drop_isolated(removed)
+
+  prove every keys: List<Point> {
+    if (old self).can_finish_removal(keys, removed, links, pairs) {
+      @draws(swap_removed(keys, removed))
+    }
+  } by {
+    removing_draws(old self, linked, marked, self, keys, removed, links, pairs)
+  }
 }
 
 fn Diagram.link(edit self, pairs: [(Size, Size)]) {

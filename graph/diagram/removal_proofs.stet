@@ -72,6 +72,18 @@ spec fn are_new_links(
   }
 }
 
+// The pairs are the links that are needed in place of a removed node's, once each.
+spec fn Diagram.are_unconnected(self, above: [Size], below: [Size], pairs: [(Size, Size)]) -> Bool {
+  (not (has_no_repeats(above) and has_no_repeats(below)) or pairs.all_distinct(pair => pair))
+    and every keys: List<Point> {
+      every removed: Size {
+        if @is_missing(keys, removed, above, below) {
+          are_new_links(keys, removed, above, below, pairs)
+        }
+      }
+    }
+}
+
 // Whether these are just the nodes that links lead to from the start.
 spec fn Diagram.are_reached(self, start: Size, direction: Direction, nodes: [Size]) -> Bool {
   @has_all_next([start], direction, nodes)
@@ -163,8 +175,8 @@ spec fn all_start_from(pairs: [(Size, Size)], starts: [Size], direction: Directi
   }
 }
 
-// The pairs are the new links of the starts that have been walked from.
-spec fn Diagram.has_new_links_from(
+// The same as `are_unconnected`, for just the starts that have been walked from.
+spec fn Diagram.are_unconnected_from(
   self,
   starts: [Size],
   direction: Direction,
@@ -173,32 +185,43 @@ spec fn Diagram.has_new_links_from(
   pairs: [(Size, Size)],
 ) -> Bool {
   (uppers, lowers) = if direction is :up { (above, starts) } else { (starts, below) }
-  every keys: List<Point> {
-    every removed: Size {
-      if @is_missing(keys, removed, above, below) {
-        are_new_links(keys, removed, uppers, lowers, pairs)
+  all_start_from(pairs, starts, direction)
+    and (not (has_no_repeats(above) and has_no_repeats(below)) or pairs.all_distinct(pair => pair))
+    and every keys: List<Point> {
+      every removed: Size {
+        if @is_missing(keys, removed, above, below) {
+          are_new_links(keys, removed, uppers, lowers, pairs)
+        }
       }
     }
-  }
 }
 
-// The pairs are the earlier ones, and the start with each target that it didn't reach.
-spec fn has_unreached(
+// The pairs are the earlier ones, and the start with each target that it didn't reach. A start
+// that's new adds no repeats.
+spec fn has_paired(
   earlier: [(Size, Size)],
   pairs: [(Size, Size)],
   start: Size,
   direction: Direction,
   targets: [Size],
-  reached: [Size],
+  is_reached: fn(Size) -> Bool,
 ) -> Bool {
-  every upper: Size {
+  is_new = earlier.all_distinct(pair => pair) and has_no_repeats(targets) and every target: Size {
+    if direction is :up {
+      not earlier.has((target, start))
+    } else {
+      not earlier.has((start, target))
+    }
+  }
+
+  (not is_new or pairs.all_distinct(pair => pair)) and every upper: Size {
     every lower: Size {
       pairs.has((upper, lower))
         == (earlier.has((upper, lower))
           or if direction is :up {
-            lower == start and targets.has(upper) and not reached.has(upper)
+            lower == start and targets.has(upper) and not is_reached(upper)
           } else {
-            upper == start and targets.has(lower) and not reached.has(lower)
+            upper == start and targets.has(lower) and not is_reached(lower)
           })
     }
   }
@@ -249,39 +272,71 @@ proof fn direct_after_removing(keys: [Point], removed: Size, lower: Size, upper:
         and not has_another_between(keys, removed, low, high)))
 }
 
-proof fn removing_draws(
+// A diagram of these keys has lost one node's links, and its ends are still marked as they were.
+spec fn Diagram.can_finish_removal(
+  self,
+  keys: [Point],
+  removed: Size,
+  links: Links,
+  pairs: [(Size, Size)],
+) -> Bool {
+  @nodes.size == keys.size
+    and removed < keys.size
+    and @has_tidy_links()
+    and @is_missing(keys, removed, links.up, links.down)
+    and pairs.all_distinct(pair => pair)
+    and are_new_links(keys, removed, links.up, links.down, pairs)
+    and every node: Size {
+      if node != removed {
+        @tops.has(node) == (@is_top(node) and not links.down.has(node))
+          and @bottoms.has(node) == (@is_bottom(node) and not links.up.has(node))
+      }
+    }
+}
+
+proof fn isolating_prepares_removal(
   before: Diagram,
+  after: Diagram,
+  removed: Size,
+  links: Links,
+  pairs: [(Size, Size)],
+) {
+  require removed < before.nodes.size, links == before.nodes[removed]
+  require if before.has_tidy_links() { after.has_isolated(before, removed) }
+  require after.are_unconnected(links.up, links.down, pairs)
+
+  claim every keys: List<Point> {
+    if before.draws(keys) { after.can_finish_removal(keys, removed, links, pairs) }
+  } by {
+    prove every other: Size {
+      links.up.has(other) == before.links_up(removed, other)
+        and links.down.has(other) == before.links_down(other, removed)
+    }
+
+    prove after.is_missing(keys, removed, links.up, links.down)
+  }
+}
+
+proof fn removing_draws(
   isolated: Diagram,
   linked: Diagram,
   marked: Diagram,
   after: Diagram,
-  pairs: [(Size, Size)],
   keys: [Point],
   removed: Size,
+  links: Links,
+  pairs: [(Size, Size)],
 ) {
-  require before.draws(keys), removed < keys.size
+  require isolated.can_finish_removal(keys, removed, links, pairs)
 
-  spec above = before.nodes[removed].up
-  spec below = before.nodes[removed].down
   spec last = Size(keys.size - 1)
 
-  require isolated.has_isolated(before, removed), pairs.all_distinct(pair => pair)
-  require if isolated.is_missing(keys, removed, above, below) {
-    are_new_links(keys, removed, above, below, pairs)
-  }
-
   require if isolated.can_link(pairs) { linked.has_linked(isolated, pairs) }
-  require marked.has_marked(linked, above, below)
+  require marked.has_marked(linked, links.up, links.down)
   require if marked.can_drop(removed) { after.has_dropped(marked, removed) }
 
   claim after.draws(swap_removed(keys, removed))
 
-  prove every other: Size {
-    above.has(other) == before.links_up(removed, other)
-      and below.has(other) == before.links_down(other, removed)
-  }
-
-  prove isolated.is_missing(keys, removed, above, below)
   prove every pair in pairs { pairs.has((pair.0, pair.1)) }
   prove isolated.can_link(pairs)
   prove every lower: Size {
@@ -295,7 +350,6 @@ proof fn removing_draws(
   prove every node: Size {
     if node != removed { marked.marks_rightly(node) }
   } by {
-    prove before.marks_rightly(node)
     ends_have_no_neighbors(marked, node)
   }
 

@@ -8,31 +8,23 @@ pub spec fn Diagram.leads_into(self, node: Size, direction: Direction, nodes: Se
   }
 }
 
-// No link leads out of these nodes, or from a start to any other.
-pub spec fn Diagram.is_closed(
+// These are just the nodes that links lead to from the starts, through those that can be passed.
+spec fn Diagram.has_walked(
   self,
   starts: [Size],
   direction: Direction,
+  can_pass: fn(Size) -> Bool,
   nodes: Set<Size>,
 ) -> Bool {
-  every node: Size {
-    if starts.has(node) or nodes.has(node) { @leads_into(node, direction, nodes) }
-  }
-}
-
-// The same, except that links may lead out of `stop`.
-spec fn Diagram.is_closed_up_to(
-  self,
-  starts: [Size],
-  direction: Direction,
-  stop: Size?,
-  nodes: Set<Size>,
-) -> Bool {
-  every node: Size {
-    if starts.has(node) or (nodes.has(node) and node != stop) {
+  (every node: Size {
+    if starts.has(node) or (nodes.has(node) and can_pass(node)) {
       @leads_into(node, direction, nodes)
     }
-  }
+  })
+    and @is_supported(starts, direction, nodes)
+    and every keys: List<Point> {
+      if @follows(keys) { are_past_any(keys, starts, direction, nodes) }
+    }
 }
 
 // A link leads to each of these nodes, from a start or from another of them.
@@ -48,12 +40,6 @@ pub spec fn Diagram.is_supported(
         (starts.has(earlier) or nodes.has(earlier)) and @leads(earlier, direction, node)
       }
     }
-  }
-}
-
-pub spec fn are_past(keys: [Point], node: Size, direction: Direction, others: Set<Size>) -> Bool {
-  every other: Size {
-    if others.has(other) { is_past(keys, node, direction, other) }
   }
 }
 
@@ -88,7 +74,8 @@ spec fn Diagram.draws_around(self, keys: [Point], skipped: Size) -> Bool {
   }
 }
 
-// The same as `is_closed`, for a list. A proof can join two lists of any size, but not two sets.
+// No link leads out of these nodes, or from a start to any other. They're a list, since a proof can
+// join two lists of any size, but not two sets.
 spec fn Diagram.has_all_next(self, starts: [Size], direction: Direction, nodes: [Size]) -> Bool {
   every node: Size {
     every next: Size {
@@ -160,19 +147,4 @@ pub spec fn room_past(keys: [Point], node: Size, direction: Direction) -> Int {
 
   if node >= keys.size { return 0 }
   if direction is :up { keys.sum(key => key.size()) - keys[node].size() } else { keys[node].size() }
-}
-
-// These are the nodes beyond the start, apart from any that only `stop` leads to.
-spec fn Diagram.has_walked(
-  self,
-  start: Size,
-  direction: Direction,
-  stop: Size?,
-  nodes: Set<Size>,
-) -> Bool {
-  @is_closed_up_to([start], direction, stop, nodes)
-    and @is_supported([start], direction, nodes)
-    and every keys: List<Point> {
-      if @follows(keys) { are_past(keys, start, direction, nodes) }
-    }
 }

@@ -2,31 +2,8 @@
 
 part of diagram
 
-// The nodes that are one or more links away from the start, in a direction.
-pub fn Diagram.beyond(self, start: Size, direction: Direction) -> Set<Size> {
-  claim @is_closed([start], direction, result)
-  claim @is_supported([start], direction, result)
-  claim every keys: List<Point> {
-    if @follows(keys) { are_past(keys, start, direction, result) }
-  }
-
-  claim every keys: List<Point> {
-    every node: Size {
-      if @draws(keys) { result.has(node) == is_past(keys, start, direction, node) }
-    }
-  }
-
-  @beyond_any([start], direction)
-}
-
 // The nodes that are one or more links away from any of the starts, in a direction.
-pub fn Diagram.beyond_any(self, starts: [Size], direction: Direction) -> Set<Size> {
-  claim @is_closed(starts, direction, result)
-  claim @is_supported(starts, direction, result)
-  claim every keys: List<Point> {
-    if @follows(keys) { are_past_any(keys, starts, direction, result) }
-  }
-
+pub fn Diagram.beyond(self, starts: [Size], direction: Direction) -> Set<Size> {
   claim every keys: List<Point> {
     every node: Size {
       if @draws(keys) {
@@ -41,16 +18,18 @@ pub fn Diagram.beyond_any(self, starts: [Size], direction: Direction) -> Set<Siz
     }
   }
 
-  @walk(starts, direction, stop: none)
+  @walk(starts, direction, _ => true)
 }
 
-// The same, but it doesn't go on from `stop` if it comes to it.
-fn Diagram.walk(self, starts: [Size], direction: Direction, stop: Size?) -> Set<Size> {
-  claim @is_closed_up_to(starts, direction, stop, result)
-  claim @is_supported(starts, direction, result)
-  claim every keys: List<Point> {
-    if @follows(keys) { are_past_any(keys, starts, direction, result) }
-  }
+// The nodes that links lead to from the starts. It finds one that it can't pass, but goes no
+// further that way. Its claim holds even in the middle of a change, when some links are missing.
+fn Diagram.walk(
+  self,
+  starts: [Size],
+  direction: Direction,
+  can_pass: fn(Size) -> Bool,
+) -> Set<Size> {
+  claim @has_walked(starts, direction, can_pass, result)
 
   var found = Set<Size>(), waiting = copy starts
   while waiting.pop() is some(node) {
@@ -60,7 +39,7 @@ fn Diagram.walk(self, starts: [Size], direction: Direction, stop: Size?) -> Set<
 
     // Once a node has stopped waiting, all of its links have been followed.
     invariant every each: Size {
-      if (starts.has(each) or (found.has(each) and each != stop)) and not waiting.has(each) {
+      if (starts.has(each) or (found.has(each) and can_pass(each))) and not waiting.has(each) {
         @leads_into(each, direction, found)
       }
     }
@@ -75,7 +54,7 @@ fn Diagram.walk(self, starts: [Size], direction: Direction, stop: Size?) -> Set<
       // The outer loop's facts still hold, apart from the links of the node at hand.
       invariant every each in waiting { starts.has(each) or found.has(each) }
       invariant every each: Size {
-        if (starts.has(each) or (found.has(each) and each != stop))
+        if (starts.has(each) or (found.has(each) and can_pass(each)))
             and each != node
             and not waiting.has(each) {
           @leads_into(each, direction, found)
@@ -89,7 +68,7 @@ fn Diagram.walk(self, starts: [Size], direction: Direction, stop: Size?) -> Set<
       }
 
       prove @leads(node, direction, next)
-      if found.add(next) and next != stop { waiting.push(next) }
+      if found.add(next) and can_pass(next) { waiting.push(next) }
     }
   }
 
