@@ -1,7 +1,10 @@
 // Finds where a query belongs among a diagram's nodes, with no comparison whose answer already
 // follows. Each search takes a function that says how a node relates to the query.
 
-part selections, search_proofs, selection_proofs
+part search/find_proofs
+part search/sweeps, search/sweep_proofs
+part search/between, search/between_proofs
+part search/selections, search/selection_proofs
 
 import ./diagram {
   Diagram, Direction, are_neighbors, first_step, has_no_repeats, is_past, is_past_any, room_past,
@@ -170,521 +173,6 @@ pub fn closest(
   }
 }
 
-// The nodes between two queries, of which the low one has to be below the high one. Each node comes
-// before any that are above it.
-pub fn between(
-  diagram: Diagram,
-  bounds: Bounds,
-  relation_to_low: fn(Size) -> Relation,
-  relation_to_high: fn(Size) -> Relation,
-) -> List<Size> {
-  claim every keys: List<Point> {
-    every low: Point {
-      every high: Point {
-        if diagram.draws(keys)
-            and all_differ(keys)
-            and is_below(low, high)
-            and is_truthful(relation_to_low, keys, low)
-            and is_truthful(relation_to_high, keys, high) {
-          are_between(keys, low, high, bounds, result)
-        }
-      }
-    }
-  }
-
-  match diagram.narrow_end() {
-    :up => between_from(diagram, :up, bounds, relation_to_low, relation_to_high)
-    :down => between_from(diagram, :down, bounds, relation_to_high, relation_to_low).reversed()
-  }
-}
-
-// The same, starting from one side, and listing the nodes that are farthest from it first. A sweep
-// to a catch-all would pass the whole diagram, so if the far end is a single node, this asks about
-// that one first. If the far query is at it or beyond it, only the near one needs a search.
-fn between_from(
-  diagram: Diagram,
-  side: Direction,
-  bounds: Bounds,
-  relation_to_far: fn(Size) -> Relation,
-  relation_to_near: fn(Size) -> Relation,
-) -> List<Size> {
-  claim every keys: List<Point> {
-    every far: Point {
-      every near: Point {
-        if is_round_trip(diagram, keys, side, far, near)
-            and is_truthful(relation_to_far, keys, far)
-            and is_truthful(relation_to_near, keys, near) {
-          are_on_the_way(keys, side, far, near, bounds, result)
-        }
-      }
-    }
-  }
-
-  far_side = side.opposite()
-  far_ends = diagram.ends(far_side)
-  if far_ends.size != 1 {
-    return there_and_back(diagram, side, bounds, relation_to_far, relation_to_near)
-  }
-
-  catch_all = far_ends.keys()[0]
-  proof all_are_past_a_sole_end(diagram, far_side, catch_all)
-  relation = relation_to_far(catch_all)
-  if relation == relation_on(side) {
-    return all_on_side(diagram, far_side, bounds, relation_to_near)
-  }
-
-  if relation is :equal {
-    nodes = all_on_side(diagram, far_side, bounds, node => {
-      if node == catch_all { relation_on(far_side) } else { relation_to_near(node) }
-    })
-
-    return if bounds is :inclusive { nodes } else { nodes.filter(node => node != catch_all) }
-  }
-
-  there_and_back(
-    diagram,
-    side,
-    bounds,
-    node => if node == catch_all { relation } else { relation_to_far(node) },
-    relation_to_near,
-  )
-}
-
-// The nodes on one side of the query, farthest first. It starts where `closest` would, but doesn't
-// look for a contradiction.
-fn all_on_side(
-  diagram: Diagram,
-  side: Direction,
-  bounds: Bounds,
-  relation_of: fn(Size) -> Relation,
-) -> List<Size> {
-  claim every keys: List<Point> {
-    every query: Point {
-      if diagram.draws(keys) and all_differ(keys) and is_truthful(relation_of, keys, query) {
-        are_all_within(keys, query, side, bounds, result)
-      }
-    }
-  }
-
-  claim before went_in_a_circle() { not is_lawful(diagram, relation_of) }
-
-  start = if diagram.is_much_wider(side) { side.opposite() } else { side }
-  first = sweep_from_end(diagram, start, relation_of)
-  nodes = if start == side {
-    first.passed
-  } else {
-    all_opposite(diagram, start, first, relation_of)
-  }
-
-  proof equal_node_comes_last(diagram, start, first, side, nodes)
-  if bounds is :inclusive { nodes + first.equal_nodes() } else { nodes }
-}
-
-// After a sweep from one side, this finds all the nodes on the other side, farthest first.
-fn all_opposite(
-  diagram: Diagram,
-  side: Direction,
-  first: Sweep,
-  relation_of: fn(Size) -> Relation,
-) -> List<Size> {
-  claim every keys: List<Point> {
-    every query: Point {
-      if is_truthful(relation_of, keys, query)
-          and first.agrees_with(relation_of, side)
-          and diagram.draws(keys)
-          and first.is_exact(diagram, keys, query, side, none) {
-        are_all_within(keys, query, side.opposite(), :exclusive, result)
-      }
-    }
-  }
-
-  far_side = side.opposite()
-  if first.ending is :equal(node) {
-    region = diagram.beyond([node], far_side)
-    prove every keys: List<Point> {
-      if diagram.draws(keys) { includes_all_past(keys, far_side, region.keys()) }
-    }
-
-    nodes = nearest_first(diagram, far_side, region)
-    proof reversing_turns_order(far_side, nodes, nodes.reversed())
-    return nodes.reversed()
-  }
-
-  sweep_opposite(diagram, side, first, first.closest(diagram, side), relation_of).passed
-}
-
-// Sweeps from one end to the far query, and then back to the near one, through the nodes that
-// passed. It returns the nodes that passed both times, in the order of the way back.
-fn there_and_back(
-  diagram: Diagram,
-  side: Direction,
-  bounds: Bounds,
-  relation_to_far: fn(Size) -> Relation,
-  relation_to_near: fn(Size) -> Relation,
-) -> List<Size> {
-  claim every keys: List<Point> {
-    every far: Point {
-      every near: Point {
-        if is_round_trip(diagram, keys, side, far, near)
-            and is_truthful(relation_to_far, keys, far)
-            and is_truthful(relation_to_near, keys, near) {
-          are_on_the_way(keys, side, far, near, bounds, result)
-        }
-      }
-    }
-  }
-
-  claim before went_in_a_circle() { not is_lawful(diagram, relation_to_far) }
-
-  there = sweep_from_end(diagram, side, relation_to_far)
-  passed = Set.of(there.passed)
-  starts = there.closest(diagram, side)
-  spec back_starts = starts
-  prove every keys: List<Point> {
-    every far: Point {
-      if diagram.draws(keys) and is_truthful(relation_to_far, keys, far) {
-        can_sweep(diagram, side.opposite(), starts, passed)
-      }
-    }
-  } by {
-    can_sweep_back(diagram, keys, far, side, passed, starts)
-  }
-
-  back = sweep(diagram, side.opposite(), starts, passed, relation_to_near)
-  spec way_back = back
-  nodes = if bounds is :inclusive {
-    there.equal_nodes() + back.passed + back.equal_nodes()
-  } else {
-    back.passed
-  }
-
-  prove every keys: List<Point> {
-    every far: Point {
-      every near: Point {
-        if is_round_trip(diagram, keys, side, far, near)
-            and is_truthful(relation_to_far, keys, far)
-            and is_truthful(relation_to_near, keys, near) {
-          are_on_the_way(keys, side, far, near, bounds, nodes)
-        }
-      }
-    }
-  } by {
-    way_back_is_exact(diagram, keys, side, far, near, there, passed, back_starts, way_back)
-    trip_is_exact(diagram, keys, side, far, near, there, passed, way_back, bounds, nodes)
-  }
-
-  nodes
-}
-
-// What a sweep found, as it went from one side toward the query.
-data Sweep {
-  // The nodes on that side of the query. Each comes after those that are farther from the query.
-  passed: List<Size> = [],
-  incomparable: List<Size> = [],
-  ending: Ending = :exhausted,
-}
-
-// A sweep ends early at a node that's equal to the query or on its other side. All that's on the
-// sweep's side of the query is then on that side of this node too, and so has already passed.
-type Ending = exhausted | equal(Size) | crossed(Size)
-
-fn Sweep.equal_nodes(self) -> List<Size> {
-  if @ending is :equal(node) { [node] } else { [] }
-}
-
-// Goes from `starts` toward the query, and finds the nodes on one side of it. A node can only be
-// on that side if all of its neighbors behind it are, so it isn't compared until they have passed.
-// If `region` is given, the sweep starts inside it, and never looks at a node outside it.
-fn sweep(
-  diagram: Diagram,
-  side: Direction,
-  take starts: List<Size>,
-  region: read Set<Size>?,
-  relation_of: fn(Size) -> Relation,
-) -> Sweep {
-  claim result.agrees_with(relation_of, side)
-  claim if can_sweep(diagram, side, old starts, region) {
-    result.has_covered(diagram, side, old starts, region)
-      and follows_links(diagram, side, result.passed)
-  }
-
-  claim before went_in_a_circle() { not can_sweep(diagram, side, old starts, region) }
-
-  spec is_fair = can_sweep(diagram, side, starts, region)
-  var found = Sweep {}, ready = starts, awaited = Map<Size, Int>()
-  proof nothing_has_passed(diagram, side, region)
-  while ready.pop() is some(node) {
-    decreases (diagram.size() - found.passed.size, ready.size)
-    invariant found.ending is :exhausted and found.agrees_with(relation_of, side)
-    invariant if is_fair {
-      found.is_queued(diagram, side, old starts, region, ready, [])
-    }
-
-    invariant if is_fair { follows_links(diagram, side, found.passed) }
-
-    prove if is_fair {
-      not ready.has(node)
-        and not found.passed.has(node)
-        and is_cleared(diagram, side, region, found.passed, node)
-    }
-
-    relation = relation_of(node)
-    if relation is :incomparable {
-      found.incomparable.push(node)
-      continue
-    }
-
-    if relation != relation_on(side) {
-      found.ending = if relation is :equal { :equal(node) } else { :crossed(node) }
-      break
-    }
-
-    prove if is_fair { found.passed.size < diagram.size() } by {
-      pigeonhole_in_range(found.passed + [node], each => each, 0, diagram.size())
-    }
-
-    // No node passes twice.
-    if found.passed.size >= diagram.size() { went_in_a_circle() }
-    spec earlier = found.passed
-    found.passed.push(node)
-    prove if is_fair { follows_links(diagram, side, found.passed) } by {
-      passing_follows_links(diagram, side, region, earlier, node)
-    }
-
-    ahead: [Size] = match region {
-      some(inside) => diagram.neighbors_in(node, side.opposite(), inside)
-      none => diagram.neighbors(node, side.opposite())
-    }
-
-    prove if is_fair { are_ahead(diagram, side, region, node, ahead) }
-    prove if is_fair {
-      are_counts(awaited, diagram, side, region, found.passed, ahead)
-    } by {
-      passing_counts(awaited, diagram, side, region, earlier, node, ahead)
-    }
-
-    for at, next in ahead {
-      invariant if is_fair {
-        found.is_queued(diagram, side, old starts, region, ready, ahead[at..])
-      }
-
-      invariant if is_fair {
-        are_counts(awaited, diagram, side, region, found.passed, ahead[at..])
-      }
-
-      prove if is_fair {
-        diagram.leads(next, side, node)
-          and is_inside(diagram, region, next)
-          and ahead[at..].has(next)
-          and not ahead[at + 1..].has(next)
-      }
-
-      prove every other: Size {
-        other == next or ahead[at..].has(other) == ahead[at + 1..].has(other)
-      }
-
-      proof count_shows_cleared(diagram, side, region, found.passed, next)
-
-      // A node with one neighbor behind it needs no count.
-      behind = diagram.neighbors(next, side)
-      if behind.size > 1 {
-        edit count = awaited.get_or_insert_by(next, () => count_inside(behind, region))
-        count -= 1
-        if count > 0 { continue }
-      }
-
-      prove if is_fair { is_cleared(diagram, side, region, found.passed, next) }
-      ready.push(next)
-    }
-  }
-
-  found
-}
-
-fn count_inside(nodes: [Size], region: read Set<Size>?) -> Size {
-  claim result == inside_count(nodes, region)
-
-  if region is some(inside) { nodes.count(node => inside.has(node)) } else { nodes.size }
-}
-
-fn sweep_from_end(diagram: Diagram, side: Direction, relation_of: fn(Size) -> Relation) -> Sweep {
-  claim result.agrees_with(relation_of, side)
-  claim every keys: List<Point> {
-    every query: Point {
-      if diagram.draws(keys) and is_truthful(relation_of, keys, query) {
-        result.is_exact(diagram, keys, query, side, none)
-          and is_in_order(keys, side.opposite(), result.passed)
-      }
-    }
-  } by {
-    sweep_from_end_is_exact(diagram, keys, query, side, diagram.ends(side).keys(), result)
-  }
-
-  claim before went_in_a_circle() { not is_lawful(diagram, relation_of) }
-
-  sweep(diagram, side, diagram.ends(side).keys(), none, relation_of)
-}
-
-// How a node on one side of the query relates to it.
-table relation_on(side: Direction) -> Relation {
-  :up   => :above
-  :down => :below
-}
-
-// The nodes that passed, and have no other that passed between them and the query.
-fn Sweep.closest(self, diagram: Diagram, side: Direction) -> List<Size> {
-  claim every keys: List<Point> {
-    every query: Point {
-      if diagram.draws(keys) and @is_exact(diagram, keys, query, side, none) {
-        are_closest(keys, query, side, result)
-      }
-    }
-  } by {
-    closest_of_sweep(diagram, keys, query, side, self, result)
-  }
-
-  match @ending {
-    :equal(node) | :crossed(node) => copy diagram.neighbors(node, side)
-    :exhausted => {
-      var farther = Set<Size>()
-      for at, node in @passed {
-        invariant every other: Size {
-          farther.has(other) == is_behind_any(diagram, side, @passed[..at], other)
-        }
-
-        farther.extend(diagram.neighbors(node, side))
-      }
-
-      @passed.filter(node => not farther.has(node))
-    }
-  }
-}
-
-// After a sweep from one side has found `near`, this finds the closest nodes on the other side.
-fn closest_opposite(
-  diagram: Diagram,
-  side: Direction,
-  first: Sweep,
-  near: [Size],
-  relation_of: fn(Size) -> Relation,
-) -> List<Size> {
-  claim every keys: List<Point> {
-    every query: Point {
-      if is_truthful(relation_of, keys, query)
-          and first.agrees_with(relation_of, side)
-          and is_halfway(diagram, keys, query, side, first, near) {
-        are_closest(keys, query, side.opposite(), result)
-      }
-    }
-  }
-
-  claim before contradiction() { not can_go_on(diagram, side, first, near, relation_of) }
-  claim before went_in_a_circle() { not can_go_on(diagram, side, first, near, relation_of) }
-
-  second = sweep_opposite(diagram, side, first, near, relation_of)
-
-  // The first sweep would have met such a node, if the comparison's answers agreed.
-  if second.ending is not :exhausted { contradiction() }
-  second.closest(diagram, side.opposite())
-}
-
-// The sweep from that other side, which only asks what the first one left open.
-fn sweep_opposite(
-  diagram: Diagram,
-  side: Direction,
-  first: Sweep,
-  near: [Size],
-  relation_of: fn(Size) -> Relation,
-) -> Sweep {
-  claim every keys: List<Point> {
-    every query: Point {
-      if is_truthful(relation_of, keys, query)
-          and first.agrees_with(relation_of, side)
-          and is_halfway(diagram, keys, query, side, first, near) {
-        result.ending is :exhausted
-          and result.is_exact(diagram, keys, query, side.opposite(), none)
-          and is_in_order(keys, side, result.passed)
-      }
-    }
-  }
-
-  claim before went_in_a_circle() { not can_go_on(diagram, side, first, near, relation_of) }
-
-  far_side = side.opposite()
-  var known_far = Set<Size>()
-  if first.ending is :crossed(node) {
-    known_far = diagram.beyond([node], far_side)
-    known_far.add(node)
-  }
-
-  // A node on the far side of the query is on that side of every near node too.
-  candidates = beyond_all(diagram, near, far_side)
-  region: read Set<Size>? = if near.is_empty() { none } else { candidates }
-  starts = if near.is_empty() {
-    diagram.ends(far_side).keys()
-  } else {
-    candidates.keys().filter(node => diagram.neighbors(node, far_side).is_empty())
-  }
-
-  spec far_starts = starts
-  prove every keys: List<Point> {
-    every query: Point {
-      if is_halfway(diagram, keys, query, side, first, near) {
-        is_ready_for_far_side(diagram, keys, query, far_side, known_far, region, starts)
-      }
-    }
-  } by {
-    far_side_is_narrowed(
-      diagram, keys, query, side, first, near, known_far, candidates, region, starts,
-    )
-  }
-
-  known_incomparable = Set.of(first.incomparable)
-  second = sweep(diagram, far_side, starts, region, node => {
-    if known_far.has(node) { return relation_on(far_side) }
-    if known_incomparable.has(node) { :incomparable } else { relation_of(node) }
-  })
-
-  prove every keys: List<Point> {
-    every query: Point {
-      if is_truthful(relation_of, keys, query)
-          and first.agrees_with(relation_of, side)
-          and is_halfway(diagram, keys, query, side, first, near) {
-        second.ending is :exhausted
-          and second.is_exact(diagram, keys, query, far_side, none)
-          and is_in_order(keys, side, second.passed)
-      }
-    }
-  } by {
-    prove second.is_sound(keys, query, far_side)
-    far_sweep_is_exact(diagram, keys, query, far_side, known_far, region, far_starts, second)
-  }
-
-  second
-}
-
-// The nodes that are beyond every one of the starts, or none of them if there are no starts.
-fn beyond_all(diagram: Diagram, starts: [Size], direction: Direction) -> Set<Size> {
-  claim every keys: List<Point> {
-    if diagram.draws(keys) and not starts.is_empty() {
-      are_past_all(keys, starts, direction, result)
-    }
-  }
-
-  first = starts.first() else return Set()
-  var common = diagram.beyond([first], direction)
-  for at, start in starts[1..] {
-    invariant every keys: List<Point> {
-      if diagram.draws(keys) { are_past_all(keys, starts[..at + 1], direction, common) }
-    }
-
-    if common.is_empty() { break }
-    common.retain_all(diagram.beyond([start], direction))
-  }
-
-  common
-}
-
 fn contradiction() -> never { panic("the map's comparison isn't a partial order") }
 
 // Only a bug could lead here. Testing for it means that a search ends whatever it's given.
@@ -792,19 +280,5 @@ pub spec fn is_within(
 pub spec fn is_in_order(keys: [Point], side: Direction, nodes: [Size]) -> Bool {
   every later in 0..nodes.size {
     every earlier in 0..later { not is_past(keys, nodes[later], side, nodes[earlier]) }
-  }
-}
-
-// Whether these are all of the keys between two queries, once each and lowest first, and no others.
-pub spec fn are_between(
-  keys: [Point],
-  low: Point,
-  high: Point,
-  bounds: Bounds,
-  nodes: [Size],
-) -> Bool {
-  has_no_repeats(nodes) and is_in_order(keys, :up, nodes) and every node: Size {
-    nodes.has(node)
-      == (is_within(keys, low, :up, bounds, node) and is_within(keys, high, :down, bounds, node))
   }
 }

@@ -1,148 +1,6 @@
-// The lemmas behind the searches' claims.
+// The lemmas behind the claims in sweeps.stet.
 
 part of search
-
-// Finding an equal node
-
-// Whether the query is at this node, or further on from it.
-spec fn leads_to(keys: [Point], query: Point, side: Direction, node: Size) -> Bool {
-  is_equal(keys, query, node) or is_on_side(keys, query, side, node)
-}
-
-spec fn are_dead_ends(keys: [Point], query: Point, side: Direction, nodes: Set<Size>) -> Bool {
-  every node: Size {
-    if nodes.has(node) { not leads_to(keys, query, side, node) }
-  }
-}
-
-// The choices are incomparable, and if any node is equal to the query, one of them leads to it.
-spec fn are_on_course(keys: [Point], query: Point, side: Direction, choices: [Size]) -> Bool {
-  (every choice in choices {
-    choice < keys.size and every other in choices { not is_past(keys, choice, side, other) }
-  })
-    and every node: Size {
-      if is_equal(keys, query, node) {
-        any choice in choices { leads_to(keys, query, side, choice) }
-      }
-    }
-}
-
-proof fn end_is_past(diagram: Diagram, keys: [Point], side: Direction, node: Size) {
-  require diagram.draws(keys), node < keys.size
-  decreases room_past(keys, node, side)
-  claim any end: Size {
-    diagram.ends(side).has(end) and (end == node or is_past(keys, node, side, end))
-  }
-
-  prove every next: Size {
-    if diagram.leads(node, side, next) {
-      any end: Size {
-        diagram.ends(side).has(end) and is_past(keys, node, side, end)
-      }
-    }
-  } by {
-    end_is_past(diagram, keys, side, next)
-  }
-}
-
-proof fn nothing_is_past_an_end(diagram: Diagram, keys: [Point], side: Direction, end: Size) {
-  require diagram.draws(keys), diagram.ends(side).has(end)
-  claim end < keys.size and every other: Size { not is_past(keys, end, side, other) }
-
-  prove every other: Size {
-    if is_past(keys, end, side, other) { false }
-  } by {
-    first_step(diagram, keys, end, side, other)
-  }
-}
-
-pub proof fn ends_are_exact(diagram: Diagram, side: Direction, ends: [Size]) {
-  require has_no_repeats(ends)
-  require every node: Size { ends.has(node) == diagram.ends(side).has(node) }
-  claim every keys: List<Point> {
-    if diagram.draws(keys) { are_ends(keys, side, ends) }
-  } by {
-    prove every end: Size {
-      if ends.has(end) {
-        end < keys.size and every other: Size { not is_past(keys, end, side, other) }
-      }
-    } by {
-      nothing_is_past_an_end(diagram, keys, side, end)
-    }
-  }
-}
-
-proof fn ends_cover_all(diagram: Diagram, side: Direction, ends: [Size]) {
-  require every node: Size { ends.has(node) == diagram.ends(side).has(node) }
-  claim every keys: List<Point> {
-    every query: Point {
-      if diagram.draws(keys) { are_on_course(keys, query, side, ends) }
-    }
-  } by {
-    prove every end in ends {
-      end < keys.size and every other: Size { not is_past(keys, end, side, other) }
-    } by {
-      nothing_is_past_an_end(diagram, keys, side, end)
-    }
-
-    prove every node: Size {
-      if is_equal(keys, query, node) {
-        any end in ends { leads_to(keys, query, side, end) }
-      }
-    } by {
-      end_is_past(diagram, keys, side, node)
-    }
-  }
-}
-
-proof fn neighbors_cover_rest(diagram: Diagram, side: Direction, node: Size, neighbors: [Size]) {
-  require every next: Size {
-    neighbors.has(next) == diagram.leads(node, side.opposite(), next)
-  }
-
-  claim every keys: List<Point> {
-    every query: Point {
-      if diagram.draws(keys) and is_on_side(keys, query, side, node) {
-        are_on_course(keys, query, side, neighbors)
-      }
-    }
-  } by {
-    prove every next in neighbors { diagram.leads(node, side.opposite(), next) }
-    prove every goal: Size {
-      if is_equal(keys, query, goal) {
-        any next in neighbors { leads_to(keys, query, side, next) }
-      }
-    } by {
-      first_step(diagram, keys, node, side.opposite(), goal)
-    }
-  }
-}
-
-// The path has no node twice, and the choices are further on than all of it. So it can't get longer
-// than the diagram.
-spec fn is_path_to(keys: [Point], side: Direction, path: [Size], choices: [Size]) -> Bool {
-  has_no_repeats(path)
-    and path.size <= keys.size
-    and (every node in path { node < keys.size })
-    and every choice in choices {
-      choice < keys.size and every node in path { is_past(keys, choice, side, node) }
-    }
-}
-
-proof fn path_grows(diagram: Diagram, side: Direction, path: [Size], choices: [Size], node: Size) {
-  require choices.has(node)
-
-  spec ahead = diagram.next_to(node, side.opposite())
-
-  claim every keys: List<Point> {
-    if diagram.draws(keys) and is_path_to(keys, side, path, choices) {
-      is_path_to(keys, side, path + [node], ahead)
-    }
-  } by {
-    pigeonhole_in_range(path + [node], each => each, 0, keys.size)
-    prove every next in ahead { diagram.leads(node, side.opposite(), next) }
-  }
-}
 
 // Sweeping, in terms of the links alone
 
@@ -863,186 +721,4 @@ pub proof fn closest_become_neighbors(keys: [Point], query: Point, gap: Gap) {
     are_closest(keys, query, :down, gap.below),
     keys.size < 1 << 48
   claim are_neighbors(keys + [query], Size(keys.size), gap.above, gap.below)
-}
-
-// Searching between two queries
-
-spec fn is_round_trip(
-  diagram: Diagram,
-  keys: [Point],
-  side: Direction,
-  far: Point,
-  near: Point,
-) -> Bool {
-  diagram.draws(keys)
-    and all_differ(keys)
-    and if side is :up { is_below(far, near) } else { is_below(near, far) }
-}
-
-spec fn are_on_the_way(
-  keys: [Point],
-  side: Direction,
-  far: Point,
-  near: Point,
-  bounds: Bounds,
-  nodes: [Size],
-) -> Bool {
-  has_no_repeats(nodes) and is_in_order(keys, side, nodes) and every node: Size {
-    nodes.has(node)
-      == (is_within(keys, far, side, bounds, node)
-        and is_within(keys, near, side.opposite(), bounds, node))
-  }
-}
-
-// Whether these are all of the keys on one side of the query, once each and farthest first.
-spec fn are_all_within(
-  keys: [Point],
-  query: Point,
-  side: Direction,
-  bounds: Bounds,
-  nodes: [Size],
-) -> Bool {
-  has_no_repeats(nodes) and is_in_order(keys, side.opposite(), nodes) and every node: Size {
-    nodes.has(node) == is_within(keys, query, side, bounds, node)
-  }
-}
-
-proof fn reversing_turns_order(side: Direction, nodes: [Size], reversed: [Size]) {
-  require reversed.size == nodes.size,
-    every i in 0..nodes.size { reversed[i] == nodes[nodes.size - 1 - i] }
-  claim has_no_repeats(reversed) == has_no_repeats(nodes)
-  claim every node: Size { reversed.has(node) == nodes.has(node) }
-  claim every keys: List<Point> {
-    if is_in_order(keys, side, nodes) { is_in_order(keys, side.opposite(), reversed) }
-  }
-}
-
-proof fn equal_node_comes_last(
-  diagram: Diagram,
-  start: Direction,
-  first: Sweep,
-  side: Direction,
-  nodes: [Size],
-) {
-  spec all = nodes + first.equal_nodes()
-
-  claim every keys: List<Point> {
-    every query: Point {
-      if diagram.draws(keys)
-          and all_differ(keys)
-          and first.is_exact(diagram, keys, query, start, none)
-          and are_all_within(keys, query, side, :exclusive, nodes) {
-        are_all_within(keys, query, side, :inclusive, all)
-      }
-    }
-  }
-}
-
-proof fn all_are_past_a_sole_end(diagram: Diagram, side: Direction, end: Size) {
-  require every node: Size { diagram.ends(side).has(node) == (node == end) }
-  claim every keys: List<Point> {
-    every node: Size {
-      if diagram.draws(keys) and node < keys.size { node == end or is_past(keys, node, side, end) }
-    }
-  } by {
-    end_is_past(diagram, keys, side, node)
-  }
-}
-
-proof fn closest_are_cleared(
-  diagram: Diagram,
-  keys: [Point],
-  query: Point,
-  side: Direction,
-  region: Set<Size>,
-  node: Size,
-) {
-  require diagram.draws(keys),
-    every each: Size { region.has(each) == is_on_side(keys, query, side, each) }
-  claim is_closest(keys, query, side, node)
-    == is_cleared(diagram, side.opposite(), region, [], node)
-
-  prove every other: Size {
-    if is_on_side(keys, query, side, other) and is_past(keys, other, side, node) {
-      not is_cleared(diagram, side.opposite(), region, [], node)
-    }
-  } by {
-    first_step(diagram, keys, node, side.opposite(), other)
-  }
-}
-
-proof fn can_sweep_back(
-  diagram: Diagram,
-  keys: [Point],
-  far: Point,
-  side: Direction,
-  region: Set<Size>,
-  starts: [Size],
-) {
-  require diagram.draws(keys), are_closest(keys, far, side, starts)
-  require every node: Size { region.has(node) == is_on_side(keys, far, side, node) }
-  claim can_sweep(diagram, side.opposite(), starts, region)
-}
-
-proof fn way_back_is_exact(
-  diagram: Diagram,
-  keys: [Point],
-  side: Direction,
-  far: Point,
-  near: Point,
-  there: Sweep,
-  region: Set<Size>,
-  starts: [Size],
-  back: Sweep,
-) {
-  spec far_side = side.opposite()
-
-  require diagram.draws(keys),
-    there.is_exact(diagram, keys, far, side, none),
-    are_closest(keys, far, side, starts)
-  require every node: Size { region.has(node) == there.passed.has(node) }
-  require back.is_sound(keys, near, far_side)
-  require if can_sweep(diagram, far_side, starts, region) {
-    back.has_covered(diagram, far_side, starts, region)
-      and follows_links(diagram, far_side, back.passed)
-  }
-
-  claim back.is_exact(diagram, keys, near, far_side, region)
-  claim is_in_order(keys, side, back.passed)
-
-  prove every node: Size {
-    starts.has(node) == is_cleared(diagram, far_side, region, [], node)
-  } by {
-    closest_are_cleared(diagram, keys, far, side, region, node)
-  }
-
-  sweep_is_exact(diagram, keys, near, far_side, starts, region, back)
-  passed_is_in_order(diagram, keys, far_side, region, back.passed)
-}
-
-proof fn trip_is_exact(
-  diagram: Diagram,
-  keys: [Point],
-  side: Direction,
-  far: Point,
-  near: Point,
-  there: Sweep,
-  region: Set<Size>,
-  back: Sweep,
-  bounds: Bounds,
-  nodes: [Size],
-) {
-  require is_round_trip(diagram, keys, side, far, near),
-    there.is_exact(diagram, keys, far, side, none)
-  require every node: Size { region.has(node) == there.passed.has(node) }
-  require back.is_exact(diagram, keys, near, side.opposite(), region),
-    is_in_order(keys, side, back.passed)
-  require nodes
-    == if bounds is :inclusive {
-      there.equal_nodes() + back.passed + back.equal_nodes()
-    } else {
-      back.passed
-    }
-
-  claim are_on_the_way(keys, side, far, near, bounds, nodes)
 }

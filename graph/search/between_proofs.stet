@@ -1,0 +1,143 @@
+// The lemmas behind the claims in between.stet.
+
+part of search
+
+proof fn reversing_turns_order(side: Direction, nodes: [Size], reversed: [Size]) {
+  require reversed.size == nodes.size,
+    every i in 0..nodes.size { reversed[i] == nodes[nodes.size - 1 - i] }
+  claim has_no_repeats(reversed) == has_no_repeats(nodes)
+  claim every node: Size { reversed.has(node) == nodes.has(node) }
+  claim every keys: List<Point> {
+    if is_in_order(keys, side, nodes) { is_in_order(keys, side.opposite(), reversed) }
+  }
+}
+
+proof fn equal_node_comes_last(
+  diagram: Diagram,
+  start: Direction,
+  first: Sweep,
+  side: Direction,
+  nodes: [Size],
+) {
+  spec all = nodes + first.equal_nodes()
+
+  claim every keys: List<Point> {
+    every query: Point {
+      if diagram.draws(keys)
+          and all_differ(keys)
+          and first.is_exact(diagram, keys, query, start, none)
+          and are_all_within(keys, query, side, :exclusive, nodes) {
+        are_all_within(keys, query, side, :inclusive, all)
+      }
+    }
+  }
+}
+
+proof fn all_are_past_a_sole_end(diagram: Diagram, side: Direction, end: Size) {
+  require every node: Size { diagram.ends(side).has(node) == (node == end) }
+  claim every keys: List<Point> {
+    every node: Size {
+      if diagram.draws(keys) and node < keys.size { node == end or is_past(keys, node, side, end) }
+    }
+  } by {
+    end_is_past(diagram, keys, side, node)
+  }
+}
+
+proof fn closest_are_cleared(
+  diagram: Diagram,
+  keys: [Point],
+  query: Point,
+  side: Direction,
+  region: Set<Size>,
+  node: Size,
+) {
+  require diagram.draws(keys),
+    every each: Size { region.has(each) == is_on_side(keys, query, side, each) }
+  claim is_closest(keys, query, side, node)
+    == is_cleared(diagram, side.opposite(), region, [], node)
+
+  prove every other: Size {
+    if is_on_side(keys, query, side, other) and is_past(keys, other, side, node) {
+      not is_cleared(diagram, side.opposite(), region, [], node)
+    }
+  } by {
+    first_step(diagram, keys, node, side.opposite(), other)
+  }
+}
+
+proof fn can_sweep_back(
+  diagram: Diagram,
+  keys: [Point],
+  far: Point,
+  side: Direction,
+  region: Set<Size>,
+  starts: [Size],
+) {
+  require diagram.draws(keys), are_closest(keys, far, side, starts)
+  require every node: Size { region.has(node) == is_on_side(keys, far, side, node) }
+  claim can_sweep(diagram, side.opposite(), starts, region)
+}
+
+proof fn way_back_is_exact(
+  diagram: Diagram,
+  keys: [Point],
+  side: Direction,
+  far: Point,
+  near: Point,
+  there: Sweep,
+  region: Set<Size>,
+  starts: [Size],
+  back: Sweep,
+) {
+  spec far_side = side.opposite()
+
+  require diagram.draws(keys),
+    there.is_exact(diagram, keys, far, side, none),
+    are_closest(keys, far, side, starts)
+  require every node: Size { region.has(node) == there.passed.has(node) }
+  require back.is_sound(keys, near, far_side)
+  require if can_sweep(diagram, far_side, starts, region) {
+    back.has_covered(diagram, far_side, starts, region)
+      and follows_links(diagram, far_side, back.passed)
+  }
+
+  claim back.is_exact(diagram, keys, near, far_side, region)
+  claim is_in_order(keys, side, back.passed)
+
+  prove every node: Size {
+    starts.has(node) == is_cleared(diagram, far_side, region, [], node)
+  } by {
+    closest_are_cleared(diagram, keys, far, side, region, node)
+  }
+
+  sweep_is_exact(diagram, keys, near, far_side, starts, region, back)
+  passed_is_in_order(diagram, keys, far_side, region, back.passed)
+}
+
+proof fn trip_is_exact(
+  diagram: Diagram,
+  keys: [Point],
+  side: Direction,
+  far: Point,
+  near: Point,
+  there: Sweep,
+  region: Set<Size>,
+  back: Sweep,
+  bounds: Bounds,
+  nodes: [Size],
+) {
+  require is_round_trip(diagram, keys, side, far, near),
+    there.is_exact(diagram, keys, far, side, none)
+  require every node: Size { region.has(node) == there.passed.has(node) }
+  require back.is_exact(diagram, keys, near, side.opposite(), region),
+    is_in_order(keys, side, back.passed)
+  require nodes
+    == if bounds is :inclusive {
+      there.equal_nodes() + back.passed + back.equal_nodes()
+    } else {
+      back.passed
+    }
+
+  claim are_on_the_way(keys, side, far, near, bounds, nodes)
+}
