@@ -159,9 +159,7 @@ pub fn closest(
   claim before contradiction() { not is_lawful(diagram, relation_of) }
   claim before went_in_a_circle() { not is_lawful(diagram, relation_of) }
 
-  // One sweep is enough if it starts on the side that's asked for. `locate` may take two, so it's
-  // only worth it if the other side is much narrower.
-  if not diagram.is_much_wider(side) {
+  if diagram.start_for(side) == side {
     found = sweep_from_end(diagram, side, relation_of)
     if found.ending is :equal(node) and bounds is :inclusive { return [node] }
     return found.closest(diagram, side)

@@ -145,8 +145,8 @@ fn there_and_back(
   nodes
 }
 
-// The nodes on one side of the query, farthest first. It starts where `closest` would, but doesn't
-// look for a contradiction.
+// The nodes on one side of the query, farthest first. Unlike `closest`, it doesn't look for a
+// contradiction.
 fn all_on_side(
   diagram: Diagram,
   side: Direction,
@@ -163,7 +163,7 @@ fn all_on_side(
 
   claim before went_in_a_circle() { not is_lawful(diagram, relation_of) }
 
-  start = if diagram.is_much_wider(side) { side.opposite() } else { side }
+  start = diagram.start_for(side)
   first = sweep_from_end(diagram, start, relation_of)
   nodes = if start == side {
     first.passed
@@ -200,9 +200,7 @@ fn all_opposite(
       if diagram.draws(keys) { includes_all_past(keys, far_side, region.keys()) }
     }
 
-    nodes = nearest_first(diagram, far_side, region)
-    proof reversing_turns_order(far_side, nodes, nodes.reversed())
-    return nodes.reversed()
+    return farthest_first(diagram, far_side, region)
   }
 
   sweep_opposite(diagram, side, first, first.closest(diagram, side), relation_of).passed

@@ -2,16 +2,6 @@
 
 part of search
 
-proof fn reversing_turns_order(side: Direction, nodes: [Size], reversed: [Size]) {
-  require reversed.size == nodes.size,
-    every i in 0..nodes.size { reversed[i] == nodes[nodes.size - 1 - i] }
-  claim has_no_repeats(reversed) == has_no_repeats(nodes)
-  claim every node: Size { reversed.has(node) == nodes.has(node) }
-  claim every keys: List<Point> {
-    if is_in_order(keys, side, nodes) { is_in_order(keys, side.opposite(), reversed) }
-  }
-}
-
 proof fn equal_node_comes_last(
   diagram: Diagram,
   start: Direction,

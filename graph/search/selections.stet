@@ -22,29 +22,28 @@ pub fn at_or_beyond(diagram: Diagram, starts: [Size], side: Direction) -> Set<Si
   nodes
 }
 
-// Puts each node before any that are on that side of it. The region has to have all of those.
-pub fn nearest_first(diagram: Diagram, side: Direction, region: Set<Size>) -> List<Size> {
-  claim every keys: List<Point> {
-    if diagram.draws(keys) and includes_all_past(keys, side, region.keys()) {
-      has_no_repeats(result)
-        and is_in_order(keys, side, result)
-        and every node: Size { result.has(node) == region.has(node) }
-    }
-  }
-
+// Puts each node after any that are on that side of it. The region has to have all of those.
+fn farthest_first(diagram: Diagram, side: Direction, region: Set<Size>) -> List<Size> {
+  claim lists_region(diagram, side, region, side.opposite(), result)
   claim before went_in_a_circle() {
     not any keys: List<Point> {
       diagram.draws(keys) and includes_all_past(keys, side, region.keys())
     }
   }
 
-  // From the near side, a sweep would count a catch-all node's links to the rest of the diagram.
+  // From the other side, a sweep would count a catch-all node's links to the rest of the diagram.
   ends = region.keys().filter(node => diagram.neighbors(node, side).is_empty())
   spec starts = ends
   proof can_sweep_region(diagram, side, region, starts)
   found = sweep(diagram, side, ends, region, _ => relation_on(side))
   proof whole_region_passes(diagram, side, region, starts, found)
-  found.passed.reversed()
+  found.passed
+}
+
+pub fn nearest_first(diagram: Diagram, side: Direction, region: Set<Size>) -> List<Size> {
+  claim lists_region(diagram, side, region, side, result)
+
+  farthest_first(diagram, side, region).reversed()
 }
 
 // Those of the nodes that aren't on that side of another.
@@ -62,6 +61,24 @@ pub fn nearest(diagram: Diagram, side: Direction, nodes: [Size]) -> List<Size> {
 }
 
 // The claims are written in terms of these definitions, which are never compiled.
+
+// If the region has all that's on one side of its nodes, then these are its nodes, once each and in
+// an order that goes in `direction`.
+pub spec fn lists_region(
+  diagram: Diagram,
+  side: Direction,
+  region: Set<Size>,
+  direction: Direction,
+  nodes: [Size],
+) -> Bool {
+  every keys: List<Point> {
+    if diagram.draws(keys) and includes_all_past(keys, side, region.keys()) {
+      has_no_repeats(nodes)
+        and is_in_order(keys, direction, nodes)
+        and every node: Size { nodes.has(node) == region.has(node) }
+    }
+  }
+}
 
 pub spec fn is_selected(keys: [Point], queries: [Point], rule: Rule, node: Size) -> Bool {
   node < keys.size and match rule.quantifier {
