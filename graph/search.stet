@@ -34,11 +34,11 @@ pub fn locate(diagram: Diagram, relation_of: fn(Size) -> Relation) -> Place {
   first = sweep_from_end(diagram, side, relation_of)
   if first.ending is :equal(node) { return :at(node) }
 
-  near = first.closest(diagram, side)
-  far = closest_opposite(diagram, side, first, near, relation_of)
+  first_closest = first.closest(diagram, side)
+  second_closest = closest_opposite(diagram, side, first, first_closest, relation_of)
   match side {
-    :up => :gap(Gap { above: near, below: far })
-    :down => :gap(Gap { above: far, below: near })
+    :up => :gap(Gap { above: first_closest, below: second_closest })
+    :down => :gap(Gap { above: second_closest, below: first_closest })
   }
 }
 

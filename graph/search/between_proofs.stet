@@ -24,10 +24,11 @@ proof fn equal_node_comes_last(
 }
 
 proof fn all_are_past_a_sole_end(diagram: Diagram, side: Direction, end: Size) {
-  require every node: Size { diagram.ends(side).has(node) == (node == end) }
   claim every keys: List<Point> {
     every node: Size {
-      if diagram.draws(keys) and node < keys.size { node == end or is_past(keys, node, side, end) }
+      if diagram.draws(keys) and is_sole_end(diagram, side, end) and node < keys.size {
+        node == end or is_past(keys, node, side, end)
+      }
     }
   } by {
     end_is_past(diagram, keys, side, node)
@@ -59,13 +60,13 @@ proof fn closest_are_cleared(
 proof fn can_sweep_back(
   diagram: Diagram,
   keys: [Point],
-  far: Point,
+  deep: Point,
   side: Direction,
   region: Set<Size>,
   starts: [Size],
 ) {
-  require diagram.draws(keys), are_closest(keys, far, side, starts)
-  require every node: Size { region.has(node) == is_on_side(keys, far, side, node) }
+  require diagram.draws(keys), are_closest(keys, deep, side, starts)
+  require every node: Size { region.has(node) == is_on_side(keys, deep, side, node) }
   claim can_sweep(diagram, side.opposite(), starts, region)
 }
 
@@ -73,54 +74,54 @@ proof fn way_back_is_exact(
   diagram: Diagram,
   keys: [Point],
   side: Direction,
-  far: Point,
-  near: Point,
+  deep: Point,
+  shallow: Point,
   there: Sweep,
   region: Set<Size>,
   starts: [Size],
   back: Sweep,
 ) {
-  spec far_side = side.opposite()
+  spec other_side = side.opposite()
 
   require diagram.draws(keys),
-    there.is_exact(diagram, keys, far, side, none),
-    are_closest(keys, far, side, starts)
+    there.is_exact(diagram, keys, deep, side, none),
+    are_closest(keys, deep, side, starts)
   require every node: Size { region.has(node) == there.passed.has(node) }
-  require back.is_sound(keys, near, far_side)
-  require if can_sweep(diagram, far_side, starts, region) {
-    back.has_covered(diagram, far_side, starts, region)
-      and follows_links(diagram, far_side, back.passed)
+  require back.is_sound(keys, shallow, other_side)
+  require if can_sweep(diagram, other_side, starts, region) {
+    back.has_covered(diagram, other_side, starts, region)
+      and follows_links(diagram, other_side, back.passed)
   }
 
-  claim back.is_exact(diagram, keys, near, far_side, region)
+  claim back.is_exact(diagram, keys, shallow, other_side, region)
   claim is_in_order(keys, side, back.passed)
 
   prove every node: Size {
-    starts.has(node) == is_cleared(diagram, far_side, region, [], node)
+    starts.has(node) == is_cleared(diagram, other_side, region, [], node)
   } by {
-    closest_are_cleared(diagram, keys, far, side, region, node)
+    closest_are_cleared(diagram, keys, deep, side, region, node)
   }
 
-  sweep_is_exact(diagram, keys, near, far_side, starts, region, back)
-  passed_is_in_order(diagram, keys, far_side, region, back.passed)
+  sweep_is_exact(diagram, keys, shallow, other_side, starts, region, back)
+  passed_is_in_order(diagram, keys, other_side, region, back.passed)
 }
 
 proof fn trip_is_exact(
   diagram: Diagram,
   keys: [Point],
   side: Direction,
-  far: Point,
-  near: Point,
+  deep: Point,
+  shallow: Point,
   there: Sweep,
   region: Set<Size>,
   back: Sweep,
   bounds: Bounds,
   nodes: [Size],
 ) {
-  require is_round_trip(diagram, keys, side, far, near),
-    there.is_exact(diagram, keys, far, side, none)
+  require is_interval(diagram, keys, side, deep, shallow),
+    there.is_exact(diagram, keys, deep, side, none)
   require every node: Size { region.has(node) == there.passed.has(node) }
-  require back.is_exact(diagram, keys, near, side.opposite(), region),
+  require back.is_exact(diagram, keys, shallow, side.opposite(), region),
     is_in_order(keys, side, back.passed)
   require nodes
     == if bounds is :inclusive {
@@ -129,5 +130,5 @@ proof fn trip_is_exact(
       back.passed
     }
 
-  claim are_on_the_way(keys, side, far, near, bounds, nodes)
+  claim fill_interval(keys, side, deep, shallow, bounds, nodes)
 }

@@ -565,7 +565,7 @@ proof fn closest_of_sweep(
   }
 }
 
-// Searching the far side
+// The second sweep, from the other side
 
 spec fn are_past_all(
   keys: [Point],
@@ -585,133 +585,138 @@ spec fn is_halfway(
   query: Point,
   side: Direction,
   first: Sweep,
-  near: [Size],
+  first_closest: [Size],
 ) -> Bool {
   diagram.draws(keys)
     and first.is_exact(diagram, keys, query, side, none)
     and first.ending is not :equal(_)
-    and are_closest(keys, query, side, near)
+    and are_closest(keys, query, side, first_closest)
 }
 
 spec fn can_go_on(
   diagram: Diagram,
   side: Direction,
   first: Sweep,
-  near: [Size],
+  first_closest: [Size],
   relation_of: fn(Size) -> Relation,
 ) -> Bool {
   first.agrees_with(relation_of, side) and any keys: List<Point> {
     any query: Point {
-      is_truthful(relation_of, keys, query) and is_halfway(diagram, keys, query, side, first, near)
+      is_truthful(relation_of, keys, query)
+        and is_halfway(diagram, keys, query, side, first, first_closest)
     }
   }
 }
 
 // What the second sweep takes for granted is true.
-spec fn is_ready_for_far_side(
+spec fn is_ready_for_second_sweep(
   diagram: Diagram,
   keys: [Point],
   query: Point,
-  far_side: Direction,
-  known_far: Set<Size>,
+  other_side: Direction,
+  known_opposite: Set<Size>,
   region: read Set<Size>?,
   starts: [Size],
 ) -> Bool {
   is_match(keys, query, none)
-    and can_sweep(diagram, far_side, starts, region)
+    and can_sweep(diagram, other_side, starts, region)
     and (every node: Size {
       every other: Size {
-        if is_inside(diagram, region, node) and is_past(keys, node, far_side, other) {
+        if is_inside(diagram, region, node) and is_past(keys, node, other_side, other) {
           is_inside(diagram, region, other)
         }
       }
     })
     and (every node: Size {
-      not (is_inside(diagram, region, node) and is_closest(keys, query, far_side.opposite(), node))
+      not (is_inside(diagram, region, node)
+        and is_closest(keys, query, other_side.opposite(), node))
     })
-    and has_every_start(diagram, keys, query, far_side, starts, region)
+    and has_every_start(diagram, keys, query, other_side, starts, region)
     and (every node: Size {
-      if known_far.has(node) { is_on_side(keys, query, far_side, node) }
+      if known_opposite.has(node) { is_on_side(keys, query, other_side, node) }
     })
     and every node: Size {
-      if is_on_side(keys, query, far_side, node) { is_inside(diagram, region, node) }
+      if is_on_side(keys, query, other_side, node) { is_inside(diagram, region, node) }
     }
 }
 
-proof fn far_side_is_narrowed(
+proof fn second_sweep_is_narrowed(
   diagram: Diagram,
   keys: [Point],
   query: Point,
   side: Direction,
   first: Sweep,
-  near: [Size],
-  known_far: Set<Size>,
+  first_closest: [Size],
+  known_opposite: Set<Size>,
   candidates: Set<Size>,
   region: read Set<Size>?,
   starts: [Size],
 ) {
-  spec far_side = side.opposite()
+  spec other_side = side.opposite()
 
-  require is_halfway(diagram, keys, query, side, first, near), has_no_repeats(starts)
+  require is_halfway(diagram, keys, query, side, first, first_closest), has_no_repeats(starts)
   require every node: Size {
-    if known_far.has(node) {
-      first.ending is :crossed(last) and (node == last or is_past(keys, last, far_side, node))
+    if known_opposite.has(node) {
+      first.ending is :crossed(last) and (node == last or is_past(keys, last, other_side, node))
     }
   }
 
-  require near.is_empty() or are_past_all(keys, near, far_side, candidates)
+  require first_closest.is_empty() or are_past_all(keys, first_closest, other_side, candidates)
   require if region is some(inside) {
-    not near.is_empty() and identical(inside, candidates)
+    not first_closest.is_empty() and identical(inside, candidates)
   } else {
-    near.is_empty()
+    first_closest.is_empty()
   }
 
   require every node: Size {
     starts.has(node)
-      == if near.is_empty() {
-        diagram.ends(far_side).has(node)
+      == if first_closest.is_empty() {
+        diagram.ends(other_side).has(node)
       } else {
-        candidates.has(node) and diagram.next_to(node, far_side).is_empty()
+        candidates.has(node) and diagram.next_to(node, other_side).is_empty()
       }
   }
 
-  claim is_ready_for_far_side(diagram, keys, query, far_side, known_far, region, starts)
+  claim is_ready_for_second_sweep(diagram, keys, query, other_side, known_opposite, region, starts)
 
   prove every node: Size {
-    if is_on_side(keys, query, far_side, node) { near.is_empty() or candidates.has(node) }
+    if is_on_side(keys, query, other_side, node) {
+      first_closest.is_empty() or candidates.has(node)
+    }
   }
 
   prove every node: Size {
-    starts.has(node) == is_cleared(diagram, far_side, region, [], node)
+    starts.has(node) == is_cleared(diagram, other_side, region, [], node)
   } by {
-    ends_are_cleared(diagram, keys, far_side, node)
+    ends_are_cleared(diagram, keys, other_side, node)
   }
 }
 
-// The second sweep can't end early, and nothing that it left out was on the far side.
-proof fn far_sweep_is_exact(
+// The second sweep can't end early, and nothing that it left out was on its side.
+proof fn second_sweep_is_exact(
   diagram: Diagram,
   keys: [Point],
   query: Point,
-  far_side: Direction,
-  known_far: Set<Size>,
+  other_side: Direction,
+  known_opposite: Set<Size>,
   region: read Set<Size>?,
   starts: [Size],
   second: Sweep,
 ) {
   require diagram.draws(keys),
-    is_ready_for_far_side(diagram, keys, query, far_side, known_far, region, starts)
-  require second.has_covered(diagram, far_side, starts, region),
-    follows_links(diagram, far_side, second.passed),
-    second.is_sound(keys, query, far_side)
-  claim second.ending is :exhausted and second.is_exact(diagram, keys, query, far_side, none)
-  claim is_in_order(keys, far_side.opposite(), second.passed)
+    is_ready_for_second_sweep(diagram, keys, query, other_side, known_opposite, region, starts)
+  require second.has_covered(diagram, other_side, starts, region),
+    follows_links(diagram, other_side, second.passed),
+    second.is_sound(keys, query, other_side)
+  claim second.ending is :exhausted and second.is_exact(diagram, keys, query, other_side, none)
+  claim is_in_order(keys, other_side.opposite(), second.passed)
 
-  sweep_is_exact(diagram, keys, query, far_side, starts, region, second)
-  passed_is_in_order(diagram, keys, far_side, region, second.passed)
+  sweep_is_exact(diagram, keys, query, other_side, starts, region, second)
+  passed_is_in_order(diagram, keys, other_side, region, second.passed)
   if second.ending is :crossed(node) {
-    // Such a node would be one of the closest on the near side, and none of those is a candidate.
-    prove is_inside(diagram, region, node) and is_closest(keys, query, far_side.opposite(), node)
+    // Such a node would be one of the closest on the first sweep's side, and none of those is a
+    // candidate.
+    prove is_inside(diagram, region, node) and is_closest(keys, query, other_side.opposite(), node)
   }
 }
 

@@ -187,28 +187,33 @@ fn Sweep.closest(self, diagram: Diagram, side: Direction) -> List<Size> {
   }
 }
 
-// After a sweep from one side has found `near`, this finds the closest nodes on the other side.
+// After a sweep has found the closest nodes on one side, this finds those on the other.
 fn closest_opposite(
   diagram: Diagram,
   side: Direction,
   first: Sweep,
-  near: [Size],
+  first_closest: [Size],
   relation_of: fn(Size) -> Relation,
 ) -> List<Size> {
   claim every keys: List<Point> {
     every query: Point {
       if is_truthful(relation_of, keys, query)
           and first.agrees_with(relation_of, side)
-          and is_halfway(diagram, keys, query, side, first, near) {
+          and is_halfway(diagram, keys, query, side, first, first_closest) {
         are_closest(keys, query, side.opposite(), result)
       }
     }
   }
 
-  claim before contradiction() { not can_go_on(diagram, side, first, near, relation_of) }
-  claim before went_in_a_circle() { not can_go_on(diagram, side, first, near, relation_of) }
+  claim before contradiction() {
+    not can_go_on(diagram, side, first, first_closest, relation_of)
+  }
 
-  second = sweep_opposite(diagram, side, first, near, relation_of)
+  claim before went_in_a_circle() {
+    not can_go_on(diagram, side, first, first_closest, relation_of)
+  }
+
+  second = sweep_opposite(diagram, side, first, first_closest, relation_of)
 
   // The first sweep would have met such a node, if the comparison's answers agreed.
   if second.ending is not :exhausted { contradiction() }
@@ -220,14 +225,14 @@ fn sweep_opposite(
   diagram: Diagram,
   side: Direction,
   first: Sweep,
-  near: [Size],
+  first_closest: [Size],
   relation_of: fn(Size) -> Relation,
 ) -> Sweep {
   claim every keys: List<Point> {
     every query: Point {
       if is_truthful(relation_of, keys, query)
           and first.agrees_with(relation_of, side)
-          and is_halfway(diagram, keys, query, side, first, near) {
+          and is_halfway(diagram, keys, query, side, first, first_closest) {
         result.ending is :exhausted
           and result.is_exact(diagram, keys, query, side.opposite(), none)
           and is_in_order(keys, side, result.passed)
@@ -235,40 +240,42 @@ fn sweep_opposite(
     }
   }
 
-  claim before went_in_a_circle() { not can_go_on(diagram, side, first, near, relation_of) }
+  claim before went_in_a_circle() {
+    not can_go_on(diagram, side, first, first_closest, relation_of)
+  }
 
-  far_side = side.opposite()
-  var known_far = Set<Size>()
+  other_side = side.opposite()
+  var known_opposite = Set<Size>()
   if first.ending is :crossed(node) {
-    known_far = diagram.beyond([node], far_side)
-    known_far.add(node)
+    known_opposite = diagram.beyond([node], other_side)
+    known_opposite.add(node)
   }
 
-  // A node on the far side of the query is on that side of every near node too.
-  candidates = beyond_all(diagram, near, far_side)
-  region: read Set<Size>? = if near.is_empty() { none } else { candidates }
-  starts = if near.is_empty() {
-    diagram.ends(far_side).keys()
+  // A node on the other side of the query is on that side of all of `first_closest` too.
+  candidates = beyond_all(diagram, first_closest, other_side)
+  region: read Set<Size>? = if first_closest.is_empty() { none } else { candidates }
+  starts = if first_closest.is_empty() {
+    diagram.ends(other_side).keys()
   } else {
-    candidates.keys().filter(node => diagram.neighbors(node, far_side).is_empty())
+    candidates.keys().filter(node => diagram.neighbors(node, other_side).is_empty())
   }
 
-  spec far_starts = starts
+  spec second_starts = starts
   prove every keys: List<Point> {
     every query: Point {
-      if is_halfway(diagram, keys, query, side, first, near) {
-        is_ready_for_far_side(diagram, keys, query, far_side, known_far, region, starts)
+      if is_halfway(diagram, keys, query, side, first, first_closest) {
+        is_ready_for_second_sweep(diagram, keys, query, other_side, known_opposite, region, starts)
       }
     }
   } by {
-    far_side_is_narrowed(
-      diagram, keys, query, side, first, near, known_far, candidates, region, starts,
+    second_sweep_is_narrowed(
+      diagram, keys, query, side, first, first_closest, known_opposite, candidates, region, starts,
     )
   }
 
   known_incomparable = Set.of(first.incomparable)
-  second = sweep(diagram, far_side, starts, region, node => {
-    if known_far.has(node) { return relation_on(far_side) }
+  second = sweep(diagram, other_side, starts, region, node => {
+    if known_opposite.has(node) { return relation_on(other_side) }
     if known_incomparable.has(node) { :incomparable } else { relation_of(node) }
   })
 
@@ -276,15 +283,17 @@ fn sweep_opposite(
     every query: Point {
       if is_truthful(relation_of, keys, query)
           and first.agrees_with(relation_of, side)
-          and is_halfway(diagram, keys, query, side, first, near) {
+          and is_halfway(diagram, keys, query, side, first, first_closest) {
         second.ending is :exhausted
-          and second.is_exact(diagram, keys, query, far_side, none)
+          and second.is_exact(diagram, keys, query, other_side, none)
           and is_in_order(keys, side, second.passed)
       }
     }
   } by {
-    prove second.is_sound(keys, query, far_side)
-    far_sweep_is_exact(diagram, keys, query, far_side, known_far, region, far_starts, second)
+    prove second.is_sound(keys, query, other_side)
+    second_sweep_is_exact(
+      diagram, keys, query, other_side, known_opposite, region, second_starts, second,
+    )
   }
 
   second
