@@ -5,6 +5,8 @@
 
 pub module
 
+part map/queries, map/selecting, map/take_all, map/definitions
+
 import ./graph/diagram {
   Diagram, Direction, are_neighbors, are_picked, are_rest, has_no_repeats, is_dropping_order,
   next_survivors, survivors, survivors_are_rest, swap_removed,
@@ -65,12 +67,6 @@ pub fn Selection.below_every(keys: [K]) -> Selection<K> {
 pub fn Selection.or_equal(take self) -> Selection<K> {
   Selection { ..self, rule: Rule { ..@rule, bounds: :inclusive } }
 }
-
-fn Selection.of(take keys: List<read K>, side: Direction, quantifier: Quantifier) -> Selection<K> {
-  Selection { keys, rule: Rule { side, quantifier, bounds: :exclusive } }
-}
-
-fn borrowed<K: Owned>(keys: [K]) -> List<read K> { List.filled_by(keys.size, at => keys[at]) }
 
 // Makes an empty map. `compare(a, b)` says how a relates to b, and has to be a partial order:
 // - A key is equal to itself, and equal keys relate to any other key in the same way.
@@ -379,453 +375,4 @@ pub fn PoMap.most_specific(self) -> List<Entry<K, V>> {
   claim @are_ends(result, :down)
 
   @ends(:down)
-}
-
-fn PoMap.find(self, key: K) -> Size? {
-  claim every points: List<Point> {
-    every query: Point {
-      if @is_lawful(points, key, query) { is_match(points, query, result) }
-    }
-  }
-
-  search.find(@diagram, node => @relation_of(node, key))
-}
-
-fn PoMap.closest(self, key: K, side: Direction, bounds: Bounds) -> List<Entry<K, V>> {
-  from self
-  claim @are_closest(result, key, side, bounds)
-
-  @entries_at(@closest_nodes(key, side, bounds))
-}
-
-fn PoMap.closest_nodes(self, key: K, side: Direction, bounds: Bounds) -> List<Size> {
-  claim every points: List<Point> {
-    every query: Point {
-      if @is_lawful(points, key, query) { is_answer(points, query, side, bounds, result) }
-    }
-  }
-
-  search.closest(@diagram, side, bounds, node => @relation_of(node, key))
-}
-
-fn PoMap.linked_to(self, key: K, side: Direction) -> List<Entry<K, V>>? {
-  from self
-  claim @are_linked_to(result, key, side)
-
-  node = try @find(key)
-  proof search.links_are_closest(@diagram, side, node)
-  @entries_at(@diagram.neighbors(node, side))
-}
-
-fn PoMap.ends(self, side: Direction) -> List<Entry<K, V>> {
-  claim @are_ends(result, side)
-
-  nodes = @diagram.ends(side).keys()
-  proof search.ends_are_exact(@diagram, side, nodes)
-  @entries_at(nodes)
-}
-
-fn PoMap.nodes_between(self, low: K, high: K, bounds: Bounds) -> List<Size> {
-  claim every points: List<Point> {
-    every low_point: Point {
-      every high_point: Point {
-        if @is_lawful_between(points, low, low_point, high, high_point) {
-          search.are_between(points, low_point, high_point, bounds, result)
-        }
-      }
-    }
-  }
-
-  match @compare(low, high) {
-    :below => search.between(
-      @diagram,
-      bounds,
-      node => @relation_of(node, low),
-      node => @relation_of(node, high),
-    )
-    :equal => if bounds is :inclusive and @find(low) is some(node) { [node] } else { [] }
-    :above | :incomparable => []
-  }
-}
-
-fn PoMap.selected_nodes(self, selection: Selection<K>) -> List<Size> {
-  claim every points: List<Point> {
-    every queries: List<Point> {
-      if @is_lawful_for(points, selection, queries) {
-        search.are_selected(points, queries, selection.rule, result)
-      }
-    }
-  }
-
-  region = @fitting(selection)
-  proof search.selection_includes_all_past(selection.rule, region.keys())
-  search.nearest_first(@diagram, selection.rule.side, region)
-}
-
-fn PoMap.closest_selected_nodes(self, selection: Selection<K>) -> List<Size> {
-  claim every points: List<Point> {
-    every queries: List<Point> {
-      if @is_lawful_for(points, selection, queries) {
-        search.are_closest_selected(points, queries, selection.rule, result)
-      }
-    }
-  }
-
-  rule = selection.rule
-
-  // The search gives just these, so there's no need to walk the rest.
-  if selection.keys is [key] {
-    found = @closest_nodes(key, rule.side, rule.bounds)
-    proof search.answer_is_closest_selected(rule, found)
-    return found
-  }
-
-  selected = @fitting(selection).keys()
-  nodes = search.nearest(@diagram, rule.side, selected)
-  proof search.nearest_are_closest_selected(rule, selected, nodes)
-  nodes
-}
-
-// The selected nodes. Only the search for each given key's closest nodes makes comparisons, and
-// whatever those answer, all that's beyond a selected node is selected too.
-fn PoMap.fitting(self, selection: Selection<K>) -> Set<Size> {
-  claim @are_fitting(result, selection, selection.keys.size)
-
-  match selection.rule.quantifier {
-    :any_one => @fitting_any(selection)
-    :every_one => @fitting_every(selection)
-  }
-}
-
-fn PoMap.fitting_any(self, selection: Selection<K>) -> Set<Size> {
-  claim if selection.rule.quantifier is :any_one {
-    @are_fitting(result, selection, selection.keys.size)
-  }
-
-  rule = selection.rule
-  var starts = Set<Size>()
-  for at, key in selection.keys {
-    invariant if rule.quantifier is :any_one { @lead_to_fitting(starts.keys(), selection, at) }
-
-    spec earlier = starts.keys()
-    found = @closest_nodes(key, rule.side, rule.bounds)
-    starts.extend(found)
-    proof search.closest_lead_to_all(rule, found)
-    proof search.starts_add_up(earlier, found, starts.keys(), rule.side)
-    proof search.one_more_query(rule, at)
-  }
-
-  search.at_or_beyond(@diagram, starts.keys(), rule.side)
-}
-
-fn PoMap.fitting_every(self, selection: Selection<K>) -> Set<Size> {
-  claim if selection.rule.quantifier is :every_one {
-    @are_fitting(result, selection, selection.keys.size)
-  }
-
-  if selection.keys.is_empty() { return Set.of(List.filled_by(@size(), node => Size(node))) }
-  rule = selection.rule
-  var common = Set<Size>()
-  for at, key in selection.keys {
-    invariant if rule.quantifier is :every_one and at > 0 { @are_fitting(common, selection, at) }
-
-    found = @closest_nodes(key, rule.side, rule.bounds)
-    proof search.closest_lead_to_all(rule, found)
-    reached = search.at_or_beyond(@diagram, found, rule.side)
-    if at == 0 { common = reached } else { common.retain_all(reached) }
-    if common.is_empty() { break }
-  }
-
-  common
-}
-
-fn PoMap.relation_of(self, node: Size, key: K) -> Relation { @compare(@items[node].key, key) }
-
-fn PoMap.entry(self, node: Size) -> Entry<K, V> {
-  Entry { key: @items[node].key, value: @items[node].value }
-}
-
-fn PoMap.entries_at(self, nodes: [Size]) -> List<Entry<K, V>> {
-  from self
-  claim @are_entries_at(result, nodes)
-
-  nodes.map(node => @entry(node))
-}
-
-// Takes out the items at some positions, with a swap_remove of each in the given order, and returns
-// them in the order of `positions`.
-fn take_all<T: Owned>(edit items: List<T>, positions: [Size], order: [Size]) -> List<T> {
-  spec size = old items.size
-  spec is_fair = has_no_repeats(positions) and is_dropping_order(order, positions, size)
-
-  claim if is_fair {
-    are_picked(old items, positions, result)
-      and are_picked(old items, survivors(size, order), items)
-  }
-
-  claim before taken_twice() { not is_fair }
-
-  var taken = Map<Size, T>(), found = List<T>()
-  taken.reserve(positions.size)
-  for at, position in order {
-    invariant if is_fair { are_picked(old items, survivors(size, order[..at]), items) }
-    invariant if is_fair { are_held(old items, order[..at], taken) }
-
-    prove if is_fair {
-      position < items.size
-        and identical(items[position], (old items)[position])
-        and survivors(size, order[..at + 1]) == swap_removed(survivors(size, order[..at]), position)
-    } by {
-      next_survivors(size, order, at)
-    }
-
-    taken[position] = items.swap_remove(position)
-  }
-
-  for at, position in positions {
-    invariant if is_fair { are_picked(old items, positions[..at], found) }
-    invariant if is_fair { are_held(old items, positions[at..], taken) }
-
-    prove if is_fair {
-      positions[at..].has(position) and not positions[at + 1..].has(position)
-    }
-
-    found.push(taken.swap_remove(position) else taken_twice())
-  }
-
-  found
-}
-
-// Only a bug could lead here.
-fn taken_twice() -> never { panic("a removal named the same entry twice") }
-
-// The claims are written in terms of these definitions, which are never compiled.
-
-// The stored keys are linked as the points are, and the comparison relates them to `key` as the
-// points relate to `query`.
-spec fn PoMap.is_lawful(self, points: [Point], key: K, query: Point) -> Bool {
-  @items.size == points.size and @diagram.draws(points) and every node: Size {
-    if node < points.size {
-      @compare(@items[node].key, key) == true_relation(points[node], query)
-    }
-  }
-}
-
-// One entry has this key in place of its own, and the entries are otherwise as they were.
-internal spec fn PoMap.has_new_key(self, before: PoMap<K, V>, node: Size, key: K) -> Bool {
-  node < before.items.size and identical(@items, before.items.with_item_at(node, Item {
-    key,
-    value: before.items[node].value,
-  }))
-}
-
-internal spec fn PoMap.are_entries_at(self, entries: [Entry<K, V>], nodes: [Size]) -> Bool {
-  entries.size == nodes.size and every i, node in nodes {
-    node < @items.size
-      and identical(entries[i].key, @items[node].key)
-      and identical(entries[i].value, @items[node].value)
-  }
-}
-
-// The entries are those of every closest key, once each, and no others.
-internal spec fn PoMap.are_closest(
-  self,
-  entries: [Entry<K, V>],
-  key: K,
-  side: Direction,
-  bounds: Bounds,
-) -> Bool {
-  every points: List<Point> {
-    every query: Point {
-      if @is_lawful(points, key, query) {
-        any nodes: List<Size> {
-          @are_entries_at(entries, nodes) and is_answer(points, query, side, bounds, nodes)
-        }
-      }
-    }
-  }
-}
-
-// The entries are those of the closest keys if `key` is stored, and otherwise they're none.
-internal spec fn PoMap.are_linked_to(
-  self,
-  entries: List<Entry<K, V>>?,
-  key: K,
-  side: Direction,
-) -> Bool {
-  if entries is some(found) and not @are_closest(found, key, side, :exclusive) { return false }
-  every points: List<Point> {
-    every query: Point {
-      if @is_lawful(points, key, query) { (entries is none) == is_match(points, query, none) }
-    }
-  }
-}
-
-// The entries are those of every key that has no other on that side, once each, and no others.
-internal spec fn PoMap.are_ends(self, entries: [Entry<K, V>], side: Direction) -> Bool {
-  every points: List<Point> {
-    if @diagram.draws(points) {
-      any nodes: List<Size> {
-        @are_entries_at(entries, nodes) and search.are_ends(points, side, nodes)
-      }
-    }
-  }
-}
-
-internal spec fn PoMap.is_lawful_between(
-  self,
-  points: [Point],
-  low: K,
-  low_point: Point,
-  high: K,
-  high_point: Point,
-) -> Bool {
-  @is_lawful(points, low, low_point)
-    and @is_lawful(points, high, high_point)
-    and search.all_differ(points)
-    and @compare(low, high) == true_relation(low_point, high_point)
-}
-
-// The entries are those of every key between the two, once each and lowest first, and no others.
-internal spec fn PoMap.are_between(
-  self,
-  entries: [Entry<K, V>],
-  low: K,
-  high: K,
-  bounds: Bounds,
-) -> Bool {
-  every points: List<Point> {
-    every low_point: Point {
-      every high_point: Point {
-        if @is_lawful_between(points, low, low_point, high, high_point) {
-          any nodes: List<Size> {
-            @are_entries_at(entries, nodes)
-              and search.are_between(points, low_point, high_point, bounds, nodes)
-          }
-        }
-      }
-    }
-  }
-}
-
-// The same as `is_lawful`, for each of a selection's given keys.
-internal spec fn PoMap.is_lawful_for(
-  self,
-  points: [Point],
-  selection: Selection<K>,
-  queries: [Point],
-) -> Bool {
-  @items.size == points.size
-    and @diagram.draws(points)
-    and search.all_differ(points)
-    and selection.keys.size == queries.size
-    and every i in 0..queries.size { @is_lawful(points, selection.keys[i], queries[i]) }
-}
-
-// These are the nodes that the first `count` of the given keys select.
-spec fn PoMap.are_fitting(self, nodes: Set<Size>, selection: Selection<K>, count: Size) -> Bool {
-  every points: List<Point> {
-    every queries: List<Point> {
-      if @is_lawful_for(points, selection, queries) and count <= queries.size {
-        every node: Size {
-          nodes.has(node) == search.is_selected(points, queries[..count], selection.rule, node)
-        }
-      }
-    }
-  }
-}
-
-// Those nodes are the starts, and all that's past them.
-spec fn PoMap.lead_to_fitting(self, starts: [Size], selection: Selection<K>, count: Size) -> Bool {
-  every points: List<Point> {
-    every queries: List<Point> {
-      if @is_lawful_for(points, selection, queries) and count <= queries.size {
-        every node: Size {
-          search.is_at_or_past(points, starts, selection.rule.side, node)
-            == search.is_selected(points, queries[..count], selection.rule, node)
-        }
-      }
-    }
-  }
-}
-
-// The entries are those of every selected key, once each and nearest first, and no others.
-internal spec fn PoMap.are_selected(self, entries: [Entry<K, V>], selection: Selection<K>) -> Bool {
-  every points: List<Point> {
-    every queries: List<Point> {
-      if @is_lawful_for(points, selection, queries) {
-        any nodes: List<Size> {
-          @are_entries_at(entries, nodes)
-            and search.are_selected(points, queries, selection.rule, nodes)
-        }
-      }
-    }
-  }
-}
-
-// The entries are those of every closest selected key, once each, and no others.
-internal spec fn PoMap.are_closest_selected(
-  self,
-  entries: [Entry<K, V>],
-  selection: Selection<K>,
-) -> Bool {
-  every points: List<Point> {
-    every queries: List<Point> {
-      if @is_lawful_for(points, selection, queries) {
-        any nodes: List<Size> {
-          @are_entries_at(entries, nodes)
-            and search.are_closest_selected(points, queries, selection.rule, nodes)
-        }
-      }
-    }
-  }
-}
-
-// The selected entries have gone and are returned, nearest first. The others are all still there,
-// with exactly their direct links.
-internal spec fn PoMap.has_removed(
-  self,
-  before: PoMap<K, V>,
-  selection: Selection<K>,
-  removed: [Item<K, V>],
-) -> Bool {
-  every points: List<Point> {
-    every queries: List<Point> {
-      if before.is_lawful_for(points, selection, queries) {
-        any nodes: List<Size> {
-          any kept: List<Size> {
-            search.are_selected(points, queries, selection.rule, nodes)
-              and @has_removed_nodes(before, points, nodes, kept, removed)
-          }
-        }
-      }
-    }
-  }
-}
-
-internal spec fn PoMap.has_removed_nodes(
-  self,
-  before: PoMap<K, V>,
-  points: [Point],
-  nodes: [Size],
-  kept: [Size],
-  removed: [Item<K, V>],
-) -> Bool {
-  are_rest(kept, nodes, before.items.size)
-    and are_picked(before.items, nodes, removed)
-    and are_picked(before.items, kept, @items)
-    and every rest: List<Point> {
-      if are_picked(points, kept, rest) { @diagram.draws(rest) }
-    }
-}
-
-// Whether `taken` has the item at each of these positions.
-spec fn are_held<T: Owned>(items: [T], positions: [Size], taken: Map<Size, T>) -> Bool {
-  every position: Size {
-    if positions.has(position) {
-      position < items.size
-        and taken.get(position) is some(item)
-        and identical(item, items[position])
-    }
-  }
 }

@@ -222,7 +222,7 @@ fn Wanted.selection(self) -> Selection<Int> {
   if @bounds is :inclusive { exclusive.or_equal() } else { exclusive }
 }
 
-// A selection gives every key that fits and no other, nearest first.
+// A selection gives every selected key and no other, nearest first.
 pub fn select(map: IntMap, wanted: Wanted) -> List<IntEntry> {
   from map
   claim terminates
@@ -237,7 +237,7 @@ pub fn select(map: IntMap, wanted: Wanted) -> List<IntEntry> {
   map.select(selection)
 }
 
-// Its closest entries are all of those that have no other on their near side.
+// Its closest entries are all of those that have no other between them and the given keys.
 pub fn select_closest(map: IntMap, wanted: Wanted) -> List<IntEntry> {
   from map
   claim terminates

@@ -6,7 +6,7 @@ pub spec fn is_at_or_past(keys: [Point], starts: [Size], side: Direction, node: 
   starts.has(node) or is_past_any(keys, starts, side, node)
 }
 
-// The keys that fit one query are the starts, and those past them.
+// The keys that one query selects are the starts, and those past them.
 pub spec fn lead_to_all(keys: [Point], query: Point, rule: Rule, starts: [Size]) -> Bool {
   every node: Size {
     is_at_or_past(keys, starts, rule.side, node)
