@@ -17,6 +17,7 @@ import ./pomap { Entry, Item, MoveOutcome, PoMap, Relation, Selection }
 pub type Table = Map<(Int, Int), Relation>
 pub type IntMap = PoMap<Int, Int>
 pub type IntEntry = Entry<Int, Int>
+pub type IntItem = Item<Int, Int>
 
 // A key that's left out is equal only to itself, or no table would be a partial order of all Ints.
 fn look_up(first: Int, second: Int, table: Table) -> Relation {
@@ -24,9 +25,13 @@ fn look_up(first: Int, second: Int, table: Table) -> Relation {
 }
 
 // These are all the ways to change a map.
-pub type Step = change(Change) | move(Move) | remove_selected(Wanted)
-pub data Change { key: Int, action: Action }
-pub type Action = put(Int) | remove | edit_in_place(Int)
+pub type Step =
+  | put(IntItem)
+  | remove(Int)
+  | edit_in_place(IntItem)
+  | move(Move)
+  | remove_selected(Wanted)
+
 pub data Move { old_key: Int, new_key: Int }
 
 // Any map that a user can build is valid, so the claims on the queries below apply to it.
@@ -50,7 +55,9 @@ pub fn build(table: Table, steps: [Step]) -> IntMap {
 
     spec before = map
     match step {
-      :change(change) => _ = apply(edit map, change)
+      :put(item) => _ = put(edit map, item.key, item.value)
+      :remove(key) => _ = remove(edit map, key)
+      :edit_in_place(item) => _ = edit_in_place(edit map, item.key, item.value)
       :move(keys) => _ = move(edit map, keys)
       :remove_selected(wanted) => _ = remove_selected(edit map, wanted)
     }
@@ -86,44 +93,72 @@ pub fn has(map: IntMap, key: Int) -> Bool {
   map.has(key)
 }
 
-// Makes a change, and returns the value that its key had.
-fn apply(edit map: IntMap, change: Change) -> Int? {
+// A put returns the value that its key had, and changes no other.
+pub fn put(edit map: IntMap, key: Int, value: Int) -> Int? {
+  claim terminates
   claim before search.contradiction() { not is_valid(old map) }
   claim before search.went_in_a_circle() { not is_valid(old map) }
   claim identical(map.compare, old map.compare)
   claim if is_valid(old map) {
-    is_valid(map) and holds(old map, change.key, result) and has_changed(old map, map, change)
+    is_valid(map)
+      and holds(old map, key, result)
+      and has_changed(old map, map, key, if_stored: value, if_missing: value)
   }
 
   spec before = map
-  key = change.key
   proof has_points(map, key, key)
   proof stored_is_matched(map, key)
-  match change.action {
-    :put(value) => {
-      replaced = map.put(key, value)
-      proof adding_is_valid(before, map, key)
-      proof same_keys_are_valid(before, map, key)
-      proof changes_one_value(before, map, change)
-      replaced
-    }
-    :remove => {
-      removed = map.remove(key)
-      proof removing_is_valid(before, map, key)
-      proof changes_one_value(before, map, change)
-      removed
-    }
-    :edit_in_place(value) => {
-      replaced = if edit map.get(key) is some(stored) {
-        some(replace(edit stored, value))
-      } else {
-        none
-      }
+  replaced = map.put(key, value)
+  proof adding_is_valid(before, map, key)
+  proof same_keys_are_valid(before, map, key)
+  proof changes_one_value(before, map, key, if_stored: value, if_missing: value)
+  replaced
+}
 
-      proof changes_one_value(before, map, change)
-      replaced
-    }
+// A removal returns the value that its key had, and takes out no other.
+pub fn remove(edit map: IntMap, key: Int) -> Int? {
+  claim terminates
+  claim never uses search.contradiction
+  claim before search.went_in_a_circle() { not is_valid(old map) }
+  claim identical(map.compare, old map.compare)
+  claim if is_valid(old map) {
+    is_valid(map)
+      and holds(old map, key, result)
+      and has_changed(old map, map, key, if_stored: none, if_missing: none)
   }
+
+  spec before = map
+  proof has_points(map, key, key)
+  proof stored_is_matched(map, key)
+  removed = map.remove(key)
+  proof removing_is_valid(before, map, key)
+  proof changes_one_value(before, map, key, if_stored: none, if_missing: none)
+  removed
+}
+
+// An edit through `get` changes just that key's value, and only if the key is stored.
+pub fn edit_in_place(edit map: IntMap, key: Int, value: Int) -> Int? {
+  claim terminates
+  claim never uses search.contradiction
+  claim before search.went_in_a_circle() { not is_valid(old map) }
+  claim identical(map.compare, old map.compare)
+  claim if is_valid(old map) {
+    is_valid(map)
+      and holds(old map, key, result)
+      and has_changed(old map, map, key, if_stored: value, if_missing: none)
+  }
+
+  spec before = map
+  proof has_points(map, key, key)
+  proof stored_is_matched(map, key)
+  replaced = if edit map.get(key) is some(stored) {
+    some(replace(edit stored, value))
+  } else {
+    none
+  }
+
+  proof changes_one_value(before, map, key, if_stored: value, if_missing: none)
+  replaced
 }
 
 // An entry is moved if its key is stored, unless another entry has the new one. Otherwise the map
@@ -255,7 +290,7 @@ pub fn select_closest(map: IntMap, wanted: Wanted) -> List<IntEntry> {
 }
 
 // A removal returns what `select` would list, and takes out just that.
-pub fn remove_selected(edit map: IntMap, wanted: Wanted) -> List<Item<Int, Int>> {
+pub fn remove_selected(edit map: IntMap, wanted: Wanted) -> List<IntItem> {
   claim terminates
   claim before search.contradiction() { not is_valid(old map) }
   claim before search.went_in_a_circle() { not is_valid(old map) }
@@ -359,24 +394,17 @@ spec fn holds(map: IntMap, key: Int, value: Int?) -> Bool {
   any item in map.items { is_same(map, item.key, key) and item.value == value }
 }
 
-spec fn Action.applied_to(self, value: Int?) -> Int? {
-  match self {
-    :put(new_value) => new_value
-    :remove => none
-    :edit_in_place(new_value) => if value is none { none } else { new_value }
-  }
-}
-
 // What the steps that name a key equal to `key`, or select it, have left under it.
 spec fn value_after(table: Table, steps: [Step], key: Int) -> Int? {
   last = steps.last() else return none
   rest = steps[..steps.size - 1]
   earlier = value_after(table, rest, key)
   match last {
-    :change(change) => if look_up(change.key, key, table) is :equal {
-      change.action.applied_to(earlier)
-    } else {
-      earlier
+    :put(item) => if look_up(item.key, key, table) is :equal { item.value } else { earlier }
+    :remove(removed) => if look_up(removed, key, table) is :equal { none } else { earlier }
+    :edit_in_place(item) => {
+      is_edited = earlier is not none and look_up(item.key, key, table) is :equal
+      if is_edited { item.value } else { earlier }
     }
     :move(keys) => {
       moving = value_after(table, rest, keys.old_key)
@@ -441,17 +469,25 @@ spec fn has_moved(before: IntMap, after: IntMap, keys: Move) -> Bool {
   }
 }
 
-spec fn has_changed(before: IntMap, after: IntMap, change: Change) -> Bool {
+// Any key that's equal to `changed` now gives `if_stored` if it had a value, and `if_missing` if it
+// didn't. No other value has changed.
+spec fn has_changed(
+  before: IntMap,
+  after: IntMap,
+  changed: Int,
+  if_stored: Int?,
+  if_missing: Int?,
+) -> Bool {
   opaque
 
   every key: Int {
     every value: Int? {
       if holds(before, key, value) {
-        holds(
-          after,
-          key,
-          if is_same(before, change.key, key) { change.action.applied_to(value) } else { value },
-        )
+        if is_same(before, changed, key) {
+          holds(after, key, if value is none { if_missing } else { if_stored })
+        } else {
+          holds(after, key, value)
+        }
       }
     }
   }
@@ -558,6 +594,6 @@ spec fn is_closest_selected(map: IntMap, stored: Int, wanted: Wanted) -> Bool {
   }
 }
 
-spec fn as_entries(items: [Item<Int, Int>]) -> [IntEntry] {
+spec fn as_entries(items: [IntItem]) -> [IntEntry] {
   items.map(item => Entry { key: item.key, value: item.value })
 }

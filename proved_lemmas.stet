@@ -369,35 +369,50 @@ proof fn one_value(map: IntMap, key: Int) {
   has_points(map, key, key)
 }
 
-// The items are as the change should leave them.
-spec fn has_changed_items(before: IntMap, after: IntMap, change: Change) -> Bool {
-  if not stores(before, change.key) {
-    return if change.action is :put(value) {
-      identical(after.items, before.items + [Item { key: change.key, value }])
-    } else {
-      identical(after.items, before.items)
+// The items are as a put, a removal or an edit of this key should leave them.
+spec fn has_changed_items(
+  before: IntMap,
+  after: IntMap,
+  key: Int,
+  if_stored: Int?,
+  if_missing: Int?,
+) -> Bool {
+  if not stores(before, key) {
+    return match if_missing {
+      some(value) => identical(after.items, before.items + [Item { key, value }])
+      none => identical(after.items, before.items)
     }
   }
 
-  any node: Size { has_changed_item(before, after, change, node) }
+  any node: Size { has_changed_item(before, after, key, if_stored, node) }
 }
 
-spec fn has_changed_item(before: IntMap, after: IntMap, change: Change, node: Size) -> Bool {
-  node < before.items.size
-    and is_same(before, before.items[node].key, change.key)
-    and match change.action {
-      :put(value) | :edit_in_place(value) => identical(
-        after.items,
-        before.items.with_item_at(node, Item { key: before.items[node].key, value }),
-      )
-      :remove => identical(after.items, swap_removed(before.items, node))
-    }
+spec fn has_changed_item(
+  before: IntMap,
+  after: IntMap,
+  key: Int,
+  new_value: Int?,
+  node: Size,
+) -> Bool {
+  node < before.items.size and is_same(before, before.items[node].key, key) and match new_value {
+    some(value) => identical(after.items, before.items.with_item_at(node, Item {
+      key: before.items[node].key,
+      value,
+    }))
+    none => identical(after.items, swap_removed(before.items, node))
+  }
 }
 
-proof fn changes_one_value(before: IntMap, after: IntMap, change: Change) {
+proof fn changes_one_value(
+  before: IntMap,
+  after: IntMap,
+  key: Int,
+  if_stored: Int?,
+  if_missing: Int?,
+) {
   require identical(after.compare, before.compare)
-  require if is_valid(before) { has_changed_items(before, after, change) }
-  claim if is_valid(before) { has_changed(before, after, change) }
+  require if is_valid(before) { has_changed_items(before, after, key, if_stored, if_missing) }
+  claim if is_valid(before) { has_changed(before, after, key, if_stored, if_missing) }
 }
 
 proof fn moves_one_value(before: IntMap, after: IntMap, keys: Move) {
@@ -463,7 +478,7 @@ proof fn removal_is_exact(
   after: IntMap,
   selection: Selection<Int>,
   wanted: Wanted,
-  removed: [Item<Int, Int>],
+  removed: [IntItem],
 ) {
   require is_valid(before), identical(after.compare, before.compare), describes(selection, wanted)
   require after.has_removed(before, selection, removed)
@@ -496,7 +511,9 @@ proof fn removal_is_exact(
 
 spec fn has_taken_step(before: IntMap, after: IntMap, step: Step) -> Bool {
   match step {
-    :change(change) => has_changed(before, after, change)
+    :put(item) => has_changed(before, after, item.key, item.value, if_missing: item.value)
+    :remove(key) => has_changed(before, after, key, none, if_missing: none)
+    :edit_in_place(item) => has_changed(before, after, item.key, item.value, if_missing: none)
     :move(keys) => has_moved(before, after, keys)
     :remove_selected(wanted) => has_lost(before, after, wanted)
   }
