@@ -78,7 +78,7 @@ pub fn get_after(table: Table, steps: [Step], key: Int) -> Int? {
 
   map = build(table, steps)
   proof one_value(map, key)
-  proof has_points(map, key, key)
+  proof has_points(map, [key])
   proof stored_is_matched(map, key)
   map.get(key)
 }
@@ -87,9 +87,9 @@ pub fn has(map: IntMap, key: Int) -> Bool {
   claim terminates
   claim never uses search.contradiction
   claim before search.went_in_a_circle() { not is_valid(map) }
-  claim if is_valid(map) { result == stores(map, key) } by { has_points(map, key, key) }
+  claim if is_valid(map) { result == stores(map, key) } by { has_points(map, [key]) }
 
-  proof has_points(map, key, key)
+  proof has_points(map, [key])
   map.has(key)
 }
 
@@ -106,7 +106,7 @@ pub fn put(edit map: IntMap, key: Int, value: Int) -> Int? {
   }
 
   spec before = map
-  proof has_points(map, key, key)
+  proof has_points(map, [key])
   proof stored_is_matched(map, key)
   replaced = map.put(key, value)
   proof adding_is_valid(before, map, key)
@@ -128,7 +128,7 @@ pub fn remove(edit map: IntMap, key: Int) -> Int? {
   }
 
   spec before = map
-  proof has_points(map, key, key)
+  proof has_points(map, [key])
   proof stored_is_matched(map, key)
   removed = map.remove(key)
   proof removing_is_valid(before, map, key)
@@ -149,7 +149,7 @@ pub fn edit_in_place(edit map: IntMap, key: Int, value: Int) -> Int? {
   }
 
   spec before = map
-  proof has_points(map, key, key)
+  proof has_points(map, [key])
   proof stored_is_matched(map, key)
   replaced = if edit map.get(key) is some(stored) {
     some(replace(edit stored, value))
@@ -181,7 +181,7 @@ pub fn move(edit map: IntMap, keys: Move) -> MoveOutcome {
   claim map.size() == (old map).size()
 
   spec before = map
-  proof has_points(map, keys.old_key, keys.new_key)
+  proof has_points(map, [keys.old_key, keys.new_key])
   outcome = map.move(keys.old_key, keys.new_key)
   proof moving_is_valid(before, map, keys)
   prove if is_valid(before) { outcome == outcome_of(before, keys) }
@@ -198,7 +198,7 @@ pub fn closest(map: IntMap, key: Int, side: Direction, bounds: Bounds) -> List<I
     closest_are_listed(map, result, key, side, bounds)
   }
 
-  proof has_points(map, key, key)
+  proof has_points(map, [key])
   match (side, bounds) {
     (:up, :exclusive) => map.closest_above(key)
     (:down, :exclusive) => map.closest_below(key)
@@ -216,7 +216,7 @@ pub fn neighbors(map: IntMap, key: Int, side: Direction) -> List<IntEntry>? {
     neighbors_are_listed(map, result, key, side)
   }
 
-  proof has_points(map, key, key)
+  proof has_points(map, [key])
   if side is :up { map.neighbors_above(key) } else { map.neighbors_below(key) }
 }
 
@@ -229,7 +229,7 @@ pub fn between(map: IntMap, low: Int, high: Int, bounds: Bounds) -> List<IntEntr
     between_are_listed(map, result, low, high, bounds)
   }
 
-  proof has_points(map, low, high)
+  proof has_points(map, [low, high])
   if bounds is :inclusive { map.between_inclusive(low, high) } else { map.between(low, high) }
 }
 

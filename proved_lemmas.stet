@@ -60,8 +60,9 @@ proof fn valid_by_points(map: IntMap, stored: [Point]) {
   prove if is_valid(map) { map.diagram.draws(stored) }
 }
 
-// A valid map's keys, and any that a call is given, are related just as their points are.
-proof fn has_points_for(map: IntMap, given: [Int]) {
+// A valid map's keys, and any that a call is given, are related just as their points are. So it
+// meets the conditions of that call's claims in pomap.stet.
+proof fn has_points(map: IntMap, given: [Int]) {
   spec stored = points(map, given)
 
   claim if is_valid(map) {
@@ -91,31 +92,13 @@ proof fn has_points_for(map: IntMap, given: [Int]) {
   }
 }
 
-// A valid map meets the conditions of the claims in pomap.stet, whatever a call's keys are.
-proof fn has_points(map: IntMap, low: Int, high: Int) {
-  spec stored = points(map, [low, high])
-  spec low_point = point(map, [low, high], low)
-  spec high_point = point(map, [low, high], high)
-
-  claim if is_valid(map) {
-    is_partial_order(map.compare)
-      and are_points_of(map, stored)
-      and is_point_of(map, stored, low, low_point)
-      and is_point_of(map, stored, high, high_point)
-      and map.is_lawful_between(stored, low, low_point, high, high_point)
-  } by {
-    spec given = [low, high]
-    has_points_for(map, given)
-  }
-}
-
 proof fn empty_is_valid(map: IntMap) {
   require map.items.is_empty(), map.diagram.draws([])
   claim if is_partial_order(map.compare) { is_valid(map) }
 }
 
 proof fn same_keys_are_valid(before: IntMap, after: IntMap, key: Int) {
-  spec stored = points(before, [key, key])
+  spec stored = points(before, [key])
 
   claim if is_valid(before)
       and identical(after.compare, before.compare)
@@ -124,25 +107,25 @@ proof fn same_keys_are_valid(before: IntMap, after: IntMap, key: Int) {
       and (every i, item in after.items { item.key == before.items[i].key }) {
     is_valid(after)
   } by {
-    has_points(before, key, key)
+    has_points(before, [key])
     valid_by_points(after, stored)
   }
 }
 
 proof fn adding_is_valid(before: IntMap, after: IntMap, key: Int) {
-  spec query = point(before, [key, key], key)
-  spec stored = points(before, [key, key]) + [query]
+  spec query = point(before, [key], key)
+  spec stored = points(before, [key]) + [query]
 
   claim if is_valid(before)
       and identical(after.compare, before.compare)
-      and search.is_match(points(before, [key, key]), query, none)
+      and search.is_match(points(before, [key]), query, none)
       and after.diagram.draws(stored)
       and after.items.size == before.items.size + 1
       and identical(after.items[..before.items.size], before.items)
       and after.items[before.items.size].key == key {
     is_valid(after)
   } by {
-    has_points(before, key, key)
+    has_points(before, [key])
     valid_by_points(after, stored)
   }
 }
@@ -153,12 +136,12 @@ proof fn removing_is_valid(before: IntMap, after: IntMap, key: Int) {
         and identical(after.compare, before.compare)
         and node < before.items.size
         and identical(after.items, swap_removed(before.items, node))
-        and after.diagram.draws(swap_removed(points(before, [key, key]), node)) {
+        and after.diagram.draws(swap_removed(points(before, [key]), node)) {
       is_valid(after)
     }
   } by {
-    spec stored = swap_removed(points(before, [key, key]), node)
-    has_points(before, key, key)
+    spec stored = swap_removed(points(before, [key]), node)
+    has_points(before, [key])
     prove search.all_differ(stored)
     valid_by_points(after, stored)
   }
@@ -178,7 +161,7 @@ proof fn moving_is_valid(before: IntMap, after: IntMap, keys: Move) {
       is_valid(after)
     }
   } by {
-    has_points(before, keys.old_key, keys.new_key)
+    has_points(before, [keys.old_key, keys.new_key])
     valid_by_points(after, stored.with_item_at(node, query))
   }
 }
@@ -198,8 +181,8 @@ proof fn nodes_are_listed(
 }
 
 proof fn stored_is_matched(map: IntMap, key: Int) {
-  spec stored = points(map, [key, key])
-  spec query = point(map, [key, key], key)
+  spec stored = points(map, [key])
+  spec query = point(map, [key], key)
 
   claim if is_valid(map) {
     stores(map, key) == not search.is_match(stored, query, none) and every node: Size {
@@ -208,7 +191,7 @@ proof fn stored_is_matched(map: IntMap, key: Int) {
     }
   }
 
-  has_points(map, key, key)
+  has_points(map, [key])
 }
 
 proof fn closest_are_listed(
@@ -221,9 +204,9 @@ proof fn closest_are_listed(
   require is_valid(map), map.are_closest(entries, key, side, bounds)
   claim lists_closest(map, entries, key, side, bounds)
 
-  spec stored = points(map, [key, key])
-  spec query = point(map, [key, key], key)
-  has_points(map, key, key)
+  spec stored = points(map, [key])
+  spec query = point(map, [key], key)
+  has_points(map, [key])
   stored_is_matched(map, key)
   prove every node: Size {
     search.is_closest(stored, query, side, node)
@@ -243,7 +226,7 @@ proof fn neighbors_are_listed(map: IntMap, entries: List<IntEntry>?, key: Int, s
   require is_valid(map), map.are_linked_to(entries, key, side)
   claim lists_neighbors(map, entries, key, side)
 
-  has_points(map, key, key)
+  has_points(map, [key])
   if entries is some(found) { closest_are_listed(map, found, key, side, :exclusive) }
 }
 
@@ -254,7 +237,7 @@ proof fn between_are_listed(map: IntMap, entries: [IntEntry], low: Int, high: In
   spec stored = points(map, [low, high])
   spec low_point = point(map, [low, high], low)
   spec high_point = point(map, [low, high], high)
-  has_points(map, low, high)
+  has_points(map, [low, high])
   prove every nodes: List<Size> {
     if map.are_entries_at(entries, nodes)
         and search.are_between(stored, low_point, high_point, bounds, nodes) {
@@ -269,8 +252,8 @@ proof fn ends_are_listed(map: IntMap, entries: [IntEntry], side: Direction) {
   require is_valid(map), map.are_ends(entries, side)
   claim lists(map, entries, other => is_end(map, other, side))
 
-  spec stored = points(map, [0, 0])
-  has_points(map, 0, 0)
+  spec stored = points(map, [])
+  has_points(map, [])
   prove every nodes: List<Size> {
     if map.are_entries_at(entries, nodes) and search.are_ends(stored, side, nodes) {
       lists(map, entries, other => is_end(map, other, side))
@@ -301,7 +284,7 @@ proof fn selection_has_points(map: IntMap, selection: Selection<Int>, wanted: Wa
           == (node < map.items.size and is_selected(map.compare, map.items[node].key, wanted))
       }
   } by {
-    has_points_for(map, wanted.keys)
+    has_points(map, wanted.keys)
     prove every node: Size {
       every i in 0..given.size {
         search.is_within(stored, given[i], wanted.side, wanted.bounds, node)
@@ -366,7 +349,7 @@ proof fn one_value(map: IntMap, key: Int) {
     }
   }
 
-  has_points(map, key, key)
+  has_points(map, [key])
 }
 
 // The items are as a put, a removal or an edit of this key should leave them.
@@ -469,7 +452,7 @@ proof fn rest_are_valid(before: IntMap, after: IntMap, given: [Int], kept: [Size
   claim is_valid(after)
 
   spec stored = after.items.map(item => point(before, given, item.key))
-  has_points_for(before, given)
+  has_points(before, given)
   valid_by_points(after, stored)
 }
 
@@ -491,7 +474,7 @@ proof fn removal_is_exact(
 
   spec stored = points(before, wanted.keys)
   selection_has_points(before, selection, wanted)
-  has_points_for(before, wanted.keys)
+  has_points(before, wanted.keys)
   prove every nodes: List<Size> {
     every kept: List<Size> {
       if search.are_selected(stored, queries(before, wanted.keys), selection.rule, nodes)
