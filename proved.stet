@@ -79,7 +79,7 @@ pub fn get_after(table: Table, steps: [Step], key: Int) -> Int? {
   map = build(table, steps)
   proof one_value(map, key)
   proof has_points(map, [key])
-  proof stored_is_matched(map, key)
+  proof stored_is_matched(map, [key], key)
   map.get(key)
 }
 
@@ -107,7 +107,7 @@ pub fn put(edit map: IntMap, key: Int, value: Int) -> Int? {
 
   spec before = map
   proof has_points(map, [key])
-  proof stored_is_matched(map, key)
+  proof stored_is_matched(map, [key], key)
   replaced = map.put(key, value)
   proof adding_is_valid(before, map, key)
   proof same_keys_are_valid(before, map, key)
@@ -129,7 +129,7 @@ pub fn remove(edit map: IntMap, key: Int) -> Int? {
 
   spec before = map
   proof has_points(map, [key])
-  proof stored_is_matched(map, key)
+  proof stored_is_matched(map, [key], key)
   removed = map.remove(key)
   proof removing_is_valid(before, map, key)
   proof changes_one_value(before, map, key, if_stored: none, if_missing: none)
@@ -150,7 +150,7 @@ pub fn edit_in_place(edit map: IntMap, key: Int, value: Int) -> Int? {
 
   spec before = map
   proof has_points(map, [key])
-  proof stored_is_matched(map, key)
+  proof stored_is_matched(map, [key], key)
   replaced = if edit map.get(key) is some(stored) {
     some(replace(edit stored, value))
   } else {
@@ -181,7 +181,10 @@ pub fn move(edit map: IntMap, keys: Move) -> MoveOutcome {
   claim map.size() == (old map).size()
 
   spec before = map
-  proof has_points(map, [keys.old_key, keys.new_key])
+  spec given = [keys.old_key, keys.new_key]
+  proof has_points(map, given)
+  proof stored_is_matched(map, given, keys.old_key)
+  proof stored_is_matched(map, given, keys.new_key)
   outcome = map.move(keys.old_key, keys.new_key)
   proof moving_is_valid(before, map, keys)
   prove if is_valid(before) { outcome == outcome_of(before, keys) }

@@ -180,9 +180,12 @@ proof fn nodes_are_listed(
   claim lists(map, entries, is_wanted)
 }
 
-proof fn stored_is_matched(map: IntMap, key: Int) {
-  spec stored = points(map, [key])
-  spec query = point(map, [key], key)
+// A given key is stored exactly when a search would match its point.
+proof fn stored_is_matched(map: IntMap, given: [Int], key: Int) {
+  require given.has(key)
+
+  spec stored = points(map, given)
+  spec query = point(map, given, key)
 
   claim if is_valid(map) {
     stores(map, key) == not search.is_match(stored, query, none) and every node: Size {
@@ -191,7 +194,7 @@ proof fn stored_is_matched(map: IntMap, key: Int) {
     }
   }
 
-  has_points(map, [key])
+  has_points(map, given)
 }
 
 proof fn closest_are_listed(
@@ -207,7 +210,7 @@ proof fn closest_are_listed(
   spec stored = points(map, [key])
   spec query = point(map, [key], key)
   has_points(map, [key])
-  stored_is_matched(map, key)
+  stored_is_matched(map, [key], key)
   prove every node: Size {
     search.is_closest(stored, query, side, node)
       == (node < stored.size and is_closest(map, map.items[node].key, key, side, :exclusive))

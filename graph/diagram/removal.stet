@@ -69,9 +69,11 @@ fn Diagram.unconnected_pairs(
   for at, start in starts {
     invariant @are_unconnected_from(starts[..at], direction, above, below, pairs)
 
-    reached = @walk([start], direction, _ => true)
-    proof paths_mean_others_between(self, above, below, direction, start, reached.keys())
-    pair_with_unreached(edit pairs, start, direction, targets, target => reached.has(target))
+    walked = @walk([start], direction, _ => true)
+    spec reached = walked.keys()
+    prove every node: Size { walked.has(node) == reached.has(node) }
+    proof paths_mean_others_between(self, above, below, direction, start, reached)
+    pair_with_unreached(edit pairs, start, direction, targets, target => walked.has(target))
   }
 
   pairs
