@@ -3,6 +3,7 @@
 // matter.
 
 import pomap { PoMap, Relation, Selection }
+import ./support/timing { shortest_times, time_of }
 
 // There are two trees, with roots 1 and 2. A key is within those that its hexadecimal digits start
 // with. The catch-all -1 is within all of the first tree, -2 all of the second, and -3 everything.
@@ -68,32 +69,28 @@ fn make_call(edit map: PoMap<Int, Int>, call: Call, key: Int) {
   }
 }
 
-fn time_of(call: fn()) -> Duration {
-  start = Clock.monotonic()
-  call()
-  Clock.monotonic() - start
+// The mean time of a call about a new key under a leaf, which `put` adds, `move` changes to the
+// next number, and `remove` takes out again.
+fn time_at_leaves(edit map: PoMap<Int, Int>, call: Call) -> Duration {
+  total = time_of(() => {
+    for leaf in leaves { make_call(edit map, call, leaf << 4) }
+  })
+
+  total / leaves.size
 }
 
 fn check(take map: PoMap<Int, Int>, catch_alls: [Int], is_upside_down: Bool) {
   for key in catch_alls { map.put(key, key) }
   (low, high) = if is_upside_down { (1, catch_alls[0]) } else { (catch_alls[0], 1) }
 
-  // The shortest of several times is the one that other programs disturbed least.
-  var walk = 1h, times = List.filled(Call.all.size, 1h)
-  for _ in 0..7 {
-    walk = min(walk, time_of(() => _ = map.between(low, high)))
+  // Each round begins with the walk, which is the job that has no call.
+  jobs = [none] + Call.all.map(call => some(call))
+  measured = shortest_times(7, jobs, job => match job {
+    none => time_of(() => _ = map.between(low, high))
+    some(call) => time_at_leaves(edit map, call)
+  })
 
-    // Each call is about a new key under a leaf, which `put` adds, `move` changes to the next
-    // number, and `remove` takes out again.
-    for at, call in Call.all {
-      total = time_of(() => {
-        for leaf in leaves { make_call(edit map, call, leaf << 4) }
-      })
-
-      times[at] = min(times[at], total / leaves.size)
-    }
-  }
-
+  (walk, times) = (measured[0], measured[1..])
   Console.print("{catch_alls}: a walk takes {walk}, and {Call.all} take {times}")
   for at, call in Call.all {
     if times[at] * least_gain(call) > walk { fail TooSlow { catch_alls, is_upside_down, call } }

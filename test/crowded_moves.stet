@@ -2,7 +2,7 @@
 // long as a removal and a put. The shapes are drawn at random.
 
 import random
-import ./spans { Span, map_of, points, time_move }
+import ./support/spans { Span, map_of, points, time_move }
 
 data TooSlow { slow_count: Int }
 

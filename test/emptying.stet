@@ -1,14 +1,18 @@
 // Removing all that's beyond one key costs about as much as removing that key along with it.
 
 import pomap { Selection }
-import ./paths { Paths, Side, catch_all, map_of, time_of, tree }
+import ./support/paths { Paths, Side, catch_all, map_of, tree }
+import ./support/timing { shortest_times, time_on_copy }
 
 data Wrong { what: Text }
 data TooSlow { what: Text }
 
 fn check_speed(what: Str, map: Paths, selection: Selection<Text>) {
-  keeping = time_of(map, (edit changed) => changed.remove_selected(selection))
-  whole = time_of(map, (edit changed) => changed.remove_selected(selection.or_equal()))
+  times = shortest_times(3, [selection, selection.or_equal()], removed => {
+    time_on_copy(map, (edit changed) => changed.remove_selected(removed))
+  })
+
+  (keeping, whole) = (times[0], times[1])
   Console.print("emptying {what} takes {keeping}, and removing it whole {whole}")
   if keeping > whole * 3 { fail TooSlow { what } }
 }

@@ -3,6 +3,7 @@
 
 import pomap { PoMap, Relation }
 import random
+import ./support/timing { time_of }
 
 // A set of bits is below its supersets.
 fn compare_sets(a: Int, b: Int) -> Relation { Relation.of((a & b) == a, (a & b) == b) }
@@ -79,9 +80,11 @@ fn measure(shape: Str, take compare: fn(Int, Int) -> Relation, keys: [Int], link
 
 // The mean time of a call.
 fn time_each<E>(keys: [Int], call: fn(Int) fails E) -> Text fails E {
-  start = Clock.monotonic()
-  for key in keys { call(key) }
-  "{(F64((Clock.monotonic() - start).micros()) / F64(keys.size)).to_fixed(1)} us"
+  total = time_of(() => {
+    for key in keys { call(key) }
+  })
+
+  "{(F64(total.micros()) / F64(keys.size)).to_fixed(1)} us"
 }
 
 fn main() {

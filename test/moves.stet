@@ -2,6 +2,7 @@
 // against a query that walks the whole map, so the machine's speed is no matter.
 
 import pomap { Entry, PoMap, Relation, Selection }
+import ./support/timing { shortest_times, time_of }
 
 // A path's digits are in base 32, so there's room beside a parent's 16 children.
 const base = 32
@@ -61,7 +62,6 @@ fn values_of(entries: List<Entry<Paths, Int>>?) -> List<Int> {
   found.map(entry => copy entry.value)
 }
 
-// This is the ticket's case 7.
 fn check_moving_under_a_leaf(take map: Tree) {
   (leaf, other) = (leaves[0], leaves[40_000])
   move(edit map, [leaf], [other * base])
@@ -72,12 +72,6 @@ fn check_moving_under_a_leaf(take map: Tree) {
   }
 
   if map.size() != 69_905 { fail Wrong { what: "the size" } }
-}
-
-fn time_of<E>(call: fn() fails E) -> Duration fails E {
-  start = Clock.monotonic()
-  call()
-  Clock.monotonic() - start
 }
 
 data Trip { what: Str, old_key: Paths, new_key: Paths }
@@ -99,21 +93,30 @@ fn trips() -> List<Trip> {
   ]
 }
 
+type Job = walk | move
+
+fn time_walk(map: Tree) -> Duration {
+  time_of(() => {
+    _ = map.select(Selection.below([root])).size + map.select(Selection.above([root])).size
+  })
+}
+
+// The way back isn't timed, since a put just under the root does walk the whole map.
+fn time_move(edit map: Tree, old_key: Paths, new_key: Paths) -> Duration {
+  time = time_of(() => move(edit map, old_key, new_key))
+  move(edit map, new_key, old_key)
+  time
+}
+
 fn check_speed(take map: Tree) {
   map.put([high_leaf], high_leaf)
   for Trip { what, old_key, new_key } in trips() {
-    // The shortest of several times is the one that other programs disturbed least.
-    var walk = 1h, time = 1h
-    for _ in 0..7 {
-      walk = min(walk, time_of(() => {
-        _ = map.select(Selection.below([root])).size + map.select(Selection.above([root])).size
-      }))
+    times = shortest_times(7, Job.all, job => match job {
+      :walk => time_walk(map)
+      :move => time_move(edit map, old_key, new_key)
+    })
 
-      // The way back isn't timed, since a put just under the root does walk the whole map.
-      time = min(time, time_of(() => move(edit map, old_key, new_key)))
-      move(edit map, new_key, old_key)
-    }
-
+    (walk, time) = (times[Int(Job.walk)], times[Int(Job.move)])
     Console.print("a walk takes {walk}, and moving a leaf {what} {time}")
     if time * 20 > walk { fail TooSlow { what } }
   }

@@ -2,6 +2,7 @@
 // timed against removing the same keys one at a time, so the machine's speed is no matter.
 
 import pomap { PoMap, Relation, Selection }
+import ./support/timing { shortest_times, time_of, time_on_copy }
 
 type Numbers = PoMap<Int, Int>
 
@@ -58,22 +59,23 @@ fn measure(what: Str, map: Numbers, selection: Selection<Int>, count: Size) -> D
   keys = map.select(selection).map(entry => copy entry.key)
   if keys.size != count { fail Wrong { what } }
 
-  // The shortest of several times is the one that other programs disturbed least.
-  var times = [1h; 4], links = List<List<(Int, Int)>>()
-  for round in 0..7 {
-    for at, way in Way.all {
-      // A way that's far slower than the selection's removal needn't be timed again.
-      if round > 0 and times[at] > times[Int(Way.together)] * 10 { continue }
-      var changed = copy map
-      start = Clock.monotonic()
-      way.run(edit changed, selection, keys)
-      times[at] = min(times[at], Clock.monotonic() - start)
-      if round == 0 and way is not :only_list { links.push(links_of(changed)) }
-    }
+  // The first round also notes the links that each way leaves.
+  var first_times = List<Duration>(), links = List<List<(Int, Int)>>()
+  for way in Way.all {
+    var changed = copy map
+    first_times.push(time_of(() => way.run(edit changed, selection, keys)))
+    if way is not :only_list { links.push(links_of(changed)) }
   }
 
-  [listing, together, nearest_first, farthest_first] = times
-  singly = min(nearest_first, farthest_first)
+  times = shortest_times(6, Way.all, way => {
+    // A way that's far slower than the selection's removal needn't be timed again.
+    first = first_times[Int(way)]
+    if first > first_times[Int(Way.together)] * 10 { return first }
+    min(first, time_on_copy(map, (edit changed) => way.run(edit changed, selection, keys)))
+  })
+
+  (listing, together) = (times[Int(Way.only_list)], times[Int(Way.together)])
+  singly = min(times[Int(Way.nearest_first)], times[Int(Way.farthest_first)])
   Console.print("{what}, {count} keys: list {listing}, remove {together}, one at a time {singly}")
   if links.any(left => left != links[0]) { fail Wrong { what } }
 
@@ -83,7 +85,6 @@ fn measure(what: Str, map: Numbers, selection: Selection<Int>, count: Size) -> D
   together
 }
 
-// The ticket's case of a large tree.
 fn check_branch(take tree: Numbers) {
   ancestors = tree.select(Selection.above(0x13579)).map(entry => copy entry.key)
   if ancestors != [0x1357, 0x135, 0x13, 0x1] { fail Wrong { what: "a leaf's ancestors" } }

@@ -1,7 +1,7 @@
 // Sliding a span that has many keys below it and above it takes about as long as doing so by hand.
 
 import pomap { Entry }
-import ./spans { Span, map_of, points, time_move }
+import ./support/spans { Span, map_of, points, time_move }
 
 data Wrong { what: Text }
 data TooSlow { is_upside_down: Bool }

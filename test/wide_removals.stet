@@ -3,7 +3,8 @@
 
 import pomap { Selection }
 import random
-import ./paths { Side, catch_all, map_of, time_of, tree }
+import ./support/paths { Paths, Side, catch_all, map_of, tree }
+import ./support/timing { shortest_time, time_on_copy }
 
 data TooSlow { slow_count: Int }
 
@@ -35,20 +36,24 @@ fn draw_given(edit rng: random.Rng, keys: [Text]) -> List<Text> {
   }
 }
 
+fn best_of_three(map: Paths, call: fn(edit Paths)) -> Duration {
+  shortest_time(3, () => time_on_copy(map, call))
+}
+
 fn main() {
   var rng = random.new(1), slow_count = 0
   for shape in 0..4 {
     is_upside_down = shape % 2 == 1
     keys = draw_keys(edit rng)
     map = map_of(keys, is_upside_down)
-    everything = time_of(map, (edit same) => _ = same.select(Selection.above_every([])))
+    everything = best_of_three(map, (edit same) => _ = same.select(Selection.above_every([])))
     for _ in 0..8 {
       given = draw_given(edit rng, keys)
       side = Side.all[rng.below(2)]
       exclusive = side.of_any(given, is_upside_down)
       selection = if rng.below(2) == 0 { exclusive } else { exclusive.or_equal() }
-      listing = time_of(map, (edit same) => _ = same.select(selection))
-      removal = time_of(map, (edit changed) => changed.remove_selected(selection))
+      listing = best_of_three(map, (edit same) => _ = same.select(selection))
+      removal = best_of_three(map, (edit changed) => changed.remove_selected(selection))
       Console.print(
         "{side} of {given.size} from {given[0]}: list {listing}, remove {removal}, list all {everything}"
       )

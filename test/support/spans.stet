@@ -1,6 +1,7 @@
 // Maps of spans, for the scripts that time moves. A span is below those that contain it.
 
 import pomap { PoMap, Relation }
+import ./timing { shortest_times, time_on_copy }
 
 pub data Span { start: Int, end: Int }
 pub type Spans = PoMap<Span, Int>
@@ -29,29 +30,27 @@ pub data Times { move: Duration, by_hand: Duration }
 
 type Way = move | remove_first | put_first
 
-pub fn time_move(map: Spans, old_key: Span, new_key: Span) -> Times {
-  // The shortest of several times is the one that other programs disturbed least.
-  var times = [1h; 3]
-  for _ in 0..5 {
-    for at, way in Way.all {
-      var changed = copy map
-      start = Clock.monotonic()
-      match way {
-        :move => _ = changed.move(old_key, new_key)
-        :remove_first => {
-          changed.remove(old_key)
-          changed.put(new_key, 0)
-        }
-        :put_first => {
-          changed.put(new_key, 0)
-          changed.remove(old_key)
-        }
-      }
-
-      times[at] = min(times[at], Clock.monotonic() - start)
+fn Way.run(self, edit map: Spans, old_key: Span, new_key: Span) {
+  match self {
+    :move => _ = map.move(old_key, new_key)
+    :remove_first => {
+      map.remove(old_key)
+      map.put(new_key, 0)
+    }
+    :put_first => {
+      map.put(new_key, 0)
+      map.remove(old_key)
     }
   }
+}
 
-  [move, remove_first, put_first] = times
-  Times { move, by_hand: max(remove_first, put_first) }
+pub fn time_move(map: Spans, old_key: Span, new_key: Span) -> Times {
+  times = shortest_times(5, Way.all, way => {
+    time_on_copy(map, (edit changed) => way.run(edit changed, old_key, new_key))
+  })
+
+  Times {
+    move: times[Int(Way.move)],
+    by_hand: max(times[Int(Way.remove_first)], times[Int(Way.put_first)]),
+  }
 }

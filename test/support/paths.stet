@@ -51,17 +51,3 @@ pub fn Side.of_any(self, keys: [Text], is_upside_down: Bool) -> Selection<Text> 
     Selection.below_any(keys)
   }
 }
-
-// The shortest of several times is the one that other programs disturbed least. Each call gets its
-// own copy of the map.
-pub fn time_of(map: Paths, call: fn(edit Paths)) -> Duration {
-  var shortest = 1h
-  for _ in 0..3 {
-    var changed = copy map
-    start = Clock.monotonic()
-    call(edit changed)
-    shortest = min(shortest, Clock.monotonic() - start)
-  }
-
-  shortest
-}
