@@ -3,6 +3,8 @@
 // matter.
 
 import pomap { PoMap, Relation, Selection }
+import ./support/numbers { digit_tree, starts_with }
+import ./support/shapes { relation_of }
 import ./support/timing { shortest_times, time_of }
 
 // There are two trees, with roots 1 and 2. A key is within those that its hexadecimal digits start
@@ -13,15 +15,8 @@ fn is_within(inner: Int, outer: Int) -> Bool {
   if inner < 0 { starts_with(outer, -inner) } else { starts_with(inner, outer) }
 }
 
-fn starts_with(path: Int, prefix: Int) -> Bool {
-  var rest = path
-  while rest > prefix { rest >>= 4 }
-  rest == prefix
-}
-
 fn compare(a: Int, b: Int, is_upside_down: Bool) -> Relation {
-  (lower, upper) = if is_upside_down { (b, a) } else { (a, b) }
-  Relation.of(is_within(lower, upper), is_within(upper, lower))
+  relation_of(is_within(a, b), is_within(b, a), is_upside_down)
 }
 
 const depth = 4
@@ -101,9 +96,7 @@ fn main() {
   for is_upside_down in [false, true] {
     var trees = PoMap<Int, Int>.new(compare(_, _, is_upside_down))
     for root in 1..=2 {
-      for level in 0..=depth {
-        for key in (root << (4 * level))..((root + 1) << (4 * level)) { trees.put(key, key) }
-      }
+      for key in digit_tree(root, depth) { trees.put(key, key) }
     }
 
     for catch_alls in choices_of_catch_alls { check(copy trees, catch_alls, is_upside_down) }

@@ -1,13 +1,13 @@
 // Removing all that's beyond one key costs about as much as removing that key along with it.
 
 import pomap { Selection }
-import ./support/paths { Paths, Side, catch_all, map_of, tree }
+import ./support/paths { PathMap, Side, catch_all, map_of, tree }
 import ./support/timing { shortest_times, time_on_copy }
 
 data Wrong { what: Text }
 data TooSlow { what: Text }
 
-fn check_speed(what: Str, map: Paths, selection: Selection<Text>) {
+fn check_speed(what: Str, map: PathMap, selection: Selection<Text>) {
   times = shortest_times(3, [selection, selection.or_equal()], removed => {
     time_on_copy(map, (edit changed) => changed.remove_selected(removed))
   })
@@ -17,7 +17,7 @@ fn check_speed(what: Str, map: Paths, selection: Selection<Text>) {
   if keeping > whole * 3 { fail TooSlow { what } }
 }
 
-fn neighbors(map: Paths, key: Text, side: Side, is_upside_down: Bool) -> List<Text> {
+fn neighbors(map: PathMap, key: Text, side: Side, is_upside_down: Bool) -> List<Text> {
   map.select_closest(side.of_any([key], is_upside_down)).map(entry => copy entry.key)
 }
 

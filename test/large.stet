@@ -3,28 +3,11 @@
 
 import pomap { PoMap, Relation }
 import random
+import ./support/numbers {
+  compare_digits, compare_digits_with_catch_all, compare_numbers, compare_sets, count_from,
+  digit_tree,
+}
 import ./support/timing { time_of }
-
-// A set of bits is below its supersets.
-fn compare_sets(a: Int, b: Int) -> Relation { Relation.of((a & b) == a, (a & b) == b) }
-
-// A number is below those that its hexadecimal digits start with.
-fn compare_paths(a: Int, b: Int) -> Relation { Relation.of(starts_with(a, b), starts_with(b, a)) }
-
-fn compare_paths_upside_down(a: Int, b: Int) -> Relation { compare_paths(b, a) }
-
-// The same, but -1 is below every path.
-fn compare_paths_or_none(a: Int, b: Int) -> Relation {
-  if a < 0 or b < 0 { compare_numbers(a, b) } else { compare_paths(a, b) }
-}
-
-fn starts_with(path: Int, prefix: Int) -> Bool {
-  var rest = path
-  while rest > prefix { rest >>= 4 }
-  rest == prefix
-}
-
-fn compare_numbers(a: Int, b: Int) -> Relation { Relation.of(a <= b, a >= b) }
 
 fn compare_unrelated(a: Int, b: Int) -> Relation {
   if a == b { :equal } else { :incomparable }
@@ -37,17 +20,10 @@ fn compare_layers(a: Int, b: Int) -> Relation {
 
 data Wrong { shape: Text, what: Text }
 
-fn numbers(start: Int, count: Size) -> List<Int> { List.filled_by(count, i => start + i) }
-
 fn shuffled(take keys: List<Int>) -> List<Int> {
   var rng = random.new(1)
   rng.shuffle(edit keys)
   keys
-}
-
-// The shortest paths come first, so each new key is a leaf.
-fn paths(depth: Size) -> List<Int> {
-  numbers(0, depth + 1).flat_map(level => numbers(1 << (4 * level), 1 << (4 * level)))
 }
 
 fn measure(shape: Str, take compare: fn(Int, Int) -> Relation, keys: [Int], link_count: Int) {
@@ -88,14 +64,19 @@ fn time_each<E>(keys: [Int], call: fn(Int) fails E) -> Text fails E {
 }
 
 fn main() {
-  tree = paths(4)
-  measure("tree", compare_paths, tree, tree.size - 1)
-  measure("upside-down tree", compare_paths_upside_down, tree, tree.size - 1)
-  measure("tree and a catch-all", compare_paths_or_none, [-1] + tree, tree.size - 1 + (1 << 16))
-  small = paths(3)
-  measure("shuffled tree", compare_paths, shuffled(small), small.size - 1)
-  measure("subsets", compare_sets, shuffled(numbers(0, 1 << 13)), 13 << 12)
-  measure("layers", compare_layers, shuffled(numbers(0, 500)), 4 * 100 * 100)
-  measure("chain", compare_numbers, shuffled(numbers(0, 5000)), 4999)
-  measure("unrelated", compare_unrelated, numbers(0, 5000), 0)
+  tree = digit_tree(1, 4)
+  measure("tree", compare_digits(_, _, false), tree, tree.size - 1)
+  measure("upside-down tree", compare_digits(_, _, true), tree, tree.size - 1)
+  measure(
+    "tree and a catch-all",
+    compare_digits_with_catch_all,
+    [-1] + tree,
+    tree.size - 1 + (1 << 16),
+  )
+  small = digit_tree(1, 3)
+  measure("shuffled tree", compare_digits(_, _, false), shuffled(small), small.size - 1)
+  measure("subsets", compare_sets, shuffled(count_from(0, 1 << 13)), 13 << 12)
+  measure("layers", compare_layers, shuffled(count_from(0, 500)), 4 * 100 * 100)
+  measure("chain", compare_numbers, shuffled(count_from(0, 5000)), 4999)
+  measure("unrelated", compare_unrelated, count_from(0, 5000), 0)
 }

@@ -2,62 +2,46 @@
 // against a query that walks the whole map, so the machine's speed is no matter.
 
 import pomap { Entry, PoMap, Relation, Selection }
+import ./support/numbers { digit_tree, starts_with }
+import ./support/shapes { relation_of }
 import ./support/timing { shortest_times, time_of }
 
 // A path's digits are in base 32, so there's room beside a parent's 16 children.
-const base = 32
+const digit_bits = 5
+const base = 1 << digit_bits
 
-// A key is within another if each of the other's paths is the start of one of its own. In the tree,
-// each has just one path.
-type Paths = List<Int>
-type Tree = PoMap<Paths, Int>
+// A key is some paths, and is within another if each of the other's paths is the start of one of
+// its own. In the tree, each has just one path.
+type Key = List<Int>
+type Tree = PoMap<Key, Int>
 
-fn is_within(inner: Paths, outer: Paths) -> Bool {
-  outer.all(prefix => inner.any(path => starts_with(path, prefix)))
+fn is_within(inner: Key, outer: Key) -> Bool {
+  outer.all(prefix => inner.any(path => starts_with(path, prefix, digit_bits)))
 }
 
-fn starts_with(path: Int, prefix: Int) -> Bool {
-  var rest = path
-  while rest > prefix { rest /= base }
-  rest == prefix
-}
-
-fn compare(a: Paths, b: Paths, is_upside_down: Bool) -> Relation {
-  (lower, upper) = if is_upside_down { (b, a) } else { (a, b) }
-  Relation.of(is_within(lower, upper), is_within(upper, lower))
+fn compare(a: Key, b: Key, is_upside_down: Bool) -> Relation {
+  relation_of(is_within(a, b), is_within(b, a), is_upside_down)
 }
 
 const root = 1
-
-fn paths_at(depth: Size) -> List<Int> {
-  var paths: List<Int> = [root]
-  for _ in 0..depth {
-    paths = paths.flat_map(parent => List.filled_by(16, i => parent * base + i))
-  }
-
-  paths
-}
-
-const leaves: List<Int> = paths_at(4)
+const paths: List<Int> = digit_tree(root, 4, digit_bits)
+const leaves: List<Int> = copy paths.last_items(16.pow(4))
 
 // Each value is its key's path.
 fn tree(is_upside_down: Bool) -> Tree {
   var map = Tree.new(compare(_, _, is_upside_down))
-  for depth in 0..=4 {
-    for path in paths_at(depth) { map.put([path], path) }
-  }
-
+  for path in paths { map.put([path], path) }
   map
 }
 
 data Wrong { what: Text }
 data TooSlow { what: Text }
 
-fn move(edit map: Tree, old_key: Paths, new_key: Paths) {
+fn move(edit map: Tree, old_key: Key, new_key: Key) {
   if map.move(old_key, new_key) is not :moved { fail Wrong { what: "the outcome" } }
 }
 
-fn values_of(entries: List<Entry<Paths, Int>>?) -> List<Int> {
+fn values_of(entries: List<Entry<Key, Int>>?) -> List<Int> {
   found = entries else fail Wrong { what: "a stored key" }
   found.map(entry => copy entry.value)
 }
@@ -74,7 +58,7 @@ fn check_moving_under_a_leaf(take map: Tree) {
   if map.size() != 69_905 { fail Wrong { what: "the size" } }
 }
 
-data Trip { what: Str, old_key: Paths, new_key: Paths }
+data Trip { what: Str, old_key: Key, new_key: Key }
 
 // One more leaf, which is a child of the root. A walk from its parent covers the whole map.
 const high_leaf = root * base + 16
@@ -102,7 +86,7 @@ fn time_walk(map: Tree) -> Duration {
 }
 
 // The way back isn't timed, since a put just under the root does walk the whole map.
-fn time_move(edit map: Tree, old_key: Paths, new_key: Paths) -> Duration {
+fn time_move(edit map: Tree, old_key: Key, new_key: Key) -> Duration {
   time = time_of(() => move(edit map, old_key, new_key))
   move(edit map, new_key, old_key)
   time

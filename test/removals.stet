@@ -1,34 +1,12 @@
 // Removes selections from large maps of several shapes, and checks what's left. Each removal is
 // timed against removing the same keys one at a time, so the machine's speed is no matter.
 
-import pomap { PoMap, Relation, Selection }
+import pomap { Selection }
+import ./support/numbers {
+  Numbers, compare_digits_with_catch_all, compare_numbers, compare_sets, count_from, digit_tree,
+  map_of,
+}
 import ./support/timing { shortest_times, time_of, time_on_copy }
-
-type Numbers = PoMap<Int, Int>
-
-// A number is below those that its hexadecimal digits start with, and -1 is below them all.
-fn compare_paths(a: Int, b: Int) -> Relation {
-  if a < 0 or b < 0 { return compare_numbers(a, b) }
-  Relation.of(starts_with(a, b), starts_with(b, a))
-}
-
-fn starts_with(path: Int, prefix: Int) -> Bool {
-  var rest = path
-  while rest > prefix { rest >>= 4 }
-  rest == prefix
-}
-
-fn compare_numbers(a: Int, b: Int) -> Relation { Relation.of(a <= b, a >= b) }
-
-fn compare_sets(a: Int, b: Int) -> Relation { Relation.of((a & b) == a, (a & b) == b) }
-
-fn numbers(start: Int, count: Size) -> List<Int> { List.filled_by(count, i => start + i) }
-
-fn map_of(take compare: fn(Int, Int) -> Relation, keys: [Int]) -> Numbers {
-  var map = Numbers.new(compare)
-  for key in keys { map.put(key, key) }
-  map
-}
 
 data Wrong { what: Text }
 data TooSlow { what: Text }
@@ -98,8 +76,7 @@ fn check_branch(take tree: Numbers) {
 }
 
 fn main() {
-  paths = numbers(0, 5).flat_map(level => numbers(1 << (4 * level), 1 << (4 * level)))
-  var tree = map_of(compare_paths, paths)
+  var tree = map_of(compare_digits_with_catch_all, digit_tree(1, 4))
   check_branch(copy tree)
   _ = measure("a branch", tree, Selection.below(0x13), 4368)
   few = measure("a leaf's ancestors", tree, Selection.above(0x13579), 4)
@@ -108,7 +85,7 @@ fn main() {
 
   // The catch-all is the newest key, so it's the one that a removal renumbers.
   tree.put(-1, -1)
-  newest_leaves = numbers(0x1ff00, 256)
+  newest_leaves = count_from(0x1ff00, 256)
   _ = measure(
     "the keys beside a catch-all",
     tree,
@@ -121,9 +98,9 @@ fn main() {
 
   _ = measure(
     "half a chain",
-    map_of(compare_numbers, numbers(0, 5000)),
+    map_of(compare_numbers, count_from(0, 5000)),
     Selection.above(2499),
     2500,
   )
-  _ = measure("subsets", map_of(compare_sets, numbers(0, 1 << 11)), Selection.above(0b11), 511)
+  _ = measure("subsets", map_of(compare_sets, count_from(0, 1 << 11)), Selection.above(0b11), 511)
 }

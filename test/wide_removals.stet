@@ -3,7 +3,7 @@
 
 import pomap { Selection }
 import random
-import ./support/paths { Paths, Side, catch_all, map_of, tree }
+import ./support/paths { PathMap, Side, catch_all, map_of, tree }
 import ./support/timing { shortest_time, time_on_copy }
 
 data TooSlow { slow_count: Int }
@@ -36,7 +36,7 @@ fn draw_given(edit rng: random.Rng, keys: [Text]) -> List<Text> {
   }
 }
 
-fn best_of_three(map: Paths, call: fn(edit Paths)) -> Duration {
+fn best_of_three(map: PathMap, call: fn(edit PathMap)) -> Duration {
   shortest_time(3, () => time_on_copy(map, call))
 }
 

@@ -1,8 +1,9 @@
 // Large trees of paths, for the scripts that time them. A path is within those that it starts with.
 
 import pomap { PoMap, Relation, Selection }
+import ./shapes { relation_of, tree_of }
 
-pub type Paths = PoMap<Text, Int>
+pub type PathMap = PoMap<Text, Int>
 
 // A key that ends with a star is a catch-all. It's within the folder that it names, and within
 // every other key in that folder.
@@ -14,27 +15,17 @@ fn is_within(inner: Str, outer: Str) -> Bool {
 }
 
 fn compare(a: Text, b: Text, is_upside_down: Bool) -> Relation {
-  if is_upside_down {
-    Relation.of(is_within(b, a), is_within(a, b))
-  } else {
-    Relation.of(is_within(a, b), is_within(b, a))
-  }
+  relation_of(is_within(a, b), is_within(b, a), is_upside_down)
 }
 
 // A folder and the levels under it, with parents first.
 pub fn tree(folder: Str, child_count: Size, depth: Size) -> List<Text> {
-  var level: List<Text> = [folder], paths = copy level
-  for _ in 0..depth {
-    level = level.flat_map(parent => List.filled_by(child_count, i => "{parent}{i}/"))
-    paths.extend(level)
-  }
-
-  paths
+  tree_of(Text(folder), child_count, depth, (parent, i) => "{parent}{i}/")
 }
 
 // Each value is its key's position in the list.
-pub fn map_of(paths: [Text], is_upside_down: Bool) -> Paths {
-  var map = Paths.new(compare(_, _, is_upside_down))
+pub fn map_of(paths: [Text], is_upside_down: Bool) -> PathMap {
+  var map = PathMap.new(compare(_, _, is_upside_down))
   for at, path in paths { map.put(path, at) }
   map
 }

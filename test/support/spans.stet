@@ -1,6 +1,7 @@
 // Maps of spans, for the scripts that time moves. A span is below those that contain it.
 
 import pomap { PoMap, Relation }
+import ./shapes { relation_of }
 import ./timing { shortest_times, time_on_copy }
 
 pub data Span { start: Int, end: Int }
@@ -11,8 +12,7 @@ fn is_within(inner: Span, outer: Span) -> Bool {
 }
 
 fn compare(a: Span, b: Span, is_upside_down: Bool) -> Relation {
-  (lower, upper) = if is_upside_down { (b, a) } else { (a, b) }
-  Relation.of(is_within(lower, upper), is_within(upper, lower))
+  relation_of(is_within(a, b), is_within(b, a), is_upside_down)
 }
 
 pub fn points(count: Size) -> List<Span> {
