@@ -1,7 +1,7 @@
 import random
 import ./graph/orders { compare_bits, every_extension, every_order }
 import ./tests/support/entries { keys_of, sorted_keys }
-import ./tests/support/model { Model, Wanted, every_wanted, is_below }
+import ./tests/support/model { Kind, Model, every_kind, is_below }
 import ./tests/support/numbers { compare_divisors }
 
 // A number is below its multiples.
@@ -109,12 +109,12 @@ fn Pair.move(edit self, old_key: u8, new_key: u8) {
   expect (outcome is :moved) == @model.move(old_key, new_key)
 }
 
-fn Pair.remove_selected(edit self, wanted: Wanted) {
-  selection = selection_of(wanted, wanted.keys)
+fn Pair.remove_selected(edit self, kind: Kind, given: [u8]) {
+  selection = selection_of(kind, given)
   listed = @map.select(selection).map(entry => (copy entry.key, copy entry.value))
   removed = @map.remove_selected(selection)
   expect removed.map(item => (item.key, item.value)) == listed
-  expect removed.map(item => item.key).sorted() == @model.select(wanted)
+  expect removed.map(item => item.key).sorted() == @model.select(kind, given)
   for item in removed { expect @model.values.swap_remove(item.key) == item.value }
 }
 
@@ -160,29 +160,29 @@ fn check_rising(found: [Entry<u8, Int>], expected: [u8]) {
   }
 }
 
-// The package's way to say what the model calls `wanted`, for given keys of any type.
-pub fn selection_of<K: Owned>(wanted: Wanted, keys: [K]) -> Selection<K> {
+// The package's selection of this kind, for given keys of any type.
+pub fn selection_of<K: Owned>(kind: Kind, keys: [K]) -> Selection<K> {
   from keys
 
-  selection = match (wanted.is_above, wanted.needs_every) {
+  selection = match (kind.is_above, kind.needs_every) {
     (true, false) => if keys is [key] { Selection.above(key) } else { Selection.above_any(keys) }
     (false, false) => if keys is [key] { Selection.below(key) } else { Selection.below_any(keys) }
     (true, true) => Selection.above_every(keys)
     (false, true) => Selection.below_every(keys)
   }
 
-  if wanted.counts_equal { selection.or_equal() } else { selection }
+  if kind.counts_equal { selection.or_equal() } else { selection }
 }
 
-fn Pair.check_selection(self, wanted: Wanted) {
-  selection = selection_of(wanted, wanted.keys)
+fn Pair.check_selection(self, kind: Kind, given: [u8]) {
+  selection = selection_of(kind, given)
   listed = @map.select(selection)
   expect listed.all(entry => @model.values.get(entry.key) == entry.value)
-  check_rising(if wanted.is_above { listed } else { listed.reversed() }, @model.select(wanted))
+  check_rising(if kind.is_above { listed } else { listed.reversed() }, @model.select(kind, given))
 
   closest = @map.select_closest(selection)
   expect closest.all(entry => @model.values.get(entry.key) == entry.value)
-  expect sorted_keys(closest) == @model.select_closest(wanted)
+  expect sorted_keys(closest) == @model.select_closest(kind, given)
 }
 
 test "every order of five keys agrees with the model, however they arrive" {
@@ -236,7 +236,7 @@ test "every selection of up to two keys from every order of three agrees with th
       var pair = Pair {}
       for at, key in keys[..3] { pair.put(key, at) }
       for end in 3..=5 {
-        for wanted in every_wanted(keys[3..end]) { pair.check_selection(wanted) }
+        for kind in every_kind { pair.check_selection(kind, keys[3..end]) }
       }
     }
   }
@@ -250,12 +250,12 @@ test "any selection can be removed from any order of five" {
     for at, key in keys { full.put(key, at) }
     for bits in 0..32 {
       chosen = List.filled_by(5, at => at).filter(at => ((bits >> at) & 1) == 1).map(at => keys[at])
-      wanted = Wanted { is_above, keys: chosen, needs_every: false, counts_equal: true }
+      kind = Kind { is_above, needs_every: false, counts_equal: true }
 
       // Each set of keys is removed just once.
-      if full.model.select(wanted).size > chosen.size { continue }
+      if full.model.select(kind, chosen).size > chosen.size { continue }
       var pair = copy full
-      pair.remove_selected(wanted)
+      pair.remove_selected(kind, chosen)
       pair.check_contents()
     }
   }
@@ -271,9 +271,7 @@ type Step =
   | query(SmallKey)
   | between(SmallKey, SmallKey)
   | select(List<SmallKey>)
-  | remove_selected(List<SmallKey>, Choice)
-
-type Choice = Size where it < 8
+  | remove_selected(List<SmallKey>, Kind)
 
 test "any steps agree with the model" (steps: List<Step>) {
   var pair = Pair {}
@@ -285,11 +283,9 @@ test "any steps agree with the model" (steps: List<Step>) {
       :query(key) => pair.check_query(key)
       :between(low, high) => pair.check_between(low, high)
       :select(keys) => {
-        for wanted in every_wanted(keys.map(key => u8(key))) { pair.check_selection(wanted) }
+        for kind in every_kind { pair.check_selection(kind, keys.map(key => u8(key))) }
       }
-      :remove_selected(keys, choice) => {
-        pair.remove_selected(every_wanted(keys.map(key => u8(key)))[choice])
-      }
+      :remove_selected(keys, kind) => pair.remove_selected(kind, keys.map(key => u8(key)))
     }
 
     pair.check_contents()
@@ -317,9 +313,9 @@ test "selections from a map of dozens of keys agree with the model" (seed: u16) 
   var pair = Pair {}, rng = random.new(seed)
   for round in 0..8 {
     for step in 0..20 { pair.put(u8(rng.below(128)), 20 * round + step) }
-    choices = every_wanted(List.filled_by(rng.below(5), _ => u8(rng.below(128))))
-    for wanted in choices { pair.check_selection(wanted) }
-    pair.remove_selected(try rng.choice(choices))
+    given = List.filled_by(rng.below(5), _ => u8(rng.below(128)))
+    for kind in every_kind { pair.check_selection(kind, given) }
+    pair.remove_selected(try rng.choice(every_kind), given)
     pair.check_contents()
   }
 }
@@ -336,7 +332,7 @@ test "removing few or many keys of a wide map agrees with the model" (seed: u16)
   share = rng.below(10)
   chosen = middle.filter(_ => rng.below(10) <= share)
   is_above = rng.below(2) == 0
-  pair.remove_selected(Wanted { is_above, keys: chosen, needs_every: false, counts_equal: true })
+  pair.remove_selected(Kind { is_above, needs_every: false, counts_equal: true }, chosen)
   pair.check_contents()
 }
 

@@ -3,7 +3,7 @@
 //
 // A stored function can't use a port or keep a log, so it takes a tested claim to watch its calls.
 
-import ./support/model { every_wanted }
+import ./support/model { Kind, every_kind }
 import /pomap { PoMap, Relation, selection_of }
 import /graph/orders { compare_bits, every_extension, every_order }
 
@@ -59,12 +59,9 @@ const calls_with_bounds: List<Call> = [:between, :between_inclusive]
 const calls_with_two_keys: List<Call> = calls_with_bounds + [Call.move]
 const calls_with_selections: List<Call> = [:select, :select_closest, :remove_selected]
 
-// Which of the selections of some given keys a call makes.
-type Choice = Size where it < 8
-
 // Makes one call in one case. Stet also calls this with generated arguments, so it takes positions,
 // which are easy to check. The map has to be made in here, or the claim won't see its comparisons.
-fn examine(family: Size, actual: Size, call: Call, choice: Choice) {
+fn examine(family: Size, actual: Size, call: Call, kind: Kind) {
   require family < families.size, actual < families[family].cases.size
 
   // Some case fits all the answers so far, and has another answer to this question. For a
@@ -87,15 +84,15 @@ fn examine(family: Size, actual: Size, call: Call, choice: Choice) {
   var map = PoMap<Key, Size>.new(ask)
   for key in keys[..stored_count] { map.put(key, key.number) }
   start_watching()
-  make_call(edit map, call, keys[stored_count..], choice)
+  make_call(edit map, call, keys[stored_count..], kind)
 }
 
 // This marks where the call begins, since the claim can't see that `make_call` is under way.
 fn start_watching() {}
 
-fn make_call(edit map: PoMap<Key, Size>, call: Call, given: [Key], choice: Choice) {
+fn make_call(edit map: PoMap<Key, Size>, call: Call, given: [Key], kind: Kind) {
   (key, last) = (given[0], given[given.size - 1])
-  selection = selection_of(every_wanted([])[choice], given)
+  selection = selection_of(kind, given)
   match call {
     :put => map.put(key, 0)
     :remove => map.remove(key)
@@ -116,14 +113,14 @@ fn make_call(edit map: PoMap<Key, Size>, call: Call, given: [Key], choice: Choic
   }
 }
 
-fn examine_family(family: Size, calls: [Call], choice: Choice = 0) {
+fn examine_family(family: Size, calls: [Call], kind: Kind = every_kind[0]) {
   case_count = families[family].cases.size
 
   // Stet is only sure to check a claim on a run's first 1,024 calls, so each family has its own
   // run.
   expect case_count * calls.size <= 1024
   for call in calls {
-    for actual in 0..case_count { examine(family, actual, call, choice) }
+    for actual in 0..case_count { examine(family, actual, call, kind) }
   }
 }
 
@@ -143,5 +140,5 @@ test "a move asks nothing that follows" {
 }
 
 test "a selection asks nothing that follows from its answers about the same given key" {
-  examine_family(each(0..families.size), [each(calls_with_selections)], each(0..8))
+  examine_family(each(0..families.size), [each(calls_with_selections)], each(every_kind))
 }

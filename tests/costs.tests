@@ -4,7 +4,7 @@
 import random
 import /graph/orders { compare_bits }
 import /pomap { PoMap, Relation, selection_of }
-import ./support/model { every_wanted }
+import ./support/model { Kind, every_kind }
 
 // A key's number tells it from an equal one, and its use tells which call a question comes from.
 data Key { number: Size, bits: u8, use: Use }
@@ -14,11 +14,8 @@ fn ask(first: Key, second: Key) -> Relation { compare_bits(first.bits, second.bi
 
 type Call = select | select_closest | remove_selected
 
-// Which of the selections of some given keys a call makes.
-type Choice = Size where it < 8
-
 // Makes the closest query for each given key, and then a call on their selection.
-fn examine(seed: u16, call: Call, choice: Choice) {
+fn examine(seed: u16, call: Call, kind: Kind) {
   // The selection only asks what those queries asked, and nothing twice.
   tested claim before ask(first, second) {
     second.use is not :selection
@@ -31,7 +28,6 @@ fn examine(seed: u16, call: Call, choice: Choice) {
     map.put(Key { number, bits: u8(rng.below(64)), use: :stored }, number)
   }
 
-  wanted = every_wanted([])[choice]
   queries = List.filled_by(1 + rng.below(4), number => Key {
     number,
     bits: u8(rng.below(64)),
@@ -39,11 +35,11 @@ fn examine(seed: u16, call: Call, choice: Choice) {
   })
 
   for key in queries {
-    _ = if wanted.is_above { map.closest_above(key) } else { map.closest_below(key) }
+    _ = if kind.is_above { map.closest_above(key) } else { map.closest_below(key) }
   }
 
   given = queries.map(key => Key { ..key, use: :selection })
-  selection = selection_of(wanted, given)
+  selection = selection_of(kind, given)
   match call {
     :select => _ = map.select(selection)
     :select_closest => _ = map.select_closest(selection)
@@ -52,5 +48,5 @@ fn examine(seed: u16, call: Call, choice: Choice) {
 }
 
 test "a selection asks no more than the closest query for each key in turn" (seed: u16) {
-  examine(seed, each(Call.all), each(0..8))
+  examine(seed, each(Call.all), each(every_kind))
 }

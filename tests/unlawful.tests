@@ -12,7 +12,7 @@ import /graph/diagram { Diagram, Direction }
 import /graph/orders { compare_bits, every_order }
 import /graph/search
 import /pomap { Entry, PoMap, Relation, diagram_in, selection_of }
-import ./support/model { Wanted, every_wanted }
+import ./support/model { Kind, every_kind }
 
 // A key that has `lies` gets those answers, by the number of the key that it's compared with.
 data Key { number: Size, bits: u8 = 0, lies: List<Relation> = [] }
@@ -118,15 +118,15 @@ fn check_move(edit map: KeyMap, old_key: Key, new_key: Key) -> Bool {
 }
 
 // It takes out just what listing gives, or else both of them panic.
-fn check_remove_selected(edit map: KeyMap, wanted: Wanted, given: [Key]) -> Bool {
-  _ = unless_contradicted(() => map.select_closest(selection_of(wanted, given)).size)
+fn check_remove_selected(edit map: KeyMap, kind: Kind, given: [Key]) -> Bool {
+  _ = unless_contradicted(() => map.select_closest(selection_of(kind, given)).size)
   listed = unless_contradicted(() => {
-    map.select(selection_of(wanted, given)).map(entry => (entry.key.number, copy entry.value))
+    map.select(selection_of(kind, given)).map(entry => (entry.key.number, copy entry.value))
   })
 
   outcome = unless_contradicted(() => {
     var changed = copy map
-    removed = changed.remove_selected(selection_of(wanted, given))
+    removed = changed.remove_selected(selection_of(kind, given))
     (changed, removed.map(item => (item.key.number, item.value)))
   })
 
@@ -182,20 +182,20 @@ test "removing a selection panics at a contradiction, even for its second key" {
   // The root is said to be unrelated to the second key, though the keys below it are above that.
   var map = map_of(tree)
   liar = Key { number: 14, lies: [Relation.incomparable] + List.filled(12, Relation.above) }
-  wanted = Wanted { is_above: false, keys: [], needs_every: false, counts_equal: true }
-  expect not check_remove_selected(edit map, wanted, [Key { number: 13, bits: 0x03 }, liar])
+  kind = Kind { is_above: false, needs_every: false, counts_equal: true }
+  expect not check_remove_selected(edit map, kind, [Key { number: 13, bits: 0x03 }, liar])
 }
 
 test "random answers can't make a selection's removal damage a tree" (seed: u16) {
   sim.allow_panics(24)
   var rng = random.new(seed)
-  for wanted in every_wanted([]) {
+  for kind in every_kind {
     var map = map_of(tree)
     given = List.filled_by(1 + rng.below(3), at => {
       Key { number: 13 + at, lies: tree.map(_ => Relation.all[rng.below(4)]) }
     })
 
-    _ = check_remove_selected(edit map, wanted, given)
+    _ = check_remove_selected(edit map, kind, given)
   }
 }
 
@@ -236,8 +236,8 @@ test "no answers at all can make a selection's removal damage a map of four keys
   is_above = each(false, true)
   for lies in every_list_of_answers(4) {
     var shrunk = copy map
-    wanted = Wanted { is_above, keys: [], needs_every: false, counts_equal: true }
-    _ = check_remove_selected(edit shrunk, wanted, [Key { number: 4, lies }])
+    kind = Kind { is_above, needs_every: false, counts_equal: true }
+    _ = check_remove_selected(edit shrunk, kind, [Key { number: 4, lies }])
   }
 }
 
@@ -256,7 +256,7 @@ test "a map survives many calls that are sometimes lied to" (seed: u16) {
     check_queries(map, try rng.choice(keys), key)
     given = [try rng.choice(keys), key].first_items(rng.below(3))
     var shrunk = copy map
-    _ = check_remove_selected(edit shrunk, try rng.choice(every_wanted([])), given)
+    _ = check_remove_selected(edit shrunk, try rng.choice(every_kind), given)
     var moved = copy map
     _ = check_move(edit moved, try rng.choice(keys), key)
     if number % 4 == 3 { check_remove(edit map, key) } else { _ = check_put(edit map, key) }

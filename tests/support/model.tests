@@ -33,34 +33,28 @@ pub fn Model.move(edit self, old_key: u8, new_key: u8) -> Bool {
   true
 }
 
-// A selection, in the ticket's words.
-pub data Wanted { is_above: Bool, keys: List<u8>, needs_every: Bool, counts_equal: Bool }
+// All that describes a selection, apart from its given keys.
+pub data Kind { is_above: Bool, needs_every: Bool, counts_equal: Bool }
 
-// Whether `key` is on the wanted side of `other`.
-pub fn Wanted.is_past(self, key: u8, other: u8) -> Bool {
+pub const every_kind: List<Kind> = [false, true].flat_map(counts_equal => {
+  [false, true].flat_map(needs_every => {
+    [false, true].map(is_above => Kind { is_above, needs_every, counts_equal })
+  })
+})
+
+// Whether `key` is on the selected side of `other`.
+pub fn Kind.is_past(self, key: u8, other: u8) -> Bool {
   if @is_above { is_below(other, key) } else { is_below(key, other) }
 }
 
-pub fn Model.select(self, wanted: Wanted) -> List<u8> {
+pub fn Model.select(self, kind: Kind, given: [u8]) -> List<u8> {
   @keys().filter(key => {
-    count = wanted.keys.count(
-      given => wanted.is_past(key, given) or (wanted.counts_equal and key == given)
-    )
-    if wanted.needs_every { count == wanted.keys.size } else { count > 0 }
+    count = given.count(other => kind.is_past(key, other) or (kind.counts_equal and key == other))
+    if kind.needs_every { count == given.size } else { count > 0 }
   })
 }
 
-pub fn Model.select_closest(self, wanted: Wanted) -> List<u8> {
-  selected = @select(wanted)
-  selected.filter(key => not selected.any(other => wanted.is_past(key, other)))
-}
-
-// Every selection that has these given keys.
-pub fn every_wanted(keys: [u8]) -> List<Wanted> {
-  List.filled_by(8, bits => Wanted {
-    is_above: (bits & 1) != 0,
-    keys: copy keys,
-    needs_every: (bits & 2) != 0,
-    counts_equal: (bits & 4) != 0,
-  })
+pub fn Model.select_closest(self, kind: Kind, given: [u8]) -> List<u8> {
+  selected = @select(kind, given)
+  selected.filter(key => not selected.any(other => kind.is_past(key, other)))
 }
