@@ -194,7 +194,7 @@ test "no search of a larger order asks what follows" (seed: u16) {
 // A root, three branches, seven leaves, and the catch-all 0x80. It's much wider from that end.
 const tree: List<u8> = [0xff, 0x83, 0x8c, 0xf0, 0x81, 0x82, 0x84, 0x88, 0x90, 0xa0, 0xc0, 0x80]
 
-test "nor does a query from a tree's catch-all, or from beyond it" {
+test "a query from a tree's catch-all, or from beyond it, asks nothing that follows" {
   (inner, flip) = (each(u8(0x80), 0), each(u8(0), 0xff))
   keys = tree.map(key => key ^ flip)
   diagram = diagram_of(keys)

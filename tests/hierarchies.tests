@@ -4,44 +4,17 @@
 
 import random
 import /graph/diagram { Direction }
-import /graph/search
-import /pomap { PoMap, Relation, diagram_in }
-
-// A leaf that the catch-alls are unrelated to.
-const stray = 19
-
-// A positive key is within those that its decimal digits start with. The negative ones are
-// catch-alls, and are within every greater key but the stray.
-fn is_within(inner: Int, outer: Int) -> Bool {
-  if inner < 0 or outer < 0 { return inner <= outer and outer != stray }
-  "{inner}".starts_with("{outer}")
-}
-
-fn compare(a: Int, b: Int, is_upside_down: Bool) -> Relation {
-  (lower, upper) = if is_upside_down { (b, a) } else { (a, b) }
-  Relation.of(is_within(lower, upper), is_within(upper, lower))
-}
-
-fn children(parents: [Int], count: Size) -> List<Int> {
-  parents.flat_map(parent => List.filled_by(count, i => parent * 10 + i + 1))
-}
+import /pomap { PoMap }
+import ./support/trees { Tree, catch_all, children, compare, stray }
 
 test "a lookup doesn't compare every leaf when there's a key that matches anything" {
-  var map = PoMap<Int, Int>.new(compare(_, _, true))
-  branches = children([1], 8)
-  leaves = children(branches, 8)
-  for key in [1] + branches + leaves + [-1] { map.put(key, 0) }
+  var map = PoMap<Text, Size>.new(compare(_, _, :down))
+  branches = children("/", 8)
+  leaves = branches.flat_map(branch => children(branch, 8))
+  for key in [Text("/")] + branches + leaves + [catch_all] { map.put(key, 0) }
 
-  keys = map.entries().map(entry => copy entry.key)
-  for leaf in leaves {
-    var count = 0
-    _ = search.find(diagram_in(map), node => {
-      count += 1
-      compare(keys[node], leaf, true)
-    })
-
-    expect count <= 1 + 8 + 8
-  }
+  tree = Tree.of(map, :down)
+  for leaf in leaves { expect tree.compared_by_find(leaf).size <= 1 + 8 + 8 }
 }
 
 const depth = 4
@@ -55,80 +28,52 @@ data Shape {
   child_count: ChildCount,
   catch_all_count: CatchAllCount,
   has_stray: Bool,
-  is_upside_down: Bool,
+  rootward: Direction,
 }
 
+fn Shape.roots(self) -> List<Text> { children("/", @root_count) }
+
 // The keys that are `depth` levels under the roots, and then all of the keys.
-fn Shape.leaves_and_keys(self) -> (List<Int>, List<Int>) {
-  var level = children([0], @root_count), keys = copy level
+fn Shape.leaves_and_keys(self) -> (List<Text>, List<Text>) {
+  var level = @roots(), keys = copy level
   for _ in 0..depth {
-    level = children(level, @child_count)
+    level = level.flat_map(parent => children(parent, @child_count))
     keys.extend(level)
   }
 
-  for i in 0..@catch_all_count { keys.push(-1 - i) }
+  for stars in 1..=@catch_all_count { keys.push(catch_all.repeat(stars)) }
   if @has_stray { keys.push(stray) }
   (level, keys)
 }
 
-// Answers a search's questions, and notes them in `ask.calls`.
-port Keys {
-  ask(node: Size, query: Int) -> Relation
-}
-
-type StoredKeys { keys: List<Int>, is_upside_down: Bool }
-
-StoredKeys is Keys {
-  fn ask(self, node: Size, query: Int) -> Relation { compare(@keys[node], query, @is_upside_down) }
-}
-
-fn comparisons_in(call: fn()) -> Int {
-  earlier = Keys.ask.calls.size
-  call()
-  Keys.ask.calls.size - earlier
-}
-
 test "any search of any hierarchy keeps to its way from the roots" (shape: Shape, seed: u16) {
-  var rng = random.new(seed), map = PoMap<Int, Int>.new(compare(_, _, shape.is_upside_down))
+  var rng = random.new(seed), map = PoMap<Text, Size>.new(compare(_, _, shape.rootward))
   (leaves, keys) = shape.leaves_and_keys()
 
   // Neither the order of arrival matters, nor keys that have come and gone.
-  visitors = children([rng.choice(leaves) else panic("there are leaves")], 8) + [-9]
+  host = rng.choice(leaves) else panic("there are leaves")
+  visitors = children(host, 8) + [catch_all.repeat(9)]
   var arrivals = keys + visitors
   rng.shuffle(edit arrivals)
   for key in arrivals { map.put(key, 0) }
   for key in visitors { map.remove(key) }
+  tree = Tree.of(map, shape.rootward)
 
   // On the way down there are the roots, and each level's siblings. Then there's one more
   // comparison for each level on the way back, and for each key that's outside the levels.
   limit = shape.root_count + depth * shape.child_count + depth + shape.catch_all_count + 2
-  diagram = diagram_in(map)
-  stored = map.entries().map(entry => copy entry.key)
-  with Keys = StoredKeys { keys: stored, is_upside_down: shape.is_upside_down } {
-    for _ in 0..10 {
-      // The query is a leaf, or a new key under one.
-      leaf = try rng.choice(leaves)
-      query = if rng.below(2) == 0 { leaf } else { leaf * 10 + 1 }
-      root = leaf / 10.pow(depth)
-      (low, high) = if shape.is_upside_down { (root, query) } else { (query, root) }
-
-      expect comparisons_in(() => _ = search.find(diagram, node => Keys.ask(node, query))) <= limit
-      expect comparisons_in(() => _ = search.locate(diagram, node => Keys.ask(node, query)))
-        <= limit
-      for side in Direction.all {
-        expect comparisons_in(() => {
-          _ = search.closest(diagram, side, :exclusive, node => Keys.ask(node, query))
-        }) <= limit
-      }
-
-      expect comparisons_in(() => {
-        _ = search.between(
-          diagram,
-          :inclusive,
-          node => Keys.ask(node, low),
-          node => Keys.ask(node, high),
-        )
-      }) <= limit
+  for _ in 0..10 {
+    // The query is a leaf, or a new key under one.
+    leaf = try rng.choice(leaves)
+    query = if rng.below(2) == 0 { leaf } else { "{leaf}0/" }
+    expect tree.compared_by_find(query).size <= limit
+    expect tree.compared_by_locate(query).size <= limit
+    for side in Direction.all {
+      expect tree.compared_by_closest(query, side, :exclusive).size <= limit
     }
+
+    // `between` also compares its two keys with each other.
+    root = shape.roots().first_where(key => leaf.starts_with(key)) else panic("it has a root")
+    expect tree.cost_of_between(query, root, :inclusive) <= limit + 1
   }
 }

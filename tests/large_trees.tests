@@ -5,11 +5,7 @@ import /graph/diagram { Direction }
 import /graph/search { Bounds }
 import /pomap { Selection }
 import ./support/entries { keys_of }
-import ./support/trees { Tree, catch_all }
-
-fn children(parent: Str, count: Size) -> List<Text> {
-  List.filled_by(count, i => "{parent}{i}/").sorted()
-}
+import ./support/trees { Tree, catch_all, children }
 
 fn sources_and_photos(rootward: Direction) -> Tree {
   var tree = Tree.new(rootward)
@@ -26,11 +22,11 @@ test "a large folder doesn't slow the queries in another" {
   if tree.rootward is :up {
     expect map.closest_below(leaf).is_empty() and map.select(Selection.below(leaf)).is_empty()
     expect keys_of(map.closest_at_or_below(leaf)) == [leaf]
-    expect keys_of(map.closest_below(parent)).sorted() == children(parent, 8)
+    expect keys_of(map.closest_below(parent)).sorted() == children(parent, 8).sorted()
   } else {
     expect map.closest_above(leaf).is_empty() and map.select(Selection.above(leaf)).is_empty()
     expect keys_of(map.closest_at_or_above(leaf)) == [leaf]
-    expect keys_of(map.closest_above(parent)).sorted() == children(parent, 8)
+    expect keys_of(map.closest_above(parent)).sorted() == children(parent, 8).sorted()
   }
 
   leafward = tree.rootward.opposite()
@@ -81,14 +77,15 @@ fn cheap_between(tree: Tree, inner: Text, outer: Text, bounds: Bounds) -> List<T
 test "a query between the catch-all and a key near it doesn't compare the whole map" {
   tree = even_tree(each(Direction.all))
   expect cheap_between(tree, catch_all, "/5/5/5/5/", :exclusive).is_empty()
-  expect cheap_between(tree, catch_all, "/5/5/5/", :exclusive).sorted() == children("/5/5/5/", 16)
+  expect cheap_between(tree, catch_all, "/5/5/5/", :exclusive).sorted()
+    == children("/5/5/5/", 16).sorted()
 
   keys = cheap_between(tree, catch_all, "/5/5/5/", :inclusive)
   expect keys.size == 18 and keys[0] == catch_all and keys[17] == "/5/5/5/"
-  expect keys[1..17].sorted() == children("/5/5/5/", 16)
+  expect keys[1..17].sorted() == children("/5/5/5/", 16).sorted()
 }
 
-test "nor does a query between a leaf and the root" {
+test "a query between a leaf and the root doesn't compare the whole map" {
   tree = even_tree(each(Direction.all))
   expect cheap_between(tree, "/5/5/5/5/", "/", :exclusive) == ["/5/5/5/", "/5/5/", "/5/"]
 }
