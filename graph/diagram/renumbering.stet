@@ -174,6 +174,7 @@ fn Diagram.renumber_lists_of(edit self, nodes: [Size], direction: Direction, ord
   }
 }
 
+// In one list, each of the last nodes gets the number of the dropped one whose place it will take.
 fn replace_last_numbers(edit nodes: [Size], order: [Size], size: Size) {
   claim are_new_numbers(old nodes, nodes, order, size)
 

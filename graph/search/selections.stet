@@ -40,6 +40,7 @@ fn farthest_first(diagram: Diagram, side: Direction, region: Set<Size>) -> List<
   found.passed
 }
 
+// The same nodes, with each before any that are on that side of it.
 pub fn nearest_first(diagram: Diagram, side: Direction, region: Set<Size>) -> List<Size> {
   claim lists_region(diagram, side, region, side, result)
 
