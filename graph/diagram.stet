@@ -5,7 +5,7 @@ part diagram/starts
 part diagram/walks, diagram/walk_proofs
 part diagram/adding, diagram/adding_proofs
 part diagram/removal, diagram/removal_proofs
-part diagram/moves
+part diagram/moves, diagram/move_proofs
 part diagram/bulk_removal, diagram/bulk_removal_proofs
 part diagram/renumbering, diagram/renumbering_proofs
 

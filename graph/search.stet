@@ -35,6 +35,12 @@ pub fn locate(diagram: Diagram, relation_of: fn(Size) -> Relation) -> Place {
   if first.ending is :equal(node) { return :at(node) }
 
   first_closest = first.closest(diagram, side)
+
+  // True answers leave the second sweep all that it needs, so it can't panic.
+  prove if is_lawful(diagram, relation_of) {
+    can_go_on(diagram, side, first, first_closest, relation_of)
+  }
+
   second_closest = closest_opposite(diagram, side, first, first_closest, relation_of)
   match side {
     :up => :gap(Gap { above: first_closest, below: second_closest })

@@ -4,6 +4,8 @@ part of diagram
 
 // Adds a node between the closest ones above and below it. Its number is the diagram's old size.
 pub fn Diagram.add(edit self, take above: List<Size>, take below: List<Size>) {
+  claim @nodes.size == old @nodes.size + 1
+
   // Given the last key's true neighbors, a diagram of the other keys becomes one of them all.
   claim every keys: List<Point> {
     if keys.size == old @nodes.size + 1

@@ -14,9 +14,6 @@ pub fn Diagram.move(edit self, moved: Size, take above: List<Size>, take below: 
         @draws(keys.with_item_at(moved, key))
       }
     }
-  } by {
-    prove identical((keys + [key])[..keys.size], keys)
-    prove identical(swap_removed(keys + [key], moved), keys.with_item_at(moved, key))
   }
 
   // The new links could tip the choice toward a far longer walk than a removal would make. Going a
@@ -31,6 +28,7 @@ pub fn Diagram.move(edit self, moved: Size, take above: List<Size>, take below: 
 
   // The added node is the last one, so it takes the removed one's number.
   @finish_removal(moved, links, pairs)
+  proof moving_draws(old self, with_both, self, moved, old above, old below)
 }
 
 // Gives the same pairs as `unconnected_pairs`. After a short move, most of the old neighbors lead
@@ -63,23 +61,4 @@ fn Diagram.unconnected_pairs_beside(
   }
 
   pairs
-}
-
-// A walk up to the added node and one from there are as good as a walk that goes through it.
-proof fn walks_join(
-  diagram: Diagram,
-  start: Size,
-  direction: Direction,
-  added: Size,
-  walked: Set<Size>,
-  past_added: Set<Size>,
-  reached: [Size],
-) {
-  require diagram.has_walked([start], direction, node => node != added, walked)
-  require diagram.has_walked([added], direction, _ => true, past_added)
-  require every node: Size {
-    reached.has(node) == (walked.has(node) or (walked.has(added) and past_added.has(node)))
-  }
-
-  claim diagram.are_reached(start, direction, reached)
 }

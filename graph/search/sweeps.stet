@@ -273,6 +273,11 @@ fn sweep_opposite(
     )
   }
 
+  // So with true answers, the sweep can't go in a circle.
+  prove if can_go_on(diagram, side, first, first_closest, relation_of) {
+    can_sweep(diagram, other_side, starts, region)
+  }
+
   known_incomparable = Set.of(first.incomparable)
   second = sweep(diagram, other_side, starts, region, node => {
     if known_opposite.has(node) { return relation_on(other_side) }
