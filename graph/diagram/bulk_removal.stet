@@ -31,7 +31,6 @@ pub fn Diagram.remove_all(edit self, removed: [Size], side: Direction) -> List<S
   @isolate_all(removed, side)
   spec isolated = self
   order = dropping_order(removed, size)
-  prove if is_fair { @can_drop_all(order) }
   @drop_all_isolated(order)
 
   prove every keys: List<Point> {

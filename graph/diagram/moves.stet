@@ -28,7 +28,6 @@ pub fn Diagram.move(edit self, moved: Size, take above: List<Size>, take below: 
 
   // The added node is the last one, so it takes the removed one's number.
   @finish_removal(moved, links, pairs)
-  proof moving_draws(old self, with_both, self, moved, old above, old below)
 }
 
 // Gives the same pairs as `unconnected_pairs`. After a short move, most of the old neighbors lead

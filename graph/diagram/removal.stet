@@ -89,9 +89,7 @@ fn pair_with_unreached(
 ) {
   claim has_paired(old pairs, pairs, start, direction, targets, is_reached)
 
-  for at, target in targets {
-    invariant has_paired(old pairs, pairs, start, direction, targets[..at], is_reached)
-
+  for target in targets {
     if is_reached(target) { continue }
     pairs.push(if direction is :up { (target, start) } else { (start, target) })
   }

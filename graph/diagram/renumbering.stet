@@ -93,6 +93,7 @@ fn Diagram.drop_all_isolated(edit self, order: [Size]) {
 
   spec before = self
   for at, node in order {
+    // The nodes that are left have the links that they had, under their new numbers.
     invariant if is_fair { @has_kept(before, survivors(size, order[..at])) }
 
     spec earlier = self

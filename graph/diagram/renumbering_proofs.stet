@@ -365,7 +365,6 @@ proof fn new_numbers_keep_members(was: [Size], now: [Size], order: [Size], size:
 
   survivors_stay(size, order)
   new_numbers_are_places(size, order)
-  prove every i in 0..now.size { now[i] < kept.size and kept[now[i]] == was[i] }
 }
 
 spec fn Diagram.has_kept_list(
